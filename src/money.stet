@@ -4,7 +4,7 @@ import messages
 
 // Budgets, costs, gains and losses are all in euros.
 pub type Euros = Decimal(2)
-pub type Cost = Euros where it >= 0
+pub type Cost = Euros where it >= 0, "can't be negative"
 
 pub type Currency = Text where is_code(it), "must be three capital letters, such as KES"
 

@@ -1,7 +1,40 @@
 // Short ways to write the parts of a grant in tests.
 import time { Date }
+import ./budgets { Budget, Id, Line }
+import ./grants { Amount, Conversion, Expense, Grant, Installment, Payout }
+import ./money { Money }
 
 // A day of 2026, where 1 is the first of January.
 pub fn day(number: Int) -> Date {
   Date.of(2025, 12, 31)?.plus_days(number) else panic("day {number} is out of range")
+}
+
+pub fn amount(text: Str) -> Amount { Money.read(text) else panic("{text} isn't an amount") }
+
+// A grant of two lines of 1,000 euros, where a euro should buy USD 1.25, KES 100 or UGX 4,000.
+pub fn grant() -> Grant {
+  budget = Budget {
+    approved: day(1),
+    rates: Map.of_pairs([("USD", 1.25), ("KES", 100), ("UGX", 4000)]),
+    lines: [Line { id: "staff", amount: 1000 }, Line { id: "travel", amount: 1000 }],
+  }
+
+  Grant { name: "Maps", budgets: [budget] }
+}
+
+pub fn receive(edit grant: Grant, id: Id, on: Int, euros: Payout) {
+  grant.installments.push(Installment { id, date: day(on), amount: euros })
+}
+
+pub fn convert(edit grant: Grant, id: Id, on: Int, sold: Str, bought: Str) {
+  grant.conversions.push(Conversion {
+    id,
+    date: day(on),
+    sold: amount(sold),
+    bought: amount(bought),
+  })
+}
+
+pub fn spend(edit grant: Grant, id: Id, on: Int, line: Id, spent: Str) {
+  grant.expenses.push(Expense { id, date: day(on), line, amount: amount(spent) })
 }

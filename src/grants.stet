@@ -1,0 +1,119 @@
+// What the trustees supply: the budgets, and the record of money received, converted and spent.
+import json { Json }
+import scan
+import time { Date }
+import ./budgets { Budget, Id }
+import ./money { Euros, Money, euro }
+import ./problems { Problem }
+
+pub data Grant {
+  name: Text,
+  budgets: List<Budget>,
+  installments: List<Installment> = [],
+  conversions: List<Conversion> = [],
+  expenses: List<Expense> = [],
+}
+
+pub Grant is Json
+
+pub type Amount = Money where it.units > 0, "must be above zero"
+pub type Payout = Euros where it > 0, "must be above zero"
+
+pub data Installment { id: Id, date: Date, amount: Payout }
+
+// `sold` is what left one account and `bought` is what reached the other, so fees are in the rate.
+pub data Conversion { id: Id, date: Date, sold: Amount, bought: Amount }
+
+pub data Expense { id: Id, date: Date, line: Id, amount: Amount }
+
+// A field that isn't known is refused, since a misspelled limit would otherwise be no limit.
+pub fn Grant.from_json(source: Str) -> Grant {
+  json.decode_strict<Grant>(source) catch e {
+    // The error's own text is meant for logs, and hides which currency or line it's about.
+    var place: Text = if e.path.is_empty() { "the file" } else { e.path }
+    if e.offset is some(offset) { place += ", line {scan.position(source, offset).line}" }
+    fail Problem.unreadable("{place}: {e.reason}")
+  }
+}
+
+// The grant without anything that's dated after this day. A budget approved later is still a draft.
+pub fn Grant.as_of(take self, day: Date) -> Grant {
+  @installments.retain(installment => installment.date <= day)
+  @conversions.retain(conversion => conversion.date <= day)
+  @expenses.retain(expense => expense.date <= day)
+  for edit budget in @budgets {
+    if budget.approved is some(date) and date > day { budget.approved = none }
+  }
+
+  self
+}
+
+// Every line that a budget or a draft has, in the order of first mention.
+pub fn Grant.line_ids(self) -> Set<Id> {
+  Set.of(@budgets.flat_map(budget => budget.lines.map(line => line.id)))
+}
+
+// Fails if the records contradict each other.
+pub fn Grant.check(self) {
+  if budgets.last_approved(@budgets) is none { fail Problem.no_approved_budget }
+  for budget in @budgets {
+    if budget.rates.has(euro) { fail Problem.rate_for_euros }
+    if repeated(budget.lines.map(line => line.id)) is some(id) { fail Problem.repeated_line(id) }
+  }
+
+  ids = @installments.map(x => x.id) + @conversions.map(x => x.id) + @expenses.map(x => x.id)
+  if repeated(ids) is some(id) { fail Problem.repeated_id(id) }
+
+  for conversion in @conversions {
+    if conversion.sold.currency == conversion.bought.currency {
+      fail Problem.same_currency(conversion.id)
+    }
+  }
+
+  lines = @line_ids()
+  for expense in @expenses {
+    if not lines.has(expense.line) { fail Problem.unknown_line(expense.id, expense.line) }
+  }
+
+  if @magnitude() > Int.max_value() { fail Problem.too_large }
+}
+
+fn repeated(ids: [Id]) -> Id? {
+  var seen = Set<Id>()
+  for id in ids {
+    if seen.has(id) { return id }
+    seen.add(id)
+  }
+
+  none
+}
+
+// All the amounts added up, with every budgeted value that may stand in for one. No total in a
+// settlement is larger, so if this fits in an Int, nothing overflows later.
+fn Grant.magnitude(self) -> i128 {
+  var total: i128 = 0
+  for budget in @budgets {
+    for line in budget.lines { total += line.amount.units }
+  }
+
+  for installment in @installments { total += installment.amount.units }
+  for conversion in @conversions {
+    total += i128(conversion.sold.units) + conversion.bought.units
+
+    // A conversion only needs a rate if it turns out to be unfunded, which is reported then.
+    value = budgets.value_on(
+      @budgets, conversion.sold, conversion.date, conversion.id,
+    ) catch :no_rate(_, _) {
+      continue
+    }
+
+    total += value.units
+  }
+
+  for expense in @expenses {
+    value = budgets.value_on(@budgets, expense.amount, expense.date, expense.id)
+    total += i128(expense.amount.units) + value.units
+  }
+
+  total
+}
