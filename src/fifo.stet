@@ -1,0 +1,73 @@
+// Pays amounts out of a queue of lots, oldest first. Every amount counts one currency's smallest
+// unit.
+
+pub type Units = Int where it >= 0
+
+// A payment took `units` from a lot, which had `available` just before.
+pub data Draw { lot: Size, available: Units, units: Units } where 0 < units <= available
+
+// Where one payment came from. `unfunded` is the part that no lot was left for.
+pub data Funding { draws: List<Draw> = [], unfunded: Units = 0 }
+
+// `left` is what remains of each lot. `oldest` saves each payment from searching the empty ones.
+pub type Queue { pub readonly left: List<Units>, oldest: Size }
+  claim @oldest <= @left.size and every at in 0..@oldest { @left[at] == 0 }
+
+pub fn Queue.new(take lots: List<Units>) -> Queue {
+  claim result.left == old lots
+
+  Queue { left: lots, oldest: 0 }
+}
+
+pub fn Queue.pay(edit self, amount: Units) -> Funding {
+  spec before = old @left
+
+  // The whole payment is accounted for, and the lots lose just what it drew.
+  claim result.draws.sum(draw => draw.units) + result.unfunded == amount
+  claim @left.sum() == before.sum() - (amount - result.unfunded)
+  claim @left.size == before.size and every at in 0..@left.size { @left[at] <= before[at] }
+
+  // A lot gives only what it had, and only once every older lot is empty.
+  claim every draw in result.draws {
+    draw.lot < before.size
+      and draw.available == before[draw.lot]
+      and @left[draw.lot] == draw.available - draw.units
+      and every older in 0..draw.lot { @left[older] == 0 }
+  }
+
+  claim every at in 1..result.draws.size { result.draws[at - 1].lot < result.draws[at].lot }
+
+  // Nothing is unfunded while there's money left.
+  claim if result.unfunded > 0 {
+    every units in @left { units == 0 }
+  }
+
+  var draws = List<Draw>(), due = amount
+  while due > 0 and @oldest < @left.size {
+    invariant draws.sum(draw => draw.units) + due == amount
+    invariant @left.sum() == before.sum() - (amount - due)
+    invariant @left.size == before.size and every at in 0..@left.size { @left[at] <= before[at] }
+    invariant @oldest <= @left.size and every at in 0..@oldest { @left[at] == 0 }
+    invariant if due > 0 {
+      every at in @oldest..@left.size { @left[at] == before[at] }
+    }
+
+    invariant every draw in draws {
+      draw.lot < before.size
+        and draw.available == before[draw.lot]
+        and @left[draw.lot] == draw.available - draw.units
+        and (draw.lot < @oldest or (draw.lot == @oldest and due == 0))
+    }
+
+    invariant every at in 1..draws.size { draws[at - 1].lot < draws[at].lot }
+
+    available = @left[@oldest]
+    units = min(due, available)
+    if units > 0 { draws.push(Draw { lot: @oldest, available, units }) }
+    @left[@oldest] = available - units
+    due -= units
+    if units == available { @oldest += 1 }
+  }
+
+  Funding { draws, unfunded: due }
+}
