@@ -1,0 +1,78 @@
+// A grant's installments, conversions and expenses as one list, in the order that they happened.
+import time { Date }
+import ./budgets { Id }
+import ./fifo { Units }
+import ./grants { Amount, Conversion, Expense, Grant, Installment }
+import ./money { Currency, Money, euro }
+
+pub type Entry = installment(Installment) | conversion(Conversion) | expense(Expense)
+
+// Within a day, installments come first and expenses last, and each kind keeps the trustees' order.
+pub fn entries(grant: Grant) -> List<Entry> {
+  claim is_permutation(result, unsorted_entries(grant))
+  claim every at in 1..result.size { result[at - 1].date() <= result[at].date() }
+
+  unsorted_entries(grant).sorted_by(entry => entry.date())
+}
+
+fn unsorted_entries(grant: Grant) -> List<Entry> {
+  grant.installments.map(installment => Entry.installment(installment))
+    + grant.conversions.map(conversion => Entry.conversion(conversion))
+    + grant.expenses.map(expense => Entry.expense(expense))
+}
+
+pub fn Entry.id(self) -> Id {
+  match self {
+    :installment(installment) => installment.id
+    :conversion(conversion) => conversion.id
+    :expense(expense) => expense.id
+  }
+}
+
+pub fn Entry.date(self) -> Date {
+  match self {
+    :installment(installment) => installment.date
+    :conversion(conversion) => conversion.date
+    :expense(expense) => expense.date
+  }
+}
+
+// The money that the entry brings in.
+pub fn Entry.receipt(self) -> Amount? {
+  match self {
+    :installment(installment) => Money.of_euros(installment.amount)
+    :conversion(conversion) => conversion.bought
+    :expense(_) => none
+  }
+}
+
+// The money that the entry pays out.
+pub fn Entry.payment(self) -> Amount? {
+  match self {
+    :installment(_) => none
+    :conversion(conversion) => conversion.sold
+    :expense(expense) => expense.amount
+  }
+}
+
+pub fn Entry.received_in(self, currency: Currency) -> Units {
+  match self {
+    :installment(installment) if currency == euro => installment.amount.units
+    :conversion(conversion) if conversion.bought.currency == currency => conversion.bought.units
+    else => 0
+  }
+}
+
+pub fn Entry.spent_in(self, currency: Currency) -> Units {
+  match self {
+    :expense(expense) if expense.amount.currency == currency => expense.amount.units
+    else => 0
+  }
+}
+
+pub fn Entry.converted_from(self, currency: Currency) -> Units {
+  match self {
+    :conversion(conversion) if conversion.sold.currency == currency => conversion.sold.units
+    else => 0
+  }
+}

@@ -1,0 +1,92 @@
+// Matches each payment with the receipts that funded it, and balances each currency.
+//
+// A currency's first unit paid is its first unit received, whichever is dated earlier. So a receipt
+// first repays anything that the nonprofit advanced before it came.
+import ./fifo { Funding, Queue, Units }
+import ./journal { Entry }
+import ./money { Currency, Money, euro }
+
+// A negative balance is money that the nonprofit has advanced.
+pub data Account { received: Money, spent: Money, converted: Money, balance: Money }
+
+// `fundings` and `left` have an item for each entry, and a draw's lot is an entry's position.
+pub data Ledger {
+  entries: List<Entry>,
+  fundings: List<Funding>,  // where the entry's payment came from
+  left: List<Units>,        // what remains of the entry's receipt
+  accounts: List<Account>,
+}
+
+spec fn is_balanced(account: Account) -> Bool {
+  account.received.units == account.spent.units + account.converted.units + account.balance.units
+}
+
+// Whether an account's totals are those of the entries in its currency.
+spec fn is_complete(account: Account, entries: [Entry]) -> Bool {
+  currency = account.balance.currency
+  account.received.units == entries.sum(entry => entry.received_in(currency))
+    and account.spent.units == entries.sum(entry => entry.spent_in(currency))
+    and account.converted.units == entries.sum(entry => entry.converted_from(currency))
+}
+
+pub fn Ledger.of(entries: [Entry]) -> Ledger {
+  claim every account in result.accounts { is_balanced(account) and is_complete(account, entries) }
+
+  var fundings = List.filled(entries.size, Funding {}), left = List<Units>.filled(entries.size, 0)
+  var accounts = List<Account>()
+  for currency in currencies(entries) {
+    invariant every account in accounts { is_balanced(account) and is_complete(account, entries) }
+
+    accounts.push(match_currency(entries, currency, edit fundings, edit left))
+  }
+
+  Ledger { entries: copy entries, fundings, left, accounts }
+}
+
+// Euros, and then the other currencies as they first appear.
+fn currencies(entries: [Entry]) -> Set<Currency> {
+  var found = Set.of([euro])
+  for entry in entries {
+    if entry.payment() is some(paid) { found.add(paid.currency) }
+    if entry.receipt() is some(received) { found.add(received.currency) }
+  }
+
+  found
+}
+
+// Fills in the fundings of one currency's payments, and what's left of its receipts.
+fn match_currency(
+  entries: [Entry],
+  currency: Currency,
+  edit fundings: [Funding],
+  edit left: [Units],
+) -> Account {
+  claim is_balanced(result) and is_complete(result, entries)
+
+  var queue = Queue.new(entries.map(entry => entry.received_in(currency)))
+  received = queue.left.sum()
+  var spent = 0, converted = 0, advanced = 0
+  for at, entry in entries {
+    invariant spent == entries[..at].sum(earlier => earlier.spent_in(currency))
+    invariant converted == entries[..at].sum(earlier => earlier.converted_from(currency))
+    invariant received == spent + converted + queue.left.sum() - advanced
+
+    due = entry.spent_in(currency) + entry.converted_from(currency)
+    if due == 0 { continue }
+    funding = queue.pay(due)
+    spent += entry.spent_in(currency)
+    converted += entry.converted_from(currency)
+    advanced += funding.unfunded
+    fundings[at] = funding
+  }
+
+  for at, units in queue.left { left[at] += units }
+
+  // The balance is counted from the lots, so it also shows that matching lost nothing.
+  Account {
+    received: Money { currency, units: received },
+    spent: Money { currency, units: spent },
+    converted: Money { currency, units: converted },
+    balance: Money { currency, units: queue.left.sum() - advanced },
+  }
+}
