@@ -15,7 +15,7 @@ pub data Ledger {
   fundings: List<Funding>,  // where the entry's payment came from
   left: List<Units>,        // what remains of the entry's receipt
   accounts: List<Account>,
-}
+} where fundings.size == entries.size and left.size == entries.size
 
 spec fn is_balanced(account: Account) -> Bool {
   account.received.units == account.spent.units + account.converted.units + account.balance.units

@@ -10,6 +10,7 @@ pub type Problem =
   | rate_for_euros
   | no_rate(id: Text, currency: Currency)
   | same_currency(id: Text)
+  | circular(ids: List<Text>)
   | too_large
 
 pub Problem is Shown {
@@ -23,6 +24,8 @@ pub Problem is Shown {
       :rate_for_euros => "a budget has a rate for EUR, but rates say what one euro buys"
       :no_rate(id, currency) => "{id} needs a rate for {currency}, and no approved budget has one"
       :same_currency(id) => "{id} sells and buys the same currency"
+      :circular(ids) => "the conversions {ids.join(", ")} pay for each other, so record the one "
+        + "that first bought the money"
       :too_large => "the amounts are too large to add up"
     }
   }

@@ -1,0 +1,85 @@
+import ./grants { Grant }
+import ./samples { convert, receive, spend }
+
+// Each expense's cost, with a ? after it if it's provisional.
+fn costs(grant: Grant) -> Text {
+  books = Ledger.of(journal.entries(grant))
+  var shown = List<Text>()
+  for at, value in values(books, grant.budgets) {
+    if books.entries[at] is :expense(_) {
+      shown.push("{value.cost}{if value.is_provisional { "?" } else { "" }}")
+    }
+  }
+
+  shown.join(" ")
+}
+
+test "an expense costs what its shillings' dollars cost in euros" {
+  var grant = samples.grant()
+  receive(edit grant, "i1", 1, 1000)
+  convert(edit grant, "c1", 2, "EUR 100", "USD 125")
+  convert(edit grant, "c2", 3, "EUR 100", "USD 100")
+  convert(edit grant, "c3", 4, "USD 100", "KES 10000")  // 80 euros
+  convert(edit grant, "c4", 5, "USD 50", "KES 4000")    // 20 and 25 euros
+  spend(edit grant, "e1", 6, "staff", "KES 5000")
+  spend(edit grant, "e2", 7, "staff", "KES 7000")
+  spend(edit grant, "e3", 8, "staff", "USD 10")
+  expect costs(grant) == "40.00 62.50 10.00"
+}
+
+test "thirds of a conversion add up to what it cost" {
+  var grant = samples.grant()
+  convert(edit grant, "c1", 1, "EUR 1", "UGX 3")
+  for number in 1..=3 { spend(edit grant, "e{number}", 2, "staff", "UGX 1") }
+  expect costs(grant) == "0.33 0.34 0.33"
+}
+
+test "an expense stays provisional until all of it has a conversion behind it" {
+  var grant = samples.grant()
+  spend(edit grant, "e1", 1, "staff", "KES 1000")
+  expect costs(grant) == "10.00?"
+  convert(edit grant, "c1", 2, "EUR 12", "KES 999")
+  expect costs(grant) == "12.01?"
+  convert(edit grant, "c2", 3, "EUR 2", "KES 100")
+  expect costs(grant) == "12.02"
+}
+
+test "an expense is provisional if the dollars behind it were never bought" {
+  var grant = samples.grant()
+  convert(edit grant, "c1", 1, "USD 100", "KES 5000")
+  spend(edit grant, "e1", 2, "staff", "KES 2500")
+  expect costs(grant) == "40.00?"
+  convert(edit grant, "c2", 3, "EUR 90", "USD 100")
+  expect costs(grant) == "45.00"
+}
+
+test "an expense in euros is final, even before an installment" {
+  var grant = samples.grant()
+  spend(edit grant, "e1", 1, "staff", "EUR 12.34")
+  expect costs(grant) == "12.34"
+}
+
+test "money that's converted back and forth keeps its cost" {
+  var grant = samples.grant()
+  convert(edit grant, "c1", 1, "EUR 80", "USD 100")
+  convert(edit grant, "c2", 2, "USD 100", "KES 10000")
+  convert(edit grant, "c3", 3, "KES 10000", "USD 50")
+  spend(edit grant, "e1", 4, "staff", "USD 25")
+  expect costs(grant) == "40.00"
+}
+
+test "a currency that's only passed through needs a rate only if it's unfunded" {
+  var grant = samples.grant()
+  convert(edit grant, "c1", 2, "GBP 100", "KES 10000")
+  spend(edit grant, "e1", 3, "staff", "KES 10000")
+  expect costs(grant) fails :no_rate("c1", "GBP")
+  convert(edit grant, "c0", 1, "EUR 120", "GBP 100")
+  expect costs(grant) == "120.00"
+}
+
+test "conversions that only pay for each other are refused" {
+  var grant = samples.grant()
+  convert(edit grant, "c1", 1, "USD 100", "KES 10000")
+  convert(edit grant, "c2", 2, "KES 10000", "USD 100")
+  expect costs(grant) fails :circular(["c1", "c2"])
+}
