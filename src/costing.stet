@@ -50,10 +50,11 @@ pub fn held_cost(source: Entry, paid: Value, left: Units) -> Cost {
 
 fn pays_foreign(entry: Entry) -> Bool { entry.payment() is some(paid) and paid.currency != euro }
 
-// The budgeted value of the part of an entry's payment that has no conversion behind it.
+// The budgeted value of the part of an entry's payment that has no conversion behind it. Euros need
+// none, so they're never estimated.
 pub fn estimate(entry: Entry, unfunded: Units, versions: [Budget]) -> Cost {
   paid = entry.payment() else return 0
-  if unfunded == 0 { return 0 }
+  if unfunded == 0 or paid.currency == euro { return 0 }
   budgets.value_on(versions, Money { ..paid, units: unfunded }, entry.date(), entry.id())
 }
 

@@ -1,0 +1,36 @@
+// Exchange gains to return and losses to absorb.
+import ./money { Cost, Euros }
+
+// A gain, or a loss if it's negative.
+pub data Difference { gain: Euros, is_provisional: Bool }
+
+// `unsettled` is the net gain on provisional amounts, which nobody owes yet.
+pub data Outcome { to_return: Cost, to_absorb: Cost, unsettled: Euros }
+
+// Nets differences that may offset each other, such as those of one budget line.
+pub fn net(differences: [Difference]) -> Outcome {
+  claim result.to_return - result.to_absorb
+    == differences.filter(item => not item.is_provisional).sum(item => item.gain)
+  claim result.to_return == 0 or result.to_absorb == 0
+  claim result.unsettled == differences.filter(item => item.is_provisional).sum(item => item.gain)
+
+  var settled: Euros = 0, unsettled: Euros = 0
+  for difference in differences {
+    if difference.is_provisional {
+      unsettled += difference.gain
+    } else {
+      settled += difference.gain
+    }
+  }
+
+  Outcome { to_return: max(settled, 0), to_absorb: max(-settled, 0), unsettled }
+}
+
+// Adds up outcomes without letting one's loss offset another's gain.
+pub fn total(outcomes: [Outcome]) -> Outcome {
+  Outcome {
+    to_return: outcomes.sum(outcome => outcome.to_return),
+    to_absorb: outcomes.sum(outcome => outcome.to_absorb),
+    unsettled: outcomes.sum(outcome => outcome.unsettled),
+  }
+}

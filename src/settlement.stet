@@ -1,0 +1,112 @@
+// The library's entry point, which settles a grant at the rates that were really obtained.
+import json { Json }
+import ./budgets { Id }
+import ./costing { Value }
+import ./exchange { Difference, Outcome }
+import ./grants { Grant }
+import ./journal
+import ./ledger { Account, Ledger }
+import ./money { Cost, Euros, euro }
+import ./spending { CostedExpense, Spending }
+
+pub data Settlement {
+  name: Text,
+  accounts: List<Account>,
+  funds: Funds,
+  expenses: List<CostedExpense>,  // oldest first
+  lines: List<SettledLine>,
+  converted_back: Outcome,  // on money that was changed back into euros
+  exchange: Outcome,        // the lines' outcomes and that one, added up
+}
+
+pub Settlement is Json
+
+// Where the euros came from and where they are. The first three add up to the last three.
+pub data Funds {
+  installments: Cost,
+  advanced: Cost,  // other currencies that were paid but not yet bought, at budgeted rates
+  gain_converting_back: Euros,
+  spent: Cost,
+  held_abroad: Cost,  // what the balances in other currencies cost
+  held_in_euros: Euros,
+}
+
+// One line's totals since the grant began.
+pub data SettledLine { line: Id, spending: Spending, exchange: Outcome }
+
+// Fails with a Problem if the grant's records can't be settled.
+pub fn settle(grant: Grant) -> Settlement {
+  grant.check()
+  books = Ledger.of(journal.entries(grant))
+  values = costing.values(books, grant.budgets)
+  expenses = costed_expenses(grant, books, values)
+  lines = spending.by_line(grant.line_ids(), expenses).map((line, own) => SettledLine {
+    line,
+    spending: Spending.of(own),
+    exchange: exchange.net(own.map(expense => expense.difference())),
+  })
+
+  converted_back = exchange.net(differences_converting_back(books, values))
+  Settlement {
+    name: grant.name,
+    accounts: books.accounts,
+    funds: funds(grant, books, values),
+    expenses,
+    lines,
+    converted_back,
+    exchange: exchange.total(lines.map(line => line.exchange) + [converted_back]),
+  }
+}
+
+fn costed_expenses(grant: Grant, books: Ledger, values: [Value]) -> List<CostedExpense> {
+  var expenses = List<CostedExpense>()
+  for at, entry in books.entries {
+    :expense(expense) = entry else continue
+    expenses.push(CostedExpense {
+      id: expense.id,
+      date: expense.date,
+      line: expense.line,
+      amount: expense.amount,
+      at_budget_rates: budgets.value_on(grant.budgets, expense.amount, expense.date, expense.id),
+      cost: values[at].cost,
+      is_provisional: values[at].is_provisional,
+    })
+  }
+
+  expenses
+}
+
+// Changing money back gains the euros that it brought, less the euros that it had cost.
+fn differences_converting_back(books: Ledger, values: [Value]) -> List<Difference> {
+  var differences = List<Difference>()
+  for at, entry in books.entries {
+    if entry is :conversion(conversion) and conversion.bought.currency == euro {
+      gain = Euros.units(conversion.bought.units) - values[at].cost
+      differences.push(Difference { gain, is_provisional: values[at].is_provisional })
+    }
+  }
+
+  differences
+}
+
+fn funds(grant: Grant, books: Ledger, values: [Value]) -> Funds {
+  var advanced: Cost = 0, spent: Cost = 0, held_abroad: Cost = 0
+  for at, entry in books.entries {
+    if entry is :expense(_) { spent += values[at].cost }
+    advanced += costing.estimate(entry, books.fundings[at].unfunded, grant.budgets)
+    if entry.receipt() is some(receipt) and receipt.currency != euro {
+      held_abroad += costing.held_cost(entry, values[at], books.left[at])
+    }
+  }
+
+  in_euros = books.accounts.first_where(account => account.balance.currency == euro)
+    else panic("a ledger always has an account in euros")
+  Funds {
+    installments: grant.installments.sum(installment => installment.amount),
+    advanced,
+    gain_converting_back: differences_converting_back(books, values).sum(back => back.gain),
+    spent,
+    held_abroad,
+    held_in_euros: Euros.units(in_euros.balance.units),
+  }
+}

@@ -1,0 +1,49 @@
+// Expenses with their budgeted and real costs, and their totals.
+import time { Date }
+import ./budgets { Id }
+import ./exchange { Difference }
+import ./money { Cost, Euros, Money }
+
+pub data CostedExpense {
+  id: Id,
+  date: Date,
+  line: Id,
+  amount: Money,
+  at_budget_rates: Cost,
+  cost: Cost,
+  is_provisional: Bool,
+}
+
+// An expense that cost less than it would have at the budgeted rate is a gain.
+pub fn CostedExpense.difference(self) -> Difference {
+  Difference { gain: @at_budget_rates - @cost, is_provisional: @is_provisional }
+}
+
+// `provisional` is the part of `cost` that's from provisional expenses. It can round to zero, so
+// `is_provisional` says whether there are any.
+pub data Spending {
+  at_budget_rates: Cost = 0,
+  cost: Cost = 0,
+  provisional: Cost = 0,
+  is_provisional: Bool = false,
+}
+
+pub fn Spending.of(expenses: [CostedExpense]) -> Spending {
+  Spending {
+    at_budget_rates: expenses.sum(expense => expense.at_budget_rates),
+    cost: expenses.sum(expense => expense.cost),
+    provisional: expenses.sum(expense => if expense.is_provisional { expense.cost } else { 0 }),
+    is_provisional: expenses.any(expense => expense.is_provisional),
+  }
+}
+
+// The expenses of each of these lines, which have to include every expense's line.
+pub fn by_line(lines: Set<Id>, expenses: [CostedExpense]) -> Map<Id, List<CostedExpense>> {
+  var groups = Map.of(lines.keys(), line => (line, List<CostedExpense>()))
+  for expense in expenses {
+    edit group = groups.get(expense.line) else panic("an expense's line is in a budget")
+    group.push(expense)
+  }
+
+  groups
+}
