@@ -1,14 +1,17 @@
-// What the trustees supply: the budgets, and the record of money received, converted and spent.
+// What the trustees supply: the budgets, the donor's limits, and the record of money received,
+// converted and spent.
 import json { Json }
 import scan
 import time { Date }
 import ./budgets { Budget, Id }
+import ./limits { Limits }
 import ./money { Euros, Money, euro }
 import ./problems { Problem }
 
 pub data Grant {
   name: Text,
   budgets: List<Budget>,
+  limits: Limits,
   installments: List<Installment> = [],
   conversions: List<Conversion> = [],
   expenses: List<Expense> = [],
@@ -73,6 +76,10 @@ pub fn Grant.check(self) {
   lines = @line_ids()
   for expense in @expenses {
     if not lines.has(expense.line) { fail Problem.unknown_line(expense.id, expense.line) }
+  }
+
+  for line, _ in @limits.lines {
+    if not lines.has(line) { fail Problem.unknown_line("a limit", line) }
   }
 
   if @magnitude() > Int.max_value() { fail Problem.too_large }

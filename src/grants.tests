@@ -8,7 +8,8 @@ const file = `
     ],
     "installments": [{"id": "i1", "date": "2026-01-02", "amount": 500.00}],
     "conversions": [{"id": "c1", "date": "2026-01-03", "sold": "EUR 100", "bought": "KES 14000"}],
-    "expenses": [{"id": "e1", "date": "2026-01-04", "line": "staff", "amount": "KES 70.25"}]
+    "expenses": [{"id": "e1", "date": "2026-01-04", "line": "staff", "amount": "KES 70.25"}],
+    "limits": {"into_line": {"percent": 10}, "lines": {"staff": {"into_line": {"amount": 0}}}}
   }
   `
 
@@ -32,6 +33,7 @@ test "a bad value is refused, with where it is" {
   expect refusal("140.5", "0") == "budgets[0].rates.KES, line 4: must be above zero"
   expect refusal("900", "-1") == "budgets[0].lines[0].amount, line 4: can't be negative"
   expect refusal("01-04", "02-30").starts_with("expenses[0].date, line 8: must be a date")
+  expect refusal("percent", "percnt").starts_with("limits.into_line.percnt, line 9")
   expect refusal("approved", "aproved").starts_with("budgets[0].aproved, line 4")
   expect refusal(`"KES": 140.5`, `"KES": 140.5, "KES": 1`)
     == "budgets[0].rates.KES, line 4: appears twice"
@@ -44,6 +46,7 @@ test "records that contradict each other are refused" {
     == "a budget has the line staff twice"
   expect refusal(`"line": "staff"`, `"line": "stuff"`)
     == "e1 names the line stuff, which isn't in any budget or draft"
+  expect refusal(`{"staff":`, `{"stuff":`).starts_with("a limit names the line stuff")
   expect refusal("EUR 100", "KES 100") == "c1 sells and buys the same currency"
   expect refusal("KES 70.25", "KSE 70") == "e1 needs a rate for KSE, and no approved budget has one"
   expect refusal(`"KES": 140.5`, `"EUR": 1`).starts_with("a budget has a rate for EUR")

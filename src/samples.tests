@@ -2,6 +2,7 @@
 import time { Date }
 import ./budgets { Budget, Id, Line }
 import ./grants { Amount, Conversion, Expense, Grant, Installment, Payout }
+import ./limits { Limits }
 import ./money { Money }
 
 // A day of 2026, where 1 is the first of January.
@@ -19,7 +20,7 @@ pub fn grant() -> Grant {
     lines: [Line { id: "staff", amount: 1000 }, Line { id: "travel", amount: 1000 }],
   }
 
-  Grant { name: "Maps", budgets: [budget] }
+  Grant { name: "Maps", budgets: [budget], limits: Limits {} }
 }
 
 pub fn receive(edit grant: Grant, id: Id, on: Int, euros: Payout) {
