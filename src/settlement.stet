@@ -1,12 +1,16 @@
 // The library's entry point, which settles a grant at the rates that were really obtained.
 import json { Json }
-import ./budgets { Id }
+import time { Date }
+import ./budgets { Budget, Id }
+import ./consent { Position, Review }
 import ./costing { Value }
 import ./exchange { Difference, Outcome }
 import ./grants { Grant }
 import ./journal
 import ./ledger { Account, Ledger }
+import ./limits { Limits }
 import ./money { Cost, Euros, euro }
+import ./problems { Problem }
 import ./spending { CostedExpense, Spending }
 
 pub data Settlement {
@@ -17,6 +21,9 @@ pub data Settlement {
   lines: List<SettledLine>,
   converted_back: Outcome,  // on money that was changed back into euros
   exchange: Outcome,        // the lines' outcomes and that one, added up
+  budget_approved: Date,    // the budget that the limits were tested against
+  consent: Review,          // its verdicts are in the order of `lines`
+  due_to_rates: List<Id>,   // the lines that need consent, and wouldn't have at budgeted rates
 }
 
 pub Settlement is Json
@@ -46,6 +53,8 @@ pub fn settle(grant: Grant) -> Settlement {
     exchange: exchange.net(own.map(expense => expense.difference())),
   })
 
+  budget = grant.budgets[budgets.last_approved(grant.budgets) else fail Problem.no_approved_budget]
+  review = consent.review(positions(budget, lines), grant.limits)
   converted_back = exchange.net(differences_converting_back(books, values))
   Settlement {
     name: grant.name,
@@ -55,7 +64,39 @@ pub fn settle(grant: Grant) -> Settlement {
     lines,
     converted_back,
     exchange: exchange.total(lines.map(line => line.exchange) + [converted_back]),
+    budget_approved: budget.approved else panic("the last approved budget has a date"),
+    consent: review,
+    due_to_rates: due_to_rates(review, budget, lines, grant.limits),
   }
+}
+
+fn positions(budget: Budget, lines: [SettledLine]) -> List<Position> {
+  approved = Map.of(budget.lines, line => (line.id, line.amount))
+  lines.map(settled => Position {
+    line: settled.line,
+    approved: approved.get(settled.line),
+    spent: settled.spending.cost,
+    gain_to_return: settled.exchange.to_return,
+  })
+}
+
+// Tests the limits again as if the budgeted rates had been obtained, to see what the real ones
+// changed.
+fn due_to_rates(review: Review, budget: Budget, lines: [SettledLine], limits: Limits) -> List<Id> {
+  var as_budgeted = positions(budget, lines)
+  for at, edit position in as_budgeted {
+    position.spent = lines[at].spending.at_budget_rates
+    position.gain_to_return = 0
+  }
+
+  var changed = List<Id>()
+  for at, before in consent.review(as_budgeted, limits).verdicts {
+    if review.verdicts[at].needs_consent() and not before.needs_consent() {
+      changed.push(before.line)
+    }
+  }
+
+  changed
 }
 
 fn costed_expenses(grant: Grant, books: Ledger, values: [Value]) -> List<CostedExpense> {

@@ -1,4 +1,6 @@
-import ./samples { convert, receive, spend }
+import ./budgets { Line }
+import ./limits { Limit }
+import ./samples { convert, day, receive, spend }
 
 // Staff are paid in shillings that came cheap, and travel in ones that came dear.
 fn mixed_grant() -> Grant {
@@ -55,4 +57,49 @@ test "the funds say where every euro is" {
     held_abroad: 150,
     held_in_euros: 703,
   }
+}
+
+fn asked(grant: Grant) -> List<Id> {
+  settle(grant).consent.verdicts
+    .filter(verdict => verdict.needs_consent())
+    .map(verdict => verdict.line)
+}
+
+// Travel has spent exactly its 1,000 euros, and may go 10% over.
+fn full_grant() -> Grant {
+  var grant = samples.grant()
+  grant.limits.into_line = Limit { percent: 10 }
+  spend(edit grant, "e1", 2, "travel", "KES 100000")
+  grant
+}
+
+test "a real rate can put a line over its limit" {
+  var grant = full_grant()
+  expect asked(grant) == []
+  convert(edit grant, "c1", 1, "EUR 1100.01", "KES 100000")
+  expect asked(grant) == ["travel"]
+  expect settle(grant).due_to_rates == ["travel"]
+}
+
+test "overruns add up over the whole grant" {
+  var grant = full_grant()
+  spend(edit grant, "e2", 100, "travel", "EUR 60")
+  expect asked(grant) == []
+  spend(edit grant, "e3", 200, "travel", "EUR 60")
+  expect asked(grant) == ["travel"]
+  expect settle(grant).due_to_rates == []
+}
+
+test "a revised budget counts only once it's approved" {
+  var grant = full_grant()
+  spend(edit grant, "e2", 3, "travel", "EUR 200")
+  spend(edit grant, "e3", 3, "drones", "EUR 1")
+  spend(edit grant, "e4", 3, "staff", "EUR 1")
+  revised = [Line { id: "travel", amount: 1100 }, Line { id: "drones", amount: 900 }]
+  grant.budgets.push(Budget { lines: copy revised })
+  expect asked(grant) == ["travel", "drones"]
+  grant.budgets[1].approved = day(50)
+  expect asked(grant) == ["staff"]
+  expect settle(grant).budget_approved == day(50)
+  expect asked(grant.as_of(day(49))) == ["travel", "drones"]
 }
