@@ -15,6 +15,7 @@ pub data Grant {
   installments: List<Installment> = [],
   conversions: List<Conversion> = [],
   expenses: List<Expense> = [],
+  reports: List<Report> = [],
 }
 
 pub Grant is Json
@@ -28,6 +29,10 @@ pub data Installment { id: Id, date: Date, amount: Payout }
 pub data Conversion { id: Id, date: Date, sold: Amount, bought: Amount }
 
 pub data Expense { id: Id, date: Date, line: Id, amount: Amount }
+
+// A report that was sent to the donor, on the days since the one before it. `lines` has the euros
+// that it gave for that period. If it's none, they're taken to have been at the budgeted rates.
+pub data Report { id: Id, through: Date, lines: Map<Id, Euros>? = none }
 
 // A field that isn't known is refused, since a misspelled limit would otherwise be no limit.
 pub fn Grant.from_json(source: Str) -> Grant {
@@ -44,6 +49,7 @@ pub fn Grant.as_of(take self, day: Date) -> Grant {
   @installments.retain(installment => installment.date <= day)
   @conversions.retain(conversion => conversion.date <= day)
   @expenses.retain(expense => expense.date <= day)
+  @reports.retain(report => report.through <= day)
   for edit budget in @budgets {
     if budget.approved is some(date) and date > day { budget.approved = none }
   }
@@ -82,14 +88,26 @@ pub fn Grant.check(self) {
     if not lines.has(line) { fail Problem.unknown_line("a limit", line) }
   }
 
+  check_reports(@reports, lines)
   if @magnitude() > Int.max_value() { fail Problem.too_large }
 }
 
-fn repeated(ids: [Id]) -> Id? {
-  var seen = Set<Id>()
-  for id in ids {
-    if seen.has(id) { return id }
-    seen.add(id)
+fn check_reports(reports: [Report], lines: Set<Id>) {
+  if repeated(reports.map(report => report.id)) is some(id) { fail Problem.repeated_id(id) }
+  if repeated(reports.map(report => report.through)) is some(day) { fail Problem.same_period(day) }
+  for report in reports {
+    amounts = report.lines else continue
+    for line, _ in amounts {
+      if not lines.has(line) { fail Problem.unknown_line(report.id, line) }
+    }
+  }
+}
+
+fn repeated<T: Key + Copy + Owned>(items: [T]) -> T? {
+  var seen = Set<T>()
+  for item in items {
+    if seen.has(item) { return item }
+    seen.add(item)
   }
 
   none
@@ -120,6 +138,11 @@ fn Grant.magnitude(self) -> i128 {
   for expense in @expenses {
     value = budgets.value_on(@budgets, expense.amount, expense.date, expense.id)
     total += i128(expense.amount.units) + value.units
+  }
+
+  for report in @reports {
+    amounts = report.lines else continue
+    for _, amount in amounts { total += i128(amount.units).abs() }
   }
 
   total

@@ -1,4 +1,5 @@
 // The reasons that a grant can't be settled.
+import time { Date }
 import ./money { Currency }
 
 pub type Problem =
@@ -10,6 +11,7 @@ pub type Problem =
   | rate_for_euros
   | no_rate(id: Text, currency: Currency)
   | same_currency(id: Text)
+  | same_period(through: Date)
   | circular(ids: List<Text>)
   | too_large
 
@@ -24,6 +26,7 @@ pub Problem is Shown {
       :rate_for_euros => "a budget has a rate for EUR, but rates say what one euro buys"
       :no_rate(id, currency) => "{id} needs a rate for {currency}, and no approved budget has one"
       :same_currency(id) => "{id} sells and buys the same currency"
+      :same_period(through) => "two reports end on {through}"
       :circular(ids) => "the conversions {ids.join(", ")} pay for each other, so record the one "
         + "that first bought the money"
       :too_large => "the amounts are too large to add up"

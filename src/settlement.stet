@@ -11,6 +11,7 @@ import ./ledger { Account, Ledger }
 import ./limits { Limits }
 import ./money { Cost, Euros, euro }
 import ./problems { Problem }
+import ./restatement { Restatement }
 import ./spending { CostedExpense, Spending }
 
 pub data Settlement {
@@ -24,6 +25,7 @@ pub data Settlement {
   budget_approved: Date,    // the budget that the limits were tested against
   consent: Review,          // its verdicts are in the order of `lines`
   due_to_rates: List<Id>,   // the lines that need consent, and wouldn't have at budgeted rates
+  restatement: Restatement,
 }
 
 pub Settlement is Json
@@ -67,6 +69,7 @@ pub fn settle(grant: Grant) -> Settlement {
     budget_approved: budget.approved else panic("the last approved budget has a date"),
     consent: review,
     due_to_rates: due_to_rates(review, budget, lines, grant.limits),
+    restatement: restatement.restate(grant.reports, expenses, grant.line_ids()),
   }
 }
 
