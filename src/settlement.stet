@@ -13,6 +13,7 @@ import ./money { Cost, Euros, euro }
 import ./problems { Problem }
 import ./restatement { Restatement }
 import ./spending { CostedExpense, Spending }
+import ./tracing { Payment }
 
 pub data Settlement {
   name: Text,
@@ -26,6 +27,7 @@ pub data Settlement {
   consent: Review,          // its verdicts are in the order of `lines`
   due_to_rates: List<Id>,   // the lines that need consent, and wouldn't have at budgeted rates
   restatement: Restatement,
+  payments: Map<Id, Payment>,  // how each expense and conversion was funded
 }
 
 pub Settlement is Json
@@ -70,8 +72,12 @@ pub fn settle(grant: Grant) -> Settlement {
     consent: review,
     due_to_rates: due_to_rates(review, budget, lines, grant.limits),
     restatement: restatement.restate(grant.reports, expenses, grant.line_ids()),
+    payments: tracing.payments(books, values, grant.budgets),
   }
 }
+
+// An expense or a conversion, and then each conversion behind it. It's none if there's no such id.
+pub fn Settlement.trace(self, id: Str) -> List<Payment>? { tracing.follow(@payments, id) }
 
 fn positions(budget: Budget, lines: [SettledLine]) -> List<Position> {
   approved = Map.of(budget.lines, line => (line.id, line.amount))
