@@ -1,0 +1,210 @@
+// Compares whole settlements with a slow model, which follows every coin by itself.
+import ./budgets { Budget, Id, Line }
+import ./grants { Conversion, Expense, Grant, Installment, Report }
+import ./limits { Limit, Limits }
+import ./money { Currency, Euros, Money }
+import ./samples { day }
+import ./settlement { Settlement, settle }
+
+// The amounts are tiny and the days are few, so that rounding, ties and shortfalls are common.
+type Coins = Int where 1 <= it <= 20
+type Day = Int where 1 <= it <= 6
+type Cents = Int where 0 <= it <= 60
+type Head = staff | travel | drones
+
+table Kind | code: Currency | per_200_cents: Int {
+  eur      | "EUR"          | 200
+  usd      | "USD"          | 400
+  ugx      | "UGX"          | 60
+}
+
+type Act = receive(Coins) | convert(Kind, Coins, Kind, Coins) | spend(Head, Kind, Coins)
+data Event { on: Day, act: Act }
+
+// Drones are only in a draft.
+data Terms { staff: Cents, travel: Cents, into_percent: Cents, total_percent: Cents, report: Day }
+
+fn is_possible(event: Event) -> Bool { not (event.act is :convert(a, _, b, _) and a == b) }
+
+fn grant_of(terms: Terms, events: [Event]) -> Grant {
+  approved = Budget {
+    approved: day(1),
+    rates: Map.of_pairs([("USD", 2), ("UGX", 30)]),
+    lines: [
+      Line { id: "staff", amount: Euros.units(terms.staff) },
+      Line { id: "travel", amount: Euros.units(terms.travel) },
+    ],
+  }
+
+  var grant = Grant {
+    name: "Model",
+    budgets: [approved, Budget { lines: [Line { id: "drones", amount: 100 }] }],
+    limits: Limits {
+      into_line: Limit { percent: limits.Percent(terms.into_percent) },
+      total: Limit { percent: limits.Percent(terms.total_percent) },
+    },
+    reports: [Report { id: "r", through: day(terms.report) }],
+  }
+
+  for at, event in events { record(edit grant, "{at}", event.on, event.act) }
+  grant
+}
+
+fn record(edit grant: Grant, id: Id, on: Int, act: Act) {
+  date = day(on)
+  match act {
+    :receive(units) => grant.installments.push(Installment { id, date, amount: Euros.units(units) })
+    :convert(from, sold, to, bought) => grant.conversions.push(Conversion {
+      id,
+      date,
+      sold: Money { currency: from.code, units: sold },
+      bought: Money { currency: to.code, units: bought },
+    })
+    :spend(head, kind, units) => grant.expenses.push(Expense {
+      id,
+      date,
+      line: head.name,
+      amount: Money { currency: kind.code, units },
+    })
+  }
+}
+
+fn nearest(numerator: Int, denominator: Int) -> Int {
+  (2 * numerator + denominator) / (2 * denominator)
+}
+
+fn budgeted(kind: Kind, coins: Int) -> Int { nearest(coins * 200, kind.per_200_cents) }
+
+// A coin is the event that bought it, and how many of that event's coins are left with it.
+data Coin { event: Int, left: Int, of: Int }
+data Circular {}
+
+// The coins that each event paid with, of a currency other than euros.
+fn coins_paid(events: [Event]) -> List<List<Coin>> {
+  order = List
+    .filled_by(events.size, at => at)
+    .sorted_by(at => (events[at].on, events[at].act is :spend(_, _, _)))
+  var paid = List.filled(events.size, List<Coin>())
+  for kind in [Kind.usd, Kind.ugx] {
+    var purse = Deque<Coin>()
+    for at in order {
+      if events[at].act is :convert(_, _, to, count) and to == kind {
+        for left in reverse 1..=count { purse.push_back(Coin { event: at, left, of: count }) }
+      }
+    }
+
+    for at in order {
+      (from, count) = outlay(events[at]) else continue
+      if from != kind { continue }
+      for _ in 0..count { paid[at].push(purse.pop_front() else break) }
+    }
+  }
+
+  paid
+}
+
+fn outlay(event: Event) -> (Kind, Int)? {
+  match event.act {
+    :receive(_) => none
+    :convert(kind, count, _, _) | :spend(_, kind, count) => (kind, count)
+  }
+}
+
+// Each event's cost in cents and whether it's provisional. It goes round until nothing is new.
+fn model_costs(events: [Event]) -> List<(Int, Bool)> {
+  paid = coins_paid(events)
+  var known = List<(Int, Bool)?>.filled(events.size, none)
+  for _ in events {
+    for at, event in events {
+      if paid[at].any(coin => known[coin.event] is none) { continue }
+      (kind, count) = outlay(event) else (Kind.eur, 0)
+      var cents = budgeted(kind, count - paid[at].size)
+      var is_provisional = kind != :eur and paid[at].size < count
+      for coin in paid[at] {
+        (whole, is_estimate) = known[coin.event] else panic("that was just tested")
+        cents += nearest(whole * coin.left, coin.of) - nearest(whole * (coin.left - 1), coin.of)
+        if is_estimate { is_provisional = true }
+      }
+
+      known[at] = (cents, is_provisional)
+    }
+  }
+
+  known.map(cost => cost else fail Circular {})
+}
+
+test "a settlement agrees with the model" (terms: Terms, drawn: List<Event>) {
+  events = drawn.filter(is_possible)
+  grant = grant_of(terms, events)
+  costs = model_costs(events) catch Circular(_) {
+    expect settle(grant) fails :circular(_)
+    return
+  }
+
+  settled = settle(grant)
+  var spent = [0; 3], gains = [0; 3], reported = 0
+  for at, event in events {
+    :spend(head, kind, count) = event.act else continue
+    (cents, is_provisional) = costs[at]
+    expense = settled.expenses.first_where(found => found.id == "{at}") else panic("{at} is lost")
+    expect (expense.cost.units, expense.is_provisional) == (cents, is_provisional)
+    spent[Int(head)] += cents
+    if not is_provisional { gains[Int(head)] += budgeted(kind, count) - cents }
+    if event.on <= terms.report { reported += cents }
+  }
+
+  approved = [Int(terms.staff), Int(terms.travel), 0]
+  overruns = List.filled_by(3, at => max(spent[at] - approved[at], 0))
+  is_total_broken = overruns.sum() * 100 > approved.sum() * terms.total_percent
+  for at, line in settled.lines {
+    expect line.spending.cost.units == spent[at]
+    expect line.exchange.to_return.units == max(gains[at], 0)
+    expect line.exchange.to_absorb.units == max(-gains[at], 0)
+    must_ask = overruns[at] * 100 > approved[at] * terms.into_percent
+      or (overruns[at] > 0 and is_total_broken)
+    expect settled.consent.verdicts[at].needs_consent() == must_ask
+  }
+
+  spare = List.filled_by(3, at => max(approved[at] - spent[at] - max(gains[at], 0), 0))
+  expect settled.consent.uncovered.units == max(overruns.sum() - spare.sum(), 0)
+  expect settled.restatement.reports[0].total.spending.cost.units == reported
+}
+
+// The model's test shows when a grant is refused as circular.
+fn settle_unless_circular(grant: Grant) -> Settlement? {
+  settle(grant) catch :circular(_) { return none }
+}
+
+test "every cent and every coin is accounted for" (terms: Terms, drawn: List<Event>) {
+  grant = grant_of(terms, drawn.filter(is_possible))
+  settled = settle_unless_circular(grant) else return
+  funds = settled.funds
+  expect funds.installments + funds.advanced + funds.gain_converting_back
+    == funds.spent + funds.held_abroad + funds.held_in_euros
+
+  for _, payment in settled.payments {
+    expect payment.sources.sum(source => source.cost) + (payment.advance?.cost else 0)
+      == payment.cost
+    expect payment.sources.sum(source => source.amount.units)
+        + (payment.advance?.amount.units else 0)
+      == payment.paid.units
+    for amount in [payment.paid, payment.bought else payment.paid] {
+      expect settled.accounts.count(account => account.balance.currency == amount.currency) == 1
+    }
+  }
+
+  moves = settled.consent.transfers
+  expect moves.sum(move => move.amount) + settled.consent.uncovered == settled.consent.overrun
+  for verdict in settled.consent.verdicts {
+    expect moves.filter(move => move.from == verdict.line).sum(move => move.amount) == verdict.gives
+    expect moves.filter(move => move.to == verdict.line).sum(move => move.amount) <= verdict.overrun
+  }
+}
+
+test "what happens later never changes a final cost" (terms: Terms, drawn: List<Event>, on: Day) {
+  grant = grant_of(terms, drawn.filter(is_possible))
+  later = settle_unless_circular(grant) else return
+  for expense in settle(grant.as_of(day(on))).expenses {
+    expect expense.is_provisional or later.expenses.has(expense)
+  }
+}
