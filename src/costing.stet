@@ -1,11 +1,9 @@
 // Works out what each payment really cost in euros, by following its funding back to them.
-import graph
 import ./budgets { Budget }
 import ./fifo { Draw, Units }
 import ./journal { Entry }
 import ./ledger { Ledger }
 import ./money { Cost, Euros, Money, euro }
-import ./problems { Problem }
 
 // A provisional cost includes an estimate at a budgeted rate, in place of a missing conversion.
 pub data Value { cost: Cost, is_provisional: Bool }
@@ -48,8 +46,6 @@ pub fn held_cost(source: Entry, paid: Value, left: Units) -> Cost {
   worth(cost, size, left)
 }
 
-fn pays_foreign(entry: Entry) -> Bool { entry.payment() is some(paid) and paid.currency != euro }
-
 // The budgeted value of the part of an entry's payment that has no conversion behind it. Euros need
 // none, so they're never estimated.
 pub fn estimate(entry: Entry, unfunded: Units, versions: [Budget]) -> Cost {
@@ -62,7 +58,7 @@ pub fn estimate(entry: Entry, unfunded: Units, versions: [Budget]) -> Cost {
 spec fn is_marked_rightly(books: Ledger, known: [Value?], at: Int) -> Bool {
   draws = books.fundings[at].draws
   known[at] is some(value)
-    and if pays_foreign(books.entries[at]) {
+    and if books.entries[at].pays_foreign() {
       (every draw in draws { draw.lot < known.size and known[draw.lot] is not none })
         and value.is_provisional
           == (books.fundings[at].unfunded > 0
@@ -79,7 +75,7 @@ pub fn values(books: Ledger, versions: [Budget]) -> List<Value> {
   claim if succeeds {
     result.size == books.entries.size and every at in 0..result.size {
       result[at].is_provisional
-        == (pays_foreign(books.entries[at])
+        == (books.entries[at].pays_foreign()
           and (books.fundings[at].unfunded > 0
             or any draw in books.fundings[at].draws { result[draw.lot].is_provisional }))
     }
@@ -127,15 +123,6 @@ fn value_of(books: Ledger, versions: [Budget], known: [Value?], at: Size) -> Val
 // The entries' positions, each after those that its cost depends on. The order of dates won't do,
 // since a conversion can repay an earlier advance.
 fn sources_first(books: Ledger) -> List<Size> {
-  depends_on = graph.Graph.filled_by(books.entries.size, (edges, at) => {
-    if pays_foreign(books.entries[at]) {
-      for draw in books.fundings[at].draws { edges.add(draw.lot) }
-    }
-  })
-
-  order = depends_on.reverse_toposort() catch cycle {
-    fail Problem.circular(cycle.nodes.sorted().map(node => books.entries[node].id()))
-  }
-
+  order = books.dependencies().reverse_toposort() catch _ { panic("a ledger has no circles") }
   order.map(node => Size(node))
 }

@@ -77,9 +77,10 @@ test "a currency that's only passed through needs a rate only if it's unfunded" 
   expect costs(grant) == "120.00"
 }
 
-test "conversions that only pay for each other are refused" {
+test "an advance isn't repaid by changing its own leftovers back" {
   var grant = samples.grant()
   convert(edit grant, "c1", 1, "USD 100", "KES 10000")
-  convert(edit grant, "c2", 2, "KES 10000", "USD 100")
-  expect costs(grant) fails :circular(["c1", "c2"])
+  spend(edit grant, "e1", 2, "staff", "KES 7500")
+  convert(edit grant, "c2", 3, "KES 2500", "USD 24")
+  expect costs(grant) == "60.00?"
 }

@@ -55,6 +55,8 @@ pub fn Entry.payment(self) -> Amount? {
   }
 }
 
+pub fn Entry.pays_foreign(self) -> Bool { @payment() is some(paid) and paid.currency != euro }
+
 pub fn Entry.received_in(self, currency: Currency) -> Units {
   match self {
     :installment(installment) if currency == euro => installment.amount.units

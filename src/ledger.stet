@@ -2,7 +2,8 @@
 //
 // A currency's first unit paid is its first unit received, whichever is dated earlier. So a receipt
 // first repays anything that the nonprofit advanced before it came.
-import ./fifo { Funding, Queue, Units }
+import graph { Graph }
+import ./fifo { Draw, Funding, Queue, Units }
 import ./journal { Entry }
 import ./money { Currency, Money, euro }
 
@@ -14,6 +15,8 @@ pub data Ledger {
   entries: List<Entry>,
   fundings: List<Funding>,  // where the entry's payment came from
   left: List<Units>,        // what remains of the entry's receipt
+  // parts of receipts that are held too, since their match was a circle
+  unmatched: List<Draw> = [],
   accounts: List<Account>,
 } where fundings.size == entries.size and left.size == entries.size
 
@@ -40,7 +43,37 @@ pub fn Ledger.of(entries: [Entry]) -> Ledger {
     accounts.push(match_currency(entries, currency, edit fundings, edit left))
   }
 
-  Ledger { entries: copy entries, fundings, left, accounts }
+  var books = Ledger { entries: copy entries, fundings, left, accounts }
+  books.undo_circles()
+  books
+}
+
+// Leads from each entry to those that its cost depends on. A payment in euros depends on none.
+pub fn Ledger.dependencies(self) -> Graph {
+  Graph.filled_by(@entries.size, (edges, at) => {
+    if @entries[at].pays_foreign() {
+      for draw in @fundings[at].draws { edges.add(draw.lot) }
+    }
+  })
+}
+
+// An advance can't be repaid out of its own proceeds, as when the nonprofit's own dollars buy
+// shillings and the leftovers are changed back. No euros are behind such a match, so it's undone.
+fn Ledger.undo_circles(edit self) {
+  circles = @dependencies().strongly_connected_components().labels
+  for at in 0..@fundings.size {
+    var kept = List<Draw>()
+    for draw in copy @fundings[at].draws {
+      if draw.lot > at and circles[draw.lot] == circles[at] {
+        @fundings[at].unfunded += draw.units
+        @unmatched.push(draw)
+      } else {
+        kept.push(draw)
+      }
+    }
+
+    @fundings[at].draws = kept
+  }
 }
 
 // Euros, and then the other currencies as they first appear.

@@ -4,7 +4,7 @@ import ./grants { Conversion, Expense, Grant, Installment, Report }
 import ./limits { Limit, Limits }
 import ./money { Currency, Euros, Money }
 import ./samples { day }
-import ./settlement { Settlement, settle }
+import ./settlement { settle }
 
 // The amounts are tiny and the days are few, so that rounding, ties and shortfalls are common.
 type Coins = Int where 1 <= it <= 20
@@ -77,7 +77,6 @@ fn budgeted(kind: Kind, coins: Int) -> Int { nearest(coins * 200, kind.per_200_c
 
 // A coin is the event that bought it, and how many of that event's coins are left with it.
 data Coin { event: Int, left: Int, of: Int }
-data Circular {}
 
 // The coins that each event paid with, of a currency other than euros.
 fn coins_paid(events: [Event]) -> List<List<Coin>> {
@@ -100,7 +99,20 @@ fn coins_paid(events: [Event]) -> List<List<Coin>> {
     }
   }
 
-  paid
+  // A coin from a later event doesn't count if the payer's own money is behind it.
+  List.filled_by(events.size, at => paid[at].filter(coin => {
+    (events[coin.event].on, coin.event) < (events[at].on, at) or not is_behind(paid, at, coin.event)
+  }))
+}
+
+fn is_behind(paid: [List<Coin>], source: Int, event: Int) -> Bool {
+  var found: List<Int> = [event], next = 0
+  while next < found.size {
+    for coin in paid[found[next]] { found.push_unique(coin.event) }
+    next += 1
+  }
+
+  found.has(source)
 }
 
 fn outlay(event: Event) -> (Kind, Int)? {
@@ -130,17 +142,13 @@ fn model_costs(events: [Event]) -> List<(Int, Bool)> {
     }
   }
 
-  known.map(cost => cost else fail Circular {})
+  known.map(cost => cost else panic("the model has a circle"))
 }
 
 test "a settlement agrees with the model" (terms: Terms, drawn: List<Event>) {
   events = drawn.filter(is_possible)
   grant = grant_of(terms, events)
-  costs = model_costs(events) catch Circular(_) {
-    expect settle(grant) fails :circular(_)
-    return
-  }
-
+  costs = model_costs(events)
   settled = settle(grant)
   var spent = [0; 3], gains = [0; 3], reported = 0
   for at, event in events {
@@ -170,14 +178,9 @@ test "a settlement agrees with the model" (terms: Terms, drawn: List<Event>) {
   expect settled.restatement.reports[0].total.spending.cost.units == reported
 }
 
-// The model's test shows when a grant is refused as circular.
-fn settle_unless_circular(grant: Grant) -> Settlement? {
-  settle(grant) catch :circular(_) { return none }
-}
-
 test "every cent and every coin is accounted for" (terms: Terms, drawn: List<Event>) {
   grant = grant_of(terms, drawn.filter(is_possible))
-  settled = settle_unless_circular(grant) else return
+  settled = settle(grant)
   funds = settled.funds
   expect funds.installments + funds.advanced + funds.gain_converting_back
     == funds.spent + funds.held_abroad + funds.held_in_euros
@@ -203,7 +206,7 @@ test "every cent and every coin is accounted for" (terms: Terms, drawn: List<Eve
 
 test "what happens later never changes a final cost" (terms: Terms, drawn: List<Event>, on: Day) {
   grant = grant_of(terms, drawn.filter(is_possible))
-  later = settle_unless_circular(grant) else return
+  later = settle(grant)
   for expense in settle(grant.as_of(day(on))).expenses {
     expect expense.is_provisional or later.expenses.has(expense)
   }

@@ -12,7 +12,6 @@ pub type Problem =
   | no_rate(id: Text, currency: Currency)
   | same_currency(id: Text)
   | same_period(through: Date)
-  | circular(ids: List<Text>)
   | too_large
 
 pub Problem is Shown {
@@ -27,8 +26,6 @@ pub Problem is Shown {
       :no_rate(id, currency) => "{id} needs a rate for {currency}, and no approved budget has one"
       :same_currency(id) => "{id} sells and buys the same currency"
       :same_period(through) => "two reports end on {through}"
-      :circular(ids) => "the conversions {ids.join(", ")} pay for each other, so record the one "
-        + "that first bought the money"
       :too_large => "the amounts are too large to add up"
     }
   }

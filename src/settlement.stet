@@ -149,6 +149,10 @@ fn funds(grant: Grant, books: Ledger, values: [Value]) -> Funds {
     }
   }
 
+  for draw in books.unmatched {
+    held_abroad += costing.draw_cost(books.entries[draw.lot], values[draw.lot], draw)
+  }
+
   in_euros = books.accounts.first_where(account => account.balance.currency == euro)
     else panic("a ledger always has an account in euros")
   Funds {
