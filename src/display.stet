@@ -1,0 +1,189 @@
+// A settlement as plain text, for trustees to read.
+import printf
+import unicode { Align }
+import ./consent { Reason, Verdict }
+import ./exchange { Outcome }
+import ./money { Cost, Euros, Money }
+import ./restatement { Figures }
+import ./settlement { Settlement }
+
+const provisional_mark = "provisional"
+
+pub fn summary(settled: Settlement) -> Text {
+  sections = [
+    printf.replace_control_chars(settled.name) + "\nAmounts are in euros unless marked.\n",
+    consent_section(settled),
+    transfers_section(settled),
+    exchange_section(settled),
+    reports_section(settled),
+    accounts_section(settled),
+    funds_section(settled),
+  ]
+
+  sections.filter(text => not text.is_empty()).join("\n")
+}
+
+fn consent_section(settled: Settlement) -> Text {
+  var rows: List<List<Text>> = [["Line", "Approved", "Spent", "Over", "Limit", "Consent"]]
+  due_to_rates = Set.of(settled.due_to_rates)
+  for at, verdict in settled.consent.verdicts {
+    spent = settled.lines[at].spending
+    rows.push([
+      verdict.line,
+      optional_euros(verdict.approved),
+      euros(spent.cost),
+      euros(verdict.overrun),
+      optional_euros(verdict.may_receive),
+      answer(verdict, due_to_rates.has(verdict.line)),
+      mark(spent.is_provisional),
+    ])
+  }
+
+  review = settled.consent
+  rows.push([
+    "Total",
+    euros(review.verdicts.sum(verdict => verdict.approved else 0)),
+    euros(settled.funds.spent),
+    euros(review.overrun),
+    optional_euros(review.may_move),
+  ])
+  section("Against the budget approved on {settled.budget_approved}", rows, 1, 4)
+}
+
+fn answer(verdict: Verdict, is_due_to_rates: Bool) -> Text {
+  if not verdict.needs_consent() { return "not needed" }
+  reasons = verdict.reasons.map(reason => explain(reason, verdict)).join("; ")
+  "NEEDED{if is_due_to_rates { " at the real rates" } else { "" }}: {reasons}"
+}
+
+fn explain(reason: Reason, verdict: Verdict) -> Text {
+  match reason {
+    :not_in_budget => "not in this budget"
+    :receives_too_much => "over its limit"
+    :gives_too_much =>
+      "gives {euros(verdict.gives)}, and may give {optional_euros(verdict.may_give)}"
+    :total_too_high => "the total is over its limit"
+  }
+}
+
+fn transfers_section(settled: Settlement) -> Text {
+  review = settled.consent
+  if review.overrun == 0 { return "" }
+  var rows: List<List<Text>> = [["From", "To", "Amount", "Approval"]]
+  for transfer in review.transfers {
+    approval = if transfer.needs_consent { "NEEDED" } else { "not needed" }
+    rows.push([transfer.from, transfer.to, euros(transfer.amount), approval])
+  }
+
+  var text = if review.transfers.is_empty() {
+    Text("")
+  } else {
+    section("Proposed transfers", rows, 2, 1)
+  }
+
+  if review.uncovered > 0 {
+    text += "OVER BUDGET: no line can cover {euros(review.uncovered)}, "
+    text += "so the nonprofit pays that unless the donor adds it.\n"
+  }
+
+  text
+}
+
+fn exchange_section(settled: Settlement) -> Text {
+  var rows: List<List<Text>> = [
+    ["Line", "At budget rates", "Real cost", "To return", "To absorb", "Unsettled"],
+  ]
+  for line in settled.lines {
+    spent = line.spending
+    rows.push(
+      [line.line, euros(spent.at_budget_rates), euros(spent.cost)]
+        + outcome_cells(line.exchange)
+        + [mark(spent.is_provisional)]
+    )
+  }
+
+  if settled.converted_back != Outcome { to_return: 0, to_absorb: 0, unsettled: 0 } {
+    rows.push(["Changed back to euros", "", ""] + outcome_cells(settled.converted_back))
+  }
+
+  at_budget_rates = settled.lines.sum(line => line.spending.at_budget_rates)
+  rows.push(
+    ["Total", euros(at_budget_rates), euros(settled.funds.spent)] + outcome_cells(settled.exchange)
+  )
+  section("Exchange gains and losses", rows, 1, 5)
+}
+
+fn outcome_cells(outcome: Outcome) -> List<Text> {
+  [euros(outcome.to_return), euros(outcome.to_absorb), euros(outcome.unsettled)]
+}
+
+fn reports_section(settled: Settlement) -> Text {
+  if settled.restatement.reports.is_empty() { return "" }
+  var rows: List<List<Text>> = [["Report", "Through", "Line", "Reported", "Restated", "Adjustment"]]
+  for report in settled.restatement.reports {
+    for line, figures in report.lines {
+      rows.push([report.id, "{report.through}", line] + figure_cells(figures))
+    }
+
+    rows.push([report.id, "{report.through}", "Total"] + figure_cells(report.total))
+  }
+
+  rest = settled.restatement.unreported
+  rows.push(["Not yet reported", "", "", "", euros(rest.cost), "", mark(rest.is_provisional)])
+  section("Restated reports", rows, 3, 3)
+}
+
+fn figure_cells(figures: Figures) -> List<Text> {
+  spent = figures.spending
+  [
+    euros(figures.reported),
+    euros(spent.cost),
+    euros(figures.adjustment),
+    mark(spent.is_provisional),
+  ]
+}
+
+fn accounts_section(settled: Settlement) -> Text {
+  var rows: List<List<Text>> = [["Currency", "Received", "Spent", "Converted", "Balance"]]
+  for account in settled.accounts {
+    amounts = [account.received, account.spent, account.converted, account.balance]
+    note: Text = if account.balance.units < 0 { "advanced by the nonprofit" } else { "" }
+    rows.push(
+      [Text(account.balance.currency)]
+        + amounts.map(amount => amount.number().with_commas())
+        + [note]
+    )
+  }
+
+  section("Each currency, in its own units", rows, 1, 4)
+}
+
+fn funds_section(settled: Settlement) -> Text {
+  funds = settled.funds
+  rows: List<List<Text>> = [
+    ["  Installments", euros(funds.installments)],
+    ["+ Advanced in other currencies", euros(funds.advanced)],
+    ["+ Gained by changing back", euros(funds.gain_converting_back)],
+    ["- Spent", euros(funds.spent)],
+    ["- Held in other currencies, at cost", euros(funds.held_abroad)],
+    ["= Held in euros", euros(funds.held_in_euros)],
+  ]
+
+  section("Where the euros are", rows, 1, 1)
+}
+
+// A titled table, which begins with `words` columns of text and then has `numbers` of amounts.
+fn section(title: Str, rows: [List<Text>], words: Size, numbers: Size) -> Text {
+  alignments = List.filled(words, Align.left) + List.filled(numbers, Align.right)
+  "## {title}\n{unicode.format_table(rows, alignments)}"
+}
+
+fn euros(amount: Euros) -> Text { amount.text().with_commas() }
+
+fn optional_euros(amount: Cost?) -> Text {
+  if amount is some(known) { euros(known) } else { "none" }
+}
+
+fn mark(is_provisional: Bool) -> Text {
+  if is_provisional { provisional_mark } else { "" }
+}
