@@ -3,11 +3,11 @@ import printf
 import unicode { Align }
 import ./consent { Reason, Verdict }
 import ./exchange { Outcome }
-import ./money { Cost, Euros, Money }
+import ./money { Cost, Euros, Money, euro }
 import ./restatement { Figures }
 import ./settlement { Settlement }
-
-const provisional_mark = "provisional"
+import ./spending { CostedExpense }
+import ./tracing { Payment }
 
 pub fn summary(settled: Settlement) -> Text {
   sections = [
@@ -172,12 +172,58 @@ fn funds_section(settled: Settlement) -> Text {
   section("Where the euros are", rows, 1, 1)
 }
 
+pub fn expenses(costed: [CostedExpense]) -> Text {
+  var rows: List<List<Text>> = [
+    ["Expense", "Date", "Line", "Amount", "At budget rates", "Real cost", "Gain"],
+  ]
+  for expense in costed {
+    rows.push([
+      expense.id,
+      "{expense.date}",
+      expense.line,
+      with_currency(expense.amount),
+      euros(expense.at_budget_rates),
+      euros(expense.cost),
+      euros(expense.difference().gain),
+      mark(expense.is_provisional),
+    ])
+  }
+
+  section("Expenses, with their costs in euros", rows, 3, 4)
+}
+
+pub fn trail(payments: [Payment]) -> Text { payments.map(payment_section).join("\n") }
+
+fn payment_section(payment: Payment) -> Text {
+  var rows: List<List<Text>> = [["Funded by", "Date", "Amount", "Euros"]]
+  for source in payment.sources {
+    note: Text = if source.date > payment.date { "repaid an advance" } else { "" }
+    rows.push([source.id, "{source.date}", with_currency(source.amount), euros(source.cost), note])
+  }
+
+  if payment.advance is some(advance) {
+    note: Text = if advance.amount.currency == euro { "" } else { "at the budgeted rate" }
+    rows.push(["An advance", "", with_currency(advance.amount), euros(advance.cost), note])
+  }
+
+  paid = with_currency(payment.paid)
+  rows.push(["Total", "", paid, euros(payment.cost), mark(payment.is_provisional)])
+  action = if payment.bought is some(bought) {
+    "changed {paid} into {with_currency(bought)}"
+  } else {
+    "spent {paid}"
+  }
+
+  section("{printf.replace_control_chars(payment.id)} {action} on {payment.date}", rows, 2, 2)
+}
+
 // A titled table, which begins with `words` columns of text and then has `numbers` of amounts.
 fn section(title: Str, rows: [List<Text>], words: Size, numbers: Size) -> Text {
   alignments = List.filled(words, Align.left) + List.filled(numbers, Align.right)
   "## {title}\n{unicode.format_table(rows, alignments)}"
 }
 
+fn with_currency(amount: Money) -> Text { "{amount.currency} {amount.number().with_commas()}" }
 fn euros(amount: Euros) -> Text { amount.text().with_commas() }
 
 fn optional_euros(amount: Cost?) -> Text {
@@ -185,5 +231,5 @@ fn optional_euros(amount: Cost?) -> Text {
 }
 
 fn mark(is_provisional: Bool) -> Text {
-  if is_provisional { provisional_mark } else { "" }
+  if is_provisional { "provisional" } else { "" }
 }

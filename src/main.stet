@@ -17,7 +17,11 @@ data Options {
 }
 
 type Command =
-  | settle(file: cli.File)  // show consent, transfers, gains, losses, reports and balances
+  | settle(file: cli.File)           // show consent, transfers, gains, losses, reports and balances
+  | expenses(file: cli.File)         // list each expense's real cost
+  | trace(file: cli.File, id: Text)  // follow an expense or a conversion back to the installments
+
+data UnknownId { id: Text }
 
 Options is cli.Cli {
   as_of as "--as-of DATE", is_json as "--json", command as "COMMAND"
@@ -34,6 +38,14 @@ fn output(options: Options) -> Text {
       settled = read_settlement(file, options.as_of)
       if options.is_json { json.encode(settled) + "\n" } else { display.summary(settled) }
     }
+    :expenses(file) => {
+      expenses = read_settlement(file, options.as_of).expenses
+      if options.is_json { json.encode(expenses) + "\n" } else { display.expenses(expenses) }
+    }
+    :trace(file, id) => {
+      trail = read_settlement(file, options.as_of).trace(id) else fail UnknownId { id }
+      if options.is_json { json.encode(trail) + "\n" } else { display.trail(trail) }
+    }
   }
 }
 
@@ -46,6 +58,7 @@ fn main() -> u8 {
   text = output(options) catch e {
     return match e {
       Problem(problem) => report_error(1, "{problem}")
+      UnknownId(unknown) => report_error(1, "there's no expense or conversion {unknown.id}")
       io.Error(failure) => report_error(2, "{failure}")
     }
   }

@@ -33,6 +33,47 @@ test "an overrun that no line can cover is called out" with scenarios {
   })
 }
 
+test "the expenses are listed with their real costs" with scenarios {
+  with_example(() => {
+    expect run_command("expenses grant --as-of 2026-02-27").stdout == """
+      ## Expenses, with their costs in euros
+      Expense  Date        Line                 Amount  At budget rates  Real cost    Gain
+      e1       2026-02-02  equipment      EUR 4,800.00         4,800.00   4,800.00    0.00
+      e2       2026-02-27  mappers    KES 1,260,000.00         9,000.00   8,689.66  310.34
+
+      """
+    expect run_command("expenses grant").stdout.ends_with("12.64  provisional\n")
+    expect run_command("expenses grant --json").stdout.ends_with(`"is_provisional":true}]` + "\n")
+  })
+}
+
+test "an expense is traced back to the installments" with scenarios {
+  with_example(() => {
+    expect run_command("trace grant e6").stdout == """
+      ## e6 spent KES 420,000.00 on 2026-07-03
+      Funded by   Date                Amount     Euros
+      c6          2026-04-20  KES 200,000.00  1,415.93
+      An advance              KES 220,000.00  1,571.43  at the budgeted rate
+      Total                   KES 420,000.00  2,987.36  provisional
+
+      ## c6 changed USD 8,400.00 into KES 1,130,000.00 on 2026-04-20
+      Funded by  Date              Amount     Euros
+      c4         2026-04-16  USD 8,400.00  8,000.00
+      Total                  USD 8,400.00  8,000.00
+
+      ## c4 changed EUR 15,000.00 into USD 15,750.00 on 2026-04-16
+      Funded by  Date               Amount      Euros
+      i1         2026-01-15     EUR 200.00     200.00
+      i2         2026-04-15  EUR 14,800.00  14,800.00
+      Total                  EUR 15,000.00  15,000.00
+
+      """
+    expect run_command("trace grant e1 --json").stdout.contains(`"sources":[{"id":"i1"`)
+    expect run_command("trace grant e9")
+      == CommandResult { exit_code: 1, stderr: "grantfx: there's no expense or conversion e9\n" }
+  })
+}
+
 test "a bad grant exits with 1, and a bad file or option with 2" with scenarios {
   with_example(() => {
     expect run_command("settle grant --as-of 2025-01-01")

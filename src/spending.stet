@@ -1,10 +1,11 @@
 // Expenses with their budgeted and real costs, and their totals.
+import json { Json }
 import time { Date }
 import ./budgets { Id }
 import ./exchange { Difference }
 import ./money { Cost, Euros, Money }
 
-pub data CostedExpense {
+pub data CostedExpense is Json {
   id: Id,
   date: Date,
   line: Id,

@@ -1,5 +1,6 @@
 // The audit trail, from an expense back through its conversions to the donor's installments.
 import graph
+import json { Json }
 import time { Date }
 import ./budgets { Budget, Id }
 import ./costing { Value }
@@ -15,7 +16,7 @@ pub data Source { id: Id, date: Date, amount: Money, cost: Cost }
 pub data Advance { amount: Money, cost: Cost }
 
 // An expense, or a conversion if `bought` isn't none.
-pub data Payment {
+pub data Payment is Json {
   id: Id,
   date: Date,
   paid: Money,
