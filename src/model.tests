@@ -10,6 +10,7 @@ import ./settlement { settle }
 type Coins = Int where 1 <= it <= 20
 type Day = Int where 1 <= it <= 6
 type Cents = Int where 0 <= it <= 60
+type Shift = Int where 50 <= it <= 58  // Coins times 2 to this power still fit in an Int.
 type Head = staff | travel | drones
 
 table Kind | code: Currency | per_200_cents: Int {
@@ -210,4 +211,19 @@ test "what happens later never changes a final cost" (terms: Terms, drawn: List<
   for expense in settle(grant.as_of(day(on))).expenses {
     expect expense.is_provisional or later.expenses.has(expense)
   }
+}
+
+test "huge amounts are settled or refused, and never overflow" (
+  terms: Terms,
+  drawn: List<Event>,
+  shift: Shift,
+) {
+  factor = 1 << shift
+  var grant = grant_of(terms, drawn.filter(is_possible))
+  for edit installment in grant.installments { installment.amount *= factor }
+  for edit conversion in grant.conversions { conversion.sold.units *= factor }
+  for edit expense in grant.expenses { expense.amount.units *= factor }
+  funds = (settle(grant) catch :too_large { return }).funds
+  expect funds.installments + funds.advanced + funds.gain_converting_back
+    == funds.spent + funds.held_abroad + funds.held_in_euros
 }
