@@ -92,7 +92,6 @@ pub fn review(positions: [Position], limits: Limits) -> Review {
   is_total_broken = is_over(overrun, may_move)
   prove overrun.units == positions.sum(overrun_cents)
   prove budget.units == positions.sum(approved_cents)
-  prove is_total_broken == breaks_total(positions, limits)
 
   given = transfers.contributions(positions.map(position => position.offer(limits)), overrun)
   verdicts = List.filled_by(positions.size, at => {

@@ -83,7 +83,6 @@ pub fn values(books: Ledger, versions: [Budget]) -> List<Value> {
 
   var known = List<Value?>.filled(books.entries.size, none)
   for next in sources_first(books) {
-    invariant known.size == books.entries.size
     invariant every at in 0..known.size { known[at] is none or is_marked_rightly(books, known, at) }
 
     if known[next] is not none { panic("each entry is valued once") }

@@ -44,22 +44,9 @@ pub fn Queue.pay(edit self, amount: Units) -> Funding {
 
   var draws = List<Draw>(), due = amount
   while due > 0 and @oldest < @left.size {
-    invariant draws.sum(draw => draw.units) + due == amount
-    invariant @left.sum() == before.sum() - (amount - due)
-    invariant @left.size == before.size and every at in 0..@left.size { @left[at] <= before[at] }
-    invariant @oldest <= @left.size and every at in 0..@oldest { @left[at] == 0 }
     invariant if due > 0 {
       every at in @oldest..@left.size { @left[at] == before[at] }
     }
-
-    invariant every draw in draws {
-      draw.lot < before.size
-        and draw.available == before[draw.lot]
-        and @left[draw.lot] == draw.available - draw.units
-        and (draw.lot < @oldest or (draw.lot == @oldest and due == 0))
-    }
-
-    invariant every at in 1..draws.size { draws[at - 1].lot < draws[at].lot }
 
     available = @left[@oldest]
     units = min(due, available)

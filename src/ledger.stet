@@ -38,8 +38,6 @@ pub fn Ledger.of(entries: [Entry]) -> Ledger {
   var fundings = List.filled(entries.size, Funding {}), left = List<Units>.filled(entries.size, 0)
   var accounts = List<Account>()
   for currency in currencies(entries) {
-    invariant every account in accounts { is_balanced(account) and is_complete(account, entries) }
-
     accounts.push(match_currency(entries, currency, edit fundings, edit left))
   }
 

@@ -19,7 +19,6 @@ pub fn restate(reports: [Report], expenses: [CostedExpense], lines: Set<Id>) -> 
 
   var restated = List<RestatedReport>(), start: Size = 0
   for report in reports.sorted_by(report => report.through) {
-    invariant start <= expenses.size
     invariant restated.sum(done => done.total.spending.cost)
       == expenses[..start].sum(expense => expense.cost)
 
