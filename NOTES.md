@@ -27,3 +27,32 @@ SPEC.md is silent on these. Each says what the program does today.
 6. **No euro is promised twice.** A transfer never takes money that's spent, or that has to go back
    to the donor as a gain.
 7. **Restating loses no expense.** Each is in exactly one report's period, or not yet reported.
+
+## Other rules
+- Within a day, conversions are paid before expenses, and each kind keeps the file's order.
+- A conversion has one cost, however many earlier ones funded it. If any of it is provisional, so is
+  all that it paid for.
+- The unfunded part of a payment is estimated at the budgeted rate, and its currency's balance goes
+  negative. An expense in euros needs no conversion, so it's never provisional.
+- An advance isn't repaid by changing its own proceeds back, since no euros are behind that. That
+  part stays provisional for good, and the money that came back counts as held.
+- Euros are rounded to the nearest cent, with a half going up. A draw on a conversion costs the fall
+  in the rounded worth of what's left, so equal expenses can differ by a cent.
+- A gain is an expense's value at the budgeted rate, less its real cost. Money that's still held has
+  none. Changing money back into euros gains or loses against what it cost, apart from any line.
+- A revised budget that leaves a rate out keeps the old one. Before any rate was approved, the first
+  one applies. An expense in a currency with no approved rate is refused.
+- Of two budgets approved on one day, the later in the file counts. The clock is never read, so a
+  date in the future counts unless `--as-of` leaves it out.
+- A transfer is implied by a line's overrun. Reaching a limit exactly needs no consent. If the total
+  limit is broken, every line with an overrun needs it.
+- Provisional costs count toward the limits, and their lines are marked.
+- Proposed transfers take from the lines with the most room, and go past what a line may give only
+  if there's no other way. They don't know what a line has yet to spend.
+- An overrun that no line can cover is reported as over budget. That alone doesn't flag a line.
+- Any spending on a line that's only in a draft, or in a replaced budget, needs consent. A line that's
+  in no budget at all is refused as a likely typo.
+- Installments, conversions and expenses share one set of ids. Their amounts are above zero, so
+  record a refund by lowering its expense.
+- Two reports can't end on the same day. A line that a report's `lines` leave out was reported as 0.
+- A field that the file format doesn't have is refused.
