@@ -26,7 +26,9 @@ to `settle`, which returns a `Settlement` or fails with a `Problem`. This is the
 ```stet
 settled = settlement.settle(Grant.from_json(file))
 for verdict in settled.consent.verdicts {
-  if verdict.needs_consent() { Console.print("ask about {verdict.line}: {verdict.overrun} over") }
+  if verdict.needs_consent() {
+    Console.print("ask about {verdict.line}: {verdict.overrun} over")
+  }
 }
 
 Console.print("return {settled.exchange.to_return}, absorb {settled.exchange.to_absorb}")
