@@ -103,3 +103,43 @@ test "a revised budget counts only once it's approved" {
   expect settle(grant).budget_approved == day(50)
   expect asked(grant.as_of(day(49))) == ["travel", "drones"]
 }
+
+// Lines of 500 euros each, all received, where a euro should buy KES 125. A line may go 10% over.
+fn shilling_grant(ids: [Id]) -> Grant {
+  var grant = samples.grant()
+  grant.budgets[0].rates["KES"] = 125
+  grant.budgets[0].lines = ids.map(id => Line { id, amount: 500 })
+  grant.limits.into_line = Limit { percent: 10 }
+  receive(edit grant, "i1", 1, Euros.units(500_00 * ids.size))
+  grant
+}
+
+// Lines a and b, after one conversion and then one expense of a's.
+fn after_a_spends(sold: Str, bought: Str, spent: Str) -> Grant {
+  var grant = shilling_grant(["a", "b"])
+  convert(edit grant, "c1", 2, sold, bought)
+  spend(edit grant, "e1", 3, "a", spent)
+  grant
+}
+
+test "a gain can't be both spent and returned" {
+  var grant = after_a_spends("EUR 500", "KES 75000", "KES 75000")
+  spend(edit grant, "e2", 3, "b", "EUR 500")
+  settled = settle(grant)
+  expect settled.funds.spent == 1000 and settled.exchange.to_return == 100
+  expect settled.consent.uncovered == 100
+  expect settled.consent.verdicts.map(verdict => verdict.overrun) == [100, 0]
+  expect settled.consent.verdicts.map(verdict => verdict.reasons) == [[:receives_too_much], []]
+  expect settled.due_to_rates == []
+  expect settled.consent.transfers == []
+}
+
+test "a gain that's still provisional isn't given to another line" {
+  var grant = after_a_spends("EUR 400", "KES 62400", "KES 62500")
+  spend(edit grant, "e2", 3, "b", "EUR 540")
+  settled = settle(grant)
+  expect settled.lines[0].spending.is_provisional and settled.lines[0].spending.cost == 400.80
+  expect settled.consent.verdicts[0].gives == 0
+  expect settled.consent.transfers == []
+  expect settled.consent.uncovered == 40
+}
