@@ -205,6 +205,28 @@ test "every cent and every coin is accounted for" (terms: Terms, drawn: List<Eve
   }
 }
 
+// This goes by the expenses, the budget and the transfers, and not by any line's totals or verdict.
+test "no euro is promised twice" (terms: Terms, drawn: List<Event>) {
+  grant = grant_of(terms, drawn.filter(is_possible))
+  settled = settle(grant)
+  var beyond_budget: Euros = 0
+  for head in Head.all {
+    own = settled.expenses.filter(expense => expense.line == head.name)
+    gain = own.sum(expense => expense.at_budget_rates - expense.cost)
+    final_gain = own
+      .filter(expense => not expense.is_provisional)
+      .sum(expense => expense.at_budget_rates - expense.cost)
+    committed = own.sum(expense => expense.cost) + max(max(gain, final_gain), 0)
+    approved = grant.budgets[0].lines.first_where(line => line.id == head.name)?.amount else 0
+    given =
+      settled.consent.transfers.filter(move => move.from == head.name).sum(move => move.amount)
+    expect given == 0 or committed + given <= approved
+    beyond_budget += committed - approved
+  }
+
+  expect settled.consent.uncovered == max(beyond_budget, 0)
+}
+
 test "what happens later never changes a final cost" (terms: Terms, drawn: List<Event>, on: Day) {
   grant = grant_of(terms, drawn.filter(is_possible))
   later = settle(grant)

@@ -2,7 +2,7 @@
 import json { Json }
 import time { Date }
 import ./budgets { Budget, Id }
-import ./consent { Position, Review }
+import ./consent { Position, Review, Verdict }
 import ./costing { Value }
 import ./exchange { Difference, Outcome }
 import ./grants { Grant }
@@ -45,8 +45,35 @@ pub data Funds {
 // One line's totals since the grant began.
 pub data SettledLine { line: Id, spending: Spending, exchange: Outcome }
 
+// A line's real cost and its gain held back. That covers both what it has spent and has to return,
+// and what its expenses would have cost at the budgeted rates.
+spec fn committed_cents(line: SettledLine) -> Int {
+  max(line.spending.cost.units + line.exchange.to_return.units, line.spending.at_budget_rates.units)
+}
+
+spec fn approved_cents(verdict: Verdict) -> Int {
+  if verdict.approved is some(amount) { amount.units } else { 0 }
+}
+
 // Fails with a Problem if the grant's records can't be settled.
 pub fn settle(grant: Grant) -> Settlement {
+  // The amount over budget is exactly what's committed beyond the approved budget.
+  claim if succeeds {
+    result.consent.uncovered.units
+      == max(result.lines.sum(committed_cents) - result.consent.verdicts.sum(approved_cents), 0)
+  }
+
+  // No euro is promised twice: all that a line has committed or gives comes out of its approved
+  // amount, or is shown as its overrun. A line that gives has no overrun.
+  claim if succeeds {
+    result.consent.verdicts.size == result.lines.size
+      and every at, verdict in result.consent.verdicts {
+        committed_cents(result.lines[at]) + verdict.gives.units
+          <= approved_cents(verdict) + verdict.overrun.units
+          and (verdict.gives == 0 or verdict.overrun == 0)
+      }
+  }
+
   grant.check()
   books = Ledger.of(journal.entries(grant))
   values = costing.values(books, grant.budgets)
