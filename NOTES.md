@@ -22,10 +22,11 @@ SPEC.md is silent on these. Each says what the program does today.
    among what it paid for and what's left of it.
 4. **An estimate is never shown as final.** An expense stays provisional until conversions lead
    all of it back to euros, and no gain or loss on it is settled until then.
-5. **We never miss a line that needs the donor's consent.** Limits are tested on all spending since
-   the grant began, against the last approved budget, and never against a draft.
-6. **No euro is promised twice.** A transfer never takes money that's spent, or that has to go back
-   to the donor as a gain.
+5. **We never miss a line that needs the donor's consent.** Limits are tested on all spending and
+   gains held back since the grant began, against the last approved budget, and never a draft.
+6. **No euro is promised twice.** A transfer never takes money that's spent or held back. The amount
+   over budget is exactly what real costs and gains held back together exceed the approved budget
+   by, or zero.
 7. **Restating loses no expense.** Each is in exactly one report's period, or not yet reported.
 
 ## Other rules
@@ -40,13 +41,17 @@ SPEC.md is silent on these. Each says what the program does today.
   in the rounded worth of what's left, so equal expenses can differ by a cent.
 - A gain is an expense's value at the budgeted rate, less its real cost. Money that's still held has
   none. Changing money back into euros gains or loses against what it cost, apart from any line.
+- A line's gain held back is the larger of its gain to return, and all its expenses' value at
+  budgeted rates less their real cost, provisional ones included. Holding it back settles nothing.
+- A line uses its real cost plus its gain held back. Its overrun is what it uses above its approved
+  amount, and it can give only what it doesn't use.
 - A revised budget that leaves a rate out keeps the old one. Before any rate was approved, the first
   one applies. An expense in a currency with no approved rate is refused.
 - Of two budgets approved on one day, the later in the file counts. The clock is never read, so a
   date in the future counts unless `--as-of` leaves it out.
 - A transfer is implied by a line's overrun. Reaching a limit exactly needs no consent. If the total
   limit is broken, every line with an overrun needs it.
-- Provisional costs count toward the limits, and their lines are marked.
+- Provisional costs and gains count toward the limits, and their lines are marked.
 - Proposed transfers take from the lines with the most room, and go past what a line may give only
   if there's no other way. They don't know what a line has yet to spend.
 - An overrun that no line can cover is reported as over budget. That alone doesn't flag a line.

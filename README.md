@@ -69,11 +69,15 @@ open questions against your grant agreement.
   funded by a provisional conversion. Netting leaves whatever is so marked out of the gain to
   return and the loss to absorb. Working out each gain is only tested.
 - The budget that's chosen is approved, and none was approved later.
-- Given each line's approved amount, spending and limits, it's flagged exactly when it breaks its
-  own limit, has overrun while the total limit is broken, or has spent without being in the budget.
-  No line gives money that it has spent or has to return, and all overruns are given by other lines
-  or reported as uncovered. Adding up a line's spending, finding its limits and pairing lines into
-  transfers are only tested.
+- A line holds back its gain to return, or its net gain on all its expenses if that's more. Its
+  overrun is what its real cost and that gain exceed its approved amount by. No line gives money
+  that it has spent or holds back, and all overruns are given by other lines or reported as over
+  budget. The amount over budget is exactly what all real costs and gains held back exceed the
+  lines' approved amounts by, or zero. Adding up a line's expenses, looking up its approved amount
+  and pairing lines into transfers are only tested.
+- Given each line's approved amount, spending, gain held back and limits, it's flagged exactly when
+  it breaks its own limit, has overrun while the total limit is broken, or has overrun without being
+  in the budget. Finding its limits, and telling whether the real rates are why, are only tested.
 - The restated reports and what's not yet reported add up to the cost of all expenses. Which report
   an expense falls in is only tested.
 

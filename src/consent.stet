@@ -6,7 +6,7 @@ import ./money { Cost, Euros }
 import ./transfers { Offer }
 
 // Where a line stands. `approved` is none if the budget doesn't have the line.
-pub data Position { line: Id, approved: Cost?, spent: Cost, gain_to_return: Cost }
+pub data Position { line: Id, approved: Cost?, spent: Cost, gain_held_back: Cost }
 
 pub type Reason = not_in_budget | receives_too_much | gives_too_much | total_too_high
 
@@ -14,6 +14,7 @@ pub type Reason = not_in_budget | receives_too_much | gives_too_much | total_too
 pub data Verdict {
   line: Id,
   approved: Cost?,
+  gain_held_back: Cost = 0,  // A settlement that was saved without this still opens.
   overrun: Cost,
   may_receive: Cost?,
   gives: Cost,
@@ -35,12 +36,13 @@ pub data Review {
 pub fn Verdict.needs_consent(self) -> Bool { not @reasons.is_empty() }
 
 fn Position.budget(self) -> Cost { @approved else 0 }
-fn Position.overrun(self) -> Cost { max(@spent - @budget(), 0) }
 
-// A gain is unspent, but it goes back to the donor, so it can't cover another line too.
+// A gain is unspent, but it may go back to the donor, so it can't pay for anything else too.
+fn Position.used(self) -> Cost { @spent + @gain_held_back }
+fn Position.overrun(self) -> Cost { max(@used() - @budget(), 0) }
+
 fn Position.offer(self, limits: Limits) -> Offer {
-  unspent = max(@budget() - @spent, 0)
-  spare = max(unspent - @gain_to_return, 0)
+  spare = max(@budget() - @used(), 0)
   may_give = limits.out_of(@line).allowance(@budget())
   Offer { spare, free: min(spare, may_give else spare) }
 }
@@ -49,8 +51,12 @@ spec fn approved_cents(position: Position) -> Int {
   if position.approved is some(amount) { amount.units } else { 0 }
 }
 
+spec fn used_cents(position: Position) -> Int {
+  position.spent.units + position.gain_held_back.units
+}
+
 spec fn overrun_cents(position: Position) -> Int {
-  max(position.spent.units - approved_cents(position), 0)
+  max(used_cents(position) - approved_cents(position), 0)
 }
 
 spec fn breaks_total(positions: [Position], limits: Limits) -> Bool {
@@ -74,17 +80,25 @@ pub fn review(positions: [Position], limits: Limits) -> Review {
         == must_ask(positions[at], limits, verdict.gives, breaks_total(positions, limits))
   }
 
-  // No line gives money that it has spent or has to return.
+  // A line's overrun is what it uses above its approved amount.
+  claim every at, verdict in result.verdicts {
+    verdict.approved == positions[at].approved
+      and verdict.gain_held_back == positions[at].gain_held_back
+      and verdict.overrun.units == overrun_cents(positions[at])
+  }
+
+  // No line gives money that it has spent or holds back.
   claim every at, verdict in result.verdicts {
     position = positions[at]
-    verdict.gives == 0
-      or verdict.gives.units + position.spent.units + position.gain_to_return.units
-        <= approved_cents(position)
+    verdict.gives == 0 or verdict.gives.units + used_cents(position) <= approved_cents(position)
   }
 
   // Every euro of overrun is given by another line, or is reported as uncovered.
   claim result.verdicts.sum(verdict => verdict.gives.units) + result.uncovered.units
     == positions.sum(overrun_cents)
+
+  // What's uncovered is exactly what all the lines use above the whole budget.
+  claim result.uncovered.units == max(positions.sum(used_cents) - positions.sum(approved_cents), 0)
 
   overrun = positions.sum(position => position.overrun())
   budget = positions.sum(position => position.budget())
@@ -93,7 +107,11 @@ pub fn review(positions: [Position], limits: Limits) -> Review {
   prove overrun.units == positions.sum(overrun_cents)
   prove budget.units == positions.sum(approved_cents)
 
-  given = transfers.contributions(positions.map(position => position.offer(limits)), overrun)
+  offers = positions.map(position => position.offer(limits))
+  prove positions.sum(overrun_cents) - offers.sum(offer => offer.spare.units)
+    == positions.sum(used_cents) - positions.sum(approved_cents)
+
+  given = transfers.contributions(offers, overrun)
   verdicts = List.filled_by(positions.size, at => {
     judge(positions[at], limits, given[at], is_total_broken)
   })
@@ -128,6 +146,7 @@ fn judge(position: Position, limits: Limits, gives: Cost, is_total_broken: Bool)
   Verdict {
     line: position.line,
     approved: position.approved,
+    gain_held_back: position.gain_held_back,
     overrun,
     may_receive,
     gives,

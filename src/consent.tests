@@ -8,7 +8,7 @@ fn lines(spent: [Cost]) -> List<Position> {
     line: "{Char('a' + u8(at))}",
     approved: 1000,
     spent: spent[at],
-    gain_to_return: 0,
+    gain_held_back: 0,
   })
 }
 
@@ -53,7 +53,7 @@ test "any spending on a line that wasn't approved needs consent" {
 test "a gain that goes back to the donor doesn't cover an overrun" {
   var positions = lines([1050, 940])
   expect review(positions, Limits {}).uncovered == 0
-  positions[1].gain_to_return = 40
+  positions[1].gain_held_back = 40
   expect moves(positions, Limits {}) == ["b to a 20.00"]
   expect review(positions, Limits {}).uncovered == 30
 }

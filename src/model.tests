@@ -151,30 +151,34 @@ test "a settlement agrees with the model" (terms: Terms, drawn: List<Event>) {
   grant = grant_of(terms, events)
   costs = model_costs(events)
   settled = settle(grant)
-  var spent = [0; 3], gains = [0; 3], reported = 0
+  var spent = [0; 3], gains = [0; 3], at_budget_rates = [0; 3], reported = 0
   for at, event in events {
     :spend(head, kind, count) = event.act else continue
     (cents, is_provisional) = costs[at]
     expense = settled.expenses.first_where(found => found.id == "{at}") else panic("{at} is lost")
     expect (expense.cost.units, expense.is_provisional) == (cents, is_provisional)
     spent[Int(head)] += cents
+    at_budget_rates[Int(head)] += budgeted(kind, count)
     if not is_provisional { gains[Int(head)] += budgeted(kind, count) - cents }
     if event.on <= terms.report { reported += cents }
   }
 
   approved = [Int(terms.staff), Int(terms.travel), 0]
-  overruns = List.filled_by(3, at => max(spent[at] - approved[at], 0))
+  held_back = List.filled_by(3, at => max(max(gains[at], 0), at_budget_rates[at] - spent[at]))
+  overruns = List.filled_by(3, at => max(spent[at] + held_back[at] - approved[at], 0))
   is_total_broken = overruns.sum() * 100 > approved.sum() * terms.total_percent
   for at, line in settled.lines {
     expect line.spending.cost.units == spent[at]
     expect line.exchange.to_return.units == max(gains[at], 0)
     expect line.exchange.to_absorb.units == max(-gains[at], 0)
+    expect settled.consent.verdicts[at].gain_held_back.units == held_back[at]
+    expect settled.consent.verdicts[at].overrun.units == overruns[at]
     must_ask = overruns[at] * 100 > approved[at] * terms.into_percent
       or (overruns[at] > 0 and is_total_broken)
     expect settled.consent.verdicts[at].needs_consent() == must_ask
   }
 
-  spare = List.filled_by(3, at => max(approved[at] - spent[at] - max(gains[at], 0), 0))
+  spare = List.filled_by(3, at => max(approved[at] - spent[at] - held_back[at], 0))
   expect settled.consent.uncovered.units == max(overruns.sum() - spare.sum(), 0)
   expect settled.restatement.reports[0].total.spending.cost.units == reported
 }

@@ -45,6 +45,12 @@ pub data Funds {
 // One line's totals since the grant began.
 pub data SettledLine { line: Id, spending: Spending, exchange: Outcome }
 
+// The gain to return, or the net gain on all the line's expenses if that's more. A provisional gain
+// may yet be owed, and a provisional loss can't lower what's owed already.
+fn SettledLine.gain_held_back(self) -> Cost {
+  max(@exchange.to_return, @spending.at_budget_rates - @spending.cost)
+}
+
 // A line's real cost and its gain held back. That covers both what it has spent and has to return,
 // and what its expenses would have cost at the budgeted rates.
 spec fn committed_cents(line: SettledLine) -> Int {
@@ -69,9 +75,18 @@ pub fn settle(grant: Grant) -> Settlement {
     result.consent.verdicts.size == result.lines.size
       and every at, verdict in result.consent.verdicts {
         committed_cents(result.lines[at]) + verdict.gives.units
-          <= approved_cents(verdict) + verdict.overrun.units
+            <= approved_cents(verdict) + verdict.overrun.units
           and (verdict.gives == 0 or verdict.overrun == 0)
       }
+  }
+
+  // Each verdict shows its line's gain held back, and an overrun that counts it.
+  claim if succeeds {
+    every at, verdict in result.consent.verdicts {
+      line = result.lines[at]
+      line.spending.cost.units + verdict.gain_held_back.units == committed_cents(line)
+        and verdict.overrun.units == max(committed_cents(line) - approved_cents(verdict), 0)
+    }
   }
 
   grant.check()
@@ -112,7 +127,7 @@ fn positions(budget: Budget, lines: [SettledLine]) -> List<Position> {
     line: settled.line,
     approved: approved.get(settled.line),
     spent: settled.spending.cost,
-    gain_to_return: settled.exchange.to_return,
+    gain_held_back: settled.gain_held_back(),
   })
 }
 
@@ -122,7 +137,7 @@ fn due_to_rates(review: Review, budget: Budget, lines: [SettledLine], limits: Li
   var as_budgeted = positions(budget, lines)
   for at, edit position in as_budgeted {
     position.spent = lines[at].spending.at_budget_rates
-    position.gain_to_return = 0
+    position.gain_held_back = 0
   }
 
   var changed = List<Id>()

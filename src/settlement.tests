@@ -1,4 +1,5 @@
 import ./budgets { Line }
+import ./consent { Transfer }
 import ./limits { Limit }
 import ./samples { convert, day, receive, spend }
 
@@ -122,12 +123,19 @@ fn after_a_spends(sold: Str, bought: Str, spent: Str) -> Grant {
   grant
 }
 
+// What a line has spent, what it holds back, and how far it's over.
+fn standing(settled: Settlement, at: Size) -> (Cost, Cost, Cost) {
+  verdict = settled.consent.verdicts[at]
+  (settled.lines[at].spending.cost, verdict.gain_held_back, verdict.overrun)
+}
+
 test "a gain can't be both spent and returned" {
   var grant = after_a_spends("EUR 500", "KES 75000", "KES 75000")
   spend(edit grant, "e2", 3, "b", "EUR 500")
   settled = settle(grant)
   expect settled.funds.spent == 1000 and settled.exchange.to_return == 100
   expect settled.consent.uncovered == 100
+  expect standing(settled, 0) == (500, 100, 100)
   expect settled.consent.verdicts.map(verdict => verdict.overrun) == [100, 0]
   expect settled.consent.verdicts.map(verdict => verdict.reasons) == [[:receives_too_much], []]
   expect settled.due_to_rates == []
@@ -138,8 +146,88 @@ test "a gain that's still provisional isn't given to another line" {
   var grant = after_a_spends("EUR 400", "KES 62400", "KES 62500")
   spend(edit grant, "e2", 3, "b", "EUR 540")
   settled = settle(grant)
-  expect settled.lines[0].spending.is_provisional and settled.lines[0].spending.cost == 400.80
+  expect settled.lines[0].spending.is_provisional
+  expect standing(settled, 0) == (400.80, 99.20, 0)
   expect settled.consent.verdicts[0].gives == 0
   expect settled.consent.transfers == []
   expect settled.consent.uncovered == 40
+}
+
+test "another line covers an overrun that comes from a gain" {
+  review = settle(after_a_spends("EUR 500", "KES 75000", "KES 75000")).consent
+  expect review.transfers == [Transfer { from: "b", to: "a", amount: 100, needs_consent: true }]
+  expect review.uncovered == 0
+}
+
+test "a gain may take a line to its limit, but not past it by a cent" {
+  at_limit = after_a_spends("EUR 500", "KES 68750", "KES 68750")
+  expect standing(settle(at_limit), 0) == (500, 50, 50)
+  expect settle(at_limit).consent.transfers
+    == [Transfer { from: "b", to: "a", amount: 50, needs_consent: false }]
+  expect asked(at_limit) == []
+
+  past_limit = after_a_spends("EUR 500", "KES 68751.25", "KES 68751.25")
+  expect standing(settle(past_limit), 0) == (500, 50.01, 50.01)
+  expect asked(past_limit) == ["a"]
+}
+
+test "a gain held back counts toward the total limit" {
+  var grant = shilling_grant(["a", "b", "c"])
+  grant.limits.into_line = Limit { percent: 25 }
+  convert(edit grant, "c1", 2, "EUR 500", "KES 75000")
+  spend(edit grant, "e1", 3, "a", "KES 75000")
+  spend(edit grant, "e2", 3, "b", "EUR 400")
+  spend(edit grant, "e3", 3, "c", "EUR 600")
+  review = settle(grant).consent
+  expect review.verdicts.map(verdict => verdict.overrun) == [100, 0, 100]
+  expect review.transfers == [Transfer { from: "b", to: "a", amount: 100, needs_consent: false }]
+  expect review.uncovered == 100
+  expect asked(grant) == []
+  grant.limits.total = Limit { percent: 10 }
+  expect asked(grant) == ["a", "c"]
+}
+
+test "a line whose gain fills its budget isn't over, and gives nothing" {
+  var grant = after_a_spends("EUR 400", "KES 62500", "KES 62500")
+  spend(edit grant, "e2", 3, "b", "EUR 540")
+  settled = settle(grant)
+  expect standing(settled, 0) == (400, 100, 0)
+  expect standing(settled, 1) == (540, 0, 40)
+  expect settled.consent.verdicts[0].gives == 0 and settled.consent.uncovered == 40
+  expect asked(grant) == []
+}
+
+test "a line with a loss holds nothing back" {
+  grant = after_a_spends("EUR 560", "KES 62500", "KES 62500")
+  settled = settle(grant)
+  expect standing(settled, 0) == (560, 0, 60)
+  expect settled.lines[0].exchange.to_absorb == 60
+  expect asked(grant) == ["a"] and settled.due_to_rates == ["a"]
+}
+
+test "a provisional gain is held back, but isn't settled" {
+  grant = after_a_spends("EUR 500", "KES 75000", "KES 75125")
+  settled = settle(grant)
+  expect settled.lines[0].spending.is_provisional
+  expect settled.lines[0].exchange == Outcome { to_return: 0, to_absorb: 0, unsettled: 100 }
+  expect standing(settled, 0) == (501, 100, 101)
+  expect asked(grant) == ["a"]
+}
+
+test "a provisional loss doesn't free a gain that has to be returned" {
+  var grant = after_a_spends("EUR 400", "KES 62500", "KES 62500")
+  convert(edit grant, "c2", 4, "EUR 60", "KES 6250")
+  spend(edit grant, "e2", 5, "a", "KES 6375")
+  settled = settle(grant)
+  expect settled.lines[0].exchange == Outcome { to_return: 100, to_absorb: 0, unsettled: -10 }
+  expect standing(settled, 0) == (461, 100, 61)
+  expect asked(grant) == ["a"]
+}
+
+test "a gain from changing money back isn't held back on any line" {
+  var grant = after_a_spends("EUR 1000", "KES 125000", "KES 62500")
+  before = settle(grant).consent
+  convert(edit grant, "c2", 4, "KES 62500", "EUR 600")
+  expect settle(grant).exchange.to_return == 100
+  expect settle(grant).consent == before
 }
