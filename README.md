@@ -13,9 +13,13 @@ gains to return and losses to absorb, and the earlier reports restated.
     tmp/main expenses examples/flood-maps.json
     tmp/main trace examples/flood-maps.json e6 --json
 
-The first prints [examples/flood-maps.txt](examples/flood-maps.txt). Each takes `--as-of` and
-`--json`. It exits with 0 whether or not consent is needed, with 1 for a mistake in the grant or an
-unknown id, with 2 for a bad option or a file that can't be read, and with 3 if output was lost.
+The first prints [examples/flood-maps.txt](examples/flood-maps.txt). There "Gain held back" is a
+line's exchange gain that has to go back to the donor, or may yet. It counts against the line's
+approved amount, as spending does.
+
+Each command takes `--as-of` and `--json`. It exits with 0 whether or not consent is needed, with 1
+for a mistake in the grant or an unknown id, with 2 for a bad option or a file that can't be read,
+and with 3 if output was lost.
 
 ## The library
 

@@ -2,12 +2,12 @@ Flood maps for the Lake Victoria basin
 Amounts are in euros unless marked.
 
 ## Against the budget approved on 2026-01-05
-Line        Approved      Spent      Over     Limit  Consent
-mappers    20,000.00  16,584.07      0.00  2,000.00  not needed
-travel     10,000.00  11,200.00  1,200.00  1,000.00  NEEDED at the real rates: over its limit
-equipment  12,000.00   4,800.00      0.00  1,200.00  not needed
-training    8,000.00   2,987.36      0.00    800.00  not needed                                provisional
-Total      50,000.00  35,571.43  1,200.00  2,500.00
+Line        Approved      Spent  Gain held back      Over     Limit  Consent
+mappers    20,000.00  16,584.07          415.93      0.00  2,000.00  not needed
+travel     10,000.00  11,200.00            0.00  1,200.00  1,000.00  NEEDED at the real rates: over its limit
+equipment  12,000.00   4,800.00            0.00      0.00  1,200.00  not needed
+training    8,000.00   2,987.36           12.64      0.00    800.00  not needed                                provisional
+Total      50,000.00  35,571.43          428.57  1,200.00  2,500.00
 
 ## Proposed transfers
 From     To        Amount  Approval

@@ -24,7 +24,9 @@ pub fn summary(settled: Settlement) -> Text {
 }
 
 fn consent_section(settled: Settlement) -> Text {
-  var rows: List<List<Text>> = [["Line", "Approved", "Spent", "Over", "Limit", "Consent"]]
+  var rows: List<List<Text>> = [
+    ["Line", "Approved", "Spent", "Gain held back", "Over", "Limit", "Consent"],
+  ]
   due_to_rates = Set.of(settled.due_to_rates)
   for at, verdict in settled.consent.verdicts {
     spent = settled.lines[at].spending
@@ -32,6 +34,7 @@ fn consent_section(settled: Settlement) -> Text {
       verdict.line,
       optional_euros(verdict.approved),
       euros(spent.cost),
+      euros(verdict.gain_held_back),
       euros(verdict.overrun),
       optional_euros(verdict.may_receive),
       answer(verdict, due_to_rates.has(verdict.line)),
@@ -44,10 +47,11 @@ fn consent_section(settled: Settlement) -> Text {
     "Total",
     euros(review.verdicts.sum(verdict => verdict.approved else 0)),
     euros(settled.funds.spent),
+    euros(review.verdicts.sum(verdict => verdict.gain_held_back)),
     euros(review.overrun),
     optional_euros(review.may_move),
   ])
-  section("Against the budget approved on {settled.budget_approved}", rows, 1, 4)
+  section("Against the budget approved on {settled.budget_approved}", rows, 1, 5)
 }
 
 fn answer(verdict: Verdict, is_due_to_rates: Bool) -> Text {

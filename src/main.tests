@@ -20,6 +20,7 @@ test "the JSON reads back as the library's settlement" with scenarios {
   with_example(() => {
     printed = json.decode<settlement.Settlement>(run_command("settle grant --json").stdout)
     expect printed == settlement.settle(Grant.from_json(example))
+    expect run_command("settle grant --json").stdout.contains(`"gain_held_back":415.93,`)
   })
 }
 
