@@ -1,18 +1,7 @@
 # Notes
 
 ## Open questions for the owner
-SPEC.md is silent on these. Each says what the program does today.
-
-1. **Can a later conversion fund an earlier expense?** Yes. Money spent before it was bought counts
-   as advanced by the nonprofit, and the next conversion into that currency repays it. Until then
-   the expense is provisional. Otherwise it could never be settled.
-2. **May gains offset losses?** Only inside one budget line. One line's gain is returned in full,
-   even if another line has a loss.
-3. **Does a loss count toward a transfer limit?** Yes. Limits are tested on what the expenses
-   really cost, so a loss is absorbed inside the budget while there's room, and by the nonprofit
-   after that.
-4. **Do a revised budget's rates apply to earlier expenses?** No. An expense is compared with the
-   rate in force on its date. The revised amounts do apply to the whole grant.
+None.
 
 ## Rules that must always hold
 1. **No money appears or vanishes.** Each currency's receipts equal its spending, onward
@@ -30,6 +19,14 @@ SPEC.md is silent on these. Each says what the program does today.
 7. **Restating loses no expense.** Each is in exactly one report's period, or not yet reported.
 
 ## Other rules
+- A later conversion repays an earlier expense. Money spent before it was bought counts as advanced
+  by the nonprofit, and the expense is provisional until a conversion into that currency repays it.
+- Gains offset losses only within a line. One line's gain is returned in full, even if another line
+  has a loss.
+- Losses count toward the limits, since they're part of what the expenses really cost. So a loss is
+  absorbed inside the budget while there's room, and by the nonprofit after that.
+- Revised rates don't reach back. An expense is compared with the rate in force on its date. The
+  revised amounts do apply to the whole grant.
 - Within a day, conversions are paid before expenses, and each kind keeps the file's order.
 - A conversion has one cost, however many earlier ones funded it. If any of it is provisional, so is
   all that it paid for.

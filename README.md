@@ -57,7 +57,7 @@ Others are written as `"KES 1300.50"`, with at most the decimals that ISO 4217 g
 | `reports` | Each earlier report's last day (`through`), and the euros that its `lines` gave for that period alone. Without `lines`, it's taken to have used the budgeted rates. |
 
 [NOTES.md](NOTES.md) has the choices that were made where the specification is silent. Check its
-open questions against your grant agreement.
+rules against your grant agreement.
 
 ## What's proved
 
