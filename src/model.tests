@@ -1,80 +1,40 @@
 // Compares whole settlements with a slow model, which follows every coin by itself.
-import ./budgets { Budget, Id, Line }
-import ./grants { Conversion, Expense, Grant, Installment, Report }
-import ./limits { Limit, Limits }
-import ./money { Currency, Euros, Money }
+import ./generated { Day, Event, Head, Kind, Terms, Version, foreign, grant_of, is_possible }
+import ./money { Euros }
 import ./samples { day }
 import ./settlement { settle }
 
-// The amounts are tiny and the days are few, so that rounding, ties and shortfalls are common.
-type Coins = Int where 1 <= it <= 20
-type Day = Int where 1 <= it <= 6
-type Cents = Int where 0 <= it <= 60
 type Shift = Int where 50 <= it <= 58  // Coins times 2 to this power still fit in an Int.
-type Head = staff | travel | drones
-
-table Kind | code: Currency | per_200_cents: Int {
-  eur      | "EUR"          | 200
-  usd      | "USD"          | 400
-  ugx      | "UGX"          | 60
-}
-
-type Act = receive(Coins) | convert(Kind, Coins, Kind, Coins) | spend(Head, Kind, Coins)
-data Event { on: Day, act: Act }
-
-// Drones are only in a draft.
-data Terms { staff: Cents, travel: Cents, into_percent: Cents, total_percent: Cents, report: Day }
-
-fn is_possible(event: Event) -> Bool { not (event.act is :convert(a, _, b, _) and a == b) }
-
-fn grant_of(terms: Terms, events: [Event]) -> Grant {
-  approved = Budget {
-    approved: day(1),
-    rates: Map.of_pairs([("USD", 2), ("UGX", 30)]),
-    lines: [
-      Line { id: "staff", amount: Euros.units(terms.staff) },
-      Line { id: "travel", amount: Euros.units(terms.travel) },
-    ],
-  }
-
-  var grant = Grant {
-    name: "Model",
-    budgets: [approved, Budget { lines: [Line { id: "drones", amount: 100 }] }],
-    limits: Limits {
-      into_line: Limit { percent: limits.Percent(terms.into_percent) },
-      total: Limit { percent: limits.Percent(terms.total_percent) },
-    },
-    reports: [Report { id: "r", through: day(terms.report) }],
-  }
-
-  for at, event in events { record(edit grant, "{at}", event.on, event.act) }
-  grant
-}
-
-fn record(edit grant: Grant, id: Id, on: Int, act: Act) {
-  date = day(on)
-  match act {
-    :receive(units) => grant.installments.push(Installment { id, date, amount: Euros.units(units) })
-    :convert(from, sold, to, bought) => grant.conversions.push(Conversion {
-      id,
-      date,
-      sold: Money { currency: from.code, units: sold },
-      bought: Money { currency: to.code, units: bought },
-    })
-    :spend(head, kind, units) => grant.expenses.push(Expense {
-      id,
-      date,
-      line: head.name,
-      amount: Money { currency: kind.code, units },
-    })
-  }
-}
 
 fn nearest(numerator: Int, denominator: Int) -> Int {
   (2 * numerator + denominator) / (2 * denominator)
 }
 
-fn budgeted(kind: Kind, coins: Int) -> Int { nearest(coins * 200, kind.per_200_cents) }
+// The approved budgets, each after those that it replaced.
+fn history(terms: Terms) -> List<Version> {
+  var approved = List<Version>()
+  for on in 1..=6 {
+    approved += terms.versions().filter(version => version.approved == on)
+  }
+
+  approved
+}
+
+fn last_approved(terms: Terms) -> Version { history(terms).last() else panic("one is approved") }
+
+// What these coins were budgeted to cost on a day, in cents.
+fn budgeted(terms: Terms, on: Day, kind: Kind, coins: Int) -> Int {
+  column = foreign.find(kind) else return coins
+  var price = 0, first_day = 0
+  for version in history(terms) {
+    revised = version.prices[column] else continue
+    approved = version.approved else panic("a draft isn't in the history")
+    if first_day == 0 { first_day = approved }
+    if approved <= max(on, first_day) { price = revised }
+  }
+
+  nearest(coins * 100, 30 * price)
+}
 
 // A coin is the event that bought it, and how many of that event's coins are left with it.
 data Coin { event: Int, left: Int, of: Int }
@@ -85,7 +45,7 @@ fn coins_paid(events: [Event]) -> List<List<Coin>> {
     .filled_by(events.size, at => at)
     .sorted_by(at => (events[at].on, events[at].act is :spend(_, _, _)))
   var paid = List.filled(events.size, List<Coin>())
-  for kind in [Kind.usd, Kind.ugx] {
+  for kind in foreign {
     var purse = Deque<Coin>()
     for at in order {
       if events[at].act is :convert(_, _, to, count) and to == kind {
@@ -124,14 +84,14 @@ fn outlay(event: Event) -> (Kind, Int)? {
 }
 
 // Each event's cost in cents and whether it's provisional. It goes round until nothing is new.
-fn model_costs(events: [Event]) -> List<(Int, Bool)> {
+fn model_costs(terms: Terms, events: [Event]) -> List<(Int, Bool)> {
   paid = coins_paid(events)
   var known = List<(Int, Bool)?>.filled(events.size, none)
   for _ in events {
     for at, event in events {
       if paid[at].any(coin => known[coin.event] is none) { continue }
       (kind, count) = outlay(event) else (Kind.eur, 0)
-      var cents = budgeted(kind, count - paid[at].size)
+      var cents = budgeted(terms, event.on, kind, count - paid[at].size)
       var is_provisional = kind != :eur and paid[at].size < count
       for coin in paid[at] {
         (whole, is_estimate) = known[coin.event] else panic("that was just tested")
@@ -149,7 +109,7 @@ fn model_costs(events: [Event]) -> List<(Int, Bool)> {
 test "a settlement agrees with the model" (terms: Terms, drawn: List<Event>) {
   events = drawn.filter(is_possible)
   grant = grant_of(terms, events)
-  costs = model_costs(events)
+  costs = model_costs(terms, events)
   settled = settle(grant)
   var spent = [0; 3], gains = [0; 3], at_budget_rates = [0; 3], reported = 0
   for at, event in events {
@@ -157,13 +117,19 @@ test "a settlement agrees with the model" (terms: Terms, drawn: List<Event>) {
     (cents, is_provisional) = costs[at]
     expense = settled.expenses.first_where(found => found.id == "{at}") else panic("{at} is lost")
     expect (expense.cost.units, expense.is_provisional) == (cents, is_provisional)
+    expect expense.at_budget_rates.units == budgeted(terms, event.on, kind, count)
     spent[Int(head)] += cents
-    at_budget_rates[Int(head)] += budgeted(kind, count)
-    if not is_provisional { gains[Int(head)] += budgeted(kind, count) - cents }
+    at_budget_rates[Int(head)] += budgeted(terms, event.on, kind, count)
+    if not is_provisional {
+      gains[Int(head)] += budgeted(terms, event.on, kind, count) - cents
+    }
+
     if event.on <= terms.report { reported += cents }
   }
 
-  approved = [Int(terms.staff), Int(terms.travel), 0]
+  budget = last_approved(terms)
+  expect budget.approved.map(on => day(on)) == settled.budget_approved
+  approved = List.filled_by(3, at => Int(budget.amounts[at] else 0))
   held_back = List.filled_by(3, at => max(max(gains[at], 0), at_budget_rates[at] - spent[at]))
   overruns = List.filled_by(3, at => max(spent[at] + held_back[at] - approved[at], 0))
   is_total_broken = overruns.sum() * 100 > approved.sum() * terms.total_percent
@@ -173,6 +139,8 @@ test "a settlement agrees with the model" (terms: Terms, drawn: List<Event>) {
     expect line.exchange.to_absorb.units == max(-gains[at], 0)
     expect settled.consent.verdicts[at].gain_held_back.units == held_back[at]
     expect settled.consent.verdicts[at].overrun.units == overruns[at]
+    expect settled.consent.verdicts[at].approved?.units
+      == budget.amounts[at].map(cents => Int(cents))
     must_ask = overruns[at] * 100 > approved[at] * terms.into_percent
       or (overruns[at] > 0 and is_total_broken)
     expect settled.consent.verdicts[at].needs_consent() == must_ask
@@ -221,7 +189,7 @@ test "no euro is promised twice" (terms: Terms, drawn: List<Event>) {
       .filter(expense => not expense.is_provisional)
       .sum(expense => expense.at_budget_rates - expense.cost)
     committed = own.sum(expense => expense.cost) + max(max(gain, final_gain), 0)
-    approved = grant.budgets[0].lines.first_where(line => line.id == head.name)?.amount else 0
+    approved = Euros.units(last_approved(terms).amounts[Int(head)] else 0)
     given =
       settled.consent.transfers.filter(move => move.from == head.name).sum(move => move.amount)
     expect given == 0 or committed + given <= approved
@@ -234,9 +202,12 @@ test "no euro is promised twice" (terms: Terms, drawn: List<Event>) {
 test "what happens later never changes a final cost" (terms: Terms, drawn: List<Event>, on: Day) {
   grant = grant_of(terms, drawn.filter(is_possible))
   later = settle(grant)
-  for expense in settle(grant.as_of(day(on))).expenses {
-    expect expense.is_provisional or later.expenses.has(expense)
+  earlier = settle(grant.as_of(day(on))) catch :no_approved_budget | :no_rate(_, _) {
+    expect on < terms.approved
+    return
   }
+
+  for expense in earlier.expenses { expect expense.is_provisional or later.expenses.has(expense) }
 }
 
 test "huge amounts are settled or refused, and never overflow" (

@@ -1,0 +1,105 @@
+// Small grants for generated tests, built from plain values that a model can read too.
+import ./budgets { Budget, Id, Line }
+import ./grants { Conversion, Expense, Grant, Installment, Report }
+import ./limits { Limit, Limits }
+import ./money { Currency, Euros, Fraction, Money }
+import ./samples { day }
+
+// The amounts are tiny and the days are few, so that rounding, ties and shortfalls are common.
+pub type Coins = Int where 1 <= it <= 20
+pub type Day = Int where 1 <= it <= 6
+pub type Cents = Int where 0 <= it <= 60
+pub type Price = Int where 1 <= it <= 8  // One euro buys 30 times this many coins.
+pub type Head = staff | travel | drones
+
+pub table Kind | code: Currency | coins_in_one: Int {
+  eur          | "EUR"          | 100
+  usd          | "USD"          | 100
+  ugx          | "UGX"          | 1
+  jod          | "JOD"          | 1000
+}
+
+pub const foreign = [Kind.usd, Kind.ugx, Kind.jod]
+
+pub type Act = receive(Coins) | convert(Kind, Coins, Kind, Coins) | spend(Head, Kind, Coins)
+pub data Event { on: Day, act: Act }
+
+// One budget or draft, with an amount for each Head and a price for each foreign Kind, or none.
+pub data Version { approved: Day?, amounts: [Cents?; 3], prices: [Price?; 3] }
+pub type Revisions = List<Version> where it.size <= 3
+
+pub data Terms {
+  approved: Day,
+  staff: Cents,
+  travel: Cents,
+  prices: [Price; 3],
+  revisions: Revisions,
+  into_percent: Cents,
+  total_percent: Cents,
+  report: Day,
+}
+
+// The budgets in the file's order, which needn't be that of their dates. So that the grant is
+// valid, one is approved and has every rate, and a last draft has every line.
+pub fn Terms.versions(self) -> List<Version> {
+  agreed = Version {
+    approved: @approved,
+    amounts: [@staff, @travel, none],
+    prices: [@prices[0], @prices[1], @prices[2]],
+  }
+
+  draft = Version { approved: none, amounts: [60, 60, 60], prices: [none, none, none] }
+  [agreed] + @revisions + [draft]
+}
+
+pub fn is_possible(event: Event) -> Bool { not (event.act is :convert(a, _, b, _) and a == b) }
+
+// Each event's id is its position.
+pub fn grant_of(terms: Terms, events: [Event]) -> Grant {
+  var grant = Grant {
+    name: "Model",
+    budgets: terms.versions().map(budget_of),
+    limits: Limits {
+      into_line: Limit { percent: limits.Percent(terms.into_percent) },
+      total: Limit { percent: limits.Percent(terms.total_percent) },
+    },
+    reports: [Report { id: "r", through: day(terms.report) }],
+  }
+
+  for at, event in events { record(edit grant, "{at}", event.on, event.act) }
+  grant
+}
+
+fn budget_of(version: Version) -> Budget {
+  var budget = Budget { approved: version.approved.map(on => day(on)), lines: [] }
+  for head in Head.all {
+    cents = version.amounts[Int(head)] else continue
+    budget.lines.push(Line { id: head.name, amount: Euros.units(cents) })
+  }
+
+  for at, kind in foreign {
+    price = version.prices[at] else continue
+    budget.rates[kind.code] = Fraction.units(30 * price * 100_000_000 / kind.coins_in_one)
+  }
+
+  budget
+}
+
+fn record(edit grant: Grant, id: Id, on: Int, act: Act) {
+  date = day(on)
+  match act {
+    :receive(units) => grant.installments.push(Installment { id, date, amount: Euros.units(units) })
+    :convert(from, sold, to, bought) => grant.conversions.push(Conversion {
+      id,
+      date,
+      sold: Money { currency: from.code, units: sold },
+      bought: Money { currency: to.code, units: bought },
+    })
+    :spend(head, kind, units) => grant.expenses.push(Expense {
+      id,
+      date,
+      line: head.name,
+      amount: Money { currency: kind.code, units },
+    })
+  }
+}
