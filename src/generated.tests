@@ -1,7 +1,7 @@
 // Small grants for generated tests, built from plain values that a model can read too.
 import ./budgets { Budget, Id, Line }
 import ./grants { Conversion, Expense, Grant, Installment, Report }
-import ./limits { Limit, Limits }
+import ./limits { Limit, Limits, LineLimits, Percent }
 import ./money { Currency, Euros, Fraction, Money }
 import ./samples { day }
 
@@ -28,14 +28,20 @@ pub data Event { on: Day, act: Act }
 pub data Version { approved: Day?, amounts: [Cents?; 3], prices: [Price?; 3] }
 pub type Revisions = List<Version> where it.size <= 3
 
+// A limit, in whole percents and in cents, and those that one line has of its own.
+pub data Cap { percent: Cents?, cents: Cents? }
+pub data OwnCaps { into: Cap?, out_of: Cap? }
+
 pub data Terms {
   approved: Day,
   staff: Cents,
   travel: Cents,
   prices: [Price; 3],
   revisions: Revisions,
-  into_percent: Cents,
-  total_percent: Cents,
+  into: Cap,
+  out_of: Cap,
+  total: Cap,
+  own_caps: [OwnCaps?; 3],  // for each Head
   report: Day,
 }
 
@@ -59,10 +65,7 @@ pub fn grant_of(terms: Terms, events: [Event]) -> Grant {
   var grant = Grant {
     name: "Model",
     budgets: terms.versions().map(budget_of),
-    limits: Limits {
-      into_line: Limit { percent: limits.Percent(terms.into_percent) },
-      total: Limit { percent: limits.Percent(terms.total_percent) },
-    },
+    limits: limits_of(terms),
     reports: [Report { id: "r", through: day(terms.report) }],
   }
 
@@ -83,6 +86,31 @@ fn budget_of(version: Version) -> Budget {
   }
 
   budget
+}
+
+fn limits_of(terms: Terms) -> Limits {
+  var lines = Map<Id, LineLimits>()
+  for head in Head.all {
+    own = terms.own_caps[Int(head)] else continue
+    lines[head.name] = LineLimits {
+      into_line: own.into.map(limit_of),
+      out_of_line: own.out_of.map(limit_of),
+    }
+  }
+
+  Limits {
+    into_line: limit_of(terms.into),
+    out_of_line: limit_of(terms.out_of),
+    total: limit_of(terms.total),
+    lines,
+  }
+}
+
+fn limit_of(cap: Cap) -> Limit {
+  Limit {
+    percent: cap.percent.map(percent => Percent(percent)),
+    amount: cap.cents.map(cents => Euros.units(cents)),
+  }
 }
 
 fn record(edit grant: Grant, id: Id, on: Int, act: Act) {

@@ -1,8 +1,9 @@
 // Compares whole settlements with a slow model, which follows every coin by itself.
-import ./generated { Day, Event, Head, Kind, Terms, Version, foreign, grant_of, is_possible }
+import ./consent { Reason }
+import ./generated { Cap, Day, Event, Head, Kind, Terms, Version, foreign, grant_of, is_possible }
 import ./money { Euros }
 import ./samples { day }
-import ./settlement { settle }
+import ./settlement { Settlement, settle }
 
 type Shift = Int where 50 <= it <= 58  // Coins times 2 to this power still fit in an Int.
 
@@ -106,6 +107,104 @@ fn model_costs(terms: Terms, events: [Event]) -> List<(Int, Bool)> {
   known.map(cost => cost else panic("the model has a circle"))
 }
 
+// The most cents that may move without asking, or none if any number may.
+fn allowed(cap: Cap, approved: Int) -> Int? {
+  var bounds = List<Int>()
+  if cap.percent is some(percent) { bounds.push(approved * percent / 100) }
+  if cap.cents is some(cents) { bounds.push(cents) }
+  bounds.min()
+}
+
+fn exceeds(cents: Int, limit: Int?) -> Bool { limit is some(most) and cents > most }
+
+// A line's verdict, in cents.
+data Standing {
+  approved: Int?,
+  overrun: Int,
+  spare: Int,
+  may_receive: Int?,
+  may_give: Int?,
+  gives: Int = 0,
+  reasons: List<Reason> = [],
+}
+
+// Tests the limits, for lines that use these many cents.
+fn model_review(terms: Terms, used: [Int]) -> List<Standing> {
+  budget = last_approved(terms)
+  var lines = List.filled_by(3, at => {
+    approved = Int(budget.amounts[at] else 0)
+    Standing {
+      approved: budget.amounts[at].map(cents => Int(cents)),
+      overrun: max(used[at] - approved, 0),
+      spare: max(approved - used[at], 0),
+      may_receive: allowed(terms.own_caps[at]?.into else terms.into, approved),
+      may_give: allowed(terms.own_caps[at]?.out_of else terms.out_of, approved),
+    }
+  })
+
+  overrun = lines.sum(line => line.overrun)
+  may_move = allowed(terms.total, lines.sum(line => line.approved else 0))
+  give(edit lines, overrun, line => min(line.spare, line.may_give else line.spare))
+  give(edit lines, overrun, line => line.spare)
+  for edit line in lines {
+    if line.approved is none and line.overrun > 0 {
+      line.reasons.push(:not_in_budget)
+    } else if exceeds(line.overrun, line.may_receive) {
+      line.reasons.push(:receives_too_much)
+    }
+
+    if exceeds(line.gives, line.may_give) { line.reasons.push(:gives_too_much) }
+    if line.overrun > 0 and exceeds(overrun, may_move) { line.reasons.push(:total_too_high) }
+  }
+
+  lines
+}
+
+// Each time, the first line with the most room gives all that it can toward the need.
+fn give(edit lines: [Standing], need: Int, most: fn(Standing) -> Int) {
+  for _ in 0..lines.size {
+    rooms = lines.map(line => most(line) - line.gives)
+    at = rooms.find(rooms.max() else 0) else panic("there are three lines")
+    lines[at].gives += min(rooms[at], need - lines.sum(line => line.gives))
+  }
+}
+
+// Every cent that's given, with its two lines and whether the donor has to approve it.
+fn model_moves(lines: [Standing]) -> List<(Text, Text, Bool)> {
+  givers = Head.all.flat_map(head => List.filled(lines[Int(head)].gives, head))
+  takers = Head.all.flat_map(head => List.filled(lines[Int(head)].overrun, head))
+  List.filled_by(givers.size, at => {
+    (from, to) = (givers[at], takers[at])
+    reasons = lines[Int(from)].reasons + lines[Int(to)].reasons
+    (Text(from.name), Text(to.name), reasons.size > 0)
+  })
+}
+
+fn expect_consent(settled: Settlement, terms: Terms, used: [Int], at_budget_rates: [Int]) {
+  lines = model_review(terms, used)
+  as_budgeted = model_review(terms, at_budget_rates)
+  review = settled.consent
+  expect last_approved(terms).approved.map(on => day(on)) == settled.budget_approved
+  for at, line in lines {
+    verdict = review.verdicts[at]
+    expect verdict.line == Head.all[at].name
+    expect verdict.approved?.units == line.approved
+    expect (verdict.overrun.units, verdict.gives.units) == (line.overrun, line.gives)
+    expect verdict.may_receive?.units == line.may_receive
+    expect verdict.may_give?.units == line.may_give
+    expect verdict.reasons == line.reasons
+    expect verdict.needs_consent() == (line.reasons.size > 0)
+    expect settled.due_to_rates.count(id => id == verdict.line)
+      == Int(line.reasons.size > 0 and as_budgeted[at].reasons.size == 0)
+  }
+
+  expect review.may_move?.units == allowed(terms.total, lines.sum(line => line.approved else 0))
+  expect review.uncovered.units == max(lines.sum(line => line.overrun - line.spare), 0)
+  expect model_moves(lines) == review.transfers.flat_map(move => {
+    List.filled(move.amount.units, (Text(move.from), Text(move.to), move.needs_consent))
+  })
+}
+
 test "a settlement agrees with the model" (terms: Terms, drawn: List<Event>) {
   events = drawn.filter(is_possible)
   grant = grant_of(terms, events)
@@ -115,39 +214,30 @@ test "a settlement agrees with the model" (terms: Terms, drawn: List<Event>) {
   for at, event in events {
     :spend(head, kind, count) = event.act else continue
     (cents, is_provisional) = costs[at]
+    planned = budgeted(terms, event.on, kind, count)
     expense = settled.expenses.first_where(found => found.id == "{at}") else panic("{at} is lost")
     expect (expense.cost.units, expense.is_provisional) == (cents, is_provisional)
-    expect expense.at_budget_rates.units == budgeted(terms, event.on, kind, count)
+    expect expense.at_budget_rates.units == planned
     spent[Int(head)] += cents
-    at_budget_rates[Int(head)] += budgeted(terms, event.on, kind, count)
-    if not is_provisional {
-      gains[Int(head)] += budgeted(terms, event.on, kind, count) - cents
-    }
-
+    at_budget_rates[Int(head)] += planned
+    if not is_provisional { gains[Int(head)] += planned - cents }
     if event.on <= terms.report { reported += cents }
   }
 
-  budget = last_approved(terms)
-  expect budget.approved.map(on => day(on)) == settled.budget_approved
-  approved = List.filled_by(3, at => Int(budget.amounts[at] else 0))
   held_back = List.filled_by(3, at => max(max(gains[at], 0), at_budget_rates[at] - spent[at]))
-  overruns = List.filled_by(3, at => max(spent[at] + held_back[at] - approved[at], 0))
-  is_total_broken = overruns.sum() * 100 > approved.sum() * terms.total_percent
   for at, line in settled.lines {
     expect line.spending.cost.units == spent[at]
     expect line.exchange.to_return.units == max(gains[at], 0)
     expect line.exchange.to_absorb.units == max(-gains[at], 0)
     expect settled.consent.verdicts[at].gain_held_back.units == held_back[at]
-    expect settled.consent.verdicts[at].overrun.units == overruns[at]
-    expect settled.consent.verdicts[at].approved?.units
-      == budget.amounts[at].map(cents => Int(cents))
-    must_ask = overruns[at] * 100 > approved[at] * terms.into_percent
-      or (overruns[at] > 0 and is_total_broken)
-    expect settled.consent.verdicts[at].needs_consent() == must_ask
   }
 
-  spare = List.filled_by(3, at => max(approved[at] - spent[at] - held_back[at], 0))
-  expect settled.consent.uncovered.units == max(overruns.sum() - spare.sum(), 0)
+  expect_consent(
+    settled,
+    terms,
+    List.filled_by(3, at => spent[at] + held_back[at]),
+    at_budget_rates,
+  )
   expect settled.restatement.reports[0].total.spending.cost.units == reported
 }
 
