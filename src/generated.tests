@@ -32,6 +32,10 @@ pub type Revisions = List<Version> where it.size <= 3
 pub data Cap { percent: Cents?, cents: Cents? }
 pub data OwnCaps { into: Cap?, out_of: Cap? }
 
+// A report, with the cents that it gave for each Head, if it gave figures at all.
+pub data Sent { through: Day, figures: [Cents?; 3]? }
+pub type Reports = List<Sent> where it.size <= 4
+
 pub data Terms {
   approved: Day,
   staff: Cents,
@@ -42,7 +46,7 @@ pub data Terms {
   out_of: Cap,
   total: Cap,
   own_caps: [OwnCaps?; 3],  // for each Head
-  report: Day,
+  reports: Reports,
 }
 
 // The budgets in the file's order, which needn't be that of their dates. So that the grant is
@@ -58,6 +62,16 @@ pub fn Terms.versions(self) -> List<Version> {
   [agreed] + @revisions + [draft]
 }
 
+// The reports in the file's order, without any that ends on the same day as one before it.
+pub fn Terms.sent(self) -> List<Sent> {
+  var kept = List<Sent>()
+  for report in @reports {
+    if not kept.any(earlier => earlier.through == report.through) { kept.push(report) }
+  }
+
+  kept
+}
+
 pub fn is_possible(event: Event) -> Bool { not (event.act is :convert(a, _, b, _) and a == b) }
 
 // Each event's id is its position.
@@ -66,7 +80,7 @@ pub fn grant_of(terms: Terms, events: [Event]) -> Grant {
     name: "Model",
     budgets: terms.versions().map(budget_of),
     limits: limits_of(terms),
-    reports: [Report { id: "r", through: day(terms.report) }],
+    reports: terms.sent().map(report_of),
   }
 
   for at, event in events { record(edit grant, "{at}", event.on, event.act) }
@@ -111,6 +125,18 @@ fn limit_of(cap: Cap) -> Limit {
     percent: cap.percent.map(percent => Percent(percent)),
     amount: cap.cents.map(cents => Euros.units(cents)),
   }
+}
+
+fn report_of(sent: Sent) -> Report {
+  var report = Report { id: "r{sent.through}", through: day(sent.through) }
+  figures = sent.figures else return report
+  var lines = Map<Id, Euros>()
+  for head in Head.all {
+    if figures[Int(head)] is some(cents) { lines[head.name] = Euros.units(cents) }
+  }
+
+  report.lines = lines
+  report
 }
 
 fn record(edit grant: Grant, id: Id, on: Int, act: Act) {

@@ -1,9 +1,12 @@
 // Compares whole settlements with a slow model, which follows every coin by itself.
+import ./budgets { Id }
 import ./consent { Reason }
 import ./generated { Cap, Day, Event, Head, Kind, Terms, Version, foreign, grant_of, is_possible }
 import ./money { Euros }
+import ./restatement { Figures, RestatedReport, Restatement }
 import ./samples { day }
 import ./settlement { Settlement, settle }
+import ./spending { Spending }
 
 type Shift = Int where 50 <= it <= 58  // Coins times 2 to this power still fit in an Int.
 
@@ -210,7 +213,7 @@ test "a settlement agrees with the model" (terms: Terms, drawn: List<Event>) {
   grant = grant_of(terms, events)
   costs = model_costs(terms, events)
   settled = settle(grant)
-  var spent = [0; 3], gains = [0; 3], at_budget_rates = [0; 3], reported = 0
+  var spent = [0; 3], gains = [0; 3], at_budget_rates = [0; 3]
   for at, event in events {
     :spend(head, kind, count) = event.act else continue
     (cents, is_provisional) = costs[at]
@@ -221,7 +224,6 @@ test "a settlement agrees with the model" (terms: Terms, drawn: List<Event>) {
     spent[Int(head)] += cents
     at_budget_rates[Int(head)] += planned
     if not is_provisional { gains[Int(head)] += planned - cents }
-    if event.on <= terms.report { reported += cents }
   }
 
   held_back = List.filled_by(3, at => max(max(gains[at], 0), at_budget_rates[at] - spent[at]))
@@ -238,7 +240,86 @@ test "a settlement agrees with the model" (terms: Terms, drawn: List<Event>) {
     List.filled_by(3, at => spent[at] + held_back[at]),
     at_budget_rates,
   )
-  expect settled.restatement.reports[0].total.spending.cost.units == reported
+}
+
+// What the model says of one expense, in cents.
+data Spend { on: Day, head: Head, cost: Int, planned: Int, is_provisional: Bool }
+
+fn model_spends(terms: Terms, events: [Event]) -> List<Spend> {
+  var spends = List<Spend>()
+  for at, (cost, is_provisional) in model_costs(terms, events) {
+    :spend(head, kind, count) = events[at].act else continue
+    on = events[at].on
+    spends.push(Spend { on, head, cost, planned: budgeted(terms, on, kind, count), is_provisional })
+  }
+
+  spends
+}
+
+fn model_spending(spends: [Spend]) -> Spending {
+  estimates = spends.filter(spend => spend.is_provisional)
+  Spending {
+    at_budget_rates: Euros.units(spends.sum(spend => spend.planned)),
+    cost: Euros.units(spends.sum(spend => spend.cost)),
+    provisional: Euros.units(estimates.sum(spend => spend.cost)),
+    is_provisional: estimates.size > 0,
+  }
+}
+
+fn model_figures(reported: Int, spends: [Spend]) -> Figures {
+  Figures {
+    reported: Euros.units(reported),
+    spending: model_spending(spends),
+    adjustment: Euros.units(spends.sum(spend => spend.cost) - reported),
+  }
+}
+
+test "the restated reports agree with the model" (terms: Terms, drawn: List<Event>) {
+  events = drawn.filter(is_possible)
+  spends = model_spends(terms, events)
+  var reports = List<RestatedReport>(), last_reported = 0
+  for through in 1..=6 {
+    sent = terms.reports.first_where(report => report.through == through) else continue
+    period = spends.filter(spend => last_reported < spend.on <= through)
+    var lines = Map<Id, Figures>(), total = 0
+    for head in Head.all {
+      own = period.filter(spend => spend.head == head)
+      var reported = own.sum(spend => spend.planned)
+      if sent.figures is some(figures) { reported = figures[Int(head)] else 0 }
+      if reported > 0 or own.size > 0 { lines[head.name] = model_figures(reported, own) }
+      total += reported
+    }
+
+    reports.push(RestatedReport {
+      id: "r{through}",
+      through: day(through),
+      lines,
+      total: model_figures(total, period),
+    })
+
+    last_reported = through
+  }
+
+  unreported = model_spending(spends.filter(spend => spend.on > last_reported))
+  expect settle(grant_of(terms, events)).restatement == Restatement { reports, unreported }
+}
+
+test "each payment's trail names the conversions whose coins it used" (
+  terms: Terms,
+  drawn: List<Event>,
+) {
+  events = drawn.filter(is_possible)
+  payments = settle(grant_of(terms, events)).payments
+  costs = model_costs(terms, events)
+  expect payments.size == events.count(event => outlay(event) is not none)
+  for at, coins in coins_paid(events) {
+    (kind, _) = outlay(events[at]) else continue
+    payment = payments["{at}"]
+    expect (payment.cost.units, payment.is_provisional) == costs[at]
+    expect kind == :eur
+      or coins.map(coin => "{coin.event}")
+        == payment.sources.flat_map(source => List.filled(source.amount.units, Text(source.id)))
+  }
 }
 
 test "every cent and every coin is accounted for" (terms: Terms, drawn: List<Event>) {
