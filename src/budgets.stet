@@ -10,18 +10,29 @@ pub data Budget { approved: Date? = none, rates: Map<Currency, Rate> = Map(), li
 
 pub data Line { id: Id, amount: Cost }
 
+// Whether this budget is approved, and no other replaced it. One does if it was approved on a later
+// day, or on the same day and is later in the list.
+pub spec fn is_last_approved(budgets: [Budget], at: Int) -> Bool {
+  0 <= at < budgets.size
+    and budgets[at].approved is some(newest)
+    and every other, budget in budgets {
+      if budget.approved is some(date) { date < newest or (date == newest and other <= at) }
+    }
+}
+
 // The position of the budget that the donor approved last. Of two on one day, it's the later one.
 pub fn last_approved(budgets: [Budget]) -> Int? {
   claim (result is none) == every budget in budgets { budget.approved is none }
-  claim if result is some(at) {
-    0 <= at < budgets.size and budgets[at].approved is some(newest) and every budget in budgets {
-      if budget.approved is some(date) { date <= newest }
-    }
-  }
+  claim if result is some(at) { is_last_approved(budgets, at) }
 
   var last: (Date, Size)? = none
   for at, budget in budgets {
     invariant if last is some((latest, found)) { found < at and budgets[found].approved == latest }
+    invariant every other, earlier in budgets[..at] {
+      if earlier.approved is some(date) {
+        last is some((latest, found)) and (date < latest or (date == latest and other <= found))
+      }
+    }
 
     approved = budget.approved else continue
     if not (last is some((latest, _)) and latest > approved) { last = (approved, at) }

@@ -7,10 +7,20 @@ import ./money { Currency, Money, euro }
 
 pub type Entry = installment(Installment) | conversion(Conversion) | expense(Expense)
 
+// The grant's records, with each kind in the trustees' order.
+pub spec fn recorded(grant: Grant) -> [Entry] {
+  grant.installments.map(installment => Entry.installment(installment))
+    + grant.conversions.map(conversion => Entry.conversion(conversion))
+    + grant.expenses.map(expense => Entry.expense(expense))
+}
+
 // Within a day, installments come first and expenses last, and each kind keeps the trustees' order.
 pub fn entries(grant: Grant) -> List<Entry> {
-  claim is_permutation(result, unsorted_entries(grant))
+  claim is_permutation(result, recorded(grant))
   claim every at in 1..result.size { result[at - 1].date() <= result[at].date() }
+
+  // Entries of one day stay in that order.
+  claim keeps_ties(result, recorded(grant), (a, b) => a.date() < b.date())
 
   unsorted_entries(grant).sorted_by(entry => entry.date())
 }
