@@ -1,6 +1,6 @@
 // Tests all spending since the grant began against one budget and the donor's limits.
 import ./budgets { Id }
-import ./fifo { Queue }
+import ./fifo { Queue, drawn_from }
 import ./limits { Limits, breaks }
 import ./money { Cost, Euros }
 import ./transfers { Offer }
@@ -72,6 +72,34 @@ spec fn must_ask(position: Position, limits: Limits, gives: Cost, is_total_broke
     or (overrun > 0 and (is_total_broken or position.approved is none))
 }
 
+// The cents that these transfers take from a line, and those that they bring to it.
+pub spec fn taken_from(moves: [Transfer], line: Id) -> Int {
+  moves.sum(move => if move.from == line { move.amount.units } else { 0 })
+}
+
+pub spec fn brought_to(moves: [Transfer], line: Id) -> Int {
+  moves.sum(move => if move.to == line { move.amount.units } else { 0 })
+}
+
+// Whether a transfer moves something between two of these lines, and needs consent just when one
+// of them does.
+pub spec fn is_between(move: Transfer, verdicts: [Verdict]) -> Bool {
+  move.amount > 0 and any giver in verdicts {
+    giver.line == move.from and any receiver in verdicts {
+      receiver.line == move.to
+        and move.needs_consent == (giver.needs_consent() or receiver.needs_consent())
+    }
+  }
+}
+
+// Whether the transfers take just what each line gives, and bring none more than its overrun.
+pub spec fn carry_out(moves: [Transfer], verdicts: [Verdict]) -> Bool {
+  every verdict in verdicts {
+    taken_from(moves, verdict.line) == verdict.gives.units
+      and brought_to(moves, verdict.line) <= verdict.overrun.units
+  }
+}
+
 pub fn review(positions: [Position], limits: Limits) -> Review {
   // A line is flagged exactly when the donor's rule says so.
   claim result.verdicts.size == positions.size and every at, verdict in result.verdicts {
@@ -100,6 +128,15 @@ pub fn review(positions: [Position], limits: Limits) -> Review {
   // What's uncovered is exactly what all the lines use above the whole budget.
   claim result.uncovered.units == max(positions.sum(used_cents) - positions.sum(approved_cents), 0)
 
+  // The transfers are what the verdicts say, and cover all the rest of the overruns.
+  claim every move in result.transfers { is_between(move, result.verdicts) }
+  claim if positions.all_distinct(position => position.line) {
+    carry_out(result.transfers, result.verdicts)
+  }
+
+  claim result.transfers.sum(move => move.amount.units) + result.uncovered.units
+    == result.verdicts.sum(verdict => verdict.overrun.units)
+
   overrun = positions.sum(position => position.overrun())
   budget = positions.sum(position => position.budget())
   may_move = limits.total.allowance(budget)
@@ -117,6 +154,10 @@ pub fn review(positions: [Position], limits: Limits) -> Review {
   })
 
   prove verdicts.map(verdict => verdict.gives) == given
+  prove verdicts.map(verdict => verdict.overrun.units) == positions.map(overrun_cents)
+  prove verdicts.sum(verdict => verdict.overrun.units) == overrun.units
+  prove verdicts.sum(verdict => verdict.gives.units) == given.sum().units
+  prove given.sum() <= overrun
   Review {
     verdicts,
     transfers: pair(verdicts),
@@ -157,9 +198,49 @@ fn judge(position: Position, limits: Limits, gives: Cost, is_total_broken: Bool)
 
 // Pairs the lines that give with those that have overrun, both in the budget's order.
 fn pair(verdicts: [Verdict]) -> List<Transfer> {
+  proved require verdicts.sum(verdict => verdict.gives.units)
+    <= verdicts.sum(verdict => verdict.overrun.units)
+  spec are_distinct = verdicts.all_distinct(verdict => verdict.line)
+
+  claim every move in result { is_between(move, verdicts) }
+  claim if are_distinct { carry_out(result, verdicts) }
+  claim result.sum(move => move.amount.units) == verdicts.sum(verdict => verdict.gives.units)
+
   var givers = Queue.new(verdicts.map(verdict => verdict.gives.units)), pairs = List<Transfer>()
-  for receiver in verdicts {
-    for draw in givers.pay(receiver.overrun.units).draws {
+  spec given = verdicts.sum(verdict => verdict.gives.units)
+  for at, receiver in verdicts {
+    invariant givers.left.size == verdicts.size
+    invariant every move in pairs { is_between(move, verdicts) }
+    invariant pairs.sum(move => move.amount.units) + givers.left.sum() == given
+    invariant givers.left.sum() == max(given - verdicts[..at].sum(done => done.overrun.units), 0)
+    invariant if are_distinct {
+      every i, verdict in verdicts {
+        taken_from(pairs, verdict.line) + givers.left[i] == verdict.gives.units
+          and brought_to(pairs, verdict.line) <= if i < at { verdict.overrun.units } else { 0 }
+      }
+    }
+
+    spec before = pairs
+    draws = givers.pay(receiver.overrun.units).draws
+    for done, draw in draws {
+      invariant every move in pairs { is_between(move, verdicts) }
+      invariant pairs.sum(move => move.amount.units)
+        == before.sum(move => move.amount.units) + draws[..done].sum(each => each.units)
+      invariant if are_distinct {
+        every i, verdict in verdicts {
+          taken_from(pairs, verdict.line)
+            == taken_from(before, verdict.line) + drawn_from(draws[..done], i)
+        }
+      }
+
+      invariant if are_distinct {
+        every i, verdict in verdicts {
+          brought_to(pairs, verdict.line)
+            == brought_to(before, verdict.line)
+              + if i == at { draws[..done].sum(each => each.units) } else { 0 }
+        }
+      }
+
       giver = verdicts[draw.lot]
       pairs.push(Transfer {
         from: giver.line,
@@ -170,5 +251,7 @@ fn pair(verdicts: [Verdict]) -> List<Transfer> {
     }
   }
 
+  prove givers.left.sum() == 0
+  prove every i in 0..verdicts.size { givers.left[i] == 0 }
   pairs
 }

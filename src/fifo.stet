@@ -13,6 +13,10 @@ pub data Funding { draws: List<Draw> = [], unfunded: Units = 0 }
 pub type Queue { pub readonly left: List<Units>, oldest: Size }
   claim @oldest <= @left.size and every at in 0..@oldest { @left[at] == 0 }
 
+pub spec fn drawn_from(draws: [Draw], lot: Int) -> Int {
+  draws.sum(draw => if draw.lot == lot { draw.units } else { 0 })
+}
+
 pub fn Queue.new(take lots: List<Units>) -> Queue {
   claim result.left == old lots
 
@@ -26,6 +30,7 @@ pub fn Queue.pay(edit self, amount: Units) -> Funding {
   claim result.draws.sum(draw => draw.units) + result.unfunded == amount
   claim @left.sum() == before.sum() - (amount - result.unfunded)
   claim @left.size == before.size and every at in 0..@left.size { @left[at] <= before[at] }
+  claim every lot in 0..@left.size { @left[lot] + drawn_from(result.draws, lot) == before[lot] }
 
   // A lot gives only what it had, and only once every older lot is empty.
   claim every draw in result.draws {
@@ -47,6 +52,8 @@ pub fn Queue.pay(edit self, amount: Units) -> Funding {
     invariant if due > 0 {
       every at in @oldest..@left.size { @left[at] == before[at] }
     }
+
+    invariant every lot in 0..@left.size { @left[lot] + drawn_from(draws, lot) == before[lot] }
 
     available = @left[@oldest]
     units = min(due, available)
