@@ -14,15 +14,43 @@ pub spec fn recorded(grant: Grant) -> [Entry] {
     + grant.expenses.map(expense => Entry.expense(expense))
 }
 
+pub spec fn expenses_in(listed: [Entry]) -> [Expense] {
+  listed.flat_map(entry => if entry is :expense(expense) { [expense] } else { [] })
+}
+
 // Within a day, installments come first and expenses last, and each kind keeps the trustees' order.
 pub fn entries(grant: Grant) -> List<Entry> {
   claim is_permutation(result, recorded(grant))
+  claim is_permutation(expenses_in(result), grant.expenses)
   claim every at in 1..result.size { result[at - 1].date() <= result[at].date() }
 
   // Entries of one day stay in that order.
   claim keeps_ties(result, recorded(grant), (a, b) => a.date() < b.date())
 
-  unsorted_entries(grant).sorted_by(entry => entry.date())
+  sorted = unsorted_entries(grant).sorted_by(entry => entry.date())
+  proof same_expenses(sorted, recorded(grant))
+  prove expenses_in(grant.installments.map(installment => Entry.installment(installment))) == []
+  prove expenses_in(grant.conversions.map(conversion => Entry.conversion(conversion))) == []
+  prove expenses_in(grant.expenses.map(expense => Entry.expense(expense))) == grant.expenses
+  prove expenses_in(recorded(grant)) == grant.expenses
+  sorted
+}
+
+proof fn same_expenses(a: [Entry], b: [Entry]) {
+  require is_permutation(a, b)
+  claim is_permutation(expenses_in(a), expenses_in(b))
+
+  prove every expense: Expense {
+    expenses_in(a).count_of(expense) == expenses_in(b).count_of(expense)
+  } by {
+    count_expense(a, expense)
+    count_expense(b, expense)
+    permutation_count_of(a, b, Entry.expense(expense))
+  }
+}
+
+proof fn count_expense(listed: [Entry], expense: Expense) {
+  claim expenses_in(listed).count_of(expense) == listed.count_of(Entry.expense(expense))
 }
 
 fn unsorted_entries(grant: Grant) -> List<Entry> {

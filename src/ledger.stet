@@ -33,6 +33,7 @@ spec fn is_complete(account: Account, entries: [Entry]) -> Bool {
 }
 
 pub fn Ledger.of(entries: [Entry]) -> Ledger {
+  claim result.entries == entries
   claim every account in result.accounts { is_balanced(account) and is_complete(account, entries) }
 
   var fundings = List.filled(entries.size, Funding {}), left = List<Units>.filled(entries.size, 0)

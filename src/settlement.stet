@@ -12,6 +12,7 @@ import ./limits { Limits }
 import ./money { Cost, Euros, euro }
 import ./problems { Problem }
 import ./restatement { Restatement }
+import ./rules { approved_cents, committed_cents, record_behind, record_of }
 import ./spending { CostedExpense, Spending }
 import ./tracing { Payment }
 
@@ -51,18 +52,15 @@ fn SettledLine.gain_held_back(self) -> Cost {
   max(@exchange.to_return, @spending.at_budget_rates - @spending.cost)
 }
 
-// A line's real cost and its gain held back. That covers both what it has spent and has to return,
-// and what its expenses would have cost at the budgeted rates.
-spec fn committed_cents(line: SettledLine) -> Int {
-  max(line.spending.cost.units + line.exchange.to_return.units, line.spending.at_budget_rates.units)
-}
-
-spec fn approved_cents(verdict: Verdict) -> Int {
-  if verdict.approved is some(amount) { amount.units } else { 0 }
-}
-
 // Fails with a Problem if the grant's records can't be settled.
 pub fn settle(grant: Grant) -> Settlement {
+  // No expense is dropped, repeated or changed, and each counts toward its own line.
+  claim if succeeds {
+    is_permutation(result.expenses.map(record_behind), grant.expenses.map(record_of))
+  }
+
+  claim if succeeds { rules.add_up(result.lines, result.expenses) }
+
   // The amount over budget is exactly what's committed beyond the approved budget.
   claim if succeeds {
     result.consent.uncovered.units
@@ -93,12 +91,8 @@ pub fn settle(grant: Grant) -> Settlement {
   books = Ledger.of(journal.entries(grant))
   values = costing.values(books, grant.budgets)
   expenses = costed_expenses(grant, books, values)
-  lines = spending.by_line(grant.line_ids(), expenses).map((line, own) => SettledLine {
-    line,
-    spending: Spending.of(own),
-    exchange: exchange.net(own.map(expense => expense.difference())),
-  })
-
+  proof permutation_map(journal.expenses_in(books.entries), grant.expenses, record_of)
+  lines = settled_lines(grant.line_ids(), expenses)
   budget = grant.budgets[budgets.last_approved(grant.budgets) else fail Problem.no_approved_budget]
   review = consent.review(positions(budget, lines), grant.limits)
   converted_back = exchange.net(differences_converting_back(books, values))
@@ -120,6 +114,20 @@ pub fn settle(grant: Grant) -> Settlement {
 
 // An expense or a conversion, and then each conversion behind it. It's none if there's no such id.
 pub fn Settlement.trace(self, id: Str) -> List<Payment>? { tracing.follow(@payments, id) }
+
+fn settled_lines(ids: Set<Id>, expenses: [CostedExpense]) -> List<SettledLine> {
+  claim result.map(settled => settled.line) == ids.keys()
+  claim rules.add_up(result, expenses)
+
+  spending.by_line(ids, expenses)
+    .map((line, own) => SettledLine { line, spending: Spending.of(own), exchange: outcome_of(own) })
+}
+
+fn outcome_of(expenses: [CostedExpense]) -> Outcome {
+  claim rules.is_outcome_of(result, expenses)
+
+  exchange.net(expenses.map(expense => expense.difference()))
+}
 
 fn positions(budget: Budget, lines: [SettledLine]) -> List<Position> {
   approved = Map.of(budget.lines, line => (line.id, line.amount))
@@ -151,8 +159,14 @@ fn due_to_rates(review: Review, budget: Budget, lines: [SettledLine], limits: Li
 }
 
 fn costed_expenses(grant: Grant, books: Ledger, values: [Value]) -> List<CostedExpense> {
+  claim if succeeds {
+    result.map(record_behind) == journal.expenses_in(books.entries).map(record_of)
+  }
+
   var expenses = List<CostedExpense>()
   for at, entry in books.entries {
+    invariant expenses.map(record_behind) == journal.expenses_in(books.entries[..at]).map(record_of)
+
     :expense(expense) = entry else continue
     expenses.push(CostedExpense {
       id: expense.id,

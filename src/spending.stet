@@ -29,7 +29,18 @@ pub data Spending {
   is_provisional: Bool = false,
 }
 
+// Whether these are the totals of these expenses.
+pub spec fn is_total_of(total: Spending, expenses: [CostedExpense]) -> Bool {
+  estimates = expenses.filter(expense => expense.is_provisional)
+  total.at_budget_rates.units == expenses.sum(expense => expense.at_budget_rates.units)
+    and total.cost.units == expenses.sum(expense => expense.cost.units)
+    and total.provisional.units == estimates.sum(expense => expense.cost.units)
+    and total.is_provisional == (estimates.size > 0)
+}
+
 pub fn Spending.of(expenses: [CostedExpense]) -> Spending {
+  claim is_total_of(result, expenses)
+
   Spending {
     at_budget_rates: expenses.sum(expense => expense.at_budget_rates),
     cost: expenses.sum(expense => expense.cost),
@@ -40,8 +51,16 @@ pub fn Spending.of(expenses: [CostedExpense]) -> Spending {
 
 // The expenses of each of these lines, which have to include every expense's line.
 pub fn by_line(lines: Set<Id>, expenses: [CostedExpense]) -> Map<Id, List<CostedExpense>> {
+  claim result.keys() == lines.keys()
+  claim every expense in expenses { result.has(expense.line) }
+  claim every line, own in result { own == expenses.filter(expense => expense.line == line) }
+
   var groups = Map.of(lines.keys(), line => (line, List<CostedExpense>()))
-  for expense in expenses {
+  for at, expense in expenses {
+    invariant groups.keys() == lines.keys()
+    invariant every done in expenses[..at] { groups.has(done.line) }
+    invariant every line, own in groups { own == expenses[..at].filter(done => done.line == line) }
+
     edit group = groups.get(expense.line) else panic("an expense's line is in a budget")
     group.push(expense)
   }

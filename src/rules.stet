@@ -1,0 +1,54 @@
+// The terms in which `settle` makes its claims. None of this is built into the program.
+import time { Date }
+import ./budgets { Id }
+import ./consent { Verdict }
+import ./exchange { Outcome }
+import ./grants { Expense, Grant }
+import ./money { Money }
+import ./settlement { SettledLine, Settlement }
+import ./spending { CostedExpense, is_total_of }
+
+// A line's real cost and its gain held back. That covers both what it has spent and has to return,
+// and what its expenses would have cost at the budgeted rates.
+pub spec fn committed_cents(line: SettledLine) -> Int {
+  max(line.spending.cost.units + line.exchange.to_return.units, line.spending.at_budget_rates.units)
+}
+
+pub spec fn approved_cents(verdict: Verdict) -> Int {
+  if verdict.approved is some(amount) { amount.units } else { 0 }
+}
+
+// What the trustees recorded of an expense, before and after it's costed.
+pub spec fn record_of(expense: Expense) -> (Id, Date, Id, Money) {
+  (expense.id, expense.date, expense.line, expense.amount)
+}
+
+pub spec fn record_behind(expense: CostedExpense) -> (Id, Date, Id, Money) {
+  (expense.id, expense.date, expense.line, expense.amount)
+}
+
+spec fn gain_cents(expense: CostedExpense) -> Int {
+  expense.at_budget_rates.units - expense.cost.units
+}
+
+// Whether the net gain on the final expenses is returned, or their net loss is absorbed, and
+// nothing is settled on the provisional ones.
+pub spec fn is_outcome_of(outcome: Outcome, expenses: [CostedExpense]) -> Bool {
+  gain = expenses.filter(expense => not expense.is_provisional).sum(gain_cents)
+  outcome.to_return.units == max(gain, 0)
+    and outcome.to_absorb.units == max(-gain, 0)
+    and outcome.unsettled.units
+      == expenses.filter(expense => expense.is_provisional).sum(gain_cents)
+}
+
+// Whether each expense is on exactly one line, its own, and each line's figures are its expenses'.
+pub spec fn add_up(lines: [SettledLine], expenses: [CostedExpense]) -> Bool {
+  lines.all_distinct(settled => settled.line)
+    and (every expense in expenses {
+      any settled in lines { settled.line == expense.line }
+    })
+    and every settled in lines {
+      own = expenses.filter(expense => expense.line == settled.line)
+      is_total_of(settled.spending, own) and is_outcome_of(settled.exchange, own)
+    }
+}
