@@ -1,7 +1,7 @@
 // Tests all spending since the grant began against one budget and the donor's limits.
 import ./budgets { Id }
 import ./fifo { Queue, drawn_from }
-import ./limits { Limits, breaks }
+import ./limits { Limits, breaks, limit_into, limit_out_of }
 import ./money { Cost, Euros }
 import ./transfers { Offer }
 
@@ -67,8 +67,8 @@ spec fn breaks_total(positions: [Position], limits: Limits) -> Bool {
 spec fn must_ask(position: Position, limits: Limits, gives: Cost, is_total_broken: Bool) -> Bool {
   approved = approved_cents(position)
   overrun = overrun_cents(position)
-  breaks(limits.into(position.line), approved, overrun)
-    or breaks(limits.out_of(position.line), approved, gives.units)
+  breaks(limit_into(limits, position.line), approved, overrun)
+    or breaks(limit_out_of(limits, position.line), approved, gives.units)
     or (overrun > 0 and (is_total_broken or position.approved is none))
 }
 
@@ -98,6 +98,24 @@ pub spec fn carry_out(moves: [Transfer], verdicts: [Verdict]) -> Bool {
     taken_from(moves, verdict.line) == verdict.gives.units
       and brought_to(moves, verdict.line) <= verdict.overrun.units
   }
+}
+
+// The donor's rule again, going only by what the trustees are shown: each line's approved amount
+// and overrun, and the transfers.
+pub spec fn is_flagged_rightly(shown: Review, limits: Limits) -> Bool {
+  every verdict in shown.verdicts {
+    approved = verdict.approved?.units else 0
+    given = taken_from(shown.transfers, verdict.line)
+    breaks_own = breaks(limit_into(limits, verdict.line), approved, verdict.overrun.units)
+      or breaks(limit_out_of(limits, verdict.line), approved, given)
+    may_not_overrun = verdict.approved is none or shows_total_broken(shown.verdicts, limits)
+    verdict.needs_consent() == (breaks_own or (verdict.overrun > 0 and may_not_overrun))
+  }
+}
+
+spec fn shows_total_broken(verdicts: [Verdict], limits: Limits) -> Bool {
+  budget = verdicts.sum(verdict => verdict.approved?.units else 0)
+  breaks(limits.total, budget, verdicts.sum(verdict => verdict.overrun.units))
 }
 
 pub fn review(positions: [Position], limits: Limits) -> Review {
@@ -131,7 +149,7 @@ pub fn review(positions: [Position], limits: Limits) -> Review {
   // The transfers are what the verdicts say, and cover all the rest of the overruns.
   claim every move in result.transfers { is_between(move, result.verdicts) }
   claim if positions.all_distinct(position => position.line) {
-    carry_out(result.transfers, result.verdicts)
+    carry_out(result.transfers, result.verdicts) and is_flagged_rightly(result, limits)
   }
 
   claim result.transfers.sum(move => move.amount.units) + result.uncovered.units
@@ -158,6 +176,8 @@ pub fn review(positions: [Position], limits: Limits) -> Review {
   prove verdicts.sum(verdict => verdict.overrun.units) == overrun.units
   prove verdicts.sum(verdict => verdict.gives.units) == given.sum().units
   prove given.sum() <= overrun
+  prove verdicts.map(verdict => verdict.approved?.units else 0) == positions.map(approved_cents)
+  prove shows_total_broken(verdicts, limits) == breaks_total(positions, limits)
   Review {
     verdicts,
     transfers: pair(verdicts),

@@ -59,11 +59,19 @@ pub fn Grant.as_of(take self, day: Date) -> Grant {
 
 // Every line that a budget or a draft has, in the order of first mention.
 pub fn Grant.line_ids(self) -> Set<Id> {
+  claim every budget in @budgets {
+    every line in budget.lines { result.has(line.id) }
+  }
+
   Set.of(@budgets.flat_map(budget => budget.lines.map(line => line.id)))
 }
 
 // Fails if the records contradict each other.
 pub fn Grant.check(self) {
+  claim if succeeds {
+    every budget in @budgets { budget.lines.all_distinct(line => line.id) }
+  }
+
   if budgets.last_approved(@budgets) is none { fail Problem.no_approved_budget }
   for budget in @budgets {
     if budget.rates.has(euro) { fail Problem.rate_for_euros }
@@ -104,8 +112,14 @@ fn check_reports(reports: [Report], lines: Set<Id>) {
 }
 
 fn repeated<T: Key + Copy + Owned>(items: [T]) -> T? {
+  claim (result is none) == items.all_distinct(item => item)
+
   var seen = Set<T>()
-  for item in items {
+  for at, item in items {
+    invariant every earlier in items[..at] { seen.has(earlier) }
+    invariant every found in seen { items[..at].has(found) }
+    invariant items[..at].all_distinct(earlier => earlier)
+
     if seen.has(item) { return item }
     seen.add(item)
   }

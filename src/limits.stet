@@ -20,6 +20,17 @@ pub data LineLimits { into_line: Limit? = none, out_of_line: Limit? = none }
 pub fn Limits.into(self, line: Id) -> Limit { @lines.get(line)?.into_line else @into_line }
 pub fn Limits.out_of(self, line: Id) -> Limit { @lines.get(line)?.out_of_line else @out_of_line }
 
+// The limits that apply to a line: its own where it has one, and otherwise the general one.
+pub spec fn limit_into(limits: Limits, line: Id) -> Limit {
+  if limits.lines.get(line) is some(own) and own.into_line is some(limit) { return limit }
+  limits.into_line
+}
+
+pub spec fn limit_out_of(limits: Limits, line: Id) -> Limit {
+  if limits.lines.get(line) is some(own) and own.out_of_line is some(limit) { return limit }
+  limits.out_of_line
+}
+
 // Whether moving this many cents breaks a limit, with nothing rounded. The limit itself is allowed.
 pub spec fn breaks(limit: Limit, approved_cents: Int, moved_cents: Int) -> Bool {
   (limit.amount is some(amount) and moved_cents > amount.units)

@@ -1,6 +1,6 @@
 // The terms in which `settle` makes its claims. None of this is built into the program.
 import time { Date }
-import ./budgets { Id }
+import ./budgets { Budget, Id }
 import ./consent { Verdict }
 import ./exchange { Outcome }
 import ./grants { Expense, Grant }
@@ -50,5 +50,16 @@ pub spec fn add_up(lines: [SettledLine], expenses: [CostedExpense]) -> Bool {
     and every settled in lines {
       own = expenses.filter(expense => expense.line == settled.line)
       is_total_of(settled.spending, own) and is_outcome_of(settled.exchange, own)
+    }
+}
+
+// Whether each of the budget's lines has a verdict, and each verdict has the amount that this
+// budget gives its line, or none if it doesn't have the line.
+pub spec fn follow(verdicts: [Verdict], budget: Budget) -> Bool {
+  (every line in budget.lines {
+    any verdict in verdicts { verdict.line == line.id }
+  })
+    and every verdict in verdicts {
+      verdict.approved == budget.lines.first_where(line => line.id == verdict.line)?.amount
     }
 }

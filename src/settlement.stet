@@ -2,7 +2,7 @@
 import json { Json }
 import time { Date }
 import ./budgets { Budget, Id }
-import ./consent { Position, Review, Verdict }
+import ./consent { Position, Review, brought_to, taken_from }
 import ./costing { Value }
 import ./exchange { Difference, Outcome }
 import ./grants { Grant }
@@ -61,6 +61,23 @@ pub fn settle(grant: Grant) -> Settlement {
 
   claim if succeeds { rules.add_up(result.lines, result.expenses) }
 
+  // Each line has a verdict, whose approved amount is from the last approved budget.
+  claim if succeeds {
+    result.consent.verdicts.map(verdict => verdict.line)
+      == result.lines.map(settled => settled.line)
+  }
+
+  claim if succeeds {
+    any at, budget in grant.budgets {
+      budgets.is_last_approved(grant.budgets, at)
+        and budget.approved == result.budget_approved
+        and rules.follow(result.consent.verdicts, budget)
+    }
+  }
+
+  // A line needs consent exactly when the grant's limits say so.
+  claim if succeeds { consent.is_flagged_rightly(result.consent, grant.limits) }
+
   // The amount over budget is exactly what's committed beyond the approved budget.
   claim if succeeds {
     result.consent.uncovered.units
@@ -85,6 +102,26 @@ pub fn settle(grant: Grant) -> Settlement {
       line.spending.cost.units + verdict.gain_held_back.units == committed_cents(line)
         and verdict.overrun.units == max(committed_cents(line) - approved_cents(verdict), 0)
     }
+  }
+
+  // The same holds of the transfers that are proposed. None takes money that's spent or held back,
+  // or brings a line more than it's over, and they leave only the amount over budget uncovered.
+  claim if succeeds {
+    every at, verdict in result.consent.verdicts {
+      room = approved_cents(verdict) - committed_cents(result.lines[at])
+      taken_from(result.consent.transfers, verdict.line) <= max(room, 0)
+        and brought_to(result.consent.transfers, verdict.line) <= max(-room, 0)
+    }
+  }
+
+  claim if succeeds {
+    result.consent.transfers.sum(move => move.amount.units) + result.consent.uncovered.units
+      == result.consent.verdicts.sum(verdict => verdict.overrun.units)
+  }
+
+  // A transfer needs approval exactly when the line at either end needs consent.
+  claim if succeeds {
+    every move in result.consent.transfers { consent.is_between(move, result.consent.verdicts) }
   }
 
   grant.check()
@@ -130,6 +167,18 @@ fn outcome_of(expenses: [CostedExpense]) -> Outcome {
 }
 
 fn positions(budget: Budget, lines: [SettledLine]) -> List<Position> {
+  claim result.size == lines.size and every at, position in result {
+    position.line == lines[at].line
+      and position.spent == lines[at].spending.cost
+      and position.spent.units + position.gain_held_back.units == committed_cents(lines[at])
+  }
+
+  claim if budget.lines.all_distinct(line => line.id) {
+    every position in result {
+      position.approved == budget.lines.first_where(line => line.id == position.line)?.amount
+    }
+  }
+
   approved = Map.of(budget.lines, line => (line.id, line.amount))
   lines.map(settled => Position {
     line: settled.line,
