@@ -24,27 +24,55 @@ spec fn is_balanced(account: Account) -> Bool {
   account.received.units == account.spent.units + account.converted.units + account.balance.units
 }
 
-// Whether an account's totals are those of the entries in its currency.
+// Whether an account's amounts are in one currency, and its totals are those of the entries in it.
 spec fn is_complete(account: Account, entries: [Entry]) -> Bool {
   currency = account.balance.currency
-  account.received.units == entries.sum(entry => entry.received_in(currency))
+  account.received.currency == currency
+    and account.spent.currency == currency
+    and account.converted.currency == currency
+    and account.received.units == entries.sum(entry => entry.received_in(currency))
     and account.spent.units == entries.sum(entry => entry.spent_in(currency))
     and account.converted.units == entries.sum(entry => entry.converted_from(currency))
 }
 
+spec fn covers(listed: [Currency], entry: Entry) -> Bool {
+  (if entry.payment() is some(paid) { listed.has(paid.currency) } else { true })
+    and if entry.receipt() is some(received) { listed.has(received.currency) } else { true }
+}
+
+// Whether euros and every currency that's paid or received have exactly one account, which
+// balances and has all their entries.
+pub spec fn account_for(accounts: [Account], entries: [Entry]) -> Bool {
+  listed = accounts.map(account => account.balance.currency)
+  listed.all_distinct(currency => currency)
+    and listed.has(euro)
+    and (every entry in entries { covers(listed, entry) })
+    and every account in accounts { is_balanced(account) and is_complete(account, entries) }
+}
+
 pub fn Ledger.of(entries: [Entry]) -> Ledger {
   claim result.entries == entries
-  claim every account in result.accounts { is_balanced(account) and is_complete(account, entries) }
+  claim account_for(result.accounts, entries)
 
   var fundings = List.filled(entries.size, Funding {}), left = List<Units>.filled(entries.size, 0)
   var accounts = List<Account>()
-  for currency in currencies(entries) {
+  listed = currencies(entries)
+  for done, currency in listed {
+    invariant accounts.map(account => account.balance.currency) == listed[..done]
+    invariant every account in accounts { is_balanced(account) and is_complete(account, entries) }
+
     accounts.push(match_currency(entries, currency, edit fundings, edit left))
   }
 
   var books = Ledger { entries: copy entries, fundings, left, accounts }
   books.undo_circles()
   books
+}
+
+// The order of the entries doesn't matter to their accounts.
+pub proof fn accounts_ignore_order(accounts: [Account], a: [Entry], b: [Entry]) {
+  require account_for(accounts, a), is_permutation(a, b)
+  claim account_for(accounts, b)
 }
 
 // Leads from each entry to those that its cost depends on. A payment in euros depends on none.
@@ -76,14 +104,17 @@ fn Ledger.undo_circles(edit self) {
 }
 
 // Euros, and then the other currencies as they first appear.
-fn currencies(entries: [Entry]) -> Set<Currency> {
+fn currencies(entries: [Entry]) -> List<Currency> {
+  claim result.all_distinct(currency => currency) and result.has(euro)
+  claim every entry in entries { covers(result, entry) }
+
   var found = Set.of([euro])
   for entry in entries {
     if entry.payment() is some(paid) { found.add(paid.currency) }
     if entry.receipt() is some(received) { found.add(received.currency) }
   }
 
-  found
+  found.keys()
 }
 
 // Fills in the fundings of one currency's payments, and what's left of its receipts.
@@ -93,7 +124,7 @@ fn match_currency(
   edit fundings: [Funding],
   edit left: [Units],
 ) -> Account {
-  claim is_balanced(result) and is_complete(result, entries)
+  claim result.balance.currency == currency and is_balanced(result) and is_complete(result, entries)
 
   var queue = Queue.new(entries.map(entry => entry.received_in(currency)))
   received = queue.left.sum()

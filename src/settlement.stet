@@ -54,6 +54,9 @@ fn SettledLine.gain_held_back(self) -> Cost {
 
 // Fails with a Problem if the grant's records can't be settled.
 pub fn settle(grant: Grant) -> Settlement {
+  // In each of the grant's currencies, receipts equal spending, onward conversions and balance.
+  claim if succeeds { ledger.account_for(result.accounts, journal.recorded(grant)) }
+
   // No expense is dropped, repeated or changed, and each counts toward its own line.
   claim if succeeds {
     is_permutation(result.expenses.map(record_behind), grant.expenses.map(record_of))
@@ -126,6 +129,7 @@ pub fn settle(grant: Grant) -> Settlement {
 
   grant.check()
   books = Ledger.of(journal.entries(grant))
+  proof ledger.accounts_ignore_order(books.accounts, books.entries, journal.recorded(grant))
   values = costing.values(books, grant.budgets)
   expenses = costed_expenses(grant, books, values)
   proof permutation_map(journal.expenses_in(books.entries), grant.expenses, record_of)
