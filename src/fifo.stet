@@ -42,6 +42,11 @@ pub fn Queue.pay(edit self, amount: Units) -> Funding {
 
   claim every at in 1..result.draws.size { result.draws[at - 1].lot < result.draws[at].lot }
 
+  // However many of the oldest lots are counted, they pay all that they can.
+  claim every count in 0..=@left.size {
+    @left[..count].sum() == max(before[..count].sum() - amount, 0)
+  }
+
   // Nothing is unfunded while there's money left.
   claim if result.unfunded > 0 {
     every units in @left { units == 0 }
@@ -54,6 +59,9 @@ pub fn Queue.pay(edit self, amount: Units) -> Funding {
     }
 
     invariant every lot in 0..@left.size { @left[lot] + drawn_from(draws, lot) == before[lot] }
+    invariant every count in 0..=@left.size {
+      @left[..count].sum() == max(before[..count].sum() - (amount - due), 0)
+    }
 
     available = @left[@oldest]
     units = min(due, available)

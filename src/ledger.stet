@@ -2,8 +2,10 @@
 //
 // A currency's first unit paid is its first unit received, whichever is dated earlier. So a receipt
 // first repays anything that the nonprofit advanced before it came.
+part proofs/ledger
+
 import graph { Graph }
-import ./fifo { Draw, Funding, Queue, Units }
+import ./fifo { Draw, Funding, Queue, Units, drawn_from }
 import ./journal { Entry }
 import ./money { Currency, Money, euro }
 
@@ -50,9 +52,71 @@ pub spec fn account_for(accounts: [Account], entries: [Entry]) -> Bool {
     and every account in accounts { is_balanced(account) and is_complete(account, entries) }
 }
 
+pub spec fn paid_in(entry: Entry, currency: Currency) -> Int {
+  entry.spent_in(currency) + entry.converted_from(currency)
+}
+
+// What's left of a receipt once the first `count` entries have paid. They take their currency's
+// first units, so they reach it only when they've used up every receipt before it.
+pub spec fn left_of(entries: [Entry], lot: Int, count: Int) -> Int {
+  opaque
+  if not (0 <= lot < entries.size and 0 <= count <= entries.size) { return 0 }
+  receipt = entries[lot].receipt() else return 0
+  received = entries[..lot + 1].sum(entry => entry.received_in(receipt.currency))
+  paid = entries[..count].sum(entry => paid_in(entry, receipt.currency))
+  min(max(received - paid, 0), receipt.units)
+}
+
+// What the payment at `at` is due from a receipt, when the oldest money is spent first.
+pub spec fn due_from(entries: [Entry], lot: Int, at: Int) -> Int {
+  left_of(entries, lot, at) - left_of(entries, lot, at + 1)
+}
+
+// Whether a draw is just what the payment at `at` is due from a receipt in its own currency.
+pub spec fn is_due(entries: [Entry], at: Int, draw: Draw) -> Bool {
+  0 <= at < entries.size
+    and draw.lot < entries.size
+    and entries[at].payment() is some(paid)
+    and entries[draw.lot].received_in(paid.currency) >= draw.available
+    and draw.available == left_of(entries, draw.lot, at)
+    and draw.units == due_from(entries, draw.lot, at)
+}
+
+// Whether a payment has every draw that it's due and no other, and the rest of it is unfunded.
+spec fn is_matched(entries: [Entry], at: Int, funding: Funding) -> Bool {
+  opaque
+  0 <= at < entries.size
+    and funding.draws.sum(draw => draw.units) + funding.unfunded
+      == (entries[at].payment()?.units else 0)
+    and (every draw in funding.draws { is_due(entries, at, draw) })
+    and every lot in 0..entries.size {
+      drawn_from(funding.draws, lot) == due_from(entries, lot, at)
+    }
+}
+
+// The same, except that a conversion that sells another currency than euros may go without a later
+// receipt, as it does when that match is a circle.
+pub spec fn is_oldest_first(entries: [Entry], at: Int, funding: Funding) -> Bool {
+  opaque
+  0 <= at < entries.size
+    and funding.draws.sum(draw => draw.units) + funding.unfunded
+      == (entries[at].payment()?.units else 0)
+    and (every draw in funding.draws { is_due(entries, at, draw) })
+    and every lot in 0..entries.size {
+      drawn_from(funding.draws, lot) == due_from(entries, lot, at)
+        or (lot > at
+          and entries[at] is :conversion(conversion)
+          and conversion.sold.currency != euro)
+    }
+}
+
 pub fn Ledger.of(entries: [Entry]) -> Ledger {
   claim result.entries == entries
   claim account_for(result.accounts, entries)
+
+  // The oldest money is spent first, in every currency.
+  claim every at, funding in result.fundings { is_oldest_first(entries, at, funding) }
+  claim every lot, units in result.left { units == left_of(entries, lot, entries.size) }
 
   var fundings = List.filled(entries.size, Funding {}), left = List<Units>.filled(entries.size, 0)
   var accounts = List<Account>()
@@ -60,10 +124,31 @@ pub fn Ledger.of(entries: [Entry]) -> Ledger {
   for done, currency in listed {
     invariant accounts.map(account => account.balance.currency) == listed[..done]
     invariant every account in accounts { is_balanced(account) and is_complete(account, entries) }
+    invariant fundings.size == entries.size and every at, entry in entries {
+      if entry.payment() is some(paid) and listed[..done].has(paid.currency) {
+        is_matched(entries, at, fundings[at])
+      } else {
+        fundings[at] == Funding {}
+      }
+    }
+
+    invariant left.size == entries.size and every lot, entry in entries {
+      left[lot]
+        == if entry.receipt() is some(receipt) and listed[..done].has(receipt.currency) {
+          left_of(entries, lot, entries.size)
+        } else {
+          0
+        }
+    }
 
     accounts.push(match_currency(entries, currency, edit fundings, edit left))
   }
 
+  prove every at, funding in fundings { is_matched(entries, at, funding) } by {
+    no_payment_needs_nothing(entries, at)
+  }
+
+  prove every lot, units in left { units == left_of(entries, lot, entries.size) }
   var books = Ledger { entries: copy entries, fundings, left, accounts }
   books.undo_circles()
   books
@@ -87,20 +172,52 @@ pub fn Ledger.dependencies(self) -> Graph {
 // An advance can't be repaid out of its own proceeds, as when the nonprofit's own dollars buy
 // shillings and the leftovers are changed back. No euros are behind such a match, so it's undone.
 fn Ledger.undo_circles(edit self) {
+  proved require every at, funding in @fundings { is_matched(@entries, at, funding) }
+  claim @entries == old @entries and @left == old @left and @accounts == old @accounts
+  claim every at, funding in @fundings { is_oldest_first(@entries, at, funding) }
+
   circles = @dependencies().strongly_connected_components().labels
   for at in 0..@fundings.size {
-    var kept = List<Draw>()
-    for draw in copy @fundings[at].draws {
-      if draw.lot > at and circles[draw.lot] == circles[at] {
-        @fundings[at].unfunded += draw.units
-        @unmatched.push(draw)
-      } else {
-        kept.push(draw)
-      }
+    invariant @entries == old @entries and @left == old @left and @accounts == old @accounts
+    invariant every i in 0..at { is_oldest_first(@entries, i, @fundings[i]) }
+    invariant every i in at..@fundings.size { is_matched(@entries, i, @fundings[i]) }
+
+    // Only a conversion has proceeds, and one that's paid in euros depends on nothing.
+    if @entries[at] is :conversion(_) and @entries[at].pays_foreign() {
+      undo(edit @fundings[at], edit @unmatched, at, circles)
+    }
+  }
+}
+
+// Gives back the draws that the payment at `at` has on later receipts in its own circle.
+fn undo(edit funding: Funding, edit unmatched: List<Draw>, at: Size, circles: [u32]) {
+  spec before = old funding
+
+  claim funding.draws.sum(draw => draw.units) + funding.unfunded
+    == before.draws.sum(draw => draw.units) + before.unfunded
+  claim every draw in funding.draws { before.draws.has(draw) }
+  claim every lot in 0..=at {
+    drawn_from(funding.draws, lot) == drawn_from(before.draws, lot)
+  }
+
+  var kept = List<Draw>()
+  for done, draw in copy funding.draws {
+    invariant kept.sum(each => each.units) + funding.unfunded
+      == before.draws[..done].sum(each => each.units) + before.unfunded
+    invariant every each in kept { before.draws.has(each) }
+    invariant every lot in 0..=at {
+      drawn_from(kept, lot) == drawn_from(before.draws[..done], lot)
     }
 
-    @fundings[at].draws = kept
+    if draw.lot > at and circles[draw.lot] == circles[at] {
+      funding.unfunded += draw.units
+      unmatched.push(draw)
+    } else {
+      kept.push(draw)
+    }
   }
+
+  funding.draws = kept
 }
 
 // Euros, and then the other currencies as they first appear.
@@ -124,7 +241,21 @@ fn match_currency(
   edit fundings: [Funding],
   edit left: [Units],
 ) -> Account {
+  require fundings.size == entries.size and left.size == entries.size
   claim result.balance.currency == currency and is_balanced(result) and is_complete(result, entries)
+  claim fundings.size == entries.size and every at, entry in entries {
+    if paid_in(entry, currency) > 0 {
+      is_matched(entries, at, fundings[at])
+    } else {
+      fundings[at] == (old fundings)[at]
+    }
+  }
+
+  claim left.size == entries.size and every lot, entry in entries {
+    left[lot]
+      == (old left)[lot]
+        + if entry.received_in(currency) > 0 { left_of(entries, lot, entries.size) } else { 0 }
+  }
 
   var queue = Queue.new(entries.map(entry => entry.received_in(currency)))
   received = queue.left.sum()
@@ -133,17 +264,34 @@ fn match_currency(
     invariant spent == entries[..at].sum(earlier => earlier.spent_in(currency))
     invariant converted == entries[..at].sum(earlier => earlier.converted_from(currency))
     invariant received == spent + converted + queue.left.sum() - advanced
+    invariant has_paid(queue.left, entries, currency, at)
+    invariant every i in 0..entries.size {
+      if i < at and paid_in(entries[i], currency) > 0 {
+        is_matched(entries, i, fundings[i])
+      } else {
+        fundings[i] == (old fundings)[i]
+      }
+    }
 
     due = entry.spent_in(currency) + entry.converted_from(currency)
     if due == 0 { continue }
+    spec before = queue.left
     funding = queue.pay(due)
+    proof payment_is_matched(entries, currency, at, before, queue.left, funding)
     spent += entry.spent_in(currency)
     converted += entry.converted_from(currency)
     advanced += funding.unfunded
     fundings[at] = funding
   }
 
-  for at, units in queue.left { left[at] += units }
+  proof queue_has_what_is_left(queue.left, entries, currency, entries.size)
+  for at, units in queue.left {
+    invariant every lot in 0..entries.size {
+      left[lot] == (old left)[lot] + if lot < at { queue.left[lot] } else { 0 }
+    }
+
+    left[at] += units
+  }
 
   // The balance is counted from the lots, so it also shows that matching lost nothing.
   Account {
