@@ -17,6 +17,11 @@ pub spec fn drawn_from(draws: [Draw], lot: Int) -> Int {
   draws.sum(draw => if draw.lot == lot { draw.units } else { 0 })
 }
 
+// How many of these draws took one unit of a lot. Units are numbered down to 1 as they're taken.
+pub spec fn times_taken(draws: [Draw], lot: Int, unit: Int) -> Int {
+  draws.count(draw => draw.lot == lot and draw.available - draw.units < unit <= draw.available)
+}
+
 pub fn Queue.new(take lots: List<Units>) -> Queue {
   claim result.left == old lots
 

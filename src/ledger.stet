@@ -5,7 +5,7 @@
 part proofs/ledger
 
 import graph { Graph }
-import ./fifo { Draw, Funding, Queue, Units, drawn_from }
+import ./fifo { Draw, Funding, Queue, Units, drawn_from, times_taken }
 import ./journal { Entry }
 import ./money { Currency, Money, euro }
 
@@ -110,6 +110,28 @@ pub spec fn is_oldest_first(entries: [Entry], at: Int, funding: Funding) -> Bool
     }
 }
 
+pub spec fn times_spent(fundings: [Funding], lot: Int, unit: Int) -> Int {
+  fundings.sum(funding => times_taken(funding.draws, lot, unit))
+}
+
+// Whether every unit that was received funds exactly one payment, or else is held.
+pub spec fn uses_each_unit_once(books: Ledger) -> Bool {
+  every lot, entry in books.entries {
+    every unit in 1..=(entry.receipt()?.units else 0) {
+      times_spent(books.fundings, lot, unit) + times_taken(books.unmatched, lot, unit)
+        == Int(unit > books.left[lot])
+    }
+  }
+}
+
+// Whether a draw is within a receipt in another currency than euros.
+pub spec fn is_held_abroad(entries: [Entry], draw: Draw) -> Bool {
+  draw.lot < entries.size
+    and entries[draw.lot].receipt() is some(receipt)
+    and receipt.currency != euro
+    and draw.available <= receipt.units
+}
+
 pub fn Ledger.of(entries: [Entry]) -> Ledger {
   claim result.entries == entries
   claim account_for(result.accounts, entries)
@@ -117,6 +139,10 @@ pub fn Ledger.of(entries: [Entry]) -> Ledger {
   // The oldest money is spent first, in every currency.
   claim every at, funding in result.fundings { is_oldest_first(entries, at, funding) }
   claim every lot, units in result.left { units == left_of(entries, lot, entries.size) }
+
+  // No part of a receipt is spent twice or lost, even where a circle was undone.
+  claim uses_each_unit_once(result)
+  claim every draw in result.unmatched { is_held_abroad(entries, draw) }
 
   var fundings = List.filled(entries.size, Funding {}), left = List<Units>.filled(entries.size, 0)
   var accounts = List<Account>()
@@ -150,6 +176,7 @@ pub fn Ledger.of(entries: [Entry]) -> Ledger {
 
   prove every lot, units in left { units == left_of(entries, lot, entries.size) }
   var books = Ledger { entries: copy entries, fundings, left, accounts }
+  proof matching_uses_each_unit_once(books)
   books.undo_circles()
   books
 }
@@ -173,14 +200,19 @@ pub fn Ledger.dependencies(self) -> Graph {
 // shillings and the leftovers are changed back. No euros are behind such a match, so it's undone.
 fn Ledger.undo_circles(edit self) {
   proved require every at, funding in @fundings { is_matched(@entries, at, funding) }
+  proved require uses_each_unit_once(self) and @unmatched.size == 0
   claim @entries == old @entries and @left == old @left and @accounts == old @accounts
   claim every at, funding in @fundings { is_oldest_first(@entries, at, funding) }
+  claim uses_each_unit_once(self)
+  claim every draw in @unmatched { is_held_abroad(@entries, draw) }
 
   circles = @dependencies().strongly_connected_components().labels
   for at in 0..@fundings.size {
     invariant @entries == old @entries and @left == old @left and @accounts == old @accounts
     invariant every i in 0..at { is_oldest_first(@entries, i, @fundings[i]) }
     invariant every i in at..@fundings.size { is_matched(@entries, i, @fundings[i]) }
+    invariant uses_each_unit_once(self)
+    invariant every draw in @unmatched { is_held_abroad(@entries, draw) }
 
     // Only a conversion has proceeds, and one that's paid in euros depends on nothing.
     if @entries[at] is :conversion(_) and @entries[at].pays_foreign() {
@@ -200,6 +232,14 @@ fn undo(edit funding: Funding, edit unmatched: List<Draw>, at: Size, circles: [u
     drawn_from(funding.draws, lot) == drawn_from(before.draws, lot)
   }
 
+  claim every draw in unmatched { (old unmatched).has(draw) or before.draws.has(draw) }
+  claim every lot: Int {
+    every unit: Int {
+      times_taken(funding.draws, lot, unit) + times_taken(unmatched, lot, unit)
+        == times_taken(before.draws, lot, unit) + times_taken(old unmatched, lot, unit)
+    }
+  }
+
   var kept = List<Draw>()
   for done, draw in copy funding.draws {
     invariant kept.sum(each => each.units) + funding.unfunded
@@ -207,6 +247,14 @@ fn undo(edit funding: Funding, edit unmatched: List<Draw>, at: Size, circles: [u
     invariant every each in kept { before.draws.has(each) }
     invariant every lot in 0..=at {
       drawn_from(kept, lot) == drawn_from(before.draws[..done], lot)
+    }
+
+    invariant every each in unmatched { (old unmatched).has(each) or before.draws.has(each) }
+    invariant every lot: Int {
+      every unit: Int {
+        times_taken(kept, lot, unit) + times_taken(unmatched, lot, unit)
+          == times_taken(before.draws[..done], lot, unit) + times_taken(old unmatched, lot, unit)
+      }
     }
 
     if draw.lot > at and circles[draw.lot] == circles[at] {

@@ -88,3 +88,72 @@ proof fn no_payment_needs_nothing(entries: [Entry], at: Int) {
     left_falls(entries, lot, at)
   }
 }
+
+proof fn matching_uses_each_unit_once(books: Ledger) {
+  require every at, funding in books.fundings { is_matched(books.entries, at, funding) }
+  require every lot, units in books.left {
+    units == left_of(books.entries, lot, books.entries.size)
+  }
+
+  require books.unmatched.size == 0
+  claim uses_each_unit_once(books)
+
+  prove every lot, entry in books.entries {
+    every unit in 1..=(entry.receipt()?.units else 0) {
+      times_spent(books.fundings, lot, unit) == Int(unit > books.left[lot])
+    }
+  } by {
+    spent_once_so_far(books.entries, books.fundings, books.entries.size, lot, unit)
+  }
+}
+
+// A unit was taken by one of the first `count` payments if it's gone by then, and otherwise by
+// none.
+proof fn spent_once_so_far(entries: [Entry], fundings: [Funding], count: Int, lot: Int, unit: Int) {
+  require fundings.size == entries.size, 0 <= count <= entries.size, 0 <= lot < entries.size
+  require every at, funding in fundings { is_matched(entries, at, funding) }
+  require 1 <= unit <= (entries[lot].receipt()?.units else 0)
+  claim times_spent(fundings[..count], lot, unit) == Int(unit > left_of(entries, lot, count))
+  decreases count
+
+  if count == 0 {
+    nothing_is_spent_at_first(entries, lot)
+  } else {
+    at = count - 1
+    spent_once_so_far(entries, fundings, at, lot, unit)
+    left_falls(entries, lot, at)
+    prove is_matched(entries, at, fundings[at])
+    prove every draw in fundings[at].draws { is_due(entries, at, draw) }
+    prove drawn_from(fundings[at].draws, lot) == due_from(entries, lot, at)
+    taken_once(fundings[at].draws, lot, unit, left_of(entries, lot, at), due_from(entries, lot, at))
+    prove times_spent(fundings[..count], lot, unit)
+      == times_spent(fundings[..at], lot, unit) + times_taken(fundings[at].draws, lot, unit)
+  }
+}
+
+proof fn nothing_is_spent_at_first(entries: [Entry], lot: Int) {
+  require 0 <= lot < entries.size
+  claim left_of(entries, lot, 0) == (entries[lot].receipt()?.units else 0)
+
+  if entries[lot].receipt() is some(receipt) {
+    prove entries[..lot + 1].sum(entry => entry.received_in(receipt.currency))
+      == entries[..lot].sum(entry => entry.received_in(receipt.currency)) + receipt.units
+  }
+}
+
+// If each draw on a lot takes all that's due from it, and no more than that is drawn, there's at
+// most one.
+proof fn taken_once(draws: [Draw], lot: Int, unit: Int, available: Int, due: Int) {
+  require every draw in draws {
+    draw.lot != lot or (draw.available == available and draw.units == due)
+  }
+
+  require drawn_from(draws, lot) <= due
+  claim drawn_from(draws, lot) >= 0
+  claim times_taken(draws, lot, unit) == Int(available - drawn_from(draws, lot) < unit <= available)
+  decreases draws.size
+
+  if draws.size > 0 {
+    taken_once(draws[..draws.size - 1], lot, unit, available, due)
+  }
+}
