@@ -18,14 +18,17 @@ pub spec fn expenses_in(listed: [Entry]) -> [Expense] {
   listed.flat_map(entry => if entry is :expense(expense) { [expense] } else { [] })
 }
 
-// Within a day, installments come first and expenses last, and each kind keeps the trustees' order.
-pub fn entries(grant: Grant) -> List<Entry> {
-  claim is_permutation(result, recorded(grant))
-  claim is_permutation(expenses_in(result), grant.expenses)
-  claim every at in 1..result.size { result[at - 1].date() <= result[at].date() }
+// Whether these are the grant's records in order of date. Within a day, installments come first and
+// expenses last, and each kind keeps the trustees' order.
+pub spec fn is_journal_of(listed: [Entry], grant: Grant) -> Bool {
+  is_permutation(listed, recorded(grant))
+    and (every at in 1..listed.size { listed[at - 1].date() <= listed[at].date() })
+    and keeps_ties(listed, recorded(grant), (a, b) => a.date() < b.date())
+}
 
-  // Entries of one day stay in that order.
-  claim keeps_ties(result, recorded(grant), (a, b) => a.date() < b.date())
+pub fn entries(grant: Grant) -> List<Entry> {
+  claim is_journal_of(result, grant)
+  claim is_permutation(expenses_in(result), grant.expenses)
 
   sorted = unsorted_entries(grant).sorted_by(entry => entry.date())
   proof same_expenses(sorted, recorded(grant))

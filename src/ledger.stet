@@ -132,17 +132,22 @@ pub spec fn is_held_abroad(entries: [Entry], draw: Draw) -> Bool {
     and draw.available <= receipt.units
 }
 
+// Whether the oldest money is spent first in every currency, and no part of a receipt is spent
+// twice or lost, even where a circle was undone.
+pub spec fn is_sound(books: Ledger) -> Bool {
+  opaque
+  (every at, funding in books.fundings { is_oldest_first(books.entries, at, funding) })
+    and (every lot, units in books.left {
+      units == left_of(books.entries, lot, books.entries.size)
+    })
+    and uses_each_unit_once(books)
+    and every draw in books.unmatched { is_held_abroad(books.entries, draw) }
+}
+
 pub fn Ledger.of(entries: [Entry]) -> Ledger {
   claim result.entries == entries
   claim account_for(result.accounts, entries)
-
-  // The oldest money is spent first, in every currency.
-  claim every at, funding in result.fundings { is_oldest_first(entries, at, funding) }
-  claim every lot, units in result.left { units == left_of(entries, lot, entries.size) }
-
-  // No part of a receipt is spent twice or lost, even where a circle was undone.
-  claim uses_each_unit_once(result)
-  claim every draw in result.unmatched { is_held_abroad(entries, draw) }
+  claim is_sound(result)
 
   var fundings = List.filled(entries.size, Funding {}), left = List<Units>.filled(entries.size, 0)
   var accounts = List<Account>()

@@ -2,8 +2,11 @@
 import time { Date }
 import ./budgets { Budget, Id }
 import ./consent { Verdict }
+import ./costing { Value }
 import ./exchange { Outcome }
 import ./grants { Expense, Grant }
+import ./journal { Entry }
+import ./ledger { Ledger }
 import ./money { Money }
 import ./settlement { SettledLine, Settlement }
 import ./spending { CostedExpense, is_total_of }
@@ -25,6 +28,39 @@ pub spec fn record_of(expense: Expense) -> (Id, Date, Id, Money) {
 
 pub spec fn record_behind(expense: CostedExpense) -> (Id, Date, Id, Money) {
   (expense.id, expense.date, expense.line, expense.amount)
+}
+
+// Whether an expense has the value of its own entry, and what it was budgeted to cost on its date.
+pub spec fn is_valued(
+  expense: CostedExpense,
+  entries: [Entry],
+  values: [Value],
+  versions: [Budget],
+) -> Bool {
+  budgets.value_on(versions, expense.amount, expense.date, expense.id) returns planned
+    and expense.at_budget_rates == planned
+    and any at, entry in entries {
+      entry is :expense(own)
+        and record_of(own) == record_behind(expense)
+        and at < values.size
+        and expense.cost == values[at].cost
+        and expense.is_provisional == values[at].is_provisional
+    }
+}
+
+// Whether these books match the grant's records oldest first, these values follow that matching
+// back to euros, and the expenses have those values.
+pub spec fn is_traced(
+  expenses: [CostedExpense],
+  grant: Grant,
+  books: Ledger,
+  values: [Value],
+) -> Bool {
+  opaque
+  journal.is_journal_of(books.entries, grant)
+    and ledger.is_sound(books)
+    and costing.are_values_of(values, books, grant.budgets)
+    and every expense in expenses { is_valued(expense, books.entries, values, grant.budgets) }
 }
 
 spec fn gain_cents(expense: CostedExpense) -> Int {

@@ -64,6 +64,13 @@ pub fn settle(grant: Grant) -> Settlement {
 
   claim if succeeds { rules.add_up(result.lines, result.expenses) }
 
+  // An expense's cost, and whether it's provisional, come from the conversions behind it.
+  claim if succeeds {
+    any matched: Ledger {
+      any valued: List<Value> { rules.is_traced(result.expenses, grant, matched, valued) }
+    }
+  }
+
   // Each line has a verdict, whose approved amount is from the last approved budget.
   claim if succeeds {
     result.consent.verdicts.map(verdict => verdict.line)
@@ -133,6 +140,7 @@ pub fn settle(grant: Grant) -> Settlement {
   values = costing.values(books, grant.budgets)
   expenses = costed_expenses(grant, books, values)
   proof permutation_map(journal.expenses_in(books.entries), grant.expenses, record_of)
+  prove rules.is_traced(expenses, grant, books, values)
   lines = settled_lines(grant.line_ids(), expenses)
   budget = grant.budgets[budgets.last_approved(grant.budgets) else fail Problem.no_approved_budget]
   review = consent.review(positions(budget, lines), grant.limits)
@@ -216,9 +224,16 @@ fn costed_expenses(grant: Grant, books: Ledger, values: [Value]) -> List<CostedE
     result.map(record_behind) == journal.expenses_in(books.entries).map(record_of)
   }
 
+  claim if succeeds {
+    every expense in result {
+      rules.is_valued(expense, books.entries, values, grant.budgets)
+    }
+  }
+
   var expenses = List<CostedExpense>()
   for at, entry in books.entries {
     invariant expenses.map(record_behind) == journal.expenses_in(books.entries[..at]).map(record_of)
+    invariant every done in expenses { rules.is_valued(done, books.entries, values, grant.budgets) }
 
     :expense(expense) = entry else continue
     expenses.push(CostedExpense {
