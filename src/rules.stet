@@ -8,7 +8,7 @@ import ./grants { Expense, Grant }
 import ./journal { Entry }
 import ./ledger { Ledger }
 import ./money { Money }
-import ./settlement { SettledLine, Settlement }
+import ./settlement { Funds, SettledLine }
 import ./spending { CostedExpense, is_total_of }
 
 // A line's real cost and its gain held back. That covers both what it has spent and has to return,
@@ -98,4 +98,9 @@ pub spec fn follow(verdicts: [Verdict], budget: Budget) -> Bool {
     and every verdict in verdicts {
       verdict.approved == budget.lines.first_where(line => line.id == verdict.line)?.amount
     }
+}
+
+pub spec fn is_balanced(funds: Funds) -> Bool {
+  funds.installments.units + funds.advanced.units + funds.gain_converting_back.units
+    == funds.spent.units + funds.held_abroad.units + funds.held_in_euros.units
 }

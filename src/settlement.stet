@@ -3,7 +3,7 @@ import json { Json }
 import time { Date }
 import ./budgets { Budget, Id }
 import ./consent { Position, Review, brought_to, taken_from }
-import ./costing { Value }
+import ./costing { Value, cents_of }
 import ./exchange { Difference, Outcome }
 import ./grants { Grant }
 import ./journal
@@ -11,6 +11,7 @@ import ./ledger { Account, Ledger }
 import ./limits { Limits }
 import ./money { Cost, Euros, euro }
 import ./problems { Problem }
+import ./proofs/euros { advanced_at, gained_at, held_at, installment_cents, spent_at }
 import ./restatement { Restatement }
 import ./rules { approved_cents, committed_cents, record_behind, record_of }
 import ./spending { CostedExpense, Spending }
@@ -56,6 +57,13 @@ fn SettledLine.gain_held_back(self) -> Cost {
 pub fn settle(grant: Grant) -> Settlement {
   // In each of the grant's currencies, receipts equal spending, onward conversions and balance.
   claim if succeeds { ledger.account_for(result.accounts, journal.recorded(grant)) }
+
+  // Rounding never makes or loses a cent: the euros that came in are spent or still held.
+  claim if succeeds { rules.is_balanced(result.funds) }
+  claim if succeeds {
+    result.funds.installments == grant.installments.sum(installment => installment.amount)
+      and result.funds.spent.units == result.expenses.sum(expense => expense.cost.units)
+  }
 
   // No expense is dropped, repeated or changed, and each counts toward its own line.
   claim if succeeds {
@@ -230,10 +238,17 @@ fn costed_expenses(grant: Grant, books: Ledger, values: [Value]) -> List<CostedE
     }
   }
 
+  claim if succeeds {
+    result.sum(expense => expense.cost.units)
+      == range_list(0, books.entries.size).sum(at => spent_at(books.entries, cents_of(values), at))
+  }
+
   var expenses = List<CostedExpense>()
   for at, entry in books.entries {
     invariant expenses.map(record_behind) == journal.expenses_in(books.entries[..at]).map(record_of)
     invariant every done in expenses { rules.is_valued(done, books.entries, values, grant.budgets) }
+    invariant expenses.sum(done => done.cost.units)
+      == range_list(0, at).sum(done => spent_at(books.entries, cents_of(values), done))
 
     :expense(expense) = entry else continue
     expenses.push(CostedExpense {
@@ -252,8 +267,14 @@ fn costed_expenses(grant: Grant, books: Ledger, values: [Value]) -> List<CostedE
 
 // Changing money back gains the euros that it brought, less the euros that it had cost.
 fn differences_converting_back(books: Ledger, values: [Value]) -> List<Difference> {
+  claim result.sum(back => back.gain.units)
+    == range_list(0, books.entries.size).sum(at => gained_at(books.entries, cents_of(values), at))
+
   var differences = List<Difference>()
   for at, entry in books.entries {
+    invariant differences.sum(back => back.gain.units)
+      == range_list(0, at).sum(done => gained_at(books.entries, cents_of(values), done))
+
     if entry is :conversion(conversion) and conversion.bought.currency == euro {
       gain = Euros.units(conversion.bought.units) - values[at].cost
       differences.push(Difference { gain, is_provisional: values[at].is_provisional })
@@ -264,8 +285,25 @@ fn differences_converting_back(books: Ledger, values: [Value]) -> List<Differenc
 }
 
 fn funds(grant: Grant, books: Ledger, values: [Value]) -> Funds {
+  proved require is_permutation(books.entries, journal.recorded(grant))
+  proved require ledger.account_for(books.accounts, books.entries) and ledger.is_sound(books)
+  proved require costing.are_values_of(values, books, grant.budgets)
+  spec costs = cents_of(values)
+
+  claim if succeeds { rules.is_balanced(result) }
+  claim if succeeds {
+    result.installments == grant.installments.sum(installment => installment.amount)
+      and result.spent.units
+        == range_list(0, books.entries.size).sum(at => spent_at(books.entries, costs, at))
+  }
+
   var advanced: Cost = 0, spent: Cost = 0, held_abroad: Cost = 0
   for at, entry in books.entries {
+    invariant advanced.units
+      == range_list(0, at).sum(done => advanced_at(books, grant.budgets, done))
+    invariant spent.units == range_list(0, at).sum(done => spent_at(books.entries, costs, done))
+    invariant held_abroad.units == range_list(0, at).sum(done => held_at(books, costs, done))
+
     if entry is :expense(_) { spent += values[at].cost }
     advanced += costing.estimate(entry, books.fundings[at].unfunded, grant.budgets)
     if entry.receipt() is some(receipt) and receipt.currency != euro {
@@ -273,12 +311,22 @@ fn funds(grant: Grant, books: Ledger, values: [Value]) -> Funds {
     }
   }
 
-  for draw in books.unmatched {
+  spec held = held_abroad.units
+  for done, draw in books.unmatched {
+    invariant held_abroad.units
+      == held + costing.drawn_cents(books.entries, costs, books.unmatched[..done])
+
     held_abroad += costing.draw_cost(books.entries[draw.lot], values[draw.lot], draw)
   }
 
   in_euros = books.accounts.first_where(account => account.balance.currency == euro)
     else panic("a ledger always has an account in euros")
+  proof euros.euros_add_up(books, grant.budgets, values)
+  proof euros.installments_add_up(books.entries, grant)
+  prove in_euros.balance.units
+    == books.entries.sum(entry => entry.received_in(euro))
+      - books.entries.sum(entry => entry.spent_in(euro))
+      - books.entries.sum(entry => entry.converted_from(euro))
   Funds {
     installments: grant.installments.sum(installment => installment.amount),
     advanced,
