@@ -3,7 +3,7 @@ import time { Date }
 import ./budgets { Id }
 import ./grants { Report }
 import ./money { Euros }
-import ./spending { CostedExpense, Spending }
+import ./spending { CostedExpense, Spending, is_total_of }
 
 // `adjustment` is what has to be added to the reported amount to get the real cost.
 pub data Figures { reported: Euros, spending: Spending, adjustment: Euros }
@@ -12,26 +12,88 @@ pub data RestatedReport { id: Id, through: Date, lines: Map<Id, Figures>, total:
 
 pub data Restatement { reports: List<RestatedReport>, unreported: Spending }
 
+// The expenses after the period of the report before `at`, through its own last day. If `at` is
+// past the last report, they're those not yet reported.
+spec fn period(expenses: [CostedExpense], ends: [Date], at: Int) -> [CostedExpense] {
+  expenses.filter(expense => is_in_period(expense.date, ends, at))
+}
+
+spec fn is_in_period(date: Date, ends: [Date], at: Int) -> Bool {
+  0 <= at <= ends.size
+    and (at == 0 or ends[at - 1] < date)
+    and (at == ends.size or date <= ends[at])
+}
+
+// Whether each report is restated once, in order of date, with the totals of just its own period.
+pub spec fn restates(done: Restatement, reports: [Report], expenses: [CostedExpense]) -> Bool {
+  opaque
+  ends = done.reports.map(report => report.through)
+  is_permutation(
+    done.reports.map(report => (report.id, report.through)),
+    reports.map(report => (report.id, report.through)),
+  )
+    and (every at in 1..ends.size { ends[at - 1] <= ends[at] })
+    and (every at, report in done.reports {
+      is_total_of(report.total.spending, period(expenses, ends, at))
+    })
+    and is_total_of(done.unreported, period(expenses, ends, ends.size))
+}
+
 pub fn restate(reports: [Report], expenses: [CostedExpense], lines: Set<Id>) -> Restatement {
   require every at in 1..expenses.size { expenses[at - 1].date <= expenses[at].date }
+  claim restates(result, reports, expenses)
   claim result.reports.sum(report => report.total.spending.cost) + result.unreported.cost
     == expenses.sum(expense => expense.cost)
 
   var restated = List<RestatedReport>(), start: Size = 0
-  for report in reports.sorted_by(report => report.through) {
+  in_order = reports.sorted_by(report => report.through)
+  spec ends = in_order.map(report => report.through)
+  for at, report in in_order {
     invariant restated.sum(done => done.total.spending.cost)
       == expenses[..start].sum(expense => expense.cost)
+    invariant restated.size == at and every i, done in restated {
+      done.id == in_order[i].id
+        and done.through == ends[i]
+        and is_total_of(done.total.spending, period(expenses, ends, i))
+    }
+
+    invariant start <= expenses.size
+      and every i, expense in expenses { (i < start) == (at > 0 and expense.date <= ends[at - 1]) }
 
     end = start + expenses[start..].partition_point(expense => expense.date <= report.through)
+    prove every i, expense in expenses { (i < end) == (expense.date <= report.through) }
+    proof period_is_run(expenses, ends, at, start, end)
     restated.push(restate_one(report, expenses[start..end], lines))
     start = end
   }
 
+  proof period_is_run(expenses, ends, ends.size, start, expenses.size)
+  proof permutation_map(in_order, reports, report => (report.id, report.through))
+  prove restated.map(report => report.through) == ends
+  prove restated.map(report => (report.id, report.through))
+    == in_order.map(report => (report.id, report.through))
   Restatement { reports: restated, unreported: Spending.of(expenses[start..]) }
 }
 
+proof fn period_is_run(expenses: [CostedExpense], ends: [Date], at: Int, start: Int, end: Int) {
+  require 0 <= start <= end <= expenses.size
+  require every i, expense in expenses {
+    is_in_period(expense.date, ends, at) == (start <= i < end)
+  }
+
+  claim period(expenses, ends, at) == expenses[start..end]
+  decreases expenses.size
+
+  last = expenses.size - 1
+  if last >= 0 {
+    period_is_run(expenses[..last], ends, at, min(start, last), min(end, last))
+  }
+}
+
 fn restate_one(report: Report, expenses: [CostedExpense], lines: Set<Id>) -> RestatedReport {
+  claim result.id == report.id and result.through == report.through
   claim result.total.spending.cost == expenses.sum(expense => expense.cost)
+  claim is_total_of(result.total.spending, expenses)
 
   var restated = Map<Id, Figures>(), total_reported: Euros = 0
   for line, own in spending.by_line(lines, expenses) {

@@ -79,6 +79,11 @@ pub fn settle(grant: Grant) -> Settlement {
     }
   }
 
+  // Each expense is in exactly one report's period, or not yet reported.
+  claim if succeeds {
+    restatement.restates(result.restatement, grant.reports, result.expenses)
+  }
+
   // Each line has a verdict, whose approved amount is from the last approved budget.
   claim if succeeds {
     result.consent.verdicts.map(verdict => verdict.line)
