@@ -41,16 +41,60 @@ pub fn last_approved(budgets: [Budget]) -> Int? {
   (try last).1
 }
 
+// Whether a rate approved on `since` is used on a date, sooner than one approved on another day.
+spec fn prevails(since: Date, other: Date, date: Date) -> Bool {
+  if since <= date { other < since or other > date } else { other > since }
+}
+
+// Whether this budget is approved and has the currency's rate for this date.
+spec fn sets_rate(budgets: [Budget], at: Int, currency: Currency, date: Date) -> Bool {
+  0 <= at < budgets.size
+    and budgets[at].approved is some(since)
+    and every other, budget in budgets {
+      if budget.approved is some(day) and budget.rates.has(currency) {
+        if day == since { other <= at } else { prevails(since, day, date) }
+      }
+    }
+}
+
 // The rate that was in force on a date. A revision that leaves a currency out keeps its old rate,
 // and before any rate was approved, the first one applies.
 fn rate_on(budgets: [Budget], currency: Currency, date: Date) -> Rate? {
+  claim (result is none)
+    == every budget in budgets { budget.approved is none or not budget.rates.has(currency) }
+  claim if result is some(rate) {
+    any at, budget in budgets {
+      budget.rates.get(currency) == rate and sets_rate(budgets, at, currency, date)
+    }
+  }
+
   var in_force: (Date, Rate)? = none, first: (Date, Rate)? = none
-  for budget in budgets {
+  spec var chosen = 0
+  for at, budget in budgets {
+    invariant (first is none) == every earlier in budgets[..at] {
+      earlier.approved is none or not earlier.rates.has(currency)
+    }
+
+    invariant (in_force is none)
+      == (first is none or (first is some((earliest, _)) and earliest > date))
+    invariant if (in_force else first) is some((since, found)) {
+      sets_rate(budgets[..at], chosen, currency, date)
+        and budgets[chosen].approved == since
+        and budgets[chosen].rates.get(currency) == found
+        and (in_force is none or since <= date)
+    }
+
     approved = budget.approved else continue
     rate = budget.rates.get(currency) else continue
     if not (first is some((earliest, _)) and earliest < approved) { first = (approved, rate) }
     if approved <= date and not (in_force is some((latest, _)) and latest > approved) {
       in_force = (approved, rate)
+    }
+
+    spec chosen = if (in_force else first) is some((since, _)) and since == approved {
+      at
+    } else {
+      chosen
     }
   }
 

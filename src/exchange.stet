@@ -26,8 +26,16 @@ pub fn net(differences: [Difference]) -> Outcome {
   Outcome { to_return: max(settled, 0), to_absorb: max(-settled, 0), unsettled }
 }
 
+pub spec fn is_sum_of(whole: Outcome, outcomes: [Outcome]) -> Bool {
+  whole.to_return.units == outcomes.sum(outcome => outcome.to_return.units)
+    and whole.to_absorb.units == outcomes.sum(outcome => outcome.to_absorb.units)
+    and whole.unsettled.units == outcomes.sum(outcome => outcome.unsettled.units)
+}
+
 // Adds up outcomes without letting one's loss offset another's gain.
 pub fn total(outcomes: [Outcome]) -> Outcome {
+  claim is_sum_of(result, outcomes)
+
   Outcome {
     to_return: outcomes.sum(outcome => outcome.to_return),
     to_absorb: outcomes.sum(outcome => outcome.to_absorb),

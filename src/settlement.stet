@@ -72,6 +72,14 @@ pub fn settle(grant: Grant) -> Settlement {
 
   claim if succeeds { rules.add_up(result.lines, result.expenses) }
 
+  // One line's gain is returned in full, even if another line has a loss.
+  claim if succeeds {
+    exchange.is_sum_of(
+      result.exchange,
+      result.lines.map(line => line.exchange) + [result.converted_back],
+    )
+  }
+
   // An expense's cost, and whether it's provisional, come from the conversions behind it.
   claim if succeeds {
     any matched: Ledger {
