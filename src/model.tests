@@ -322,6 +322,36 @@ test "each payment's trail names the conversions whose coins it used" (
   }
 }
 
+test "the funds and the gain on changing back agree with the model" (
+  terms: Terms,
+  drawn: List<Event>,
+) {
+  events = drawn.filter(is_possible)
+  settled = settle(grant_of(terms, events))
+  paid = coins_paid(events)
+  var advanced = 0, gain = 0, unsettled = 0, in_euros = 0
+  for at, (cost, is_provisional) in model_costs(terms, events) {
+    event = events[at]
+    if event.act is :receive(cents) { in_euros += cents }
+    (kind, count) = outlay(event) else continue
+    if kind == :eur {
+      in_euros -= count
+    } else {
+      advanced += budgeted(terms, event.on, kind, count - paid[at].size)
+    }
+
+    :convert(_, _, :eur, cents) = event.act else continue
+    in_euros += cents
+    if is_provisional { unsettled += cents - cost } else { gain += cents - cost }
+  }
+
+  back = settled.converted_back
+  expect (back.to_return.units, back.to_absorb.units) == (max(gain, 0), max(-gain, 0))
+  expect back.unsettled.units == unsettled
+  expect settled.funds.gain_converting_back.units == gain + unsettled
+  expect (settled.funds.advanced.units, settled.funds.held_in_euros.units) == (advanced, in_euros)
+}
+
 test "every cent and every coin is accounted for" (terms: Terms, drawn: List<Event>) {
   grant = grant_of(terms, drawn.filter(is_possible))
   settled = settle(grant)

@@ -2,12 +2,12 @@
 import time { Date }
 import ./budgets { Budget, Id }
 import ./consent { Verdict }
-import ./costing { Value }
+import ./costing { Value, cents_of }
 import ./exchange { Outcome }
 import ./grants { Expense, Grant }
 import ./journal { Entry }
 import ./ledger { Ledger }
-import ./money { Money }
+import ./money { Money, euro }
 import ./settlement { Funds, SettledLine }
 import ./spending { CostedExpense, is_total_of }
 
@@ -75,6 +75,35 @@ pub spec fn is_outcome_of(outcome: Outcome, expenses: [CostedExpense]) -> Bool {
     and outcome.to_absorb.units == max(-gain, 0)
     and outcome.unsettled.units
       == expenses.filter(expense => expense.is_provisional).sum(gain_cents)
+}
+
+// What an entry gained by changing money back into euros, given what each entry's payment cost.
+pub spec fn gained_at(entries: [Entry], costs: [Int], at: Int) -> Int {
+  if not (0 <= at < entries.size and at < costs.size) { return 0 }
+  :conversion(conversion) = entries[at] else return 0
+  if conversion.bought.currency == euro { conversion.bought.units - costs[at] } else { 0 }
+}
+
+// Those gains for the first `count` entries, either the provisional ones or the final ones.
+pub spec fn gained_back(
+  entries: [Entry],
+  values: [Value],
+  count: Int,
+  is_provisional: Bool,
+) -> Int {
+  range_list(0, count).sum(at => {
+    is_counted = 0 <= at < values.size and values[at].is_provisional == is_provisional
+    if is_counted { gained_at(entries, cents_of(values), at) } else { 0 }
+  })
+}
+
+// Whether only the final gains and losses on changing money back are settled.
+pub spec fn nets_changing_back(outcome: Outcome, entries: [Entry], values: [Value]) -> Bool {
+  opaque
+  gain = gained_back(entries, values, entries.size, false)
+  outcome.to_return.units == max(gain, 0)
+    and outcome.to_absorb.units == max(-gain, 0)
+    and outcome.unsettled.units == gained_back(entries, values, entries.size, true)
 }
 
 // Whether each expense is on exactly one line, its own, and each line's figures are its expenses'.

@@ -11,9 +11,9 @@ import ./ledger { Account, Ledger }
 import ./limits { Limits }
 import ./money { Cost, Euros, euro }
 import ./problems { Problem }
-import ./proofs/euros { advanced_at, gained_at, held_at, installment_cents, spent_at }
+import ./proofs/euros { advanced_at, held_at, installment_cents, spent_at }
 import ./restatement { Restatement }
-import ./rules { approved_cents, committed_cents, record_behind, record_of }
+import ./rules { approved_cents, committed_cents, gained_at, record_behind, record_of }
 import ./spending { CostedExpense, Spending }
 import ./tracing { Payment }
 
@@ -80,10 +80,14 @@ pub fn settle(grant: Grant) -> Settlement {
     )
   }
 
-  // An expense's cost, and whether it's provisional, come from the conversions behind it.
+  // An expense's cost, and whether it's provisional, come from the conversions behind it. So does
+  // the gain or loss on changing money back.
   claim if succeeds {
     any matched: Ledger {
-      any valued: List<Value> { rules.is_traced(result.expenses, grant, matched, valued) }
+      any valued: List<Value> {
+        rules.is_traced(result.expenses, grant, matched, valued)
+          and rules.nets_changing_back(result.converted_back, matched.entries, valued)
+      }
     }
   }
 
@@ -165,7 +169,7 @@ pub fn settle(grant: Grant) -> Settlement {
   lines = settled_lines(grant.line_ids(), expenses)
   budget = grant.budgets[budgets.last_approved(grant.budgets) else fail Problem.no_approved_budget]
   review = consent.review(positions(budget, lines), grant.limits)
-  converted_back = exchange.net(differences_converting_back(books, values))
+  converted_back = outcome_converting_back(books, values)
   Settlement {
     name: grant.name,
     accounts: books.accounts,
@@ -278,15 +282,29 @@ fn costed_expenses(grant: Grant, books: Ledger, values: [Value]) -> List<CostedE
   expenses
 }
 
+fn outcome_converting_back(books: Ledger, values: [Value]) -> Outcome {
+  claim rules.nets_changing_back(result, books.entries, values)
+
+  exchange.net(differences_converting_back(books, values))
+}
+
 // Changing money back gains the euros that it brought, less the euros that it had cost.
 fn differences_converting_back(books: Ledger, values: [Value]) -> List<Difference> {
   claim result.sum(back => back.gain.units)
     == range_list(0, books.entries.size).sum(at => gained_at(books.entries, cents_of(values), at))
+  claim result.filter(back => back.is_provisional).sum(back => back.gain.units)
+    == rules.gained_back(books.entries, values, books.entries.size, true)
+  claim result.filter(back => not back.is_provisional).sum(back => back.gain.units)
+    == rules.gained_back(books.entries, values, books.entries.size, false)
 
   var differences = List<Difference>()
   for at, entry in books.entries {
     invariant differences.sum(back => back.gain.units)
       == range_list(0, at).sum(done => gained_at(books.entries, cents_of(values), done))
+    invariant differences.filter(back => back.is_provisional).sum(back => back.gain.units)
+      == rules.gained_back(books.entries, values, at, true)
+    invariant differences.filter(back => not back.is_provisional).sum(back => back.gain.units)
+      == rules.gained_back(books.entries, values, at, false)
 
     if entry is :conversion(conversion) and conversion.bought.currency == euro {
       gain = Euros.units(conversion.bought.units) - values[at].cost

@@ -46,6 +46,14 @@ test "changing money back into euros has its own gain or loss" {
   expect settled.exchange.to_return == 28
 }
 
+test "the gain on changing back money that was never bought isn't settled" {
+  var grant = samples.grant()
+  convert(edit grant, "c1", 2, "USD 125", "EUR 103")
+  expect settle(grant).exchange == Outcome { to_return: 0, to_absorb: 0, unsettled: 3 }
+  convert(edit grant, "c2", 3, "EUR 105", "USD 125")
+  expect settle(grant).exchange == Outcome { to_return: 0, to_absorb: 2, unsettled: 0 }
+}
+
 test "the funds say where every euro is" {
   var grant = mixed_grant()
   convert(edit grant, "c4", 5, "USD 125", "EUR 103")

@@ -7,6 +7,7 @@ import ../grants { Grant }
 import ../journal { Entry }
 import ../ledger { Ledger }
 import ../money { euro }
+import ../rules { gained_at }
 
 // What each entry adds to the figures in Funds.
 pub spec fn installment_cents(entry: Entry) -> Int {
@@ -16,12 +17,6 @@ pub spec fn installment_cents(entry: Entry) -> Int {
 pub spec fn advanced_at(books: Ledger, versions: [Budget], at: Int) -> Int {
   if not (0 <= at < books.entries.size) { return 0 }
   estimated_cents(books.entries[at], books.fundings[at].unfunded, versions)
-}
-
-pub spec fn gained_at(entries: [Entry], costs: [Int], at: Int) -> Int {
-  if not (0 <= at < entries.size and at < costs.size) { return 0 }
-  :conversion(conversion) = entries[at] else return 0
-  if conversion.bought.currency == euro { conversion.bought.units - costs[at] } else { 0 }
 }
 
 pub spec fn spent_at(entries: [Entry], costs: [Int], at: Int) -> Int {
