@@ -46,6 +46,21 @@ pub fn Grant.from_json(source: Str) -> Grant {
 
 // The grant without anything that's dated after this day. A budget approved later is still a draft.
 pub fn Grant.as_of(take self, day: Date) -> Grant {
+  spec whole = old self
+
+  claim result.installments == whole.installments.filter(installment => installment.date <= day)
+  claim result.conversions == whole.conversions.filter(conversion => conversion.date <= day)
+  claim result.expenses == whole.expenses.filter(expense => expense.date <= day)
+  claim identical(result.reports, whole.reports.filter(report => report.through <= day))
+  claim result.name == whole.name and identical(result.limits, whole.limits)
+  claim result.budgets.size == whole.budgets.size and every at, budget in whole.budgets {
+    is_approved = budget.approved is some(date) and date <= day
+    identical(
+      result.budgets[at],
+      if is_approved { budget } else { Budget { ..budget, approved: none } },
+    )
+  }
+
   @installments.retain(installment => installment.date <= day)
   @conversions.retain(conversion => conversion.date <= day)
   @expenses.retain(expense => expense.date <= day)

@@ -36,6 +36,7 @@ test "a report covers the days after the one before it, through its own last day
   expect settlement.settle(grant).restatement.unreported
     == Spending { at_budget_rates: 33, cost: 41, provisional: 41, is_provisional: true }
   expect rows(grant.as_of(day(58))).size == 2
+  expect rows(grant.as_of(day(59))) == rows(grant)
 }
 
 test "the figures that were sent are corrected, even on the wrong line" {
