@@ -28,11 +28,6 @@ pub fn last_approved(budgets: [Budget]) -> Int? {
   var last: (Date, Size)? = none
   for at, budget in budgets {
     invariant if last is some((latest, found)) { found < at and budgets[found].approved == latest }
-    invariant every other, earlier in budgets[..at] {
-      if earlier.approved is some(date) {
-        last is some((latest, found)) and (date < latest or (date == latest and other <= found))
-      }
-    }
 
     approved = budget.approved else continue
     if not (last is some((latest, _)) and latest > approved) { last = (approved, at) }

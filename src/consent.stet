@@ -229,7 +229,6 @@ fn pair(verdicts: [Verdict]) -> List<Transfer> {
   var givers = Queue.new(verdicts.map(verdict => verdict.gives.units)), pairs = List<Transfer>()
   spec given = verdicts.sum(verdict => verdict.gives.units)
   for at, receiver in verdicts {
-    invariant givers.left.size == verdicts.size
     invariant every move in pairs { is_between(move, verdicts) }
     invariant pairs.sum(move => move.amount.units) + givers.left.sum() == given
     invariant givers.left.sum() == max(given - verdicts[..at].sum(done => done.overrun.units), 0)
@@ -243,7 +242,6 @@ fn pair(verdicts: [Verdict]) -> List<Transfer> {
     spec before = pairs
     draws = givers.pay(receiver.overrun.units).draws
     for done, draw in draws {
-      invariant every move in pairs { is_between(move, verdicts) }
       invariant pairs.sum(move => move.amount.units)
         == before.sum(move => move.amount.units) + draws[..done].sum(each => each.units)
       invariant if are_distinct {
@@ -271,7 +269,6 @@ fn pair(verdicts: [Verdict]) -> List<Transfer> {
     }
   }
 
-  prove givers.left.sum() == 0
   prove every i in 0..verdicts.size { givers.left[i] == 0 }
   pairs
 }

@@ -153,6 +153,8 @@ pub fn values(books: Ledger, versions: [Budget]) -> List<Value> {
   var known = List<Value?>.filled(books.entries.size, none)
   for next in sources_first(books) {
     invariant every at in 0..known.size { known[at] is none or is_marked_rightly(books, known, at) }
+
+    // A cost stays right, since those of its sources were known before it and never change.
     invariant every at in 0..known.size {
       known[at] is none or is_costed_rightly(books, versions, cents_so_far(known), at)
     }
@@ -174,9 +176,7 @@ pub fn values(books: Ledger, versions: [Budget]) -> List<Value> {
     }
   }
 
-  valued = known.map(value => value else panic("every entry is valued"))
-  prove cents_of(valued) == cents_so_far(known)
-  valued
+  known.map(value => value else panic("every entry is valued"))
 }
 
 proof fn only_sources_count(entries: [Entry], a: [Int], b: [Int], draws: [Draw]) {

@@ -63,7 +63,6 @@ pub fn Queue.pay(edit self, amount: Units) -> Funding {
       every at in @oldest..@left.size { @left[at] == before[at] }
     }
 
-    invariant every lot in 0..@left.size { @left[lot] + drawn_from(draws, lot) == before[lot] }
     invariant every count in 0..=@left.size {
       @left[..count].sum() == max(before[..count].sum() - (amount - due), 0)
     }

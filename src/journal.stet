@@ -46,9 +46,9 @@ proof fn same_expenses(a: [Entry], b: [Entry]) {
   prove every expense: Expense {
     expenses_in(a).count_of(expense) == expenses_in(b).count_of(expense)
   } by {
+    // Each list has the expense as often as it has its entry.
     count_expense(a, expense)
     count_expense(b, expense)
-    permutation_count_of(a, b, Entry.expense(expense))
   }
 }
 

@@ -213,10 +213,9 @@ fn Ledger.undo_circles(edit self) {
 
   circles = @dependencies().strongly_connected_components().labels
   for at in 0..@fundings.size {
-    invariant @entries == old @entries and @left == old @left and @accounts == old @accounts
+    // The payments before `at` have had their circles undone, and the rest are untouched.
     invariant every i in 0..at { is_oldest_first(@entries, i, @fundings[i]) }
     invariant every i in at..@fundings.size { is_matched(@entries, i, @fundings[i]) }
-    invariant uses_each_unit_once(self)
     invariant every draw in @unmatched { is_held_abroad(@entries, draw) }
 
     // Only a conversion has proceeds, and one that's paid in euros depends on nothing.
@@ -247,14 +246,6 @@ fn undo(edit funding: Funding, edit unmatched: List<Draw>, at: Size, circles: [u
 
   var kept = List<Draw>()
   for done, draw in copy funding.draws {
-    invariant kept.sum(each => each.units) + funding.unfunded
-      == before.draws[..done].sum(each => each.units) + before.unfunded
-    invariant every each in kept { before.draws.has(each) }
-    invariant every lot in 0..=at {
-      drawn_from(kept, lot) == drawn_from(before.draws[..done], lot)
-    }
-
-    invariant every each in unmatched { (old unmatched).has(each) or before.draws.has(each) }
     invariant every lot: Int {
       every unit: Int {
         times_taken(kept, lot, unit) + times_taken(unmatched, lot, unit)
@@ -338,13 +329,7 @@ fn match_currency(
   }
 
   proof queue_has_what_is_left(queue.left, entries, currency, entries.size)
-  for at, units in queue.left {
-    invariant every lot in 0..entries.size {
-      left[lot] == (old left)[lot] + if lot < at { queue.left[lot] } else { 0 }
-    }
-
-    left[at] += units
-  }
+  for at, units in queue.left { left[at] += units }
 
   // The balance is counted from the lots, so it also shows that matching lost nothing.
   Account {

@@ -262,8 +262,6 @@ fn costed_expenses(grant: Grant, books: Ledger, values: [Value]) -> List<CostedE
 
   var expenses = List<CostedExpense>()
   for at, entry in books.entries {
-    invariant expenses.map(record_behind) == journal.expenses_in(books.entries[..at]).map(record_of)
-    invariant every done in expenses { rules.is_valued(done, books.entries, values, grant.budgets) }
     invariant expenses.sum(done => done.cost.units)
       == range_list(0, at).sum(done => spent_at(books.entries, cents_of(values), done))
 

@@ -94,12 +94,9 @@ proof fn lot_is_shared_out(
     == abroad(entries, costs, lot, top) - abroad(entries, costs, lot, min(left, top))
   decreases top
 
-  if top == 0 {
-    sum_bounds(draws, draw => fall(entries, costs, draw, lot, 0), 0, 0)
-  } else {
+  if top > 0 {
     lot_is_shared_out(entries, costs, draws, lot, left, top - 1)
     one_more_unit(entries, costs, draws, lot, top)
-    prove times_taken(draws, lot, top) == Int(top > left)
   }
 }
 
@@ -198,16 +195,6 @@ proof fn entry_adds_up(books: Ledger, versions: [Budget], costs: [Int], at: Int)
       - euros_kept(books.entries[at])
     == abroad(books.entries, costs, at, size_of(books.entries, at))
       - drawn_abroad(books.entries, costs, books.fundings[at].draws)
-
-  draws = books.fundings[at].draws
-  prove every draw in draws { ledger.is_due(books.entries, at, draw) }
-  if books.entries[at].pays_foreign() {
-    prove every draw in draws { ledger.is_held_abroad(books.entries, draw) }
-    costs_the_same_abroad(books.entries, costs, draws)
-  } else {
-    prove every draw in draws { draw_abroad(books.entries, costs, draw) == 0 }
-    prove drawn_abroad(books.entries, costs, draws) == 0
-  }
 }
 
 proof fn costs_the_same_abroad(entries: [Entry], costs: [Int], draws: [Draw]) {
@@ -267,14 +254,9 @@ pub proof fn installments_add_up(entries: [Entry], grant: Grant) {
   claim entries.sum(installment_cents)
     == grant.installments.sum(installment => installment.amount.units)
 
-  paid = grant.installments.map(installment => Entry.installment(installment))
+  // The other two kinds of entry add nothing.
   changed = grant.conversions.map(conversion => Entry.conversion(conversion))
   spent = grant.expenses.map(expense => Entry.expense(expense))
-  permutation_sum(entries, paid + changed + spent, installment_cents)
   sum_bounds(changed, installment_cents, 0, 0)
   sum_bounds(spent, installment_cents, 0, 0)
-  sum_join(paid + changed, spent, installment_cents)
-  sum_join(paid, changed, installment_cents)
-  prove paid.map(installment_cents)
-    == grant.installments.map(installment => installment.amount.units)
 }

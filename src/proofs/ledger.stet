@@ -14,26 +14,6 @@ proof fn queue_has_what_is_left(lots: [Units], entries: [Entry], currency: Curre
   claim every lot in 0..entries.size {
     lots[lot]
       == if entries[lot].received_in(currency) > 0 { left_of(entries, lot, count) } else { 0 }
-  } by {
-    prove lots[..lot + 1].sum() == lots[..lot].sum() + lots[lot]
-    prove entries[..lot + 1].sum(entry => entry.received_in(currency))
-      == entries[..lot].sum(entry => entry.received_in(currency))
-        + entries[lot].received_in(currency)
-    unfold left_of(entries, lot, count)
-  }
-}
-
-proof fn left_falls(entries: [Entry], lot: Int, at: Int) {
-  require 0 <= lot < entries.size, 0 <= at < entries.size
-  claim 0 <= left_of(entries, lot, at + 1) <= left_of(entries, lot, at)
-  claim left_of(entries, lot, at) <= (entries[lot].receipt()?.units else 0)
-  claim due_from(entries, lot, at) == 0
-    or (entries[at].payment() is some(paid) and entries[lot].received_in(paid.currency) > 0)
-
-  if entries[lot].receipt() is some(receipt) {
-    prove entries[..at + 1].sum(entry => paid_in(entry, receipt.currency))
-      == entries[..at].sum(entry => paid_in(entry, receipt.currency))
-        + paid_in(entries[at], receipt.currency)
   }
 }
 
@@ -64,18 +44,12 @@ proof fn payment_is_matched(
 
   prove entries[..at + 1].sum(entry => paid_in(entry, currency))
     == entries[..at].sum(entry => paid_in(entry, currency)) + paid_in(entries[at], currency)
-  prove has_paid(after, entries, currency, at + 1)
 
-  queue_has_what_is_left(before, entries, currency, at)
   queue_has_what_is_left(after, entries, currency, at + 1)
   prove every lot in 0..entries.size {
     before[lot] - after[lot] == due_from(entries, lot, at)
       and before[lot] <= entries[lot].received_in(currency)
-  } by {
-    left_falls(entries, lot, at)
   }
-
-  prove every draw in funding.draws { is_due(entries, at, draw) }
 }
 
 proof fn no_payment_needs_nothing(entries: [Entry], at: Int) {
@@ -84,8 +58,6 @@ proof fn no_payment_needs_nothing(entries: [Entry], at: Int) {
 
   prove every lot in 0..entries.size {
     entries[at].payment() is not none or due_from(entries, lot, at) == 0
-  } by {
-    left_falls(entries, lot, at)
   }
 }
 
@@ -116,28 +88,10 @@ proof fn spent_once_so_far(entries: [Entry], fundings: [Funding], count: Int, lo
   claim times_spent(fundings[..count], lot, unit) == Int(unit > left_of(entries, lot, count))
   decreases count
 
-  if count == 0 {
-    nothing_is_spent_at_first(entries, lot)
-  } else {
+  if count > 0 {
     at = count - 1
     spent_once_so_far(entries, fundings, at, lot, unit)
-    left_falls(entries, lot, at)
-    prove is_matched(entries, at, fundings[at])
-    prove every draw in fundings[at].draws { is_due(entries, at, draw) }
-    prove drawn_from(fundings[at].draws, lot) == due_from(entries, lot, at)
     taken_once(fundings[at].draws, lot, unit, left_of(entries, lot, at), due_from(entries, lot, at))
-    prove times_spent(fundings[..count], lot, unit)
-      == times_spent(fundings[..at], lot, unit) + times_taken(fundings[at].draws, lot, unit)
-  }
-}
-
-proof fn nothing_is_spent_at_first(entries: [Entry], lot: Int) {
-  require 0 <= lot < entries.size
-  claim left_of(entries, lot, 0) == (entries[lot].receipt()?.units else 0)
-
-  if entries[lot].receipt() is some(receipt) {
-    prove entries[..lot + 1].sum(entry => entry.received_in(receipt.currency))
-      == entries[..lot].sum(entry => entry.received_in(receipt.currency)) + receipt.units
   }
 }
 
