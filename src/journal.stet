@@ -14,6 +14,13 @@ pub spec fn recorded(grant: Grant) -> [Entry] {
     + grant.expenses.map(expense => Entry.expense(expense))
 }
 
+pub proof fn sum_by_kind(grant: Grant, f: fn(Entry) -> Int) {
+  claim recorded(grant).sum(f)
+    == grant.installments.sum(installment => f(Entry.installment(installment)))
+      + grant.conversions.sum(conversion => f(Entry.conversion(conversion)))
+      + grant.expenses.sum(expense => f(Entry.expense(expense)))
+}
+
 pub spec fn expenses_in(listed: [Entry]) -> [Expense] {
   listed.flat_map(entry => if entry is :expense(expense) { [expense] } else { [] })
 }

@@ -6,8 +6,8 @@ import ./costing { Value, cents_of }
 import ./exchange { Outcome }
 import ./grants { Expense, Grant }
 import ./journal { Entry }
-import ./ledger { Ledger }
-import ./money { Money, euro }
+import ./ledger { Account, Ledger }
+import ./money { Currency, Money, euro }
 import ./settlement { Funds, SettledLine }
 import ./spending { CostedExpense, is_total_of }
 
@@ -19,6 +19,56 @@ pub spec fn committed_cents(line: SettledLine) -> Int {
 
 pub spec fn approved_cents(verdict: Verdict) -> Int {
   if verdict.approved is some(amount) { amount.units } else { 0 }
+}
+
+pub spec fn units_in(amount: Money, currency: Currency) -> Int {
+  if amount.currency == currency { amount.units } else { 0 }
+}
+
+// Whether an account's totals are those of the grant's own records, without going through entries.
+pub spec fn has_totals_of(account: Account, grant: Grant) -> Bool {
+  currency = account.balance.currency
+  paid_in = if currency == euro { grant.installments.sum(paid => paid.amount.units) } else { 0 }
+  account.received.units
+      == paid_in + grant.conversions.sum(change => units_in(change.bought, currency))
+    and account.converted.units == grant.conversions.sum(change => units_in(change.sold, currency))
+    and account.spent.units == grant.expenses.sum(expense => units_in(expense.amount, currency))
+}
+
+pub proof fn entries_have_the_records(accounts: [Account], grant: Grant) {
+  require ledger.account_for(accounts, journal.recorded(grant))
+  claim every account in accounts { has_totals_of(account, grant) } by {
+    totals_by_kind(grant, account.balance.currency)
+  }
+}
+
+proof fn totals_by_kind(grant: Grant, currency: Currency) {
+  spec entries = journal.recorded(grant)
+
+  claim entries.sum(entry => entry.received_in(currency))
+      == (if currency == euro { grant.installments.sum(paid => paid.amount.units) } else { 0 })
+        + grant.conversions.sum(change => units_in(change.bought, currency)) by {
+    journal.sum_by_kind(grant, entry => entry.received_in(currency))
+    prove grant.expenses.sum(expense => Entry.expense(expense).received_in(currency)) == 0
+    prove grant.conversions.sum(change => Entry.conversion(change).received_in(currency))
+      == grant.conversions.sum(change => units_in(change.bought, currency))
+    prove grant.installments.sum(paid => Entry.installment(paid).received_in(currency))
+      == if currency == euro { grant.installments.sum(paid => paid.amount.units) } else { 0 }
+  }
+
+  claim entries.sum(entry => entry.converted_from(currency))
+      == grant.conversions.sum(change => units_in(change.sold, currency)) by {
+    journal.sum_by_kind(grant, entry => entry.converted_from(currency))
+    prove grant.expenses.sum(expense => Entry.expense(expense).converted_from(currency)) == 0
+    prove grant.installments.sum(paid => Entry.installment(paid).converted_from(currency)) == 0
+  }
+
+  claim entries.sum(entry => entry.spent_in(currency))
+      == grant.expenses.sum(expense => units_in(expense.amount, currency)) by {
+    journal.sum_by_kind(grant, entry => entry.spent_in(currency))
+    prove grant.conversions.sum(change => Entry.conversion(change).spent_in(currency)) == 0
+    prove grant.installments.sum(paid => Entry.installment(paid).spent_in(currency)) == 0
+  }
 }
 
 // What the trustees recorded of an expense, before and after it's costed.

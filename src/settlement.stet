@@ -57,6 +57,9 @@ fn SettledLine.gain_held_back(self) -> Cost {
 pub fn settle(grant: Grant) -> Settlement {
   // In each of the grant's currencies, receipts equal spending, onward conversions and balance.
   claim if succeeds { ledger.account_for(result.accounts, journal.recorded(grant)) }
+  claim if succeeds {
+    every account in result.accounts { rules.has_totals_of(account, grant) }
+  }
 
   // Rounding never makes or loses a cent: the euros that came in are spent or still held.
   claim if succeeds { rules.is_balanced(result.funds) }
@@ -139,8 +142,8 @@ pub fn settle(grant: Grant) -> Settlement {
     }
   }
 
-  // The same holds of the transfers that are proposed. None takes money that's spent or held back,
-  // or brings a line more than it's over, and they leave only the amount over budget uncovered.
+  // No proposed transfer takes money that's spent or held back, or brings a line more than it's
+  // over, and together they leave only the amount over budget uncovered.
   claim if succeeds {
     every at, verdict in result.consent.verdicts {
       room = approved_cents(verdict) - committed_cents(result.lines[at])
@@ -162,6 +165,7 @@ pub fn settle(grant: Grant) -> Settlement {
   grant.check()
   books = Ledger.of(journal.entries(grant))
   proof ledger.accounts_ignore_order(books.accounts, books.entries, journal.recorded(grant))
+  proof rules.entries_have_the_records(books.accounts, grant)
   values = costing.values(books, grant.budgets)
   expenses = costed_expenses(grant, books, values)
   proof permutation_map(journal.expenses_in(books.entries), grant.expenses, record_of)
