@@ -61,31 +61,57 @@ rules against your grant agreement.
 
 ## What's proved
 
-- In each currency's account, receipts equal spending, onward conversions and balance, and the first
-  three are the totals of its entries. That every currency gets an account is only tested.
-- Entries are put in order of date. A queue of receipts pays from the oldest first, never gives more
-  than a receipt has left, and leaves nothing unfunded while it has money. Feeding the entries
-  through it, and undoing a circular match, are only tested.
-- Each part of a conversion costs within a cent of its exact share, and takes just that from the
-  worth of what's left, which runs from the whole cost down to zero. That the euros then add up
-  across a whole grant is only tested.
-- A payment in another currency is marked provisional exactly when part of it is unfunded, or is
-  funded by a provisional conversion. Netting leaves whatever is so marked out of the gain to
-  return and the loss to absorb. Working out each gain is only tested.
-- The budget that's chosen is approved, and none was approved later.
-- A line holds back its gain to return, or its net gain on all its expenses if that's more. Its
-  overrun is what its real cost and that gain exceed its approved amount by. No line gives money
-  that it has spent or holds back, and all overruns are given by other lines or reported as over
-  budget. The amount over budget is exactly what all real costs and gains held back exceed the
-  lines' approved amounts by, or zero. Adding up a line's expenses, looking up its approved amount
-  and pairing lines into transfers are only tested.
-- Given each line's approved amount, spending, gain held back and limits, it's flagged exactly when
-  it breaks its own limit, has overrun while the total limit is broken, or has overrun without being
-  in the budget. Finding its limits, and telling whether the real rates are why, are only tested.
-- The restated reports and what's not yet reported add up to the cost of all expenses. Which report
-  an expense falls in is only tested.
+These hold of every settlement that `settle` returns, and its claims in src/settlement.stet state
+them. That a valid grant is settled at all, and a bad one refused, is only tested.
 
-Reading the file, budgeted rates and the printed output are only tested too. The tests compare
-generated grants with a model that follows every coin, and a grant of 100,000 expenses with exact
-fractions. Overflow is checked at run time, and a grant that's too large to add up is refused. A
-million expenses take about 3 seconds and 1.3 GB.
+- **Accounts.** Euros and each currency that the grant pays or receives have exactly one account.
+  Its receipts, spending and onward conversions are the totals of the grant's records, and the
+  first equals the other two plus its balance.
+- **Oldest first.** Records are taken in order of date. Within a day, installments come first and
+  expenses last, and each kind keeps the file's order. Each payment takes the oldest money that's
+  left in its currency, and every unit received funds exactly one payment or is held. The one
+  exception is that a conversion out of another currency than euros may go without a later receipt.
+  That this happens just when the match is a circle is only tested.
+- **Costs.** An expense in euros costs its face and is final. Any other costs its share of each
+  conversion behind it, within a cent of exact for each, plus the budgeted value of what's unfunded.
+  It's provisional exactly when part of it is unfunded, or is funded by a provisional conversion.
+- **The euros add up.** The installments, advances and gains on changing back equal what's spent and
+  held, to the cent. The installments are the grant's, and what's spent is its expenses' cost. Each
+  of the other four figures by itself is only tested.
+- **Lines.** The expenses are the grant's, with none dropped, repeated or moved to another line.
+  Each line's totals are those of just its own expenses.
+- **Gains and losses.** A line returns the net gain on its final expenses, or absorbs their net
+  loss, and the same goes for changing money back. Nothing provisional is settled. The grant's
+  totals add those up, and no line's loss offsets another's gain.
+- **The budget.** Each line's approved amount is from the last approved budget, never a draft, and
+  none of that budget's lines is left out. Of two approved on one day, the later in the file counts.
+- **Overruns.** A line holds back its gain to return, or its net gain on all its expenses if that's
+  more. Its overrun is what its real cost and that gain exceed its approved amount by. The amount
+  over budget is exactly what they all exceed the lines' approved amounts by, or zero.
+- **Consent.** A line is flagged exactly when its overrun or the transfers out of it break its
+  limits in the grant, or it has overrun while the total limit is broken or without being in the
+  budget. The reasons and limits that are shown, and whether the real rates are why, are only tested.
+- **Transfers.** They never take money that a line has spent or holds back, or bring a line more
+  than its overrun, and they cover all but the amount over budget. One needs approval exactly when
+  the line at either end needs consent. Which lines are chosen to give is only tested.
+- **Reports.** Each is restated once, at the cost of just the expenses in its period, and the rest
+  are not yet reported. Its rows for each line, what it reported and its adjustments are only tested.
+
+Two more are proved of their own functions. The budgeted rate for a date is from the approved budget
+in force, or the first one if none was yet. And `as_of` keeps exactly what isn't dated later, and
+makes a budget that was approved later a draft.
+
+## What's only tested, or checked as it runs
+
+Reading the file, the trail that `trace` gives and the printed output are only tested. So are two
+things that the claims share with the code: valuing an amount at its budgeted rate, and reading a
+record's date and amounts when it's matched and costed.
+
+The tests compare generated grants with a model that follows every coin. Those have revised budgets,
+drafts, every kind of limit, reports with and without figures, and currencies with 0, 2 and 3
+decimals. A grant of 100,000 expenses is compared with exact fractions.
+
+Some things are checked on every call, and stop the program if they fail: that no circle of
+conversions is left, that each payment is costed once and after its sources, and that nothing
+overflows. A grant that's too large to add up is refused first. A million expenses take about 3
+seconds and 1.3 GB.
