@@ -90,12 +90,14 @@ them. That a valid grant is settled at all, and a bad one refused, is only teste
   over budget is exactly what they all exceed the lines' approved amounts by, or zero.
 - **Consent.** A line is flagged exactly when its overrun or the transfers out of it break its
   limits in the grant, or it has overrun while the total limit is broken or without being in the
-  budget. The reasons and limits that are shown, and whether the real rates are why, are only tested.
+  budget. The reasons and limits that are shown, and whether the real rates are why, are only
+  tested.
 - **Transfers.** They never take money that a line has spent or holds back, or bring a line more
   than its overrun, and they cover all but the amount over budget. One needs approval exactly when
   the line at either end needs consent. Which lines are chosen to give is only tested.
 - **Reports.** Each is restated once, at the cost of just the expenses in its period, and the rest
-  are not yet reported. Its rows for each line, what it reported and its adjustments are only tested.
+  are not yet reported. Its rows for each line, what it reported and its adjustments are only
+  tested.
 
 Two more are proved of their own functions. The budgeted rate for a date is from the approved budget
 in force, or the first one if none was yet. And `as_of` keeps exactly what isn't dated later, and

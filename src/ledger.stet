@@ -270,7 +270,13 @@ fn currencies(entries: [Entry]) -> List<Currency> {
   claim every entry in entries { covers(result, entry) }
 
   var found = Set.of([euro])
-  for entry in entries {
+  for at, entry in entries {
+    // Without this, the proof takes a long search.
+    invariant found.has(euro) and every done in entries[..at] {
+      (done.payment() is none or (done.payment() is some(paid) and found.has(paid.currency)))
+        and (done.receipt() is none or (done.receipt() is some(got) and found.has(got.currency)))
+    }
+
     if entry.payment() is some(paid) { found.add(paid.currency) }
     if entry.receipt() is some(received) { found.add(received.currency) }
   }

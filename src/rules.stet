@@ -3,7 +3,7 @@ import time { Date }
 import ./budgets { Budget, Id }
 import ./consent { Verdict }
 import ./costing { Value, cents_of }
-import ./exchange { Outcome }
+import ./exchange { Difference, Outcome }
 import ./grants { Expense, Grant }
 import ./journal { Entry }
 import ./ledger { Account, Ledger }
@@ -125,6 +125,22 @@ pub spec fn is_outcome_of(outcome: Outcome, expenses: [CostedExpense]) -> Bool {
     and outcome.to_absorb.units == max(-gain, 0)
     and outcome.unsettled.units
       == expenses.filter(expense => expense.is_provisional).sum(gain_cents)
+}
+
+pub proof fn differences_are_gains(expenses: [CostedExpense], differences: [Difference]) {
+  require differences.size == expenses.size and every at, item in differences {
+    item.gain.units == gain_cents(expenses[at])
+      and item.is_provisional == expenses[at].is_provisional
+  }
+
+  claim differences.filter(item => not item.is_provisional).sum(item => item.gain.units)
+    == expenses.filter(expense => not expense.is_provisional).sum(gain_cents)
+  claim differences.filter(item => item.is_provisional).sum(item => item.gain.units)
+    == expenses.filter(expense => expense.is_provisional).sum(gain_cents)
+  decreases expenses.size
+
+  last = expenses.size - 1
+  if last >= 0 { differences_are_gains(expenses[..last], differences[..last]) }
 }
 
 // What an entry gained by changing money back into euros, given what each entry's payment cost.

@@ -173,6 +173,12 @@ pub fn settle(grant: Grant) -> Settlement {
   lines = settled_lines(grant.line_ids(), expenses)
   budget = grant.budgets[budgets.last_approved(grant.budgets) else fail Problem.no_approved_budget]
   review = consent.review(positions(budget, lines), grant.limits)
+
+  // Stated here, the claim on the budget needs no long search.
+  prove every line in budget.lines { lines.map(settled => settled.line).has(line.id) }
+  prove review.verdicts.map(verdict => verdict.line) == lines.map(settled => settled.line)
+  prove rules.follow(review.verdicts, budget)
+
   converted_back = outcome_converting_back(books, values)
   Settlement {
     name: grant.name,
@@ -204,7 +210,9 @@ fn settled_lines(ids: Set<Id>, expenses: [CostedExpense]) -> List<SettledLine> {
 fn outcome_of(expenses: [CostedExpense]) -> Outcome {
   claim rules.is_outcome_of(result, expenses)
 
-  exchange.net(expenses.map(expense => expense.difference()))
+  differences = expenses.map(expense => expense.difference())
+  proof rules.differences_are_gains(expenses, differences)
+  exchange.net(differences)
 }
 
 fn positions(budget: Budget, lines: [SettledLine]) -> List<Position> {
