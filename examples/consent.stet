@@ -1,11 +1,10 @@
 // Uses the library to say which lines of the example grant need the donor's consent.
-import /src/grants { Grant }
-import /src/settlement
+import grantfx { Grant }
 
 const file: Str = embed "flood-maps.json"
 
 fn main() {
-  settled = settlement.settle(Grant.from_json(file))
+  settled = grantfx.settle(Grant.from_json(file))
   for verdict in settled.consent.verdicts {
     if verdict.needs_consent() {
       Console.print("ask about {verdict.line}: {verdict.overrun} over")
