@@ -23,12 +23,13 @@ and with 3 if output was lost.
 
 ## The library
 
-Everything in src/ apart from main.stet is pure. Build a `Grant` or read one from JSON, and pass it
-to `settle`, which returns a `Settlement` or fails with a `Problem`. This is the body of
-[examples/consent.stet](examples/consent.stet):
+In your own project, run `stet add DIR local/grantfx`, where DIR is this folder, and write
+`import local/grantfx { Grant }`. The library is pure, and [grantfx.stet](grantfx.stet) lists its
+types. Build a `Grant` or read one from JSON, and pass it to `settle`, which returns a `Settlement`
+or fails with a `Problem`. This is the body of [examples/consent.stet](examples/consent.stet):
 
 ```stet
-settled = settlement.settle(Grant.from_json(file))
+settled = grantfx.settle(Grant.from_json(file))
 for verdict in settled.consent.verdicts {
   if verdict.needs_consent() {
     Console.print("ask about {verdict.line}: {verdict.overrun} over")

@@ -35,7 +35,7 @@ pub data Expense { id: Id, date: Date, line: Id, amount: Amount }
 pub data Report { id: Id, through: Date, lines: Map<Id, Euros>? = none }
 
 // A field that isn't known is refused, since a misspelled limit would otherwise be no limit.
-pub fn Grant.from_json(source: Str) -> Grant {
+pub fn Grant.from_json(source: Str) -> Grant fails Problem {
   json.decode_strict<Grant>(source) catch e {
     // The error's own text is meant for logs, and hides which currency or line it's about.
     var place: Text = if e.path.is_empty() { "the file" } else { e.path }
@@ -82,7 +82,7 @@ pub fn Grant.line_ids(self) -> Set<Id> {
 }
 
 // Fails if the records contradict each other.
-pub fn Grant.check(self) {
+pub fn Grant.check(self) fails Problem {
   claim if succeeds {
     every budget in @budgets { budget.lines.all_distinct(line => line.id) }
   }

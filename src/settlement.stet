@@ -1,4 +1,4 @@
-// The library's entry point, which settles a grant at the rates that were really obtained.
+// Settles a grant at the rates that were really obtained.
 import json { Json }
 import time { Date }
 import ./budgets { Budget, Id }

@@ -1,0 +1,65 @@
+// Settles a grant at the exchange rates that were really obtained. This is all that another project
+// imports.
+pub module
+
+import ./src/budgets
+import ./src/consent
+import ./src/exchange
+import ./src/grants
+import ./src/ledger
+import ./src/limits
+import ./src/money
+import ./src/problems
+import ./src/restatement
+import ./src/settlement
+import ./src/spending
+import ./src/tracing
+
+// Fails if the grant's records can't be settled. Its claims are in src/settlement.stet.
+pub fn settle(grant: Grant) -> Settlement fails Problem { settlement.settle(grant) }
+
+pub type Problem = problems.Problem
+
+// Amounts.
+pub type Euros = money.Euros
+pub type Cost = money.Cost
+pub type Currency = money.Currency
+pub type Money = money.Money
+pub type Rate = money.Rate
+pub type Fraction = money.Fraction
+
+// What the trustees supply.
+pub type Grant = grants.Grant
+pub type Id = budgets.Id
+pub type Budget = budgets.Budget
+pub type Line = budgets.Line
+pub type Limits = limits.Limits
+pub type LineLimits = limits.LineLimits
+pub type Limit = limits.Limit
+pub type Percent = limits.Percent
+pub type Installment = grants.Installment
+pub type Payout = grants.Payout
+pub type Conversion = grants.Conversion
+pub type Expense = grants.Expense
+pub type Amount = grants.Amount
+pub type Report = grants.Report
+
+// What they get back.
+pub type Settlement = settlement.Settlement
+pub type Account = ledger.Account
+pub type Funds = settlement.Funds
+pub type CostedExpense = spending.CostedExpense
+pub type SettledLine = settlement.SettledLine
+pub type Spending = spending.Spending
+pub type Difference = exchange.Difference
+pub type Outcome = exchange.Outcome
+pub type Review = consent.Review
+pub type Verdict = consent.Verdict
+pub type Reason = consent.Reason
+pub type Transfer = consent.Transfer
+pub type Restatement = restatement.Restatement
+pub type RestatedReport = restatement.RestatedReport
+pub type Figures = restatement.Figures
+pub type Payment = tracing.Payment
+pub type Source = tracing.Source
+pub type Advance = tracing.Advance
