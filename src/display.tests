@@ -1,3 +1,4 @@
+import ./generated { Coins, Event, Terms, grant_of, is_possible }
 import ./grants { Grant }
 import ./samples { convert, receive, spend }
 
@@ -29,4 +30,38 @@ test "changing back money that was never bought is marked, even if it seems to g
   expect marks(grant, "## Where the euros are") == [true]
   convert(edit grant, "c2", 3, "EUR 90", "USD 125")
   expect not summary(settlement.settle(grant)).contains("provisional")
+}
+
+// The words of each row of the summary that isn't marked, and isn't in a table whose title is. It
+// leaves out the accounts, which hold no estimate, and verdicts, which aren't amounts.
+fn shown_as_final(settled: Settlement) -> List<Text> {
+  var rows = List<Text>(), is_skipped = false
+  for row in summary(settled).lines() {
+    if row.starts_with("##") {
+      is_skipped = row.contains("provisional") or row.contains("Each currency")
+    }
+
+    if is_skipped or row.is_empty() or row.contains("provisional") { continue }
+    rows.push(row.cut_text("NEEDED").0.cut_text("not needed").0.words().list().join(" "))
+  }
+
+  rows
+}
+
+test "no amount that's shown as final changes when the missing conversions are made" (
+  terms: Terms,
+  drawn: List<Event>,
+  cents: Coins,
+) {
+  var grant = grant_of(terms, drawn.filter(is_possible))
+  before = settlement.settle(grant)
+  for account in before.accounts {
+    owed = Money { ..account.balance, units: -account.balance.units }
+    if owed.currency != euro and owed.units > 0 {
+      convert(edit grant, "buy {owed}", 7, "EUR {Euros.units(cents)}", "{owed}")
+    }
+  }
+
+  after = shown_as_final(settlement.settle(grant))
+  expect shown_as_final(before).filter(row => not after.has(row)) == []
 }
