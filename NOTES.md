@@ -48,7 +48,9 @@ None.
   date in the future counts unless `--as-of` leaves it out.
 - A transfer is implied by a line's overrun. Reaching a limit exactly needs no consent. If the total
   limit is broken, every line with an overrun needs it.
-- Provisional costs and gains count toward the limits, and their lines are marked.
+- Provisional costs and gains count toward the limits, and their lines are marked. The summary also
+  marks the totals, transfers and amount over budget that count them. While its total is marked, any
+  line's verdict may yet change.
 - Proposed transfers take from the lines with the most room, and go past what a line may give only
   if there's no other way. They don't know what a line has yet to spend.
 - An overrun that no line can cover is reported as over budget. That alone doesn't flag a line.

@@ -7,9 +7,9 @@ mappers    20,000.00  16,584.07          415.93      0.00  2,000.00  not needed
 travel     10,000.00  11,200.00            0.00  1,200.00  1,000.00  NEEDED at the real rates: over its limit
 equipment  12,000.00   4,800.00            0.00      0.00  1,200.00  not needed
 training    8,000.00   2,987.36           12.64      0.00    800.00  not needed                                provisional
-Total      50,000.00  35,571.43          428.57  1,200.00  2,500.00
+Total      50,000.00  35,571.43          428.57  1,200.00  2,500.00                                            provisional
 
-## Proposed transfers
+## Proposed transfers (provisional)
 From     To        Amount  Approval
 mappers  travel  1,200.00  NEEDED
 
@@ -19,7 +19,7 @@ mappers          17,000.00  16,584.07     415.93       0.00       0.00
 travel           10,450.00  11,200.00       0.00     750.00       0.00
 equipment         4,800.00   4,800.00       0.00       0.00       0.00
 training          3,000.00   2,987.36       0.00       0.00      12.64  provisional
-Total            35,250.00  35,571.43     415.93     750.00      12.64
+Total            35,250.00  35,571.43     415.93     750.00      12.64  provisional
 
 ## Restated reports
 Report            Through     Line        Reported   Restated  Adjustment
@@ -39,7 +39,7 @@ USD          37,750.00          0.00  31,660.00     6,090.00
 KES       2,580,000.00  2,800,000.00       0.00  -220,000.00  advanced by the nonprofit
 UGX         41,800,000    41,800,000          0            0
 
-## Where the euros are
+## Where the euros are (provisional)
   Installments                       45,000.00
 + Advanced in other currencies        1,571.43
 + Gained by changing back                 0.00

@@ -50,6 +50,8 @@ fn consent_section(settled: Settlement) -> Text {
     euros(review.verdicts.sum(verdict => verdict.gain_held_back)),
     euros(review.overrun),
     optional_euros(review.may_move),
+    "",
+    mark(has_provisional_line(settled)),
   ])
   section("Against the budget approved on {settled.budget_approved}", rows, 1, 5)
 }
@@ -73,6 +75,9 @@ fn explain(reason: Reason, verdict: Verdict) -> Text {
 fn transfers_section(settled: Settlement) -> Text {
   review = settled.consent
   if review.overrun == 0 { return "" }
+
+  // One line's estimate can change what every other line gives or gets.
+  is_provisional = has_provisional_line(settled)
   var rows: List<List<Text>> = [["From", "To", "Amount", "Approval"]]
   for transfer in review.transfers {
     approval = if transfer.needs_consent { "NEEDED" } else { "not needed" }
@@ -82,11 +87,11 @@ fn transfers_section(settled: Settlement) -> Text {
   var text = if review.transfers.is_empty() {
     Text("")
   } else {
-    section("Proposed transfers", rows, 2, 1)
+    section(marked("Proposed transfers", is_provisional), rows, 2, 1)
   }
 
   if review.uncovered > 0 {
-    text += "OVER BUDGET: no line can cover {euros(review.uncovered)}, "
+    text += "OVER BUDGET: no line can cover {marked(euros(review.uncovered), is_provisional)}, "
     text += "so the nonprofit pays that unless the donor adds it.\n"
   }
 
@@ -101,24 +106,34 @@ fn exchange_section(settled: Settlement) -> Text {
     spent = line.spending
     rows.push(
       [line.line, euros(spent.at_budget_rates), euros(spent.cost)]
-        + outcome_cells(line.exchange)
-        + [mark(spent.is_provisional)]
+        + outcome_cells(line.exchange, spent.is_provisional)
     )
   }
 
-  if settled.converted_back != Outcome { to_return: 0, to_absorb: 0, unsettled: 0 } {
-    rows.push(["Changed back to euros", "", ""] + outcome_cells(settled.converted_back))
+  back = settled.converted_back
+  is_back_provisional = settled.payments.any((_, payment) => {
+    payment.is_provisional and payment.bought is some(bought) and bought.currency == euro
+  })
+
+  if is_back_provisional or back != Outcome { to_return: 0, to_absorb: 0, unsettled: 0 } {
+    rows.push(["Changed back to euros", "", ""] + outcome_cells(back, is_back_provisional))
   }
 
   at_budget_rates = settled.lines.sum(line => line.spending.at_budget_rates)
   rows.push(
-    ["Total", euros(at_budget_rates), euros(settled.funds.spent)] + outcome_cells(settled.exchange)
+    ["Total", euros(at_budget_rates), euros(settled.funds.spent)]
+      + outcome_cells(settled.exchange, is_back_provisional or has_provisional_line(settled))
   )
   section("Exchange gains and losses", rows, 1, 5)
 }
 
-fn outcome_cells(outcome: Outcome) -> List<Text> {
-  [euros(outcome.to_return), euros(outcome.to_absorb), euros(outcome.unsettled)]
+fn outcome_cells(outcome: Outcome, is_provisional: Bool) -> List<Text> {
+  [
+    euros(outcome.to_return),
+    euros(outcome.to_absorb),
+    euros(outcome.unsettled),
+    mark(is_provisional),
+  ]
 }
 
 fn reports_section(settled: Settlement) -> Text {
@@ -173,7 +188,8 @@ fn funds_section(settled: Settlement) -> Text {
     ["= Held in euros", euros(funds.held_in_euros)],
   ]
 
-  section("Where the euros are", rows, 1, 1)
+  is_provisional = settled.payments.any((_, payment) => payment.is_provisional)
+  section(marked("Where the euros are", is_provisional), rows, 1, 1)
 }
 
 pub fn expenses(costed: [CostedExpense]) -> Text {
@@ -232,6 +248,14 @@ fn euros(amount: Euros) -> Text { amount.text().with_commas() }
 
 fn optional_euros(amount: Cost?) -> Text {
   if amount is some(known) { euros(known) } else { "none" }
+}
+
+fn has_provisional_line(settled: Settlement) -> Bool {
+  settled.lines.any(line => line.spending.is_provisional)
+}
+
+fn marked(text: Str, is_provisional: Bool) -> Text {
+  if is_provisional { "{text} (provisional)" } else { text }
 }
 
 fn mark(is_provisional: Bool) -> Text {
