@@ -39,6 +39,14 @@ test "a bad value is refused, with where it is" {
     == "budgets[0].rates.KES, line 4: appears twice"
 }
 
+test "euros with a point between their thousands aren't read as a thousandth of themselves" {
+  reason = "must have at most 2 digits after the point"
+  expect refusal("500.00", each("25.000", `"25.000"`)) == "installments[0].amount: {reason}"
+  expect refusal("900", "20.500") == "budgets[0].lines[0].amount: {reason}"
+  expect refusal(`"amount": 0`, `"amount": 5.000`)
+    == "limits.lines.staff.into_line.amount: {reason}"
+}
+
 test "records that contradict each other are refused" {
   expect refusal(`"approved": "2026-01-01",`, "") == "no budget has been approved"
   expect refusal(`"e1"`, `"c1"`) == "the id c1 is used twice"
