@@ -1,4 +1,7 @@
+import ./generated { Event, Terms, grant_of, is_possible }
 import ./samples { convert, day, receive, spend }
+
+const digits = ascii_set("0123456789")
 
 const file = `
   {
@@ -76,4 +79,23 @@ test "as of a day, a grant has nothing that came later" {
   expect grant.as_of(day(5)) == grant
   expect grant.as_of(day(4)) == samples.grant()
   expect grant.as_of(day(0)).check() fails :no_approved_budget
+}
+
+// A grant is written with all of each number's decimals, so one more zero is one too many.
+test "no amount in a file may have more decimals than its currency" (
+  terms: Terms,
+  drawn: List<Event>,
+) {
+  grant = grant_of(terms, drawn.filter(is_possible).first_items(5))
+  written = json.encode(grant)
+  expect Grant.from_json(written) == grant
+  for at, byte in written.bytes {
+    if byte != '.' { continue }
+    (before, after) = (written[..at], written[at..])
+    is_percent = before.trim_chars(digits).ends_with(`"percent":`)
+    is_rate = before.cut_last('{').0.ends_with(`"rates":`)
+    if is_percent or is_rate { continue }
+    end = after.bytes.skip(1, digits)
+    expect Grant.from_json("{before}{after[..end]}0{after[end..]}") fails :unreadable(_)
+  }
 }
