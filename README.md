@@ -44,8 +44,9 @@ src/settlement.stet lists all that a `Settlement` holds.
 
 ## The grant's file
 
-[examples/flood-maps.json](examples/flood-maps.json) is a whole one. A bare amount is in euros.
-Others are written as `"KES 1300.50"`, with at most the decimals that ISO 4217 gives the currency.
+[examples/flood-maps.json](examples/flood-maps.json) is a whole one. Conversions and expenses name
+their currency, as in `"KES 1300.50"` or `"EUR 4800"`. Every other amount is a bare number of euros.
+An amount has at most the decimals that ISO 4217 gives its currency, so `25.000` euros is refused.
 
 | Field | What it holds |
 |-|-|

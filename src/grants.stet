@@ -1,5 +1,6 @@
 // What the trustees supply: the budgets, the donor's limits, and the record of money received,
 // converted and spent.
+import decimal
 import json { Json }
 import scan
 import time { Date }
@@ -36,11 +37,38 @@ pub data Report { id: Id, through: Date, lines: Map<Id, Euros>? = none }
 
 // A field that isn't known is refused, since a misspelled limit would otherwise be no limit.
 pub fn Grant.from_json(source: Str) -> Grant fails Problem {
-  json.decode_strict<Grant>(source) catch e {
+  decode(source) catch e {
     // The error's own text is meant for logs, and hides which currency or line it's about.
     var place: Text = if e.path.is_empty() { "the file" } else { e.path }
     if e.offset is some(offset) { place += ", line {scan.position(source, offset).line}" }
     fail Problem.unreadable("{place}: {e.reason}")
+  }
+}
+
+// A Decimal reads 25.000 as 25, but its writer probably meant 25,000. So euros are also checked as
+// they were written, by the rule that Money.read has for other amounts.
+fn decode(source: Str) -> Grant {
+  grant = json.decode_strict<Grant>(source)
+  file = json.parse(source)
+  for part in ["budgets", "limits", "installments"] { check_amounts_in(file.at(part)) }
+  for report in file.at("reports").as_list() else json.no_items {
+    for line in report.at("lines").as_object() else json.no_members { check_decimals(line.value) }
+  }
+
+  grant
+}
+
+// Checks each field that's named "amount", however deep it is.
+fn check_amounts_in(node: json.Node) {
+  check_decimals(node.at("amount"))
+  for item in node.as_list() else json.no_items { check_amounts_in(item) }
+  for member in node.as_object() else json.no_members { check_amounts_in(member.value) }
+}
+
+fn check_decimals(euros: json.Node) {
+  (:number(written) | :text(written)) = euros.value() else return
+  if decimal.read_entered(written, Euros.places) is none {
+    fail euros.error("must have at most 2 digits after the point")
   }
 }
 
