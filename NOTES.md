@@ -1,7 +1,22 @@
 # Notes
 
 ## Open questions for the owner
-None.
+SPEC.md is silent on these. Each says what the program does today, and what it could do instead.
+
+1. **Should a grant be able to close after an advance's leftovers were changed back?** Today it
+   can't. Say that the nonprofit changes USD 1,000 of its own into KES 100,000, spends 99,000 and
+   changes the rest back into USD 10. Then it buys USD 2,000 for EUR 1,400 and spends USD 1,010.
+   Both balances are zero, yet the shillings stay provisional for good, so their gain of 296.01 is
+   never returned, and the summary shows 8.00 as advanced and 7.01 as held. Overdrawing dollars by
+   one cent is enough, and it spreads to all that the money which came back pays for.
+   Instead, the next dollars bought could repay the advance, and the USD 10 pay for what comes
+   later. That would close this grant, but puts newer money before older.
+2. **Should a line's value at budgeted rates be rounded once, and not for each expense?** Today it's
+   for each, so that every row can be checked by itself. Many equal payments then add up to a gain
+   or a loss that no rate caused, of up to half a cent each. With 3,500 payments of KES 110, all
+   bought at exactly the budgeted 140, a line of 2,750.00 that cost 2,750.00 has 15.00 to return
+   and is 15.00 over budget. Rounding once would make both zero, but a line's total would no longer
+   be the sum of its rows, or match a report that was added up from them.
 
 ## Rules that must always hold
 1. **No money appears or vanishes.** Each currency's receipts equal its spending, onward
@@ -54,9 +69,11 @@ None.
 - Proposed transfers take from the lines with the most room, and go past what a line may give only
   if there's no other way. They don't know what a line has yet to spend.
 - An overrun that no line can cover is reported as over budget. That alone doesn't flag a line.
-- Any spending on a line that's only in a draft, or in a replaced budget, needs consent. A line that's
-  in no budget at all is refused as a likely typo.
+- Using even a cent on a line that's only in a draft, or in a replaced budget, needs consent. A line
+  that's in no budget at all is refused as a likely typo.
 - Installments, conversions and expenses share one set of ids. Their amounts are above zero, so
   record a refund by lowering its expense.
 - Two reports can't end on the same day. A line that a report's `lines` leave out was reported as 0.
+- A trail stops at a payment in euros, even if those euros had been changed back.
+- A point is always a decimal point, so a rate of `4.000` is 4, and `"JOD 4.000"` is 4 dinars.
 - A field that the file format doesn't have is refused.

@@ -59,7 +59,7 @@ An amount has at most the decimals that ISO 4217 gives its currency, so `25.000`
 | `reports` | Each earlier report's last day (`through`), and the euros that its `lines` gave for that period alone. Without `lines`, it's taken to have used the budgeted rates. |
 
 [NOTES.md](NOTES.md) has the choices that were made where the specification is silent. Check its
-rules against your grant agreement.
+open questions and rules against your grant agreement.
 
 ## What's proved
 
@@ -73,7 +73,8 @@ them. That a valid grant is settled at all, and a bad one refused, is only teste
   expenses last, and each kind keeps the file's order. Each payment takes the oldest money that's
   left in its currency, and every unit received funds exactly one payment or is held. The one
   exception is that a conversion out of another currency than euros may go without a later receipt.
-  That this happens just when the match is a circle is only tested.
+  That money then stays held, and no later payment takes it. That this happens just when an advance
+  would be repaid out of its own proceeds is only tested.
 - **Costs.** An expense in euros costs its face and is final. Any other costs its share of each
   conversion behind it, within a cent of exact for each, plus the budgeted value of what's unfunded.
   It's provisional exactly when part of it is unfunded, or is funded by a provisional conversion.
@@ -84,7 +85,8 @@ them. That a valid grant is settled at all, and a bad one refused, is only teste
   Each line's totals are those of just its own expenses.
 - **Gains and losses.** A line returns the net gain on its final expenses, or absorbs their net
   loss, and the same goes for changing money back. Nothing provisional is settled. The grant's
-  totals add those up, and no line's loss offsets another's gain.
+  totals add those up, and no line's loss offsets another's gain. Each expense is rounded to cents
+  first, so part of a gain or a loss can come from rounding and not from the rates.
 - **The budget.** Each line's approved amount is from the last approved budget, never a draft, and
   none of that budget's lines is left out. Of two approved on one day, the later in the file counts.
 - **Overruns.** A line holds back its gain to return, or its net gain on all its expenses if that's
