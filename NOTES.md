@@ -11,12 +11,6 @@ SPEC.md is silent on these. Each says what the program does today, and what it c
    one cent is enough, and it spreads to all that the money which came back pays for.
    Instead, the next dollars bought could repay the advance, and the USD 10 pay for what comes
    later. That would close this grant, but puts newer money before older.
-2. **Should a line's value at budgeted rates be rounded once, and not for each expense?** Today it's
-   for each, so that every row can be checked by itself. Many equal payments then add up to a gain
-   or a loss that no rate caused, of up to half a cent each. With 3,500 payments of KES 110, all
-   bought at exactly the budgeted 140, a line of 2,750.00 that cost 2,750.00 has 15.00 to return
-   and is 15.00 over budget. Rounding once would make both zero, but a line's total would no longer
-   be the sum of its rows, or match a report that was added up from them.
 
 ## Rules that must always hold
 1. **No money appears or vanishes.** Each currency's receipts equal its spending, onward
@@ -51,6 +45,9 @@ SPEC.md is silent on these. Each says what the program does today, and what it c
   part stays provisional for good, and the money that came back counts as held.
 - Euros are rounded to the nearest cent, with a half going up. A draw on a conversion costs the fall
   in the rounded worth of what's left, so equal expenses can differ by a cent.
+- Each expense's value at the budgeted rate is rounded by itself, since an auditor checks each row
+  alone. So a line can show a gain or a loss that no rate caused, of up to half a cent for each
+  expense.
 - A gain is an expense's value at the budgeted rate, less its real cost. Money that's still held has
   none. Changing money back into euros gains or loses against what it cost, apart from any line.
 - A line's gain held back is the larger of its gain to return, and all its expenses' value at

@@ -239,3 +239,11 @@ test "a gain from changing money back isn't held back on any line" {
   expect settle(grant).exchange.to_return == 100
   expect settle(grant).consent == before
 }
+
+test "each expense's budgeted value is rounded by itself" {
+  var grant = samples.grant()
+  convert(edit grant, "c1", 2, "EUR 0.05", "UGX 200")  // That's just the budgeted rate.
+  for number in 1..=10 { spend(edit grant, "e{number}", 3, "staff", "UGX 20") }
+  staff = settle(grant).lines[0]
+  expect staff.spending.at_budget_rates == 0.10 and staff.exchange.to_return == 0.05
+}
