@@ -39,3 +39,11 @@ pub fn convert(edit grant: Grant, id: Id, on: Int, sold: Str, bought: Str) {
 pub fn spend(edit grant: Grant, id: Id, on: Int, line: Id, spent: Str) {
   grant.expenses.push(Expense { id, date: day(on), line, amount: amount(spent) })
 }
+
+// Lines field and staff of 1,000 euros each, with all 2,000 received on the first day.
+pub fn field_grant() -> Grant {
+  var paid = grant()
+  paid.budgets[0].lines = [Line { id: "field", amount: 1000 }, Line { id: "staff", amount: 1000 }]
+  receive(edit paid, "i1", 1, 2000)
+  paid
+}
