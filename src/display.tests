@@ -1,4 +1,4 @@
-import ./generated { Coins, Event, Terms, grant_of, is_possible }
+import ./generated { Coins, Event, Terms, buy_what_is_owed, grant_of, is_possible }
 import ./grants { Grant }
 import ./samples { convert, receive, spend }
 
@@ -55,13 +55,7 @@ test "no amount that's shown as final changes when the missing conversions are m
 ) {
   var grant = grant_of(terms, drawn.filter(is_possible))
   before = settlement.settle(grant)
-  for account in before.accounts {
-    owed = Money { ..account.balance, units: -account.balance.units }
-    if owed.currency != euro and owed.units > 0 {
-      convert(edit grant, "buy {owed}", 7, "EUR {Euros.units(cents)}", "{owed}")
-    }
-  }
-
+  buy_what_is_owed(edit grant, before.accounts, cents)
   after = shown_as_final(settlement.settle(grant))
   expect shown_as_final(before).filter(row => not after.has(row)) == []
 }

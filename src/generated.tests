@@ -1,9 +1,10 @@
 // Small grants for generated tests, built from plain values that a model can read too.
 import ./budgets { Budget, Id, Line }
 import ./grants { Conversion, Expense, Grant, Installment, Report }
+import ./ledger { Account }
 import ./limits { Limit, Limits, LineLimits, Percent }
-import ./money { Currency, Euros, Fraction, Money }
-import ./samples { day }
+import ./money { Currency, Euros, Fraction, Money, euro }
+import ./samples { convert, day }
 
 // The amounts are tiny and the days are few, so that rounding, ties and shortfalls are common.
 pub type Coins = Int where 1 <= it <= 20
@@ -85,6 +86,16 @@ pub fn grant_of(terms: Terms, events: [Event]) -> Grant {
 
   for at, event in events { record(edit grant, "{at}", event.on, event.act) }
   grant
+}
+
+// After the last day, pays these cents for all that's owed in each currency other than euros.
+pub fn buy_what_is_owed(edit grant: Grant, accounts: [Account], cents: Coins) {
+  for account in accounts {
+    owed = Money { ..account.balance, units: -account.balance.units }
+    if owed.currency != euro and owed.units > 0 {
+      convert(edit grant, "buy {owed}", 7, "EUR {Euros.units(cents)}", "{owed}")
+    }
+  }
 }
 
 fn budget_of(version: Version) -> Budget {

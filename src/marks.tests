@@ -1,8 +1,12 @@
 // Tests that a program which reads a settlement's JSON can tell its estimates from its facts.
 import json
 import ./consent { Transfer }
+import ./generated { Coins, Event, Terms, buy_what_is_owed, grant_of, is_possible }
+import ./grants { Grant }
 import ./samples { convert, spend }
 import ./settlement { Settlement, settle }
+
+const example: Str = embed "../examples/flood-maps.json"
 
 // The marks of the consent review, each line's outcome, changing back, the total and the funds.
 fn marks(settled: Settlement) -> List<Bool?> {
@@ -27,4 +31,54 @@ test "the totals are marked until their estimate is replaced" {
 
   expect marks(before) == [true, true, false, false, true, true]
   expect marks(after) == [false, false, false, false, false, false]
+}
+
+// The path of each value that differs, and isn't inside a part that was marked as provisional.
+fn unmarked_changes(before: json.Node, after: json.Node, path: Str) -> List<Text> {
+  // A report's figures have the mark of their spending.
+  marked = if before.at("adjustment").has_value() { before.at("spending") } else { before }
+  if marked.at("is_provisional").as_bool() == true { return [] }
+
+  var changes = List<Text>()
+  match before.value() {
+    :object(members) => for member in members {
+      changes += unmarked_changes(member.value, after.at(member.name), "{path}.{member.name}")
+    }
+    :list(items) => for at in 0..items.count() {
+      changes += unmarked_changes(before.item(at), after.item(at), "{path}.{at}")
+    }
+    else => if not before.equals(after) { changes.push(path) }
+  }
+
+  changes
+}
+
+test "no figure that the JSON gives as final changes when the missing conversions are made" (
+  terms: Terms,
+  drawn: List<Event>,
+  cents: Coins,
+) {
+  var grant = grant_of(terms, drawn.filter(is_possible))
+  before = settle(grant)
+  buy_what_is_owed(edit grant, before.accounts, cents)
+
+  // The accounts hold no estimate, and `due_to_rates` is a list of verdicts and not a figure.
+  after = Settlement {
+    ..settle(grant),
+    accounts: before.accounts,
+    due_to_rates: before.due_to_rates,
+  }
+
+  (old_json, new_json) = (json.parse(json.encode(before)), json.parse(json.encode(after)))
+  expect unmarked_changes(old_json.root(), new_json.root(), "") == []
+}
+
+test "a settlement that lacks any one of its marks doesn't open" {
+  saved = json.encode(settle(Grant.from_json(example)))
+  parts = saved.split_text(`"is_provisional"`).list()
+  expect parts.size > 20
+  for at in 1..parts.size {
+    (before, after) = (parts[..at].join(`"is_provisional"`), parts[at..].join(`"is_provisional"`))
+    expect json.decode<Settlement>(before + `"unknown"` + after) fails json.Error { .. }
+  }
 }
