@@ -19,7 +19,8 @@ SPEC.md is silent on these. Each says what the program does today, and what it c
 3. **Rounding never makes or loses a cent.** What a conversion cost in euros is shared out exactly
    among what it paid for and what's left of it.
 4. **An estimate is never shown as final.** An expense stays provisional until conversions lead
-   all of it back to euros, and no gain or loss on it is settled until then.
+   all of it back to euros, and no gain or loss on it is settled until then. A missing mark is never
+   read as final.
 5. **We never miss a line that needs the donor's consent.** Limits are tested on all spending and
    gains held back since the grant began, against the last approved budget, and never a draft.
 6. **No euro is promised twice.** A transfer never takes money that's spent or held back. The amount
@@ -60,9 +61,9 @@ SPEC.md is silent on these. Each says what the program does today, and what it c
   date in the future counts unless `--as-of` leaves it out.
 - A transfer is implied by a line's overrun. Reaching a limit exactly needs no consent. If the total
   limit is broken, every line with an overrun needs it.
-- Provisional costs and gains count toward the limits, and their lines are marked. The summary also
-  marks the totals, transfers and amount over budget that count them. While its total is marked, any
-  line's verdict may yet change.
+- Provisional costs and gains count toward the limits, and their lines are marked. So are the
+  totals, transfers and amount over budget that count them, in the summary, the library's result and
+  its JSON.
 - Proposed transfers take from the lines with the most room, and go past what a line may give only
   if there's no other way. They don't know what a line has yet to spend.
 - An overrun that no line can cover is reported as over budget. That alone doesn't flag a line.

@@ -37,10 +37,18 @@ for verdict in settled.consent.verdicts {
 }
 
 Console.print("return {settled.exchange.to_return}, absorb {settled.exchange.to_absorb}")
+if settled.consent.is_provisional or settled.exchange.is_provisional {
+  Console.print("some of that is provisional")
+}
 ```
 
 `settled.trace(id)` follows one expense back, and `grant.as_of(day)` goes back in time.
 src/settlement.stet lists all that a `Settlement` holds.
+
+Check `is_provisional` before you pass a figure on as a fact. `consent` has one for its totals,
+transfers and amount over budget, and while it's true any verdict may yet change. So do `funds`,
+`exchange`, `converted_back`, each line's `exchange`, and each expense, payment and total of
+spending. Each is true just when the summary marks that part. JSON that lacks one is refused.
 
 ## The grant's file
 
@@ -87,6 +95,9 @@ them. That a valid grant is settled at all, and a bad one refused, is only teste
   loss, and the same goes for changing money back. Nothing provisional is settled. The grant's
   totals add those up, and no line's loss offsets another's gain. Each expense is rounded to cents
   first, so part of a gain or a loss can come from rounding and not from the rates.
+- **Marks.** A line's outcome is provisional exactly when one of its expenses is, and the consent
+  review when any expense is. Changing back is provisional exactly when one of its gains or losses
+  is, the grant's total outcome when a line's or that one is, and the funds when any payment is.
 - **The budget.** Each line's approved amount is from the last approved budget, never a draft, and
   none of that budget's lines is left out. Of two approved on one day, the later in the file counts.
 - **Overruns.** A line holds back its gain to return, or its net gain on all its expenses if that's

@@ -12,4 +12,7 @@ fn main() {
   }
 
   Console.print("return {settled.exchange.to_return}, absorb {settled.exchange.to_absorb}")
+  if settled.consent.is_provisional or settled.exchange.is_provisional {
+    Console.print("some of that is provisional")
+  }
 }

@@ -6,7 +6,13 @@ import ./money { Cost, Euros }
 import ./transfers { Offer }
 
 // Where a line stands. `approved` is none if the budget doesn't have the line.
-pub data Position { line: Id, approved: Cost?, spent: Cost, gain_held_back: Cost }
+pub data Position {
+  line: Id,
+  approved: Cost?,
+  spent: Cost,
+  gain_held_back: Cost,
+  is_provisional: Bool,
+}
 
 pub type Reason = not_in_budget | receives_too_much | gives_too_much | total_too_high
 
@@ -14,7 +20,7 @@ pub type Reason = not_in_budget | receives_too_much | gives_too_much | total_too
 pub data Verdict {
   line: Id,
   approved: Cost?,
-  gain_held_back: Cost = 0,  // A settlement that was saved without this still opens.
+  gain_held_back: Cost,
   overrun: Cost,
   may_receive: Cost?,
   gives: Cost,
@@ -31,6 +37,8 @@ pub data Review {
   overrun: Cost,  // of all the lines together
   may_move: Cost?,
   uncovered: Cost,  // the part of that which no line can give
+  // One line's estimate can change the totals, and what every other line gives or gets.
+  is_provisional: Bool,
 }
 
 pub fn Verdict.needs_consent(self) -> Bool { not @reasons.is_empty() }
@@ -155,6 +163,8 @@ pub fn review(positions: [Position], limits: Limits) -> Review {
   claim result.transfers.sum(move => move.amount.units) + result.uncovered.units
     == result.verdicts.sum(verdict => verdict.overrun.units)
 
+  claim result.is_provisional == positions.any(position => position.is_provisional)
+
   overrun = positions.sum(position => position.overrun())
   budget = positions.sum(position => position.budget())
   may_move = limits.total.allowance(budget)
@@ -184,6 +194,7 @@ pub fn review(positions: [Position], limits: Limits) -> Review {
     overrun,
     may_move,
     uncovered: overrun - given.sum(),
+    is_provisional: positions.any(position => position.is_provisional),
   }
 }
 

@@ -9,6 +9,7 @@ fn lines(spent: [Cost]) -> List<Position> {
     approved: 1000,
     spent: spent[at],
     gain_held_back: 0,
+    is_provisional: false,
   })
 }
 

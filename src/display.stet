@@ -51,7 +51,7 @@ fn consent_section(settled: Settlement) -> Text {
     euros(review.overrun),
     optional_euros(review.may_move),
     "",
-    mark(has_provisional_line(settled)),
+    mark(review.is_provisional),
   ])
   section("Against the budget approved on {settled.budget_approved}", rows, 1, 5)
 }
@@ -76,8 +76,6 @@ fn transfers_section(settled: Settlement) -> Text {
   review = settled.consent
   if review.overrun == 0 { return "" }
 
-  // One line's estimate can change what every other line gives or gets.
-  is_provisional = has_provisional_line(settled)
   var rows: List<List<Text>> = [["From", "To", "Amount", "Approval"]]
   for transfer in review.transfers {
     approval = if transfer.needs_consent { "NEEDED" } else { "not needed" }
@@ -87,11 +85,12 @@ fn transfers_section(settled: Settlement) -> Text {
   var text = if review.transfers.is_empty() {
     Text("")
   } else {
-    section(marked("Proposed transfers", is_provisional), rows, 2, 1)
+    section(marked("Proposed transfers", review.is_provisional), rows, 2, 1)
   }
 
   if review.uncovered > 0 {
-    text += "OVER BUDGET: no line can cover {marked(euros(review.uncovered), is_provisional)}, "
+    uncovered = marked(euros(review.uncovered), review.is_provisional)
+    text += "OVER BUDGET: no line can cover {uncovered}, "
     text += "so the nonprofit pays that unless the donor adds it.\n"
   }
 
@@ -105,34 +104,28 @@ fn exchange_section(settled: Settlement) -> Text {
   for line in settled.lines {
     spent = line.spending
     rows.push(
-      [line.line, euros(spent.at_budget_rates), euros(spent.cost)]
-        + outcome_cells(line.exchange, spent.is_provisional)
+      [line.line, euros(spent.at_budget_rates), euros(spent.cost)] + outcome_cells(line.exchange)
     )
   }
 
   back = settled.converted_back
-  is_back_provisional = settled.payments.any((_, payment) => {
-    payment.is_provisional and payment.bought is some(bought) and bought.currency == euro
-  })
-
-  if is_back_provisional or back != Outcome { to_return: 0, to_absorb: 0, unsettled: 0 } {
-    rows.push(["Changed back to euros", "", ""] + outcome_cells(back, is_back_provisional))
+  if back.is_provisional or back.to_return > 0 or back.to_absorb > 0 {
+    rows.push(["Changed back to euros", "", ""] + outcome_cells(back))
   }
 
   at_budget_rates = settled.lines.sum(line => line.spending.at_budget_rates)
   rows.push(
-    ["Total", euros(at_budget_rates), euros(settled.funds.spent)]
-      + outcome_cells(settled.exchange, is_back_provisional or has_provisional_line(settled))
+    ["Total", euros(at_budget_rates), euros(settled.funds.spent)] + outcome_cells(settled.exchange)
   )
   section("Exchange gains and losses", rows, 1, 5)
 }
 
-fn outcome_cells(outcome: Outcome, is_provisional: Bool) -> List<Text> {
+fn outcome_cells(outcome: Outcome) -> List<Text> {
   [
     euros(outcome.to_return),
     euros(outcome.to_absorb),
     euros(outcome.unsettled),
-    mark(is_provisional),
+    mark(outcome.is_provisional),
   ]
 }
 
@@ -188,8 +181,7 @@ fn funds_section(settled: Settlement) -> Text {
     ["= Held in euros", euros(funds.held_in_euros)],
   ]
 
-  is_provisional = settled.payments.any((_, payment) => payment.is_provisional)
-  section(marked("Where the euros are", is_provisional), rows, 1, 1)
+  section(marked("Where the euros are", funds.is_provisional), rows, 1, 1)
 }
 
 pub fn expenses(costed: [CostedExpense]) -> Text {
@@ -248,10 +240,6 @@ fn euros(amount: Euros) -> Text { amount.text().with_commas() }
 
 fn optional_euros(amount: Cost?) -> Text {
   if amount is some(known) { euros(known) } else { "none" }
-}
-
-fn has_provisional_line(settled: Settlement) -> Bool {
-  settled.lines.any(line => line.spending.is_provisional)
 }
 
 fn marked(text: Str, is_provisional: Bool) -> Text {

@@ -4,8 +4,9 @@ import ./money { Cost, Euros }
 // A gain, or a loss if it's negative.
 pub data Difference { gain: Euros, is_provisional: Bool }
 
-// `unsettled` is the net gain on provisional amounts, which nobody owes yet.
-pub data Outcome { to_return: Cost, to_absorb: Cost, unsettled: Euros }
+// `unsettled` is the net gain on provisional amounts, which nobody owes yet. It can be zero, so
+// `is_provisional` says whether there are any.
+pub data Outcome { to_return: Cost, to_absorb: Cost, unsettled: Euros, is_provisional: Bool }
 
 // Nets differences that may offset each other, such as those of one budget line.
 pub fn net(differences: [Difference]) -> Outcome {
@@ -13,6 +14,7 @@ pub fn net(differences: [Difference]) -> Outcome {
     == differences.filter(item => not item.is_provisional).sum(item => item.gain)
   claim result.to_return == 0 or result.to_absorb == 0
   claim result.unsettled == differences.filter(item => item.is_provisional).sum(item => item.gain)
+  claim result.is_provisional == differences.any(item => item.is_provisional)
 
   var settled: Euros = 0, unsettled: Euros = 0
   for difference in differences {
@@ -23,13 +25,19 @@ pub fn net(differences: [Difference]) -> Outcome {
     }
   }
 
-  Outcome { to_return: max(settled, 0), to_absorb: max(-settled, 0), unsettled }
+  Outcome {
+    to_return: max(settled, 0),
+    to_absorb: max(-settled, 0),
+    unsettled,
+    is_provisional: differences.any(difference => difference.is_provisional),
+  }
 }
 
 pub spec fn is_sum_of(whole: Outcome, outcomes: [Outcome]) -> Bool {
   whole.to_return.units == outcomes.sum(outcome => outcome.to_return.units)
     and whole.to_absorb.units == outcomes.sum(outcome => outcome.to_absorb.units)
     and whole.unsettled.units == outcomes.sum(outcome => outcome.unsettled.units)
+    and whole.is_provisional == outcomes.any(outcome => outcome.is_provisional)
 }
 
 // Adds up outcomes without letting one's loss offset another's gain.
@@ -40,5 +48,6 @@ pub fn total(outcomes: [Outcome]) -> Outcome {
     to_return: outcomes.sum(outcome => outcome.to_return),
     to_absorb: outcomes.sum(outcome => outcome.to_absorb),
     unsettled: outcomes.sum(outcome => outcome.unsettled),
+    is_provisional: outcomes.any(outcome => outcome.is_provisional),
   }
 }

@@ -24,23 +24,6 @@ test "the JSON reads back as the library's settlement" with scenarios {
   })
 }
 
-test "a settlement that was saved without gains held back still opens" {
-  saved = `{"name":"Old","accounts":[{"received":"EUR 0.00","spent":"EUR 0.00",`
-    + `"converted":"EUR 0.00","balance":"EUR 0.00"}],"funds":{"installments":0.00,`
-    + `"advanced":0.00,"gain_converting_back":0.00,"spent":0.00,"held_abroad":0.00,`
-    + `"held_in_euros":0.00},"expenses":[],"lines":[{"line":"a",`
-    + `"spending":{"at_budget_rates":0.00,"cost":0.00,"provisional":0.00,`
-    + `"is_provisional":false},"exchange":{"to_return":0.00,"to_absorb":0.00,`
-    + `"unsettled":0.00}}],"converted_back":{"to_return":0.00,"to_absorb":0.00,`
-    + `"unsettled":0.00},"exchange":{"to_return":0.00,"to_absorb":0.00,"unsettled":0.00},`
-    + `"budget_approved":"2026-01-01","consent":{"verdicts":[{"line":"a","approved":500.00,`
-    + `"overrun":0.00,"gives":0.00,"reasons":[]}],"transfers":[],"overrun":0.00,`
-    + `"uncovered":0.00},"due_to_rates":[],"restatement":{"reports":[],`
-    + `"unreported":{"at_budget_rates":0.00,"cost":0.00,"provisional":0.00,`
-    + `"is_provisional":false}},"payments":{}}`
-  expect json.decode<settlement.Settlement>(saved).consent.verdicts[0].gain_held_back == 0
-}
-
 test "an overrun that no line can cover is called out" with scenarios {
   with_example(() => {
     write_file("grant", example.replace("EUR 4800", "EUR 24800"))

@@ -213,7 +213,7 @@ test "a settlement agrees with the model" (terms: Terms, drawn: List<Event>) {
   grant = grant_of(terms, events)
   costs = model_costs(terms, events)
   settled = settle(grant)
-  var spent = [0; 3], gains = [0; 3], at_budget_rates = [0; 3]
+  var spent = [0; 3], gains = [0; 3], at_budget_rates = [0; 3], has_estimate = [false; 3]
   for at, event in events {
     :spend(head, kind, count) = event.act else continue
     (cents, is_provisional) = costs[at]
@@ -223,7 +223,11 @@ test "a settlement agrees with the model" (terms: Terms, drawn: List<Event>) {
     expect expense.at_budget_rates.units == planned
     spent[Int(head)] += cents
     at_budget_rates[Int(head)] += planned
-    if not is_provisional { gains[Int(head)] += planned - cents }
+    if is_provisional {
+      has_estimate[Int(head)] = true
+    } else {
+      gains[Int(head)] += planned - cents
+    }
   }
 
   held_back = List.filled_by(3, at => max(max(gains[at], 0), at_budget_rates[at] - spent[at]))
@@ -231,9 +235,14 @@ test "a settlement agrees with the model" (terms: Terms, drawn: List<Event>) {
     expect line.spending.cost.units == spent[at]
     expect line.exchange.to_return.units == max(gains[at], 0)
     expect line.exchange.to_absorb.units == max(-gains[at], 0)
+    expect line.exchange.is_provisional == has_estimate[at]
     expect settled.consent.verdicts[at].gain_held_back.units == held_back[at]
   }
 
+  expect settled.consent.is_provisional == has_estimate.has(true)
+  expect settled.exchange.is_provisional
+    == (has_estimate.has(true) or settled.converted_back.is_provisional)
+  expect settled.funds.is_provisional == costs.any(((_, is_provisional)) => is_provisional)
   expect_consent(
     settled,
     terms,
@@ -329,7 +338,7 @@ test "the funds and the gain on changing back agree with the model" (
   events = drawn.filter(is_possible)
   settled = settle(grant_of(terms, events))
   paid = coins_paid(events)
-  var advanced = 0, gain = 0, unsettled = 0, in_euros = 0
+  var advanced = 0, gain = 0, unsettled = 0, in_euros = 0, has_estimate = false
   for at, (cost, is_provisional) in model_costs(terms, events) {
     event = events[at]
     if event.act is :receive(cents) { in_euros += cents }
@@ -343,11 +352,12 @@ test "the funds and the gain on changing back agree with the model" (
     :convert(_, _, :eur, cents) = event.act else continue
     in_euros += cents
     if is_provisional { unsettled += cents - cost } else { gain += cents - cost }
+    if is_provisional { has_estimate = true }
   }
 
   back = settled.converted_back
   expect (back.to_return.units, back.to_absorb.units) == (max(gain, 0), max(-gain, 0))
-  expect back.unsettled.units == unsettled
+  expect (back.unsettled.units, back.is_provisional) == (unsettled, has_estimate)
   expect settled.funds.gain_converting_back.units == gain + unsettled
   expect (settled.funds.advanced.units, settled.funds.held_in_euros.units) == (advanced, in_euros)
 }

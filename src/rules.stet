@@ -125,6 +125,7 @@ pub spec fn is_outcome_of(outcome: Outcome, expenses: [CostedExpense]) -> Bool {
     and outcome.to_absorb.units == max(-gain, 0)
     and outcome.unsettled.units
       == expenses.filter(expense => expense.is_provisional).sum(gain_cents)
+    and outcome.is_provisional == expenses.any(expense => expense.is_provisional)
 }
 
 pub proof fn differences_are_gains(expenses: [CostedExpense], differences: [Difference]) {
@@ -163,6 +164,15 @@ pub spec fn gained_back(
   })
 }
 
+// Whether any of the first `count` entries has a provisional gain on changing back, even of zero.
+pub spec fn has_estimate_back(entries: [Entry], values: [Value], count: Int) -> Bool {
+  any at in 0..min(count, min(entries.size, values.size)) {
+    entries[at] is :conversion(conversion)
+      and conversion.bought.currency == euro
+      and values[at].is_provisional
+  }
+}
+
 // Whether only the final gains and losses on changing money back are settled.
 pub spec fn nets_changing_back(outcome: Outcome, entries: [Entry], values: [Value]) -> Bool {
   opaque
@@ -170,6 +180,7 @@ pub spec fn nets_changing_back(outcome: Outcome, entries: [Entry], values: [Valu
   outcome.to_return.units == max(gain, 0)
     and outcome.to_absorb.units == max(-gain, 0)
     and outcome.unsettled.units == gained_back(entries, values, entries.size, true)
+    and outcome.is_provisional == has_estimate_back(entries, values, entries.size)
 }
 
 // Whether each expense is on exactly one line, its own, and each line's figures are its expenses'.
@@ -182,6 +193,20 @@ pub spec fn add_up(lines: [SettledLine], expenses: [CostedExpense]) -> Bool {
       own = expenses.filter(expense => expense.line == settled.line)
       is_total_of(settled.spending, own) and is_outcome_of(settled.exchange, own)
     }
+}
+
+pub proof fn lines_show_estimates(lines: [SettledLine], expenses: [CostedExpense]) {
+  require add_up(lines, expenses)
+
+  spec has_estimate = expenses.any(expense => expense.is_provisional)
+
+  claim lines.any(settled => settled.spending.is_provisional) == has_estimate
+  claim lines.any(settled => settled.exchange.is_provisional) == has_estimate
+
+  prove every settled in lines {
+    is_marked = expenses.any(expense => expense.line == settled.line and expense.is_provisional)
+    settled.spending.is_provisional == is_marked and settled.exchange.is_provisional == is_marked
+  }
 }
 
 // Whether each of the budget's lines has a verdict, and each verdict has the amount that this

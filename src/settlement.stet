@@ -42,6 +42,7 @@ pub data Funds {
   spent: Cost,
   held_abroad: Cost,  // what the balances in other currencies cost
   held_in_euros: Euros,
+  is_provisional: Bool,  // whether any expense or conversion is
 }
 
 // One line's totals since the grant began.
@@ -90,8 +91,17 @@ pub fn settle(grant: Grant) -> Settlement {
       any valued: List<Value> {
         rules.is_traced(result.expenses, grant, matched, valued)
           and rules.nets_changing_back(result.converted_back, matched.entries, valued)
+          and result.funds.is_provisional == valued.any(value => value.is_provisional)
       }
     }
+  }
+
+  // No total that counts a provisional expense is given as final.
+  claim if succeeds {
+    has_estimate = result.expenses.any(expense => expense.is_provisional)
+    result.consent.is_provisional == has_estimate
+      and result.exchange.is_provisional == (has_estimate or result.converted_back.is_provisional)
+      and if result.exchange.is_provisional { result.funds.is_provisional }
   }
 
   // Each expense is in exactly one report's period, or not yet reported.
@@ -179,6 +189,7 @@ pub fn settle(grant: Grant) -> Settlement {
   prove review.verdicts.map(verdict => verdict.line) == lines.map(settled => settled.line)
   prove rules.follow(review.verdicts, budget)
 
+  proof rules.lines_show_estimates(lines, expenses)
   converted_back = outcome_converting_back(books, values)
   Settlement {
     name: grant.name,
@@ -220,6 +231,7 @@ fn positions(budget: Budget, lines: [SettledLine]) -> List<Position> {
     position.line == lines[at].line
       and position.spent == lines[at].spending.cost
       and position.spent.units + position.gain_held_back.units == committed_cents(lines[at])
+      and position.is_provisional == lines[at].spending.is_provisional
   }
 
   claim if budget.lines.all_distinct(line => line.id) {
@@ -234,6 +246,7 @@ fn positions(budget: Budget, lines: [SettledLine]) -> List<Position> {
     approved: approved.get(settled.line),
     spent: settled.spending.cost,
     gain_held_back: settled.gain_held_back(),
+    is_provisional: settled.spending.is_provisional,
   })
 }
 
@@ -306,6 +319,8 @@ fn differences_converting_back(books: Ledger, values: [Value]) -> List<Differenc
     == rules.gained_back(books.entries, values, books.entries.size, true)
   claim result.filter(back => not back.is_provisional).sum(back => back.gain.units)
     == rules.gained_back(books.entries, values, books.entries.size, false)
+  claim result.any(back => back.is_provisional)
+    == rules.has_estimate_back(books.entries, values, books.entries.size)
 
   var differences = List<Difference>()
   for at, entry in books.entries {
@@ -315,6 +330,8 @@ fn differences_converting_back(books: Ledger, values: [Value]) -> List<Differenc
       == rules.gained_back(books.entries, values, at, true)
     invariant differences.filter(back => not back.is_provisional).sum(back => back.gain.units)
       == rules.gained_back(books.entries, values, at, false)
+    invariant differences.any(back => back.is_provisional)
+      == rules.has_estimate_back(books.entries, values, at)
 
     if entry is :conversion(conversion) and conversion.bought.currency == euro {
       gain = Euros.units(conversion.bought.units) - values[at].cost
@@ -332,6 +349,10 @@ fn funds(grant: Grant, books: Ledger, values: [Value]) -> Funds {
   spec costs = cents_of(values)
 
   claim if succeeds { rules.is_balanced(result) }
+  claim if succeeds {
+    result.is_provisional == values.any(value => value.is_provisional)
+  }
+
   claim if succeeds {
     result.installments == grant.installments.sum(installment => installment.amount)
       and result.spent.units
@@ -375,5 +396,6 @@ fn funds(grant: Grant, books: Ledger, values: [Value]) -> Funds {
     spent,
     held_abroad,
     held_in_euros: Euros.units(in_euros.balance.units),
+    is_provisional: values.any(value => value.is_provisional),
   }
 }

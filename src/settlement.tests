@@ -17,23 +17,29 @@ fn mixed_grant() -> Grant {
 
 test "one line's gain is returned in full, though another line has a loss" {
   settled = settle(mixed_grant())
-  expect settled.lines[0].spending == Spending { at_budget_rates: 125, cost: 100 }
-  expect settled.lines[0].exchange == Outcome { to_return: 25, to_absorb: 0, unsettled: 0 }
-  expect settled.lines[1].exchange == Outcome { to_return: 0, to_absorb: 10, unsettled: 0 }
-  expect settled.exchange == Outcome { to_return: 25, to_absorb: 10, unsettled: 0 }
+  expect settled.lines[0].spending
+    == Spending { at_budget_rates: 125, cost: 100, is_provisional: false }
+  expect settled.lines[0].exchange
+    == Outcome { to_return: 25, to_absorb: 0, unsettled: 0, is_provisional: false }
+  expect settled.lines[1].exchange
+    == Outcome { to_return: 0, to_absorb: 10, unsettled: 0, is_provisional: false }
+  expect settled.exchange
+    == Outcome { to_return: 25, to_absorb: 10, unsettled: 0, is_provisional: false }
 }
 
 test "gains and losses offset each other inside a line" {
   var grant = mixed_grant()
   spend(edit grant, "e3", 5, "staff", "UGX 160000")
-  expect settle(grant).lines[0].exchange == Outcome { to_return: 15, to_absorb: 0, unsettled: 0 }
+  expect settle(grant).lines[0].exchange
+    == Outcome { to_return: 15, to_absorb: 0, unsettled: 0, is_provisional: false }
 }
 
 test "the loss on a provisional expense isn't settled" {
   var grant = mixed_grant()
   spend(edit grant, "e3", 5, "staff", "UGX 200000")  // 50 euros of c3, and 10 at the budgeted rate
   staff = settle(grant).lines[0]
-  expect staff.exchange == Outcome { to_return: 25, to_absorb: 0, unsettled: -10 }
+  expect staff.exchange
+    == Outcome { to_return: 25, to_absorb: 0, unsettled: -10, is_provisional: true }
   expect staff.spending
     == Spending { at_budget_rates: 175, cost: 160, provisional: 60, is_provisional: true }
 }
@@ -42,16 +48,19 @@ test "changing money back into euros has its own gain or loss" {
   var grant = mixed_grant()
   convert(edit grant, "c4", 5, "USD 125", "EUR 103")
   settled = settle(grant)
-  expect settled.converted_back == Outcome { to_return: 3, to_absorb: 0, unsettled: 0 }
+  expect settled.converted_back
+    == Outcome { to_return: 3, to_absorb: 0, unsettled: 0, is_provisional: false }
   expect settled.exchange.to_return == 28
 }
 
 test "the gain on changing back money that was never bought isn't settled" {
   var grant = samples.grant()
   convert(edit grant, "c1", 2, "USD 125", "EUR 103")
-  expect settle(grant).exchange == Outcome { to_return: 0, to_absorb: 0, unsettled: 3 }
+  expect settle(grant).exchange
+    == Outcome { to_return: 0, to_absorb: 0, unsettled: 3, is_provisional: true }
   convert(edit grant, "c2", 3, "EUR 105", "USD 125")
-  expect settle(grant).exchange == Outcome { to_return: 0, to_absorb: 2, unsettled: 0 }
+  expect settle(grant).exchange
+    == Outcome { to_return: 0, to_absorb: 2, unsettled: 0, is_provisional: false }
 }
 
 test "the funds say where every euro is" {
@@ -65,6 +74,7 @@ test "the funds say where every euro is" {
     spent: 157,
     held_abroad: 150,
     held_in_euros: 703,
+    is_provisional: true,
   }
 }
 
@@ -217,7 +227,8 @@ test "a provisional gain is held back, but isn't settled" {
   grant = after_a_spends("EUR 500", "KES 75000", "KES 75125")
   settled = settle(grant)
   expect settled.lines[0].spending.is_provisional
-  expect settled.lines[0].exchange == Outcome { to_return: 0, to_absorb: 0, unsettled: 100 }
+  expect settled.lines[0].exchange
+    == Outcome { to_return: 0, to_absorb: 0, unsettled: 100, is_provisional: true }
   expect standing(settled, 0) == (501, 100, 101)
   expect asked(grant) == ["a"]
 }
@@ -227,7 +238,8 @@ test "a provisional loss doesn't free a gain that has to be returned" {
   convert(edit grant, "c2", 4, "EUR 60", "KES 6250")
   spend(edit grant, "e2", 5, "a", "KES 6375")
   settled = settle(grant)
-  expect settled.lines[0].exchange == Outcome { to_return: 100, to_absorb: 0, unsettled: -10 }
+  expect settled.lines[0].exchange
+    == Outcome { to_return: 100, to_absorb: 0, unsettled: -10, is_provisional: true }
   expect standing(settled, 0) == (461, 100, 61)
   expect asked(grant) == ["a"]
 }

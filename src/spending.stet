@@ -21,12 +21,13 @@ pub fn CostedExpense.difference(self) -> Difference {
 }
 
 // `provisional` is the part of `cost` that's from provisional expenses. It can round to zero, so
-// `is_provisional` says whether there are any.
+// `is_provisional` says whether there are any. It has no default, since JSON that lacked it would
+// then be read as final.
 pub data Spending {
   at_budget_rates: Cost = 0,
   cost: Cost = 0,
   provisional: Cost = 0,
-  is_provisional: Bool = false,
+  is_provisional: Bool,
 }
 
 // Whether these are the totals of these expenses.
