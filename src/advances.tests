@@ -1,0 +1,109 @@
+// Tests advances that are repaid by changing their own proceeds back.
+import json
+import time { Date }
+import ./display
+import ./exchange { Outcome }
+import ./grants { Grant }
+import ./money { Cost, Euros }
+import ./samples { convert, day, spend }
+import ./settlement { Settlement, settle }
+
+const end_of_march: Date = day(90)
+
+// The nonprofit's own dollars buy shillings, and the leftovers are changed back into `came_back`.
+// Then `sold` buys more dollars.
+fn advanced_grant(
+  came_back: Str = "USD 10",
+  sold: Str = "EUR 693",
+  bought: Str = "USD 990",
+) -> Grant {
+  var grant = samples.field_grant()
+  convert(edit grant, "c1", 32, "USD 1000", "KES 100000")
+  spend(edit grant, "e1", 41, "field", "KES 99000")
+  convert(edit grant, "c2", 60, "KES 1000", came_back)
+  convert(edit grant, "c3", 91, sold, bought)
+  grant
+}
+
+// Each expense's cost, with a ? after it if it's provisional.
+fn costs(settled: Settlement) -> Text {
+  settled.expenses
+    .map(expense => "{expense.cost}{if expense.is_provisional { "?" } else { "" }}")
+    .join(" ")
+}
+
+// What's advanced, what's held abroad and what's held in euros.
+fn balances(settled: Settlement) -> (Cost, Cost, Euros) {
+  (settled.funds.advanced, settled.funds.held_abroad, settled.funds.held_in_euros)
+}
+
+fn final(to_return: Cost, to_absorb: Cost) -> Outcome {
+  Outcome { to_return, to_absorb, unsettled: 0, is_provisional: false }
+}
+
+fn unsettled(gain: Euros) -> Outcome {
+  Outcome { to_return: 0, to_absorb: 0, unsettled: gain, is_provisional: true }
+}
+
+test "an advance that's repaid by its own leftovers and by euros closes" {
+  settled = settle(advanced_grant())
+  expect costs(settled) == "693.00"
+  expect settled.exchange == final(297, 0) and settled.converted_back == final(0, 0)
+  expect balances(settled) == (0, 0, 1307)
+  expect not display.summary(settled).contains("provisional")
+  expect not json.encode(settled).contains(`"is_provisional":true`)
+}
+
+test "dollars that are bought later pay for what comes later" {
+  var grant = advanced_grant(sold: "EUR 1400", bought: "USD 2000")
+  spend(edit grant, "e2", 92, "staff", "USD 1010")
+  settled = settle(grant)
+  expect costs(settled) == "693.00 707.00"
+  expect settled.exchange == final(398, 0)
+  expect balances(settled) == (0, 0, 600)
+}
+
+test "a loss on changing an advance back is on no line" {
+  settled = settle(advanced_grant("USD 9", "EUR 693.70", "USD 991"))
+  expect costs(settled) == "693.00"
+  expect settled.lines[0].exchange == final(297, 0) and settled.converted_back == final(0, 0.70)
+  expect balances(settled) == (0, 0, 1306.30)
+  rows = display.summary(settled).lines().map(row => row.words().list().join(" "))
+  expect rows.has("Changed back 0.00 0.70 0.00")
+}
+
+test "a gain on changing an advance back is returned" {
+  settled = settle(advanced_grant("USD 11", "EUR 692.30", "USD 989"))
+  expect costs(settled) == "693.00"
+  expect settled.converted_back == final(0.70, 0) and settled.exchange == final(297.70, 0)
+}
+
+test "money that came back has the last rate before it, whatever is bought later" {
+  var grant = advanced_grant()
+  convert(edit grant, "c0", 15, "EUR 597", "USD 995")
+  (earlier, later) = (settle(grant.as_of(end_of_march)), settle(grant))
+  for settled in [earlier, later] {
+    expect costs(settled) == "594.00" and settled.exchange == final(396, 0)
+    expect settled.payments["c1"].sources.map(part => "{part.id} {part.amount} = {part.cost}")
+      == ["c0 USD 995.00 = 597.00", "c2 USD 5.00 = 3.00"]
+  }
+
+  expect balances(earlier) == (0, 3, 1403) and balances(later) == (0, 696, 710)
+}
+
+test "money that came back is an estimate until euros have bought its currency" {
+  settled = settle(advanced_grant().as_of(end_of_march))
+  expect costs(settled) == "792.00?"
+  expect settled.exchange == unsettled(198) and settled.converted_back == unsettled(0)
+  expect balances(settled) == (792, 0, 2000)
+}
+
+test "one advance's leftovers that repay another are traced" {
+  var grant = advanced_grant("USD 9", "EUR 693.70", "USD 991")
+  _ = grant.conversions.remove(0)
+  convert(edit grant, "c1", 32, "USD 500", "KES 50000")
+  convert(edit grant, "c1b", 33, "USD 500", "KES 50000")
+  settled = settle(grant)
+  expect costs(settled) == "693.70"
+  expect settled.exchange == final(296.30, 0) and settled.converted_back == final(0, 0)
+}
