@@ -3,8 +3,10 @@ import json
 import time { Date }
 import ./display
 import ./exchange { Outcome }
+import ./generated { Coins, Event, Swap, Terms, buy_what_is_owed, grant_of, with_swaps }
 import ./grants { Grant }
-import ./money { Cost, Euros }
+import ./journal
+import ./money { Cost, Currency, Euros, euro }
 import ./samples { convert, day, spend }
 import ./settlement { Settlement, settle }
 
@@ -106,4 +108,55 @@ test "one advance's leftovers that repay another are traced" {
   settled = settle(grant)
   expect costs(settled) == "693.70"
   expect settled.exchange == final(296.30, 0) and settled.converted_back == final(0, 0)
+}
+
+// Whether a currency's balance was ever below zero, in the order that records are taken.
+fn was_overdrawn(grant: Grant, currency: Currency) -> Bool {
+  var balance = 0
+  for entry in journal.entries(grant) {
+    balance += entry.received_in(currency)
+      - entry.spent_in(currency)
+      - entry.converted_from(currency)
+    if balance < 0 { return true }
+  }
+
+  false
+}
+
+fn is_bought_with_euros(grant: Grant, currency: Currency) -> Bool {
+  grant.conversions.any(
+    change => change.sold.currency == euro and change.bought.currency == currency
+  )
+}
+
+test "a grant that owes nothing abroad can close" (
+  terms: Terms,
+  drawn: List<Event>,
+  swaps: List<Swap>,
+  cents: Coins,
+) {
+  var grant = grant_of(terms, with_swaps(drawn, swaps))
+  buy_what_is_owed(edit grant, settle(grant).accounts, cents)
+  settled = settle(grant)
+  abroad = settled.accounts.map(account => account.balance).filter(left => left.currency != euro)
+  expect settled.funds.advanced == 0
+  expect settled.funds.held_abroad == 0 or abroad.any(left => left.units > 0)
+  if abroad.all(
+    left => is_bought_with_euros(grant, left.currency) or not was_overdrawn(grant, left.currency)
+  ) {
+    expect not json.encode(settled).contains(`"is_provisional":true`)
+  }
+}
+
+test "a payment is advanced only as far as its currency is overdrawn" (
+  terms: Terms,
+  drawn: List<Event>,
+  swaps: List<Swap>,
+) {
+  settled = settle(grant_of(terms, with_swaps(drawn, swaps)))
+  advances = settled.payments.filter_map((_, payment) => payment.advance?.amount)
+  for account in settled.accounts {
+    own = advances.filter(advance => advance.currency == account.balance.currency)
+    expect own.sum(advance => advance.units) == max(-account.balance.units, 0)
+  }
 }

@@ -75,6 +75,17 @@ pub fn Terms.sent(self) -> List<Sent> {
 
 pub fn is_possible(event: Event) -> Bool { not (event.act is :convert(a, _, b, _) and a == b) }
 
+// A conversion between two currencies other than euros. Many together make tangled circles.
+pub type Column = Int where 0 <= it <= 2
+pub data Swap { on: Day, from: Column, is_onward: Bool, sold: Coins, bought: Coins }
+
+pub fn with_swaps(drawn: [Event], swaps: [Swap]) -> List<Event> {
+  drawn.filter(is_possible) + swaps.map(swap => {
+    to = (swap.from + if swap.is_onward { 1 } else { 2 }) % 3
+    Event { on: swap.on, act: :convert(foreign[swap.from], swap.sold, foreign[to], swap.bought) }
+  })
+}
+
 // Each event's id is its position.
 pub fn grant_of(terms: Terms, events: [Event]) -> Grant {
   var grant = Grant {
