@@ -1,21 +1,12 @@
 # Notes
 
 ## Open questions for the owner
-SPEC.md is silent on these. Each says what the program does today, and what it could do instead.
-
-1. **Should a grant be able to close after an advance's leftovers were changed back?** Today it
-   can't. Say that the nonprofit changes USD 1,000 of its own into KES 100,000, spends 99,000 and
-   changes the rest back into USD 10. Then it buys USD 2,000 for EUR 1,400 and spends USD 1,010.
-   Both balances are zero, yet the shillings stay provisional for good, so their gain of 296.01 is
-   never returned, and the summary shows 8.00 as advanced and 7.01 as held. Overdrawing dollars by
-   one cent is enough, and it spreads to all that the money which came back pays for.
-   Instead, the next dollars bought could repay the advance, and the USD 10 pay for what comes
-   later. That would close this grant, but puts newer money before older.
+None.
 
 ## Rules that must always hold
 1. **No money appears or vanishes.** Each currency's receipts equal its spending, onward
    conversions and balance, in its smallest unit.
-2. **The oldest money is spent first,** and no part of a conversion is spent twice.
+2. **The oldest money is spent first,** with no exception, and no part of a conversion is spent twice.
 3. **Rounding never makes or loses a cent.** What a conversion cost in euros is shared out exactly
    among what it paid for and what's left of it.
 4. **An estimate is never shown as final.** An expense stays provisional until conversions lead
@@ -27,6 +18,10 @@ SPEC.md is silent on these. Each says what the program does today, and what it c
    over budget is exactly what real costs and gains held back together exceed the approved budget
    by, or zero.
 7. **Restating loses no expense.** Each is in exactly one report's period, or not yet reported.
+8. **A grant that owes nothing can close.** If no balance abroad is negative, nothing is advanced in
+   other currencies. If euros have also bought each currency that was ever overdrawn, nothing is
+   provisional.
+9. **A final cost stays.** It never changes when records are added that are dated after all others.
 
 ## Other rules
 - A later conversion repays an earlier expense. Money spent before it was bought counts as advanced
@@ -42,8 +37,16 @@ SPEC.md is silent on these. Each says what the program does today, and what it c
   all that it paid for.
 - The unfunded part of a payment is estimated at the budgeted rate, and its currency's balance goes
   negative. An expense in euros needs no conversion, so it's never provisional.
-- An advance isn't repaid by changing its own proceeds back, since no euros are behind that. That
-  part stays provisional for good, and the money that came back counts as held.
+- Money that comes back from an advance's own proceeds repays that advance in its turn, like any
+  other receipt. That match is a circle. The part so repaid is no longer advanced, and the money
+  that repaid it is no longer held.
+- That part is valued at the real rate of one conversion of euros into its currency: the last before
+  the conversion that brought the money back, or else the first after it. It then counts as led back
+  to euros, and is final. If euros haven't bought that currency, it's valued at the budgeted rate on
+  the advance's date, and is provisional. Each such part is rounded by itself.
+- That value, less the money's share of what the conversion that brought it back cost, is a gain or
+  loss on changing back. It's netted with those on changing back into euros, and is unsettled while
+  either figure is provisional.
 - Euros are rounded to the nearest cent, with a half going up. A draw on a conversion costs the fall
   in the rounded worth of what's left, so equal expenses can differ by a cent.
 - Each expense's value at the budgeted rate is rounded by itself, since an auditor checks each row

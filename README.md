@@ -69,6 +69,18 @@ An amount has at most the decimals that ISO 4217 gives its currency, so `25.000`
 [NOTES.md](NOTES.md) has the choices that were made where the specification is silent. Check its
 open questions and rules against your grant agreement.
 
+## Advances that are changed back
+
+Say that the nonprofit changes its own dollars into shillings, and changes the leftovers back. Those
+dollars repay the advance in their turn, but no euros are behind them. So they're valued at the real
+rate of a nearby conversion of euros into dollars. The difference from what they cost is a gain or a
+loss in the row "Changed back", and not on a line. That has limits:
+
+- The rate is borrowed, and not traced. The conversion that lends it may not have paid for any of
+  this money, and may be small or from long before.
+- In a currency that euros never bought directly there's no rate to borrow. The part has the
+  budgeted rate and stays provisional, with all that it paid for, even when every balance is zero.
+
 ## What's proved
 
 These hold of every settlement that `settle` returns, and its claims in src/settlement.stet state
@@ -79,22 +91,25 @@ them. That a valid grant is settled at all, and a bad one refused, is only teste
   first equals the other two plus its balance.
 - **Oldest first.** Records are taken in order of date. Within a day, installments come first and
   expenses last, and each kind keeps the file's order. Each payment takes the oldest money that's
-  left in its currency, and every unit received funds exactly one payment or is held. The one
-  exception is that a conversion out of another currency than euros may go without a later receipt.
-  That money then stays held, and no later payment takes it. That this happens just when an advance
-  would be repaid out of its own proceeds is only tested.
+  left in its currency, and every unit received funds exactly one payment or is held.
 - **Costs.** An expense in euros costs its face and is final. Any other costs its share of each
   conversion behind it, within a cent of exact for each, plus the budgeted value of what's unfunded.
   It's provisional exactly when part of it is unfunded, or is funded by a provisional conversion.
+- **Money that came back.** A conversion is costed the same way, except for a part that's repaid out
+  of its own proceeds. That part is valued, to the nearest cent, at the rate of the last conversion
+  of euros into its currency before the money came back, or else the first after. If there's none,
+  it has the budgeted rate and is provisional. Only a later receipt, repaying a conversion out of
+  another currency than euros, is ever valued so. Finding which of those are circles is only tested.
 - **The euros add up.** The installments, advances and gains on changing back equal what's spent and
   held, to the cent. The installments are the grant's, and what's spent is its expenses' cost. Each
   of the other four figures by itself is only tested.
 - **Lines.** The expenses are the grant's, with none dropped, repeated or moved to another line.
   Each line's totals are those of just its own expenses.
 - **Gains and losses.** A line returns the net gain on its final expenses, or absorbs their net
-  loss, and the same goes for changing money back. Nothing provisional is settled. The grant's
-  totals add those up, and no line's loss offsets another's gain. Each expense is rounded to cents
-  first, so part of a gain or a loss can come from rounding and not from the rates.
+  loss, and the same goes for changing money back, into euros or to repay its own advance. Nothing
+  provisional is settled. The grant's totals add those up, and no line's loss offsets another's
+  gain. Each expense is rounded to cents first, so part of a gain or a loss can come from rounding
+  and not from the rates.
 - **Marks.** A line's outcome is provisional exactly when one of its expenses is, and the consent
   review when any expense is. Changing back is provisional exactly when one of its gains or losses
   is, the grant's total outcome when a line's or that one is, and the funds when any payment is.
@@ -124,11 +139,13 @@ Reading the file, the trail that `trace` gives and the printed output are only t
 things that the claims share with the code: valuing an amount at its budgeted rate, and reading a
 record's date and amounts when it's matched and costed.
 
+That a grant which owes nothing can close, and that later records never change a final cost, are
+only tested too.
+
 The tests compare generated grants with a model that follows every coin. Those have revised budgets,
 drafts, every kind of limit, reports with and without figures, and currencies with 0, 2 and 3
 decimals. A grant of 100,000 expenses is compared with exact fractions.
 
-Some things are checked on every call, and stop the program if they fail: that no circle of
-conversions is left, that each payment is costed once and after its sources, and that nothing
-overflows. A grant that's too large to add up is refused first. A million expenses take about 3
-seconds and 1.3 GB.
+Some things are checked on every call, and stop the program if they fail: that no cost depends on
+itself, that each payment is costed once and after its sources, and that nothing overflows. A grant
+that's too large to add up is refused first. A million expenses take about 3 seconds and 1.3 GB.

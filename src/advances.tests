@@ -160,3 +160,17 @@ test "a payment is advanced only as far as its currency is overdrawn" (
     expect own.sum(advance => advance.units) == max(-account.balance.units, 0)
   }
 }
+
+test "money that's too large to add up at its borrowed rate is refused" {
+  var grant = samples.field_grant()
+  convert(edit grant, "c0", 15, "EUR 10000000000000", "USD 0.01")
+
+  // USD 100 is too large by itself, and USD 90 only when there are two.
+  dollars = each(100, 90)
+  for number in 1..=2 {
+    convert(edit grant, "out{number}", 32, "USD {dollars}", "KES 100")
+    convert(edit grant, "back{number}", 32, "KES 100", "USD {dollars}")
+  }
+
+  expect settle(grant) fails :too_large
+}

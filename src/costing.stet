@@ -2,8 +2,9 @@
 import ./budgets { Budget }
 import ./fifo { Draw, Units }
 import ./journal { Entry }
-import ./ledger { Ledger }
+import ./ledger { Ledger, is_circle }
 import ./money { Cost, Euros, Money, euro }
+import ./problems { Problem }
 
 // A provisional cost includes an estimate at a budgeted rate, in place of a missing conversion.
 pub data Value { cost: Cost, is_provisional: Bool }
@@ -93,24 +94,80 @@ pub spec fn estimated_cents(entry: Entry, unfunded: Units, versions: [Budget]) -
   }
 }
 
-// What these draws cost, given the cents that each entry's payment cost.
-pub spec fn drawn_cents(entries: [Entry], costs: [Int], draws: [Draw]) -> Int {
-  draws.sum(draw => if draw.lot < entries.size and draw.lot < costs.size {
+// What a draw of money that came back counts for in the payment at `at`. It borrows the real rate
+// of one purchase of its currency, and is an estimate if there's none.
+pub fn borrowed_value(books: Ledger, versions: [Budget], at: Size, draw: Draw) -> Value {
+  require at < books.entries.size
+  claim if succeeds {
+    result.cost.units == borrowed_cents(books, versions, at, draw)
+      and result.is_provisional == (books.rates[draw.lot] is none)
+  }
+
+  purchase = books.rates[draw.lot] else return Value {
+    cost: estimate(books.entries[at], draw.units, versions),
+    is_provisional: true,
+  }
+
+  cents = purchase.cents.mul_div(draw.units, purchase.units, :half_up) else fail Problem.too_large
+  Value { cost: Euros.units(cents), is_provisional: false }
+}
+
+pub spec fn borrowed_cents(books: Ledger, versions: [Budget], at: Int, draw: Draw) -> Int {
+  if not (0 <= at < books.entries.size and draw.lot < books.entries.size) { return 0 }
+  if books.rates[draw.lot] is some(purchase) {
+    fraction_of(purchase.cents, draw.units, purchase.units)
+  } else {
+    estimated_cents(books.entries[at], draw.units, versions)
+  }
+}
+
+// The cents that all the money which came back is valued at.
+pub fn borrowed_total(books: Ledger, versions: [Budget]) -> i128 {
+  var total: i128 = 0
+  for at, funding in books.fundings {
+    for draw in funding.draws {
+      if books.came_back(at, draw) {
+        total += borrowed_value(books, versions, at, draw).cost.units
+      }
+    }
+  }
+
+  total
+}
+
+// A draw's share of its lot, given the cents that each entry's payment cost.
+pub spec fn share_cents(entries: [Entry], costs: [Int], draw: Draw) -> Int {
+  if draw.lot < entries.size and draw.lot < costs.size {
     draw_cents(entries[draw.lot], costs[draw.lot], draw)
   } else {
     0
+  }
+}
+
+// What these draws count for in the payment at `at`.
+pub spec fn drawn_cents(
+  books: Ledger,
+  versions: [Budget],
+  costs: [Int],
+  at: Int,
+  draws: [Draw],
+) -> Int {
+  draws.sum(draw => if is_circle(books, at, draw) {
+    borrowed_cents(books, versions, at, draw)
+  } else {
+    share_cents(books.entries, costs, draw)
   })
 }
 
 // Whether a payment in euros costs its face, and any other costs its share of each conversion that
-// funded it and an estimate for the rest.
+// funded it, the borrowed value of any money that came back, and an estimate for the rest.
 pub spec fn is_costed_rightly(books: Ledger, versions: [Budget], costs: [Int], at: Int) -> Bool {
   0 <= at < books.entries.size
     and at < costs.size
     and costs[at]
       == if books.entries[at].pays_foreign() {
         estimated_cents(books.entries[at], books.fundings[at].unfunded, versions)
-          + drawn_cents(books.entries, costs, books.fundings[at].draws)
+          + drawn_cents(books, versions, costs, at, books.fundings[at].draws)
       } else {
         books.entries[at].payment()?.units else 0
       }
@@ -119,29 +176,40 @@ pub spec fn is_costed_rightly(books: Ledger, versions: [Budget], costs: [Int], a
 pub spec fn cents_of(valued: [Value]) -> [Int] { valued.map(value => value.cost.units) }
 spec fn cents_so_far(known: [Value?]) -> [Int] { known.map(value => value?.cost.units else 0) }
 
-// Whether an entry's value is known, and is provisional just when it should be.
-spec fn is_marked_rightly(books: Ledger, known: [Value?], at: Int) -> Bool {
-  draws = books.fundings[at].draws
-  known[at] is some(value)
-    and if books.entries[at].pays_foreign() {
-      (every draw in draws { draw.lot < known.size and known[draw.lot] is not none })
-        and value.is_provisional
-          == (books.fundings[at].unfunded > 0
-            or any draw in draws { known[draw.lot] is some(source) and source.is_provisional })
-    } else {
-      not value.is_provisional
-    }
+pub spec fn marks_of(valued: [Value]) -> [Bool] { valued.map(value => value.is_provisional) }
+
+spec fn marks_so_far(known: [Value?]) -> [Bool] {
+  known.map(value => value?.is_provisional else false)
 }
 
-// Whether each payment has its right cost, and is provisional exactly when it's in another currency
-// than euros and part of it is unfunded, or is funded by a conversion that's provisional itself.
+// Whether a draw makes the payment at `at` provisional, given which entries' payments are.
+spec fn is_estimate(books: Ledger, marks: [Bool], at: Int, draw: Draw) -> Bool {
+  if is_circle(books, at, draw) { return books.rates[draw.lot] is none }
+  draw.lot < marks.size and marks[draw.lot]
+}
+
+// Whether a payment is provisional exactly when it's in another currency than euros, and part of it
+// is unfunded, is funded by a provisional conversion, or came back and has no real rate to borrow.
+pub spec fn is_marked_rightly(books: Ledger, marks: [Bool], at: Int) -> Bool {
+  if not (0 <= at < books.entries.size and at < marks.size) { return false }
+  funding = books.fundings[at]
+  has_estimate = funding.unfunded > 0
+    or any draw in funding.draws { is_estimate(books, marks, at, draw) }
+  marks[at] == (books.entries[at].pays_foreign() and has_estimate)
+}
+
+// Whether each of these draws has a known source, or came back and needs none.
+spec fn are_known(books: Ledger, known: [Value?], at: Int, draws: [Draw]) -> Bool {
+  every draw in draws {
+    is_circle(books, at, draw) or (draw.lot < known.size and known[draw.lot] is not none)
+  }
+}
+
+// Whether each payment has its right cost and mark.
 pub spec fn are_values_of(valued: [Value], books: Ledger, versions: [Budget]) -> Bool {
   opaque
-  valued.size == books.entries.size and every at, value in valued {
-    funding = books.fundings[at]
-    has_estimate = funding.unfunded > 0
-      or any draw in funding.draws { draw.lot < valued.size and valued[draw.lot].is_provisional }
-    value.is_provisional == (books.entries[at].pays_foreign() and has_estimate)
+  valued.size == books.entries.size and every at in 0..valued.size {
+    is_marked_rightly(books, marks_of(valued), at)
       and is_costed_rightly(books, versions, cents_of(valued), at)
   }
 }
@@ -152,7 +220,15 @@ pub fn values(books: Ledger, versions: [Budget]) -> List<Value> {
 
   var known = List<Value?>.filled(books.entries.size, none)
   for next in sources_first(books) {
-    invariant every at in 0..known.size { known[at] is none or is_marked_rightly(books, known, at) }
+    invariant every at in 0..known.size {
+      if known[at] is not none and books.entries[at].pays_foreign() {
+        are_known(books, known, at, books.fundings[at].draws)
+      }
+    }
+
+    invariant every at in 0..known.size {
+      known[at] is none or is_marked_rightly(books, marks_so_far(known), at)
+    }
 
     // A cost stays right, since those of its sources were known before it and never change.
     invariant every at in 0..known.size {
@@ -166,12 +242,7 @@ pub fn values(books: Ledger, versions: [Budget]) -> List<Value> {
       if known[at] is not none { is_costed_rightly(books, versions, cents_so_far(known), at) }
     } by {
       if books.entries[at].pays_foreign() {
-        only_sources_count(
-          books.entries,
-          cents_so_far(before),
-          cents_so_far(known),
-          books.fundings[at].draws,
-        )
+        only_sources_count(books, versions, cents_so_far(before), cents_so_far(known), at)
       }
     }
   }
@@ -179,9 +250,16 @@ pub fn values(books: Ledger, versions: [Budget]) -> List<Value> {
   known.map(value => value else panic("every entry is valued"))
 }
 
-proof fn only_sources_count(entries: [Entry], a: [Int], b: [Int], draws: [Draw]) {
-  require a.size == b.size, every draw in draws { draw.lot < a.size and a[draw.lot] == b[draw.lot] }
-  claim drawn_cents(entries, a, draws) == drawn_cents(entries, b, draws)
+proof fn only_sources_count(books: Ledger, versions: [Budget], a: [Int], b: [Int], at: Int) {
+  require 0 <= at < books.entries.size, a.size == b.size
+
+  spec draws = books.fundings[at].draws
+
+  require every draw in draws {
+    is_circle(books, at, draw) or (draw.lot < a.size and a[draw.lot] == b[draw.lot])
+  }
+
+  claim drawn_cents(books, versions, a, at, draws) == drawn_cents(books, versions, b, at, draws)
 }
 
 fn value_of(books: Ledger, versions: [Budget], known: [Value?], at: Size) -> Value {
@@ -194,22 +272,25 @@ fn value_of(books: Ledger, versions: [Budget], known: [Value?], at: Size) -> Val
   funding = books.fundings[at]
   var cost = estimate(entry, funding.unfunded, versions), is_provisional = funding.unfunded > 0
   for done, draw in funding.draws {
-    invariant every earlier in funding.draws[..done] {
-      earlier.lot < known.size and known[earlier.lot] is not none
-    }
-
+    invariant are_known(books, known, at, funding.draws[..done])
     invariant is_provisional
       == (funding.unfunded > 0 or any earlier in funding.draws[..done] {
-        known[earlier.lot] is some(value) and value.is_provisional
+        is_estimate(books, marks_so_far(known), at, earlier)
       })
 
     invariant cost.units
       == estimated_cents(entry, funding.unfunded, versions)
-        + drawn_cents(books.entries, cents_so_far(known), funding.draws[..done])
+        + drawn_cents(books, versions, cents_so_far(known), at, funding.draws[..done])
 
-    source = known[draw.lot] else panic("a source is valued before what it funded")
-    cost += draw_cost(books.entries[draw.lot], source, draw)
-    is_provisional = is_provisional or source.is_provisional
+    part = if books.came_back(at, draw) {
+      borrowed_value(books, versions, at, draw)
+    } else {
+      source = known[draw.lot] else panic("a source is valued before what it funded")
+      Value { ..source, cost: draw_cost(books.entries[draw.lot], source, draw) }
+    }
+
+    cost += part.cost
+    is_provisional = is_provisional or part.is_provisional
   }
 
   Value { cost, is_provisional }
@@ -218,6 +299,6 @@ fn value_of(books: Ledger, versions: [Budget], known: [Value?], at: Size) -> Val
 // The entries' positions, each after those that its cost depends on. The order of dates won't do,
 // since a conversion can repay an earlier advance.
 fn sources_first(books: Ledger) -> List<Size> {
-  order = books.dependencies().reverse_toposort() catch _ { panic("a ledger has no circles") }
+  order = books.dependencies().reverse_toposort() catch _ { panic("no cost depends on itself") }
   order.map(node => Size(node))
 }

@@ -77,7 +77,7 @@ test "a currency that's only passed through needs a rate only if it's unfunded" 
   expect costs(grant) == "120.00"
 }
 
-test "an advance isn't repaid by changing its own leftovers back" {
+test "leftovers that repay their own advance have the budgeted rate if euros never bought any" {
   var grant = samples.grant()
   convert(edit grant, "c1", 1, "USD 100", "KES 10000")
   spend(edit grant, "e1", 2, "staff", "KES 7500")

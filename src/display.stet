@@ -110,7 +110,7 @@ fn exchange_section(settled: Settlement) -> Text {
 
   back = settled.converted_back
   if back.is_provisional or back.to_return > 0 or back.to_absorb > 0 {
-    rows.push(["Changed back to euros", "", ""] + outcome_cells(back))
+    rows.push(["Changed back", "", ""] + outcome_cells(back))
   }
 
   at_budget_rates = settled.lines.sum(line => line.spending.at_budget_rates)

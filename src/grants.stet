@@ -143,6 +143,11 @@ pub fn Grant.check(self) fails Problem {
   if @magnitude() > Int.max_value() { fail Problem.too_large }
 }
 
+// A borrowed rate can value money at more than any record does, so those cents have to fit too.
+pub fn Grant.check_room_for(self, borrowed: i128) fails Problem {
+  if borrowed > 0 and @magnitude() + borrowed > Int.max_value() { fail Problem.too_large }
+}
+
 fn check_reports(reports: [Report], lines: Set<Id>) {
   if repeated(reports.map(report => report.id)) is some(id) { fail Problem.repeated_id(id) }
   if repeated(reports.map(report => report.through)) is some(day) { fail Problem.same_period(day) }
@@ -171,7 +176,7 @@ fn repeated<T: Key + Copy + Owned>(items: [T]) -> T? {
 }
 
 // All the amounts added up, with every budgeted value that may stand in for one. No total in a
-// settlement is larger, so if this fits in an Int, nothing overflows later.
+// settlement is larger than this and the borrowed values, so if they fit, nothing overflows later.
 fn Grant.magnitude(self) -> i128 {
   var total: i128 = 0
   for budget in @budgets {

@@ -8,19 +8,24 @@ import graph { Graph }
 import ./fifo { Draw, Funding, Queue, Units, drawn_from, times_taken }
 import ./journal { Entry }
 import ./money { Currency, Money, euro }
+import ./purchases { Purchase }
 
 // A negative balance is money that the nonprofit has advanced.
 pub data Account { received: Money, spent: Money, converted: Money, balance: Money }
 
-// `fundings` and `left` have an item for each entry, and a draw's lot is an entry's position.
+// All but `accounts` have an item for each entry, and a draw's lot is an entry's position.
 pub data Ledger {
   entries: List<Entry>,
   fundings: List<Funding>,  // where the entry's payment came from
   left: List<Units>,        // what remains of the entry's receipt
-  // parts of receipts that are held too, since their match was a circle
-  unmatched: List<Draw> = [],
+  circles: List<u32>,       // the same for entries that each have the other's money behind them
+  rates: List<Purchase?>,   // what values the entry's receipt, where it's money that came back
   accounts: List<Account>,
-} where fundings.size == entries.size and left.size == entries.size
+}
+  where fundings.size == entries.size,
+    left.size == entries.size,
+    circles.size == entries.size,
+    rates.size == entries.size
 
 spec fn is_balanced(account: Account) -> Bool {
   account.received.units == account.spent.units + account.converted.units + account.balance.units
@@ -83,7 +88,7 @@ pub spec fn is_due(entries: [Entry], at: Int, draw: Draw) -> Bool {
 }
 
 // Whether a payment has every draw that it's due and no other, and the rest of it is unfunded.
-spec fn is_matched(entries: [Entry], at: Int, funding: Funding) -> Bool {
+pub spec fn is_matched(entries: [Entry], at: Int, funding: Funding) -> Bool {
   opaque
   0 <= at < entries.size
     and funding.draws.sum(draw => draw.units) + funding.unfunded
@@ -91,22 +96,6 @@ spec fn is_matched(entries: [Entry], at: Int, funding: Funding) -> Bool {
     and (every draw in funding.draws { is_due(entries, at, draw) })
     and every lot in 0..entries.size {
       drawn_from(funding.draws, lot) == due_from(entries, lot, at)
-    }
-}
-
-// The same, except that a conversion that sells another currency than euros may go without a later
-// receipt, as it does when that match is a circle.
-pub spec fn is_oldest_first(entries: [Entry], at: Int, funding: Funding) -> Bool {
-  opaque
-  0 <= at < entries.size
-    and funding.draws.sum(draw => draw.units) + funding.unfunded
-      == (entries[at].payment()?.units else 0)
-    and (every draw in funding.draws { is_due(entries, at, draw) })
-    and every lot in 0..entries.size {
-      drawn_from(funding.draws, lot) == due_from(entries, lot, at)
-        or (lot > at
-          and entries[at] is :conversion(conversion)
-          and conversion.sold.currency != euro)
     }
 }
 
@@ -118,36 +107,27 @@ pub spec fn times_spent(fundings: [Funding], lot: Int, unit: Int) -> Int {
 pub spec fn uses_each_unit_once(books: Ledger) -> Bool {
   every lot, entry in books.entries {
     every unit in 1..=(entry.receipt()?.units else 0) {
-      times_spent(books.fundings, lot, unit) + times_taken(books.unmatched, lot, unit)
-        == Int(unit > books.left[lot])
+      times_spent(books.fundings, lot, unit) == Int(unit > books.left[lot])
     }
   }
 }
 
-// Whether a draw is within a receipt in another currency than euros.
-pub spec fn is_held_abroad(entries: [Entry], draw: Draw) -> Bool {
-  draw.lot < entries.size
-    and entries[draw.lot].receipt() is some(receipt)
-    and receipt.currency != euro
-    and draw.available <= receipt.units
-}
-
 // Whether the oldest money is spent first in every currency, and no part of a receipt is spent
-// twice or lost, even where a circle was undone.
+// twice or lost.
 pub spec fn is_sound(books: Ledger) -> Bool {
   opaque
-  (every at, funding in books.fundings { is_oldest_first(books.entries, at, funding) })
+  (every at, funding in books.fundings { is_matched(books.entries, at, funding) })
     and (every lot, units in books.left {
       units == left_of(books.entries, lot, books.entries.size)
     })
     and uses_each_unit_once(books)
-    and every draw in books.unmatched { is_held_abroad(books.entries, draw) }
 }
 
 pub fn Ledger.of(entries: [Entry]) -> Ledger {
   claim result.entries == entries
   claim account_for(result.accounts, entries)
   claim is_sound(result)
+  claim purchases.are_nearest(result.rates, entries)
 
   var fundings = List.filled(entries.size, Funding {}), left = List<Units>.filled(entries.size, 0)
   var accounts = List<Account>()
@@ -180,9 +160,10 @@ pub fn Ledger.of(entries: [Entry]) -> Ledger {
   }
 
   prove every lot, units in left { units == left_of(entries, lot, entries.size) }
-  var books = Ledger { entries: copy entries, fundings, left, accounts }
+  circles = graph_of(entries, fundings, (_, _) => true).strongly_connected_components().labels
+  rates = purchases.nearest(entries)
+  books = Ledger { entries: copy entries, fundings, left, circles, rates, accounts }
   proof matching_uses_each_unit_once(books)
-  books.undo_circles()
   books
 }
 
@@ -192,76 +173,43 @@ pub proof fn accounts_ignore_order(accounts: [Account], a: [Entry], b: [Entry]) 
   claim account_for(accounts, b)
 }
 
-// Leads from each entry to those that its cost depends on. A payment in euros depends on none.
+// Only a conversion out of another currency than euros can be repaid out of its own proceeds, and
+// only by a later entry.
+pub spec fn is_circle(books: Ledger, at: Int, draw: Draw) -> Bool {
+  0 <= at < draw.lot < books.entries.size
+    and books.entries[at] is :conversion(conversion)
+    and conversion.sold.currency != euro
+    and books.circles[at] == books.circles[draw.lot]
+}
+
+// Whether a draw repays the payment at `at` out of its own proceeds, as when the nonprofit's own
+// dollars buy shillings and the leftovers are changed back. No euros are behind such a draw.
+pub fn Ledger.came_back(self, at: Size, draw: Draw) -> Bool {
+  claim result == is_circle(self, at, draw)
+
+  draw.lot > at
+    and @circles[draw.lot] == @circles[at]
+    and @entries[at] is :conversion(_)
+    and @entries[at].pays_foreign()
+}
+
+// Leads from each entry to those that its cost depends on. Every circle has a draw on a later
+// entry, so leaving out the money that came back leaves none.
 pub fn Ledger.dependencies(self) -> Graph {
-  Graph.filled_by(@entries.size, (edges, at) => {
-    if @entries[at].pays_foreign() {
-      for draw in @fundings[at].draws { edges.add(draw.lot) }
-    }
-  })
+  graph_of(@entries, @fundings, (at, draw) => not @came_back(at, draw))
 }
 
-// An advance can't be repaid out of its own proceeds, as when the nonprofit's own dollars buy
-// shillings and the leftovers are changed back. No euros are behind such a match, so it's undone.
-fn Ledger.undo_circles(edit self) {
-  proved require every at, funding in @fundings { is_matched(@entries, at, funding) }
-  proved require uses_each_unit_once(self) and @unmatched.size == 0
-  claim @entries == old @entries and @left == old @left and @accounts == old @accounts
-  claim every at, funding in @fundings { is_oldest_first(@entries, at, funding) }
-  claim uses_each_unit_once(self)
-  claim every draw in @unmatched { is_held_abroad(@entries, draw) }
+// Leads from each entry to the lots of its chosen draws. A payment in euros leads to none.
+fn graph_of(entries: [Entry], fundings: [Funding], is_chosen: fn(Size, Draw) -> Bool) -> Graph {
+  claim result.node_count == entries.size
 
-  circles = @dependencies().strongly_connected_components().labels
-  for at in 0..@fundings.size {
-    // The payments before `at` have had their circles undone, and the rest are untouched.
-    invariant every i in 0..at { is_oldest_first(@entries, i, @fundings[i]) }
-    invariant every i in at..@fundings.size { is_matched(@entries, i, @fundings[i]) }
-    invariant every draw in @unmatched { is_held_abroad(@entries, draw) }
-
-    // Only a conversion has proceeds, and one that's paid in euros depends on nothing.
-    if @entries[at] is :conversion(_) and @entries[at].pays_foreign() {
-      undo(edit @fundings[at], edit @unmatched, at, circles)
-    }
-  }
-}
-
-// Gives back the draws that the payment at `at` has on later receipts in its own circle.
-fn undo(edit funding: Funding, edit unmatched: List<Draw>, at: Size, circles: [u32]) {
-  spec before = old funding
-
-  claim funding.draws.sum(draw => draw.units) + funding.unfunded
-    == before.draws.sum(draw => draw.units) + before.unfunded
-  claim every draw in funding.draws { before.draws.has(draw) }
-  claim every lot in 0..=at {
-    drawn_from(funding.draws, lot) == drawn_from(before.draws, lot)
-  }
-
-  claim every draw in unmatched { (old unmatched).has(draw) or before.draws.has(draw) }
-  claim every lot: Int {
-    every unit: Int {
-      times_taken(funding.draws, lot, unit) + times_taken(unmatched, lot, unit)
-        == times_taken(before.draws, lot, unit) + times_taken(old unmatched, lot, unit)
-    }
-  }
-
-  var kept = List<Draw>()
-  for done, draw in copy funding.draws {
-    invariant every lot: Int {
-      every unit: Int {
-        times_taken(kept, lot, unit) + times_taken(unmatched, lot, unit)
-          == times_taken(before.draws[..done], lot, unit) + times_taken(old unmatched, lot, unit)
+  Graph.filled_by(entries.size, (edges, at) => {
+    if entries[at].pays_foreign() {
+      for draw in fundings[at].draws {
+        if is_chosen(at, draw) { edges.add(draw.lot) }
       }
     }
-
-    if draw.lot > at and circles[draw.lot] == circles[at] {
-      funding.unfunded += draw.units
-      unmatched.push(draw)
-    } else {
-      kept.push(draw)
-    }
-  }
-
-  funding.draws = kept
+  })
 }
 
 // Euros, and then the other currencies as they first appear.

@@ -1,7 +1,9 @@
 // Compares whole settlements with a slow model, which follows every coin by itself.
 import ./budgets { Id }
 import ./consent { Reason }
-import ./generated { Cap, Day, Event, Head, Kind, Terms, Version, foreign, grant_of, is_possible }
+import ./generated {
+  Cap, Day, Event, Head, Kind, Swap, Terms, Version, foreign, grant_of, is_possible, with_swaps,
+}
 import ./money { Euros }
 import ./restatement { Figures, RestatedReport, Restatement }
 import ./samples { day }
@@ -41,13 +43,21 @@ fn budgeted(terms: Terms, on: Day, kind: Kind, coins: Int) -> Int {
 }
 
 // A coin is the event that bought it, and how many of that event's coins are left with it.
-data Coin { event: Int, left: Int, of: Int }
+data Coin { event: Int, left: Int, of: Int, came_back: Bool = false }
+
+fn in_order(events: [Event]) -> List<Int> {
+  List
+    .filled_by(events.size, at => at)
+    .sorted_by(at => (events[at].on, events[at].act is :spend(_, _, _)))
+}
+
+fn is_later(events: [Event], event: Int, than: Int) -> Bool {
+  (events[event].on, event) > (events[than].on, than)
+}
 
 // The coins that each event paid with, of a currency other than euros.
 fn coins_paid(events: [Event]) -> List<List<Coin>> {
-  order = List
-    .filled_by(events.size, at => at)
-    .sorted_by(at => (events[at].on, events[at].act is :spend(_, _, _)))
+  order = in_order(events)
   var paid = List.filled(events.size, List<Coin>())
   for kind in foreign {
     var purse = Deque<Coin>()
@@ -64,9 +74,10 @@ fn coins_paid(events: [Event]) -> List<List<Coin>> {
     }
   }
 
-  // A coin from a later event doesn't count if the payer's own money is behind it.
-  List.filled_by(events.size, at => paid[at].filter(coin => {
-    (events[coin.event].on, coin.event) < (events[at].on, at) or not is_behind(paid, at, coin.event)
+  // A coin from a later event came back if the payer's own money is behind it.
+  List.filled_by(events.size, at => paid[at].map(coin => Coin {
+    ..coin,
+    came_back: is_later(events, coin.event, at) and is_behind(paid, at, coin.event),
   }))
 }
 
@@ -87,20 +98,59 @@ fn outlay(event: Event) -> (Kind, Int)? {
   }
 }
 
+// The conversion of euros whose rate values the coins that an event brought back.
+fn rate_for(events: [Event], kind: Kind, brought_by: Int) -> Int? {
+  buyers = in_order(events).filter(at => events[at].act is :convert(:eur, _, to, _) and to == kind)
+  before = buyers.filter(at => is_later(events, brought_by, at))
+  if before.is_empty() { buyers.first() } else { before.last() }
+}
+
+// The coins of one payment that one event brought back, and their value in cents.
+data Part { event: Int, coins: List<Coin>, cents: Int, rate: Int? }
+
+fn parts_back(terms: Terms, events: [Event], at: Int, paid: [Coin]) -> List<Part> {
+  (kind, _) = outlay(events[at]) else return []
+  var parts = List<Part>()
+  for event, coins in paid.filter(coin => coin.came_back).group_by(coin => coin.event) {
+    rate = rate_for(events, kind, event)
+    cents = if rate is some(buyer) and events[buyer].act is :convert(_, sold, _, bought) {
+      nearest(coins.size * sold, bought)
+    } else {
+      budgeted(terms, events[at].on, kind, coins.size)
+    }
+
+    parts.push(Part { event, coins, cents, rate })
+  }
+
+  parts
+}
+
+// A coin's share of the cents that its conversion cost.
+fn share_of(coin: Coin, whole: Int) -> Int {
+  nearest(whole * coin.left, coin.of) - nearest(whole * (coin.left - 1), coin.of)
+}
+
 // Each event's cost in cents and whether it's provisional. It goes round until nothing is new.
 fn model_costs(terms: Terms, events: [Event]) -> List<(Int, Bool)> {
   paid = coins_paid(events)
   var known = List<(Int, Bool)?>.filled(events.size, none)
   for _ in events {
     for at, event in events {
-      if paid[at].any(coin => known[coin.event] is none) { continue }
+      if known[at] is not none { continue }
+      traced = paid[at].filter(coin => not coin.came_back)
+      if traced.any(coin => known[coin.event] is none) { continue }
       (kind, count) = outlay(event) else (Kind.eur, 0)
       var cents = budgeted(terms, event.on, kind, count - paid[at].size)
       var is_provisional = kind != :eur and paid[at].size < count
-      for coin in paid[at] {
+      for coin in traced {
         (whole, is_estimate) = known[coin.event] else panic("that was just tested")
-        cents += nearest(whole * coin.left, coin.of) - nearest(whole * (coin.left - 1), coin.of)
+        cents += share_of(coin, whole)
         if is_estimate { is_provisional = true }
+      }
+
+      for part in parts_back(terms, events, at, paid[at]) {
+        cents += part.cents
+        if part.rate is none { is_provisional = true }
       }
 
       known[at] = (cents, is_provisional)
@@ -208,8 +258,8 @@ fn expect_consent(settled: Settlement, terms: Terms, used: [Int], at_budget_rate
   })
 }
 
-test "a settlement agrees with the model" (terms: Terms, drawn: List<Event>) {
-  events = drawn.filter(is_possible)
+test "a settlement agrees with the model" (terms: Terms, drawn: List<Event>, swaps: List<Swap>) {
+  events = with_swaps(drawn, swaps)
   grant = grant_of(terms, events)
   costs = model_costs(terms, events)
   settled = settle(grant)
@@ -316,8 +366,9 @@ test "the restated reports agree with the model" (terms: Terms, drawn: List<Even
 test "each payment's trail names the conversions whose coins it used" (
   terms: Terms,
   drawn: List<Event>,
+  swaps: List<Swap>,
 ) {
-  events = drawn.filter(is_possible)
+  events = with_swaps(drawn, swaps)
   payments = settle(grant_of(terms, events)).payments
   costs = model_costs(terms, events)
   expect payments.size == events.count(event => outlay(event) is not none)
@@ -334,12 +385,14 @@ test "each payment's trail names the conversions whose coins it used" (
 test "the funds and the gain on changing back agree with the model" (
   terms: Terms,
   drawn: List<Event>,
+  swaps: List<Swap>,
 ) {
-  events = drawn.filter(is_possible)
+  events = with_swaps(drawn, swaps)
   settled = settle(grant_of(terms, events))
   paid = coins_paid(events)
-  var advanced = 0, gain = 0, unsettled = 0, in_euros = 0, has_estimate = false
-  for at, (cost, is_provisional) in model_costs(terms, events) {
+  costs = model_costs(terms, events)
+  var advanced = 0, in_euros = 0, gains = List<(Int, Bool)>()
+  for at, (cost, is_provisional) in costs {
     event = events[at]
     if event.act is :receive(cents) { in_euros += cents }
     (kind, count) = outlay(event) else continue
@@ -349,12 +402,20 @@ test "the funds and the gain on changing back agree with the model" (
       advanced += budgeted(terms, event.on, kind, count - paid[at].size)
     }
 
+    for part in parts_back(terms, events, at, paid[at]) {
+      (whole, is_estimate) = costs[part.event]
+      share = part.coins.sum(coin => share_of(coin, whole))
+      gains.push((part.cents - share, is_estimate or part.rate is none))
+    }
+
     :convert(_, _, :eur, cents) = event.act else continue
     in_euros += cents
-    if is_provisional { unsettled += cents - cost } else { gain += cents - cost }
-    if is_provisional { has_estimate = true }
+    gains.push((cents - cost, is_provisional))
   }
 
+  gain = gains.sum(((cents, is_provisional)) => if is_provisional { 0 } else { cents })
+  unsettled = gains.sum(((cents, is_provisional)) => if is_provisional { cents } else { 0 })
+  has_estimate = gains.any(((_, is_provisional)) => is_provisional)
   back = settled.converted_back
   expect (back.to_return.units, back.to_absorb.units) == (max(gain, 0), max(-gain, 0))
   expect (back.unsettled.units, back.is_provisional) == (unsettled, has_estimate)
@@ -362,8 +423,12 @@ test "the funds and the gain on changing back agree with the model" (
   expect (settled.funds.advanced.units, settled.funds.held_in_euros.units) == (advanced, in_euros)
 }
 
-test "every cent and every coin is accounted for" (terms: Terms, drawn: List<Event>) {
-  grant = grant_of(terms, drawn.filter(is_possible))
+test "every cent and every coin is accounted for" (
+  terms: Terms,
+  drawn: List<Event>,
+  swaps: List<Swap>,
+) {
+  grant = grant_of(terms, with_swaps(drawn, swaps))
   settled = settle(grant)
   funds = settled.funds
   expect funds.installments + funds.advanced + funds.gain_converting_back
@@ -410,8 +475,13 @@ test "no euro is promised twice" (terms: Terms, drawn: List<Event>) {
   expect settled.consent.uncovered == max(beyond_budget, 0)
 }
 
-test "what happens later never changes a final cost" (terms: Terms, drawn: List<Event>, on: Day) {
-  grant = grant_of(terms, drawn.filter(is_possible))
+test "what happens later never changes a final cost" (
+  terms: Terms,
+  drawn: List<Event>,
+  swaps: List<Swap>,
+  on: Day,
+) {
+  grant = grant_of(terms, with_swaps(drawn, swaps))
   later = settle(grant)
   earlier = settle(grant.as_of(day(on))) catch :no_approved_budget | :no_rate(_, _) {
     expect on < terms.approved
@@ -424,10 +494,11 @@ test "what happens later never changes a final cost" (terms: Terms, drawn: List<
 test "huge amounts are settled or refused, and never overflow" (
   terms: Terms,
   drawn: List<Event>,
+  swaps: List<Swap>,
   shift: Shift,
 ) {
   factor = 1 << shift
-  var grant = grant_of(terms, drawn.filter(is_possible))
+  var grant = grant_of(terms, with_swaps(drawn, swaps))
   for edit installment in grant.installments { installment.amount *= factor }
   for edit conversion in grant.conversions { conversion.sold.units *= factor }
   for edit expense in grant.expenses { expense.amount.units *= factor }

@@ -2,12 +2,13 @@
 import time { Date }
 import ./budgets { Budget, Id }
 import ./consent { Verdict }
-import ./costing { Value, cents_of }
+import ./costing { Value }
 import ./exchange { Difference, Outcome }
 import ./grants { Expense, Grant }
 import ./journal { Entry }
 import ./ledger { Account, Ledger }
 import ./money { Currency, Money, euro }
+import ./purchases
 import ./settlement { Funds, SettledLine }
 import ./spending { CostedExpense, is_total_of }
 
@@ -109,6 +110,7 @@ pub spec fn is_traced(
   opaque
   journal.is_journal_of(books.entries, grant)
     and ledger.is_sound(books)
+    and purchases.are_nearest(books.rates, books.entries)
     and costing.are_values_of(values, books, grant.budgets)
     and every expense in expenses { is_valued(expense, books.entries, values, grant.budgets) }
 }
@@ -142,45 +144,6 @@ pub proof fn differences_are_gains(expenses: [CostedExpense], differences: [Diff
 
   last = expenses.size - 1
   if last >= 0 { differences_are_gains(expenses[..last], differences[..last]) }
-}
-
-// What an entry gained by changing money back into euros, given what each entry's payment cost.
-pub spec fn gained_at(entries: [Entry], costs: [Int], at: Int) -> Int {
-  if not (0 <= at < entries.size and at < costs.size) { return 0 }
-  :conversion(conversion) = entries[at] else return 0
-  if conversion.bought.currency == euro { conversion.bought.units - costs[at] } else { 0 }
-}
-
-// Those gains for the first `count` entries, either the provisional ones or the final ones.
-pub spec fn gained_back(
-  entries: [Entry],
-  values: [Value],
-  count: Int,
-  is_provisional: Bool,
-) -> Int {
-  range_list(0, count).sum(at => {
-    is_counted = 0 <= at < values.size and values[at].is_provisional == is_provisional
-    if is_counted { gained_at(entries, cents_of(values), at) } else { 0 }
-  })
-}
-
-// Whether any of the first `count` entries has a provisional gain on changing back, even of zero.
-pub spec fn has_estimate_back(entries: [Entry], values: [Value], count: Int) -> Bool {
-  any at in 0..min(count, min(entries.size, values.size)) {
-    entries[at] is :conversion(conversion)
-      and conversion.bought.currency == euro
-      and values[at].is_provisional
-  }
-}
-
-// Whether only the final gains and losses on changing money back are settled.
-pub spec fn nets_changing_back(outcome: Outcome, entries: [Entry], values: [Value]) -> Bool {
-  opaque
-  gain = gained_back(entries, values, entries.size, false)
-  outcome.to_return.units == max(gain, 0)
-    and outcome.to_absorb.units == max(-gain, 0)
-    and outcome.unsettled.units == gained_back(entries, values, entries.size, true)
-    and outcome.is_provisional == has_estimate_back(entries, values, entries.size)
 }
 
 // Whether each expense is on exactly one line, its own, and each line's figures are its expenses'.

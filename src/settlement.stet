@@ -2,9 +2,10 @@
 import json { Json }
 import time { Date }
 import ./budgets { Budget, Id }
+import ./changing_back
 import ./consent { Position, Review, brought_to, taken_from }
 import ./costing { Value, cents_of }
-import ./exchange { Difference, Outcome }
+import ./exchange { Outcome }
 import ./grants { Grant }
 import ./journal
 import ./ledger { Account, Ledger }
@@ -13,7 +14,7 @@ import ./money { Cost, Euros, euro }
 import ./problems { Problem }
 import ./proofs/euros { advanced_at, held_at, installment_cents, spent_at }
 import ./restatement { Restatement }
-import ./rules { approved_cents, committed_cents, gained_at, record_behind, record_of }
+import ./rules { approved_cents, committed_cents, record_behind, record_of }
 import ./spending { CostedExpense, Spending }
 import ./tracing { Payment }
 
@@ -23,7 +24,7 @@ pub data Settlement {
   funds: Funds,
   expenses: List<CostedExpense>,  // oldest first
   lines: List<SettledLine>,
-  converted_back: Outcome,  // on money that was changed back into euros
+  converted_back: Outcome,  // on money that was changed back into euros, or to repay its advance
   exchange: Outcome,        // the lines' outcomes and that one, added up
   budget_approved: Date,    // the budget that the limits were tested against
   consent: Review,          // its verdicts are in the order of `lines`
@@ -90,7 +91,7 @@ pub fn settle(grant: Grant) -> Settlement {
     any matched: Ledger {
       any valued: List<Value> {
         rules.is_traced(result.expenses, grant, matched, valued)
-          and rules.nets_changing_back(result.converted_back, matched.entries, valued)
+          and changing_back.is_outcome(result.converted_back, matched, grant.budgets, valued)
           and result.funds.is_provisional == valued.any(value => value.is_provisional)
       }
     }
@@ -176,6 +177,7 @@ pub fn settle(grant: Grant) -> Settlement {
   books = Ledger.of(journal.entries(grant))
   proof ledger.accounts_ignore_order(books.accounts, books.entries, journal.recorded(grant))
   proof rules.entries_have_the_records(books.accounts, grant)
+  grant.check_room_for(costing.borrowed_total(books, grant.budgets))
   values = costing.values(books, grant.budgets)
   expenses = costed_expenses(grant, books, values)
   proof permutation_map(journal.expenses_in(books.entries), grant.expenses, record_of)
@@ -190,7 +192,12 @@ pub fn settle(grant: Grant) -> Settlement {
   prove rules.follow(review.verdicts, budget)
 
   proof rules.lines_show_estimates(lines, expenses)
-  converted_back = outcome_converting_back(books, values)
+  converted_back = changing_back.outcome(books, grant.budgets, values)
+  proof changing_back.shows_in_values(converted_back, books, grant.budgets, values)
+  prove if expenses.any(expense => expense.is_provisional) {
+    values.any(value => value.is_provisional)
+  }
+
   Settlement {
     name: grant.name,
     accounts: books.accounts,
@@ -305,43 +312,6 @@ fn costed_expenses(grant: Grant, books: Ledger, values: [Value]) -> List<CostedE
   expenses
 }
 
-fn outcome_converting_back(books: Ledger, values: [Value]) -> Outcome {
-  claim rules.nets_changing_back(result, books.entries, values)
-
-  exchange.net(differences_converting_back(books, values))
-}
-
-// Changing money back gains the euros that it brought, less the euros that it had cost.
-fn differences_converting_back(books: Ledger, values: [Value]) -> List<Difference> {
-  claim result.sum(back => back.gain.units)
-    == range_list(0, books.entries.size).sum(at => gained_at(books.entries, cents_of(values), at))
-  claim result.filter(back => back.is_provisional).sum(back => back.gain.units)
-    == rules.gained_back(books.entries, values, books.entries.size, true)
-  claim result.filter(back => not back.is_provisional).sum(back => back.gain.units)
-    == rules.gained_back(books.entries, values, books.entries.size, false)
-  claim result.any(back => back.is_provisional)
-    == rules.has_estimate_back(books.entries, values, books.entries.size)
-
-  var differences = List<Difference>()
-  for at, entry in books.entries {
-    invariant differences.sum(back => back.gain.units)
-      == range_list(0, at).sum(done => gained_at(books.entries, cents_of(values), done))
-    invariant differences.filter(back => back.is_provisional).sum(back => back.gain.units)
-      == rules.gained_back(books.entries, values, at, true)
-    invariant differences.filter(back => not back.is_provisional).sum(back => back.gain.units)
-      == rules.gained_back(books.entries, values, at, false)
-    invariant differences.any(back => back.is_provisional)
-      == rules.has_estimate_back(books.entries, values, at)
-
-    if entry is :conversion(conversion) and conversion.bought.currency == euro {
-      gain = Euros.units(conversion.bought.units) - values[at].cost
-      differences.push(Difference { gain, is_provisional: values[at].is_provisional })
-    }
-  }
-
-  differences
-}
-
 fn funds(grant: Grant, books: Ledger, values: [Value]) -> Funds {
   proved require is_permutation(books.entries, journal.recorded(grant))
   proved require ledger.account_for(books.accounts, books.entries) and ledger.is_sound(books)
@@ -373,14 +343,6 @@ fn funds(grant: Grant, books: Ledger, values: [Value]) -> Funds {
     }
   }
 
-  spec held = held_abroad.units
-  for done, draw in books.unmatched {
-    invariant held_abroad.units
-      == held + costing.drawn_cents(books.entries, costs, books.unmatched[..done])
-
-    held_abroad += costing.draw_cost(books.entries[draw.lot], values[draw.lot], draw)
-  }
-
   in_euros = books.accounts.first_where(account => account.balance.currency == euro)
     else panic("a ledger always has an account in euros")
   proof euros.euros_add_up(books, grant.budgets, values)
@@ -392,7 +354,8 @@ fn funds(grant: Grant, books: Ledger, values: [Value]) -> Funds {
   Funds {
     installments: grant.installments.sum(installment => installment.amount),
     advanced,
-    gain_converting_back: differences_converting_back(books, values).sum(back => back.gain),
+    gain_converting_back: changing_back.differences(books, grant.budgets, values)
+      .sum(back => back.gain),
     spent,
     held_abroad,
     held_in_euros: Euros.units(in_euros.balance.units),

@@ -37,7 +37,11 @@ pub fn payments(books: Ledger, values: [Value], versions: [Budget]) -> Map<Id, P
       id: books.entries[draw.lot].id(),
       date: books.entries[draw.lot].date(),
       amount: Money { ..paid, units: draw.units },
-      cost: costing.draw_cost(books.entries[draw.lot], values[draw.lot], draw),
+      cost: if books.came_back(at, draw) {
+        costing.borrowed_value(books, versions, at, draw).cost
+      } else {
+        costing.draw_cost(books.entries[draw.lot], values[draw.lot], draw)
+      },
     })
 
     var advance: Advance? = none

@@ -1,13 +1,13 @@
 // Why the euros add up across a grant. What a conversion cost is shared out exactly among the draws
 // on it and what's left, so every euro that was changed is spent, changed back or still held.
 import ../budgets { Budget }
-import ../costing { Value, cents_of, drawn_cents, estimated_cents, worth_cents }
+import ../changing_back { gained_at }
+import ../costing { Value, cents_of, estimated_cents, worth_cents }
 import ../fifo { Draw, Funding, times_taken }
 import ../grants { Grant }
 import ../journal { Entry }
 import ../ledger { Ledger }
 import ../money { euro }
-import ../rules { gained_at }
 
 // What each entry adds to the figures in Funds.
 pub spec fn installment_cents(entry: Entry) -> Int {
@@ -118,11 +118,10 @@ spec fn used_at(books: Ledger, costs: [Int], lot: Int) -> Int {
 proof fn all_is_shared_out(books: Ledger, costs: [Int]) {
   require ledger.is_sound(books)
   claim books.fundings.sum(funding => drawn_abroad(books.entries, costs, funding.draws))
-      + drawn_abroad(books.entries, costs, books.unmatched)
     == range_list(0, books.entries.size).sum(lot => used_at(books, costs, lot))
 
   entries = books.entries
-  draws = draws_of(books.fundings) + books.unmatched
+  draws = draws_of(books.fundings)
   lots = range_list(0, entries.size)
   draws_are_within_lots(books)
   prove every draw in draws {
@@ -152,14 +151,14 @@ proof fn all_is_shared_out(books: Ledger, costs: [Int]) {
 
 proof fn draws_are_within_lots(books: Ledger) {
   require ledger.is_sound(books)
-  claim every draw in draws_of(books.fundings) + books.unmatched {
+  claim every draw in draws_of(books.fundings) {
     draw.available <= size_of(books.entries, draw.lot)
   }
 
   prove every at, funding in books.fundings {
     every draw in funding.draws { draw.available <= size_of(books.entries, draw.lot) }
   } by {
-    prove ledger.is_oldest_first(books.entries, at, funding)
+    prove ledger.is_matched(books.entries, at, funding)
   }
 }
 
@@ -167,8 +166,7 @@ proof fn units_are_taken_once(books: Ledger, lot: Int) {
   require ledger.is_sound(books), 0 <= lot < books.entries.size
   claim books.left[lot] <= size_of(books.entries, lot)
   claim every unit in 1..=size_of(books.entries, lot) {
-    times_taken(draws_of(books.fundings) + books.unmatched, lot, unit)
-      == Int(unit > books.left[lot])
+    times_taken(draws_of(books.fundings), lot, unit) == Int(unit > books.left[lot])
   } by {
     count_by_payment(books.fundings, lot, unit)
   }
@@ -186,27 +184,22 @@ proof fn cost_by_payment(entries: [Entry], costs: [Int], fundings: [Funding]) {
 // What one entry brings in, less what it spends and keeps in euros, is what it adds abroad.
 proof fn entry_adds_up(books: Ledger, versions: [Budget], costs: [Int], at: Int) {
   require 0 <= at < books.entries.size, costs.size == books.entries.size
-  require ledger.is_oldest_first(books.entries, at, books.fundings[at])
+  require ledger.is_matched(books.entries, at, books.fundings[at])
   require costing.is_costed_rightly(books, versions, costs, at)
   claim installment_cents(books.entries[at])
       + advanced_at(books, versions, at)
-      + gained_at(books.entries, costs, at)
+      + gained_at(books, versions, costs, at)
       - spent_at(books.entries, costs, at)
       - euros_kept(books.entries[at])
     == abroad(books.entries, costs, at, size_of(books.entries, at))
       - drawn_abroad(books.entries, costs, books.fundings[at].draws)
 }
 
-proof fn costs_the_same_abroad(entries: [Entry], costs: [Int], draws: [Draw]) {
-  require costs.size == entries.size, every draw in draws { ledger.is_held_abroad(entries, draw) }
-  claim drawn_abroad(entries, costs, draws) == drawn_cents(entries, costs, draws)
-}
-
 spec fn surplus(books: Ledger, versions: [Budget], costs: [Int], count: Int) -> Int {
   if not (0 <= count <= books.entries.size) { return 0 }
   books.entries[..count].sum(installment_cents)
     + range_list(0, count).sum(at => advanced_at(books, versions, at))
-    + range_list(0, count).sum(at => gained_at(books.entries, costs, at))
+    + range_list(0, count).sum(at => gained_at(books, versions, costs, at))
     - range_list(0, count).sum(at => spent_at(books.entries, costs, at))
     - range_list(0, count).sum(at => held_at(books, costs, at))
     - books.entries[..count].sum(euros_kept)
@@ -236,17 +229,20 @@ pub proof fn euros_add_up(books: Ledger, versions: [Budget], values: [Value]) {
 
   claim books.entries.sum(installment_cents)
       + all.sum(at => advanced_at(books, versions, at))
-      + all.sum(at => gained_at(books.entries, costs, at))
+      + all.sum(at => gained_at(books, versions, costs, at))
     == all.sum(at => spent_at(books.entries, costs, at))
       + all.sum(at => held_at(books, costs, at))
-      + drawn_cents(books.entries, costs, books.unmatched)
       + books.entries.sum(entry => entry.received_in(euro))
       - books.entries.sum(entry => entry.spent_in(euro))
       - books.entries.sum(entry => entry.converted_from(euro))
 
   entries_add_up(books, versions, values, books.entries.size)
   all_is_shared_out(books, costs)
-  costs_the_same_abroad(books.entries, costs, books.unmatched)
+  prove surplus(books, versions, costs, books.entries.size) == 0
+  prove books.entries.sum(euros_kept)
+    == books.entries.sum(entry => entry.received_in(euro))
+      - books.entries.sum(entry => entry.spent_in(euro))
+      - books.entries.sum(entry => entry.converted_from(euro))
 }
 
 pub proof fn installments_add_up(entries: [Entry], grant: Grant) {

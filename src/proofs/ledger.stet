@@ -67,7 +67,6 @@ proof fn matching_uses_each_unit_once(books: Ledger) {
     units == left_of(books.entries, lot, books.entries.size)
   }
 
-  require books.unmatched.size == 0
   claim uses_each_unit_once(books)
 
   prove every lot, entry in books.entries {
