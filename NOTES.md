@@ -6,7 +6,8 @@ None.
 ## Rules that must always hold
 1. **No money appears or vanishes.** Each currency's receipts equal its spending, onward
    conversions and balance, in its smallest unit.
-2. **The oldest money is spent first,** with no exception, and no part of a conversion is spent twice.
+2. **The oldest money is spent first,** with no exception, and no part of a conversion is spent
+   twice.
 3. **Rounding never makes or loses a cent.** What a conversion cost in euros is shared out exactly
    among what it paid for and what's left of it.
 4. **An estimate is never shown as final.** An expense stays provisional until conversions lead

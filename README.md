@@ -74,7 +74,9 @@ open questions and rules against your grant agreement.
 Say that the nonprofit changes its own dollars into shillings, and changes the leftovers back. Those
 dollars repay the advance in their turn, but no euros are behind them. So they're valued at the real
 rate of a nearby conversion of euros into dollars. The difference from what they cost is a gain or a
-loss in the row "Changed back", and not on a line. That has limits:
+loss in the row "Changed back", and not on a line. The trail gives the conversion that brought the
+money back as that part's source, and names the one whose rate was used. In JSON the source has
+`"rate":{"conversion":"c3"}` or `"rate":"budgeted"`. This has limits:
 
 - The rate is borrowed, and not traced. The conversion that lends it may not have paid for any of
   this money, and may be small or from long before.

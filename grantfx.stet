@@ -62,4 +62,5 @@ pub type RestatedReport = restatement.RestatedReport
 pub type Figures = restatement.Figures
 pub type Payment = tracing.Payment
 pub type Source = tracing.Source
+pub type BorrowedRate = tracing.BorrowedRate
 pub type Advance = tracing.Advance

@@ -56,6 +56,30 @@ test "an advance that's repaid by its own leftovers and by euros closes" {
   expect not json.encode(settled).contains(`"is_provisional":true`)
 }
 
+test "the trail names the conversion that brought the money back, and the one whose rate it has" {
+  trail = settle(advanced_grant()).trace("e1") else panic("there's an e1")
+  expect trail.map(payment => payment.id) == ["e1", "c1", "c2", "c3"]
+  expect display.trail(trail[1..2]) == """
+    ## c1 changed USD 1,000.00 into KES 100,000.00 on 2026-02-01
+    Funded by  Date              Amount   Euros
+    c2         2026-03-01     USD 10.00    7.00  repaid an advance, by c3's rate
+    c3         2026-04-01    USD 990.00  693.00  repaid an advance
+    Total                  USD 1,000.00  700.00
+
+    """
+  expect json.encode(trail).contains(
+    `"sources":[{"id":"c2","date":"2026-03-01","amount":"USD 10.00","cost":7.00,`
+      + `"rate":{"conversion":"c3"}},`
+      + `{"id":"c3","date":"2026-04-01","amount":"USD 990.00","cost":693.00}]`
+  )
+}
+
+test "the trail says when money that came back has the budgeted rate" {
+  trail = settle(advanced_grant().as_of(end_of_march)).trace("c1") else panic("there's a c1")
+  expect display.trail(trail).contains("8.00  repaid an advance, at the budgeted rate\n")
+  expect json.encode(trail).contains(`"amount":"USD 10.00","cost":8.00,"rate":"budgeted"}`)
+}
+
 test "dollars that are bought later pay for what comes later" {
   var grant = advanced_grant(sold: "EUR 1400", bought: "USD 2000")
   spend(edit grant, "e2", 92, "staff", "USD 1010")
@@ -88,6 +112,7 @@ test "money that came back has the last rate before it, whatever is bought later
     expect costs(settled) == "594.00" and settled.exchange == final(396, 0)
     expect settled.payments["c1"].sources.map(part => "{part.id} {part.amount} = {part.cost}")
       == ["c0 USD 995.00 = 597.00", "c2 USD 5.00 = 3.00"]
+    expect settled.payments["c1"].sources[1].rate == :conversion("c0")
   }
 
   expect balances(earlier) == (0, 3, 1403) and balances(later) == (0, 696, 710)
@@ -108,6 +133,7 @@ test "one advance's leftovers that repay another are traced" {
   settled = settle(grant)
   expect costs(settled) == "693.70"
   expect settled.exchange == final(296.30, 0) and settled.converted_back == final(0, 0)
+  expect settled.payments["c1"].sources.all(part => part.rate is none)
 }
 
 // Whether a currency's balance was ever below zero, in the order that records are taken.

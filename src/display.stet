@@ -209,7 +209,12 @@ pub fn trail(payments: [Payment]) -> Text { payments.map(payment_section).join("
 fn payment_section(payment: Payment) -> Text {
   var rows: List<List<Text>> = [["Funded by", "Date", "Amount", "Euros"]]
   for source in payment.sources {
-    note: Text = if source.date > payment.date { "repaid an advance" } else { "" }
+    note: Text = match source.rate {
+      some(:conversion(id)) => "repaid an advance, by {id}'s rate"
+      some(:budgeted) => "repaid an advance, at the budgeted rate"
+      none => if source.date > payment.date { "repaid an advance" } else { "" }
+    }
+
     rows.push([source.id, "{source.date}", with_currency(source.amount), euros(source.cost), note])
   }
 

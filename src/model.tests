@@ -9,6 +9,7 @@ import ./restatement { Figures, RestatedReport, Restatement }
 import ./samples { day }
 import ./settlement { Settlement, settle }
 import ./spending { Spending }
+import ./tracing { BorrowedRate }
 
 type Shift = Int where 50 <= it <= 58  // Coins times 2 to this power still fit in an Int.
 
@@ -379,6 +380,15 @@ test "each payment's trail names the conversions whose coins it used" (
     expect kind == :eur
       or coins.map(coin => "{coin.event}")
         == payment.sources.flat_map(source => List.filled(source.amount.units, Text(source.id)))
+
+    borrowed = payment.sources.filter(source => source.rate is not none)
+    parts = parts_back(terms, events, at, coins)
+    expect borrowed.size == parts.size
+    for i, part in parts {
+      rate = part.rate.map(buyer => BorrowedRate.conversion("{buyer}")) else BorrowedRate.budgeted
+      expect borrowed[i].id == "{part.event}" and borrowed[i].cost.units == part.cents
+      expect borrowed[i].rate == rate
+    }
   }
 }
 

@@ -4,12 +4,17 @@ import json { Json }
 import time { Date }
 import ./budgets { Budget, Id }
 import ./costing { Value }
+import ./fifo { Draw }
 import ./ledger { Ledger }
 import ./money { Cost, Money, euro }
 
 // The part of a payment that came from one conversion or installment. If that's dated after the
-// payment, it repaid what the nonprofit had advanced.
-pub data Source { id: Id, date: Date, amount: Money, cost: Cost }
+// payment, it repaid what the nonprofit had advanced. If it did so out of the advance's own
+// proceeds, `cost` is the part's value at `rate`. Otherwise `rate` is none.
+pub data Source { id: Id, date: Date, amount: Money, cost: Cost, rate: BorrowedRate? = none }
+
+// The real rate of one conversion of euros, or the budgeted one if euros never bought the currency.
+pub type BorrowedRate = conversion(Id) | budgeted
 
 // The part of a payment that nothing has funded yet. In another currency than euros, its cost is an
 // estimate at the budgeted rate.
@@ -33,17 +38,7 @@ pub fn payments(books: Ledger, values: [Value], versions: [Budget]) -> Map<Id, P
   for at, entry in books.entries {
     paid = entry.payment() else continue
     funding = books.fundings[at]
-    sources = funding.draws.map(draw => Source {
-      id: books.entries[draw.lot].id(),
-      date: books.entries[draw.lot].date(),
-      amount: Money { ..paid, units: draw.units },
-      cost: if books.came_back(at, draw) {
-        costing.borrowed_value(books, versions, at, draw).cost
-      } else {
-        costing.draw_cost(books.entries[draw.lot], values[draw.lot], draw)
-      },
-    })
-
+    sources = funding.draws.map(draw => source_of(books, values, versions, at, draw))
     var advance: Advance? = none
     if funding.unfunded > 0 {
       amount = Money { ..paid, units: funding.unfunded }
@@ -66,6 +61,28 @@ pub fn payments(books: Ledger, values: [Value], versions: [Budget]) -> Map<Id, P
   }
 
   all
+}
+
+fn source_of(books: Ledger, values: [Value], versions: [Budget], at: Size, draw: Draw) -> Source {
+  lot = books.entries[draw.lot]
+  receipt = lot.receipt() else panic("a lot is an entry with a receipt")
+  var source = Source {
+    id: lot.id(),
+    date: lot.date(),
+    amount: Money { ..receipt, units: draw.units },
+    cost: costing.draw_cost(lot, values[draw.lot], draw),
+  }
+
+  if books.came_back(at, draw) {
+    source.cost = costing.borrowed_value(books, versions, at, draw).cost
+    source.rate = if books.rates[draw.lot] is some(purchase) {
+      BorrowedRate.conversion(books.entries[purchase.at].id())
+    } else {
+      BorrowedRate.budgeted
+    }
+  }
+
+  source
 }
 
 // A payment and then each conversion behind it, nearest first, as far as those paid in euros.
