@@ -200,3 +200,29 @@ test "money that's too large to add up at its borrowed rate is refused" {
 
   expect settle(grant) fails :too_large
 }
+
+// c1 is repaid by c2, whose own advance came back through c3. But c3 still owes USD 10.
+fn tangled_grant(spent: Str) -> Grant {
+  var grant = samples.field_grant()
+  convert(edit grant, "c1", 10, "USD 100", "KES 10000")
+  spend(edit grant, "e1", 11, "field", spent)
+  convert(edit grant, "c2", 12, "UGX 400000", "USD 110")
+  convert(edit grant, "c3", 13, "USD 20", "UGX 400000")
+  convert(edit grant, "c4", 14, "EUR 110", "UGX 400000")
+  grant
+}
+
+test "a cost isn't final while its own leftovers could still turn its repayment into a circle" {
+  var grant = tangled_grant("KES 9000")
+  before = settle(grant)
+  convert(edit grant, "c5", 15, "KES 1000", "USD 10")
+  convert(edit grant, "c6", 16, "EUR 7", "USD 10")
+  expect (costs(before), costs(settle(grant))) == ("90.00?", "63.00")
+}
+
+test "it's final once there are no such leftovers, or nothing for them to repay" {
+  expect costs(settle(tangled_grant("KES 10000"))) == "100.00"
+  var grant = tangled_grant("KES 9000")
+  convert(edit grant, "c5", 15, "EUR 7", "USD 10")
+  expect costs(settle(grant)) == "90.00"
+}
