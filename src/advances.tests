@@ -1,12 +1,15 @@
 // Tests advances that are repaid by changing their own proceeds back.
 import json
+import random
 import time { Date }
 import ./display
 import ./exchange { Outcome }
-import ./generated { Coins, Event, Swap, Terms, buy_what_is_owed, grant_of, with_swaps }
+import ./generated {
+  Coins, Event, Swap, Terms, buy_what_is_owed, foreign, grant_of, tangle, with_swaps,
+}
 import ./grants { Grant }
 import ./journal
-import ./money { Cost, Currency, Euros, euro }
+import ./money { Cost, Currency, Euros, Money, euro }
 import ./samples { convert, day, spend }
 import ./settlement { Settlement, settle }
 
@@ -225,4 +228,27 @@ test "it's final once there are no such leftovers, or nothing for them to repay"
   var grant = tangled_grant("KES 9000")
   convert(edit grant, "c5", 15, "EUR 7", "USD 10")
   expect costs(settle(grant)) == "90.00"
+}
+
+// Changing leftovers into what's owed is what closes circles, and drawn records seldom do it.
+test "no final cost changes when leftovers are changed into what's owed" (terms: Terms, seed: u32) {
+  var rng = random.new(seed)
+  for _ in 0..40 {
+    var grant = grant_of(terms, with_swaps([], tangle(edit rng)))
+    for kind in foreign {
+      convert(edit grant, "buy {kind}", 7, "EUR 0.09", "{Money { currency: kind.code, units: 1 }}")
+    }
+
+    before = settle(grant)
+    balances_abroad = before.accounts[1..].map(account => account.balance)
+    for left in balances_abroad.filter(balance => balance.units > 0) {
+      owed = balances_abroad.first_where(balance => balance.units < 0) else break
+      convert(edit grant, "sell {left}", 8, "{left}", "{Money { ..owed, units: 1 }}")
+    }
+
+    after = settle(grant).payments
+    for id, payment in before.payments {
+      expect payment.is_provisional or payment.paid.currency == euro or after[id] == payment
+    }
+  }
 }

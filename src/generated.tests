@@ -1,4 +1,5 @@
 // Small grants for generated tests, built from plain values that a model can read too.
+import random
 import ./budgets { Budget, Id, Line }
 import ./grants { Conversion, Expense, Grant, Installment, Report }
 import ./ledger { Account }
@@ -83,6 +84,17 @@ pub fn with_swaps(drawn: [Event], swaps: [Swap]) -> List<Event> {
   drawn.filter(is_possible) + swaps.map(swap => {
     to = (swap.from + if swap.is_onward { 1 } else { 2 }) % 3
     Event { on: swap.on, act: :convert(foreign[swap.from], swap.sold, foreign[to], swap.bought) }
+  })
+}
+
+// Swaps whose days and amounts are spread evenly, so that their circles often overlap.
+pub fn tangle(edit rng: random.Rng) -> List<Swap> {
+  List.filled_by(7, _ => Swap {
+    on: 1 + rng.below(6),
+    from: rng.below(3),
+    is_onward: rng.below(2) == 0,
+    sold: 1 + rng.below(20),
+    bought: 1 + rng.below(20),
   })
 }
 
