@@ -1,7 +1,15 @@
 # Notes
 
 ## Open questions for the owner
-None.
+1. **Should a repayment that was traced stay traced, if a later record makes it a circle?** Today it
+   becomes a circle, and takes a borrowed rate. That would change a final cost, against rule 9, so
+   the cost is kept provisional for as long as that can happen. Say that c1 changes the nonprofit's
+   USD 100 into shillings, and 90% are spent. c2 changes its own UGX 400,000 into USD 110, which
+   repays c1, and c3 changes USD 20 back into UGX 400,000. Once euros have bought any UGX, c2 is
+   final. But USD 10 is still owed, and repaying it from c1's shillings would make c1's repayment a
+   circle too. So c1 and its expense stay provisional until that USD 10 is repaid, or the shillings
+   are spent. Instead they could be final at once, if a match that's final never became a circle.
+   That would change which matches are circles, and the figures of such a grant.
 
 ## Rules that must always hold
 1. **No money appears or vanishes.** Each currency's receipts equal its spending, onward
@@ -48,6 +56,8 @@ None.
 - That value, less the money's share of what the conversion that brought it back cost, is a gain or
   loss on changing back. It's netted with those on changing back into euros, and is unsettled while
   either figure is provisional.
+- A conversion that a later one repaid is provisional while that match could still become a circle:
+  while an advance behind the later one is unpaid, and some of its own proceeds are held abroad.
 - Euros are rounded to the nearest cent, with a half going up. A draw on a conversion costs the fall
   in the rounded worth of what's left, so equal expenses can differ by a cent.
 - Each expense's value at the budgeted rate is rounded by itself, since an auditor checks each row

@@ -82,6 +82,8 @@ money back as that part's source, and names the one whose rate was used. In JSON
   this money, and may be small or from long before.
 - In a currency that euros never bought directly there's no rate to borrow. The part has the
   budgeted rate and stays provisional, with all that it paid for, even when every balance is zero.
+- Where advances repay each other and one is still unpaid, a later conversion could widen the
+  circle. A cost that this could change stays provisional until it can't. NOTES.md has an example.
 
 ## What's proved
 
@@ -100,8 +102,9 @@ them. That a valid grant is settled at all, and a bad one refused, is only teste
 - **Money that came back.** A conversion is costed the same way, except for a part that's repaid out
   of its own proceeds. That part is valued, to the nearest cent, at the rate of the last conversion
   of euros into its currency before the money came back, or else the first after. If there's none,
-  it has the budgeted rate and is provisional. Only a later receipt, repaying a conversion out of
-  another currency than euros, is ever valued so. Finding which of those are circles is only tested.
+  it has the budgeted rate and is provisional. A conversion is also provisional while its repayment
+  could yet become such a circle. Both only apply where a later receipt repays a conversion out of
+  another currency than euros. Finding which of those are circles, or could be, is only tested.
 - **The euros add up.** The installments, advances and gains on changing back equal what's spent and
   held, to the cent. The installments are the grant's, and what's spent is its expenses' cost. Each
   of the other four figures by itself is only tested.

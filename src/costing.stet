@@ -2,11 +2,12 @@
 import ./budgets { Budget }
 import ./fifo { Draw, Units }
 import ./journal { Entry }
-import ./ledger { Ledger, is_circle }
+import ./ledger { Ledger, is_circle, may_close_circle }
 import ./money { Cost, Euros, Money, euro }
 import ./problems { Problem }
 
-// A provisional cost includes an estimate at a budgeted rate, in place of a missing conversion.
+// A provisional cost may yet change. Most often it includes an estimate at a budgeted rate, in
+// place of a missing conversion.
 pub data Value { cost: Cost, is_provisional: Bool }
 
 // This fraction of a number of cents, to the nearest cent, with a half going up.
@@ -185,11 +186,12 @@ spec fn marks_so_far(known: [Value?]) -> [Bool] {
 // Whether a draw makes the payment at `at` provisional, given which entries' payments are.
 spec fn is_estimate(books: Ledger, marks: [Bool], at: Int, draw: Draw) -> Bool {
   if is_circle(books, at, draw) { return books.rates[draw.lot] is none }
-  draw.lot < marks.size and marks[draw.lot]
+  (draw.lot < marks.size and marks[draw.lot]) or may_close_circle(books, at, draw)
 }
 
 // Whether a payment is provisional exactly when it's in another currency than euros, and part of it
-// is unfunded, is funded by a provisional conversion, or came back and has no real rate to borrow.
+// is unfunded, is funded by a provisional conversion, came back and has no real rate to borrow, or
+// may yet turn out to have come back.
 pub spec fn is_marked_rightly(books: Ledger, marks: [Bool], at: Int) -> Bool {
   if not (0 <= at < books.entries.size and at < marks.size) { return false }
   funding = books.fundings[at]
@@ -286,7 +288,10 @@ fn value_of(books: Ledger, versions: [Budget], known: [Value?], at: Size) -> Val
       borrowed_value(books, versions, at, draw)
     } else {
       source = known[draw.lot] else panic("a source is valued before what it funded")
-      Value { ..source, cost: draw_cost(books.entries[draw.lot], source, draw) }
+      Value {
+        cost: draw_cost(books.entries[draw.lot], source, draw),
+        is_provisional: source.is_provisional or books.may_come_back(at, draw),
+      }
     }
 
     cost += part.cost

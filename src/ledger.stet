@@ -16,16 +16,20 @@ pub data Account { received: Money, spent: Money, converted: Money, balance: Mon
 // All but `accounts` have an item for each entry, and a draw's lot is an entry's position.
 pub data Ledger {
   entries: List<Entry>,
-  fundings: List<Funding>,  // where the entry's payment came from
-  left: List<Units>,        // what remains of the entry's receipt
-  circles: List<u32>,       // the same for entries that each have the other's money behind them
-  rates: List<Purchase?>,   // what values the entry's receipt, where it's money that came back
+  fundings: List<Funding>,    // where the entry's payment came from
+  left: List<Units>,          // what remains of the entry's receipt
+  circles: List<u32>,         // the same for entries that each have the other's money behind them
+  rates: List<Purchase?>,     // what values the entry's receipt, where it's money that came back
+  is_owing: List<Bool>,       // whether the entry's payment, or one behind it, is partly unfunded
+  has_leftovers: List<Bool>,  // whether any of its receipt, or of what that bought, is held abroad
   accounts: List<Account>,
 }
   where fundings.size == entries.size,
     left.size == entries.size,
     circles.size == entries.size,
-    rates.size == entries.size
+    rates.size == entries.size,
+    is_owing.size == entries.size,
+    has_leftovers.size == entries.size
 
 spec fn is_balanced(account: Account) -> Bool {
   account.received.units == account.spent.units + account.converted.units + account.balance.units
@@ -160,9 +164,22 @@ pub fn Ledger.of(entries: [Entry]) -> Ledger {
   }
 
   prove every lot, units in left { units == left_of(entries, lot, entries.size) }
-  circles = graph_of(entries, fundings, (_, _) => true).strongly_connected_components().labels
-  rates = purchases.nearest(entries)
-  books = Ledger { entries: copy entries, fundings, left, circles, rates, accounts }
+  behind = graph_of(entries, fundings, (_, _) => true)
+  is_advanced =
+    List.filled_by(entries.size, at => { fundings[at].unfunded > 0 and entries[at].pays_foreign() })
+
+  is_held = List.filled_by(entries.size, at => left[at] > 0 and entries[at].received_in(euro) == 0)
+  books = Ledger {
+    entries: copy entries,
+    fundings,
+    left,
+    circles: behind.strongly_connected_components().labels,
+    rates: purchases.nearest(entries),
+    is_owing: behind.ancestors(is_advanced),
+    has_leftovers: behind.descendants(is_held),
+    accounts,
+  }
+
   proof matching_uses_each_unit_once(books)
   books
 }
@@ -173,13 +190,24 @@ pub proof fn accounts_ignore_order(accounts: [Account], a: [Entry], b: [Entry]) 
   claim account_for(accounts, b)
 }
 
-// Only a conversion out of another currency than euros can be repaid out of its own proceeds, and
-// only by a later entry.
-pub spec fn is_circle(books: Ledger, at: Int, draw: Draw) -> Bool {
+// Whether a later entry repays a conversion out of another currency than euros. No other match can
+// be a circle.
+spec fn repays_conversion(books: Ledger, at: Int, draw: Draw) -> Bool {
   0 <= at < draw.lot < books.entries.size
     and books.entries[at] is :conversion(conversion)
     and conversion.sold.currency != euro
-    and books.circles[at] == books.circles[draw.lot]
+}
+
+pub spec fn is_circle(books: Ledger, at: Int, draw: Draw) -> Bool {
+  repays_conversion(books, at, draw) and books.circles[at] == books.circles[draw.lot]
+}
+
+pub spec fn may_close_circle(books: Ledger, at: Int, draw: Draw) -> Bool {
+  repays_conversion(books, at, draw) and books.is_owing[draw.lot] and books.has_leftovers[at]
+}
+
+fn Ledger.is_repayment(self, at: Size, draw: Draw) -> Bool {
+  draw.lot > at and @entries[at] is :conversion(_) and @entries[at].pays_foreign()
 }
 
 // Whether a draw repays the payment at `at` out of its own proceeds, as when the nonprofit's own
@@ -187,10 +215,15 @@ pub spec fn is_circle(books: Ledger, at: Int, draw: Draw) -> Bool {
 pub fn Ledger.came_back(self, at: Size, draw: Draw) -> Bool {
   claim result == is_circle(self, at, draw)
 
-  draw.lot > at
-    and @circles[draw.lot] == @circles[at]
-    and @entries[at] is :conversion(_)
-    and @entries[at].pays_foreign()
+  @is_repayment(at, draw) and @circles[draw.lot] == @circles[at]
+}
+
+// Whether a later record could put the payment's own proceeds behind this draw, by changing its
+// leftovers into what's still owed there. That would replace its cost with a borrowed value.
+pub fn Ledger.may_come_back(self, at: Size, draw: Draw) -> Bool {
+  claim result == may_close_circle(self, at, draw)
+
+  @is_repayment(at, draw) and @is_owing[draw.lot] and @has_leftovers[at]
 }
 
 // Leads from each entry to those that its cost depends on. Every circle has a draw on a later

@@ -1,8 +1,10 @@
 // Compares whole settlements with a slow model, which follows every coin by itself.
+import random
 import ./budgets { Id }
 import ./consent { Reason }
 import ./generated {
-  Cap, Day, Event, Head, Kind, Swap, Terms, Version, foreign, grant_of, is_possible, with_swaps,
+  Cap, Day, Event, Head, Kind, Swap, Terms, Version, foreign, grant_of, is_possible, tangle,
+  with_swaps,
 }
 import ./money { Euros }
 import ./restatement { Figures, RestatedReport, Restatement }
@@ -99,6 +101,24 @@ fn outlay(event: Event) -> (Kind, Int)? {
   }
 }
 
+// Whether the payer's unspent money could yet repay an advance that's behind a later event.
+fn could_come_back(events: [Event], paid: [List<Coin>], payer: Int, event: Int) -> Bool {
+  all = in_order(events)
+  is_later(events, event, payer)
+    and all.any(at => {
+      outlay(events[at]) is some((kind, count))
+        and kind != :eur
+        and paid[at].size < count
+        and is_behind(paid, at, event)
+    })
+    and all.any(at => {
+      events[at].act is :convert(_, _, kind, count)
+        and kind != :eur
+        and paid.sum(coins => coins.count(coin => coin.event == at)) < count
+        and is_behind(paid, payer, at)
+    })
+}
+
 // The conversion of euros whose rate values the coins that an event brought back.
 fn rate_for(events: [Event], kind: Kind, brought_by: Int) -> Int? {
   buyers = in_order(events).filter(at => events[at].act is :convert(:eur, _, to, _) and to == kind)
@@ -146,7 +166,8 @@ fn model_costs(terms: Terms, events: [Event]) -> List<(Int, Bool)> {
       for coin in traced {
         (whole, is_estimate) = known[coin.event] else panic("that was just tested")
         cents += share_of(coin, whole)
-        if is_estimate { is_provisional = true }
+        is_provisional =
+          is_provisional or is_estimate or could_come_back(events, paid, at, coin.event)
       }
 
       for part in parts_back(terms, events, at, paid[at]) {
@@ -388,6 +409,18 @@ test "each payment's trail names the conversions whose coins it used" (
       rate = part.rate.map(buyer => BorrowedRate.conversion("{buyer}")) else BorrowedRate.budgeted
       expect borrowed[i].id == "{part.event}" and borrowed[i].cost.units == part.cents
       expect borrowed[i].rate == rate
+    }
+  }
+}
+
+test "tangled circles agree with the model" (terms: Terms, seed: u32) {
+  var rng = random.new(seed)
+  purchases = foreign.map(kind => Event { on: 6, act: :convert(:eur, 9, kind, 1) })
+  for _ in 0..10 {
+    events = with_swaps(purchases, tangle(edit rng))
+    payments = settle(grant_of(terms, events)).payments
+    for at, cost in model_costs(terms, events) {
+      expect (payments["{at}"].cost.units, payments["{at}"].is_provisional) == cost
     }
   }
 }
