@@ -1,4 +1,4 @@
-import ./generated { Coins, Event, Terms, buy_what_is_owed, grant_of, is_possible }
+import ./generated { Coins, Event, Swap, Terms, buy_what_is_owed, grant_of, with_swaps }
 import ./grants { Grant }
 import ./samples { convert, receive, spend }
 
@@ -51,9 +51,10 @@ fn shown_as_final(settled: Settlement) -> List<Text> {
 test "no amount that's shown as final changes when the missing conversions are made" (
   terms: Terms,
   drawn: List<Event>,
+  swaps: List<Swap>,
   cents: Coins,
 ) {
-  var grant = grant_of(terms, drawn.filter(is_possible))
+  var grant = grant_of(terms, with_swaps(drawn, swaps))
   before = settlement.settle(grant)
   buy_what_is_owed(edit grant, before.accounts, cents)
   after = shown_as_final(settlement.settle(grant))

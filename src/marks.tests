@@ -1,7 +1,7 @@
 // Tests that a program which reads a settlement's JSON can tell its estimates from its facts.
 import json
 import ./consent { Transfer }
-import ./generated { Coins, Event, Terms, buy_what_is_owed, grant_of, is_possible }
+import ./generated { Coins, Event, Swap, Terms, buy_what_is_owed, grant_of, with_swaps }
 import ./grants { Grant }
 import ./samples { convert, spend }
 import ./settlement { Settlement, settle }
@@ -56,9 +56,10 @@ fn unmarked_changes(before: json.Node, after: json.Node, path: Str) -> List<Text
 test "no figure that the JSON gives as final changes when the missing conversions are made" (
   terms: Terms,
   drawn: List<Event>,
+  swaps: List<Swap>,
   cents: Coins,
 ) {
-  var grant = grant_of(terms, drawn.filter(is_possible))
+  var grant = grant_of(terms, with_swaps(drawn, swaps))
   before = settle(grant)
   buy_what_is_owed(edit grant, before.accounts, cents)
 

@@ -52,6 +52,15 @@ for n in range(1, links + 1):
     sold, bought = ("KES 1000", "TZS 9") if n % 2 else ("TZS 9", "KES 1000")
     conversions.append({"id": f"chain{n}", "date": day(rounds), "sold": sold, "bought": bought})
 
+# Many advances that their own proceeds repay. Each borrows the rate of the purchase before it.
+for n in range(links):
+    date_of = {"date": day(rounds)}
+    conversions += [
+        {"id": f"buy{n}", **date_of, "sold": f"EUR {1 + n % 9}", "bought": "GBP 1"},
+        {"id": f"out{n}", **date_of, "sold": "GBP 3", "bought": "RWF 5000"},
+        {"id": f"back{n}", **date_of, "sold": "RWF 5000", "bought": "GBP 2"},
+    ]
+
 with open("grant.json", "w") as file:
     json.dump({
         "name": "Large",
@@ -80,8 +89,15 @@ for expense in settled["expenses"]:
     assert abs(expense["cost"] - exact_costs[expense["id"]]) <= Fraction(draws, 100), expense
     assert not expense["is_provisional"], expense
 
+for n in range(links):
+    payment = settled["payments"][f"out{n}"]
+    assert payment["cost"] == 3 * (1 + n % 9) and not payment["is_provisional"], payment
+    assert payment["sources"][1]["rate"] == {"conversion": f"buy{n}"}, payment
+
 funds = settled["funds"]
-assert funds["installments"] == funds["spent"] + funds["held_abroad"] + funds["held_in_euros"]
+lost = sum(1 + n % 9 for n in range(links))
+assert settled["converted_back"]["to_absorb"] == lost and not funds["is_provisional"]
+assert funds["installments"] - lost == funds["spent"] + funds["held_abroad"] + funds["held_in_euros"]
 assert b"Where the euros are" in run("settle", "grant.json")
 assert run("expenses", "grant.json").count(b"\n") == len(expenses) + 2
 assert run("trace", "grant.json", f"chain{links}").count(b"## ") == links + 1
