@@ -103,12 +103,6 @@ pub proof fn shows_in_values(netted: Outcome, books: Ledger, versions: [Budget],
   require is_outcome(netted, books, versions, values),
     costing.are_values_of(values, books, versions)
   claim if netted.is_provisional { values.any(value => value.is_provisional) }
-
-  prove every at in 0..books.entries.size {
-    if has_estimate_at(books, values, at) { values.any(value => value.is_provisional) }
-  } by {
-    prove costing.is_marked_rightly(books, costing.marks_of(values), at)
-  }
 }
 
 spec fn gain_of(listed: [Difference]) -> Int { listed.sum(item => item.gain.units) }

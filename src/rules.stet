@@ -165,11 +165,6 @@ pub proof fn lines_show_estimates(lines: [SettledLine], expenses: [CostedExpense
 
   claim lines.any(settled => settled.spending.is_provisional) == has_estimate
   claim lines.any(settled => settled.exchange.is_provisional) == has_estimate
-
-  prove every settled in lines {
-    is_marked = expenses.any(expense => expense.line == settled.line and expense.is_provisional)
-    settled.spending.is_provisional == is_marked and settled.exchange.is_provisional == is_marked
-  }
 }
 
 // Whether each of the budget's lines has a verdict, and each verdict has the amount that this

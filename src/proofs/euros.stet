@@ -238,7 +238,6 @@ pub proof fn euros_add_up(books: Ledger, versions: [Budget], values: [Value]) {
 
   entries_add_up(books, versions, values, books.entries.size)
   all_is_shared_out(books, costs)
-  prove surplus(books, versions, costs, books.entries.size) == 0
   prove books.entries.sum(euros_kept)
     == books.entries.sum(entry => entry.received_in(euro))
       - books.entries.sum(entry => entry.spent_in(euro))
