@@ -1,15 +1,7 @@
 # Notes
 
 ## Open questions for the owner
-1. **Should a repayment that was traced stay traced, if a later record makes it a circle?** Today it
-   becomes a circle, and takes a borrowed rate. That would change a final cost, against rule 9, so
-   the cost is kept provisional for as long as that can happen. Say that c1 changes the nonprofit's
-   USD 100 into shillings, and 90% are spent. c2 changes its own UGX 400,000 into USD 110, which
-   repays c1, and c3 changes USD 20 back into UGX 400,000. Once euros have bought any UGX, c2 is
-   final. But USD 10 is still owed, and repaying it from c1's shillings would make c1's repayment a
-   circle too. So c1 and its expense stay provisional until that USD 10 is repaid, or the shillings
-   are spent. Instead they could be final at once, if a match that's final never became a circle.
-   That would change which matches are circles, and the figures of such a grant.
+None.
 
 ## Rules that must always hold
 1. **No money appears or vanishes.** Each currency's receipts equal its spending, onward
@@ -31,6 +23,11 @@
    other currencies. If euros have also bought each currency that was ever overdrawn, nothing is
    provisional.
 9. **A final cost stays.** It never changes when records are added that are dated after all others.
+10. **The forecast is a settlement.** If just its conversions and spending are recorded, on one day
+    after every record and approval, the settlement has its costs, verdicts, transfers and euros
+    left, to the cent. Nothing is counted as both spent and planned.
+11. **Plans aren't facts.** Valid plans and quotes never change what `settle`, `expenses` or `trace`
+    answers.
 
 ## Other rules
 - A later conversion repays an earlier expense. Money spent before it was bought counts as advanced
@@ -58,6 +55,10 @@
   either figure is provisional.
 - A conversion that a later one repaid is provisional while that match could still become a circle:
   while an advance behind the later one is unpaid, and some of its own proceeds are held abroad.
+  Say that c1 changes the nonprofit's USD 100 into shillings, and 90% are spent. c2 changes its own
+  UGX 400,000 into USD 110, which repays c1, and c3 changes USD 20 back into UGX 400,000. USD 10 is
+  still owed, and repaying it from c1's shillings would make c1's repayment a circle too. So c1 and
+  its expense stay provisional until that USD 10 is repaid, or the shillings are spent.
 - Euros are rounded to the nearest cent, with a half going up. A draw on a conversion costs the fall
   in the rounded worth of what's left, so equal expenses can differ by a cent.
 - Each expense's value at the budgeted rate is rounded by itself, since an auditor checks each row
@@ -79,13 +80,33 @@
   totals, transfers and amount over budget that count them, in the summary, the library's result and
   its JSON.
 - Proposed transfers take from the lines with the most room, and go past what a line may give only
-  if there's no other way. They don't know what a line has yet to spend.
+  if there's no other way. Only the forecast's know what a line has yet to spend.
 - An overrun that no line can cover is reported as over budget. That alone doesn't flag a line.
 - Using even a cent on a line that's only in a draft, or in a replaced budget, needs consent. A line
   that's in no budget at all is refused as a likely typo.
-- Installments, conversions and expenses share one set of ids. Their amounts are above zero, so
-  record a refund by lowering its expense.
+- Installments, conversions, expenses and plans share one set of ids. Their amounts are above zero,
+  so record a refund by lowering its expense.
 - Two reports can't end on the same day. A line that a report's `lines` leave out was reported as 0.
 - A trail stops at a payment in euros, even if those euros had been changed back.
 - A point is always a decimal point, so a rate of `4.000` is 4, and `"JOD 4.000"` is 4 dinars.
 - A field that the file format doesn't have is refused.
+- A plan's line is in a budget or a draft. An expense that names a plan has its line and currency.
+- A quote sells euros or dollars. It buys another currency, never euros, which is dollars or has a
+  rate in a budget or a draft. No two quotes buy the same one.
+- A plan's open amount is its amount less its expenses, never below zero, and zero once it's closed.
+  `--as-of` keeps every plan and quote, and ignores a later closing.
+- The forecast buys each currency's shortfall in one conversion: its open plans less its balance. It
+  goes alphabetically, with dollars last, and never buys euros. Then it spends each open amount, by
+  due date and then the file's order, overdue or not.
+- What that conversion sells, and its rate, come from the currency's quote, or else the last
+  conversion of euros or dollars into it, or else it sells euros at the last approved rate. What's
+  sold is rounded to the nearest cent, with a half going up, and is at least one cent.
+- The forecast's day is the one after the last record or approval, so planned spending is compared
+  with the last approved rate, whenever it's due. No day follows 9999-12-31, so that one is reused.
+- If only the forecast lacks a rate, or only its amounts are too large, only it is refused. An open
+  plan needs an approved rate, as an expense does, even if there's a quote. A closed one doesn't.
+- The time to ask about a line is now if today's settlement flags it, even if the forecast doesn't.
+  Otherwise, if the forecast flags it, the limits are tested at the forecast's costs with no plan,
+  and then adding the open plans one by one. It's before the first plan with which the line is
+  flagged, which may be another line's, or now if it takes none.
+- Every figure in a forecast is marked as an estimate, and none is called "to return" or "to absorb".
