@@ -42,6 +42,7 @@ pub type Payout = grants.Payout
 pub type Conversion = grants.Conversion
 pub type Expense = grants.Expense
 pub type Amount = grants.Amount
+pub type Plan = grants.Plan
 pub type Report = grants.Report
 
 // What they get back.

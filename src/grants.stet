@@ -1,5 +1,5 @@
-// What the trustees supply: the budgets, the donor's limits, and the record of money received,
-// converted and spent.
+// What the trustees supply: the budgets, the donor's limits, the record of money received,
+// converted and spent, and what they expect.
 import decimal
 import json { Json }
 import scan
@@ -17,6 +17,7 @@ pub data Grant {
   conversions: List<Conversion> = [],
   expenses: List<Expense> = [],
   reports: List<Report> = [],
+  plans: List<Plan> = [],
 }
 
 pub Grant is Json
@@ -29,7 +30,11 @@ pub data Installment { id: Id, date: Date, amount: Payout }
 // `sold` is what left one account and `bought` is what reached the other, so fees are in the rate.
 pub data Conversion { id: Id, date: Date, sold: Amount, bought: Amount }
 
-pub data Expense { id: Id, date: Date, line: Id, amount: Amount }
+// `plan` is the one that it pays toward.
+pub data Expense { id: Id, date: Date, line: Id, amount: Amount, plan: Id? = none }
+
+// Spending that's expected, and is due on `date`. Once it's closed, no more of it is.
+pub data Plan { id: Id, date: Date, line: Id, amount: Amount, closed: Date? = none }
 
 // A report that was sent to the donor, on the days since the one before it. `lines` has the euros
 // that it gave for that period. If it's none, they're taken to have been at the budgeted rates.
@@ -72,7 +77,8 @@ fn check_decimals(euros: json.Node) {
   }
 }
 
-// The grant without anything that's dated after this day. A budget approved later is still a draft.
+// The grant without anything that's dated after this day. A budget approved later is still a draft,
+// and every plan is kept, though one that was closed later isn't closed yet.
 pub fn Grant.as_of(take self, day: Date) -> Grant {
   spec whole = old self
 
@@ -89,12 +95,21 @@ pub fn Grant.as_of(take self, day: Date) -> Grant {
     )
   }
 
+  claim result.plans.size == whole.plans.size and every at, plan in whole.plans {
+    is_closed = plan.closed is some(date) and date <= day
+    result.plans[at] == if is_closed { plan } else { Plan { ..plan, closed: none } }
+  }
+
   @installments.retain(installment => installment.date <= day)
   @conversions.retain(conversion => conversion.date <= day)
   @expenses.retain(expense => expense.date <= day)
   @reports.retain(report => report.through <= day)
   for edit budget in @budgets {
     if budget.approved is some(date) and date > day { budget.approved = none }
+  }
+
+  for edit plan in @plans {
+    if plan.closed is some(date) and date > day { plan.closed = none }
   }
 
   self
@@ -109,6 +124,14 @@ pub fn Grant.line_ids(self) -> Set<Id> {
   Set.of(@budgets.flat_map(budget => budget.lines.map(line => line.id)))
 }
 
+// The ids of the installments, conversions, expenses and plans, which share one set.
+internal fn Grant.ids(self) -> List<Id> {
+  @installments.map(x => x.id)
+    + @conversions.map(x => x.id)
+    + @expenses.map(x => x.id)
+    + @plans.map(x => x.id)
+}
+
 // Fails if the records contradict each other.
 pub fn Grant.check(self) fails Problem {
   claim if succeeds {
@@ -121,8 +144,7 @@ pub fn Grant.check(self) fails Problem {
     if repeated(budget.lines.map(line => line.id)) is some(id) { fail Problem.repeated_line(id) }
   }
 
-  ids = @installments.map(x => x.id) + @conversions.map(x => x.id) + @expenses.map(x => x.id)
-  if repeated(ids) is some(id) { fail Problem.repeated_id(id) }
+  if repeated(@ids()) is some(id) { fail Problem.repeated_id(id) }
 
   for conversion in @conversions {
     if conversion.sold.currency == conversion.bought.currency {
@@ -140,6 +162,7 @@ pub fn Grant.check(self) fails Problem {
   }
 
   check_reports(@reports, lines)
+  check_plans(@plans, @expenses, lines)
   if @magnitude() > Int.max_value() { fail Problem.too_large }
 }
 
@@ -155,6 +178,22 @@ fn check_reports(reports: [Report], lines: Set<Id>) {
     amounts = report.lines else continue
     for line, _ in amounts {
       if not lines.has(line) { fail Problem.unknown_line(report.id, line) }
+    }
+  }
+}
+
+fn check_plans(plans: [Plan], expenses: [Expense], lines: Set<Id>) {
+  for plan in plans {
+    if not lines.has(plan.line) { fail Problem.unknown_line(plan.id, plan.line) }
+  }
+
+  by_id = Map.of(plans, plan => (plan.id, plan))
+  for expense in expenses {
+    id = expense.plan else continue
+    plan = by_id.get(id) else fail Problem.unknown_plan(expense.id, id)
+    if plan.line != expense.line { fail Problem.plan_on_other_line(expense.id, id) }
+    if plan.amount.currency != expense.amount.currency {
+      fail Problem.plan_in_other_currency(expense.id, id)
     }
   }
 }

@@ -1,5 +1,5 @@
 import ./generated { Event, Terms, grant_of, is_possible }
-import ./samples { convert, day, receive, spend }
+import ./samples { convert, day, plan, planned_grant, receive, spend }
 
 const digits = ascii_set("0123456789")
 
@@ -12,7 +12,10 @@ const file = `
     "installments": [{"id": "i1", "date": "2026-01-02", "amount": 500.00}],
     "conversions": [{"id": "c1", "date": "2026-01-03", "sold": "EUR 100", "bought": "KES 14000"}],
     "expenses": [{"id": "e1", "date": "2026-01-04", "line": "staff", "amount": "KES 70.25"}],
-    "limits": {"into_line": {"percent": 10}, "lines": {"staff": {"into_line": {"amount": 0}}}}
+    "limits": {"into_line": {"percent": 10}, "lines": {"staff": {"into_line": {"amount": 0}}}},
+    "plans": [
+      {"id": "p1", "date": "2026-03-01", "line": "staff", "amount": "KES 90", "closed": "2026-04-01"}
+    ]
   }
   `
 
@@ -61,6 +64,58 @@ test "records that contradict each other are refused" {
   expect refusal("EUR 100", "KES 100") == "c1 sells and buys the same currency"
   expect refusal("KES 70.25", "KSE 70") == "e1 needs a rate for KSE, and no approved budget has one"
   expect refusal(`"KES": 140.5`, `"EUR": 1`).starts_with("a budget has a rate for EUR")
+}
+
+fn mistake_in(grant: Grant) -> Text {
+  grant.check() catch problem { return "{problem}" }
+  "none"
+}
+
+test "plans are read from JSON, and an expense may name one" {
+  grant = Grant.from_json(file.replace(`"KES 70.25"`, `"KES 70.25", "plan": "p1"`))
+  grant.check()
+  expect grant.expenses[0].plan == "p1"
+  amount = Money { currency: "KES", units: 9000 }
+  expect grant.plans == [Plan { id: "p1", date: day(60), line: "staff", amount, closed: day(91) }]
+  expect refusal("KES 90", "KES 0") == "plans[0].amount, line 11: must be above zero"
+  expect refusal("KES 90", "EUR 25.000").starts_with("plans[0].amount, line 11: must be like")
+  expect refusal("closed", "close").starts_with("plans[0].close, line 11")
+}
+
+test "a plan needs an id of its own and a known line, even if it's closed" {
+  var grant = planned_grant()
+  grant.plans[1].closed = if each(false, true) { day(2) } else { none }
+  id: Id = each("i1", "c1", "e1", "p3")
+  grant.plans[1].id = id
+  expect mistake_in(grant) == "the id {id} is used twice"
+  grant.plans[1].id = "p2"
+  grant.plans[1].line = "feild"
+  expect mistake_in(grant) == "p2 names the line feild, which isn't in any budget or draft"
+}
+
+test "an expense's plan is a known one, with its line and currency" {
+  var grant = planned_grant()
+  expect mistake_in(grant) == "none"
+  grant.expenses[0].plan = "p9"
+  expect mistake_in(grant) == "e1 names the plan p9, which isn't in the grant"
+  grant.expenses[0].plan = "p3"
+  expect mistake_in(grant) == "e1 names the plan p3, which is on another line"
+  grant.expenses[0].line = "staff"
+  expect mistake_in(grant) == "e1 names the plan p3, which is in another currency"
+}
+
+test "a plan that has no rate, or is huge, is no mistake in the grant" {
+  var grant = planned_grant()
+  plan(edit grant, "p4", 200, "kit", each("UGX 400000", "EUR 92233720368547758.07"))
+  expect mistake_in(grant) == "none"
+}
+
+test "as of a day, a grant has every plan, and no closing that came later" {
+  var grant = planned_grant()
+  grant.plans[0].closed = day(61)
+  expect grant.as_of(day(61)) == grant
+  expect grant.as_of(day(60)) == planned_grant()
+  expect grant.as_of(day(1)).plans == planned_grant().plans
 }
 
 test "amounts that each fit, but not together, are refused" {

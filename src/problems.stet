@@ -8,6 +8,9 @@ pub type Problem =
   | repeated_id(id: Text)
   | repeated_line(line: Text)
   | unknown_line(id: Text, line: Text)
+  | unknown_plan(id: Text, plan: Text)
+  | plan_on_other_line(id: Text, plan: Text)
+  | plan_in_other_currency(id: Text, plan: Text)
   | rate_for_euros
   | no_rate(id: Text, currency: Currency)
   | same_currency(id: Text)
@@ -22,6 +25,10 @@ pub Problem is Shown {
       :repeated_id(id) => "the id {id} is used twice"
       :repeated_line(line) => "a budget has the line {line} twice"
       :unknown_line(id, line) => "{id} names the line {line}, which isn't in any budget or draft"
+      :unknown_plan(id, plan) => "{id} names the plan {plan}, which isn't in the grant"
+      :plan_on_other_line(id, plan) => "{id} names the plan {plan}, which is on another line"
+      :plan_in_other_currency(id, plan) =>
+        "{id} names the plan {plan}, which is in another currency"
       :rate_for_euros => "a budget has a rate for EUR, but rates say what one euro buys"
       :no_rate(id, currency) => "{id} needs a rate for {currency}, and no approved budget has one"
       :same_currency(id) => "{id} sells and buys the same currency"

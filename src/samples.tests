@@ -1,8 +1,8 @@
 // Short ways to write the parts of a grant in tests.
 import time { Date }
 import ./budgets { Budget, Id, Line }
-import ./grants { Amount, Conversion, Expense, Grant, Installment, Payout }
-import ./limits { Limits }
+import ./grants { Amount, Conversion, Expense, Grant, Installment, Payout, Plan }
+import ./limits { Limit, Limits }
 import ./money { Money }
 
 // A day of 2026, where 1 is the first of January.
@@ -40,10 +40,44 @@ pub fn spend(edit grant: Grant, id: Id, on: Int, line: Id, spent: Str) {
   grant.expenses.push(Expense { id, date: day(on), line, amount: amount(spent) })
 }
 
+pub fn plan(edit grant: Grant, id: Id, due: Int, line: Id, expected: Str) {
+  grant.plans.push(Plan { id, date: day(due), line, amount: amount(expected) })
+}
+
+// Records an expense toward a plan, on that plan's line.
+pub fn pay(edit grant: Grant, id: Id, on: Int, toward: Id, spent: Str) {
+  line = grant.plans.first_where(known => known.id == toward)?.line else panic("no plan {toward}")
+  grant.expenses.push(Expense { id, date: day(on), line, amount: amount(spent), plan: toward })
+}
+
 // Lines field and staff of 1,000 euros each, with all 2,000 received on the first day.
 pub fn field_grant() -> Grant {
   var paid = grant()
   paid.budgets[0].lines = [Line { id: "field", amount: 1000 }, Line { id: "staff", amount: 1000 }]
   receive(edit paid, "i1", 1, 2000)
   paid
+}
+
+// Shillings came dear, and more are planned on field than are left. Kit has no plan.
+pub fn planned_grant() -> Grant {
+  budget = Budget {
+    approved: day(1),
+    rates: Map.of_pairs([("USD", 1.25), ("KES", 100)]),
+    lines: [
+      Line { id: "field", amount: 1000 },
+      Line { id: "staff", amount: 1500 },
+      Line { id: "kit", amount: 500 },
+    ],
+  }
+
+  limits = Limits { into_line: Limit { percent: 10 } }
+  var planned = Grant { name: "Maps", budgets: [budget], limits }
+  receive(edit planned, "i1", 1, 2000)
+  convert(edit planned, "c1", 15, "EUR 1000", "USD 1250")
+  convert(edit planned, "c2", 32, "USD 750", "KES 50000")
+  plan(edit planned, "p1", 60, "field", "KES 60000")   // 1 March
+  plan(edit planned, "p2", 121, "field", "KES 40000")  // 1 May
+  plan(edit planned, "p3", 152, "staff", "EUR 1400")   // 1 June
+  pay(edit planned, "e1", 41, "p1", "KES 30000")
+  planned
 }
