@@ -43,6 +43,7 @@ pub type Conversion = grants.Conversion
 pub type Expense = grants.Expense
 pub type Amount = grants.Amount
 pub type Plan = grants.Plan
+pub type Quote = grants.Quote
 pub type Report = grants.Report
 
 // What they get back.

@@ -1,7 +1,7 @@
 // Small grants for generated tests, built from plain values that a model can read too.
 import random
 import ./budgets { Budget, Id, Line }
-import ./grants { Conversion, Expense, Grant, Installment, Report }
+import ./grants { Conversion, Expense, Grant, Installment, Plan, Quote, Report }
 import ./ledger { Account }
 import ./limits { Limit, Limits, LineLimits, Percent }
 import ./money { Currency, Euros, Fraction, Money, euro }
@@ -108,6 +108,54 @@ pub fn grant_of(terms: Terms, events: [Event]) -> Grant {
   }
 
   for at, event in events { record(edit grant, "{at}", event.on, event.act) }
+  grant
+}
+
+// A plan. `pays` is what each expense toward it spent, and on which day.
+pub data Intent { due: Day, head: Head, kind: Kind, coins: Coins, pays: Pays, closed: Day? }
+pub type Pays = List<(Day, Coins)> where it.size <= 2
+pub type Intents = List<Intent> where it.size <= 8
+
+// A quote. One for dollars always sells euros.
+pub data Bid { is_in_dollars: Bool, cents: Coins, coins: Coins }
+
+// What's expected, with a quote for each foreign Kind, or none.
+pub data Outlook { intents: Intents, bids: [Bid?; 3] }
+
+pub fn Outlook.quote_for(self, kind: Kind) -> Act? {
+  bid = try @bids[try foreign.find(kind)]
+  :convert(if bid.is_in_dollars and kind != :usd { :usd } else { :eur }, bid.cents, kind, bid.coins)
+}
+
+// The events, and then the expenses toward the plans.
+pub fn Outlook.after(self, events: [Event]) -> List<Event> {
+  events + @intents.flat_map(intent => intent.pays.map(((on, coins)) => {
+    Event { on, act: :spend(intent.head, intent.kind, coins) }
+  }))
+}
+
+// The grant of `outlook.after(events)`, with its plans and quotes. A plan's id is p and its
+// position.
+pub fn planned_grant_of(terms: Terms, events: [Event], outlook: Outlook) -> Grant {
+  var grant = grant_of(terms, events), next = events.size
+  for at, intent in outlook.intents {
+    (id, line, currency) = ("p{at}", intent.head.name, intent.kind.code)
+    amount = Money { currency, units: intent.coins }
+    closed = intent.closed.map(on => day(on))
+    grant.plans.push(Plan { id, date: day(intent.due), line, amount, closed })
+    for (on, units) in intent.pays {
+      paid = Money { currency, units }
+      grant.expenses.push(Expense { id: "{next}", date: day(on), line, amount: paid, plan: id })
+      next += 1
+    }
+  }
+
+  for kind in foreign {
+    some(:convert(from, cents, _, coins)) = outlook.quote_for(kind) else continue
+    sold = Money { currency: from.code, units: cents }
+    grant.quotes.push(Quote { sold, bought: Money { currency: kind.code, units: coins } })
+  }
+
   grant
 }
 

@@ -6,7 +6,7 @@ import scan
 import time { Date }
 import ./budgets { Budget, Id }
 import ./limits { Limits }
-import ./money { Euros, Money, euro }
+import ./money { Currency, Euros, Money, dollar, euro }
 import ./problems { Problem }
 
 pub data Grant {
@@ -18,6 +18,7 @@ pub data Grant {
   expenses: List<Expense> = [],
   reports: List<Report> = [],
   plans: List<Plan> = [],
+  quotes: List<Quote> = [],
 }
 
 pub Grant is Json
@@ -35,6 +36,9 @@ pub data Expense { id: Id, date: Date, line: Id, amount: Amount, plan: Id? = non
 
 // Spending that's expected, and is due on `date`. Once it's closed, no more of it is.
 pub data Plan { id: Id, date: Date, line: Id, amount: Amount, closed: Date? = none }
+
+// The rate that's expected for buying a currency, with euros or dollars.
+pub data Quote { sold: Amount, bought: Amount }
 
 // A report that was sent to the donor, on the days since the one before it. `lines` has the euros
 // that it gave for that period. If it's none, they're taken to have been at the budgeted rates.
@@ -78,7 +82,7 @@ fn check_decimals(euros: json.Node) {
 }
 
 // The grant without anything that's dated after this day. A budget approved later is still a draft,
-// and every plan is kept, though one that was closed later isn't closed yet.
+// and every plan and quote is kept, though a plan that was closed later isn't closed yet.
 pub fn Grant.as_of(take self, day: Date) -> Grant {
   spec whole = old self
 
@@ -95,6 +99,7 @@ pub fn Grant.as_of(take self, day: Date) -> Grant {
     )
   }
 
+  claim result.quotes == whole.quotes
   claim result.plans.size == whole.plans.size and every at, plan in whole.plans {
     is_closed = plan.closed is some(date) and date <= day
     result.plans[at] == if is_closed { plan } else { Plan { ..plan, closed: none } }
@@ -163,6 +168,7 @@ pub fn Grant.check(self) fails Problem {
 
   check_reports(@reports, lines)
   check_plans(@plans, @expenses, lines)
+  check_quotes(@quotes, @budgets)
   if @magnitude() > Int.max_value() { fail Problem.too_large }
 }
 
@@ -195,6 +201,25 @@ fn check_plans(plans: [Plan], expenses: [Expense], lines: Set<Id>) {
     if plan.amount.currency != expense.amount.currency {
       fail Problem.plan_in_other_currency(expense.id, id)
     }
+  }
+}
+
+fn check_quotes(quotes: [Quote], versions: [Budget]) {
+  var quoted = Set<Currency>()
+  for quote in quotes {
+    Quote { sold, bought } = quote
+    currency = bought.currency
+    if not [euro, dollar].has(sold.currency) or currency == euro or currency == sold.currency {
+      fail Problem.misdirected_quote(sold, bought)
+    }
+
+    // A misspelled currency would otherwise be a quote that's never used.
+    if currency != dollar and not versions.any(budget => budget.rates.has(currency)) {
+      fail Problem.unbudgeted_quote(sold, bought)
+    }
+
+    if quoted.has(currency) { fail Problem.repeated_quote(sold, bought) }
+    quoted.add(currency)
   }
 }
 

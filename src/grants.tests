@@ -1,5 +1,5 @@
 import ./generated { Event, Terms, grant_of, is_possible }
-import ./samples { convert, day, plan, planned_grant, receive, spend }
+import ./samples { convert, day, plan, planned_grant, quote, receive, spend }
 
 const digits = ascii_set("0123456789")
 
@@ -15,7 +15,8 @@ const file = `
     "limits": {"into_line": {"percent": 10}, "lines": {"staff": {"into_line": {"amount": 0}}}},
     "plans": [
       {"id": "p1", "date": "2026-03-01", "line": "staff", "amount": "KES 90", "closed": "2026-04-01"}
-    ]
+    ],
+    "quotes": [{"sold": "USD 1", "bought": "KES 130"}]
   }
   `
 
@@ -108,6 +109,44 @@ test "a plan that has no rate, or is huge, is no mistake in the grant" {
   var grant = planned_grant()
   plan(edit grant, "p4", 200, "kit", each("UGX 400000", "EUR 92233720368547758.07"))
   expect mistake_in(grant) == "none"
+}
+
+test "quotes are read from JSON, and kept as of any day" {
+  quotes = [Quote { sold: samples.amount("USD 1"), bought: samples.amount("KES 130") }]
+  expect Grant.from_json(file).quotes == quotes
+  expect Grant.from_json(file).as_of(day(1)).quotes == quotes
+  expect refusal("KES 130", "KES 0") == "quotes[0].bought, line 13: must be above zero"
+}
+
+test "a quote sells euros or dollars, for another currency than euros" {
+  currencies: List<Text> = ["EUR", "USD", "KES"]
+  (sold, bought) = (each(currencies), each(currencies))
+  var grant = planned_grant()
+  quote(edit grant, "{sold} 1", "{bought} 2")
+  if "{sold} {bought}" is "EUR USD" | "EUR KES" | "USD KES" {
+    expect mistake_in(grant) == "none"
+  } else {
+    rule = "must sell EUR or USD, and buy neither EUR nor what it sells"
+    expect mistake_in(grant) == "the quote of {sold} 1.00 for {bought} 2.00 {rule}"
+  }
+}
+
+test "a quote is for dollars, or a currency that a budget or a draft has a rate for" {
+  var grant = planned_grant()
+  _ = grant.budgets[0].rates.swap_remove("USD")
+  quote(edit grant, "EUR 1", "USD 1")
+  quote(edit grant, "USD 1", "TZS 2600")
+  expect mistake_in(grant)
+    == "the quote of USD 1.00 for TZS 2600.00 buys TZS, which no budget or draft has a rate for"
+  grant.budgets.push(Budget { rates: Map.of_pairs([("TZS", 3000)]), lines: [] })
+  expect mistake_in(grant) == "none"
+}
+
+test "a currency has one quote at most, whatever each sells" {
+  var grant = planned_grant()
+  quote(edit grant, "USD 1", "KES 130")
+  quote(edit grant, "EUR 1", "KES 140")
+  expect mistake_in(grant) == "the quote of EUR 1.00 for KES 140.00 is the second for KES"
 }
 
 test "as of a day, a grant has every plan, and no closing that came later" {

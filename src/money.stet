@@ -9,6 +9,7 @@ pub type Cost = Euros where it >= 0, "can't be negative"
 pub type Currency = Text where is_code(it), "must be three capital letters, such as KES"
 
 pub const euro: Currency = "EUR"
+pub const dollar: Currency = "USD"
 
 fn is_code(text: Str) -> Bool {
   text.size == 3 and text.bytes.all(letter => letter is 'A'..='Z')

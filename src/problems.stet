@@ -1,6 +1,6 @@
 // The reasons that a grant can't be settled.
 import time { Date }
-import ./money { Currency }
+import ./money { Currency, Money }
 
 pub type Problem =
   | unreadable(reason: Text)
@@ -11,6 +11,9 @@ pub type Problem =
   | unknown_plan(id: Text, plan: Text)
   | plan_on_other_line(id: Text, plan: Text)
   | plan_in_other_currency(id: Text, plan: Text)
+  | misdirected_quote(sold: Money, bought: Money)
+  | unbudgeted_quote(sold: Money, bought: Money)
+  | repeated_quote(sold: Money, bought: Money)
   | rate_for_euros
   | no_rate(id: Text, currency: Currency)
   | same_currency(id: Text)
@@ -29,6 +32,11 @@ pub Problem is Shown {
       :plan_on_other_line(id, plan) => "{id} names the plan {plan}, which is on another line"
       :plan_in_other_currency(id, plan) =>
         "{id} names the plan {plan}, which is in another currency"
+      :misdirected_quote(sold, bought) =>
+        "{quote(sold, bought)} must sell EUR or USD, and buy neither EUR nor what it sells"
+      :unbudgeted_quote(sold, bought) =>
+        "{quote(sold, bought)} buys {bought.currency}, which no budget or draft has a rate for"
+      :repeated_quote(sold, bought) => "{quote(sold, bought)} is the second for {bought.currency}"
       :rate_for_euros => "a budget has a rate for EUR, but rates say what one euro buys"
       :no_rate(id, currency) => "{id} needs a rate for {currency}, and no approved budget has one"
       :same_currency(id) => "{id} sells and buys the same currency"
@@ -37,3 +45,6 @@ pub Problem is Shown {
     }
   }
 }
+
+// A quote has no id, so it's named by its amounts.
+fn quote(sold: Money, bought: Money) -> Text { "the quote of {sold} for {bought}" }

@@ -1,7 +1,7 @@
 // Short ways to write the parts of a grant in tests.
 import time { Date }
 import ./budgets { Budget, Id, Line }
-import ./grants { Amount, Conversion, Expense, Grant, Installment, Payout, Plan }
+import ./grants { Amount, Conversion, Expense, Grant, Installment, Payout, Plan, Quote }
 import ./limits { Limit, Limits }
 import ./money { Money }
 
@@ -48,6 +48,10 @@ pub fn plan(edit grant: Grant, id: Id, due: Int, line: Id, expected: Str) {
 pub fn pay(edit grant: Grant, id: Id, on: Int, toward: Id, spent: Str) {
   line = grant.plans.first_where(known => known.id == toward)?.line else panic("no plan {toward}")
   grant.expenses.push(Expense { id, date: day(on), line, amount: amount(spent), plan: toward })
+}
+
+pub fn quote(edit grant: Grant, sold: Str, bought: Str) {
+  grant.quotes.push(Quote { sold: amount(sold), bought: amount(bought) })
 }
 
 // Lines field and staff of 1,000 euros each, with all 2,000 received on the first day.

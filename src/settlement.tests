@@ -1,5 +1,6 @@
 import ./budgets { Line }
 import ./consent { Transfer }
+import ./generated { Day, Event, Outlook, Swap, Terms, grant_of, planned_grant_of, with_swaps }
 import ./limits { Limit }
 import ./samples { convert, day, receive, spend }
 
@@ -258,4 +259,23 @@ test "each expense's budgeted value is rounded by itself" {
   for number in 1..=10 { spend(edit grant, "e{number}", 3, "staff", "UGX 20") }
   staff = settle(grant).lines[0]
   expect staff.spending.at_budget_rates == 0.10 and staff.exchange.to_return == 0.05
+}
+
+// The settlement as it stood on a day, or as it stands, in JSON. Otherwise, why there's none.
+fn answer_on(grant: Grant, on: Day?) -> Text {
+  dated = if on is some(number) { grant.as_of(day(number)) } else { grant }
+  json.encode(settle(dated)) catch problem { "{problem}" }
+}
+
+// A settlement also holds all that `expenses` and `trace` answer.
+test "plans and quotes never change a settlement" (
+  terms: Terms,
+  drawn: List<Event>,
+  swaps: List<Swap>,
+  outlook: Outlook,
+  on: Day?,
+) {
+  events = with_swaps(drawn, swaps)
+  expect answer_on(planned_grant_of(terms, events, outlook), on)
+    == answer_on(grant_of(terms, outlook.after(events)), on)
 }
