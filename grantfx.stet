@@ -5,6 +5,7 @@ pub module
 import ./src/budgets
 import ./src/consent
 import ./src/exchange
+import ./src/forecasting
 import ./src/grants
 import ./src/ledger
 import ./src/limits
@@ -12,11 +13,16 @@ import ./src/money
 import ./src/problems
 import ./src/restatement
 import ./src/settlement
+import ./src/shortfalls
 import ./src/spending
 import ./src/tracing
 
 // Fails if the grant's records can't be settled. Its claims are in src/settlement.stet.
 pub fn settle(grant: Grant) -> Settlement fails Problem { settlement.settle(grant) }
+
+// The settlement to expect once the open plans are carried out. It also fails if only that lacks a
+// rate or is too large. Its claims are in src/forecasting.stet.
+pub fn forecast(grant: Grant) -> Forecast fails Problem { forecasting.forecast(grant) }
 
 pub type Problem = problems.Problem
 
@@ -66,3 +72,10 @@ pub type Payment = tracing.Payment
 pub type Source = tracing.Source
 pub type BorrowedRate = tracing.BorrowedRate
 pub type Advance = tracing.Advance
+
+// What they can expect.
+pub type Forecast = forecasting.Forecast
+pub type ForecastLine = forecasting.ForecastLine
+pub type OpenPlan = forecasting.OpenPlan
+pub type PlannedConversion = shortfalls.PlannedConversion
+pub type RateSource = shortfalls.RateSource

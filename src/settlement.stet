@@ -217,7 +217,7 @@ pub fn settle(grant: Grant) -> Settlement {
 // An expense or a conversion, and then each conversion behind it. It's none if there's no such id.
 pub fn Settlement.trace(self, id: Str) -> List<Payment>? { tracing.follow(@payments, id) }
 
-fn settled_lines(ids: Set<Id>, expenses: [CostedExpense]) -> List<SettledLine> {
+internal fn settled_lines(ids: Set<Id>, expenses: [CostedExpense]) -> List<SettledLine> {
   claim result.map(settled => settled.line) == ids.keys()
   claim rules.add_up(result, expenses)
 
