@@ -2,6 +2,7 @@
 // imports.
 pub module
 
+import ./src/asking
 import ./src/budgets
 import ./src/consent
 import ./src/exchange
@@ -76,6 +77,8 @@ pub type Advance = tracing.Advance
 // What they can expect.
 pub type Forecast = forecasting.Forecast
 pub type ForecastLine = forecasting.ForecastLine
+pub type Ask = asking.Ask
+pub type Deadline = asking.Deadline
 pub type OpenPlan = forecasting.OpenPlan
 pub type PlannedConversion = shortfalls.PlannedConversion
 pub type RateSource = shortfalls.RateSource

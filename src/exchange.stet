@@ -33,6 +33,16 @@ pub fn net(differences: [Difference]) -> Outcome {
   }
 }
 
+// Differences that `net` would give this outcome for.
+internal fn Outcome.differences(self) -> List<Difference> {
+  settled = Difference { gain: @to_return - @to_absorb, is_provisional: false }
+  if @is_provisional {
+    [settled, Difference { gain: @unsettled, is_provisional: true }]
+  } else {
+    [settled]
+  }
+}
+
 pub spec fn is_sum_of(whole: Outcome, outcomes: [Outcome]) -> Bool {
   whole.to_return.units == outcomes.sum(outcome => outcome.to_return.units)
     and whole.to_absorb.units == outcomes.sum(outcome => outcome.to_absorb.units)

@@ -1,6 +1,7 @@
 // Forecasts a grant's settlement, by settling it as if its open plans had been carried out.
 import json { Json }
 import time { Date }
+import ./asking { Ask, Step }
 import ./budgets { Id }
 import ./consent { Review }
 import ./grants { Amount, Conversion, Expense, Grant, Plan }
@@ -27,6 +28,7 @@ pub data ForecastLine {
   cost_so_far: Cost,  // of its expenses, once the forecast's conversions have repaid the advances
   planned_cost: Cost,
   expected_gain: Euros,  // on both of those, and negative for a loss
+  ask: Ask?,             // none if neither the forecast nor today's settlement flags it
 }
 
 pub data OpenPlan { id: Id, date: Date, line: Id, open: Amount, cost: Cost }
@@ -48,9 +50,11 @@ pub fn forecast(grant: Grant) -> Forecast {
   // Nothing is dated after the plans' expenses, so they come last.
   planned = settled.expenses[grant.expenses.size..]
   so_far = settlement.settled_lines(grant.line_ids(), settled.expenses[..grant.expenses.size])
+  steps = List.filled_by(open.size, at => Step { due: open[at].date, expense: planned[at] })
+  asks = asking.when(today.consent, settled.consent, so_far, steps, grant.limits)
   Forecast {
     name: grant.name,
-    lines: List.filled_by(so_far.size, at => line_of(so_far[at], settled.lines[at])),
+    lines: List.filled_by(so_far.size, at => line_of(so_far[at], settled.lines[at], asks[at])),
     budget_approved: settled.budget_approved,
     consent: Review { ..settled.consent, is_provisional: true },
     plans: List.filled_by(open.size, at => open_plan(open[at], planned[at].cost)),
@@ -93,12 +97,13 @@ fn unused_id(take wanted: Id, taken: Set<Id>) -> Id {
   wanted
 }
 
-fn line_of(so_far: SettledLine, whole: SettledLine) -> ForecastLine {
+fn line_of(so_far: SettledLine, whole: SettledLine, ask: Ask?) -> ForecastLine {
   ForecastLine {
     line: whole.line,
     cost_so_far: so_far.spending.cost,
     planned_cost: whole.spending.cost - so_far.spending.cost,
     expected_gain: whole.spending.at_budget_rates - whole.spending.cost,
+    ask,
   }
 }
 

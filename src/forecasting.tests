@@ -1,3 +1,4 @@
+import ./asking { Deadline }
 import ./budgets { Budget }
 import ./consent { Transfer }
 import ./samples { amount, convert, day, pay, plan, planned_grant, quote, spend }
@@ -17,6 +18,10 @@ fn field(ahead: Forecast) -> (Euros, Euros, Euros, Euros) {
   line = ahead.lines[0]
   (line.cost_so_far, line.planned_cost, line.expected_gain, ahead.consent.verdicts[0].overrun)
 }
+
+const before_p2 = Ask.before(Deadline { plan: "p2", date: day(121) })
+
+fn asks(ahead: Forecast) -> List<Ask?> { ahead.lines.map(line => line.ask) }
 
 fn to_field(from: Id, euros: Cost) -> Transfer {
   Transfer { from, to: "field", amount: euros, needs_consent: true }
@@ -47,6 +52,7 @@ test "a line is flagged before its money is spent" {
   expect plan_costs(ahead) == ["p1 360.00", "p2 480.00", "p3 1400.00"]
   expect field(ahead) == (360, 840, -200, 200)
   expect flagged(ahead.consent) == ["field"]
+  expect asks(ahead) == [before_p2, none, none]
   expect ahead.consent.transfers == [to_field("kit", 200)]
   expect ahead.euros_left == -600
 }
@@ -66,6 +72,7 @@ test "once a forecast is carried out, its figures are final and nothing is open"
   after = forecast(grant)
   expect after.plans == [] and after.conversions == []
   expect after.is_provisional and after.consent == ahead.consent
+  expect asks(after) == [Ask.now, none, none]
 }
 
 test "a quote for dollars reaches the shillings that they buy" {
@@ -104,6 +111,7 @@ test "a plan that's overpaid with an advance isn't open, and the advance is repa
   expect plan_costs(ahead) == ["p2 480.00", "p3 1400.00"]
   expect to_buy(ahead) == ["USD 825.00 for KES 55000.00", "EUR 260.00 for USD 325.00"]
   expect field(ahead) == (780, 480, -210, 260)
+  expect asks(ahead) == [before_p2, none, none]
   expect forecast(grant.as_of(day(59))) == forecast(planned_grant())
 }
 
@@ -126,6 +134,7 @@ test "repaying an advance can flag a line, with no plan" {
   ahead = forecast(grant)
   expect to_buy(ahead) == ["USD 675.00 for KES 45000.00", "EUR 140.00 for USD 175.00"]
   expect field(ahead) == (1140, 0, -190, 140)
+  expect asks(ahead) == [Ask.now, none, none]
   expect ahead.consent.transfers == [to_field("staff", 140)] and ahead.euros_left == 860
 }
 
@@ -141,6 +150,7 @@ test "with no conversion yet, the last approved rate is used" {
   ahead = forecast(grant)
   expect to_buy(ahead) == ["EUR 1250.00 for KES 100000.00"]
   expect field(ahead) == (375, 875, -75, 250)
+  expect asks(ahead) == [before_p2, none, none]
 }
 
 test "an open plan needs an approved rate, even with a quote, and a closed one doesn't" {

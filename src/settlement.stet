@@ -55,6 +55,28 @@ fn SettledLine.gain_held_back(self) -> Cost {
   max(@exchange.to_return, @spending.at_budget_rates - @spending.cost)
 }
 
+internal fn SettledLine.position(self, approved: Cost?) -> Position {
+  Position {
+    line: @line,
+    approved,
+    spent: @spending.cost,
+    gain_held_back: @gain_held_back(),
+    is_provisional: @spending.is_provisional,
+  }
+}
+
+// Counts one more expense, without going over the others again.
+internal fn SettledLine.add(edit self, expense: CostedExpense) {
+  @spending.at_budget_rates += expense.at_budget_rates
+  @spending.cost += expense.cost
+  if expense.is_provisional {
+    @spending.provisional += expense.cost
+    @spending.is_provisional = true
+  }
+
+  @exchange = exchange.net(@exchange.differences() + [expense.difference()])
+}
+
 // Fails with a Problem if the grant's records can't be settled.
 pub fn settle(grant: Grant) -> Settlement {
   // In each of the grant's currencies, receipts equal spending, onward conversions and balance.
@@ -248,13 +270,7 @@ fn positions(budget: Budget, lines: [SettledLine]) -> List<Position> {
   }
 
   approved = Map.of(budget.lines, line => (line.id, line.amount))
-  lines.map(settled => Position {
-    line: settled.line,
-    approved: approved.get(settled.line),
-    spent: settled.spending.cost,
-    gain_held_back: settled.gain_held_back(),
-    is_provisional: settled.spending.is_provisional,
-  })
+  lines.map(settled => settled.position(approved.get(settled.line)))
 }
 
 // Tests the limits again as if the budgeted rates had been obtained, to see what the real ones
