@@ -34,12 +34,19 @@
     {"id": "e1", "date": "2026-02-02", "line": "equipment", "amount": "EUR 4800"},
     {"id": "e2", "date": "2026-02-27", "line": "mappers", "amount": "KES 1260000"},
     {"id": "e3", "date": "2026-03-12", "line": "travel", "amount": "UGX 20000000"},
-    {"id": "e4", "date": "2026-05-08", "line": "travel", "amount": "UGX 21800000"},
-    {"id": "e5", "date": "2026-05-29", "line": "mappers", "amount": "KES 1120000"},
-    {"id": "e6", "date": "2026-07-03", "line": "training", "amount": "KES 420000"}
+    {"id": "e4", "date": "2026-05-08", "line": "travel", "amount": "UGX 21800000", "plan": "p1"},
+    {"id": "e5", "date": "2026-05-29", "line": "mappers", "amount": "KES 1120000", "plan": "p2"},
+    {"id": "e6", "date": "2026-07-03", "line": "training", "amount": "KES 420000", "plan": "p3"}
   ],
   "reports": [
     {"id": "Q1", "through": "2026-03-31", "lines": {"mappers": 9000, "travel": 5000, "equipment": 4800}},
     {"id": "Q2", "through": "2026-06-30"}
-  ]
+  ],
+  "plans": [
+    {"id": "p1", "date": "2026-05-08", "line": "travel", "amount": "UGX 22000000", "closed": "2026-05-11"},
+    {"id": "p2", "date": "2026-05-29", "line": "mappers", "amount": "KES 1400000"},
+    {"id": "p3", "date": "2026-07-03", "line": "training", "amount": "KES 980000"},
+    {"id": "p4", "date": "2026-08-14", "line": "equipment", "amount": "EUR 6000"}
+  ],
+  "quotes": [{"sold": "USD 1", "bought": "KES 130"}]
 }

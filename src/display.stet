@@ -1,8 +1,9 @@
-// A settlement as plain text, for trustees to read.
+// A settlement or a forecast as plain text, for trustees to read.
 import printf
 import unicode { Align }
-import ./consent { Reason, Verdict }
+import ./consent { Reason, Review, Verdict }
 import ./exchange { Outcome }
+import ./forecasting { Forecast }
 import ./money { Cost, Euros, Money, euro }
 import ./restatement { Figures }
 import ./settlement { Settlement }
@@ -13,7 +14,7 @@ pub fn summary(settled: Settlement) -> Text {
   sections = [
     printf.replace_control_chars(settled.name) + "\nAmounts are in euros unless marked.\n",
     consent_section(settled),
-    transfers_section(settled),
+    transfers_section(settled.consent),
     exchange_section(settled),
     reports_section(settled),
     accounts_section(settled),
@@ -72,8 +73,7 @@ fn explain(reason: Reason, verdict: Verdict) -> Text {
   }
 }
 
-fn transfers_section(settled: Settlement) -> Text {
-  review = settled.consent
+fn transfers_section(review: Review) -> Text {
   if review.overrun == 0 { return "" }
 
   var rows: List<List<Text>> = [["From", "To", "Amount", "Approval"]]
@@ -232,6 +232,100 @@ fn payment_section(payment: Payment) -> Text {
   }
 
   section("{printf.replace_control_chars(payment.id)} {action} on {payment.date}", rows, 2, 2)
+}
+
+pub fn forecast(ahead: Forecast) -> Text {
+  sections = [
+    printf.replace_control_chars(ahead.name)
+      + "\nA forecast: all figures are estimates. Amounts are in euros unless marked.\n",
+    expected_section(ahead),
+    asks_section(ahead),
+    transfers_section(ahead.consent),
+    plans_section(ahead),
+    conversions_section(ahead),
+    "Euros left afterward: {euros(ahead.euros_left)}\n",
+  ]
+
+  sections.filter(text => not text.is_empty()).join("\n")
+}
+
+fn expected_section(ahead: Forecast) -> Text {
+  var rows: List<List<Text>> = [
+    [
+      "Line", "Approved", "Cost so far", "Planned", "Gain or loss", "Gain held back", "Over",
+      "Limit",
+      "Consent",
+    ],
+  ]
+  review = ahead.consent
+  for at, line in ahead.lines {
+    verdict = review.verdicts[at]
+    rows.push([
+      line.line,
+      optional_euros(verdict.approved),
+      euros(line.cost_so_far),
+      euros(line.planned_cost),
+      euros(line.expected_gain),
+      euros(verdict.gain_held_back),
+      euros(verdict.overrun),
+      optional_euros(verdict.may_receive),
+      answer(verdict, false),
+    ])
+  }
+
+  // Gains and losses have no total, since one line's loss doesn't offset another's gain.
+  rows.push([
+    "Total",
+    euros(review.verdicts.sum(verdict => verdict.approved else 0)),
+    euros(ahead.lines.sum(line => line.cost_so_far)),
+    euros(ahead.lines.sum(line => line.planned_cost)),
+    "",
+    euros(review.verdicts.sum(verdict => verdict.gain_held_back)),
+    euros(review.overrun),
+    optional_euros(review.may_move),
+  ])
+  section("Expected against the budget approved on {ahead.budget_approved}", rows, 1, 7)
+}
+
+fn asks_section(ahead: Forecast) -> Text {
+  var rows: List<List<Text>> = [["Line", "Ask"]]
+  for at, line in ahead.lines {
+    when: Text = match (line.ask else continue) {
+      :now if ahead.consent.verdicts[at].needs_consent() => "now"
+      :now => "now, since today's settlement flags it"
+      :before(deadline) => "before {deadline.plan}, due {deadline.date}"
+    }
+
+    rows.push([line.line, when])
+  }
+
+  if rows.size == 1 { "" } else { section("When to ask the donor", rows, 2, 0) }
+}
+
+fn plans_section(ahead: Forecast) -> Text {
+  if ahead.plans.is_empty() { return "No plan is open.\n" }
+  var rows: List<List<Text>> = [["Plan", "Due", "Line", "Open", "Cost"]]
+  for plan in ahead.plans {
+    rows.push([plan.id, "{plan.date}", plan.line, with_currency(plan.open), euros(plan.cost)])
+  }
+
+  section("Open plans", rows, 3, 2)
+}
+
+fn conversions_section(ahead: Forecast) -> Text {
+  if ahead.conversions.is_empty() { return "There's no conversion to make.\n" }
+  var rows: List<List<Text>> = [["Sell", "Buy", "Rate from"]]
+  for conversion in ahead.conversions {
+    source: Text = match conversion.rate {
+      :quote => "the quote"
+      :conversion(id) => "conversion {id}"
+      :budgeted => "the budget"
+    }
+
+    rows.push([with_currency(conversion.sold), with_currency(conversion.bought), source])
+  }
+
+  section("Conversions to make", rows, 0, 2)
 }
 
 // A titled table, which begins with `words` columns of text and then has `numbers` of amounts.

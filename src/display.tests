@@ -1,6 +1,6 @@
 import ./generated { Coins, Event, Swap, Terms, buy_what_is_owed, grant_of, with_swaps }
 import ./grants { Grant }
-import ./samples { convert, receive, spend }
+import ./samples { convert, plan, planned_grant, quote, receive, spend }
 
 // Whether each of the summary's rows that begin this way is marked as provisional.
 fn marks(grant: Grant, start: Str) -> List<Bool> {
@@ -59,4 +59,28 @@ test "no amount that's shown as final changes when the missing conversions are m
   buy_what_is_owed(edit grant, before.accounts, cents)
   after = shown_as_final(settlement.settle(grant))
   expect shown_as_final(before).filter(row => not after.has(row)) == []
+}
+
+test "a forecast shows the amount over budget, and calls nothing to return or to absorb" {
+  var grant = planned_grant()
+  plan(edit grant, "p4", 182, "kit", "EUR 450")
+  shown = forecast(forecasting.forecast(grant))
+  expect shown.contains("OVER BUDGET: no line can cover 50.00 (provisional)")
+  expect not shown.lower_ascii().contains("return") and not shown.lower_ascii().contains("absorb")
+}
+
+test "a forecast with nothing to do says so, and is still an estimate" {
+  shown = forecast(forecasting.forecast(samples.grant()))
+  expect shown.contains("all figures are estimates") and not shown.contains("When to ask")
+  expect shown.contains("No plan is open.") and shown.contains("There's no conversion to make.")
+}
+
+test "a forecast says why to ask now about a line that it doesn't flag itself" {
+  var grant = Grant { ..planned_grant(), plans: [], conversions: [], expenses: [] }
+  convert(edit grant, "c1", 2, "EUR 600", "KES 30000")
+  spend(edit grant, "e1", 3, "field", "KES 90000")
+  expect forecast(forecasting.forecast(grant)).contains("field  now\n")
+  quote(edit grant, "EUR 1", "KES 200")
+  expect forecast(forecasting.forecast(grant))
+    .contains("field  now, since today's settlement flags it\n")
 }

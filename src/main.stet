@@ -1,25 +1,27 @@
-// grantfx: reads a grant's file, settles it with the library, and prints the result.
+// grantfx: reads a grant's file, settles or forecasts it with the library, and prints the result.
 import cli
 import io
 import json
 import system
 import time { Date }
 import ./display
+import ./forecasting
 import ./grants { Grant }
 import ./problems { Problem }
 import ./settlement
 
 // Settles a grant at the exchange rates that were really obtained.
 data Options {
-  as_of: Date?,   // leave out all that's dated after this day
+  as_of: Date?,   // leave out all that's dated after this day, but keep every plan
   is_json: Bool,  // print JSON, for another program
   command: Command,
 }
 
 type Command =
-  | settle(file: cli.File)           // show consent, transfers, gains, losses, reports and balances
-  | expenses(file: cli.File)         // list each expense's real cost
+  | settle(file: cli.File)  // show consent, transfers, gains, losses, reports and balances
+  | expenses(file: cli.File)  // list each expense's real cost
   | trace(file: cli.File, id: Text)  // follow an expense or a conversion back to the installments
+  | forecast(file: cli.File)  // show which lines the plans will need consent for, and when to ask
 
 data UnknownId { id: Text }
 
@@ -27,9 +29,13 @@ Options is cli.Cli {
   as_of as "--as-of DATE", is_json as "--json", command as "COMMAND"
 }
 
-fn read_settlement(file: cli.File, as_of: Date?) -> settlement.Settlement {
+fn read_grant(file: cli.File, as_of: Date?) -> Grant {
   grant = Grant.from_json(io.read_text(file.path()))
-  settlement.settle(if as_of is some(day) { grant.as_of(day) } else { grant })
+  if as_of is some(day) { grant.as_of(day) } else { grant }
+}
+
+fn read_settlement(file: cli.File, as_of: Date?) -> settlement.Settlement {
+  settlement.settle(read_grant(file, as_of))
 }
 
 fn output(options: Options) -> Text {
@@ -45,6 +51,10 @@ fn output(options: Options) -> Text {
     :trace(file, id) => {
       trail = read_settlement(file, options.as_of).trace(id) else fail UnknownId { id }
       if options.is_json { json.encode(trail) + "\n" } else { display.trail(trail) }
+    }
+    :forecast(file) => {
+      ahead = forecasting.forecast(read_grant(file, options.as_of))
+      if options.is_json { json.encode(ahead) + "\n" } else { display.forecast(ahead) }
     }
   }
 }

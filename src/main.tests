@@ -1,9 +1,11 @@
 // These tests run the real main on a simulated machine.
 import tasks
 import server/scenarios { CommandResult, run_command, start_command, write_file }
+import ./samples { plan, planned_grant, quote }
 
 const example: Str = embed "../examples/flood-maps.json"
 const example_summary: Str = embed "../examples/flood-maps.txt"
+const example_forecast: Str = embed "../examples/flood-maps-forecast.txt"
 
 fn with_example(scene: fn()) {
   scenarios.run(main, autostart: false, files: [("grant", example)], scene)
@@ -75,6 +77,70 @@ test "an expense is traced back to the installments" with scenarios {
   })
 }
 
+test "the example's forecast flags travel while its settlement doesn't yet" with scenarios {
+  with_example(() => {
+    expect not run_command("settle grant --as-of 2026-04-30").stdout.contains("NEEDED")
+    expect run_command("forecast grant --as-of 2026-04-30")
+      == CommandResult { stdout: example_forecast }
+  })
+}
+
+test "the forecast's JSON reads back as the library's, with every mark true" with scenarios {
+  with_example(() => {
+    write_file("grant", json.encode(planned_grant()))
+    printed = run_command("forecast grant --json").stdout
+    expect json.decode<forecasting.Forecast>(printed) == forecasting.forecast(planned_grant())
+    expect printed.contains(`"ask":{"before":{"plan":"p2","date":"2026-05-01"}}`)
+    expect printed.contains(`"bought":"KES 50000.00","rate":{"conversion":"c2"}`)
+    expect printed.ends_with(`"euros_left":-600.00,"is_provisional":true}` + "\n")
+    expect printed.count(`"is_provisional":true`) == printed.count("is_provisional")
+    expect not printed.contains("return") and not printed.contains("absorb")
+  })
+}
+
+// Expects each command to refuse this grant, in words that name the record.
+fn expect_refused(grant: Grant, record: Str) {
+  write_file("grant", json.encode(grant))
+  for command in ["settle grant", "expenses grant", "trace grant c2", "forecast grant"] {
+    result = run_command(command)
+    expect result.exit_code == 1 and result.stdout.is_empty() and result.stderr.contains(record)
+  }
+}
+
+test "every command refuses a mistake in the plans or quotes" with scenarios {
+  with_example(() => {
+    for id in ["p3", "p9"] {
+      var misplaced = planned_grant()
+      misplaced.expenses[0].plan = id
+      expect_refused(misplaced, "e1 names the plan {id}")
+    }
+
+    var reused = planned_grant(), misspelled = planned_grant(), doubled = planned_grant()
+    plan(edit reused, "c1", 182, "kit", "EUR 1")
+    expect_refused(reused, "the id c1")
+    quote(edit misspelled, "USD 1", "KSH 130")
+    expect_refused(misspelled, "the quote of USD 1.00 for KSH 130.00")
+    quote(edit doubled, "USD 1", "KES 130")
+    quote(edit doubled, "USD 1", "KES 131")
+    expect_refused(doubled, "the quote of USD 1.00 for KES 131.00")
+  })
+}
+
+test "only the forecast refuses a plan that has no rate" with scenarios {
+  with_example(() => {
+    var grant = planned_grant()
+    write_file("grant", json.encode(grant))
+    summary = run_command("settle grant").stdout
+    plan(edit grant, "p4", 182, "kit", "UGX 400000")
+    write_file("grant", json.encode(grant))
+    expect run_command("settle grant") == CommandResult { stdout: summary }
+    expect run_command("forecast grant") == CommandResult {
+      exit_code: 1,
+      stderr: "grantfx: p4 needs a rate for UGX, and no approved budget has one\n",
+    }
+  })
+}
+
 test "a bad grant exits with 1, and a bad file or option with 2" with scenarios {
   with_example(() => {
     expect run_command("settle grant --as-of 2025-01-01")
@@ -89,7 +155,7 @@ test "a bad grant exits with 1, and a bad file or option with 2" with scenarios 
 test "control characters in a name don't reach the terminal" with scenarios {
   with_example(() => {
     write_file("grant", example.replace("travel", `\u001b[2J`).replace("Flood", `\u001b[2J`))
-    result = run_command("settle grant")
+    result = run_command(each("settle grant", "forecast grant"))
     expect result.exit_code == 0 and not result.stdout.bytes.has(27)
   })
 }
@@ -101,7 +167,8 @@ test "a damaged file is settled or refused, with no panic" (position: u16, new_b
   if new_byte is some(byte) { input[index] = byte } else { input.truncate(index) }
   text = input.utf8() else return
   _ = tasks.isolated(limits: tasks.Limits { cpu: :total(1s), memory: 1 << 28 }, () => {
-    display.summary(settlement.settle(Grant.from_json(text))).size catch Problem(_) { 0 }
+    _ = display.summary(settlement.settle(Grant.from_json(text))).size catch Problem(_) { 0 }
+    display.forecast(forecasting.forecast(Grant.from_json(text))).size catch Problem(_) { 0 }
   })
 }
 
