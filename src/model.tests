@@ -13,9 +13,9 @@ import ./settlement { Settlement, settle }
 import ./spending { Spending }
 import ./tracing { BorrowedRate }
 
-type Shift = Int where 50 <= it <= 58  // Coins times 2 to this power still fit in an Int.
+pub type Shift = Int where 50 <= it <= 58  // Coins times 2 to this power still fit in an Int.
 
-fn nearest(numerator: Int, denominator: Int) -> Int {
+pub fn nearest(numerator: Int, denominator: Int) -> Int {
   (2 * numerator + denominator) / (2 * denominator)
 }
 
@@ -32,7 +32,7 @@ fn history(terms: Terms) -> List<Version> {
 fn last_approved(terms: Terms) -> Version { history(terms).last() else panic("one is approved") }
 
 // What these coins were budgeted to cost on a day, in cents.
-fn budgeted(terms: Terms, on: Day, kind: Kind, coins: Int) -> Int {
+pub fn budgeted(terms: Terms, on: Day, kind: Kind, coins: Int) -> Int {
   column = foreign.find(kind) else return coins
   var price = 0, first_day = 0
   for version in history(terms) {
@@ -48,7 +48,7 @@ fn budgeted(terms: Terms, on: Day, kind: Kind, coins: Int) -> Int {
 // A coin is the event that bought it, and how many of that event's coins are left with it.
 data Coin { event: Int, left: Int, of: Int, came_back: Bool = false }
 
-fn in_order(events: [Event]) -> List<Int> {
+pub fn in_order(events: [Event]) -> List<Int> {
   List
     .filled_by(events.size, at => at)
     .sorted_by(at => (events[at].on, events[at].act is :spend(_, _, _)))
