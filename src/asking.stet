@@ -23,6 +23,12 @@ pub fn when(
   steps: [Step],
   limits: Limits,
 ) -> List<Ask?> {
+  claim result.size == today.verdicts.size and every at, ask in result {
+    (ask is not none)
+        == (today.verdicts[at].needs_consent() or expected.verdicts[at].needs_consent())
+      and if today.verdicts[at].needs_consent() { ask is some(:now) }
+  }
+
   var asks: List<Ask?> =
     today.verdicts.map(verdict => if verdict.needs_consent() { Ask.now } else { none })
   var waiting = List
@@ -35,8 +41,25 @@ pub fn when(
   // A line that gives too much may stop doing so with a later plan, so no step can be skipped.
   var ask = Ask.now, taken = 0
   loop {
+    invariant asks.size == today.verdicts.size and every at, known in asks {
+      if today.verdicts[at].needs_consent() {
+        known is some(:now)
+      } else {
+        (known is not none or waiting.has(at)) == expected.verdicts[at].needs_consent()
+      }
+    }
+
+    invariant every at in waiting {
+      0 <= at < asks.size and not today.verdicts[at].needs_consent()
+    }
+
     verdicts = consent.review(positions, limits).verdicts
+    spec before = asks
     for at in waiting {
+      invariant asks.size == before.size and every other, known in asks {
+        known == before[other] or (known is not none and waiting.has(other))
+      }
+
       if verdicts[at].needs_consent() { asks[at] = ask }
     }
 

@@ -33,13 +33,15 @@ pub fn net(differences: [Difference]) -> Outcome {
   }
 }
 
-// Differences that `net` would give this outcome for.
-internal fn Outcome.differences(self) -> List<Difference> {
-  settled = Difference { gain: @to_return - @to_absorb, is_provisional: false }
-  if @is_provisional {
-    [settled, Difference { gain: @unsettled, is_provisional: true }]
+// Nets one more difference with those that this outcome is of.
+internal fn Outcome.add(edit self, difference: Difference) {
+  if difference.is_provisional {
+    @unsettled += difference.gain
+    @is_provisional = true
   } else {
-    [settled]
+    settled = @to_return - @to_absorb + difference.gain
+    @to_return = max(settled, 0)
+    @to_absorb = max(-settled, 0)
   }
 }
 

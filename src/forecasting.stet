@@ -7,7 +7,8 @@ import ./consent { Review }
 import ./grants { Amount, Conversion, Expense, Grant, Plan }
 import ./money { Cost, Euros }
 import ./plans
-import ./settlement { SettledLine, settle }
+import ./rules { record_of }
+import ./settlement { SettledLine, Settlement, settle }
 import ./shortfalls { PlannedConversion }
 
 pub data Forecast {
@@ -33,26 +34,119 @@ pub data ForecastLine {
 
 pub data OpenPlan { id: Id, date: Date, line: Id, open: Amount, cost: Cost }
 
+// Whether `done` is the grant with just these conversions and plans recorded, on this day.
+spec fn is_carried_out(
+  done: Grant,
+  grant: Grant,
+  conversions: [PlannedConversion],
+  open: [Plan],
+  day: Date,
+) -> Bool {
+  opaque
+  identical(done.budgets, grant.budgets)
+    and identical(done.limits, grant.limits)
+    and done.installments == grant.installments
+    and done.conversions.map(change => (change.date, change.sold, change.bought))
+      == grant.conversions.map(change => (change.date, change.sold, change.bought))
+        + conversions.map(change => (day, change.sold, change.bought))
+    and done.expenses.map(record_of)
+      == grant.expenses.map(record_of) + open.map(plan => (plan.id, day, plan.line, plan.amount))
+}
+
+// Whether no record and no approval is later than this day, or on it unless it's the calendar's
+// last.
+spec fn follows(day: Date, date: Date) -> Bool {
+  date < day or (date == day and day.plus_days(1) is none)
+}
+
+spec fn is_after_records(day: Date, grant: Grant) -> Bool {
+  (every installment in grant.installments { follows(day, installment.date) })
+    and (every conversion in grant.conversions { follows(day, conversion.date) })
+    and every expense in grant.expenses { follows(day, expense.date) }
+}
+
+// Whether the forecast has this settlement's costs, verdicts, transfers and euros left.
+spec fn shows(ahead: Forecast, settled: Settlement) -> Bool {
+  ahead.consent == Review { ..settled.consent, is_provisional: true }
+    and ahead.euros_left == settled.funds.held_in_euros
+    and ahead.budget_approved == settled.budget_approved
+    and ahead.lines.size == settled.lines.size
+    and every at, line in ahead.lines {
+      spent = settled.lines[at].spending
+      line.line == settled.lines[at].line
+        and line.cost_so_far.units + line.planned_cost.units == spent.cost.units
+        and line.expected_gain.units == spent.at_budget_rates.units - spent.cost.units
+    }
+}
+
+// Whether the forecast buys each shortfall and spends these open plans on this day, which makes the
+// grant `done`, and shows that one's settlement.
+spec fn is_forecast_by(
+  ahead: Forecast,
+  grant: Grant,
+  open: [Plan],
+  day: Date,
+  done: Grant,
+) -> Bool {
+  opaque
+  plans.are_open(open, grant.plans, grant.expenses)
+    and ahead.plans.map(plan => (plan.id, plan.date, plan.line, plan.open))
+      == open.map(plan => (plan.id, plan.date, plan.line, plan.amount))
+    and settle(grant) returns today
+    and is_after_records(day, grant)
+    and follows(day, today.budget_approved)
+    and shortfalls.cover(ahead.conversions, today.accounts, open)
+    and (every made in ahead.conversions { shortfalls.is_priced_rightly(made, grant, day) })
+    and is_carried_out(done, grant, ahead.conversions, open, day)
+    and settle(done) returns settled
+    and shows(ahead, settled)
+}
+
 // Fails with a Problem if the grant can't be settled, as it is or with its plans carried out.
 pub fn forecast(grant: Grant) -> Forecast {
+  // It's the settlement that we'd get by buying each shortfall and spending each open amount.
+  claim if succeeds {
+    any open: List<Plan> {
+      any day: Date {
+        any done: Grant { is_forecast_by(result, grant, open, day, done) }
+      }
+    }
+  }
+
+  // A line needs consent exactly when the grant's limits say so.
+  claim if succeeds { consent.is_flagged_rightly(result.consent, grant.limits) }
+
+  // No flagged line is left without a time to ask, and a forecast never puts off one that's due.
+  claim if succeeds {
+    settle(grant) returns today and every at, line in result.lines {
+      is_due = today.consent.verdicts[at].needs_consent()
+      (line.ask is not none) == (is_due or result.consent.verdicts[at].needs_consent())
+        and if is_due { line.ask is some(:now) }
+    }
+  }
+
+  claim if succeeds { result.is_provisional and result.consent.is_provisional }
+
   today = settle(grant)
   day = day_after(grant, today.budget_approved)
   open = plans.still_open(grant.plans, grant.expenses)
 
-  // Asking first blames a missing rate on the plan that needs it, and not on its conversion.
+  // Valuing the plans first blames a missing rate on a plan, and not on its conversion.
   for plan in open {
     _ = budgets.value_on(grant.budgets, plan.amount, day, plan.id)
   }
 
   conversions = shortfalls.buy(grant, today.accounts, open, day)
-  settled = settle(carried_out(grant, conversions, open, day))
+  done = carried_out(grant, conversions, open, day)
+  settled = settle(done)
 
   // Nothing is dated after the plans' expenses, so they come last.
   planned = settled.expenses[grant.expenses.size..]
   so_far = settlement.settled_lines(grant.line_ids(), settled.expenses[..grant.expenses.size])
   steps = List.filled_by(open.size, at => Step { due: open[at].date, expense: planned[at] })
   asks = asking.when(today.consent, settled.consent, so_far, steps, grant.limits)
-  Forecast {
+  spec whole = settled
+  ahead = Forecast {
     name: grant.name,
     lines: List.filled_by(so_far.size, at => line_of(so_far[at], settled.lines[at], asks[at])),
     budget_approved: settled.budget_approved,
@@ -62,19 +156,31 @@ pub fn forecast(grant: Grant) -> Forecast {
     euros_left: settled.funds.held_in_euros,
     is_provisional: true,
   }
+
+  prove shows(ahead, whole)
+  prove ahead.plans.map(plan => (plan.id, plan.date, plan.line, plan.open))
+    == open.map(plan => (plan.id, plan.date, plan.line, plan.amount))
+  prove is_forecast_by(ahead, grant, open, day, done)
+  ahead
 }
 
 // The day after every record and approval. None follows the calendar's last, so that one is reused.
 fn day_after(grant: Grant, last_approval: Date) -> Date {
-  var last = last_approval
-  for installment in grant.installments { last = max(last, installment.date) }
-  for conversion in grant.conversions { last = max(last, conversion.date) }
-  for expense in grant.expenses { last = max(last, expense.date) }
+  claim is_after_records(result, grant) and follows(result, last_approval)
+
+  dates = grant.installments.map(x => x.date)
+    + grant.conversions.map(x => x.date)
+    + grant.expenses.map(x => x.date)
+  last = max(last_approval, dates.max() else last_approval)
+  prove every date in dates { date <= last }
+  proof time.epoch_day_is_monotonic(last, last.plus_days(1) else last)
   last.plus_days(1) else last
 }
 
 // The grant with these conversions recorded, and with an expense in place of each open plan.
 fn carried_out(grant: Grant, conversions: [PlannedConversion], open: [Plan], date: Date) -> Grant {
+  claim is_carried_out(result, grant, conversions, open, date)
+
   taken = Set.of(grant.ids())
   made = conversions.map(conversion => Conversion {
     id: unused_id("buy {conversion.bought.currency}", taken),

@@ -137,11 +137,25 @@ internal fn Grant.ids(self) -> List<Id> {
     + @plans.map(x => x.id)
 }
 
+// Whether each conversion and quote is between two currencies, and no quote sells anything but
+// euros or dollars.
+pub spec fn has_usable_rates(grant: Grant) -> Bool {
+  (every conversion in grant.conversions { conversion.sold.currency != conversion.bought.currency })
+    and every quote in grant.quotes { is_usable(quote) }
+}
+
+spec fn is_usable(quote: Quote) -> Bool {
+  (quote.sold.currency == euro or quote.sold.currency == dollar)
+    and quote.bought.currency != quote.sold.currency
+}
+
 // Fails if the records contradict each other.
 pub fn Grant.check(self) fails Problem {
   claim if succeeds {
     every budget in @budgets { budget.lines.all_distinct(line => line.id) }
   }
+
+  claim if succeeds { has_usable_rates(self) }
 
   if budgets.last_approved(@budgets) is none { fail Problem.no_approved_budget }
   for budget in @budgets {
@@ -205,6 +219,10 @@ fn check_plans(plans: [Plan], expenses: [Expense], lines: Set<Id>) {
 }
 
 fn check_quotes(quotes: [Quote], versions: [Budget]) {
+  claim if succeeds {
+    every quote in quotes { is_usable(quote) }
+  }
+
   var quoted = Set<Currency>()
   for quote in quotes {
     Quote { sold, bought } = quote

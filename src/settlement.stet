@@ -67,6 +67,13 @@ internal fn SettledLine.position(self, approved: Cost?) -> Position {
 
 // Counts one more expense, without going over the others again.
 internal fn SettledLine.add(edit self, expense: CostedExpense) {
+  claim every own: List<CostedExpense> {
+    if spending.is_total_of(old @spending, own) and rules.is_outcome_of(old @exchange, own) {
+      spending.is_total_of(@spending, own + [expense])
+        and rules.is_outcome_of(@exchange, own + [expense])
+    }
+  }
+
   @spending.at_budget_rates += expense.at_budget_rates
   @spending.cost += expense.cost
   if expense.is_provisional {
@@ -74,7 +81,7 @@ internal fn SettledLine.add(edit self, expense: CostedExpense) {
     @spending.is_provisional = true
   }
 
-  @exchange = exchange.net(@exchange.differences() + [expense.difference()])
+  @exchange.add(expense.difference())
 }
 
 // Fails with a Problem if the grant's records can't be settled.
