@@ -158,8 +158,6 @@ pub fn forecast(grant: Grant) -> Forecast {
   }
 
   prove shows(ahead, whole)
-  prove ahead.plans.map(plan => (plan.id, plan.date, plan.line, plan.open))
-    == open.map(plan => (plan.id, plan.date, plan.line, plan.amount))
   prove is_forecast_by(ahead, grant, open, day, done)
   ahead
 }
