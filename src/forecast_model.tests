@@ -1,9 +1,12 @@
 // Compares forecasts with a slow model, which makes each record by hand and settles after each
 // plan.
+import random
 import ./asking { Ask, Deadline }
 import ./consent { Review }
 import ./forecasting { OpenPlan, forecast }
-import ./generated { Event, Head, Kind, Outlook, Swap, Terms, planned_grant_of, with_swaps }
+import ./generated {
+  Event, Head, Intent, Kind, Outlook, Swap, Terms, planned_grant_of, tangle, with_swaps,
+}
 import ./grants { Conversion, Expense, Grant }
 import ./model { Shift, budgeted, in_order, nearest }
 import ./money { Euros, Money, euro }
@@ -138,14 +141,8 @@ test "a forecast is the settlement that the model's records give" (
   expect again.plans == [] and again.conversions == [] and again.consent == ahead.consent
 }
 
-test "we're told to ask before the first plan whose payment would flag a line" (
-  terms: Terms,
-  drawn: List<Event>,
-  swaps: List<Swap>,
-  outlook: Outlook,
-) {
-  // With many expenses, most lines would be flagged before any plan.
-  events = with_swaps(drawn.first_items(each(2, 20)), swaps)
+// Expects each line's time to ask to be at the first settlement that flags it, as plans are paid.
+fn expect_asks(terms: Terms, events: [Event], outlook: Outlook) {
   var grant = planned_grant_of(terms, events, outlook)
   ahead = forecast(grant)
   today = settle(grant)
@@ -161,6 +158,34 @@ test "we're told to ask before the first plan whose payment would flag a line" (
     first = stages.first_where(((_, settled)) => flags(settled, head)).map(((ask, _)) => ask)
     is_flagged = flags(today, head) or flags(settle(grant), head)
     expect ahead.lines[Int(head)].ask == if is_flagged { first } else { none }
+  }
+}
+
+test "we're told to ask before the first plan whose payment would flag a line" (
+  terms: Terms,
+  drawn: List<Event>,
+  swaps: List<Swap>,
+  outlook: Outlook,
+) {
+  expect_asks(terms, with_swaps(drawn, swaps), outlook)
+}
+
+// Drawn plans seldom bring a line to its limit, so these are many, open and spread evenly.
+test "the right plan is named when many small ones pass a limit" (terms: Terms, seed: u32) {
+  var rng = random.new(seed)
+  for _ in 0..3 {
+    tight = Terms { ..terms, staff: rng.below(30), travel: rng.below(30), revisions: [] }
+    intents = List.filled_by(8, _ => Intent {
+      due: 1 + rng.below(6),
+      head: Head.all[rng.below(2)],
+      kind: Kind.all[rng.below(4)],
+      coins: 1 + rng.below(12),
+      pays: [],
+      closed: none,
+    })
+
+    events = with_swaps([], tangle(edit rng).first_items(rng.below(8)))
+    expect_asks(tight, events, Outlook { intents, bids: [none, none, none] })
   }
 }
 
