@@ -1,7 +1,12 @@
 # Notes
 
 ## Open questions for the owner
-None.
+1. **Should the forecast warn of a line that's flagged only partway through the plans?** Today it
+   doesn't, since the ticket asks for a time only where the forecast or today's settlement flags the
+   line. Say that no line may give anything. A plan puts `kit` 100 over, and `staff` has the most
+   room, so it gives. A later plan uses that room, and in the forecast `field` gives instead.
+   Nothing is said of `staff`, but once the first plan is paid `settle` flags it, and the forecast
+   then says "now". This only happens with a limit on what a line gives.
 
 ## Rules that must always hold
 1. **No money appears or vanishes.** Each currency's receipts equal its spending, onward
@@ -109,4 +114,5 @@ None.
   Otherwise, if the forecast flags it, the limits are tested at the forecast's costs with no plan,
   and then adding the open plans one by one. It's before the first plan with which the line is
   flagged, which may be another line's, or now if it takes none.
-- Every figure in a forecast is marked as an estimate, and none is called "to return" or "to absorb".
+- Every figure in a forecast is marked as an estimate, and none is called "to return" or
+  "to absorb".

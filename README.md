@@ -3,7 +3,8 @@
 A library, with a small command, that replaces a grant's budgeted exchange rates with the rates
 really obtained. It traces each expense back through the conversions that funded it, oldest first.
 Then it shows which budget lines need the donor's consent, which transfers would cover them, the
-gains to return and losses to absorb, and the earlier reports restated.
+gains to return and losses to absorb, and the earlier reports restated. Given the spending that's
+planned, it forecasts which lines will need consent, and when to ask.
 
 ## The command
 
@@ -12,14 +13,15 @@ gains to return and losses to absorb, and the earlier reports restated.
     tmp/main settle examples/flood-maps.json --as-of 2026-03-31
     tmp/main expenses examples/flood-maps.json
     tmp/main trace examples/flood-maps.json e6 --json
+    tmp/main forecast examples/flood-maps.json --as-of 2026-04-30
 
 The first prints [examples/flood-maps.txt](examples/flood-maps.txt). There "Gain held back" is a
 line's exchange gain that has to go back to the donor, or may yet. It counts against the line's
 approved amount, as spending does.
 
 Each command takes `--as-of` and `--json`. It exits with 0 whether or not consent is needed, with 1
-for a mistake in the grant or an unknown id, with 2 for a bad option or a file that can't be read,
-and with 3 if output was lost.
+for a mistake in the grant, an unknown id or a forecast that can't be made, with 2 for a bad option
+or a file that can't be read, and with 3 if output was lost.
 
 ## The library
 
@@ -43,7 +45,8 @@ if settled.consent.is_provisional or settled.exchange.is_provisional {
 ```
 
 `settled.trace(id)` follows one expense back, and `grant.as_of(day)` goes back in time.
-src/settlement.stet lists all that a `Settlement` holds.
+src/settlement.stet lists all that a `Settlement` holds. `grantfx.forecast(grant)` returns a
+`Forecast`, which src/forecasting.stet lists, or fails with a `Problem`.
 
 Check `is_provisional` before you pass a figure on as a fact. `consent` has one for its totals,
 transfers and amount over budget, and while it's true any verdict may yet change. So do `funds`,
@@ -52,9 +55,10 @@ spending. Each is true just when the summary marks that part. JSON that lacks on
 
 ## The grant's file
 
-[examples/flood-maps.json](examples/flood-maps.json) is a whole one. Conversions and expenses name
-their currency, as in `"KES 1300.50"` or `"EUR 4800"`. Every other amount is a bare number of euros.
-An amount has at most the decimals that ISO 4217 gives its currency, so `25.000` euros is refused.
+[examples/flood-maps.json](examples/flood-maps.json) is a whole one. Conversions, expenses, plans
+and quotes name their currency, as in `"KES 1300.50"` or `"EUR 4800"`. Every other amount is a bare
+number of euros. An amount has at most the decimals that ISO 4217 gives its currency, so `25.000`
+euros is refused.
 
 | Field | What it holds |
 |-|-|
@@ -63,11 +67,36 @@ An amount has at most the decimals that ISO 4217 gives its currency, so `25.000`
 | `limits` | What may move without asking: `into_line` and `out_of_line` for each line, and in `total`. Each is a `percent` (of the line, or of the whole budget), an `amount`, or both for the lower. One that's left out is no limit. `lines` gives a line limits of its own. |
 | `installments` | The euros that the donor paid. |
 | `conversions` | What was `sold` and `bought`. Give what left one account and what reached the other, so that fees are in the rate. |
-| `expenses` | What was spent, and on which `line`. |
+| `expenses` | What was spent, and on which `line`. One may name the `plan` that it pays toward. |
 | `reports` | Each earlier report's last day (`through`), and the euros that its `lines` gave for that period alone. Without `lines`, it's taken to have used the budgeted rates. |
+| `plans` | Spending that's expected, written like expenses, with the day it's due as `date`. One with a `closed` date has nothing more to spend. |
+| `quotes` | Expected rates, such as `{"sold": "USD 1", "bought": "KES 130"}`. Each sells euros or dollars, and a currency has one at most. |
 
 [NOTES.md](NOTES.md) has the choices that were made where the specification is silent. Check its
 open questions and rules against your grant agreement.
+
+## The forecast
+
+It's the settlement that you'd get by buying what each currency is short of, and then spending
+what's open of each plan, all on one day after your last record.
+[examples/flood-maps-forecast.txt](examples/flood-maps-forecast.txt) has the example's as of 30
+April, which flags `travel` while its money is still unspent. Its transfers leave each line what it
+plans to spend. Plans and quotes change nothing that the other commands answer.
+
+- **Every figure is an estimate, and one recent rate stands in for all future ones.** That's the
+  currency's quote, or else the last conversion of euros or dollars into it, or else its last
+  approved rate. The conversion may be small or from long before, so give a quote if you can.
+- "Cost so far" can differ from the settlement's, since the forecast repays every advance. "Gain or
+  loss" is on a line's expenses and plans together, and a loss is negative.
+- The plan to ask before may be another line's, and may be overdue.
+- Only an expense that names a plan lowers it. Close a plan that cost less than expected.
+- The euros left don't count installments that are yet to come.
+- `--as-of` keeps every plan and quote, and ignores a later closing.
+
+In JSON, each of `lines` has its verdict at the same place in `consent.verdicts`. A line's `ask` is
+`"now"` or `{"before":{"plan":"p1","date":"2026-05-08"}}`, and is left out if there's no need. A
+conversion's `rate` is `"quote"`, `{"conversion":"c5"}` or `"budgeted"`. The forecast and its
+`consent` have `is_provisional`, which is always true.
 
 ## Advances that are changed back
 
@@ -136,7 +165,24 @@ them. That a valid grant is settled at all, and a bad one refused, is only teste
 
 Two more are proved of their own functions. The budgeted rate for a date is from the approved budget
 in force, or the first one if none was yet. And `as_of` keeps exactly what isn't dated later, and
-makes a budget that was approved later a draft.
+makes a budget that was approved later a draft. It also keeps every quote and plan, and drops just
+the closings that are later.
+
+These hold of every forecast that `forecast` returns, by its claims in src/forecasting.stet.
+
+- **Open plans.** They're just the plans that aren't closed or paid, each with its amount less its
+  expenses, by due date and then the file's order.
+- **Conversions.** They buy exactly each currency's shortfall, and no euros. Each has the rate that
+  it names, to the nearest cent and at least one, and a quote or the last conversion is never passed
+  over. Their order, and that a currency has only one, are only tested.
+- **It's a settlement.** The verdicts, transfers, amount over budget and euros left, and each line's
+  whole cost and expected gain, are what `settle` gives once just those conversions and open amounts
+  are recorded, on a day after every record and approval (or on 9999-12-31, if there's none). Each
+  plan's cost, and how a line's divides into so far and planned, are only tested.
+- **Asking.** A line is flagged exactly when the limits say so. Only a line that the forecast or
+  today's settlement flags has a time to ask, and it's "now" if today's does. That a time is found
+  for each of the others is checked on every call. Which plan is named is only tested.
+- **Marks.** The forecast and its consent review are always provisional.
 
 ## What's only tested, or checked as it runs
 
@@ -144,13 +190,17 @@ Reading the file, the trail that `trace` gives and the printed output are only t
 things that the claims share with the code: valuing an amount at its budgeted rate, and reading a
 record's date and amounts when it's matched and costed.
 
-That a grant which owes nothing can close, and that later records never change a final cost, are
-only tested too.
+That a grant which owes nothing can close, that later records never change a final cost, and that
+plans and quotes never change a settlement are only tested too. So is which plans, quotes and
+forecasts are refused.
 
 The tests compare generated grants with a model that follows every coin. Those have revised budgets,
 drafts, every kind of limit, reports with and without figures, and currencies with 0, 2 and 3
-decimals. A grant of 100,000 expenses is compared with exact fractions.
+decimals. A grant of 100,000 expenses is compared with exact fractions. Generated forecasts are
+compared with a model that makes each record by hand, and settles again after each plan.
 
 Some things are checked on every call, and stop the program if they fail: that no cost depends on
 itself, that each payment is costed once and after its sources, and that nothing overflows. A grant
-that's too large to add up is refused first. A million expenses take about 3 seconds and 1.3 GB.
+that's too large to add up is refused first. A million expenses take about 3 seconds and 1.4 GB. A
+forecast settles twice, and may test every line's limits after each plan, so that part grows with
+plans times lines. It takes about 3 seconds for 100,000 plans on 200 lines.
