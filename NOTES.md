@@ -1,12 +1,13 @@
 # Notes
 
 ## Open questions for the owner
-1. **Should the forecast warn of a line that's flagged only partway through the plans?** Today it
-   doesn't, since the ticket asks for a time only where the forecast or today's settlement flags the
-   line. Say that no line may give anything. A plan puts `kit` 100 over, and `staff` has the most
-   room, so it gives. A later plan uses that room, and in the forecast `field` gives instead.
-   Nothing is said of `staff`, but once the first plan is paid `settle` flags it, and the forecast
-   then says "now". This only happens with a limit on what a line gives.
+1. **What should a consent do when its `from` line no longer has the money?** The ticket makes its
+   transfer the lesser of its amount and what the `to` line is over. That could take money that's
+   spent or held back, which rule 6 forbids, so it's also kept to what the `from` line has left.
+   Say that the donor agreed to 250 from `kit` to `field`, which is 250 over, and `kit` has spent
+   400 of its 500. Then 100 is given. The other 150 is proposed from another line and tested against
+   the limits, so `field` may say NEEDED again. If the donor's consent is for the overrun, whichever
+   line pays, that asks more often than we need to.
 
 ## Rules that must always hold
 1. **No money appears or vanishes.** Each currency's receipts equal its spending, onward
@@ -19,10 +20,11 @@
    all of it back to euros, and no gain or loss on it is settled until then. A missing mark is never
    read as final.
 5. **We never miss a line that needs the donor's consent.** Limits are tested on all spending and
-   gains held back since the grant began, against the last approved budget, and never a draft.
-6. **No euro is promised twice.** A transfer never takes money that's spent or held back. The amount
-   over budget is exactly what real costs and gains held back together exceed the approved budget
-   by, or zero.
+   gains held back since the grant began, against the last approved budget, and never a draft. Only
+   agreed transfers are left out.
+6. **No euro is promised twice.** A transfer never takes money that's spent or held back, even if
+   the donor agreed to it. The amount over budget is exactly what real costs and gains held back
+   together exceed the approved budget by, or zero.
 7. **Restating loses no expense.** Each is in exactly one report's period, or not yet reported.
 8. **A grant that owes nothing can close.** If no balance abroad is negative, nothing is advanced in
    other currencies. If euros have also bought each currency that was ever overdrawn, nothing is
@@ -33,6 +35,9 @@
     left, to the cent. Nothing is counted as both spent and planned.
 11. **Plans aren't facts.** Valid plans and quotes never change what `settle`, `expenses` or `trace`
     answers.
+12. **A consent never excuses more than its amount,** or an overrun on any line but its `to` line.
+13. **Without consents, nothing is agreed.** Such a grant's answers, in text and JSON, have no trace
+    of them.
 
 ## Other rules
 - A later conversion repays an earlier expense. Money spent before it was bought counts as advanced
@@ -80,17 +85,27 @@
 - Of two budgets approved on one day, the later in the file counts. The clock is never read, so a
   date in the future counts unless `--as-of` leaves it out.
 - A transfer is implied by a line's overrun. Reaching a limit exactly needs no consent. If the total
-  limit is broken, every line with an overrun needs it.
+  limit is broken, every line with an overrun that agreed transfers don't cover needs it.
 - Provisional costs and gains count toward the limits, and their lines are marked. So are the
   totals, transfers and amount over budget that count them, in the summary, the library's result and
   its JSON.
 - Proposed transfers take from the lines with the most room, and go past what a line may give only
   if there's no other way. Only the forecast's know what a line has yet to spend.
 - An overrun that no line can cover is reported as over budget. That alone doesn't flag a line.
-- Using even a cent on a line that's only in a draft, or in a replaced budget, needs consent. A line
-  that's in no budget at all is refused as a likely typo.
-- Installments, conversions, expenses and plans share one set of ids. Their amounts are above zero,
-  so record a refund by lowering its expense.
+- Using even a cent on a line that's only in a draft, or in a replaced budget, needs consent, unless
+  an agreed transfer covers it. A line that's in no budget at all is refused as a likely typo.
+- Installments, conversions, expenses, plans and consents share one set of ids, and reports have
+  their own. Their amounts are above zero, so record a refund by lowering its expense.
+- Only consents dated after the last approved budget count, and not those of its own day. One covers
+  spending from before its date as well as after. `--as-of` leaves out later ones, unchecked.
+- Consents are taken by date, and then in the file's order. Each moves the least of its amount, what
+  its `to` line is still over, and what its `from` line still has unused. Those of zero aren't
+  listed, and the others come before the proposed transfers.
+- An agreed transfer needs no approval, even if its line is flagged, and counts toward no limit. The
+  rest is tested against the same allowances as without it, at the real rates, at the budgeted ones
+  and at each step of a forecast. The amounts that are agreed are worked out afresh for each test.
+- A line at either end of an agreed transfer says "given", unless it's flagged.
+- A consent's two lines differ, and each is in a budget or a draft, even if it no longer counts.
 - Two reports can't end on the same day. A line that a report's `lines` leave out was reported as 0.
 - A trail stops at a payment in euros, even if those euros had been changed back.
 - A point is always a decimal point, so a rate of `4.000` is 4, and `"JOD 4.000"` is 4 dinars.
@@ -114,5 +129,6 @@
   Otherwise, if the forecast flags it, the limits are tested at the forecast's costs with no plan,
   and then adding the open plans one by one. It's before the first plan with which the line is
   flagged, which may be another line's, or now if it takes none.
+- The forecast doesn't warn of a line that's flagged only partway through the plans.
 - Every figure in a forecast is marked as an estimate, and none is called "to return" or
   "to absorb".
