@@ -51,6 +51,7 @@ pub type Expense = grants.Expense
 pub type Amount = grants.Amount
 pub type Plan = grants.Plan
 pub type Quote = grants.Quote
+pub type Consent = grants.Consent
 pub type Report = grants.Report
 
 // What they get back.

@@ -1,5 +1,5 @@
-// What the trustees supply: the budgets, the donor's limits, the record of money received,
-// converted and spent, and what they expect.
+// What the trustees supply: the budgets, the donor's limits and consents, the record of money
+// received, converted and spent, and what they expect.
 import decimal
 import json { Json }
 import scan
@@ -19,6 +19,7 @@ pub data Grant {
   reports: List<Report> = [],
   plans: List<Plan> = [],
   quotes: List<Quote> = [],
+  consents: List<Consent> = [],
 }
 
 pub Grant is Json
@@ -40,6 +41,10 @@ pub data Plan { id: Id, date: Date, line: Id, amount: Amount, closed: Date? = no
 // The rate that's expected for buying a currency, with euros or dollars.
 pub data Quote { sold: Amount, bought: Amount }
 
+// The donor's agreement to move up to `amount` between two lines. It has to be above zero, which is
+// left to `check` so that the refusal can give the id.
+pub data Consent { id: Id, date: Date, from: Id, to: Id, amount: Euros }
+
 // A report that was sent to the donor, on the days since the one before it. `lines` has the euros
 // that it gave for that period. If it's none, they're taken to have been at the budgeted rates.
 pub data Report { id: Id, through: Date, lines: Map<Id, Euros>? = none }
@@ -59,7 +64,7 @@ pub fn Grant.from_json(source: Str) -> Grant fails Problem {
 fn decode(source: Str) -> Grant {
   grant = json.decode_strict<Grant>(source)
   file = json.parse(source)
-  for part in ["budgets", "limits", "installments"] { check_amounts_in(file.at(part)) }
+  for part in ["budgets", "limits", "installments", "consents"] { check_amounts_in(file.at(part)) }
   for report in file.at("reports").as_list() else json.no_items {
     for line in report.at("lines").as_object() else json.no_members { check_decimals(line.value) }
   }
@@ -89,6 +94,7 @@ pub fn Grant.as_of(take self, day: Date) -> Grant {
   claim result.installments == whole.installments.filter(installment => installment.date <= day)
   claim result.conversions == whole.conversions.filter(conversion => conversion.date <= day)
   claim result.expenses == whole.expenses.filter(expense => expense.date <= day)
+  claim result.consents == whole.consents.filter(consent => consent.date <= day)
   claim identical(result.reports, whole.reports.filter(report => report.through <= day))
   claim result.name == whole.name and identical(result.limits, whole.limits)
   claim result.budgets.size == whole.budgets.size and every at, budget in whole.budgets {
@@ -108,6 +114,7 @@ pub fn Grant.as_of(take self, day: Date) -> Grant {
   @installments.retain(installment => installment.date <= day)
   @conversions.retain(conversion => conversion.date <= day)
   @expenses.retain(expense => expense.date <= day)
+  @consents.retain(consent => consent.date <= day)
   @reports.retain(report => report.through <= day)
   for edit budget in @budgets {
     if budget.approved is some(date) and date > day { budget.approved = none }
@@ -129,12 +136,13 @@ pub fn Grant.line_ids(self) -> Set<Id> {
   Set.of(@budgets.flat_map(budget => budget.lines.map(line => line.id)))
 }
 
-// The ids of the installments, conversions, expenses and plans, which share one set.
+// The ids of the installments, conversions, expenses, plans and consents, which share one set.
 internal fn Grant.ids(self) -> List<Id> {
   @installments.map(x => x.id)
     + @conversions.map(x => x.id)
     + @expenses.map(x => x.id)
     + @plans.map(x => x.id)
+    + @consents.map(x => x.id)
 }
 
 // Whether each conversion and quote is between two currencies, and no quote sells anything but
@@ -183,6 +191,7 @@ pub fn Grant.check(self) fails Problem {
   check_reports(@reports, lines)
   check_plans(@plans, @expenses, lines)
   check_quotes(@quotes, @budgets)
+  check_consents(@consents, lines)
   if @magnitude() > Int.max_value() { fail Problem.too_large }
 }
 
@@ -238,6 +247,17 @@ fn check_quotes(quotes: [Quote], versions: [Budget]) {
 
     if quoted.has(currency) { fail Problem.repeated_quote(sold, bought) }
     quoted.add(currency)
+  }
+}
+
+fn check_consents(consents: [Consent], lines: Set<Id>) {
+  for consent in consents {
+    for line in [consent.from, consent.to] {
+      if not lines.has(line) { fail Problem.unknown_line(consent.id, line) }
+    }
+
+    if consent.from == consent.to { fail Problem.same_line(consent.id) }
+    if consent.amount <= 0 { fail Problem.not_above_zero(consent.id) }
   }
 }
 

@@ -1,5 +1,5 @@
 import ./generated { Event, Terms, grant_of, is_possible }
-import ./samples { convert, day, plan, planned_grant, quote, receive, spend }
+import ./samples { agree, agreed_grant, convert, day, plan, planned_grant, quote, receive, spend }
 
 const digits = ascii_set("0123456789")
 
@@ -155,6 +155,47 @@ test "as of a day, a grant has every plan, and no closing that came later" {
   expect grant.as_of(day(61)) == grant
   expect grant.as_of(day(60)) == planned_grant()
   expect grant.as_of(day(1)).plans == planned_grant().plans
+}
+
+test "consents are read from JSON, with their euros as they were written" {
+  entry = `{"id": "k1", "date": "2026-02-10", "from": "kit", "to": "field", "amount": 250}`
+  written = file.replace(`"quotes"`, `"consents": [` + entry + `], "quotes"`)
+  expect Grant.from_json(written).consents == agreed_grant().consents
+  expect Grant.from_json(written.replace("250", "2.500")) fails :unreadable(
+    "consents[0].amount: must have at most 2 digits after the point"
+  )
+}
+
+test "a consent needs an id of its own" {
+  var grant = planned_grant()
+  agree(edit grant, "k1", 41, "kit", "field", 250)
+  expect mistake_in(grant) == "none"
+  id: Id = each("i1", "c1", "e1", "p1", "k1")
+  agree(edit grant, id, each(0, 41), "staff", "field", 1)
+  expect mistake_in(grant) == "the id {id} is used twice"
+}
+
+fn mistake_in_consent(on: Int, from: Id, to: Id, euros: Euros) -> Text {
+  var grant = agreed_grant()
+  grant.budgets.push(Budget { lines: [budgets.Line { id: "drones", amount: 100 }] })
+  agree(edit grant, "k2", on, from, to, euros)
+  mistake_in(grant)
+}
+
+test "a consent moves something between two known lines, even if it's older than the budget" {
+  on = each(0, 41)
+  unknown = "which isn't in any budget or draft"
+  expect mistake_in_consent(on, "kit", "fieldd", 1) == "k2 names the line fieldd, {unknown}"
+  expect mistake_in_consent(on, "kitt", "field", 1) == "k2 names the line kitt, {unknown}"
+  expect mistake_in_consent(on, "field", "field", 1) == "k2 has the same line at both ends"
+  expect mistake_in_consent(on, "kit", "field", 0) == "k2 has an amount that isn't above zero"
+  expect mistake_in_consent(on, "kit", "field", -1) == "k2 has an amount that isn't above zero"
+  expect mistake_in_consent(on, "kit", "drones", 0.01) == "none"
+}
+
+test "as of a day, a grant has no consent that came later" {
+  expect agreed_grant().as_of(day(41)) == agreed_grant()
+  expect agreed_grant().as_of(day(40)) == Grant { ..agreed_grant(), consents: [] }
 }
 
 test "amounts that each fit, but not together, are refused" {

@@ -1,7 +1,7 @@
 // These tests run the real main on a simulated machine.
 import tasks
 import server/scenarios { CommandResult, run_command, start_command, write_file }
-import ./samples { plan, planned_grant, quote }
+import ./samples { agreed_grant, day, plan, planned_grant, quote }
 
 const example: Str = embed "../examples/flood-maps.json"
 const example_summary: Str = embed "../examples/flood-maps.txt"
@@ -123,6 +123,23 @@ test "every command refuses a mistake in the plans or quotes" with scenarios {
     quote(edit doubled, "USD 1", "KES 130")
     quote(edit doubled, "USD 1", "KES 131")
     expect_refused(doubled, "the quote of USD 1.00 for KES 131.00")
+  })
+}
+
+test "every command refuses a mistake in a consent, even one from before the budget"
+    with scenarios {
+  with_example(() => {
+    var grant = agreed_grant()
+    grant.consents[0].date = day(each(0, 41))
+    var reused = copy grant, misspelled = copy grant, circular = copy grant, empty = copy grant
+    reused.consents[0].id = "c1"
+    expect_refused(reused, "the id c1")
+    misspelled.consents[0].to = "fieldd"
+    expect_refused(misspelled, "k1 names the line fieldd")
+    circular.consents[0].from = "field"
+    expect_refused(circular, "k1 has the same line")
+    empty.consents[0].amount = 0
+    expect_refused(empty, "k1 has an amount")
   })
 }
 

@@ -17,6 +17,8 @@ pub type Problem =
   | rate_for_euros
   | no_rate(id: Text, currency: Currency)
   | same_currency(id: Text)
+  | same_line(id: Text)
+  | not_above_zero(id: Text)
   | same_period(through: Date)
   | too_large
 
@@ -40,6 +42,8 @@ pub Problem is Shown {
       :rate_for_euros => "a budget has a rate for EUR, but rates say what one euro buys"
       :no_rate(id, currency) => "{id} needs a rate for {currency}, and no approved budget has one"
       :same_currency(id) => "{id} sells and buys the same currency"
+      :same_line(id) => "{id} has the same line at both ends"
+      :not_above_zero(id) => "{id} has an amount that isn't above zero"
       :same_period(through) => "two reports end on {through}"
       :too_large => "the amounts are too large to add up"
     }

@@ -1,9 +1,9 @@
 // Short ways to write the parts of a grant in tests.
 import time { Date }
 import ./budgets { Budget, Id, Line }
-import ./grants { Amount, Conversion, Expense, Grant, Installment, Payout, Plan, Quote }
+import ./grants { Amount, Consent, Conversion, Expense, Grant, Installment, Payout, Plan, Quote }
 import ./limits { Limit, Limits }
-import ./money { Money }
+import ./money { Euros, Money }
 
 // A day of 2026, where 1 is the first of January.
 pub fn day(number: Int) -> Date {
@@ -54,12 +54,30 @@ pub fn quote(edit grant: Grant, sold: Str, bought: Str) {
   grant.quotes.push(Quote { sold: amount(sold), bought: amount(bought) })
 }
 
+pub fn agree(edit grant: Grant, id: Id, on: Int, from: Id, to: Id, euros: Euros) {
+  grant.consents.push(Consent { id, date: day(on), from, to, amount: euros })
+}
+
 // Lines field and staff of 1,000 euros each, with all 2,000 received on the first day.
 pub fn field_grant() -> Grant {
   var paid = grant()
   paid.budgets[0].lines = [Line { id: "field", amount: 1000 }, Line { id: "staff", amount: 1000 }]
   receive(edit paid, "i1", 1, 2000)
   paid
+}
+
+// Shillings came dear, and the donor has agreed that kit may give field 250. Nothing is spent yet.
+pub fn agreed_grant() -> Grant {
+  var agreed = Grant {
+    name: "Maps",
+    budgets: planned_grant().budgets,
+    limits: planned_grant().limits,
+  }
+
+  receive(edit agreed, "i1", 1, 3000)
+  convert(edit agreed, "c1", 15, "EUR 2500", "KES 200000")
+  agree(edit agreed, "k1", 41, "kit", "field", 250)  // 10 February
+  agreed
 }
 
 // Shillings came dear, and more are planned on field than are left. Kit has no plan.
