@@ -2,6 +2,7 @@
 import time { Date }
 import ./budgets { Id }
 import ./consent { Review }
+import ./grants { Consent }
 import ./limits { Limits }
 import ./settlement { SettledLine }
 import ./spending { CostedExpense }
@@ -22,6 +23,7 @@ pub fn when(
   so_far: [SettledLine],
   steps: [Step],
   limits: Limits,
+  consents: [Consent],
 ) -> List<Ask?> {
   claim result.size == today.verdicts.size and every at, ask in result {
     (ask is not none)
@@ -53,7 +55,7 @@ pub fn when(
       0 <= at < asks.size and not today.verdicts[at].needs_consent()
     }
 
-    verdicts = consent.review(positions, limits).verdicts
+    verdicts = consent.review(positions, limits, consents).verdicts
     spec before = asks
     for at in waiting {
       invariant asks.size == before.size and every other, known in asks {

@@ -1,6 +1,8 @@
 // Tests all spending since the grant began against one budget and the donor's limits.
+import ./agreed
 import ./budgets { Id }
 import ./fifo { Queue, drawn_from }
+import ./grants { Consent }
 import ./limits { Limits, breaks, limit_into, limit_out_of }
 import ./money { Cost, Euros }
 import ./transfers { Offer }
@@ -14,9 +16,13 @@ pub data Position {
   is_provisional: Bool,
 }
 
+// What a line is over, or has unused, that no agreed transfer has moved.
+pub data Gap { over: Cost, spare: Cost }
+
 pub type Reason = not_in_budget | receives_too_much | gives_too_much | total_too_high
 
 // The line needs the donor's consent if there's any reason. A limit that's none is no limit.
+// `overrun` and `gives` include the agreed transfers, which the limits leave out.
 pub data Verdict {
   line: Id,
   approved: Cost?,
@@ -28,13 +34,14 @@ pub data Verdict {
   reasons: List<Reason>,
 }
 
-// A proposed transfer. It needs consent if the line at either end does.
-pub data Transfer { from: Id, to: Id, amount: Cost, needs_consent: Bool }
+// An agreed transfer names its `consent`, and needs no other. Any other is proposed, and needs
+// consent if the line at either end does.
+pub data Transfer { from: Id, to: Id, amount: Cost, needs_consent: Bool, consent: Id? = none }
 
 pub data Review {
-  verdicts: List<Verdict>,  // one for each position
-  transfers: List<Transfer>,
-  overrun: Cost,  // of all the lines together
+  verdicts: List<Verdict>,    // one for each position
+  transfers: List<Transfer>,  // the agreed ones first
+  overrun: Cost,              // of all the lines together
   may_move: Cost?,
   uncovered: Cost,  // the part of that which no line can give
   // One line's estimate can change the totals, and what every other line gives or gets.
@@ -48,9 +55,9 @@ fn Position.budget(self) -> Cost { @approved else 0 }
 // A gain is unspent, but it may go back to the donor, so it can't pay for anything else too.
 fn Position.used(self) -> Cost { @spent + @gain_held_back }
 fn Position.overrun(self) -> Cost { max(@used() - @budget(), 0) }
+fn Position.spare(self) -> Cost { max(@budget() - @used(), 0) }
 
-fn Position.offer(self, limits: Limits) -> Offer {
-  spare = max(@budget() - @used(), 0)
+fn Position.offer(self, limits: Limits, spare: Cost) -> Offer {
   may_give = limits.out_of(@line).allowance(@budget())
   Offer { spare, free: min(spare, may_give else spare) }
 }
@@ -126,7 +133,8 @@ spec fn shows_total_broken(verdicts: [Verdict], limits: Limits) -> Bool {
   breaks(limits.total, budget, verdicts.sum(verdict => verdict.overrun.units))
 }
 
-pub fn review(positions: [Position], limits: Limits) -> Review {
+// `consents` are those in force, in the order to take them.
+pub fn review(positions: [Position], limits: Limits, consents: [Consent]) -> Review {
   // A line is flagged exactly when the donor's rule says so.
   claim result.verdicts.size == positions.size and every at, verdict in result.verdicts {
     verdict.line == positions[at].line
@@ -165,20 +173,24 @@ pub fn review(positions: [Position], limits: Limits) -> Review {
 
   claim result.is_provisional == positions.any(position => position.is_provisional)
 
+  var gaps = positions.map(position => Gap { over: position.overrun(), spare: position.spare() })
+  granted = agreed.transfer(consents, positions, edit gaps)
+
   overrun = positions.sum(position => position.overrun())
+  rest = gaps.sum(gap => gap.over)
   budget = positions.sum(position => position.budget())
   may_move = limits.total.allowance(budget)
-  is_total_broken = is_over(overrun, may_move)
+  is_total_broken = is_over(rest, may_move)
   prove overrun.units == positions.sum(overrun_cents)
   prove budget.units == positions.sum(approved_cents)
 
-  offers = positions.map(position => position.offer(limits))
+  offers = List.filled_by(positions.size, at => positions[at].offer(limits, gaps[at].spare))
   prove positions.sum(overrun_cents) - offers.sum(offer => offer.spare.units)
     == positions.sum(used_cents) - positions.sum(approved_cents)
 
-  given = transfers.contributions(offers, overrun)
+  given = transfers.contributions(offers, rest)
   verdicts = List.filled_by(positions.size, at => {
-    judge(positions[at], limits, given[at], is_total_broken)
+    judge(positions[at], limits, gaps[at], given[at], is_total_broken)
   })
 
   prove verdicts.map(verdict => verdict.gives) == given
@@ -190,45 +202,51 @@ pub fn review(positions: [Position], limits: Limits) -> Review {
   prove shows_total_broken(verdicts, limits) == breaks_total(positions, limits)
   Review {
     verdicts,
-    transfers: pair(verdicts),
+    transfers: granted + pair(verdicts, given, gaps),
     overrun,
     may_move,
-    uncovered: overrun - given.sum(),
+    uncovered: rest - given.sum(),
     is_provisional: positions.any(position => position.is_provisional),
   }
 }
 
 fn is_over(moved: Cost, allowance: Cost?) -> Bool { allowance is some(allowed) and moved > allowed }
 
-fn judge(position: Position, limits: Limits, gives: Cost, is_total_broken: Bool) -> Verdict {
+// `gives` is what the line gives besides its agreed transfers.
+fn judge(
+  position: Position,
+  limits: Limits,
+  gap: Gap,
+  gives: Cost,
+  is_total_broken: Bool,
+) -> Verdict {
   claim result.needs_consent() == must_ask(position, limits, gives, is_total_broken)
 
-  overrun = position.overrun()
   may_receive = limits.into(position.line).allowance(position.budget())
   may_give = limits.out_of(position.line).allowance(position.budget())
   var reasons = List<Reason>()
-  if position.approved is none and overrun > 0 {
+  if position.approved is none and gap.over > 0 {
     reasons.push(:not_in_budget)
-  } else if is_over(overrun, may_receive) {
+  } else if is_over(gap.over, may_receive) {
     reasons.push(:receives_too_much)
   }
 
   if is_over(gives, may_give) { reasons.push(:gives_too_much) }
-  if is_total_broken and overrun > 0 { reasons.push(:total_too_high) }
+  if is_total_broken and gap.over > 0 { reasons.push(:total_too_high) }
   Verdict {
     line: position.line,
     approved: position.approved,
     gain_held_back: position.gain_held_back,
-    overrun,
+    overrun: position.overrun(),
     may_receive,
-    gives,
+    gives: position.spare() - gap.spare + gives,
     may_give,
     reasons,
   }
 }
 
-// Pairs the lines that give with those that have overrun, both in the budget's order.
-fn pair(verdicts: [Verdict]) -> List<Transfer> {
+// Pairs the lines that give with those that are still over, both in the budget's order.
+fn pair(verdicts: [Verdict], gifts: [Cost], gaps: [Gap]) -> List<Transfer> {
   proved require verdicts.sum(verdict => verdict.gives.units)
     <= verdicts.sum(verdict => verdict.overrun.units)
   spec are_distinct = verdicts.all_distinct(verdict => verdict.line)
@@ -237,7 +255,7 @@ fn pair(verdicts: [Verdict]) -> List<Transfer> {
   claim if are_distinct { carry_out(result, verdicts) }
   claim result.sum(move => move.amount.units) == verdicts.sum(verdict => verdict.gives.units)
 
-  var givers = Queue.new(verdicts.map(verdict => verdict.gives.units)), pairs = List<Transfer>()
+  var givers = Queue.new(gifts.map(gift => gift.units)), pairs = List<Transfer>()
   spec given = verdicts.sum(verdict => verdict.gives.units)
   for at, receiver in verdicts {
     invariant every move in pairs { is_between(move, verdicts) }
@@ -251,7 +269,7 @@ fn pair(verdicts: [Verdict]) -> List<Transfer> {
     }
 
     spec before = pairs
-    draws = givers.pay(receiver.overrun.units).draws
+    draws = givers.pay(gaps[at].over.units).draws
     for done, draw in draws {
       invariant pairs.sum(move => move.amount.units)
         == before.sum(move => move.amount.units) + draws[..done].sum(each => each.units)

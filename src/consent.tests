@@ -14,11 +14,11 @@ fn lines(spent: [Cost]) -> List<Position> {
 }
 
 fn reasons(positions: [Position], limits: Limits) -> List<List<Reason>> {
-  review(positions, limits).verdicts.map(verdict => verdict.reasons)
+  review(positions, limits, []).verdicts.map(verdict => verdict.reasons)
 }
 
 fn moves(positions: [Position], limits: Limits) -> List<Text> {
-  review(positions, limits).transfers.map(move => {
+  review(positions, limits, []).transfers.map(move => {
     "{move.from} to {move.to} {move.amount}{if move.needs_consent { " ask" } else { "" }}"
   })
 }
@@ -53,8 +53,8 @@ test "any spending on a line that wasn't approved needs consent" {
 
 test "a gain that goes back to the donor doesn't cover an overrun" {
   var positions = lines([1050, 940])
-  expect review(positions, Limits {}).uncovered == 0
+  expect review(positions, Limits {}, []).uncovered == 0
   positions[1].gain_held_back = 40
   expect moves(positions, Limits {}) == ["b to a 20.00"]
-  expect review(positions, Limits {}).uncovered == 30
+  expect review(positions, Limits {}, []).uncovered == 30
 }

@@ -1,6 +1,7 @@
 // Forecasts a grant's settlement, by settling it as if its open plans had been carried out.
 import json { Json }
 import time { Date }
+import ./agreed
 import ./asking { Ask, Step }
 import ./budgets { Id }
 import ./consent { Review }
@@ -45,6 +46,7 @@ spec fn is_carried_out(
   opaque
   identical(done.budgets, grant.budgets)
     and identical(done.limits, grant.limits)
+    and done.consents == grant.consents
     and done.installments == grant.installments
     and done.conversions.map(change => (change.date, change.sold, change.bought))
       == grant.conversions.map(change => (change.date, change.sold, change.bought))
@@ -144,7 +146,8 @@ pub fn forecast(grant: Grant) -> Forecast {
   planned = settled.expenses[grant.expenses.size..]
   so_far = settlement.settled_lines(grant.line_ids(), settled.expenses[..grant.expenses.size])
   steps = List.filled_by(open.size, at => Step { due: open[at].date, expense: planned[at] })
-  asks = asking.when(today.consent, settled.consent, so_far, steps, grant.limits)
+  consents = agreed.in_force(grant.consents, today.budget_approved)
+  asks = asking.when(today.consent, settled.consent, so_far, steps, grant.limits, consents)
   spec whole = settled
   ahead = Forecast {
     name: grant.name,

@@ -1,12 +1,13 @@
 // Settles a grant at the rates that were really obtained.
 import json { Json }
 import time { Date }
+import ./agreed
 import ./budgets { Budget, Id }
 import ./changing_back
 import ./consent { Position, Review, brought_to, taken_from }
 import ./costing { Value, cents_of }
 import ./exchange { Outcome }
-import ./grants { Grant }
+import ./grants { Consent, Grant }
 import ./journal
 import ./ledger { Account, Ledger }
 import ./limits { Limits }
@@ -213,7 +214,9 @@ pub fn settle(grant: Grant) -> Settlement {
   prove rules.is_traced(expenses, grant, books, values)
   lines = settled_lines(grant.line_ids(), expenses)
   budget = grant.budgets[budgets.last_approved(grant.budgets) else fail Problem.no_approved_budget]
-  review = consent.review(positions(budget, lines), grant.limits)
+  budget_approved = budget.approved else panic("the last approved budget has a date")
+  consents = agreed.in_force(grant.consents, budget_approved)
+  review = consent.review(positions(budget, lines), grant.limits, consents)
 
   // Stated here, the claim on the budget needs no long search.
   prove every line in budget.lines { lines.map(settled => settled.line).has(line.id) }
@@ -235,9 +238,9 @@ pub fn settle(grant: Grant) -> Settlement {
     lines,
     converted_back,
     exchange: exchange.total(lines.map(line => line.exchange) + [converted_back]),
-    budget_approved: budget.approved else panic("the last approved budget has a date"),
+    budget_approved,
     consent: review,
-    due_to_rates: due_to_rates(review, budget, lines, grant.limits),
+    due_to_rates: due_to_rates(review, budget, lines, grant.limits, consents),
     restatement: restatement.restate(grant.reports, expenses, grant.line_ids()),
     payments: tracing.payments(books, values, grant.budgets),
   }
@@ -282,7 +285,13 @@ fn positions(budget: Budget, lines: [SettledLine]) -> List<Position> {
 
 // Tests the limits again as if the budgeted rates had been obtained, to see what the real ones
 // changed.
-fn due_to_rates(review: Review, budget: Budget, lines: [SettledLine], limits: Limits) -> List<Id> {
+fn due_to_rates(
+  review: Review,
+  budget: Budget,
+  lines: [SettledLine],
+  limits: Limits,
+  consents: [Consent],
+) -> List<Id> {
   var as_budgeted = positions(budget, lines)
   for at, edit position in as_budgeted {
     position.spent = lines[at].spending.at_budget_rates
@@ -290,7 +299,7 @@ fn due_to_rates(review: Review, budget: Budget, lines: [SettledLine], limits: Li
   }
 
   var changed = List<Id>()
-  for at, before in consent.review(as_budgeted, limits).verdicts {
+  for at, before in consent.review(as_budgeted, limits, consents).verdicts {
     if review.verdicts[at].needs_consent() and not before.needs_consent() {
       changed.push(before.line)
     }
