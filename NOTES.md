@@ -104,7 +104,8 @@
 - An agreed transfer needs no approval, even if its line is flagged, and counts toward no limit. The
   rest is tested against the same allowances as without it, at the real rates, at the budgeted ones
   and at each step of a forecast. The amounts that are agreed are worked out afresh for each test.
-- A line at either end of an agreed transfer says "given", unless it's flagged.
+- A line at either end of an agreed transfer says "given", unless it's flagged. One that gives too
+  much is told the amount that counts toward its limit, with what's agreed beside it.
 - A consent's two lines differ, and each is in a budget or a draft, even if it no longer counts.
 - Two reports can't end on the same day. A line that a report's `lines` leave out was reported as 0.
 - A trail stops at a payment in euros, even if those euros had been changed back.

@@ -1,6 +1,7 @@
 // A settlement or a forecast as plain text, for trustees to read.
 import printf
 import unicode { Align }
+import ./budgets { Id }
 import ./consent { Reason, Review, Verdict }
 import ./exchange { Outcome }
 import ./forecasting { Forecast }
@@ -29,6 +30,7 @@ fn consent_section(settled: Settlement) -> Text {
     ["Line", "Approved", "Spent", "Gain held back", "Over", "Limit", "Consent"],
   ]
   due_to_rates = Set.of(settled.due_to_rates)
+  agreed = agreed_gifts(settled.consent)
   for at, verdict in settled.consent.verdicts {
     spent = settled.lines[at].spending
     rows.push([
@@ -38,7 +40,7 @@ fn consent_section(settled: Settlement) -> Text {
       euros(verdict.gain_held_back),
       euros(verdict.overrun),
       optional_euros(verdict.may_receive),
-      answer(verdict, due_to_rates.has(verdict.line)),
+      answer(verdict, agreed.get(verdict.line), due_to_rates.has(verdict.line)),
       mark(spent.is_provisional),
     ])
   }
@@ -57,18 +59,36 @@ fn consent_section(settled: Settlement) -> Text {
   section("Against the budget approved on {settled.budget_approved}", rows, 1, 5)
 }
 
-fn answer(verdict: Verdict, is_due_to_rates: Bool) -> Text {
-  if not verdict.needs_consent() { return "not needed" }
-  reasons = verdict.reasons.map(reason => explain(reason, verdict)).join("; ")
+// Each line that's at either end of an agreed transfer, with what it gives by them.
+fn agreed_gifts(review: Review) -> Map<Id, Cost> {
+  var gifts = Map<Id, Cost>()
+  for transfer in review.transfers {
+    if transfer.consent is none { continue }
+    gifts.get_or_insert(transfer.from, 0) += transfer.amount
+    if not gifts.has(transfer.to) { gifts[transfer.to] = 0 }
+  }
+
+  gifts
+}
+
+fn answer(verdict: Verdict, agreed_gift: Cost?, is_due_to_rates: Bool) -> Text {
+  if not verdict.needs_consent() {
+    return if agreed_gift is none { "not needed" } else { "given" }
+  }
+
+  reasons = verdict.reasons.map(reason => explain(reason, verdict, agreed_gift else 0)).join("; ")
   "NEEDED{if is_due_to_rates { " at the real rates" } else { "" }}: {reasons}"
 }
 
-fn explain(reason: Reason, verdict: Verdict) -> Text {
+fn explain(reason: Reason, verdict: Verdict, agreed_gift: Cost) -> Text {
   match reason {
     :not_in_budget => "not in this budget"
     :receives_too_much => "over its limit"
-    :gives_too_much =>
-      "gives {euros(verdict.gives)}, and may give {optional_euros(verdict.may_give)}"
+    :gives_too_much => {
+      proposed = euros(verdict.gives - agreed_gift)
+      aside: Text = if agreed_gift > 0 { ", besides the {euros(agreed_gift)} agreed" } else { "" }
+      "gives {proposed}, and may give {optional_euros(verdict.may_give)}{aside}"
+    }
     :total_too_high => "the total is over its limit"
   }
 }
@@ -78,7 +98,11 @@ fn transfers_section(review: Review) -> Text {
 
   var rows: List<List<Text>> = [["From", "To", "Amount", "Approval"]]
   for transfer in review.transfers {
-    approval = if transfer.needs_consent { "NEEDED" } else { "not needed" }
+    approval: Text = match transfer.consent {
+      some(id) => "given by {id}"
+      none => if transfer.needs_consent { "NEEDED" } else { "not needed" }
+    }
+
     rows.push([transfer.from, transfer.to, euros(transfer.amount), approval])
   }
 
@@ -258,6 +282,7 @@ fn expected_section(ahead: Forecast) -> Text {
     ],
   ]
   review = ahead.consent
+  agreed = agreed_gifts(review)
   for at, line in ahead.lines {
     verdict = review.verdicts[at]
     rows.push([
@@ -269,7 +294,7 @@ fn expected_section(ahead: Forecast) -> Text {
       euros(verdict.gain_held_back),
       euros(verdict.overrun),
       optional_euros(verdict.may_receive),
-      answer(verdict, false),
+      answer(verdict, agreed.get(line.line), false),
     ])
   }
 

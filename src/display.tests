@@ -1,6 +1,7 @@
 import ./generated { Coins, Event, Swap, Terms, buy_what_is_owed, grant_of, with_swaps }
 import ./grants { Grant }
-import ./samples { convert, plan, planned_grant, quote, receive, spend }
+import ./limits { Limit }
+import ./samples { agreed_grant, convert, plan, planned_grant, quote, receive, spend }
 
 // Whether each of the summary's rows that begin this way is marked as provisional.
 fn marks(grant: Grant, start: Str) -> List<Bool> {
@@ -83,4 +84,45 @@ test "a forecast says why to ask now about a line that it doesn't flag itself" {
   quote(edit grant, "EUR 1", "KES 200")
   expect forecast(forecasting.forecast(grant))
     .contains("field  now, since today's settlement flags it\n")
+}
+
+// What's said of field, staff and kit, and then of each transfer.
+fn answers(shown: Str) -> List<Text> {
+  shown
+    .cut_text("## Exchange").0
+    .cut_text("## Open plans").0
+    .lines()
+    .filter(row => row.words().first() is some("field" | "staff" | "kit"))
+    .map(row => Text(row.split_text("  ").last() else ""))
+}
+
+test "an agreed transfer names its consent, and its lines say given unless they're flagged" {
+  var grant = agreed_grant()
+  spend(edit grant, "e1", 60, "field", "KES 72000")
+  expect answers(summary(settlement.settle(grant))) == ["not needed", "not needed", "not needed"]
+  spend(edit grant, "e2", 60, "field", "KES 28000")
+  expect answers(summary(settlement.settle(grant)))
+    == ["given", "not needed", "given", "given by k1"]
+  spend(edit grant, "e3", 61, "field", "EUR 100")
+  expect answers(summary(settlement.settle(grant)))
+    == ["given", "not needed", "given", "given by k1", "not needed"]
+  spend(edit grant, "e4", 61, "field", "EUR 0.01")
+  expect answers(summary(settlement.settle(grant)))
+    == ["NEEDED at the real rates: over its limit", "not needed", "given", "given by k1", "NEEDED"]
+}
+
+test "a line that gives too much is told what counts toward its limit" {
+  var grant = agreed_grant()
+  grant.limits.out_of_line = Limit { percent: 10 }
+  spend(edit grant, "e1", 60, "field", "EUR 1310")
+  spend(edit grant, "e2", 60, "staff", "EUR 1500")
+  expect answers(summary(settlement.settle(grant)))[2]
+    == "NEEDED: gives 60.00, and may give 50.00, besides the 250.00 agreed"
+}
+
+test "a forecast says given too" {
+  var grant = agreed_grant()
+  plan(edit grant, "p1", 60, "field", "KES 100000")
+  expect answers(forecast(forecasting.forecast(grant)))
+    == ["given", "not needed", "given", "given by k1"]
 }

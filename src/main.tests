@@ -1,7 +1,7 @@
 // These tests run the real main on a simulated machine.
 import tasks
 import server/scenarios { CommandResult, run_command, start_command, write_file }
-import ./samples { agreed_grant, day, plan, planned_grant, quote }
+import ./samples { agreed_grant, day, plan, planned_grant, quote, spend }
 
 const example: Str = embed "../examples/flood-maps.json"
 const example_summary: Str = embed "../examples/flood-maps.txt"
@@ -95,6 +95,25 @@ test "the forecast's JSON reads back as the library's, with every mark true" wit
     expect printed.ends_with(`"euros_left":-600.00,"is_provisional":true}` + "\n")
     expect printed.count(`"is_provisional":true`) == printed.count("is_provisional")
     expect not printed.contains("return") and not printed.contains("absorb")
+  })
+}
+
+test "only an agreed transfer has a consent in JSON, and it reads back" with scenarios {
+  with_example(() => {
+    var grant = agreed_grant()
+    spend(edit grant, "e1", 60, "field", "EUR 1350")
+    write_file("grant", json.encode(grant))
+    by_k1 = `{"from":"kit","to":"field","amount":250.00,"needs_consent":false,"consent":"k1"}`
+    proposed = `{"from":"staff","to":"field","amount":100.00,"needs_consent":false}`
+    printed = run_command("settle grant --json").stdout
+    expect printed.contains("[{by_k1},{proposed}]")
+    expect json.decode<settlement.Settlement>(printed) == settlement.settle(grant)
+    expect run_command("forecast grant --json").stdout.contains("[{by_k1},{proposed}]")
+
+    grant.consents[0].id = "\u{1b}[2J"
+    write_file("grant", json.encode(grant))
+    summary = run_command("settle grant").stdout
+    expect summary.contains("given by ") and not summary.bytes.has(27)
   })
 }
 
