@@ -43,7 +43,8 @@ fn shown_as_final(settled: Settlement) -> List<Text> {
     }
 
     if is_skipped or row.is_empty() or row.contains("provisional") { continue }
-    rows.push(row.cut_text("NEEDED").0.cut_text("not needed").0.words().list().join(" "))
+    amounts = row.cut_text("NEEDED").0.cut_text("not needed").0.cut_text("given").0
+    rows.push(amounts.words().list().join(" "))
   }
 
   rows

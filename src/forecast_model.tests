@@ -5,7 +5,7 @@ import ./asking { Ask, Deadline }
 import ./consent { Review }
 import ./forecasting { OpenPlan, forecast }
 import ./generated {
-  Event, Head, Intent, Kind, Outlook, Swap, Terms, planned_grant_of, tangle, with_swaps,
+  Event, Head, Intent, Kind, Outlook, Swap, Terms, accords, planned_grant_of, tangle, with_swaps,
 }
 import ./grants { Conversion, Expense, Grant }
 import ./model { Shift, budgeted, in_order, nearest }
@@ -185,7 +185,9 @@ test "the right plan is named when many small ones pass a limit" (terms: Terms, 
     })
 
     events = with_swaps([], tangle(edit rng).first_items(rng.below(8)))
-    expect_asks(tight, events, Outlook { intents, bids: [none, none, none] })
+    outlook = Outlook { intents, bids: [none, none, none] }
+    expect_asks(tight, events, outlook)
+    expect_asks(Terms { ..tight, approved: 1, accords: accords(edit rng) }, events, outlook)
   }
 }
 

@@ -5,7 +5,7 @@ import ./grants { Conversion, Expense, Grant, Installment, Plan, Quote, Report }
 import ./ledger { Account }
 import ./limits { Limit, Limits, LineLimits, Percent }
 import ./money { Currency, Euros, Fraction, Money, euro }
-import ./samples { convert, day }
+import ./samples { agree, convert, day }
 
 // The amounts are tiny and the days are few, so that rounding, ties and shortfalls are common.
 pub type Coins = Int where 1 <= it <= 20
@@ -38,6 +38,24 @@ pub data OwnCaps { into: Cap?, out_of: Cap? }
 pub data Sent { through: Day, figures: [Cents?; 3]? }
 pub type Reports = List<Sent> where it.size <= 4
 
+// A consent. It's to the next Head, or to the one after that.
+pub data Accord { on: Day, from: Head, is_to_next: Bool, cents: Coins }
+pub type Accords = List<Accord> where it.size <= 5
+
+pub fn Accord.to(self) -> Head {
+  Head.all[(Int(@from) + if @is_to_next { 1 } else { 2 }) % 3]
+}
+
+// Consents that are spread evenly, so that they often compete for a line.
+pub fn accords(edit rng: random.Rng) -> Accords {
+  List.filled_by(5, _ => Accord {
+    on: 1 + rng.below(6),
+    from: Head.all[rng.below(3)],
+    is_to_next: rng.below(2) == 0,
+    cents: 1 + rng.below(12),
+  })
+}
+
 pub data Terms {
   approved: Day,
   staff: Cents,
@@ -49,6 +67,7 @@ pub data Terms {
   total: Cap,
   own_caps: [OwnCaps?; 3],  // for each Head
   reports: Reports,
+  accords: Accords,
 }
 
 // The budgets in the file's order, which needn't be that of their dates. So that the grant is
@@ -98,7 +117,7 @@ pub fn tangle(edit rng: random.Rng) -> List<Swap> {
   })
 }
 
-// Each event's id is its position.
+// Each event's id is its position, and a consent's is k and its position.
 pub fn grant_of(terms: Terms, events: [Event]) -> Grant {
   var grant = Grant {
     name: "Model",
@@ -108,6 +127,17 @@ pub fn grant_of(terms: Terms, events: [Event]) -> Grant {
   }
 
   for at, event in events { record(edit grant, "{at}", event.on, event.act) }
+  for at, accord in terms.accords {
+    agree(
+      edit grant,
+      "k{at}",
+      accord.on,
+      accord.from.name,
+      accord.to().name,
+      Euros.units(accord.cents),
+    )
+  }
+
   grant
 }
 

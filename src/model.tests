@@ -1,11 +1,12 @@
 // Compares whole settlements with a slow model, which follows every coin by itself.
 import random
 import ./budgets { Id }
-import ./consent { Reason }
+import ./consent { Reason, Transfer }
 import ./generated {
-  Cap, Day, Event, Head, Kind, Swap, Terms, Version, foreign, grant_of, is_possible, tangle,
-  with_swaps,
+  Cap, Day, Event, Head, Kind, Swap, Terms, Version, accords, foreign, grant_of, is_possible,
+  tangle, with_swaps,
 }
+import ./grants { Grant }
 import ./money { Euros }
 import ./restatement { Figures, RestatedReport, Restatement }
 import ./samples { day }
@@ -192,19 +193,21 @@ fn allowed(cap: Cap, approved: Int) -> Int? {
 
 fn exceeds(cents: Int, limit: Int?) -> Bool { limit is some(most) and cents > most }
 
-// A line's verdict, in cents.
+// A line's verdict, in cents. Agreed transfers are taken out of its overrun and what's spare.
 data Standing {
   approved: Int?,
   overrun: Int,
   spare: Int,
   may_receive: Int?,
   may_give: Int?,
+  agreed_in: Int = 0,
+  agreed_out: Int = 0,
   gives: Int = 0,
   reasons: List<Reason> = [],
 }
 
 // Tests the limits, for lines that use these many cents.
-fn model_review(terms: Terms, used: [Int]) -> List<Standing> {
+fn model_review(terms: Terms, used: [Int]) -> (List<Standing>, List<Transfer>) {
   budget = last_approved(terms)
   var lines = List.filled_by(3, at => {
     approved = Int(budget.amounts[at] else 0)
@@ -217,6 +220,7 @@ fn model_review(terms: Terms, used: [Int]) -> List<Standing> {
     }
   })
 
+  agreed = model_agreed(terms, edit lines)
   overrun = lines.sum(line => line.overrun)
   may_move = allowed(terms.total, lines.sum(line => line.approved else 0))
   give(edit lines, overrun, line => min(line.spare, line.may_give else line.spare))
@@ -232,7 +236,38 @@ fn model_review(terms: Terms, used: [Int]) -> List<Standing> {
     if line.overrun > 0 and exceeds(overrun, may_move) { line.reasons.push(:total_too_high) }
   }
 
-  lines
+  (lines, agreed)
+}
+
+// Goes through the days after the last approval, and moves each consent's cents one by one.
+fn model_agreed(terms: Terms, edit lines: [Standing]) -> List<Transfer> {
+  approved = last_approved(terms).approved else panic("it's no draft")
+  var agreed = List<Transfer>()
+  for on in approved + 1..=6 {
+    for at, accord in terms.accords {
+      if accord.on != on { continue }
+      (from, to) = (Int(accord.from), Int(accord.to()))
+      var cents = 0
+      while cents < accord.cents and lines[to].overrun > 0 and lines[from].spare > 0 {
+        lines[to].overrun -= 1
+        lines[to].agreed_in += 1
+        lines[from].spare -= 1
+        lines[from].agreed_out += 1
+        cents += 1
+      }
+
+      if cents == 0 { continue }
+      agreed.push(Transfer {
+        from: accord.from.name,
+        to: accord.to().name,
+        amount: Euros.units(cents),
+        needs_consent: false,
+        consent: "k{at}",
+      })
+    }
+  }
+
+  agreed
 }
 
 // Each time, the first line with the most room gives all that it can toward the need.
@@ -244,7 +279,7 @@ fn give(edit lines: [Standing], need: Int, most: fn(Standing) -> Int) {
   }
 }
 
-// Every cent that's given, with its two lines and whether the donor has to approve it.
+// Every cent that's proposed, with its two lines and whether the donor has to approve it.
 fn model_moves(lines: [Standing]) -> List<(Text, Text, Bool)> {
   givers = Head.all.flat_map(head => List.filled(lines[Int(head)].gives, head))
   takers = Head.all.flat_map(head => List.filled(lines[Int(head)].overrun, head))
@@ -256,15 +291,16 @@ fn model_moves(lines: [Standing]) -> List<(Text, Text, Bool)> {
 }
 
 fn expect_consent(settled: Settlement, terms: Terms, used: [Int], at_budget_rates: [Int]) {
-  lines = model_review(terms, used)
-  as_budgeted = model_review(terms, at_budget_rates)
+  (lines, agreed) = model_review(terms, used)
+  (as_budgeted, _) = model_review(terms, at_budget_rates)
   review = settled.consent
   expect last_approved(terms).approved.map(on => day(on)) == settled.budget_approved
   for at, line in lines {
     verdict = review.verdicts[at]
     expect verdict.line == Head.all[at].name
     expect verdict.approved?.units == line.approved
-    expect (verdict.overrun.units, verdict.gives.units) == (line.overrun, line.gives)
+    expect verdict.overrun.units == line.agreed_in + line.overrun
+    expect verdict.gives.units == line.agreed_out + line.gives
     expect verdict.may_receive?.units == line.may_receive
     expect verdict.may_give?.units == line.may_give
     expect verdict.reasons == line.reasons
@@ -275,13 +311,15 @@ fn expect_consent(settled: Settlement, terms: Terms, used: [Int], at_budget_rate
 
   expect review.may_move?.units == allowed(terms.total, lines.sum(line => line.approved else 0))
   expect review.uncovered.units == max(lines.sum(line => line.overrun - line.spare), 0)
-  expect model_moves(lines) == review.transfers.flat_map(move => {
+  expect review.transfers.first_items(agreed.size) == agreed
+  proposed = review.transfers[agreed.size..]
+  expect proposed.all(move => move.consent is none)
+  expect model_moves(lines) == proposed.flat_map(move => {
     List.filled(move.amount.units, (Text(move.from), Text(move.to), move.needs_consent))
   })
 }
 
-test "a settlement agrees with the model" (terms: Terms, drawn: List<Event>, swaps: List<Swap>) {
-  events = with_swaps(drawn, swaps)
+fn expect_settlement(terms: Terms, events: [Event]) {
   grant = grant_of(terms, events)
   costs = model_costs(terms, events)
   settled = settle(grant)
@@ -321,6 +359,62 @@ test "a settlement agrees with the model" (terms: Terms, drawn: List<Event>, swa
     List.filled_by(3, at => spent[at] + held_back[at]),
     at_budget_rates,
   )
+}
+
+test "a settlement agrees with the model" (terms: Terms, drawn: List<Event>, swaps: List<Swap>) {
+  expect_settlement(terms, with_swaps(drawn, swaps))
+}
+
+// Drawn consents seldom meet an overrun, so these are many, and the lines are near their amounts.
+fn crowded(terms: Terms, edit rng: random.Rng) -> (Terms, List<Event>) {
+  tight = Terms {
+    ..terms,
+    approved: 1 + rng.below(2),
+    staff: rng.below(40),
+    travel: rng.below(40),
+    accords: accords(edit rng),
+  }
+
+  var events = List.filled_by(5, _ => Event {
+    on: 1 + rng.below(6),
+    act: :spend(Head.all[rng.below(3)], Kind.all[rng.below(2)], 1 + rng.below(15)),
+  })
+
+  events.push(Event { on: 1, act: :convert(:eur, 1 + rng.below(20), :usd, 1 + rng.below(20)) })
+  (tight, events)
+}
+
+test "consents that compete for lines agree with the model" (terms: Terms, seed: u32) {
+  var rng = random.new(seed)
+  for _ in 0..10 {
+    (tight, events) = crowded(terms, edit rng)
+    expect_settlement(tight, events)
+  }
+}
+
+// This goes by the same grant without its consents, and not by the agreed transfers.
+test "consents change no figure, and excuse no more than was agreed for a line" (
+  terms: Terms,
+  seed: u32,
+) {
+  var rng = random.new(seed)
+  for _ in 0..10 {
+    (tight, events) = crowded(terms, edit rng)
+    grant = grant_of(tight, events)
+    (settled, unasked) = (settle(grant), settle(Grant { ..grant, consents: [] }))
+    expect Settlement { ..settled, consent: unasked.consent, due_to_rates: unasked.due_to_rates }
+      == unasked
+    expect settled.consent.overrun == unasked.consent.overrun
+    expect settled.consent.uncovered == unasked.consent.uncovered
+    for at, before in unasked.consent.verdicts {
+      verdict = settled.consent.verdicts[at]
+      expect (verdict.approved, verdict.overrun) == (before.approved, before.overrun)
+      most = grant.consents.filter(given => given.to == before.line).sum(given => given.amount)
+      if before.may_receive is some(allowed) and before.overrun > allowed + most {
+        expect verdict.needs_consent()
+      }
+    }
+  }
 }
 
 // What the model says of one expense, in cents.
