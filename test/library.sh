@@ -11,7 +11,7 @@ cd "$scratch/caller"
 stet add "$library" local/grantfx
 
 cat > src/main.stet <<'END'
-import local/grantfx { Budget, Expense, Grant, Limit, Limits, Line, Money, Plan }
+import local/grantfx { Budget, Consent, Expense, Grant, Limit, Limits, Line, Money, Plan }
 import time { Date }
 
 fn main() {
@@ -28,8 +28,16 @@ fn main() {
   Console.print("{verdict.line} {verdict.overrun} {verdict.needs_consent()}")
   ahead = grantfx.forecast(grant)
   Console.print("{ahead.euros_left} {ahead.lines[0].ask == grantfx.Ask.now} {ahead.is_provisional}")
+
+  var agreed = copy grant
+  agreed.budgets[0].lines.push(Line { id: "kit", amount: 50 })
+  later = Date.of(2026, 2, 1) else panic("that's a date")
+  agreed.consents.push(Consent { id: "k1", date: later, from: "kit", to: "travel", amount: 20 })
+  transfer = grantfx.settle(agreed).consent.transfers[0]
+  Console.print("{transfer.amount} {transfer.consent == "k1"} {transfer.needs_consent}")
 }
 END
 
 [ "$(stet run)" = "travel 11.00 true
--120.00 true true" ]
+-120.00 true true
+11.00 true false" ]
