@@ -115,7 +115,7 @@ pub fn forecast(grant: Grant) -> Forecast {
     }
   }
 
-  // A line needs consent exactly when the grant's limits say so.
+  // A line needs consent exactly when the grant's limits say so, of what isn't agreed.
   claim if succeeds { consent.is_flagged_rightly(result.consent, grant.limits) }
 
   // No flagged line is left without a time to ask, and a forecast never puts off one that's due.

@@ -164,6 +164,7 @@ pub fn Grant.check(self) fails Problem {
   }
 
   claim if succeeds { has_usable_rates(self) }
+  claim if succeeds { @consents.all_distinct(consent => consent.id) }
 
   if budgets.last_approved(@budgets) is none { fail Problem.no_approved_budget }
   for budget in @budgets {

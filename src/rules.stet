@@ -1,10 +1,11 @@
 // The terms in which `settle` makes its claims. None of this is built into the program.
 import time { Date }
+import ./agreed { agreed_from, agreed_to }
 import ./budgets { Budget, Id }
-import ./consent { Verdict }
+import ./consent { Position, Review, Verdict }
 import ./costing { Value }
 import ./exchange { Difference, Outcome }
-import ./grants { Expense, Grant }
+import ./grants { Consent, Expense, Grant }
 import ./journal { Entry }
 import ./ledger { Account, Ledger }
 import ./money { Currency, Money, euro }
@@ -176,6 +177,36 @@ pub spec fn follow(verdicts: [Verdict], budget: Budget) -> Bool {
     and every verdict in verdicts {
       verdict.approved == budget.lines.first_where(line => line.id == verdict.line)?.amount
     }
+}
+
+// Whether agreed transfers cover all that a consent's `to` line is over, or take all that its
+// `from` line has unused.
+pub spec fn is_of_no_more_use(given: Consent, lines: [SettledLine], shown: Review) -> Bool {
+  shown.verdicts.size == lines.size and any at, verdict in shown.verdicts {
+    room = approved_cents(verdict) - committed_cents(lines[at])
+    (verdict.line == given.to and agreed_to(shown.transfers, verdict.line) == max(-room, 0))
+      or (verdict.line == given.from and agreed_from(shown.transfers, verdict.line) == max(room, 0))
+  }
+}
+
+pub proof fn used_up_shows(
+  consents: [Consent],
+  positions: [Position],
+  lines: [SettledLine],
+  shown: Review,
+) {
+  require shown.verdicts.size == lines.size and positions.size == lines.size
+  require every at, position in positions {
+    shown.verdicts[at].line == position.line
+      and shown.verdicts[at].approved == position.approved
+      and position.spent.units + position.gain_held_back.units == committed_cents(lines[at])
+  }
+
+  claim every given in consents {
+    if (any position in positions { consent.is_used_up(given, position, shown.transfers) }) {
+      is_of_no_more_use(given, lines, shown)
+    }
+  }
 }
 
 pub spec fn is_balanced(funds: Funds) -> Bool {

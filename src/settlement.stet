@@ -154,7 +154,7 @@ pub fn settle(grant: Grant) -> Settlement {
     }
   }
 
-  // A line needs consent exactly when the grant's limits say so.
+  // A line needs consent exactly when the grant's limits say so, of what isn't agreed.
   claim if succeeds { consent.is_flagged_rightly(result.consent, grant.limits) }
 
   // The amount over budget is exactly what's committed beyond the approved budget.
@@ -183,7 +183,7 @@ pub fn settle(grant: Grant) -> Settlement {
     }
   }
 
-  // No proposed transfer takes money that's spent or held back, or brings a line more than it's
+  // No transfer takes money that's spent or held back, or brings a line more than it's
   // over, and together they leave only the amount over budget uncovered.
   claim if succeeds {
     every at, verdict in result.consent.verdicts {
@@ -198,9 +198,32 @@ pub fn settle(grant: Grant) -> Settlement {
       == result.consent.verdicts.sum(verdict => verdict.overrun.units)
   }
 
-  // A transfer needs approval exactly when the line at either end needs consent.
+  // A transfer needs approval exactly when it isn't agreed and the line at either end needs
+  // consent.
   claim if succeeds {
     every move in result.consent.transfers { consent.is_between(move, result.consent.verdicts) }
+  }
+
+  // A consent excuses at most its amount, once, and only between its own lines. One that a budget
+  // replaced excuses nothing.
+  claim if succeeds {
+    every move in result.consent.transfers {
+      move.consent is none or any given in grant.consents {
+        given.date > result.budget_approved and agreed.is_allowed_by(move, given)
+      }
+    }
+  }
+
+  claim if succeeds { agreed.come_first_and_once(result.consent.transfers) }
+
+  // A consent is used in full, unless agreed transfers cover its line or take all the other has.
+  claim if succeeds {
+    every given in grant.consents {
+      if given.date > result.budget_approved
+          and agreed.is_left_over(given, result.consent.transfers) {
+        rules.is_of_no_more_use(given, result.lines, result.consent)
+      }
+    }
   }
 
   grant.check()
@@ -216,7 +239,9 @@ pub fn settle(grant: Grant) -> Settlement {
   budget = grant.budgets[budgets.last_approved(grant.budgets) else fail Problem.no_approved_budget]
   budget_approved = budget.approved else panic("the last approved budget has a date")
   consents = agreed.in_force(grant.consents, budget_approved)
-  review = consent.review(positions(budget, lines), grant.limits, consents)
+  standing = positions(budget, lines)
+  review = consent.review(standing, grant.limits, consents)
+  proof rules.used_up_shows(consents, standing, lines, review)
 
   // Stated here, the claim on the budget needs no long search.
   prove every line in budget.lines { lines.map(settled => settled.line).has(line.id) }
