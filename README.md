@@ -4,7 +4,8 @@ A library, with a small command, that replaces a grant's budgeted exchange rates
 really obtained. It traces each expense back through the conversions that funded it, oldest first.
 Then it shows which budget lines need the donor's consent, which transfers would cover them, the
 gains to return and losses to absorb, and the earlier reports restated. Given the spending that's
-planned, it forecasts which lines will need consent, and when to ask.
+planned, it forecasts which lines will need consent, and when to ask. Record the donor's answer, and
+the line says that consent was given.
 
 ## The command
 
@@ -71,9 +72,32 @@ euros is refused.
 | `reports` | Each earlier report's last day (`through`), and the euros that its `lines` gave for that period alone. Without `lines`, it's taken to have used the budgeted rates. |
 | `plans` | Spending that's expected, written like expenses, with the day it's due as `date`. One with a `closed` date has nothing more to spend. |
 | `quotes` | Expected rates, such as `{"sold": "USD 1", "bought": "KES 130"}`. Each sells euros or dollars, and a currency has one at most. |
+| `consents` | Transfers that the donor has agreed to without revising the budget, each `from` one line `to` another, for up to an `amount`. |
 
 [NOTES.md](NOTES.md) has the choices that were made where the specification is silent. Check its
 open questions and rules against your grant agreement.
+
+## When the donor agrees
+
+Add the answer to the grant's `consents`:
+
+    {"id": "k1", "date": "2026-05-04", "from": "equipment", "to": "travel", "amount": 1000}
+
+In the example, both lines then say "given", and the transfers are these:
+
+    From       To        Amount  Approval
+    equipment  travel  1,000.00  given by k1
+    mappers    travel    200.00  not needed
+
+- A consent moves its amount, or what its `to` line is still over if that's less. **It never moves
+  more than its `from` line has unused,** so spending there can bring a line back to NEEDED.
+- Agreed transfers count toward no limit, and the rest is tested as usual, in the forecast too.
+  "Over" is still the whole overrun, so it can be above "Limit" on a line that says "given".
+- Only consents dated after the last approved budget count, since that replaces the earlier ones.
+
+In the library and JSON, an agreed transfer has its consent's id in `consent`, and `needs_consent`
+is false. A proposed one has no `consent`. A verdict's `overrun` and `gives` include what's agreed,
+so go by its `reasons`, and don't compare those with its limits.
 
 ## The forecast
 
@@ -154,11 +178,17 @@ them. That a valid grant is settled at all, and a bad one refused, is only teste
   over budget is exactly what they all exceed the lines' approved amounts by, or zero.
 - **Consent.** A line is flagged exactly when its overrun or the transfers out of it break its
   limits in the grant, or it has overrun while the total limit is broken or without being in the
-  budget. The reasons and limits that are shown, and whether the real rates are why, are only
-  tested.
+  budget. Agreed transfers are taken out of all those amounts first. The reasons and limits that are
+  shown, and whether the real rates are why, are only tested.
+- **Agreed transfers.** They come first. Each names a consent that's dated after the last approved
+  budget, is between that consent's lines and within its amount, and no consent is used twice. So
+  none excuses more than its amount, or another line's overrun. Such a consent is used in full,
+  unless agreed transfers cover its `to` line or take all that its `from` line has unused. Which of
+  two consents goes first is only tested.
 - **Transfers.** They never take money that a line has spent or holds back, or bring a line more
   than its overrun, and they cover all but the amount over budget. One needs approval exactly when
-  the line at either end needs consent. Which lines are chosen to give is only tested.
+  it isn't agreed and the line at either end needs consent. Which lines are chosen to give is only
+  tested.
 - **Reports.** Each is restated once, at the cost of just the expenses in its period, and the rest
   are not yet reported. Its rows for each line, what it reported and its adjustments are only
   tested.
@@ -177,8 +207,9 @@ These hold of every forecast that `forecast` returns, by its claims in src/forec
   over. Their order, and that a currency has only one, are only tested.
 - **It's a settlement.** The verdicts, transfers, amount over budget and euros left, and each line's
   whole cost and expected gain, are what `settle` gives once just those conversions and open amounts
-  are recorded, on a day after every record and approval (or on 9999-12-31, if there's none). Each
-  plan's cost, and how a line's divides into so far and planned, are only tested.
+  are recorded, on a day after every payment and approval (or on 9999-12-31, if there's none). The
+  consents stay as they are. Each plan's cost, and how a line's divides into so far and planned, are
+  only tested.
 - **Asking.** A line is flagged exactly when the limits say so. Only a line that the forecast or
   today's settlement flags has a time to ask, and it's "now" if today's does. That a time is found
   for each of the others is checked on every call. Which plan is named is only tested.
@@ -191,16 +222,17 @@ things that the claims share with the code: valuing an amount at its budgeted ra
 record's date and amounts when it's matched and costed.
 
 That a grant which owes nothing can close, that later records never change a final cost, and that
-plans and quotes never change a settlement are only tested too. So is which plans, quotes and
-forecasts are refused.
+plans and quotes never change a settlement are only tested too. So is which plans, quotes,
+consents and forecasts are refused, and that a grant without consents prints no trace of them.
 
 The tests compare generated grants with a model that follows every coin. Those have revised budgets,
-drafts, every kind of limit, reports with and without figures, and currencies with 0, 2 and 3
-decimals. A grant of 100,000 expenses is compared with exact fractions. Generated forecasts are
-compared with a model that makes each record by hand, and settles again after each plan.
+drafts, every kind of limit, consents, reports with and without figures, and currencies with 0, 2
+and 3 decimals. A grant of 100,000 expenses is compared with exact fractions. Generated forecasts
+are compared with a model that makes each record by hand, and settles again after each plan.
 
 Some things are checked on every call, and stop the program if they fail: that no cost depends on
 itself, that each payment is costed once and after its sources, and that nothing overflows. A grant
 that's too large to add up is refused first. A million expenses take about 3 seconds and 1.4 GB. A
 forecast settles twice, and may test every line's limits after each plan, so that part grows with
-plans times lines. It takes about 3 seconds for 100,000 plans on 200 lines.
+plans times lines and consents. It takes about 2 seconds for 100,000 plans on 200 lines, and 4 with
+1,000 consents.
