@@ -141,7 +141,7 @@ money back as that part's source, and names the one whose rate was used. In JSON
 ## What's proved
 
 These hold of every settlement that `settle` returns, and its claims in src/settlement.stet state
-them. That a valid grant is settled at all, and a bad one refused, is only tested.
+them. The next section has the gaps that they share.
 
 - **Accounts.** Euros and each currency that the grant pays or receives have exactly one account.
   Its receipts, spending and onward conversions are the totals of the grant's records, and the
@@ -152,15 +152,15 @@ them. That a valid grant is settled at all, and a bad one refused, is only teste
 - **Costs.** An expense in euros costs its face and is final. Any other costs its share of each
   conversion behind it, within a cent of exact for each, plus the budgeted value of what's unfunded.
   It's provisional exactly when part of it is unfunded, or is funded by a provisional conversion.
-- **Money that came back.** A conversion is costed the same way, except for a part that's repaid out
-  of its own proceeds. That part is valued, to the nearest cent, at the rate of the last conversion
-  of euros into its currency before the money came back, or else the first after. If there's none,
-  it has the budgeted rate and is provisional. A conversion is also provisional while its repayment
-  could yet become such a circle. Both only apply where a later receipt repays a conversion out of
-  another currency than euros. Finding which of those are circles, or could be, is only tested.
+- **Money that came back.** A conversion is costed like an expense, unless it sold foreign money
+  that the nonprofit advanced, and its own proceeds repaid that. The part so repaid takes the rate
+  of the last conversion of euros into its currency before the money came back, or else the first
+  after. With no such conversion, it takes the budgeted rate and is provisional. A conversion is
+  also provisional while its repayment could still turn out that way. Finding which repayments came
+  from their own proceeds, or still could, is only tested.
 - **The euros add up.** The installments, advances and gains on changing back equal what's spent and
-  held, to the cent. The installments are the grant's, and what's spent is its expenses' cost. Each
-  of the other four figures by itself is only tested.
+  held, to the cent. The installments are the grant's, and what's spent is its expenses' cost. The
+  separate figures for what's advanced, gained, held abroad and held in euros are only tested.
 - **Lines.** The expenses are the grant's, with none dropped, repeated or moved to another line.
   Each line's totals are those of just its own expenses.
 - **Gains and losses.** A line returns the net gain on its final expenses, or absorbs their net
@@ -168,62 +168,67 @@ them. That a valid grant is settled at all, and a bad one refused, is only teste
   provisional is settled. The grant's totals add those up, and no line's loss offsets another's
   gain. Each expense is rounded to cents first, so part of a gain or a loss can come from rounding
   and not from the rates.
-- **Marks.** A line's outcome is provisional exactly when one of its expenses is, and the consent
-  review when any expense is. Changing back is provisional exactly when one of its gains or losses
-  is, the grant's total outcome when a line's or that one is, and the funds when any payment is.
+- **Marks.** A total is provisional exactly when something that it counts is. That goes for the
+  gains and losses of each line, of changing back and of the whole grant. The verdicts and transfers
+  count every expense, and "Where the euros are" counts every expense and conversion.
 - **The budget.** Each line's approved amount is from the last approved budget, never a draft, and
   none of that budget's lines is left out. Of two approved on one day, the later in the file counts.
 - **Overruns.** A line holds back its gain to return, or its net gain on all its expenses if that's
-  more. Its overrun is what its real cost and that gain exceed its approved amount by. The amount
-  over budget is exactly what they all exceed the lines' approved amounts by, or zero.
-- **Consent.** A line is flagged exactly when its overrun or the transfers out of it break its
-  limits in the grant, or it has overrun while the total limit is broken or without being in the
-  budget. Agreed transfers are taken out of all those amounts first. The reasons and limits that are
-  shown, and whether the real rates are why, are only tested.
-- **Agreed transfers.** They come first. Each names a consent that's dated after the last approved
-  budget, is between that consent's lines and within its amount, and no consent is used twice. So
-  none excuses more than its amount, or another line's overrun. Such a consent is used in full,
-  unless agreed transfers cover its `to` line or take all that its `from` line has unused. Which of
-  two consents goes first is only tested.
+  more. It uses its real cost plus that gain, and its overrun is what it uses above its approved
+  amount. The amount over budget is what all the lines use above the whole budget, or zero.
+- **Consent.** Leaving out agreed transfers, a line is flagged exactly when it's over by more than
+  its limit, gives more than it may, is over while the total limit is broken, or is over and isn't
+  in the budget. The reasons, limits and total overrun that are shown, and whether the real rates
+  are why, are only tested.
+- **Agreed transfers.** They come first, and each is from a different consent, dated after the last
+  approved budget. It's between that consent's lines and within its amount, so it covers no other
+  line's overrun. It does lower the total, which can clear a line that only the total limit flagged.
+  Each consent after that budget is used in full, unless agreed transfers cover its `to` line or
+  take all that its `from` line has unused. Which of two consents goes first is only tested.
 - **Transfers.** They never take money that a line has spent or holds back, or bring a line more
   than its overrun, and they cover all but the amount over budget. One needs approval exactly when
   it isn't agreed and the line at either end needs consent. Which lines are chosen to give is only
-  tested.
+  tested, and that choice decides which are flagged for giving too much.
 - **Reports.** Each is restated once, at the cost of just the expenses in its period, and the rest
   are not yet reported. Its rows for each line, what it reported and its adjustments are only
   tested.
 
-Two more are proved of their own functions. The budgeted rate for a date is from the approved budget
-in force, or the first one if none was yet. And `as_of` keeps exactly what isn't dated later, and
-makes a budget that was approved later a draft. It also keeps every quote and plan, and drops just
-the closings that are later.
+Two more are proved of their own functions.
+
+- **Budgeted rates.** A currency's rate on a date is the last one approved by then, or the first one
+  approved if there was none yet.
+- **Going back.** `as_of` drops just the records that are dated later, and makes a budget that was
+  approved later a draft. It keeps every quote and plan, and reopens a plan that was closed later.
 
 These hold of every forecast that `forecast` returns, by its claims in src/forecasting.stet.
 
 - **Open plans.** They're just the plans that aren't closed or paid, each with its amount less its
   expenses, by due date and then the file's order.
-- **Conversions.** They buy exactly each currency's shortfall, and no euros. Each has the rate that
-  it names, to the nearest cent and at least one, and a quote or the last conversion is never passed
-  over. Their order, and that a currency has only one, are only tested.
-- **It's a settlement.** The verdicts, transfers, amount over budget and euros left, and each line's
-  whole cost and expected gain, are what `settle` gives once just those conversions and open amounts
-  are recorded, on a day after every payment and approval (or on 9999-12-31, if there's none). The
-  consents stay as they are. Each plan's cost, and how a line's divides into so far and planned, are
-  only tested.
-- **Asking.** A line is flagged exactly when the limits say so. Only a line that the forecast or
-  today's settlement flags has a time to ask, and it's "now" if today's does. That a time is found
-  for each of the others is checked on every call. Which plan is named is only tested.
-- **Marks.** The forecast and its consent review are always provisional.
+- **Conversions.** They buy exactly each currency's shortfall, and no euros. Each takes its rate
+  from the quote, or else the last conversion of euros or dollars into that currency, or else the
+  budget, and says which. What it sells is rounded to the nearest cent, and is at least one cent.
+  Their order, and that a currency has only one, are only tested.
+- **It's a settlement.** Record just those conversions and open amounts, after every other payment
+  and approval. Then `settle` gives the forecast's verdicts, transfers, amount over budget and euros
+  left, and each line's whole cost and expected gain. Each plan's cost, and the split between "Cost
+  so far" and "Planned", are only tested.
+- **Asking.** A line is flagged exactly when the limits say so once every open plan is spent. One
+  that today's settlement flags is told to ask "now", and one that neither flags has no time to ask.
+  For the rest, that a time is found is checked on every call, and that it's the right time is only
+  tested. **A line that's flagged only partway through the plans gets no warning,** so you may need
+  consent before the first time that's shown.
+- **Marks.** The forecast, its verdicts and its transfers are always provisional.
 
 ## What's only tested, or checked as it runs
 
-Reading the file, the trail that `trace` gives and the printed output are only tested. So are two
-things that the claims share with the code: valuing an amount at its budgeted rate, and reading a
-record's date and amounts when it's matched and costed.
+Which grants and forecasts are refused is only tested, so the proofs don't say that a valid one gets
+an answer. Reading the file, the trail that `trace` gives and the printed output are only tested
+too. So are two things that the claims share with the code: valuing an amount at its budgeted rate,
+and reading a record's date and amounts when it's matched and costed.
 
 That a grant which owes nothing can close, that later records never change a final cost, and that
-plans and quotes never change a settlement are only tested too. So is which plans, quotes,
-consents and forecasts are refused, and that a grant without consents prints no trace of them.
+plans and quotes never change a settlement are only tested too. So is that a grant without consents
+prints no trace of them.
 
 The tests compare generated grants with a model that follows every coin. Those have revised budgets,
 drafts, every kind of limit, consents, reports with and without figures, and currencies with 0, 2
