@@ -54,3 +54,61 @@ then 250.00 over. k1 is a consent for 250 from `kit` to `field`.
    that doesn't name its plan is counted twice: the overrun, also planned, is 1,500.00 over.
 8. **Rounding alone can make a gain to return.** 1,000 expenses of KES 50.50, at exactly the
    budgeted rate, have 5.00 to return. You settled this one.
+
+## 2027-01-07, a second look at the same code (b6723b2)
+
+**No bug found.** This one looked where the review above didn't: at the costs, which it took from
+the program, and at the trail, the restated reports and the printed tables.
+
+### What was tried
+- 12,000 random grants, of which 1,771 had a circle, went through the built command. They had
+  revised rates, many ties of date, and currencies with 0, 2, 3 and 4 decimals. A separate model
+  agreed on every cost, mark and source, the trail, what's advanced, held and gained by changing
+  back, and the printed reports and expenses. The printed accounts and gains matched the JSON.
+- A quarter of those were built with every rate as budgeted, and none showed a gain or a loss.
+  Sorting the records newest first changed no answer. Shuffling the budget's lines changed the flags
+  in six, each time only by which of two equal lines gives too much.
+- 15,000 grants with amounts and rates near overflow were each answered or refused, with no panic.
+- 161 currencies' decimals, and odd ways to write an amount, a percent, a rate or a date. Also a
+  file reached through a link or a pipe, a loop of links, and a folder.
+- 200,000 expenses and 50,000 tangled conversions, in 158 currencies, with 120 budgets and 120
+  reports. Each command took about 5 seconds, and the forecast 7. One conversion that repays 100,000
+  advances took under a second.
+
+### For the owner to decide
+These are besides the eight above, and have the same budget, limit and "overrun". The worst are
+first.
+
+1. **One cent of an advance's proceeds can reprice all of it, and clear a flag.** In order, change
+   the nonprofit's USD 1,100 into KES 100,000, spend KES 100,000 on `field`, change EUR 1,250 into
+   KES 100,000, change those into USD 1,100, and change EUR 100 into USD 110. `field` costs 1,250.00
+   and says NEEDED. Now spend KES 99,999.99 instead. `field` costs 1,000.00, final, and says "not
+   needed", and the 250.00 moves to "Changed back", which no limit tests. The cent left over is
+   among the shillings changed back, so the whole match is a circle and takes the borrowed rate,
+   though the trail leads the other KES 99,999.99 back to euros. Your ticket on advances chose these
+   matches, so it isn't counted as a bug. But README.md says of such dollars that "no euros are
+   behind them", and neither it nor NOTES.md says that any trace of the proceeds is enough.
+2. **A report without `lines` hides a late receipt.** With the overrun, send a report through 31
+   March, and afterward enter EUR 400 on `kit`, dated 20 March. It shows as 400.00 reported, with no
+   adjustment and nothing "Not yet reported", so the donor is never told of it. If the report gives
+   its `lines`, the adjustment is 400.00.
+3. **A gain is still owed after the donor has moved it to another line.** EUR 800 buys KES 100,000,
+   all spent on `field`. The donor then approves a budget at the real rate of KES 125, with `field`
+   at 800 and `staff` at 1,700. `field` has spent exactly its 800, but has 200.00 to return, is
+   200.00 over and says NEEDED, since revised rates don't reach back. The file has no way to say
+   that a gain was waived or already paid back.
+4. **A misspelled currency in a conversion is accepted, and hides a flag.** In the overrun, write
+   `KSH 200000` for what's bought. `field` costs 1,000.00 and says "not needed". It's marked
+   provisional, and the accounts list both codes, but the forecast flags nothing and says to buy
+   KES 100,000 more. A quote with that slip is refused.
+5. **The order of two expenses on one day can decide consent.** EUR 800 and then EUR 1,200 each buy
+   KES 100,000. On one later day, `field` and `staff` each spend KES 100,000. With `field` first in
+   the file, nothing is flagged. With `staff` first, `field` says NEEDED. Either way there's 200.00
+   to return and 200.00 to absorb, though the shillings together cost just what was budgeted.
+6. **A library caller can lose a limit.** README.md says to read a `Grant` from JSON, and
+   `json.decode<Grant>` compiles. It skips a misspelled `in_line`, so a line that's 25% over isn't
+   flagged. Only `Grant.from_json`, which the sample uses, refuses that.
+7. **A missing rate can stop a grant that otherwise settles.** Buy and spend UGX in February, and
+   first give UGX a rate in a budget of 1 April. It settles today, but `--as-of 2026-03-31` is
+   refused. And if the budget has no rate for dollars, selling one cent more of them than was bought
+   has the whole grant refused. Both messages name the record and the currency.
