@@ -1,7 +1,7 @@
 // These tests run the real main on a simulated machine.
 import tasks
 import server/scenarios { CommandResult, run_command, start_command, write_file }
-import ./samples { agreed_grant, day, plan, planned_grant, quote, spend }
+import ./samples { agreed_grant, day, overrun_grant, plan, planned_grant, quote, spend }
 
 const example: Str = embed "../examples/flood-maps.json"
 const example_summary: Str = embed "../examples/flood-maps.txt"
@@ -159,6 +159,16 @@ test "every command refuses a mistake in a consent, even one from before the bud
     expect_refused(circular, "k1 has the same line")
     empty.consents[0].amount = 0
     expect_refused(empty, "k1 has an amount")
+  })
+}
+
+test "every command refuses a misspelled currency in a conversion, from its day on" with scenarios {
+  with_example(() => {
+    var grant = overrun_grant()
+    grant.conversions[0].bought.currency = "KSH"
+    expect_refused(grant, "c1 buys KSH")
+    earlier = run_command("settle grant --as-of 2026-01-09 --json").stdout
+    expect json.decode<settlement.Settlement>(earlier).funds.spent == 0
   })
 }
 

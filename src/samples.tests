@@ -103,3 +103,19 @@ pub fn planned_grant() -> Grant {
   pay(edit planned, "e1", 41, "p1", "KES 30000")
   planned
 }
+
+// Lines field, staff and kit of 1,000, 1,500 and 500 euros, all received and none spent. A line may
+// receive 10 percent.
+pub fn unspent_grant() -> Grant {
+  var unspent = Grant { ..agreed_grant(), conversions: [], consents: [] }
+  unspent.budgets[0].rates["USD"] = 1.10
+  unspent
+}
+
+// On 1 February, field spends shillings that cost 1,250 euros, and needs consent.
+pub fn overrun_grant() -> Grant {
+  var overrun = unspent_grant()
+  convert(edit overrun, "c1", 10, "EUR 2500", "KES 200000")
+  spend(edit overrun, "e1", 32, "field", "KES 100000")
+  overrun
+}

@@ -1,4 +1,4 @@
-import ./budgets { Line }
+import ./budgets { Budget, Line }
 import ./consent { Transfer }
 import ./generated { Day, Event, Outlook, Swap, Terms, grant_of, planned_grant_of, with_swaps }
 import ./limits { Limit }
@@ -278,4 +278,31 @@ test "plans and quotes never change a settlement" (
   events = with_swaps(drawn, swaps)
   expect answer_on(planned_grant_of(terms, events, outlook), on)
     == answer_on(grant_of(terms, outlook.after(events)), on)
+}
+
+// The overrun, with its euros changed into this amount on their way to shillings.
+fn passing_through(between: Str) -> Grant {
+  var grant = Grant { ..samples.overrun_grant(), conversions: [] }
+  convert(edit grant, "c1", 10, "EUR 2500", between)
+  convert(edit grant, "c2", 11, between, "KES 200000")
+  grant
+}
+
+fn expect_overrun(grant: Grant) {
+  field = settle(grant).lines[0].spending
+  expect field.cost == 1250 and not field.is_provisional and asked(grant) == ["field"]
+}
+
+test "a currency that money only passes through needs a rate, and a draft's will do" {
+  var grant = passing_through("GBP 2000")
+  expect answer_on(grant, none) == "c1 buys GBP, which no budget or draft has a rate for"
+  grant.budgets.push(Budget { rates: Map.of_pairs([("GBP", 0.85)]), lines: [] })
+  expect_overrun(grant)
+}
+
+test "money may pass through dollars, even if no budget has a rate for them" {
+  var grant = passing_through("USD 2750")
+  expect_overrun(grant)
+  _ = grant.budgets[0].rates.swap_remove("USD")
+  expect_overrun(grant)
 }
