@@ -1,5 +1,7 @@
-import ./generated { Event, Terms, grant_of, is_possible }
+import ./forecasting { forecast }
+import ./generated { Event, Kind, Outlook, Terms, grant_of, is_possible, planned_grant_of }
 import ./samples { agree, agreed_grant, convert, day, plan, planned_grant, quote, receive, spend }
+import ./settlement
 
 const digits = ascii_set("0123456789")
 
@@ -232,5 +234,24 @@ test "no amount in a file may have more decimals than its currency" (
     if is_percent or is_rate { continue }
     end = after.bytes.skip(1, digits)
     expect Grant.from_json("{before}{after[..end]}0{after[end..]}") fails :unreadable(_)
+  }
+}
+
+// This goes by the file's text, so it also covers an amount that's added to the format later. Only
+// a closed plan's currency is of no account.
+test "no misspelled currency in any amount changes an answer" (
+  terms: Terms,
+  drawn: List<Event>,
+  outlook: Outlook,
+) {
+  few = Outlook { ..outlook, intents: outlook.intents.first_items(2) }
+  grant = planned_grant_of(terms, drawn.filter(is_possible).first_items(5), few)
+  answers = (settlement.settle(grant), forecast(grant))
+  written = json.encode(grant)
+  for at in 0..written.size {
+    if not Kind.all.any(kind => written[at..].starts_with("{kind.code} ")) { continue }
+    misspelled = Grant.from_json("{written[..at]}KSH{written[at + 3..]}") catch _ { continue }
+    ahead = forecast(misspelled) catch _ { continue }
+    expect (settlement.settle(misspelled), ahead) == answers
   }
 }
