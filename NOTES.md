@@ -111,6 +111,8 @@
 - A trail stops at a payment in euros, even if those euros had been changed back.
 - A point is always a decimal point, so a rate of `4.000` is 4, and `"JOD 4.000"` is 4 dinars.
 - A field that the file format doesn't have is refused.
+- `--as-of` leaves a later conversion's currencies unchecked. A budget that's approved later still
+  admits its currencies, as a draft.
 - A plan's line is in a budget or a draft. An expense that names a plan has its line and currency.
 - A quote sells euros or dollars. It buys another currency, never euros, which is dollars or has a
   rate in a budget or a draft. No two quotes buy the same one.

@@ -74,6 +74,12 @@ euros is refused.
 | `quotes` | Expected rates, such as `{"sold": "USD 1", "bought": "KES 130"}`. Each sells euros or dollars, and a currency has one at most. |
 | `consents` | Transfers that the donor has agreed to without revising the budget, each `from` one line `to` another, for up to an `amount`. |
 
+A conversion may only sell or buy euros, dollars or a currency with a rate in a budget or a draft.
+Any other is refused as a misspelling. To admit a currency that money only passes through, add a
+draft with no lines to `budgets`, such as `{"rates": {"GBP": 0.85}, "lines": []}`. A draft's rate
+values nothing. **Mistaking one budgeted currency for another can't be caught,** so check the
+balances under "Each currency" against the bank's.
+
 [NOTES.md](NOTES.md) has the choices that were made where the specification is silent. Check its
 open questions and rules against your grant agreement.
 
@@ -145,7 +151,8 @@ them. The next section has the gaps that they share.
 
 - **Accounts.** Euros and each currency that the grant pays or receives have exactly one account.
   Its receipts, spending and onward conversions are the totals of the grant's records, and the
-  first equals the other two plus its balance.
+  first equals the other two plus its balance. Every conversion is between euros, dollars or
+  currencies with a rate in a budget or a draft.
 - **Oldest first.** Records are taken in order of date. Within a day, installments come first and
   expenses last, and each kind keeps the file's order. Each payment takes the oldest money that's
   left in its currency, and every unit received funds exactly one payment or is held.

@@ -157,6 +157,21 @@ spec fn is_usable(quote: Quote) -> Bool {
     and quote.bought.currency != quote.sold.currency
 }
 
+// Whether each sells and buys euros, dollars or a currency with a rate in a budget or a draft.
+pub spec fn are_in_known_currencies(conversions: [Conversion], versions: [Budget]) -> Bool {
+  opaque
+  every conversion in conversions {
+    is_in_known_currency(conversion.sold, versions)
+      and is_in_known_currency(conversion.bought, versions)
+  }
+}
+
+spec fn is_in_known_currency(amount: Money, versions: [Budget]) -> Bool {
+  amount.currency == euro
+    or amount.currency == dollar
+    or any budget in versions { budget.rates.has(amount.currency) }
+}
+
 // Fails if the records contradict each other.
 pub fn Grant.check(self) fails Problem {
   claim if succeeds {
@@ -164,6 +179,7 @@ pub fn Grant.check(self) fails Problem {
   }
 
   claim if succeeds { has_usable_rates(self) }
+  claim if succeeds { are_in_known_currencies(@conversions, @budgets) }
   claim if succeeds { @consents.all_distinct(consent => consent.id) }
 
   if budgets.last_approved(@budgets) is none { fail Problem.no_approved_budget }
@@ -174,12 +190,7 @@ pub fn Grant.check(self) fails Problem {
 
   if repeated(@ids()) is some(id) { fail Problem.repeated_id(id) }
 
-  for conversion in @conversions {
-    if conversion.sold.currency == conversion.bought.currency {
-      fail Problem.same_currency(conversion.id)
-    }
-  }
-
+  check_conversions(@conversions, @budgets)
   lines = @line_ids()
   for expense in @expenses {
     if not lines.has(expense.line) { fail Problem.unknown_line(expense.id, expense.line) }
@@ -199,6 +210,25 @@ pub fn Grant.check(self) fails Problem {
 // A borrowed rate can value money at more than any record does, so those cents have to fit too.
 pub fn Grant.check_room_for(self, borrowed: i128) fails Problem {
   if borrowed > 0 and @magnitude() + borrowed > Int.max_value() { fail Problem.too_large }
+}
+
+// Any other currency is taken for a misspelling.
+fn is_known(currency: Currency, versions: [Budget]) -> Bool {
+  currency == euro or currency == dollar or versions.any(budget => budget.rates.has(currency))
+}
+
+fn check_conversions(conversions: [Conversion], versions: [Budget]) {
+  claim if succeeds { are_in_known_currencies(conversions, versions) }
+  claim if succeeds {
+    every conversion in conversions { conversion.sold.currency != conversion.bought.currency }
+  }
+
+  for conversion in conversions {
+    (sold, bought) = (conversion.sold.currency, conversion.bought.currency)
+    if sold == bought { fail Problem.same_currency(conversion.id) }
+    if not is_known(sold, versions) { fail Problem.unbudgeted_sale(conversion.id, sold) }
+    if not is_known(bought, versions) { fail Problem.unbudgeted_purchase(conversion.id, bought) }
+  }
 }
 
 fn check_reports(reports: [Report], lines: Set<Id>) {
@@ -241,11 +271,7 @@ fn check_quotes(quotes: [Quote], versions: [Budget]) {
       fail Problem.misdirected_quote(sold, bought)
     }
 
-    // A misspelled currency would otherwise be a quote that's never used.
-    if currency != dollar and not versions.any(budget => budget.rates.has(currency)) {
-      fail Problem.unbudgeted_quote(sold, bought)
-    }
-
+    if not is_known(currency, versions) { fail Problem.unbudgeted_quote(sold, bought) }
     if quoted.has(currency) { fail Problem.repeated_quote(sold, bought) }
     quoted.add(currency)
   }

@@ -65,6 +65,7 @@ test "records that contradict each other are refused" {
     == "e1 names the line stuff, which isn't in any budget or draft"
   expect refusal(`{"staff":`, `{"stuff":`).starts_with("a limit names the line stuff")
   expect refusal("EUR 100", "KES 100") == "c1 sells and buys the same currency"
+  expect refusal("EUR 100", "ERU 100") == "c1 sells ERU, which no budget or draft has a rate for"
   expect refusal("KES 70.25", "KSE 70") == "e1 needs a rate for KSE, and no approved budget has one"
   expect refusal(`"KES": 140.5`, `"EUR": 1`).starts_with("a budget has a rate for EUR")
 }

@@ -11,6 +11,8 @@ pub type Problem =
   | unknown_plan(id: Text, plan: Text)
   | plan_on_other_line(id: Text, plan: Text)
   | plan_in_other_currency(id: Text, plan: Text)
+  | unbudgeted_sale(id: Text, currency: Currency)
+  | unbudgeted_purchase(id: Text, currency: Currency)
   | misdirected_quote(sold: Money, bought: Money)
   | unbudgeted_quote(sold: Money, bought: Money)
   | repeated_quote(sold: Money, bought: Money)
@@ -34,10 +36,11 @@ pub Problem is Shown {
       :plan_on_other_line(id, plan) => "{id} names the plan {plan}, which is on another line"
       :plan_in_other_currency(id, plan) =>
         "{id} names the plan {plan}, which is in another currency"
+      :unbudgeted_sale(id, currency) => "{id} sells {unbudgeted(currency)}"
+      :unbudgeted_purchase(id, currency) => "{id} buys {unbudgeted(currency)}"
       :misdirected_quote(sold, bought) =>
         "{quote(sold, bought)} must sell EUR or USD, and buy neither EUR nor what it sells"
-      :unbudgeted_quote(sold, bought) =>
-        "{quote(sold, bought)} buys {bought.currency}, which no budget or draft has a rate for"
+      :unbudgeted_quote(sold, bought) => "{quote(sold, bought)} buys {unbudgeted(bought.currency)}"
       :repeated_quote(sold, bought) => "{quote(sold, bought)} is the second for {bought.currency}"
       :rate_for_euros => "a budget has a rate for EUR, but rates say what one euro buys"
       :no_rate(id, currency) => "{id} needs a rate for {currency}, and no approved budget has one"
@@ -52,3 +55,5 @@ pub Problem is Shown {
 
 // A quote has no id, so it's named by its amounts.
 fn quote(sold: Money, bought: Money) -> Text { "the quote of {sold} for {bought}" }
+
+fn unbudgeted(currency: Currency) -> Text { "{currency}, which no budget or draft has a rate for" }

@@ -8,7 +8,7 @@ import ./exchange { Difference, Outcome }
 import ./grants { Consent, Expense, Grant }
 import ./journal { Entry }
 import ./ledger { Account, Ledger }
-import ./money { Currency, Money, dollar, euro }
+import ./money { Currency, Money, euro }
 import ./purchases
 import ./settlement { Funds, SettledLine }
 import ./spending { CostedExpense, is_total_of }
@@ -25,13 +25,6 @@ pub spec fn approved_cents(verdict: Verdict) -> Int {
 
 pub spec fn units_in(amount: Money, currency: Currency) -> Int {
   if amount.currency == currency { amount.units } else { 0 }
-}
-
-// Whether the amount is in euros, dollars or a currency with a rate in a budget or a draft.
-pub spec fn is_in_known_currency(amount: Money, versions: [Budget]) -> Bool {
-  amount.currency == euro
-    or amount.currency == dollar
-    or any budget in versions { budget.rates.has(amount.currency) }
 }
 
 // Whether an account's totals are those of the grant's own records, without going through entries.

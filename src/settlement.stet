@@ -96,10 +96,7 @@ pub fn settle(grant: Grant) -> Settlement {
   // No money is changed from or into a currency that the budgets don't know, where a misspelling
   // would part it from what it paid for.
   claim if succeeds {
-    every conversion in grant.conversions {
-      rules.is_in_known_currency(conversion.sold, grant.budgets)
-        and rules.is_in_known_currency(conversion.bought, grant.budgets)
-    }
+    grants.are_in_known_currencies(grant.conversions, grant.budgets)
   }
 
   // Rounding never makes or loses a cent: the euros that came in are spent or still held.

@@ -68,6 +68,10 @@ with open("grant.json", "w") as file:
             "approved": day(0),
             "rates": {"UGX": 4000},
             "lines": [{"id": line, "amount": rounds * 22} for line in lines],
+        }, {
+            # A draft admits the currencies that money only passes through.
+            "rates": {"KES": 140, "TZS": 2800, "GBP": 0.85, "RWF": 1500},
+            "lines": [],
         }],
         "limits": {"into_line": {"percent": 5}},
         "installments": installments,
