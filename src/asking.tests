@@ -44,9 +44,9 @@ test "a line that gives too much, stops and starts again is asked about before t
   var grant = grant_with(Limits { out_of_line: Limit { amount: 0 } })
   plan(edit grant, "p1", 10, "kit", "EUR 600")    // Staff has the most room, and gives.
   plan(edit grant, "p2", 20, "staff", "EUR 600")  // Now field has.
-  expect asks(grant) == [before("p2", 20), none, none]
+  expect asks(grant) == [before("p2", 20), before("p1", 10), none]
   plan(edit grant, "p3", 30, "field", "EUR 600")
-  expect asks(grant) == [none, before("p1", 10), none]
+  expect asks(grant) == [before("p2", 20), before("p1", 10), none]
 }
 
 test "a gain on a plan makes no room for the next" {

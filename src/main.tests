@@ -1,7 +1,9 @@
 // These tests run the real main on a simulated machine.
 import tasks
 import server/scenarios { CommandResult, run_command, start_command, write_file }
-import ./samples { agreed_grant, day, overrun_grant, plan, planned_grant, quote, spend }
+import ./samples {
+  agreed_grant, crowding_grant, day, overrun_grant, pay, plan, planned_grant, quote, spend,
+}
 
 const example: Str = embed "../examples/flood-maps.json"
 const example_summary: Str = embed "../examples/flood-maps.txt"
@@ -95,6 +97,57 @@ test "the forecast's JSON reads back as the library's, with every mark true" wit
     expect printed.ends_with(`"euros_left":-600.00,"is_provisional":true}` + "\n")
     expect printed.count(`"is_provisional":true`) == printed.count("is_provisional")
     expect not printed.contains("return") and not printed.contains("absorb")
+  })
+}
+
+// The rows of the table whose title begins this way, with one space between their words.
+fn printed_rows(command: Str, grant: Grant, title: Str) -> List<Text> {
+  write_file("grant", json.encode(grant))
+  printed = run_command(command).stdout
+  rest = printed.cut_text("## {title}").1 else return []
+  rest.cut_text("\n\n").0.lines()[2..].map(row => row.words().list().join(" "))
+}
+
+fn times_to_ask(grant: Grant) -> List<Text> { printed_rows("forecast grant", grant, "When to ask") }
+
+test "we're told to ask about a line that's flagged only partway through the plans" with scenarios {
+  with_example(() => {
+    var grant = crowding_grant()
+    review = forecasting.forecast(grant).consent
+    expect review.verdicts.map(verdict => (verdict.needs_consent(), verdict.gives))
+      == [(false, 0), (false, 100), (true, 150)]
+    about_kit = "kit before p2, due 2026-05-01"
+    expect times_to_ask(grant)
+      == ["staff before p1, due 2026-03-01, though not flagged in the end", about_kit]
+    pay(edit grant, "e1", 60, "p1", "EUR 1250")
+    expect times_to_ask(grant) == ["staff now, since today's settlement flags it", about_kit]
+  })
+}
+
+test "we're told when to ask even if nothing is flagged in the end" with scenarios {
+  with_example(() => {
+    var grant = crowding_grant()
+    grant.plans[1].amount = samples.amount("EUR 1500")
+    plan(edit grant, "p3", 152, "kit", "EUR 500")
+    expect times_to_ask(grant) == [
+      "staff before p1, due 2026-03-01, though not flagged in the end",
+      "kit before p2, due 2026-05-01, though not flagged in the end",
+    ]
+    ahead = json.decode<forecasting.Forecast>(run_command("forecast grant --json").stdout)
+    expect ahead.lines.map(line => line.ask is not none) == [false, true, true]
+    expect not ahead.consent.verdicts.any(verdict => verdict.needs_consent())
+    expect ahead.consent.uncovered == 250
+  })
+}
+
+test "we're told to ask now about a line that only repaying an advance flags" with scenarios {
+  with_example(() => {
+    var grant = crowding_grant()
+    _ = grant.plans.remove(0)
+    spend(edit grant, "e1", 32, "field", "KES 100000")
+    quote(edit grant, "EUR 1", "KES 80")
+    expect times_to_ask(grant)
+      == ["staff now, though not flagged in the end", "kit before p2, due 2026-05-01"]
   })
 }
 

@@ -119,3 +119,11 @@ pub fn overrun_grant() -> Grant {
   spend(edit overrun, "e1", 32, "field", "KES 100000")
   overrun
 }
+
+// A line may give 10 percent. With p1, staff gives more than that, until p2 spends its room.
+pub fn crowding_grant() -> Grant {
+  var crowding = Grant { ..unspent_grant(), limits: Limits { out_of_line: Limit { percent: 10 } } }
+  plan(edit crowding, "p1", 60, "field", "EUR 1250")   // 1 March
+  plan(edit crowding, "p2", 121, "staff", "EUR 1400")  // 1 May
+  crowding
+}
