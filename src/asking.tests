@@ -1,8 +1,10 @@
+import random
 import ./budgets { Budget, Line }
 import ./forecasting { forecast }
 import ./grants { Grant }
-import ./limits { Limit }
-import ./samples { convert, day, plan, planned_grant, quote, spend }
+import ./limits { Limit, LineLimits }
+import ./samples { agree, convert, day, pay, plan, planned_grant, quote, spend }
+import ./money
 
 fn asks(grant: Grant) -> List<Ask?> { forecast(grant).lines.map(line => line.ask) }
 fn before(id: Id, due: Int) -> Ask { :before(Deadline { plan: id, date: day(due) }) }
@@ -63,4 +65,52 @@ test "a plan on a line that's only in a draft needs consent" {
   grant.budgets.push(Budget { lines: [Line { id: "drones", amount: 100 }] })
   plan(edit grant, "p1", 10, "drones", "EUR 0.01")
   expect asks(grant) == [none, none, none, before("p1", 10)]
+}
+
+fn any_limit(edit rng: random.Rng) -> Limit {
+  if rng.below(2) == 0 { Limit {} } else { Limit { amount: money.Euros(rng.below(8)) } }
+}
+
+// Five small lines with any limits and consents, and a plan for each day that may use them all up.
+fn crowded(edit rng: random.Rng) -> Grant {
+  ids: List<Id> = ["a", "b", "c", "d", "e"]
+  var grant = grant_with(Limits { total: any_limit(edit rng) })
+  grant.budgets[0].lines = ids.map(id => Line { id, amount: money.Euros(rng.below(20)) })
+  for id in ids {
+    grant.limits.lines[id] = LineLimits {
+      into_line: any_limit(edit rng),
+      out_of_line: any_limit(edit rng),
+    }
+  }
+
+  for number in 0..rng.below(6) {
+    from = rng.below(5)
+    to = (from + 1 + rng.below(4)) % 5
+    agree(edit grant, "k{number}", 2, ids[from], ids[to], money.Euros(1 + rng.below(8)))
+  }
+
+  for due in 2..3 + rng.below(12) {
+    plan(edit grant, "p{due}", due, ids[rng.below(5)], "EUR {1 + rng.below(12)}")
+  }
+
+  grant
+}
+
+// This goes by each day's settlement, and not by the forecast's verdicts.
+test "spending as planned never needs a consent that we weren't told to ask for" (seed: u32) {
+  var rng = random.new(seed)
+  for _ in 0..10 {
+    planned = crowded(edit rng)
+    var grant = copy planned, needed = List<Ask?>.filled(5, none)
+    for at, due in planned.plans {
+      pay(edit grant, "e{at}", 2 + at, due.id, "{due.amount}")
+      for line, verdict in settlement.settle(grant).consent.verdicts {
+        if verdict.needs_consent() and needed[line] is none {
+          needed[line] = before(due.id, 2 + at)
+        }
+      }
+    }
+
+    expect asks(planned) == needed
+  }
 }

@@ -156,8 +156,7 @@ fn expect_asks(terms: Terms, events: [Event], outlook: Outlook) {
 
   for head in Head.all {
     first = stages.first_where(((_, settled)) => flags(settled, head)).map(((ask, _)) => ask)
-    is_flagged = flags(today, head) or flags(settle(grant), head)
-    expect ahead.lines[Int(head)].ask == if is_flagged { first } else { none }
+    expect ahead.lines[Int(head)].ask == first
   }
 }
 
