@@ -38,6 +38,8 @@
 12. **A consent never excuses more than its amount,** or an overrun on any line but its `to` line.
 13. **Without consents, nothing is agreed.** Such a grant's answers, in text and JSON, have no trace
     of them.
+14. **We're never told to ask too late.** No step of a forecast flags a line before its time to ask,
+    and every line so flagged has a time.
 
 ## Other rules
 - A later conversion repays an earlier expense. Money spent before it was bought counts as advanced
@@ -129,9 +131,8 @@
 - If only the forecast lacks a rate, or only its amounts are too large, only it is refused. An open
   plan needs an approved rate, as an expense does, even if there's a quote. A closed one doesn't.
 - The time to ask about a line is now if today's settlement flags it, even if the forecast doesn't.
-  Otherwise, if the forecast flags it, the limits are tested at the forecast's costs with no plan,
-  and then adding the open plans one by one. It's before the first plan with which the line is
-  flagged, which may be another line's, or now if it takes none.
-- The forecast doesn't warn of a line that's flagged only partway through the plans.
+  Otherwise the limits are tested in steps: at the forecast's costs with no plan, and then adding
+  the open plans one by one. It's before the first plan with which the line is flagged, which may be
+  another line's, or now if it takes none. A line that no step flags has no time.
 - Every figure in a forecast is marked as an estimate, and none is called "to return" or
   "to absorb".

@@ -119,6 +119,9 @@ plans to spend. Plans and quotes change nothing that the other commands answer.
 - "Cost so far" can differ from the settlement's, since the forecast repays every advance. "Gain or
   loss" is on a line's expenses and plans together, and a loss is negative.
 - The plan to ask before may be another line's, and may be overdue.
+- A line can give too much partway through the plans, and stop once its own plans use that room.
+  You'd need consent in between, so it has a time to ask too. Unless today's settlement flags it,
+  that time ends ", though not flagged in the end".
 - Only an expense that names a plan lowers it. Close a plan that cost less than expected.
 - The euros left don't count installments that are yet to come.
 - `--as-of` keeps every plan and quote, and ignores a later closing.
@@ -220,10 +223,9 @@ These hold of every forecast that `forecast` returns, by its claims in src/forec
   left, and each line's whole cost and expected gain. Each plan's cost, and the split between "Cost
   so far" and "Planned", are only tested.
 - **Asking.** A line is flagged exactly when the limits say so once every open plan is spent. One
-  that today's settlement flags is told to ask "now", and one that neither flags has no time to ask.
-  For the rest, that a time is found is checked on every call, and that it's the right time is only
-  tested. **A line that's flagged only partway through the plans gets no warning,** so you may need
-  consent before the first time that's shown.
+  that today's settlement flags is told to ask "now". That each line which the forecast flags
+  has a time is checked on every call. That it's the right time, and which other lines have one, are
+  only tested.
 - **Marks.** The forecast, its verdicts and its transfers are always provisional.
 
 ## What's only tested, or checked as it runs

@@ -15,7 +15,25 @@ pub data Deadline { plan: Id, date: Date }
 // An open plan's due date, and the expense that the forecast has in its place, under the same id.
 pub data Step { due: Date, expense: CostedExpense }
 
-// When to ask about each line, or none if neither today's review nor the expected one flags it.
+// Whether the overruns come to more than the other lines may give without asking.
+fn is_short(review: Review) -> Bool {
+  review.uncovered > 0 or review.verdicts.any(verdict => verdict.reasons.has(:gives_too_much))
+}
+
+// Whether a line's time is now if it's flagged today, and it has one if it's flagged in the end.
+// Any other may only have one if it could give too much on the way.
+pub spec fn agrees_with_verdicts(ask: Ask?, today: Review, expected: Review, at: Int) -> Bool {
+  0 <= at < min(today.verdicts.size, expected.verdicts.size)
+    and if today.verdicts[at].needs_consent() {
+      ask is some(:now)
+    } else if expected.verdicts[at].needs_consent() {
+      ask is not none
+    } else {
+      ask is none or (is_short(expected) and expected.verdicts[at].may_give is not none)
+    }
+}
+
+// When to ask about each line, or none if neither today's review nor any step flags it.
 // `so_far` has the lines at the forecast's costs with no plan, and the steps add the rest.
 pub fn when(
   today: Review,
@@ -25,17 +43,21 @@ pub fn when(
   limits: Limits,
   consents: [Consent],
 ) -> List<Ask?> {
-  claim result.size == today.verdicts.size and every at, ask in result {
-    (ask is not none)
-        == (today.verdicts[at].needs_consent() or expected.verdicts[at].needs_consent())
-      and if today.verdicts[at].needs_consent() { ask is some(:now) }
-  }
+  claim result.size == today.verdicts.size
+    and every at, ask in result { agrees_with_verdicts(ask, today, expected, at) }
 
   var asks: List<Ask?> =
     today.verdicts.map(verdict => if verdict.needs_consent() { Ask.now } else { none })
-  var waiting = List
-    .filled_by(asks.size, at => at)
-    .filter(at => asks[at] is none and expected.verdicts[at].needs_consent())
+
+  // A plan never lowers an overrun or adds room, so the only flag that can go away is for giving
+  // too much, and only if the grant ends up short. Watching no other line spares most grants the
+  // steps.
+  ends_short = is_short(expected)
+  var waiting = List.filled_by(asks.size, at => at).filter(at => {
+    last = expected.verdicts[at]
+    asks[at] is none and (last.needs_consent() or (ends_short and last.may_give is not none))
+  })
+
   var lines = copy so_far
   var positions = List.filled_by(lines.size, at => lines[at].position(today.verdicts[at].approved))
   places = Map.of_pairs(List.filled_by(lines.size, at => (lines[at].line, at)))
@@ -46,8 +68,10 @@ pub fn when(
     invariant asks.size == today.verdicts.size and every at, known in asks {
       if today.verdicts[at].needs_consent() {
         known is some(:now)
-      } else {
-        (known is not none or waiting.has(at)) == expected.verdicts[at].needs_consent()
+      } else if expected.verdicts[at].needs_consent() {
+        known is not none or waiting.has(at)
+      } else if known is not none or waiting.has(at) {
+        ends_short and expected.verdicts[at].may_give is not none
       }
     }
 
@@ -66,13 +90,19 @@ pub fn when(
     }
 
     waiting.retain(at => asks[at] is none)
-    if waiting.is_empty() { return asks }
+    if waiting.is_empty() or taken == steps.size { break }
 
-    step = steps.get(taken) else panic("with every plan, the review is the expected one")
+    step = steps[taken]
     changed = places[step.expense.line]
     lines[changed].add(step.expense)
     positions[changed] = lines[changed].position(positions[changed].approved)
     ask = :before(Deadline { plan: step.expense.id, date: step.due })
     taken += 1
   }
+
+  if waiting.any(at => expected.verdicts[at].needs_consent()) {
+    panic("with every plan, the review is the expected one")
+  }
+
+  asks
 }

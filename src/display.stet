@@ -258,12 +258,13 @@ fn payment_section(payment: Payment) -> Text {
   section("{printf.replace_control_chars(payment.id)} {action} on {payment.date}", rows, 2, 2)
 }
 
-pub fn forecast(ahead: Forecast) -> Text {
+// `today` is the review in the settlement of the same grant.
+pub fn forecast(ahead: Forecast, today: Review) -> Text {
   sections = [
     printf.replace_control_chars(ahead.name)
       + "\nA forecast: all figures are estimates. Amounts are in euros unless marked.\n",
     expected_section(ahead),
-    asks_section(ahead),
+    asks_section(ahead, today),
     transfers_section(ahead.consent),
     plans_section(ahead),
     conversions_section(ahead),
@@ -312,16 +313,23 @@ fn expected_section(ahead: Forecast) -> Text {
   section("Expected against the budget approved on {ahead.budget_approved}", rows, 1, 7)
 }
 
-fn asks_section(ahead: Forecast) -> Text {
+fn asks_section(ahead: Forecast, today: Review) -> Text {
   var rows: List<List<Text>> = [["Line", "Ask"]]
   for at, line in ahead.lines {
     when: Text = match (line.ask else continue) {
-      :now if ahead.consent.verdicts[at].needs_consent() => "now"
-      :now => "now, since today's settlement flags it"
+      :now => "now"
       :before(deadline) => "before {deadline.plan}, due {deadline.date}"
     }
 
-    rows.push([line.line, when])
+    aside = if ahead.consent.verdicts[at].needs_consent() {
+      ""
+    } else if today.verdicts[at].needs_consent() {
+      ", since today's settlement flags it"
+    } else {
+      ", though not flagged in the end"
+    }
+
+    rows.push([line.line, when + aside])
   }
 
   if rows.size == 1 { "" } else { section("When to ask the donor", rows, 2, 0) }

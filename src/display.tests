@@ -63,16 +63,20 @@ test "no amount that's shown as final changes when the missing conversions are m
   expect shown_as_final(before).filter(row => not after.has(row)) == []
 }
 
+fn printed_forecast(grant: Grant) -> Text {
+  forecast(forecasting.forecast(grant), settlement.settle(grant).consent)
+}
+
 test "a forecast shows the amount over budget, and calls nothing to return or to absorb" {
   var grant = planned_grant()
   plan(edit grant, "p4", 182, "kit", "EUR 450")
-  shown = forecast(forecasting.forecast(grant))
+  shown = printed_forecast(grant)
   expect shown.contains("OVER BUDGET: no line can cover 50.00 (provisional)")
   expect not shown.lower_ascii().contains("return") and not shown.lower_ascii().contains("absorb")
 }
 
 test "a forecast with nothing to do says so, and is still an estimate" {
-  shown = forecast(forecasting.forecast(samples.grant()))
+  shown = printed_forecast(samples.grant())
   expect shown.contains("all figures are estimates") and not shown.contains("When to ask")
   expect shown.contains("No plan is open.") and shown.contains("There's no conversion to make.")
 }
@@ -81,10 +85,9 @@ test "a forecast says why to ask now about a line that it doesn't flag itself" {
   var grant = Grant { ..planned_grant(), plans: [], conversions: [], expenses: [] }
   convert(edit grant, "c1", 2, "EUR 600", "KES 30000")
   spend(edit grant, "e1", 3, "field", "KES 90000")
-  expect forecast(forecasting.forecast(grant)).contains("field  now\n")
+  expect printed_forecast(grant).contains("field  now\n")
   quote(edit grant, "EUR 1", "KES 200")
-  expect forecast(forecasting.forecast(grant))
-    .contains("field  now, since today's settlement flags it\n")
+  expect printed_forecast(grant).contains("field  now, since today's settlement flags it\n")
 }
 
 // What's said of field, staff and kit, and then of each transfer.
@@ -124,6 +127,5 @@ test "a line that gives too much is told what counts toward its limit" {
 test "a forecast says given too" {
   var grant = agreed_grant()
   plan(edit grant, "p1", 60, "field", "KES 100000")
-  expect answers(forecast(forecasting.forecast(grant)))
-    == ["given", "not needed", "given", "given by k1"]
+  expect answers(printed_forecast(grant)) == ["given", "not needed", "given", "given by k1"]
 }

@@ -30,7 +30,7 @@ pub data ForecastLine {
   cost_so_far: Cost,  // of its expenses, once the forecast's conversions have repaid the advances
   planned_cost: Cost,
   expected_gain: Euros,  // on both of those, and negative for a loss
-  ask: Ask?,             // none if neither the forecast nor today's settlement flags it
+  ask: Ask?,             // none if neither today's settlement nor any step of the plans flags it
 }
 
 pub data OpenPlan { id: Id, date: Date, line: Id, open: Amount, cost: Cost }
@@ -105,29 +105,30 @@ spec fn is_forecast_by(
 }
 
 // Fails with a Problem if the grant can't be settled, as it is or with its plans carried out.
-pub fn forecast(grant: Grant) -> Forecast {
+pub fn forecast(grant: Grant) -> Forecast { with_today(grant).0 }
+
+// The forecast, and the review in today's settlement, which says why a line's time to ask is now.
+pub fn with_today(grant: Grant) -> (Forecast, Review) {
   // It's the settlement that we'd get by buying each shortfall and spending each open amount.
   claim if succeeds {
     any open: List<Plan> {
       any day: Date {
-        any done: Grant { is_forecast_by(result, grant, open, day, done) }
+        any done: Grant { is_forecast_by(result.0, grant, open, day, done) }
       }
     }
   }
 
   // A line needs consent exactly when the grant's limits say so, of what isn't agreed.
-  claim if succeeds { consent.is_flagged_rightly(result.consent, grant.limits) }
+  claim if succeeds { consent.is_flagged_rightly(result.0.consent, grant.limits) }
 
   // No flagged line is left without a time to ask, and a forecast never puts off one that's due.
   claim if succeeds {
-    settle(grant) returns today and every at, line in result.lines {
-      is_due = today.consent.verdicts[at].needs_consent()
-      (line.ask is not none) == (is_due or result.consent.verdicts[at].needs_consent())
-        and if is_due { line.ask is some(:now) }
+    settle(grant) returns today and result.1 == today.consent and every at, line in result.0.lines {
+      asking.agrees_with_verdicts(line.ask, today.consent, result.0.consent, at)
     }
   }
 
-  claim if succeeds { result.is_provisional and result.consent.is_provisional }
+  claim if succeeds { result.0.is_provisional and result.0.consent.is_provisional }
 
   today = settle(grant)
   day = day_after(grant, today.budget_approved)
@@ -162,7 +163,7 @@ pub fn forecast(grant: Grant) -> Forecast {
 
   prove shows(ahead, whole)
   prove is_forecast_by(ahead, grant, open, day, done)
-  ahead
+  (ahead, today.consent)
 }
 
 // The day after every record and approval. None follows the calendar's last, so that one is reused.

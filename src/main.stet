@@ -53,8 +53,8 @@ fn output(options: Options) -> Text {
       if options.is_json { json.encode(trail) + "\n" } else { display.trail(trail) }
     }
     :forecast(file) => {
-      ahead = forecasting.forecast(read_grant(file, options.as_of))
-      if options.is_json { json.encode(ahead) + "\n" } else { display.forecast(ahead) }
+      (ahead, today) = forecasting.with_today(read_grant(file, options.as_of))
+      if options.is_json { json.encode(ahead) + "\n" } else { display.forecast(ahead, today) }
     }
   }
 }

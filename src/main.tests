@@ -259,6 +259,12 @@ test "control characters in a name don't reach the terminal" with scenarios {
   })
 }
 
+fn printed_size(source: Str) -> Int {
+  grant = Grant.from_json(source)
+  today = settlement.settle(grant)
+  display.summary(today).size + display.forecast(forecasting.forecast(grant), today.consent).size
+}
+
 // Changes one byte of the example, or cuts it off there.
 test "a damaged file is settled or refused, with no panic" (position: u16, new_byte: u8?) {
   var input = copy example.bytes
@@ -266,8 +272,7 @@ test "a damaged file is settled or refused, with no panic" (position: u16, new_b
   if new_byte is some(byte) { input[index] = byte } else { input.truncate(index) }
   text = input.utf8() else return
   _ = tasks.isolated(limits: tasks.Limits { cpu: :total(1s), memory: 1 << 28 }, () => {
-    _ = display.summary(settlement.settle(Grant.from_json(text))).size catch Problem(_) { 0 }
-    display.forecast(forecasting.forecast(Grant.from_json(text))).size catch Problem(_) { 0 }
+    printed_size(text) catch Problem(_) { 0 }
   })
 }
 
