@@ -1,5 +1,6 @@
 #!/bin/sh
 # Adds the library to another project, which builds a grant by hand, settles it and forecasts it.
+# It also writes that grant as JSON, and reads it back inside a type of its own.
 set -eu
 
 library=$(cd "$(dirname "$0")/.." && pwd)
@@ -11,8 +12,11 @@ cd "$scratch/caller"
 stet add "$library" local/grantfx
 
 cat > src/main.stet <<'END'
+import json { Json }
 import local/grantfx { Budget, Consent, Expense, Grant, Limit, Limits, Line, Money, Plan }
 import time { Date }
+
+data Saved is Json { grant: Grant }
 
 fn main() {
   date = Date.of(2026, 1, 1) else panic("that's a date")
@@ -35,9 +39,15 @@ fn main() {
   agreed.consents.push(Consent { id: "k1", date: later, from: "kit", to: "travel", amount: 20 })
   transfer = grantfx.settle(agreed).consent.transfers[0]
   Console.print("{transfer.amount} {transfer.consent == "k1"} {transfer.needs_consent}")
+
+  written = json.encode(Saved { grant })
+  is_same = json.decode<Saved>(written).grant == Grant.from_json(json.encode(grant))
+  is_refused = json.try_decode<Saved>(written.replace("into_line", "in_line")) is none
+  Console.print("{is_same} {is_refused}")
 }
 END
 
 [ "$(stet run)" = "travel 11.00 true
 -120.00 true true
-11.00 true false" ]
+11.00 true false
+true true" ]

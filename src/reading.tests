@@ -1,0 +1,37 @@
+// Tests that a program can't read a grant that the command would refuse to.
+import json { Json }
+import ./grants { Grant }
+import ./samples { spend, unspent_grant }
+import ./settlement { settle }
+
+// A caller's own type, which gets a reader without asking the library.
+data Saved is Json { grant: Grant }
+
+// What each of the standard readers makes of this file, or none where it's refused.
+fn readings(file: Str) -> List<Grant?> {
+  [
+    json.decode<Grant>(file) catch _ { none },
+    json.decode_strict<Grant>(file) catch _ { none },
+    json.try_decode<Grant>(file),
+    (json.parse(file).root().decode<Grant>()) catch _ { none },
+    (json.decode<List<Grant>>("[{file}]").pop()) catch _ { none },
+    (json.decode<Saved>(`{"grant":` + file + "}").grant) catch _ { none },
+  ]
+}
+
+fn expect_read_as(file: Str, grant: Grant?) {
+  for reading in readings(file) { expect reading == grant }
+}
+
+test "no reader skips a misspelled limit, or takes 25.000 euros for 25" {
+  var grant = unspent_grant()
+  spend(edit grant, "e1", 32, "field", "EUR 1250")
+  expect settle(grant).consent.verdicts[0].needs_consent()
+  written = json.encode(grant)
+  expect Grant.from_json(written) == grant
+  expect_read_as(written, grant)
+
+  (right, wrong) = each(("into_line", "in_line"), ("1500.00", "25.000"))
+  expect Grant.from_json(written.replace(right, wrong)) fails :unreadable(_)
+  expect_read_as(written.replace(right, wrong), none)
+}
