@@ -1,5 +1,6 @@
 // Tests that a program can't read a grant that the command would refuse to.
 import json { Json }
+import ./generated { Event, Outlook, Terms, is_possible, planned_grant_of }
 import ./grants { Grant }
 import ./samples { spend, unspent_grant }
 import ./settlement { settle }
@@ -34,4 +35,25 @@ test "no reader skips a misspelled limit, or takes 25.000 euros for 25" {
   (right, wrong) = each(("into_line", "in_line"), ("1500.00", "25.000"))
   expect Grant.from_json(written.replace(right, wrong)) fails :unreadable(_)
   expect_read_as(written.replace(right, wrong), none)
+}
+
+// A stray character anywhere, which may misspell a name or add a decimal, or a null for a list.
+fn with_slip(file: Str, at: Int) -> Text {
+  (before, after) = (file[..at], file[at..])
+  if after.strip_prefix("[]") is some(rest) { "{before}null{rest}" } else { "{before}0{after}" }
+}
+
+test "every reader takes a file as the command does, wherever it has a slip" (
+  terms: Terms,
+  drawn: List<Event>,
+  outlook: Outlook,
+  start: u8,
+) {
+  grant = planned_grant_of(terms, drawn.filter(is_possible).first_items(5), outlook)
+  written = json.encode(grant)
+  expect_read_as(written, grant)
+  for at in Int(start) % 16..written.size by 16 {
+    file = with_slip(written, at)
+    expect_read_as(file, Grant.from_json(file) catch _ { none })
+  }
 }
