@@ -112,7 +112,8 @@
 - Two reports can't end on the same day. A line that a report's `lines` leave out was reported as 0.
 - A trail stops at a payment in euros, even if those euros had been changed back.
 - A point is always a decimal point, so a rate of `4.000` is 4, and `"JOD 4.000"` is 4 dinars.
-- A field that the file format doesn't have is refused.
+- A field that the file format doesn't have is refused, by the command and by every JSON reader of a
+  `Grant`. Like the command, they leave records that contradict each other to `settle`.
 - `--as-of` leaves a later conversion's currencies unchecked. A budget that's approved later still
   admits its currencies, as a draft.
 - A plan's line is in a budget or a draft. An expense that names a plan has its line and currency.

@@ -49,6 +49,12 @@ if settled.consent.is_provisional or settled.exchange.is_provisional {
 src/settlement.stet lists all that a `Settlement` holds. `grantfx.forecast(grant)` returns a
 `Forecast`, which src/forecasting.stet lists, or fails with a `Problem`.
 
+To save a grant, write `json.encode(grant)`, and read it back with `Grant.from_json(text)`, which
+says where and why if it refuses. [test/library.sh](test/library.sh) builds one by hand and does
+both. `json.decode<Grant>` and the other standard readers refuse all that it does, with a vaguer
+message, and so does one for your own type that holds a `Grant`. Keep the grant whole there: a type
+of yours that holds just parts, such as `Limits`, is your own format, and gets none of these checks.
+
 Check `is_provisional` before you pass a figure on as a fact. `consent` has one for its totals,
 transfers and amount over budget, and while it's true any verdict may yet change. So do `funds`,
 `exchange`, `converted_back`, each line's `exchange`, and each expense, payment and total of

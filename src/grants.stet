@@ -1,6 +1,9 @@
 // What the trustees supply: the budgets, the donor's limits and consents, the record of money
 // received, converted and spent, and what they expect.
+part reading
+
 import decimal
+import format
 import json { Json }
 import scan
 import time { Date }
@@ -21,8 +24,6 @@ pub data Grant {
   quotes: List<Quote> = [],
   consents: List<Consent> = [],
 }
-
-pub Grant is Json
 
 pub type Amount = Money where it.units > 0, "must be above zero"
 pub type Payout = Euros where it > 0, "must be above zero"
@@ -48,43 +49,6 @@ pub data Consent { id: Id, date: Date, from: Id, to: Id, amount: Euros }
 // A report that was sent to the donor, on the days since the one before it. `lines` has the euros
 // that it gave for that period. If it's none, they're taken to have been at the budgeted rates.
 pub data Report { id: Id, through: Date, lines: Map<Id, Euros>? = none }
-
-// A field that isn't known is refused, since a misspelled limit would otherwise be no limit.
-pub fn Grant.from_json(source: Str) -> Grant fails Problem {
-  decode(source) catch e {
-    // The error's own text is meant for logs, and hides which currency or line it's about.
-    var place: Text = if e.path.is_empty() { "the file" } else { e.path }
-    if e.offset is some(offset) { place += ", line {scan.position(source, offset).line}" }
-    fail Problem.unreadable("{place}: {e.reason}")
-  }
-}
-
-// A Decimal reads 25.000 as 25, but its writer probably meant 25,000. So euros are also checked as
-// they were written, by the rule that Money.read has for other amounts.
-fn decode(source: Str) -> Grant {
-  grant = json.decode_strict<Grant>(source)
-  file = json.parse(source)
-  for part in ["budgets", "limits", "installments", "consents"] { check_amounts_in(file.at(part)) }
-  for report in file.at("reports").as_list() else json.no_items {
-    for line in report.at("lines").as_object() else json.no_members { check_decimals(line.value) }
-  }
-
-  grant
-}
-
-// Checks each field that's named "amount", however deep it is.
-fn check_amounts_in(node: json.Node) {
-  check_decimals(node.at("amount"))
-  for item in node.as_list() else json.no_items { check_amounts_in(item) }
-  for member in node.as_object() else json.no_members { check_amounts_in(member.value) }
-}
-
-fn check_decimals(euros: json.Node) {
-  (:number(written) | :text(written)) = euros.value() else return
-  if decimal.read_entered(written, Euros.places) is none {
-    fail euros.error("must have at most 2 digits after the point")
-  }
-}
 
 // The grant without anything that's dated after this day. A budget approved later is still a draft,
 // and every plan and quote is kept, though a plan that was closed later isn't closed yet.
