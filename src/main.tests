@@ -4,6 +4,8 @@ import server/scenarios { CommandResult, run_command, start_command, write_file 
 import ./samples {
   agreed_grant, crowding_grant, day, overrun_grant, pay, plan, planned_grant, quote, spend,
 }
+import ./budgets
+import ./money
 
 const example: Str = embed "../examples/flood-maps.json"
 const example_summary: Str = embed "../examples/flood-maps.txt"
@@ -148,6 +150,49 @@ test "we're told to ask now about a line that only repaying an advance flags" wi
     quote(edit grant, "EUR 1", "KES 80")
     expect times_to_ask(grant)
       == ["staff now, though not flagged in the end", "kit before p2, due 2026-05-01"]
+  })
+}
+
+// The overrun, with a receipt for March and a report through March that has these lines.
+fn late_receipt(lines: Map<budgets.Id, money.Euros>?) -> Grant {
+  var grant = overrun_grant()
+  spend(edit grant, "e2", 79, "kit", "EUR 400")
+  grant.reports = [grants.Report { id: "Q1", through: day(90), lines }]
+  grant
+}
+
+fn restated_rows(grant: Grant) -> List<Text> {
+  printed_rows("settle grant", grant, "Restated")
+    .map(row => Text(row.trim_prefix("Q1 2026-03-31 ")))
+}
+
+test "each row of a report without lines is marked as assumed, after any provisional"
+    with scenarios {
+  with_example(() => {
+    expect restated_rows(late_receipt(none)) == [
+      "field 1,000.00 1,250.00 250.00 assumed",
+      "kit 400.00 400.00 0.00 assumed",
+      "Total 1,400.00 1,650.00 250.00 assumed",
+      "Not yet reported 0.00",
+    ]
+    expect run_command("settle grant --json").stdout.contains(`"is_assumed":true`)
+    expect restated_rows(Grant { ..late_receipt(none), conversions: [] })[0]
+      == "field 1,000.00 1,000.00 0.00 provisional assumed"
+  })
+}
+
+test "a report with lines shows a late receipt, and isn't assumed even if they're empty"
+    with scenarios {
+  with_example(() => {
+    expect restated_rows(late_receipt(Map.of_pairs([("field", 1000)]))) == [
+      "field 1,000.00 1,250.00 250.00",
+      "kit 0.00 400.00 400.00",
+      "Total 1,000.00 1,650.00 650.00",
+      "Not yet reported 0.00",
+    ]
+    expect run_command("settle grant --json").stdout.contains(`"is_assumed":false`)
+    expect restated_rows(late_receipt(Map()))[2] == "Total 0.00 1,650.00 1,650.00"
+    expect run_command("settle grant --json").stdout.contains(`"is_assumed":false`)
   })
 }
 

@@ -76,10 +76,11 @@ test "no figure that the JSON gives as final changes when the missing conversion
 
 test "a settlement that lacks any one of its marks doesn't open" {
   saved = json.encode(settle(Grant.from_json(example)))
-  parts = saved.split_text(`"is_provisional"`).list()
-  expect parts.size > 20
+  (mark, fewest) = each((`"is_provisional"`, 20), (`"is_assumed"`, 2))
+  parts = saved.split_text(mark).list()
+  expect parts.size > fewest
   for at in 1..parts.size {
-    (before, after) = (parts[..at].join(`"is_provisional"`), parts[at..].join(`"is_provisional"`))
+    (before, after) = (parts[..at].join(mark), parts[at..].join(mark))
     expect json.decode<Settlement>(before + `"unknown"` + after) fails json.Error { .. }
   }
 }
