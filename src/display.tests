@@ -63,6 +63,19 @@ test "no amount that's shown as final changes when the missing conversions are m
   expect shown_as_final(before).filter(row => not after.has(row)) == []
 }
 
+// This goes by the figures in the grant's file, and not by the restatement.
+test "a figure is shown as reported only if we gave it" (terms: Terms, drawn: List<Event>) {
+  grant = grant_of(terms, with_swaps(drawn, []))
+  for row in summary(settlement.settle(grant)).lines() {
+    [id, _, line, reported, ..] = row.words().list() else continue
+    report = grant.reports.first_where(sent => sent.id == id) else continue
+    expect row.ends_with("assumed") == (report.lines is none)
+    sent = report.lines else continue
+    expect reported
+      == euros(if line == "Total" { sent.values().sum() } else { sent.get(line) else 0 })
+  }
+}
+
 fn printed_forecast(grant: Grant) -> Text {
   forecast(forecasting.forecast(grant), settlement.settle(grant).consent)
 }
