@@ -40,6 +40,8 @@
     of them.
 14. **We're never told to ask too late.** No step of a forecast flags a line before its time to ask,
     and every line so flagged has a time.
+15. **An assumed figure is never shown as one that we reported.** A missing mark is never read as
+    reported.
 
 ## Other rules
 - A later conversion repays an earlier expense. Money spent before it was bought counts as advanced
@@ -109,7 +111,8 @@
 - A line at either end of an agreed transfer says "given", unless it's flagged. One that gives too
   much is told the amount that counts toward its limit, with what's agreed beside it.
 - A consent's two lines differ, and each is in a budget or a draft, even if it no longer counts.
-- Two reports can't end on the same day. A line that a report's `lines` leave out was reported as 0.
+- Two reports can't end on the same day. A line that a report's `lines` leave out was reported as 0,
+  so `lines` that are empty say that nothing was reported, and aren't assumed.
 - A trail stops at a payment in euros, even if those euros had been changed back.
 - A point is always a decimal point, so a rate of `4.000` is 4, and `"JOD 4.000"` is 4 dinars.
 - A field that the file format doesn't have is refused, by the command and by every JSON reader of a

@@ -59,6 +59,8 @@ Check `is_provisional` before you pass a figure on as a fact. `consent` has one 
 transfers and amount over budget, and while it's true any verdict may yet change. So do `funds`,
 `exchange`, `converted_back`, each line's `exchange`, and each expense, payment and total of
 spending. Each is true just when the summary marks that part. JSON that lacks one is refused.
+The same goes for each restated report's `is_assumed`, which is true if it had no `lines`. Its
+`reported` figures and adjustments are then only assumed.
 
 ## The grant's file
 
@@ -75,7 +77,7 @@ euros is refused.
 | `installments` | The euros that the donor paid. |
 | `conversions` | What was `sold` and `bought`. Give what left one account and what reached the other, so that fees are in the rate. |
 | `expenses` | What was spent, and on which `line`. One may name the `plan` that it pays toward. |
-| `reports` | Each earlier report's last day (`through`), and the euros that its `lines` gave for that period alone. Without `lines`, it's taken to have used the budgeted rates. |
+| `reports` | Each earlier report's last day (`through`), and the euros that its `lines` gave for that period alone. Without `lines`, it's taken to have given each expense at the budgeted rate, and its rows say "assumed". |
 | `plans` | Spending that's expected, written like expenses, with the day it's due as `date`. One with a `closed` date has nothing more to spend. |
 | `quotes` | Expected rates, such as `{"sold": "USD 1", "bought": "KES 130"}`. Each sells euros or dollars, and a currency has one at most. |
 | `consents` | Transfers that the donor has agreed to without revising the budget, each `from` one line `to` another, for up to an `amount`. |
@@ -85,6 +87,9 @@ Any other is refused as a misspelling. To admit a currency that money only passe
 draft with no lines to `budgets`, such as `{"rates": {"GBP": 0.85}, "lines": []}`. A draft's rate
 values nothing. **Mistaking one budgeted currency for another can't be caught,** so check the
 balances under "Each currency" against the bank's.
+
+**A late receipt can't be seen without `lines`.** An expense that's entered after its report was
+sent is assumed to have been in it. Type in the report's figures, and it shows as an adjustment.
 
 [NOTES.md](NOTES.md) has the choices that were made where the specification is silent. Check its
 open questions and rules against your grant agreement.
@@ -206,8 +211,8 @@ them. The next section has the gaps that they share.
   it isn't agreed and the line at either end needs consent. Which lines are chosen to give is only
   tested, and that choice decides which are flagged for giving too much.
 - **Reports.** Each is restated once, at the cost of just the expenses in its period, and the rest
-  are not yet reported. Its rows for each line, what it reported and its adjustments are only
-  tested.
+  are not yet reported. It's marked as assumed exactly when it has no `lines`. Its rows for each
+  line, what it reported and its adjustments are only tested.
 
 Two more are proved of their own functions.
 

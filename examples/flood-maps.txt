@@ -27,9 +27,9 @@ Q1                2026-03-31  mappers     9,000.00   8,689.66     -310.34
 Q1                2026-03-31  travel      5,000.00   5,263.16      263.16
 Q1                2026-03-31  equipment   4,800.00   4,800.00        0.00
 Q1                2026-03-31  Total      18,800.00  18,752.82      -47.18
-Q2                2026-06-30  mappers     8,000.00   7,894.41     -105.59
-Q2                2026-06-30  travel      5,450.00   5,936.84      486.84
-Q2                2026-06-30  Total      13,450.00  13,831.25      381.25
+Q2                2026-06-30  mappers     8,000.00   7,894.41     -105.59               assumed
+Q2                2026-06-30  travel      5,450.00   5,936.84      486.84               assumed
+Q2                2026-06-30  Total      13,450.00  13,831.25      381.25               assumed
 Not yet reported                                     2,987.36              provisional
 
 ## Each currency, in its own units

@@ -158,10 +158,12 @@ fn reports_section(settled: Settlement) -> Text {
   var rows: List<List<Text>> = [["Report", "Through", "Line", "Reported", "Restated", "Adjustment"]]
   for report in settled.restatement.reports {
     for line, figures in report.lines {
-      rows.push([report.id, "{report.through}", line] + figure_cells(figures))
+      rows.push([report.id, "{report.through}", line] + figure_cells(figures, report.is_assumed))
     }
 
-    rows.push([report.id, "{report.through}", "Total"] + figure_cells(report.total))
+    rows.push(
+      [report.id, "{report.through}", "Total"] + figure_cells(report.total, report.is_assumed)
+    )
   }
 
   rest = settled.restatement.unreported
@@ -169,13 +171,14 @@ fn reports_section(settled: Settlement) -> Text {
   section("Restated reports", rows, 3, 3)
 }
 
-fn figure_cells(figures: Figures) -> List<Text> {
+fn figure_cells(figures: Figures, is_assumed: Bool) -> List<Text> {
   spent = figures.spending
   [
     euros(figures.reported),
     euros(spent.cost),
     euros(figures.adjustment),
     mark(spent.is_provisional),
+    if is_assumed { "assumed" } else { "" },
   ]
 }
 

@@ -470,6 +470,7 @@ test "the restated reports agree with the model" (terms: Terms, drawn: List<Even
       through: day(through),
       lines,
       total: model_figures(total, period),
+      is_assumed: sent.figures is none,
     })
 
     last_reported = through

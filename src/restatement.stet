@@ -8,7 +8,15 @@ import ./spending { CostedExpense, Spending, is_total_of }
 // `adjustment` is what has to be added to the reported amount to get the real cost.
 pub data Figures { reported: Euros, spending: Spending, adjustment: Euros }
 
-pub data RestatedReport { id: Id, through: Date, lines: Map<Id, Figures>, total: Figures }
+pub data RestatedReport {
+  id: Id,
+  through: Date,
+  lines: Map<Id, Figures>,
+  total: Figures,
+  // Whether the report had no `lines`, so that what it reported is only taken to be the budgeted
+  // value. It has no default, since JSON that lacked it would then be read as really reported.
+  is_assumed: Bool,
+}
 
 pub data Restatement { reports: List<RestatedReport>, unreported: Spending }
 
@@ -24,13 +32,14 @@ spec fn is_in_period(date: Date, ends: [Date], at: Int) -> Bool {
     and (at == ends.size or date <= ends[at])
 }
 
-// Whether each report is restated once, in order of date, with the totals of just its own period.
+// Whether each report is restated once, in order of date, with the totals of just its own period,
+// and is marked as assumed exactly if it has no `lines`.
 pub spec fn restates(done: Restatement, reports: [Report], expenses: [CostedExpense]) -> Bool {
   opaque
   ends = done.reports.map(report => report.through)
   is_permutation(
-    done.reports.map(report => (report.id, report.through)),
-    reports.map(report => (report.id, report.through)),
+    done.reports.map(report => (report.id, report.through, report.is_assumed)),
+    reports.map(report => (report.id, report.through, report.lines is none)),
   )
     and (every at in 1..ends.size { ends[at - 1] <= ends[at] })
     and (every at, report in done.reports {
@@ -54,6 +63,7 @@ pub fn restate(reports: [Report], expenses: [CostedExpense], lines: Set<Id>) -> 
     invariant restated.size == at and every i, done in restated {
       done.id == in_order[i].id
         and done.through == ends[i]
+        and done.is_assumed == (in_order[i].lines is none)
         and is_total_of(done.total.spending, period(expenses, ends, i))
     }
 
@@ -68,10 +78,14 @@ pub fn restate(reports: [Report], expenses: [CostedExpense], lines: Set<Id>) -> 
   }
 
   proof period_is_run(expenses, ends, ends.size, start, expenses.size)
-  proof permutation_map(in_order, reports, report => (report.id, report.through))
+  proof permutation_map(
+    in_order,
+    reports,
+    report => (report.id, report.through, report.lines is none),
+  )
   prove restated.map(report => report.through) == ends
-  prove restated.map(report => (report.id, report.through))
-    == in_order.map(report => (report.id, report.through))
+  prove restated.map(report => (report.id, report.through, report.is_assumed))
+    == in_order.map(report => (report.id, report.through, report.lines is none))
   Restatement { reports: restated, unreported: Spending.of(expenses[start..]) }
 }
 
@@ -92,6 +106,7 @@ proof fn period_is_run(expenses: [CostedExpense], ends: [Date], at: Int, start: 
 
 fn restate_one(report: Report, expenses: [CostedExpense], lines: Set<Id>) -> RestatedReport {
   claim result.id == report.id and result.through == report.through
+  claim result.is_assumed == (report.lines is none)
   claim result.total.spending.cost == expenses.sum(expense => expense.cost)
   claim is_total_of(result.total.spending, expenses)
 
@@ -105,7 +120,8 @@ fn restate_one(report: Report, expenses: [CostedExpense], lines: Set<Id>) -> Res
   }
 
   total = figures(total_reported, Spending.of(expenses))
-  RestatedReport { id: report.id, through: report.through, lines: restated, total }
+  is_assumed = report.lines is none
+  RestatedReport { id: report.id, through: report.through, lines: restated, total, is_assumed }
 }
 
 fn reported_on(report: Report, line: Id, spent: Spending) -> Euros {

@@ -141,7 +141,8 @@ pub fn settle(grant: Grant) -> Settlement {
       and if result.exchange.is_provisional { result.funds.is_provisional }
   }
 
-  // Each expense is in exactly one report's period, or not yet reported.
+  // Each expense is in exactly one report's period, or not yet reported. No report without
+  // `lines` passes for one that gave its figures.
   claim if succeeds {
     restatement.restates(result.restatement, grant.reports, result.expenses)
   }
