@@ -2,7 +2,8 @@
 import tasks
 import server/scenarios { CommandResult, run_command, start_command, write_file }
 import ./samples {
-  agreed_grant, crowding_grant, day, overrun_grant, pay, plan, planned_grant, quote, spend,
+  agree, agreed_grant, crowding_grant, day, overrun_grant, pay, plan, planned_grant, quote, spend,
+  unspent_grant,
 }
 import ./budgets
 import ./money
@@ -212,6 +213,48 @@ test "only an agreed transfer has a consent in JSON, and it reads back" with sce
     write_file("grant", json.encode(grant))
     summary = run_command("settle grant").stdout
     expect summary.contains("given by ") and not summary.bytes.has(27)
+  })
+}
+
+test "every consent is listed with its date, and what it moved" with scenarios {
+  with_example(() => {
+    var grant = overrun_grant()
+    grant.budgets.push(budgets.Budget { ..grant.budgets[0], approved: day(91) })
+    agree(edit grant, "k1", 41, "kit", "field", 250)
+    agree(edit grant, "k2", 91, "kit", "field", 50)
+    agree(edit grant, "k3", 92, "staff", "field", 100)
+    grant.consents[0].date = Date.of(2062, 2, 10) else panic("that's a date")
+    listed: List<Text> = [
+      "k2 2026-04-01 kit field 50.00 0.00 replaced",
+      "k3 2026-04-02 staff field 100.00 100.00",
+      "k1 2062-02-10 kit field 250.00 150.00",
+    ]
+    command = each("settle grant", "forecast grant")
+    expect printed_rows(command, grant, "Consents") == listed
+    expect printed_rows(command, grant, "")[0].ends_with("given")
+    expect run_command(command).stdout.contains("given by k1\n\n## Consents\n")
+    expect not run_command("{command} --json").stdout.contains("k2")
+
+    earlier = "{command} --as-of 2026-12-31"
+    expect printed_rows(earlier, grant, "Consents") == listed[..2]
+    expect printed_rows(earlier, grant, "")[0].contains("NEEDED")
+  })
+}
+
+test "a consent with nothing to move is listed, and without one there's no table" with scenarios {
+  with_example(() => {
+    var grant = unspent_grant()
+    command = each("settle grant", "forecast grant")
+    write_file("grant", json.encode(grant))
+    expect not run_command(command).stdout.contains("Consents")
+    agree(edit grant, "k1", 41, "kit", "field", 250)
+    expect printed_rows(command, grant, "Proposed transfers") == []
+    expect run_command(command).stdout.contains("""
+      ## Consents
+      Consent  Date        From  To     Amount  Moved
+      k1       2026-02-10  kit   field  250.00   0.00
+
+      """)
   })
 }
 
