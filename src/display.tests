@@ -1,11 +1,15 @@
-import ./generated { Coins, Event, Swap, Terms, buy_what_is_owed, grant_of, with_swaps }
+import ./generated {
+  Coins, Event, Outlook, Swap, Terms, buy_what_is_owed, grant_of, planned_grant_of, with_swaps,
+}
 import ./grants { Grant }
 import ./limits { Limit }
-import ./samples { agreed_grant, convert, plan, planned_grant, quote, receive, spend }
+import ./samples { agreed_grant, convert, day, plan, planned_grant, quote, receive, spend }
+
+fn printed_summary(grant: Grant) -> Text { summary(settlement.settle(grant)) }
 
 // Whether each of the summary's rows that begin this way is marked as provisional.
 fn marks(grant: Grant, start: Str) -> List<Bool> {
-  summary(settlement.settle(grant))
+  printed_summary(grant)
     .lines()
     .filter(row => row.starts_with(start))
     .map(row => row.contains("provisional"))
@@ -30,7 +34,7 @@ test "changing back money that was never bought is marked, even if it seems to g
   expect marks(grant, "Total") == [false, true]
   expect marks(grant, "## Where the euros are") == [true]
   convert(edit grant, "c2", 3, "EUR 90", "USD 125")
-  expect not summary(settlement.settle(grant)).contains("provisional")
+  expect not printed_summary(grant).contains("provisional")
 }
 
 // The words of each row of the summary that isn't marked, and isn't in a table whose title is. It
@@ -66,7 +70,7 @@ test "no amount that's shown as final changes when the missing conversions are m
 // This goes by the figures in the grant's file, and not by the restatement.
 test "a figure is shown as reported only if we gave it" (terms: Terms, drawn: List<Event>) {
   grant = grant_of(terms, with_swaps(drawn, []))
-  for row in summary(settlement.settle(grant)).lines() {
+  for row in printed_summary(grant).lines() {
     [id, _, line, reported, ..] = row.words().list() else continue
     report = grant.reports.first_where(sent => sent.id == id) else continue
     expect row.ends_with("assumed") == (report.lines is none)
@@ -116,15 +120,14 @@ fn answers(shown: Str) -> List<Text> {
 test "an agreed transfer names its consent, and its lines say given unless they're flagged" {
   var grant = agreed_grant()
   spend(edit grant, "e1", 60, "field", "KES 72000")
-  expect answers(summary(settlement.settle(grant))) == ["not needed", "not needed", "not needed"]
+  expect answers(printed_summary(grant)) == ["not needed", "not needed", "not needed"]
   spend(edit grant, "e2", 60, "field", "KES 28000")
-  expect answers(summary(settlement.settle(grant)))
-    == ["given", "not needed", "given", "given by k1"]
+  expect answers(printed_summary(grant)) == ["given", "not needed", "given", "given by k1"]
   spend(edit grant, "e3", 61, "field", "EUR 100")
-  expect answers(summary(settlement.settle(grant)))
+  expect answers(printed_summary(grant))
     == ["given", "not needed", "given", "given by k1", "not needed"]
   spend(edit grant, "e4", 61, "field", "EUR 0.01")
-  expect answers(summary(settlement.settle(grant)))
+  expect answers(printed_summary(grant))
     == ["NEEDED at the real rates: over its limit", "not needed", "given", "given by k1", "NEEDED"]
 }
 
@@ -133,7 +136,7 @@ test "a line that gives too much is told what counts toward its limit" {
   grant.limits.out_of_line = Limit { percent: 10 }
   spend(edit grant, "e1", 60, "field", "EUR 1310")
   spend(edit grant, "e2", 60, "staff", "EUR 1500")
-  expect answers(summary(settlement.settle(grant)))[2]
+  expect answers(printed_summary(grant))[2]
     == "NEEDED: gives 60.00, and may give 50.00, besides the 250.00 agreed"
 }
 
@@ -141,4 +144,32 @@ test "a forecast says given too" {
   var grant = agreed_grant()
   plan(edit grant, "p1", 60, "field", "KES 100000")
   expect answers(printed_forecast(grant)) == ["given", "not needed", "given", "given by k1"]
+}
+
+// Expects a row for each consent, day by day, with what this review's transfers take by it.
+fn expect_consents(printed: Str, terms: Terms, review: Review) {
+  var expected = List<Text>()
+  for on in 1..=6 {
+    is_replaced = terms.versions().any(version => version.approved is some(then) and then >= on)
+    for at, accord in terms.accords {
+      if accord.on != on { continue }
+      moved = review.transfers.filter(move => move.consent == "k{at}").sum(move => move.amount)
+      given = "k{at} {day(on)} {accord.from.name} {accord.to().name} {Euros.units(accord.cents)}"
+      expected.push("{given} {moved}{if is_replaced { " replaced" } else { "" }}")
+    }
+  }
+
+  rows = printed.lines().filter(row => row.starts_with("k"))
+  expect rows.map(row => row.words().list().join(" ")) == expected
+  expect printed.contains("## Consents") == not terms.accords.is_empty()
+}
+
+test "no consent is hidden, whether it counts, moves nothing or was replaced" (
+  terms: Terms,
+  drawn: List<Event>,
+  outlook: Outlook,
+) {
+  grant = planned_grant_of(terms, with_swaps(drawn, []), outlook)
+  expect_consents(printed_summary(grant), terms, settlement.settle(grant).consent)
+  expect_consents(printed_forecast(grant), terms, forecasting.forecast(grant).consent)
 }
