@@ -1,14 +1,5 @@
 # Notes
 
-## Open questions for the owner
-1. **What should a consent do when its `from` line no longer has the money?** The ticket makes its
-   transfer the lesser of its amount and what the `to` line is over. That could take money that's
-   spent or held back, which rule 6 forbids, so it's also kept to what the `from` line has left.
-   Say that the donor agreed to 250 from `kit` to `field`, which is 250 over, and `kit` has spent
-   400 of its 500. Then 100 is given. The other 150 is proposed from another line and tested against
-   the limits, so `field` may say NEEDED again. If the donor's consent is for the overrun, whichever
-   line pays, that asks more often than we need to.
-
 ## Rules that must always hold
 1. **No money appears or vanishes.** Each currency's receipts equal its spending, onward
    conversions and balance, in its smallest unit.
@@ -103,8 +94,10 @@
 - Only consents dated after the last approved budget count, and not those of its own day. One covers
   spending from before its date as well as after. `--as-of` leaves out later ones, unchecked.
 - Consents are taken by date, and then in the file's order. Each moves the least of its amount, what
-  its `to` line is still over, and what its `from` line still has unused. Those of zero aren't
-  listed, and the others come before the proposed transfers.
+  its `to` line is still over, and what its `from` line still has unused, since the donor agreed to
+  just those two lines. One that moves nothing has no transfer, and the others' come first.
+- A settlement's table of consents is marked provisional whenever its verdicts are, since an
+  estimate can change what they move. A forecast already says that all its figures are estimates.
 - An agreed transfer needs no approval, even if its line is flagged, and counts toward no limit. The
   rest is tested against the same allowances as without it, at the real rates, at the budgeted ones
   and at each step of a forecast. The amounts that are agreed are worked out afresh for each test.

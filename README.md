@@ -92,7 +92,7 @@ balances under "Each currency" against the bank's.
 sent is assumed to have been in it. Type in the report's figures, and it shows as an adjustment.
 
 [NOTES.md](NOTES.md) has the choices that were made where the specification is silent. Check its
-open questions and rules against your grant agreement.
+rules against your grant agreement.
 
 ## When the donor agrees
 
@@ -106,11 +106,19 @@ In the example, both lines then say "given", and the transfers are these:
     equipment  travel  1,000.00  given by k1
     mappers    travel    200.00  not needed
 
+After them, the printed settlement and forecast list every consent, with what it moved there:
+
+    Consent  Date        From       To        Amount     Moved
+    k1       2026-05-04  equipment  travel  1,000.00  1,000.00
+
 - A consent moves its amount, or what its `to` line is still over if that's less. **It never moves
   more than its `from` line has unused,** so spending there can bring a line back to NEEDED.
 - Agreed transfers count toward no limit, and the rest is tested as usual, in the forecast too.
   "Over" is still the whole overrun, so it can be above "Limit" on a line that says "given".
 - Only consents dated after the last approved budget count, since that replaces the earlier ones.
+  Those are listed as "replaced".
+- **A wrong date can't be caught.** A consent that's dated 2062 for 2026 outlives every revised
+  budget, and still says "given". So check the dates in that list against the donor's letters.
 
 In the library and JSON, an agreed transfer has its consent's id in `consent`, and `needs_consent`
 is false. A proposed one has no `consent`. A verdict's `overrun` and `gives` include what's agreed,

@@ -55,7 +55,7 @@ test "an advance that's repaid by its own leftovers and by euros closes" {
   expect costs(settled) == "693.00"
   expect settled.exchange == final(297, 0) and settled.converted_back == final(0, 0)
   expect balances(settled) == (0, 0, 1307)
-  expect not display.summary(settled).contains("provisional")
+  expect not display.summary(settled, []).contains("provisional")
   expect not json.encode(settled).contains(`"is_provisional":true`)
 }
 
@@ -97,7 +97,7 @@ test "a loss on changing an advance back is on no line" {
   expect costs(settled) == "693.00"
   expect settled.lines[0].exchange == final(297, 0) and settled.converted_back == final(0, 0.70)
   expect balances(settled) == (0, 0, 1306.30)
-  rows = display.summary(settled).lines().map(row => row.words().list().join(" "))
+  rows = display.summary(settled, []).lines().map(row => row.words().list().join(" "))
   expect rows.has("Changed back 0.00 0.70 0.00")
 }
 

@@ -1,21 +1,30 @@
 // A settlement or a forecast as plain text, for trustees to read.
 import printf
+import time { Date }
 import unicode { Align }
 import ./budgets { Id }
 import ./consent { Reason, Review, Verdict }
 import ./exchange { Outcome }
 import ./forecasting { Forecast }
+import ./grants { Consent }
 import ./money { Cost, Euros, Money, euro }
 import ./restatement { Figures }
 import ./settlement { Settlement }
 import ./spending { CostedExpense }
 import ./tracing { Payment }
 
-pub fn summary(settled: Settlement) -> Text {
+// `consents` are all the grant's, since a settlement has only those that moved something.
+pub fn summary(settled: Settlement, consents: [Consent]) -> Text {
   sections = [
     printf.replace_control_chars(settled.name) + "\nAmounts are in euros unless marked.\n",
-    consent_section(settled),
+    verdicts_section(settled),
     transfers_section(settled.consent),
+    consents_section(
+      marked("Consents", settled.consent.is_provisional),
+      consents,
+      settled.consent,
+      settled.budget_approved,
+    ),
     exchange_section(settled),
     reports_section(settled),
     accounts_section(settled),
@@ -25,7 +34,7 @@ pub fn summary(settled: Settlement) -> Text {
   sections.filter(text => not text.is_empty()).join("\n")
 }
 
-fn consent_section(settled: Settlement) -> Text {
+fn verdicts_section(settled: Settlement) -> Text {
   var rows: List<List<Text>> = [
     ["Line", "Approved", "Spent", "Gain held back", "Over", "Limit", "Consent"],
   ]
@@ -119,6 +128,31 @@ fn transfers_section(review: Review) -> Text {
   }
 
   text
+}
+
+// `approved` is the day of the last approved budget.
+fn consents_section(title: Str, consents: [Consent], review: Review, approved: Date) -> Text {
+  if consents.is_empty() { return "" }
+
+  var moved = Map<Id, Cost>()
+  for transfer in review.transfers {
+    if transfer.consent is some(id) { moved[id] = transfer.amount }
+  }
+
+  var rows: List<List<Text>> = [["Consent", "Date", "From", "To", "Amount", "Moved"]]
+  for given in consents.sorted_by(given => given.date) {
+    rows.push([
+      given.id,
+      "{given.date}",
+      given.from,
+      given.to,
+      euros(given.amount),
+      euros(moved.get(given.id) else 0),
+      if given.date > approved { "" } else { "replaced" },
+    ])
+  }
+
+  section(title, rows, 4, 2)
 }
 
 fn exchange_section(settled: Settlement) -> Text {
@@ -261,14 +295,15 @@ fn payment_section(payment: Payment) -> Text {
   section("{printf.replace_control_chars(payment.id)} {action} on {payment.date}", rows, 2, 2)
 }
 
-// `today` is the review in the settlement of the same grant.
-pub fn forecast(ahead: Forecast, today: Review) -> Text {
+// `today` is the review in the settlement of the same grant, and `consents` are all that grant's.
+pub fn forecast(ahead: Forecast, today: Review, consents: [Consent]) -> Text {
   sections = [
     printf.replace_control_chars(ahead.name)
       + "\nA forecast: all figures are estimates. Amounts are in euros unless marked.\n",
     expected_section(ahead),
     asks_section(ahead, today),
     transfers_section(ahead.consent),
+    consents_section("Consents", consents, ahead.consent, ahead.budget_approved),
     plans_section(ahead),
     conversions_section(ahead),
     "Euros left afterward: {euros(ahead.euros_left)}\n",

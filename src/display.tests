@@ -5,7 +5,7 @@ import ./grants { Grant }
 import ./limits { Limit }
 import ./samples { agreed_grant, convert, day, plan, planned_grant, quote, receive, spend }
 
-fn printed_summary(grant: Grant) -> Text { summary(settlement.settle(grant)) }
+fn printed_summary(grant: Grant) -> Text { summary(settlement.settle(grant), grant.consents) }
 
 // Whether each of the summary's rows that begin this way is marked as provisional.
 fn marks(grant: Grant, start: Str) -> List<Bool> {
@@ -27,6 +27,14 @@ test "totals, transfers and the amount over budget are marked until their estima
   expect marks(grant, start) == List.filled(rows, false)
 }
 
+test "what the consents moved is marked until its estimate is replaced" {
+  var grant = Grant { ..agreed_grant(), conversions: [] }
+  spend(edit grant, "e1", 60, "field", "KES 100000")
+  expect marks(grant, "## Consents") == [true]
+  convert(edit grant, "c1", 61, "EUR 1250", "KES 100000")
+  expect marks(grant, "## Consents") == [false]
+}
+
 test "changing back money that was never bought is marked, even if it seems to gain nothing" {
   var grant = samples.grant()
   convert(edit grant, "c1", 2, "USD 125", each("EUR 150", "EUR 100"))
@@ -39,9 +47,9 @@ test "changing back money that was never bought is marked, even if it seems to g
 
 // The words of each row of the summary that isn't marked, and isn't in a table whose title is. It
 // leaves out the accounts, which hold no estimate, and verdicts, which aren't amounts.
-fn shown_as_final(settled: Settlement) -> List<Text> {
+fn shown_as_final(grant: Grant) -> List<Text> {
   var rows = List<Text>(), is_skipped = false
-  for row in summary(settled).lines() {
+  for row in printed_summary(grant).lines() {
     if row.starts_with("##") {
       is_skipped = row.contains("provisional") or row.contains("Each currency")
     }
@@ -61,10 +69,10 @@ test "no amount that's shown as final changes when the missing conversions are m
   cents: Coins,
 ) {
   var grant = grant_of(terms, with_swaps(drawn, swaps))
-  before = settlement.settle(grant)
-  buy_what_is_owed(edit grant, before.accounts, cents)
-  after = shown_as_final(settlement.settle(grant))
-  expect shown_as_final(before).filter(row => not after.has(row)) == []
+  before = shown_as_final(grant)
+  buy_what_is_owed(edit grant, settlement.settle(grant).accounts, cents)
+  after = shown_as_final(grant)
+  expect before.filter(row => not after.has(row)) == []
 }
 
 // This goes by the figures in the grant's file, and not by the restatement.
@@ -81,7 +89,7 @@ test "a figure is shown as reported only if we gave it" (terms: Terms, drawn: Li
 }
 
 fn printed_forecast(grant: Grant) -> Text {
-  forecast(forecasting.forecast(grant), settlement.settle(grant).consent)
+  forecast(forecasting.forecast(grant), settlement.settle(grant).consent, grant.consents)
 }
 
 test "a forecast shows the amount over budget, and calls nothing to return or to absorb" {

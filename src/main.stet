@@ -41,8 +41,13 @@ fn read_settlement(file: cli.File, as_of: Date?) -> settlement.Settlement {
 fn output(options: Options) -> Text {
   match options.command {
     :settle(file) => {
-      settled = read_settlement(file, options.as_of)
-      if options.is_json { json.encode(settled) + "\n" } else { display.summary(settled) }
+      grant = read_grant(file, options.as_of)
+      settled = settlement.settle(grant)
+      if options.is_json {
+        json.encode(settled) + "\n"
+      } else {
+        display.summary(settled, grant.consents)
+      }
     }
     :expenses(file) => {
       expenses = read_settlement(file, options.as_of).expenses
@@ -53,8 +58,13 @@ fn output(options: Options) -> Text {
       if options.is_json { json.encode(trail) + "\n" } else { display.trail(trail) }
     }
     :forecast(file) => {
-      (ahead, today) = forecasting.with_today(read_grant(file, options.as_of))
-      if options.is_json { json.encode(ahead) + "\n" } else { display.forecast(ahead, today) }
+      grant = read_grant(file, options.as_of)
+      (ahead, today) = forecasting.with_today(grant)
+      if options.is_json {
+        json.encode(ahead) + "\n"
+      } else {
+        display.forecast(ahead, today, grant.consents)
+      }
     }
   }
 }

@@ -349,8 +349,9 @@ test "control characters in a name don't reach the terminal" with scenarios {
 
 fn printed_size(source: Str) -> Int {
   grant = Grant.from_json(source)
-  today = settlement.settle(grant)
-  display.summary(today).size + display.forecast(forecasting.forecast(grant), today.consent).size
+  summary = display.summary(settlement.settle(grant), grant.consents)
+  (ahead, today) = forecasting.with_today(grant)
+  summary.size + display.forecast(ahead, today, grant.consents).size
 }
 
 // Changes one byte of the example, or cuts it off there.

@@ -63,6 +63,9 @@ for command in ["settle", "forecast"]:
     assert transfers[:len(agreed)] == agreed
     assert not any("consent" in transfer for transfer in transfers[len(agreed):])
     assert [bool(verdict["reasons"]) for verdict in verdicts[:-1]] == [room[line] < 0 for line in lines]
-    assert run(command).count(b"given by k") == len(agreed) > 0
+    printed = run(command)
+    assert printed.count(b"given by k") == len(agreed) > 0
+    assert printed.count(b"\nk") == count
+    assert printed.count(b" replaced\n") == sum(consent["date"] <= day(9) for consent in consents)
 
 assert answer["lines"][-1]["ask"] == {"before": {"plan": f"p{plans - 1}", "date": day(30)}}
