@@ -40,14 +40,10 @@ fn read_settlement(file: cli.File, as_of: Date?) -> settlement.Settlement {
 
 fn output(options: Options) -> Text {
   match options.command {
+    :settle(file) if options.is_json => json.encode(read_settlement(file, options.as_of)) + "\n"
     :settle(file) => {
       grant = read_grant(file, options.as_of)
-      settled = settlement.settle(grant)
-      if options.is_json {
-        json.encode(settled) + "\n"
-      } else {
-        display.summary(settled, grant.consents)
-      }
+      display.summary(settlement.settle(grant), grant.consents)
     }
     :expenses(file) => {
       expenses = read_settlement(file, options.as_of).expenses
