@@ -229,7 +229,8 @@ Two more are proved of their own functions.
 - **Going back.** `as_of` drops just the records that are dated later, and makes a budget that was
   approved later a draft. It keeps every quote and plan, and reopens a plan that was closed later.
 
-These hold of every forecast that `forecast` returns, by its claims in src/forecasting.stet.
+These hold of every forecast that `forecast` returns, by the claims on `with_today`, which makes it,
+in src/forecasting.stet.
 
 - **Open plans.** They're just the plans that aren't closed or paid, each with its amount less its
   expenses, by due date and then the file's order.
@@ -243,16 +244,17 @@ These hold of every forecast that `forecast` returns, by its claims in src/forec
   so far" and "Planned", are only tested.
 - **Asking.** A line is flagged exactly when the limits say so once every open plan is spent. One
   that today's settlement flags is told to ask "now". That each line which the forecast flags
-  has a time is checked on every call. That it's the right time, and which other lines have one, are
-  only tested.
+  has a time is checked on every call. That no step flags a line before its time, and that a line
+  which is flagged only partway has one, are only tested.
 - **Marks.** The forecast, its verdicts and its transfers are always provisional.
 
 ## What's only tested, or checked as it runs
 
 Which grants and forecasts are refused is only tested, so the proofs don't say that a valid one gets
-an answer. Reading the file, the trail that `trace` gives and the printed output are only tested
-too. So are two things that the claims share with the code: valuing an amount at its budgeted rate,
-and reading a record's date and amounts when it's matched and costed.
+an answer. Reading the file, by the command or any other JSON reader, the trail that `trace` gives
+and the printed output are only tested too. So are two things that the claims share with the code:
+valuing an amount at its budgeted rate, and reading a record's date and amounts when it's matched
+and costed.
 
 That a grant which owes nothing can close, that later records never change a final cost, and that
 plans and quotes never change a settlement are only tested too. So is that a grant without consents

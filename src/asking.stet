@@ -49,9 +49,9 @@ pub fn when(
   var asks: List<Ask?> =
     today.verdicts.map(verdict => if verdict.needs_consent() { Ask.now } else { none })
 
-  // A plan never lowers an overrun or adds room, so the only flag that can go away is for giving
-  // too much, and only if the grant ends up short. Watching no other line spares most grants the
-  // steps.
+  // A plan never lowers an overrun or adds room, even after the agreed transfers. So the only flag
+  // that a later plan can clear is for giving too much, which takes a grant that ends up short. Any
+  // other line that the expected review doesn't flag needn't be watched, which saves much time.
   ends_short = is_short(expected)
   var waiting = List.filled_by(asks.size, at => at).filter(at => {
     last = expected.verdicts[at]
