@@ -10,7 +10,7 @@ import ./generated {
 import ./grants { Grant }
 import ./journal
 import ./money { Cost, Currency, Euros, Money, euro }
-import ./samples { convert, day, spend }
+import ./samples { convert, day, receive, spend, two_line_grant }
 import ./settlement { Settlement, settle }
 
 const end_of_march: Date = day(90)
@@ -22,9 +22,10 @@ fn advanced_grant(
   sold: Str = "EUR 693",
   bought: Str = "USD 990",
 ) -> Grant {
-  var grant = samples.field_grant()
+  var grant = two_line_grant()
+  receive(edit grant, "i1", 1, 2000)
   convert(edit grant, "c1", 32, "USD 1000", "KES 100000")
-  spend(edit grant, "e1", 41, "field", "KES 99000")
+  spend(edit grant, "e1", 41, "staff", "KES 99000")
   convert(edit grant, "c2", 60, "KES 1000", came_back)
   convert(edit grant, "c3", 91, sold, bought)
   grant
@@ -85,7 +86,7 @@ test "the trail says when money that came back has the budgeted rate" {
 
 test "dollars that are bought later pay for what comes later" {
   var grant = advanced_grant(sold: "EUR 1400", bought: "USD 2000")
-  spend(edit grant, "e2", 92, "staff", "USD 1010")
+  spend(edit grant, "e2", 92, "travel", "USD 1010")
   settled = settle(grant)
   expect costs(settled) == "693.00 707.00"
   expect settled.exchange == final(398, 0)
@@ -191,7 +192,8 @@ test "a payment is advanced only as far as its currency is overdrawn" (
 }
 
 test "money that's too large to add up at its borrowed rate is refused" {
-  var grant = samples.field_grant()
+  var grant = two_line_grant()
+  receive(edit grant, "i1", 1, 2000)
   convert(edit grant, "c0", 15, "EUR 10000000000000", "USD 0.01")
 
   // USD 100 is too large by itself, and USD 90 only when there are two.
@@ -206,9 +208,10 @@ test "money that's too large to add up at its borrowed rate is refused" {
 
 // c1 is repaid by c2, whose own advance came back through c3. But c3 still owes USD 10.
 fn tangled_grant(spent: Str) -> Grant {
-  var grant = samples.field_grant()
+  var grant = two_line_grant()
+  receive(edit grant, "i1", 1, 2000)
   convert(edit grant, "c1", 10, "USD 100", "KES 10000")
-  spend(edit grant, "e1", 11, "field", spent)
+  spend(edit grant, "e1", 11, "staff", spent)
   convert(edit grant, "c2", 12, "UGX 400000", "USD 110")
   convert(edit grant, "c3", 13, "USD 20", "UGX 400000")
   convert(edit grant, "c4", 14, "EUR 110", "UGX 400000")

@@ -4,15 +4,8 @@ import ./consent { Reason, Review }
 import ./forecasting { forecast }
 import ./grants { Grant }
 import ./limits { Limit }
-import ./samples { agree, agreed_grant, day, plan, spend }
+import ./samples { agree, convert, day, overrun_grant, plan, spend, three_line_grant }
 import ./settlement { settle }
-
-// On 1 March, field spends shillings that cost 1,250 euros, and is 250 over.
-fn overspent() -> Grant {
-  var grant = agreed_grant()
-  spend(edit grant, "e1", 60, "field", "KES 100000")
-  grant
-}
 
 fn moves(review: Review) -> List<Text> {
   review.transfers.map(move => {
@@ -24,19 +17,22 @@ fn moves(review: Review) -> List<Text> {
 fn reasons(review: Review) -> List<List<Reason>> { review.verdicts.map(verdict => verdict.reasons) }
 
 test "a consent clears the line that it covers, and changes none of its figures" {
-  settled = settle(overspent())
+  var grant = overrun_grant()
+  agree(edit grant, "k1", 41, "kit", "field", 250)
+  settled = settle(grant)
   expect settled.consent.verdicts[0].overrun == 250 and settled.exchange.to_absorb == 250
   expect reasons(settled.consent) == [[], [], []]
   expect moves(settled.consent) == ["kit to field 250.00 by k1"]
   expect settled.consent.verdicts.map(verdict => verdict.gives) == [0, 0, 250]
 
-  unasked = settle(Grant { ..overspent(), consents: [] }).consent
+  unasked = settle(overrun_grant()).consent
   expect reasons(unasked) == [[:receives_too_much], [], []]
   expect moves(unasked) == ["staff to field 250.00 ask"]
 }
 
 test "a consent moves no more than its line is over" {
-  var grant = overspent()
+  var grant = overrun_grant()
+  agree(edit grant, "k1", 41, "kit", "field", 250)
   grant.expenses[0].amount = samples.amount("KES 94400")
   expect moves(settle(grant).consent) == ["kit to field 180.00 by k1"]
   grant.expenses[0].amount = samples.amount("KES 72000")
@@ -44,7 +40,8 @@ test "a consent moves no more than its line is over" {
 }
 
 test "what a consent doesn't cover is tested against the whole limit" {
-  var grant = overspent()
+  var grant = overrun_grant()
+  agree(edit grant, "k1", 41, "kit", "field", 250)
   spend(edit grant, "e2", 61, "field", "EUR 100")
   reached = settle(grant).consent
   expect reached.verdicts[0].overrun == 350 and reasons(reached) == [[], [], []]
@@ -58,7 +55,8 @@ test "what a consent doesn't cover is tested against the whole limit" {
 }
 
 test "an agreed transfer counts toward neither the giver's limit nor the total" {
-  var grant = overspent()
+  var grant = overrun_grant()
+  agree(edit grant, "k1", 41, "kit", "field", 250)
   grant.limits.out_of_line = Limit { percent: 10 }
   grant.limits.total = Limit { amount: 100 }
   expect reasons(settle(grant).consent) == [[], [], []]
@@ -69,7 +67,8 @@ test "an agreed transfer counts toward neither the giver's limit nor the total" 
 }
 
 test "a line that's wholly covered isn't flagged when another breaks the total" {
-  var grant = overspent()
+  var grant = overrun_grant()
+  agree(edit grant, "k1", 41, "kit", "field", 250)
   grant.limits.total = Limit { amount: 100 }
   spend(edit grant, "e2", 61, "staff", "EUR 1601")
   expect reasons(settle(grant).consent) == [[], [:total_too_high], []]
@@ -77,7 +76,8 @@ test "a line that's wholly covered isn't flagged when another breaks the total" 
 }
 
 test "consents are taken by date, and then in the file's order" {
-  var grant = overspent()
+  var grant = overrun_grant()
+  agree(edit grant, "k1", 41, "kit", "field", 250)
   agree(edit grant, "k2", 36, "staff", "field", 100)
   expect moves(settle(grant).consent)
     == ["staff to field 100.00 by k2", "kit to field 150.00 by k1"]
@@ -86,25 +86,30 @@ test "consents are taken by date, and then in the file's order" {
 }
 
 test "a consent covers earlier spending, but not as of a day before it was given" {
-  var grant = overspent()
+  var grant = overrun_grant()
+  agree(edit grant, "k1", 41, "kit", "field", 250)
+  agreed_first = settle(grant)
   grant.consents[0].date = day(74)
-  expect settle(grant) == settle(overspent())
-  expect settle(grant.as_of(day(73))) == settle(Grant { ..overspent(), consents: [] })
+  expect settle(grant) == agreed_first
+  expect settle(grant.as_of(day(73))) == settle(overrun_grant())
 }
 
 test "a budget that's approved on or after a consent's day replaces it, and a draft doesn't" {
-  var grant = overspent()
+  var grant = overrun_grant()
+  agree(edit grant, "k1", 41, "kit", "field", 250)
+  unrevised = settle(grant)
   grant.budgets.push(Budget { ..grant.budgets[0], approved: none })
-  expect settle(grant) == settle(overspent())
+  expect settle(grant) == unrevised
   grant.budgets[1].approved = day(40)
-  expect settle(grant).consent == settle(overspent()).consent
+  expect settle(grant).consent == unrevised.consent
   grant.budgets[1].approved = day(each(41, 91))
   expect reasons(settle(grant).consent) == [[:receives_too_much], [], []]
   expect moves(settle(grant).consent) == ["staff to field 250.00 ask"]
 }
 
 test "a consent takes nothing that its giver has spent, and excuses only what it moves" {
-  var grant = overspent()
+  var grant = overrun_grant()
+  agree(edit grant, "k1", 41, "kit", "field", 250)
   spend(edit grant, "e2", 61, "kit", "EUR 400")
   expect moves(settle(grant).consent) == ["kit to field 100.00 by k1", "staff to field 150.00 ask"]
   spend(edit grant, "e3", 62, "kit", "EUR 100")
@@ -112,7 +117,8 @@ test "a consent takes nothing that its giver has spent, and excuses only what it
 }
 
 test "a consent takes no gain that's held back, and nothing that an earlier one took" {
-  var grant = overspent()
+  var grant = overrun_grant()
+  agree(edit grant, "k1", 41, "kit", "field", 250)
   grant.budgets[0].rates["USD"] = 1
   samples.convert(edit grant, "c2", 15, "EUR 100", "USD 200")
   spend(edit grant, "e2", 61, "kit", "USD 200")
@@ -123,7 +129,9 @@ test "a consent takes no gain that's held back, and nothing that an earlier one 
 }
 
 test "a consent covers a line that's only in a draft, up to its amount" {
-  var grant = agreed_grant()
+  var grant = three_line_grant()
+  convert(edit grant, "c1", 10, "EUR 2500", "KES 200000")
+  agree(edit grant, "k1", 41, "kit", "field", 250)
   grant.budgets.push(Budget { lines: [Line { id: "drones", amount: 100 }] })
   agree(edit grant, "k2", 41, "kit", "drones", 80)
   spend(edit grant, "e1", 60, "drones", "EUR 80")
@@ -133,7 +141,8 @@ test "a consent covers a line that's only in a draft, up to its amount" {
 }
 
 test "consents of any size are no larger than the overrun" {
-  var grant = overspent()
+  var grant = overrun_grant()
+  agree(edit grant, "k1", 41, "kit", "field", 250)
   for id in ["k2", "k3"] {
     agree(edit grant, id, 2, "staff", "field", 92233720368547758.07)
   }
@@ -144,7 +153,9 @@ test "consents of any size are no larger than the overrun" {
 fn asks(grant: Grant) -> List<Ask?> { forecast(grant).lines.map(line => line.ask) }
 
 test "a consent puts off the time to ask, or ends the need to" {
-  var grant = agreed_grant()
+  var grant = three_line_grant()
+  convert(edit grant, "c1", 10, "EUR 2500", "KES 200000")
+  agree(edit grant, "k1", 41, "kit", "field", 250)
   plan(edit grant, "p1", 60, "field", "KES 100000")
   plan(edit grant, "p2", 121, "field", "EUR 150")
   expected = forecast(grant).consent
@@ -159,7 +170,8 @@ test "a consent puts off the time to ask, or ends the need to" {
 }
 
 test "we're told to ask before a plan spends the money that a consent would move" {
-  var grant = overspent()
+  var grant = overrun_grant()
+  agree(edit grant, "k1", 41, "kit", "field", 250)
   plan(edit grant, "p1", 121, "kit", "EUR 400")
   expect asks(grant) == [Ask.before(Deadline { plan: "p1", date: day(121) }), none, none]
 }

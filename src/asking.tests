@@ -3,21 +3,14 @@ import ./budgets { Budget, Line }
 import ./forecasting { forecast }
 import ./grants { Grant }
 import ./limits { Limit, LineLimits }
-import ./samples { agree, convert, day, pay, plan, planned_grant, quote, spend }
 import ./money
+import ./samples { agree, convert, day, pay, plan, quote, spend, three_line_grant }
 
 fn asks(grant: Grant) -> List<Ask?> { forecast(grant).lines.map(line => line.ask) }
 fn before(id: Id, due: Int) -> Ask { :before(Deadline { plan: id, date: day(due) }) }
 
-// Lines field, staff and kit of 1,000, 1,500 and 500 euros, with no record but these limits.
-fn grant_with(limits: Limits) -> Grant {
-  Grant { name: "Maps", budgets: planned_grant().budgets, limits }
-}
-
-const ten_percent_in = Limits { into_line: Limit { percent: 10 } }
-
 test "the plan that's named is the first to pass the limit, and not one that reaches it" {
-  var grant = grant_with(ten_percent_in)
+  var grant = three_line_grant()
   plan(edit grant, "last", 30, "field", "EUR 500")
   plan(edit grant, "reaches", 20, "field", "EUR 1100")
   plan(edit grant, "passes", 20, "field", "EUR 0.01")
@@ -26,7 +19,7 @@ test "the plan that's named is the first to pass the limit, and not one that rea
 }
 
 test "a line that's flagged today is asked about now, even if the forecast clears it" {
-  var grant = grant_with(ten_percent_in)
+  var grant = three_line_grant()
   convert(edit grant, "c1", 2, "EUR 600", "KES 30000")
   spend(edit grant, "e1", 3, "field", "KES 90000")
   quote(edit grant, "EUR 1", "KES 200")
@@ -35,7 +28,7 @@ test "a line that's flagged today is asked about now, even if the forecast clear
 }
 
 test "another line's plan can be the one that breaks the total limit" {
-  var grant = grant_with(Limits { total: Limit { amount: 100 } })
+  var grant = three_line_grant(Limits { total: Limit { amount: 100 } })
   spend(edit grant, "e1", 3, "field", "EUR 1060")
   plan(edit grant, "p1", 10, "kit", "EUR 540")
   plan(edit grant, "p2", 20, "kit", "EUR 1")
@@ -43,7 +36,7 @@ test "another line's plan can be the one that breaks the total limit" {
 }
 
 test "a line that gives too much, stops and starts again is asked about before the first time" {
-  var grant = grant_with(Limits { out_of_line: Limit { amount: 0 } })
+  var grant = three_line_grant(Limits { out_of_line: Limit { amount: 0 } })
   plan(edit grant, "p1", 10, "kit", "EUR 600")    // Staff has the most room, and gives.
   plan(edit grant, "p2", 20, "staff", "EUR 600")  // Now field has.
   expect asks(grant) == [before("p2", 20), before("p1", 10), none]
@@ -52,7 +45,7 @@ test "a line that gives too much, stops and starts again is asked about before t
 }
 
 test "a gain on a plan makes no room for the next" {
-  var grant = grant_with(ten_percent_in)
+  var grant = three_line_grant()
   quote(edit grant, "EUR 1", "KES 200")
   plan(edit grant, "p1", 10, "field", "KES 100000")
   plan(edit grant, "p2", 20, "field", "EUR 101")
@@ -61,7 +54,7 @@ test "a gain on a plan makes no room for the next" {
 }
 
 test "a plan on a line that's only in a draft needs consent" {
-  var grant = grant_with(Limits {})
+  var grant = three_line_grant(Limits {})
   grant.budgets.push(Budget { lines: [Line { id: "drones", amount: 100 }] })
   plan(edit grant, "p1", 10, "drones", "EUR 0.01")
   expect asks(grant) == [none, none, none, before("p1", 10)]
@@ -74,7 +67,7 @@ fn any_limit(edit rng: random.Rng) -> Limit {
 // Five small lines with any limits and consents, and a plan for each day that may use them all up.
 fn crowded(edit rng: random.Rng) -> Grant {
   ids: List<Id> = ["a", "b", "c", "d", "e"]
-  var grant = grant_with(Limits { total: any_limit(edit rng) })
+  var grant = three_line_grant(Limits { total: any_limit(edit rng) })
   grant.budgets[0].lines = ids.map(id => Line { id, amount: money.Euros(rng.below(20)) })
   for id in ids {
     grant.limits.lines[id] = LineLimits {

@@ -1,5 +1,5 @@
 import ./grants { Grant }
-import ./samples { convert, receive, spend }
+import ./samples { convert, receive, spend, two_line_grant }
 
 // Each expense's cost, with a ? after it if it's provisional.
 fn costs(grant: Grant) -> Text {
@@ -15,7 +15,7 @@ fn costs(grant: Grant) -> Text {
 }
 
 test "an expense costs what its shillings' dollars cost in euros" {
-  var grant = samples.grant()
+  var grant = two_line_grant()
   receive(edit grant, "i1", 1, 1000)
   convert(edit grant, "c1", 2, "EUR 100", "USD 125")
   convert(edit grant, "c2", 3, "EUR 100", "USD 100")
@@ -28,14 +28,14 @@ test "an expense costs what its shillings' dollars cost in euros" {
 }
 
 test "thirds of a conversion add up to what it cost" {
-  var grant = samples.grant()
+  var grant = two_line_grant()
   convert(edit grant, "c1", 1, "EUR 1", "UGX 3")
   for number in 1..=3 { spend(edit grant, "e{number}", 2, "staff", "UGX 1") }
   expect costs(grant) == "0.33 0.34 0.33"
 }
 
 test "an expense stays provisional until all of it has a conversion behind it" {
-  var grant = samples.grant()
+  var grant = two_line_grant()
   spend(edit grant, "e1", 1, "staff", "KES 1000")
   expect costs(grant) == "10.00?"
   convert(edit grant, "c1", 2, "EUR 12", "KES 999")
@@ -45,7 +45,7 @@ test "an expense stays provisional until all of it has a conversion behind it" {
 }
 
 test "an expense is provisional if the dollars behind it were never bought" {
-  var grant = samples.grant()
+  var grant = two_line_grant()
   convert(edit grant, "c1", 1, "USD 100", "KES 5000")
   spend(edit grant, "e1", 2, "staff", "KES 2500")
   expect costs(grant) == "40.00?"
@@ -54,13 +54,13 @@ test "an expense is provisional if the dollars behind it were never bought" {
 }
 
 test "an expense in euros is final, even before an installment" {
-  var grant = samples.grant()
+  var grant = two_line_grant()
   spend(edit grant, "e1", 1, "staff", "EUR 12.34")
   expect costs(grant) == "12.34"
 }
 
 test "money that's converted back and forth keeps its cost" {
-  var grant = samples.grant()
+  var grant = two_line_grant()
   convert(edit grant, "c1", 1, "EUR 80", "USD 100")
   convert(edit grant, "c2", 2, "USD 100", "KES 10000")
   convert(edit grant, "c3", 3, "KES 10000", "USD 50")
@@ -69,7 +69,7 @@ test "money that's converted back and forth keeps its cost" {
 }
 
 test "a currency that's only passed through needs a rate only if it's unfunded" {
-  var grant = samples.grant()
+  var grant = two_line_grant()
   convert(edit grant, "c1", 2, "GBP 100", "KES 10000")
   spend(edit grant, "e1", 3, "staff", "KES 10000")
   expect costs(grant) fails :no_rate("c1", "GBP")
@@ -78,7 +78,7 @@ test "a currency that's only passed through needs a rate only if it's unfunded" 
 }
 
 test "leftovers that repay their own advance have the budgeted rate if euros never bought any" {
-  var grant = samples.grant()
+  var grant = two_line_grant()
   convert(edit grant, "c1", 1, "USD 100", "KES 10000")
   spend(edit grant, "e1", 2, "staff", "KES 7500")
   convert(edit grant, "c2", 3, "KES 2500", "USD 24")

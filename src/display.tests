@@ -3,7 +3,9 @@ import ./generated {
 }
 import ./grants { Grant }
 import ./limits { Limit }
-import ./samples { agreed_grant, convert, day, plan, planned_grant, quote, receive, spend }
+import ./samples {
+  agree, convert, day, plan, planned_grant, quote, receive, spend, three_line_grant, two_line_grant,
+}
 
 fn printed_summary(grant: Grant) -> Text { summary(settlement.settle(grant), grant.consents) }
 
@@ -16,7 +18,7 @@ fn marks(grant: Grant, start: Str) -> List<Bool> {
 }
 
 test "totals, transfers and the amount over budget are marked until their estimate is replaced" {
-  var grant = samples.grant()
+  var grant = two_line_grant()
   receive(edit grant, "i1", 1, 2000)
   spend(edit grant, "e1", 2, "staff", "KES 150000")
   spend(edit grant, "e2", 2, "travel", "EUR 900")
@@ -28,7 +30,8 @@ test "totals, transfers and the amount over budget are marked until their estima
 }
 
 test "what the consents moved is marked until its estimate is replaced" {
-  var grant = Grant { ..agreed_grant(), conversions: [] }
+  var grant = three_line_grant()
+  agree(edit grant, "k1", 41, "kit", "field", 250)
   spend(edit grant, "e1", 60, "field", "KES 100000")
   expect marks(grant, "## Consents") == [true]
   convert(edit grant, "c1", 61, "EUR 1250", "KES 100000")
@@ -36,7 +39,7 @@ test "what the consents moved is marked until its estimate is replaced" {
 }
 
 test "changing back money that was never bought is marked, even if it seems to gain nothing" {
-  var grant = samples.grant()
+  var grant = two_line_grant()
   convert(edit grant, "c1", 2, "USD 125", each("EUR 150", "EUR 100"))
   expect marks(grant, "Changed back") == [true]
   expect marks(grant, "Total") == [false, true]
@@ -101,13 +104,13 @@ test "a forecast shows the amount over budget, and calls nothing to return or to
 }
 
 test "a forecast with nothing to do says so, and is still an estimate" {
-  shown = printed_forecast(samples.grant())
+  shown = printed_forecast(two_line_grant())
   expect shown.contains("all figures are estimates") and not shown.contains("When to ask")
   expect shown.contains("No plan is open.") and shown.contains("There's no conversion to make.")
 }
 
 test "a forecast says why to ask now about a line that it doesn't flag itself" {
-  var grant = Grant { ..planned_grant(), plans: [], conversions: [], expenses: [] }
+  var grant = three_line_grant(received: 2000)
   convert(edit grant, "c1", 2, "EUR 600", "KES 30000")
   spend(edit grant, "e1", 3, "field", "KES 90000")
   expect printed_forecast(grant).contains("field  now\n")
@@ -126,7 +129,9 @@ fn answers(shown: Str) -> List<Text> {
 }
 
 test "an agreed transfer names its consent, and its lines say given unless they're flagged" {
-  var grant = agreed_grant()
+  var grant = three_line_grant()
+  convert(edit grant, "c1", 10, "EUR 2500", "KES 200000")
+  agree(edit grant, "k1", 41, "kit", "field", 250)
   spend(edit grant, "e1", 60, "field", "KES 72000")
   expect answers(printed_summary(grant)) == ["not needed", "not needed", "not needed"]
   spend(edit grant, "e2", 60, "field", "KES 28000")
@@ -140,7 +145,8 @@ test "an agreed transfer names its consent, and its lines say given unless they'
 }
 
 test "a line that gives too much is told what counts toward its limit" {
-  var grant = agreed_grant()
+  var grant = three_line_grant()
+  agree(edit grant, "k1", 41, "kit", "field", 250)
   grant.limits.out_of_line = Limit { percent: 10 }
   spend(edit grant, "e1", 60, "field", "EUR 1310")
   spend(edit grant, "e2", 60, "staff", "EUR 1500")
@@ -149,7 +155,9 @@ test "a line that gives too much is told what counts toward its limit" {
 }
 
 test "a forecast says given too" {
-  var grant = agreed_grant()
+  var grant = three_line_grant()
+  convert(edit grant, "c1", 10, "EUR 2500", "KES 200000")
+  agree(edit grant, "k1", 41, "kit", "field", 250)
   plan(edit grant, "p1", 60, "field", "KES 100000")
   expect answers(printed_forecast(grant)) == ["given", "not needed", "given", "given by k1"]
 }

@@ -1,6 +1,8 @@
 import ./forecasting { forecast }
 import ./generated { Event, Kind, Outlook, Terms, grant_of, is_possible, planned_grant_of }
-import ./samples { agree, agreed_grant, convert, day, plan, planned_grant, quote, receive, spend }
+import ./samples {
+  agree, convert, day, plan, planned_grant, quote, receive, spend, three_line_grant, two_line_grant,
+}
 import ./settlement
 
 const digits = ascii_set("0123456789")
@@ -163,7 +165,8 @@ test "as of a day, a grant has every plan, and no closing that came later" {
 test "consents are read from JSON, with their euros as they were written" {
   entry = `{"id": "k1", "date": "2026-02-10", "from": "kit", "to": "field", "amount": 250}`
   written = file.replace(`"quotes"`, `"consents": [` + entry + `], "quotes"`)
-  expect Grant.from_json(written).consents == agreed_grant().consents
+  expect Grant.from_json(written).consents
+    == [Consent { id: "k1", date: day(41), from: "kit", to: "field", amount: 250 }]
   expect Grant.from_json(written.replace("250", "2.500")) fails :unreadable(
     "consents[0].amount: must have at most 2 digits after the point"
   )
@@ -179,7 +182,8 @@ test "a consent needs an id of its own" {
 }
 
 fn mistake_in_consent(on: Int, from: Id, to: Id, euros: Euros) -> Text {
-  var grant = agreed_grant()
+  var grant = three_line_grant()
+  agree(edit grant, "k1", 41, "kit", "field", 250)
   grant.budgets.push(Budget { lines: [budgets.Line { id: "drones", amount: 100 }] })
   agree(edit grant, "k2", on, from, to, euros)
   mistake_in(grant)
@@ -197,12 +201,14 @@ test "a consent moves something between two known lines, even if it's older than
 }
 
 test "as of a day, a grant has no consent that came later" {
-  expect agreed_grant().as_of(day(41)) == agreed_grant()
-  expect agreed_grant().as_of(day(40)) == Grant { ..agreed_grant(), consents: [] }
+  var grant = three_line_grant()
+  agree(edit grant, "k1", 41, "kit", "field", 250)
+  expect grant.as_of(day(41)) == grant
+  expect grant.as_of(day(40)) == three_line_grant()
 }
 
 test "amounts that each fit, but not together, are refused" {
-  var grant = samples.grant()
+  var grant = two_line_grant()
   spend(edit grant, "e1", 2, "staff", "UGX 5000000000000000000")
   grant.check()
   spend(edit grant, "e2", 2, "staff", "UGX 5000000000000000000")
@@ -210,12 +216,12 @@ test "amounts that each fit, but not together, are refused" {
 }
 
 test "as of a day, a grant has nothing that came later" {
-  var grant = samples.grant()
+  var grant = two_line_grant()
   receive(edit grant, "i1", 5, 100)
   convert(edit grant, "c1", 5, "EUR 1", "USD 1")
   spend(edit grant, "e1", 5, "staff", "USD 1")
   expect grant.as_of(day(5)) == grant
-  expect grant.as_of(day(4)) == samples.grant()
+  expect grant.as_of(day(4)) == two_line_grant()
   expect grant.as_of(day(0)).check() fails :no_approved_budget
 }
 

@@ -1,5 +1,5 @@
 import ./grants { Grant }
-import ./samples { convert, receive, spend }
+import ./samples { convert, receive, spend, two_line_grant }
 
 fn rows(grant: Grant) -> List<Text> {
   Ledger.of(journal.entries(grant)).accounts.map(account => {
@@ -15,7 +15,7 @@ fn sources(grant: Grant, id: Str) -> List<Text> {
 }
 
 test "each currency's receipts equal its spending, onward conversions and balance" {
-  var grant = samples.grant()
+  var grant = two_line_grant()
   receive(edit grant, "i1", 1, 1000)
   convert(edit grant, "c1", 2, "EUR 800", "USD 1000.01")
   convert(edit grant, "c2", 3, "USD 600", "UGX 2000001")
@@ -31,11 +31,11 @@ test "each currency's receipts equal its spending, onward conversions and balanc
 }
 
 test "a grant with no entries has an empty account in euros" {
-  expect rows(samples.grant()) == ["EUR 0.00 = EUR 0.00 + EUR 0.00 + EUR 0.00"]
+  expect rows(two_line_grant()) == ["EUR 0.00 = EUR 0.00 + EUR 0.00 + EUR 0.00"]
 }
 
 test "oldest goes by date, and then by the trustees' order" {
-  var grant = samples.grant()
+  var grant = two_line_grant()
   convert(edit grant, "late", 9, "EUR 1", "UGX 10")
   convert(edit grant, "b", 2, "EUR 1", "UGX 10")
   convert(edit grant, "a", 2, "EUR 1", "UGX 10")
@@ -46,7 +46,7 @@ test "oldest goes by date, and then by the trustees' order" {
 }
 
 test "a conversion repays what was advanced before it pays for anything new" {
-  var grant = samples.grant()
+  var grant = two_line_grant()
   spend(edit grant, "early", 1, "staff", "UGX 6")
   convert(edit grant, "c1", 2, "EUR 1", "UGX 10")
   spend(edit grant, "later", 3, "staff", "UGX 6")

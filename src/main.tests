@@ -1,12 +1,12 @@
 // These tests run the real main on a simulated machine.
 import tasks
 import server/scenarios { CommandResult, run_command, start_command, write_file }
-import ./samples {
-  agree, agreed_grant, crowding_grant, day, overrun_grant, pay, plan, planned_grant, quote, spend,
-  unspent_grant,
-}
 import ./budgets
 import ./money
+import ./samples {
+  agree, convert, crowding_grant, day, overrun_grant, pay, plan, planned_grant, quote, spend,
+  three_line_grant,
+}
 
 const example: Str = embed "../examples/flood-maps.json"
 const example_summary: Str = embed "../examples/flood-maps.txt"
@@ -199,7 +199,9 @@ test "a report with lines shows a late receipt, and isn't assumed even if they'r
 
 test "only an agreed transfer has a consent in JSON, and it reads back" with scenarios {
   with_example(() => {
-    var grant = agreed_grant()
+    var grant = three_line_grant()
+    convert(edit grant, "c1", 10, "EUR 2500", "KES 200000")
+    agree(edit grant, "k1", 41, "kit", "field", 250)
     spend(edit grant, "e1", 60, "field", "EUR 1350")
     write_file("grant", json.encode(grant))
     by_k1 = `{"from":"kit","to":"field","amount":250.00,"needs_consent":false,"consent":"k1"}`
@@ -243,7 +245,7 @@ test "every consent is listed with its date, and what it moved" with scenarios {
 
 test "a consent with nothing to move is listed, and without one there's no table" with scenarios {
   with_example(() => {
-    var grant = unspent_grant()
+    var grant = three_line_grant()
     command = each("settle grant", "forecast grant")
     write_file("grant", json.encode(grant))
     expect not run_command(command).stdout.contains("Consents")
@@ -289,7 +291,9 @@ test "every command refuses a mistake in the plans or quotes" with scenarios {
 test "every command refuses a mistake in a consent, even one from before the budget"
     with scenarios {
   with_example(() => {
-    var grant = agreed_grant()
+    var grant = three_line_grant()
+    convert(edit grant, "c1", 10, "EUR 2500", "KES 200000")
+    agree(edit grant, "k1", 41, "kit", "field", 250)
     grant.consents[0].date = day(each(0, 41))
     var reused = copy grant, misspelled = copy grant, circular = copy grant, empty = copy grant
     reused.consents[0].id = "c1"

@@ -3,7 +3,7 @@ import json
 import ./consent { Transfer }
 import ./generated { Coins, Event, Swap, Terms, buy_what_is_owed, grant_of, with_swaps }
 import ./grants { Grant }
-import ./samples { convert, spend }
+import ./samples { convert, receive, spend, two_line_grant }
 import ./settlement { Settlement, settle }
 
 const example: Str = embed "../examples/flood-maps.json"
@@ -18,14 +18,15 @@ fn marks(settled: Settlement) -> List<Bool?> {
 }
 
 test "the totals are marked until their estimate is replaced" {
-  var grant = samples.field_grant()
-  spend(edit grant, "e1", 41, "field", "KES 240000")
+  var grant = two_line_grant()
+  receive(edit grant, "i1", 1, 2000)
+  spend(edit grant, "e1", 41, "staff", "KES 240000")
   before = settle(grant)
   convert(edit grant, "c1", 60, "EUR 2400", "KES 240000")
   after = settle(grant)
   for review in [before.consent, after.consent] {
     expect review.transfers
-      == [Transfer { from: "staff", to: "field", amount: 1000, needs_consent: false }]
+      == [Transfer { from: "travel", to: "staff", amount: 1000, needs_consent: false }]
     expect review.uncovered == 400
   }
 

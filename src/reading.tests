@@ -2,7 +2,7 @@
 import json { Json }
 import ./generated { Event, Outlook, Terms, is_possible, planned_grant_of }
 import ./grants { Grant }
-import ./samples { spend, unspent_grant }
+import ./samples { spend, three_line_grant }
 import ./settlement { settle }
 
 // A caller's own type, which gets a reader without asking the library.
@@ -25,7 +25,7 @@ fn expect_read_as(file: Str, grant: Grant?) {
 }
 
 test "no reader skips a misspelled limit, or takes 25.000 euros for 25" {
-  var grant = unspent_grant()
+  var grant = three_line_grant()
   spend(edit grant, "e1", 32, "field", "EUR 1250")
   expect settle(grant).consent.verdicts[0].needs_consent()
   written = json.encode(grant)

@@ -1,10 +1,10 @@
 import ./grants { Grant }
-import ./samples { convert, day, spend }
+import ./samples { convert, day, spend, two_line_grant }
 import ./settlement
 
 // Shillings cost a quarter more than was budgeted.
 fn dear_grant() -> Grant {
-  var grant = samples.grant()
+  var grant = two_line_grant()
   convert(edit grant, "c1", 1, "EUR 100", "KES 8000")
   spend(edit grant, "e1", 31, "staff", "KES 800")
   spend(edit grant, "e2", 32, "staff", "KES 1600")

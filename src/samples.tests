@@ -1,4 +1,5 @@
-// Short ways to write the parts of a grant in tests.
+// The grants that tests start with, and short ways to add records to them. There are two bases,
+// `two_line_grant` and `three_line_grant`. Each other sample here calls one, and only adds records.
 import time { Date }
 import ./budgets { Budget, Id, Line }
 import ./grants { Amount, Consent, Conversion, Expense, Grant, Installment, Payout, Plan, Quote }
@@ -11,17 +12,6 @@ pub fn day(number: Int) -> Date {
 }
 
 pub fn amount(text: Str) -> Amount { Money.read(text) else panic("{text} isn't an amount") }
-
-// A grant of two lines of 1,000 euros, where a euro should buy USD 1.25, KES 100 or UGX 4,000.
-pub fn grant() -> Grant {
-  budget = Budget {
-    approved: day(1),
-    rates: Map.of_pairs([("USD", 1.25), ("KES", 100), ("UGX", 4000)]),
-    lines: [Line { id: "staff", amount: 1000 }, Line { id: "travel", amount: 1000 }],
-  }
-
-  Grant { name: "Maps", budgets: [budget], limits: Limits {} }
-}
 
 pub fn receive(edit grant: Grant, id: Id, on: Int, euros: Payout) {
   grant.installments.push(Installment { id, date: day(on), amount: euros })
@@ -58,33 +48,26 @@ pub fn agree(edit grant: Grant, id: Id, on: Int, from: Id, to: Id, euros: Euros)
   grant.consents.push(Consent { id, date: day(on), from, to, amount: euros })
 }
 
-// Lines field and staff of 1,000 euros each, with all 2,000 received on the first day.
-pub fn field_grant() -> Grant {
-  var paid = grant()
-  paid.budgets[0].lines = [Line { id: "field", amount: 1000 }, Line { id: "staff", amount: 1000 }]
-  receive(edit paid, "i1", 1, 2000)
-  paid
-}
-
-// Shillings came dear, and the donor has agreed that kit may give field 250. Nothing is spent yet.
-pub fn agreed_grant() -> Grant {
-  var agreed = Grant {
-    name: "Maps",
-    budgets: planned_grant().budgets,
-    limits: planned_grant().limits,
-  }
-
-  receive(edit agreed, "i1", 1, 3000)
-  convert(edit agreed, "c1", 15, "EUR 2500", "KES 200000")
-  agree(edit agreed, "k1", 41, "kit", "field", 250)  // 10 February
-  agreed
-}
-
-// Shillings came dear, and more are planned on field than are left. Kit has no plan.
-pub fn planned_grant() -> Grant {
+// Lines staff and travel of 1,000 euros each, where a euro should buy USD 1.25, KES 100 or UGX
+// 4,000. It has no limits and no records.
+pub fn two_line_grant() -> Grant {
   budget = Budget {
     approved: day(1),
-    rates: Map.of_pairs([("USD", 1.25), ("KES", 100)]),
+    rates: Map.of_pairs([("USD", 1.25), ("KES", 100), ("UGX", 4000)]),
+    lines: [Line { id: "staff", amount: 1000 }, Line { id: "travel", amount: 1000 }],
+  }
+
+  Grant { name: "Maps", budgets: [budget], limits: Limits {} }
+}
+
+const ten_percent_in = Limits { into_line: Limit { percent: 10 } }
+
+// Lines field, staff and kit of 1,000, 1,500 and 500 euros, where a euro should buy USD 1.10 or KES
+// 100. Its only record is the installment i1.
+pub fn three_line_grant(limits: Limits = ten_percent_in, received: Payout = 3000) -> Grant {
+  budget = Budget {
+    approved: day(1),
+    rates: Map.of_pairs([("USD", 1.10), ("KES", 100)]),
     lines: [
       Line { id: "field", amount: 1000 },
       Line { id: "staff", amount: 1500 },
@@ -92,38 +75,35 @@ pub fn planned_grant() -> Grant {
     ],
   }
 
-  limits = Limits { into_line: Limit { percent: 10 } }
-  var planned = Grant { name: "Maps", budgets: [budget], limits }
-  receive(edit planned, "i1", 1, 2000)
-  convert(edit planned, "c1", 15, "EUR 1000", "USD 1250")
-  convert(edit planned, "c2", 32, "USD 750", "KES 50000")
-  plan(edit planned, "p1", 60, "field", "KES 60000")   // 1 March
-  plan(edit planned, "p2", 121, "field", "KES 40000")  // 1 May
-  plan(edit planned, "p3", 152, "staff", "EUR 1400")   // 1 June
-  pay(edit planned, "e1", 41, "p1", "KES 30000")
-  planned
+  var grant = Grant { name: "Maps", budgets: [budget], limits }
+  receive(edit grant, "i1", 1, received)
+  grant
 }
 
-// Lines field, staff and kit of 1,000, 1,500 and 500 euros, all received and none spent. A line may
-// receive 10 percent.
-pub fn unspent_grant() -> Grant {
-  var unspent = Grant { ..agreed_grant(), conversions: [], consents: [] }
-  unspent.budgets[0].rates["USD"] = 1.10
-  unspent
-}
-
-// On 1 February, field spends shillings that cost 1,250 euros, and needs consent.
+// Field spends shillings that cost 1,250 euros, so it's 250 over and needs consent.
 pub fn overrun_grant() -> Grant {
-  var overrun = unspent_grant()
-  convert(edit overrun, "c1", 10, "EUR 2500", "KES 200000")
-  spend(edit overrun, "e1", 32, "field", "KES 100000")
-  overrun
+  var grant = three_line_grant()
+  convert(edit grant, "c1", 10, "EUR 2500", "KES 200000")
+  spend(edit grant, "e1", 60, "field", "KES 100000")  // 1 March
+  grant
+}
+
+// Shillings came dear, and more are planned on field than are left. Kit has no plan.
+pub fn planned_grant() -> Grant {
+  var grant = three_line_grant(received: 2000)
+  convert(edit grant, "c1", 15, "EUR 1000", "USD 1250")
+  convert(edit grant, "c2", 32, "USD 750", "KES 50000")
+  plan(edit grant, "p1", 60, "field", "KES 60000")   // 1 March
+  plan(edit grant, "p2", 121, "field", "KES 40000")  // 1 May
+  plan(edit grant, "p3", 152, "staff", "EUR 1400")   // 1 June
+  pay(edit grant, "e1", 41, "p1", "KES 30000")
+  grant
 }
 
 // A line may give 10 percent. With p1, staff gives more than that, until p2 spends its room.
 pub fn crowding_grant() -> Grant {
-  var crowding = Grant { ..unspent_grant(), limits: Limits { out_of_line: Limit { percent: 10 } } }
-  plan(edit crowding, "p1", 60, "field", "EUR 1250")   // 1 March
-  plan(edit crowding, "p2", 121, "staff", "EUR 1400")  // 1 May
-  crowding
+  var grant = three_line_grant(Limits { out_of_line: Limit { percent: 10 } })
+  plan(edit grant, "p1", 60, "field", "EUR 1250")   // 1 March
+  plan(edit grant, "p2", 121, "staff", "EUR 1400")  // 1 May
+  grant
 }

@@ -2,11 +2,11 @@ import ./budgets { Budget, Line }
 import ./consent { Transfer }
 import ./generated { Day, Event, Outlook, Swap, Terms, grant_of, planned_grant_of, with_swaps }
 import ./limits { Limit }
-import ./samples { convert, day, receive, spend }
+import ./samples { convert, day, receive, spend, three_line_grant, two_line_grant }
 
 // Staff are paid in shillings that came cheap, and travel in ones that came dear.
 fn mixed_grant() -> Grant {
-  var grant = samples.grant()
+  var grant = two_line_grant()
   receive(edit grant, "i1", 1, 1000)
   convert(edit grant, "c1", 2, "EUR 400", "USD 500")
   convert(edit grant, "c2", 3, "USD 125", "KES 12500")
@@ -55,7 +55,7 @@ test "changing money back into euros has its own gain or loss" {
 }
 
 test "the gain on changing back money that was never bought isn't settled" {
-  var grant = samples.grant()
+  var grant = two_line_grant()
   convert(edit grant, "c1", 2, "USD 125", "EUR 103")
   expect settle(grant).exchange
     == Outcome { to_return: 0, to_absorb: 0, unsettled: 3, is_provisional: true }
@@ -87,7 +87,7 @@ fn asked(grant: Grant) -> List<Id> {
 
 // Travel has spent exactly its 1,000 euros, and may go 10% over.
 fn full_grant() -> Grant {
-  var grant = samples.grant()
+  var grant = two_line_grant()
   grant.limits.into_line = Limit { percent: 10 }
   spend(edit grant, "e1", 2, "travel", "KES 100000")
   grant
@@ -126,7 +126,7 @@ test "a revised budget counts only once it's approved" {
 
 // Lines of 500 euros each, all received, where a euro should buy KES 125. A line may go 10% over.
 fn shilling_grant(ids: [Id]) -> Grant {
-  var grant = samples.grant()
+  var grant = two_line_grant()
   grant.budgets[0].rates["KES"] = 125
   grant.budgets[0].lines = ids.map(id => Line { id, amount: 500 })
   grant.limits.into_line = Limit { percent: 10 }
@@ -254,7 +254,7 @@ test "a gain from changing money back isn't held back on any line" {
 }
 
 test "each expense's budgeted value is rounded by itself" {
-  var grant = samples.grant()
+  var grant = two_line_grant()
   convert(edit grant, "c1", 2, "EUR 0.05", "UGX 200")  // That's just the budgeted rate.
   for number in 1..=10 { spend(edit grant, "e{number}", 3, "staff", "UGX 20") }
   staff = settle(grant).lines[0]
@@ -280,11 +280,12 @@ test "plans and quotes never change a settlement" (
     == answer_on(grant_of(terms, outlook.after(events)), on)
 }
 
-// The overrun, with its euros changed into this amount on their way to shillings.
+// Field spends shillings that cost 1,250 euros, which were changed into this amount on the way.
 fn passing_through(between: Str) -> Grant {
-  var grant = Grant { ..samples.overrun_grant(), conversions: [] }
+  var grant = three_line_grant()
   convert(edit grant, "c1", 10, "EUR 2500", between)
   convert(edit grant, "c2", 11, between, "KES 200000")
+  spend(edit grant, "e1", 60, "field", "KES 100000")
   grant
 }
 

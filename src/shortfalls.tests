@@ -1,6 +1,6 @@
 import ./budgets { Budget }
 import ./plans
-import ./samples { convert, day, plan, planned_grant, quote, spend }
+import ./samples { convert, day, plan, planned_grant, quote, spend, two_line_grant }
 import ./settlement
 
 fn to_buy(grant: Grant) -> List<Text> {
@@ -31,7 +31,7 @@ test "nothing is bought while a balance covers the plans, and euros never are" {
 }
 
 test "advances are repaid, alphabetically and with dollars last" {
-  var grant = samples.grant()
+  var grant = two_line_grant()
   grant.budgets[0].rates["ZAR"] = 20
   for spent in ["USD 125", "ZAR 200", "UGX 4000", "KES 100"] {
     spend(edit grant, spent, 2, "staff", spent)
@@ -47,7 +47,7 @@ test "advances are repaid, alphabetically and with dollars last" {
 }
 
 test "the last conversion is by date and then the file's order, and sold euros or dollars" {
-  var grant = samples.grant()
+  var grant = two_line_grant()
   convert(edit grant, "tied", 5, "EUR 1", "KES 100")
   convert(edit grant, "last", 5, "EUR 2", "KES 100")
   convert(edit grant, "older", 4, "EUR 3", "KES 100")
@@ -60,7 +60,7 @@ test "the last conversion is by date and then the file's order, and sold euros o
 }
 
 test "the last approved rate is never a draft's, and outlives a budget that leaves it out" {
-  var grant = samples.grant()
+  var grant = two_line_grant()
   grant.budgets += [
     Budget { approved: day(9), lines: [] },
     Budget { approved: day(5), rates: Map.of_pairs([("KES", 80)]), lines: [] },
@@ -72,14 +72,14 @@ test "the last approved rate is never a draft's, and outlives a budget that leav
 
 test "what's sold is rounded to the nearest cent, with a half going up, and is at least one" {
   (planned, sold) = each(("0.01", "0.01"), ("2.49", "0.02"), ("2.50", "0.03"))
-  var grant = samples.grant()
+  var grant = two_line_grant()
   if each(false, true) { quote(edit grant, "EUR 1", "KES 100") }
   plan(edit grant, "p1", 2, "staff", "KES {planned}")
   expect to_buy(grant)[0].starts_with("EUR {sold} for KES {planned}")
 }
 
 test "a shortfall or a price that's too large is refused" {
-  var grant = samples.grant()
+  var grant = two_line_grant()
   plan(edit grant, "p1", 2, "staff", "UGX 5000000000000000000")
   expect to_buy(grant).size == 1
   if each(false, true) {

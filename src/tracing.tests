@@ -1,5 +1,5 @@
 import ./grants { Grant }
-import ./samples { convert, receive, spend }
+import ./samples { convert, receive, spend, two_line_grant }
 import ./settlement
 
 fn steps(grant: Grant, id: Str) -> List<Text>? {
@@ -11,7 +11,7 @@ fn steps(grant: Grant, id: Str) -> List<Text>? {
 }
 
 test "a trace leads through each conversion once, back to the installments" {
-  var grant = samples.grant()
+  var grant = two_line_grant()
   receive(edit grant, "i1", 1, 60)
   receive(edit grant, "i2", 2, 60)
   convert(edit grant, "c1", 3, "EUR 100", "USD 125")
@@ -30,7 +30,7 @@ test "a trace leads through each conversion once, back to the installments" {
 }
 
 test "euros that were changed back count at their face" {
-  var grant = samples.grant()
+  var grant = two_line_grant()
   receive(edit grant, "i1", 1, 100)
   convert(edit grant, "c1", 2, "EUR 100", "USD 125")
   convert(edit grant, "c2", 3, "USD 125", "EUR 90")
