@@ -2,6 +2,7 @@
 import json
 import random
 import time { Date }
+import ./answers { costs, squeezed_rows }
 import ./display
 import ./exchange { Outcome }
 import ./generated {
@@ -29,13 +30,6 @@ fn advanced_grant(
   convert(edit grant, "c2", 60, "KES 1000", came_back)
   convert(edit grant, "c3", 91, sold, bought)
   grant
-}
-
-// Each expense's cost, with a ? after it if it's provisional.
-fn costs(settled: Settlement) -> Text {
-  settled.expenses
-    .map(expense => "{expense.cost}{if expense.is_provisional { "?" } else { "" }}")
-    .join(" ")
 }
 
 // What's advanced, what's held abroad and what's held in euros.
@@ -98,8 +92,7 @@ test "a loss on changing an advance back is on no line" {
   expect costs(settled) == "693.00"
   expect settled.lines[0].exchange == final(297, 0) and settled.converted_back == final(0, 0.70)
   expect balances(settled) == (0, 0, 1306.30)
-  rows = display.summary(settled, []).lines().map(row => row.words().list().join(" "))
-  expect rows.has("Changed back 0.00 0.70 0.00")
+  expect squeezed_rows(display.summary(settled, [])).has("Changed back 0.00 0.70 0.00")
 }
 
 test "a gain on changing an advance back is returned" {

@@ -1,20 +1,10 @@
-import ./asking { Ask, Deadline }
+import ./answers { asks, before_plan, moves, reasons }
 import ./budgets { Budget, Line }
-import ./consent { Reason, Review }
 import ./forecasting { forecast }
 import ./grants { Grant }
 import ./limits { Limit }
 import ./samples { agree, convert, day, overrun_grant, plan, spend, three_line_grant }
 import ./settlement { settle }
-
-fn moves(review: Review) -> List<Text> {
-  review.transfers.map(move => {
-    by: Text = if move.consent is some(id) { " by {id}" } else { "" }
-    "{move.from} to {move.to} {move.amount}{by}{if move.needs_consent { " ask" } else { "" }}"
-  })
-}
-
-fn reasons(review: Review) -> List<List<Reason>> { review.verdicts.map(verdict => verdict.reasons) }
 
 test "a consent clears the line that it covers, and changes none of its figures" {
   var grant = overrun_grant()
@@ -150,8 +140,6 @@ test "consents of any size are no larger than the overrun" {
   expect moves(settle(grant).consent) == ["staff to field 250.00 by k2"]
 }
 
-fn asks(grant: Grant) -> List<Ask?> { forecast(grant).lines.map(line => line.ask) }
-
 test "a consent puts off the time to ask, or ends the need to" {
   var grant = three_line_grant()
   convert(edit grant, "c1", 10, "EUR 2500", "KES 200000")
@@ -161,17 +149,17 @@ test "a consent puts off the time to ask, or ends the need to" {
   expected = forecast(grant).consent
   expect expected.verdicts[0].overrun == 400
   expect moves(expected) == ["kit to field 250.00 by k1", "staff to field 150.00 ask"]
-  expect asks(grant) == [Ask.before(Deadline { plan: "p2", date: day(121) }), none, none]
-  expect asks(Grant { ..grant, consents: [] })
-    == [Ask.before(Deadline { plan: "p1", date: day(60) }), none, none]
+  expect asks(forecast(grant)) == [before_plan("p2", 121), none, none]
+  expect asks(forecast(Grant { ..grant, consents: [] })) == [before_plan("p1", 60), none, none]
 
   grant.plans[1].amount = samples.amount("EUR 100")
-  expect reasons(forecast(grant).consent) == [[], [], []] and asks(grant) == [none, none, none]
+  expect reasons(forecast(grant).consent) == [[], [], []]
+    and asks(forecast(grant)) == [none, none, none]
 }
 
 test "we're told to ask before a plan spends the money that a consent would move" {
   var grant = overrun_grant()
   agree(edit grant, "k1", 41, "kit", "field", 250)
   plan(edit grant, "p1", 121, "kit", "EUR 400")
-  expect asks(grant) == [Ask.before(Deadline { plan: "p1", date: day(121) }), none, none]
+  expect asks(forecast(grant)) == [before_plan("p1", 121), none, none]
 }

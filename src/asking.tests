@@ -1,13 +1,11 @@
 import random
+import ./answers { asks, before_plan }
 import ./budgets { Budget, Line }
 import ./forecasting { forecast }
 import ./grants { Grant }
 import ./limits { Limit, LineLimits }
 import ./money
-import ./samples { agree, convert, day, pay, plan, quote, spend, three_line_grant }
-
-fn asks(grant: Grant) -> List<Ask?> { forecast(grant).lines.map(line => line.ask) }
-fn before(id: Id, due: Int) -> Ask { :before(Deadline { plan: id, date: day(due) }) }
+import ./samples { agree, convert, pay, plan, quote, spend, three_line_grant }
 
 test "the plan that's named is the first to pass the limit, and not one that reaches it" {
   var grant = three_line_grant()
@@ -15,7 +13,7 @@ test "the plan that's named is the first to pass the limit, and not one that rea
   plan(edit grant, "reaches", 20, "field", "EUR 1100")
   plan(edit grant, "passes", 20, "field", "EUR 0.01")
   plan(edit grant, "early", 10, "kit", "EUR 551")
-  expect asks(grant) == [before("passes", 20), none, before("early", 10)]
+  expect asks(forecast(grant)) == [before_plan("passes", 20), none, before_plan("early", 10)]
 }
 
 test "a line that's flagged today is asked about now, even if the forecast clears it" {
@@ -24,7 +22,7 @@ test "a line that's flagged today is asked about now, even if the forecast clear
   spend(edit grant, "e1", 3, "field", "KES 90000")
   quote(edit grant, "EUR 1", "KES 200")
   expect not forecast(grant).consent.verdicts[0].needs_consent()
-  expect asks(grant) == [Ask.now, none, none]
+  expect asks(forecast(grant)) == [Ask.now, none, none]
 }
 
 test "another line's plan can be the one that breaks the total limit" {
@@ -32,16 +30,16 @@ test "another line's plan can be the one that breaks the total limit" {
   spend(edit grant, "e1", 3, "field", "EUR 1060")
   plan(edit grant, "p1", 10, "kit", "EUR 540")
   plan(edit grant, "p2", 20, "kit", "EUR 1")
-  expect asks(grant) == [before("p2", 20), none, before("p2", 20)]
+  expect asks(forecast(grant)) == [before_plan("p2", 20), none, before_plan("p2", 20)]
 }
 
 test "a line that gives too much, stops and starts again is asked about before the first time" {
   var grant = three_line_grant(Limits { out_of_line: Limit { amount: 0 } })
   plan(edit grant, "p1", 10, "kit", "EUR 600")    // Staff has the most room, and gives.
   plan(edit grant, "p2", 20, "staff", "EUR 600")  // Now field has.
-  expect asks(grant) == [before("p2", 20), before("p1", 10), none]
+  expect asks(forecast(grant)) == [before_plan("p2", 20), before_plan("p1", 10), none]
   plan(edit grant, "p3", 30, "field", "EUR 600")
-  expect asks(grant) == [before("p2", 20), before("p1", 10), none]
+  expect asks(forecast(grant)) == [before_plan("p2", 20), before_plan("p1", 10), none]
 }
 
 test "a gain on a plan makes no room for the next" {
@@ -50,14 +48,14 @@ test "a gain on a plan makes no room for the next" {
   plan(edit grant, "p1", 10, "field", "KES 100000")
   plan(edit grant, "p2", 20, "field", "EUR 101")
   plan(edit grant, "p3", 30, "field", "EUR 900")
-  expect asks(grant) == [before("p2", 20), none, none]
+  expect asks(forecast(grant)) == [before_plan("p2", 20), none, none]
 }
 
 test "a plan on a line that's only in a draft needs consent" {
   var grant = three_line_grant(Limits {})
   grant.budgets.push(Budget { lines: [Line { id: "drones", amount: 100 }] })
   plan(edit grant, "p1", 10, "drones", "EUR 0.01")
-  expect asks(grant) == [none, none, none, before("p1", 10)]
+  expect asks(forecast(grant)) == [none, none, none, before_plan("p1", 10)]
 }
 
 fn any_limit(edit rng: random.Rng) -> Limit {
@@ -99,11 +97,11 @@ test "spending as planned never needs a consent that we weren't told to ask for"
       pay(edit grant, "e{at}", 2 + at, due.id, "{due.amount}")
       for line, verdict in settlement.settle(grant).consent.verdicts {
         if verdict.needs_consent() and needed[line] is none {
-          needed[line] = before(due.id, 2 + at)
+          needed[line] = before_plan(due.id, 2 + at)
         }
       }
     }
 
-    expect asks(planned) == needed
+    expect asks(forecast(planned)) == needed
   }
 }

@@ -1,3 +1,4 @@
+import ./answers { squeezed_rows }
 import ./generated {
   Coins, Event, Outlook, Swap, Terms, buy_what_is_owed, grant_of, planned_grant_of, with_swaps,
 }
@@ -52,14 +53,14 @@ test "changing back money that was never bought is marked, even if it seems to g
 // leaves out the accounts, which hold no estimate, and verdicts, which aren't amounts.
 fn shown_as_final(grant: Grant) -> List<Text> {
   var rows = List<Text>(), is_skipped = false
-  for row in printed_summary(grant).lines() {
+  for row in squeezed_rows(printed_summary(grant)) {
     if row.starts_with("##") {
       is_skipped = row.contains("provisional") or row.contains("Each currency")
     }
 
     if is_skipped or row.is_empty() or row.contains("provisional") { continue }
     amounts = row.cut_text("NEEDED").0.cut_text("not needed").0.cut_text("given").0
-    rows.push(amounts.words().list().join(" "))
+    rows.push(amounts.trim())
   }
 
   rows
@@ -175,8 +176,7 @@ fn expect_consents(printed: Str, terms: Terms, review: Review) {
     }
   }
 
-  rows = printed.lines().filter(row => row.starts_with("k"))
-  expect rows.map(row => row.words().list().join(" ")) == expected
+  expect squeezed_rows(printed).filter(row => row.starts_with("k")) == expected
   expect printed.contains("## Consents") == not terms.accords.is_empty()
 }
 

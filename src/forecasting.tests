@@ -1,27 +1,15 @@
-import ./asking { Deadline }
+import ./answers { asks, before_plan, flagged, to_buy }
 import ./budgets { Budget }
 import ./consent { Transfer }
 import ./samples { amount, convert, day, pay, plan, planned_grant, quote, spend }
 
-fn to_buy(ahead: Forecast) -> List<Text> {
-  ahead.conversions.map(made => "{made.sold} for {made.bought}")
-}
-
 fn plan_costs(ahead: Forecast) -> List<Text> { ahead.plans.map(open => "{open.id} {open.cost}") }
-
-fn flagged(review: Review) -> List<Text> {
-  review.verdicts.filter(verdict => verdict.needs_consent()).map(verdict => Text(verdict.line))
-}
 
 // The first line's cost so far, planned cost, expected gain and overrun.
 fn field(ahead: Forecast) -> (Euros, Euros, Euros, Euros) {
   line = ahead.lines[0]
   (line.cost_so_far, line.planned_cost, line.expected_gain, ahead.consent.verdicts[0].overrun)
 }
-
-const before_p2 = Ask.before(Deadline { plan: "p2", date: day(121) })
-
-fn asks(ahead: Forecast) -> List<Ask?> { ahead.lines.map(line => line.ask) }
 
 fn to_field(from: Id, euros: Cost) -> Transfer {
   Transfer { from, to: "field", amount: euros, needs_consent: true }
@@ -52,7 +40,7 @@ test "a line is flagged before its money is spent" {
   expect plan_costs(ahead) == ["p1 360.00", "p2 480.00", "p3 1400.00"]
   expect field(ahead) == (360, 840, -200, 200)
   expect flagged(ahead.consent) == ["field"]
-  expect asks(ahead) == [before_p2, none, none]
+  expect asks(ahead) == [before_plan("p2", 121), none, none]
   expect ahead.consent.transfers == [to_field("kit", 200)]
   expect ahead.euros_left == -600
 }
@@ -79,7 +67,8 @@ test "a quote for dollars reaches the shillings that they buy" {
   var grant = planned_grant()
   quote(edit grant, "EUR 1", "USD 1")
   ahead = forecast(grant)
-  expect to_buy(ahead) == ["USD 750.00 for KES 50000.00", "EUR 250.00 for USD 250.00"]
+  expect to_buy(ahead.conversions)
+    == ["USD 750.00 for KES 50000.00 by c2", "EUR 250.00 for USD 250.00 by quote"]
   expect plan_costs(ahead) == ["p1 370.00", "p2 520.00", "p3 1400.00"]
   expect ahead.consent.verdicts[0].overrun == 250 and ahead.euros_left == -650
 }
@@ -88,7 +77,7 @@ test "an expected gain is held back" {
   var grant = planned_grant()
   quote(edit grant, "EUR 1", "KES 200")
   ahead = forecast(grant)
-  expect to_buy(ahead) == ["EUR 250.00 for KES 50000.00"]
+  expect to_buy(ahead.conversions) == ["EUR 250.00 for KES 50000.00 by quote"]
   expect plan_costs(ahead) == ["p1 290.00", "p2 200.00", "p3 1400.00"]
   expect ahead.lines[0].expected_gain == 150 and ahead.consent.verdicts[0].gain_held_back == 150
   expect ahead.consent.overrun == 0 and flagged(ahead.consent) == []
@@ -109,9 +98,10 @@ test "a plan that's overpaid with an advance isn't open, and the advance is repa
   expect advance.cost == 390 and advance.is_provisional
   ahead = forecast(grant)
   expect plan_costs(ahead) == ["p2 480.00", "p3 1400.00"]
-  expect to_buy(ahead) == ["USD 825.00 for KES 55000.00", "EUR 260.00 for USD 325.00"]
+  expect to_buy(ahead.conversions)
+    == ["USD 825.00 for KES 55000.00 by c2", "EUR 260.00 for USD 325.00 by c1"]
   expect field(ahead) == (780, 480, -210, 260)
-  expect asks(ahead) == [before_p2, none, none]
+  expect asks(ahead) == [before_plan("p2", 121), none, none]
   expect forecast(grant.as_of(day(59))) == forecast(planned_grant())
 }
 
@@ -119,7 +109,7 @@ test "a closed plan isn't spent" {
   var grant = planned_grant()
   grant.plans[0].closed = day(61)
   ahead = forecast(grant)
-  expect to_buy(ahead) == ["USD 300.00 for KES 20000.00"]
+  expect to_buy(ahead.conversions) == ["USD 300.00 for KES 20000.00 by c2"]
   expect field(ahead) == (360, 480, -140, 0)
   expect flagged(ahead.consent) == [] and ahead.euros_left == -400
   expect forecast(grant.as_of(day(60))) == forecast(planned_grant())
@@ -132,7 +122,8 @@ test "repaying an advance can flag a line, with no plan" {
   expect today.expenses[0].cost == 1050 and today.expenses[0].is_provisional
   expect flagged(today.consent) == []
   ahead = forecast(grant)
-  expect to_buy(ahead) == ["USD 675.00 for KES 45000.00", "EUR 140.00 for USD 175.00"]
+  expect to_buy(ahead.conversions)
+    == ["USD 675.00 for KES 45000.00 by c2", "EUR 140.00 for USD 175.00 by c1"]
   expect field(ahead) == (1140, 0, -190, 140)
   expect asks(ahead) == [Ask.now, none, none]
   expect ahead.consent.transfers == [to_field("staff", 140)] and ahead.euros_left == 860
@@ -148,9 +139,9 @@ test "with no conversion yet, the last approved rate is used" {
   revised.rates["KES"] = 80
   grant.budgets.push(revised)
   ahead = forecast(grant)
-  expect to_buy(ahead) == ["EUR 1250.00 for KES 100000.00"]
+  expect to_buy(ahead.conversions) == ["EUR 1250.00 for KES 100000.00 by budget"]
   expect field(ahead) == (375, 875, -75, 250)
-  expect asks(ahead) == [before_p2, none, none]
+  expect asks(ahead) == [before_plan("p2", 121), none, none]
 }
 
 test "an open plan needs an approved rate, even with a quote, and a closed one doesn't" {

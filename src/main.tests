@@ -1,6 +1,7 @@
 // These tests run the real main on a simulated machine.
 import tasks
 import server/scenarios { CommandResult, run_command, start_command, write_file }
+import ./answers { squeezed_rows }
 import ./budgets
 import ./money
 import ./samples {
@@ -108,7 +109,7 @@ fn printed_rows(command: Str, grant: Grant, title: Str) -> List<Text> {
   write_file("grant", json.encode(grant))
   printed = run_command(command).stdout
   rest = printed.cut_text("## {title}").1 else return []
-  rest.cut_text("\n\n").0.lines()[2..].map(row => row.words().list().join(" "))
+  squeezed_rows(rest.cut_text("\n\n").0)[2..]
 }
 
 fn times_to_ask(grant: Grant) -> List<Text> { printed_rows("forecast grant", grant, "When to ask") }

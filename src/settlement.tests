@@ -1,3 +1,4 @@
+import ./answers { flagged, reasons }
 import ./budgets { Budget, Line }
 import ./consent { Transfer }
 import ./generated { Day, Event, Outlook, Swap, Terms, grant_of, planned_grant_of, with_swaps }
@@ -79,12 +80,6 @@ test "the funds say where every euro is" {
   }
 }
 
-fn asked(grant: Grant) -> List<Id> {
-  settle(grant).consent.verdicts
-    .filter(verdict => verdict.needs_consent())
-    .map(verdict => verdict.line)
-}
-
 // Travel has spent exactly its 1,000 euros, and may go 10% over.
 fn full_grant() -> Grant {
   var grant = two_line_grant()
@@ -95,18 +90,18 @@ fn full_grant() -> Grant {
 
 test "a real rate can put a line over its limit" {
   var grant = full_grant()
-  expect asked(grant) == []
+  expect flagged(settle(grant).consent) == []
   convert(edit grant, "c1", 1, "EUR 1100.01", "KES 100000")
-  expect asked(grant) == ["travel"]
+  expect flagged(settle(grant).consent) == ["travel"]
   expect settle(grant).due_to_rates == ["travel"]
 }
 
 test "overruns add up over the whole grant" {
   var grant = full_grant()
   spend(edit grant, "e2", 100, "travel", "EUR 60")
-  expect asked(grant) == []
+  expect flagged(settle(grant).consent) == []
   spend(edit grant, "e3", 200, "travel", "EUR 60")
-  expect asked(grant) == ["travel"]
+  expect flagged(settle(grant).consent) == ["travel"]
   expect settle(grant).due_to_rates == []
 }
 
@@ -117,11 +112,11 @@ test "a revised budget counts only once it's approved" {
   spend(edit grant, "e4", 3, "staff", "EUR 1")
   revised = [Line { id: "travel", amount: 1100 }, Line { id: "drones", amount: 900 }]
   grant.budgets.push(Budget { lines: copy revised })
-  expect asked(grant) == ["travel", "drones"]
+  expect flagged(settle(grant).consent) == ["travel", "drones"]
   grant.budgets[1].approved = day(50)
-  expect asked(grant) == ["staff"]
+  expect flagged(settle(grant).consent) == ["staff"]
   expect settle(grant).budget_approved == day(50)
-  expect asked(grant.as_of(day(49))) == ["travel", "drones"]
+  expect flagged(settle(grant.as_of(day(49))).consent) == ["travel", "drones"]
 }
 
 // Lines of 500 euros each, all received, where a euro should buy KES 125. A line may go 10% over.
@@ -156,7 +151,7 @@ test "a gain can't be both spent and returned" {
   expect settled.consent.uncovered == 100
   expect standing(settled, 0) == (500, 100, 100)
   expect settled.consent.verdicts.map(verdict => verdict.overrun) == [100, 0]
-  expect settled.consent.verdicts.map(verdict => verdict.reasons) == [[:receives_too_much], []]
+  expect reasons(settled.consent) == [[:receives_too_much], []]
   expect settled.due_to_rates == []
   expect settled.consent.transfers == []
 }
@@ -183,11 +178,11 @@ test "a gain may take a line to its limit, but not past it by a cent" {
   expect standing(settle(at_limit), 0) == (500, 50, 50)
   expect settle(at_limit).consent.transfers
     == [Transfer { from: "b", to: "a", amount: 50, needs_consent: false }]
-  expect asked(at_limit) == []
+  expect flagged(settle(at_limit).consent) == []
 
   past_limit = after_a_spends("EUR 500", "KES 68751.25", "KES 68751.25")
   expect standing(settle(past_limit), 0) == (500, 50.01, 50.01)
-  expect asked(past_limit) == ["a"]
+  expect flagged(settle(past_limit).consent) == ["a"]
 }
 
 test "a gain held back counts toward the total limit" {
@@ -201,9 +196,9 @@ test "a gain held back counts toward the total limit" {
   expect review.verdicts.map(verdict => verdict.overrun) == [100, 0, 100]
   expect review.transfers == [Transfer { from: "b", to: "a", amount: 100, needs_consent: false }]
   expect review.uncovered == 100
-  expect asked(grant) == []
+  expect flagged(settle(grant).consent) == []
   grant.limits.total = Limit { percent: 10 }
-  expect asked(grant) == ["a", "c"]
+  expect flagged(settle(grant).consent) == ["a", "c"]
 }
 
 test "a line whose gain fills its budget isn't over, and gives nothing" {
@@ -213,7 +208,7 @@ test "a line whose gain fills its budget isn't over, and gives nothing" {
   expect standing(settled, 0) == (400, 100, 0)
   expect standing(settled, 1) == (540, 0, 40)
   expect settled.consent.verdicts[0].gives == 0 and settled.consent.uncovered == 40
-  expect asked(grant) == []
+  expect flagged(settle(grant).consent) == []
 }
 
 test "a line with a loss holds nothing back" {
@@ -221,7 +216,7 @@ test "a line with a loss holds nothing back" {
   settled = settle(grant)
   expect standing(settled, 0) == (560, 0, 60)
   expect settled.lines[0].exchange.to_absorb == 60
-  expect asked(grant) == ["a"] and settled.due_to_rates == ["a"]
+  expect flagged(settle(grant).consent) == ["a"] and settled.due_to_rates == ["a"]
 }
 
 test "a provisional gain is held back, but isn't settled" {
@@ -231,7 +226,7 @@ test "a provisional gain is held back, but isn't settled" {
   expect settled.lines[0].exchange
     == Outcome { to_return: 0, to_absorb: 0, unsettled: 100, is_provisional: true }
   expect standing(settled, 0) == (501, 100, 101)
-  expect asked(grant) == ["a"]
+  expect flagged(settle(grant).consent) == ["a"]
 }
 
 test "a provisional loss doesn't free a gain that has to be returned" {
@@ -242,7 +237,7 @@ test "a provisional loss doesn't free a gain that has to be returned" {
   expect settled.lines[0].exchange
     == Outcome { to_return: 100, to_absorb: 0, unsettled: -10, is_provisional: true }
   expect standing(settled, 0) == (461, 100, 61)
-  expect asked(grant) == ["a"]
+  expect flagged(settle(grant).consent) == ["a"]
 }
 
 test "a gain from changing money back isn't held back on any line" {
@@ -291,7 +286,9 @@ fn passing_through(between: Str) -> Grant {
 
 fn expect_overrun(grant: Grant) {
   field = settle(grant).lines[0].spending
-  expect field.cost == 1250 and not field.is_provisional and asked(grant) == ["field"]
+  expect field.cost == 1250
+    and not field.is_provisional
+    and flagged(settle(grant).consent) == ["field"]
 }
 
 test "a currency that money only passes through needs a rate, and a draft's will do" {
