@@ -2,8 +2,7 @@
 import json
 import random
 import time { Date }
-import ./answers { costs, squeezed_rows }
-import ./display
+import ./answers { costs }
 import ./exchange { Outcome }
 import ./generated {
   Coins, Event, Swap, Terms, buy_what_is_owed, foreign, grant_of, tangle, with_swaps,
@@ -11,26 +10,10 @@ import ./generated {
 import ./grants { Grant }
 import ./journal
 import ./money { Cost, Currency, Euros, Money, euro }
-import ./samples { convert, day, receive, spend, two_line_grant }
+import ./samples { advanced_grant, convert, day, receive, spend, two_line_grant }
 import ./settlement { Settlement, settle }
 
 const end_of_march: Date = day(90)
-
-// The nonprofit's own dollars buy shillings, and the leftovers are changed back into `came_back`.
-// Then `sold` buys more dollars.
-fn advanced_grant(
-  came_back: Str = "USD 10",
-  sold: Str = "EUR 693",
-  bought: Str = "USD 990",
-) -> Grant {
-  var grant = two_line_grant()
-  receive(edit grant, "i1", 1, 2000)
-  convert(edit grant, "c1", 32, "USD 1000", "KES 100000")
-  spend(edit grant, "e1", 41, "staff", "KES 99000")
-  convert(edit grant, "c2", 60, "KES 1000", came_back)
-  convert(edit grant, "c3", 91, sold, bought)
-  grant
-}
 
 // What's advanced, what's held abroad and what's held in euros.
 fn balances(settled: Settlement) -> (Cost, Cost, Euros) {
@@ -50,21 +33,12 @@ test "an advance that's repaid by its own leftovers and by euros closes" {
   expect costs(settled) == "693.00"
   expect settled.exchange == final(297, 0) and settled.converted_back == final(0, 0)
   expect balances(settled) == (0, 0, 1307)
-  expect not display.summary(settled, []).contains("provisional")
   expect not json.encode(settled).contains(`"is_provisional":true`)
 }
 
 test "the trail names the conversion that brought the money back, and the one whose rate it has" {
   trail = settle(advanced_grant()).trace("e1") else panic("there's an e1")
   expect trail.map(payment => payment.id) == ["e1", "c1", "c2", "c3"]
-  expect display.trail(trail[1..2]) == """
-    ## c1 changed USD 1,000.00 into KES 100,000.00 on 2026-02-01
-    Funded by  Date              Amount   Euros
-    c2         2026-03-01     USD 10.00    7.00  repaid an advance, by c3's rate
-    c3         2026-04-01    USD 990.00  693.00  repaid an advance
-    Total                  USD 1,000.00  700.00
-
-    """
   expect json.encode(trail).contains(
     `"sources":[{"id":"c2","date":"2026-03-01","amount":"USD 10.00","cost":7.00,`
       + `"rate":{"conversion":"c3"}},`
@@ -74,7 +48,6 @@ test "the trail names the conversion that brought the money back, and the one wh
 
 test "the trail says when money that came back has the budgeted rate" {
   trail = settle(advanced_grant().as_of(end_of_march)).trace("c1") else panic("there's a c1")
-  expect display.trail(trail).contains("8.00  repaid an advance, at the budgeted rate\n")
   expect json.encode(trail).contains(`"amount":"USD 10.00","cost":8.00,"rate":"budgeted"}`)
 }
 
@@ -92,7 +65,6 @@ test "a loss on changing an advance back is on no line" {
   expect costs(settled) == "693.00"
   expect settled.lines[0].exchange == final(297, 0) and settled.converted_back == final(0, 0.70)
   expect balances(settled) == (0, 0, 1306.30)
-  expect squeezed_rows(display.summary(settled, [])).has("Changed back 0.00 0.70 0.00")
 }
 
 test "a gain on changing an advance back is returned" {

@@ -1,14 +1,29 @@
+// Tests what the printed tables say. That the command prints them is tested in main.tests.
 import ./answers { squeezed_rows }
+import ./budgets { Budget }
 import ./generated {
   Coins, Event, Outlook, Swap, Terms, buy_what_is_owed, grant_of, planned_grant_of, with_swaps,
 }
-import ./grants { Grant }
+import ./grants { Grant, Report }
 import ./limits { Limit }
 import ./samples {
-  agree, convert, day, plan, planned_grant, quote, receive, spend, three_line_grant, two_line_grant,
+  advanced_grant, agree, convert, crowding_grant, day, overrun_grant, pay, plan, planned_grant,
+  quote, receive, spend, three_line_grant, two_line_grant,
 }
 
+const example: Str = embed "../examples/flood-maps.json"
+
 fn printed_summary(grant: Grant) -> Text { summary(settlement.settle(grant), grant.consents) }
+
+fn printed_forecast(grant: Grant) -> Text {
+  forecast(forecasting.forecast(grant), settlement.settle(grant).consent, grant.consents)
+}
+
+// The rows below the headings of the first table whose title begins this way.
+fn table_rows(printed: Str, title: Str) -> List<Text> {
+  rest = printed.cut_text("## {title}").1 else return []
+  squeezed_rows(rest.cut_text("\n\n").0)[2..]
+}
 
 // Whether each of the summary's rows that begin this way is marked as provisional.
 fn marks(grant: Grant, start: Str) -> List<Bool> {
@@ -79,6 +94,70 @@ test "no amount that's shown as final changes when the missing conversions are m
   expect before.filter(row => not after.has(row)) == []
 }
 
+test "an overrun that no line can cover is called out" {
+  printed = printed_summary(Grant.from_json(example.replace("EUR 4800", "EUR 24800")))
+  expect printed.contains("NEEDED: over its limit; the total is over its limit")
+  expect printed.contains("NEEDED: gives 5,000.00, and may give 0.00")
+  expect printed.contains("OVER BUDGET: no line can cover 6,000.00")
+}
+
+test "an advance that has closed has no mark, and a loss on changing it back has its own row" {
+  expect not printed_summary(advanced_grant()).contains("provisional")
+  printed = printed_summary(advanced_grant("USD 9", "EUR 693.70", "USD 991"))
+  expect table_rows(printed, "Exchange").has("Changed back 0.00 0.70 0.00")
+}
+
+fn printed_trail(grant: Grant, id: Str) -> Text {
+  trail(settlement.settle(grant).trace(id) else panic("there's no {id}"))
+}
+
+test "a trail says whose rate the money that came back has" {
+  expect printed_trail(advanced_grant(), "c1").starts_with("""
+    ## c1 changed USD 1,000.00 into KES 100,000.00 on 2026-02-01
+    Funded by  Date              Amount   Euros
+    c2         2026-03-01     USD 10.00    7.00  repaid an advance, by c3's rate
+    c3         2026-04-01    USD 990.00  693.00  repaid an advance
+    Total                  USD 1,000.00  700.00
+
+
+    """)
+  expect printed_trail(advanced_grant().as_of(day(90)), "c1")
+    .contains("8.00  repaid an advance, at the budgeted rate\n")
+}
+
+// The overrun, with a receipt for March and a report through March that has these lines.
+fn late_receipt(lines: Map<Id, Euros>?) -> Grant {
+  var grant = overrun_grant()
+  spend(edit grant, "e2", 79, "kit", "EUR 400")
+  grant.reports = [Report { id: "Q1", through: day(90), lines }]
+  grant
+}
+
+fn restated_rows(grant: Grant) -> List<Text> {
+  table_rows(printed_summary(grant), "Restated").map(row => Text(row.trim_prefix("Q1 2026-03-31 ")))
+}
+
+test "each row of a report without lines is marked as assumed, after any provisional" {
+  expect restated_rows(late_receipt(none)) == [
+    "field 1,000.00 1,250.00 250.00 assumed",
+    "kit 400.00 400.00 0.00 assumed",
+    "Total 1,400.00 1,650.00 250.00 assumed",
+    "Not yet reported 0.00",
+  ]
+  expect restated_rows(Grant { ..late_receipt(none), conversions: [] })[0]
+    == "field 1,000.00 1,000.00 0.00 provisional assumed"
+}
+
+test "a report with lines shows a late receipt, and isn't assumed even if they're empty" {
+  expect restated_rows(late_receipt(Map.of_pairs([("field", 1000)]))) == [
+    "field 1,000.00 1,250.00 250.00",
+    "kit 0.00 400.00 400.00",
+    "Total 1,000.00 1,650.00 650.00",
+    "Not yet reported 0.00",
+  ]
+  expect restated_rows(late_receipt(Map()))[2] == "Total 0.00 1,650.00 1,650.00"
+}
+
 // This goes by the figures in the grant's file, and not by the restatement.
 test "a figure is shown as reported only if we gave it" (terms: Terms, drawn: List<Event>) {
   grant = grant_of(terms, with_swaps(drawn, []))
@@ -90,10 +169,6 @@ test "a figure is shown as reported only if we gave it" (terms: Terms, drawn: Li
     expect reported
       == euros(if line == "Total" { sent.values().sum() } else { sent.get(line) else 0 })
   }
-}
-
-fn printed_forecast(grant: Grant) -> Text {
-  forecast(forecasting.forecast(grant), settlement.settle(grant).consent, grant.consents)
 }
 
 test "a forecast shows the amount over budget, and calls nothing to return or to absorb" {
@@ -119,8 +194,41 @@ test "a forecast says why to ask now about a line that it doesn't flag itself" {
   expect printed_forecast(grant).contains("field  now, since today's settlement flags it\n")
 }
 
+fn times_to_ask(grant: Grant) -> List<Text> { table_rows(printed_forecast(grant), "When to ask") }
+
+test "we're told to ask about a line that's flagged only partway through the plans" {
+  var grant = crowding_grant()
+  review = forecasting.forecast(grant).consent
+  expect review.verdicts.map(verdict => (verdict.needs_consent(), verdict.gives))
+    == [(false, 0), (false, 100), (true, 150)]
+  about_kit = "kit before p2, due 2026-05-01"
+  expect times_to_ask(grant)
+    == ["staff before p1, due 2026-03-01, though not flagged in the end", about_kit]
+  pay(edit grant, "e1", 60, "p1", "EUR 1250")
+  expect times_to_ask(grant) == ["staff now, since today's settlement flags it", about_kit]
+}
+
+test "we're told when to ask even if nothing is flagged in the end" {
+  var grant = crowding_grant()
+  grant.plans[1].amount = samples.amount("EUR 1500")
+  plan(edit grant, "p3", 152, "kit", "EUR 500")
+  expect times_to_ask(grant) == [
+    "staff before p1, due 2026-03-01, though not flagged in the end",
+    "kit before p2, due 2026-05-01, though not flagged in the end",
+  ]
+}
+
+test "we're told to ask now about a line that only repaying an advance flags" {
+  var grant = crowding_grant()
+  _ = grant.plans.remove(0)
+  spend(edit grant, "e1", 32, "field", "KES 100000")
+  quote(edit grant, "EUR 1", "KES 80")
+  expect times_to_ask(grant)
+    == ["staff now, though not flagged in the end", "kit before p2, due 2026-05-01"]
+}
+
 // What's said of field, staff and kit, and then of each transfer.
-fn answers(shown: Str) -> List<Text> {
+fn approvals(shown: Str) -> List<Text> {
   shown
     .cut_text("## Exchange").0
     .cut_text("## Open plans").0
@@ -134,14 +242,14 @@ test "an agreed transfer names its consent, and its lines say given unless they'
   convert(edit grant, "c1", 10, "EUR 2500", "KES 200000")
   agree(edit grant, "k1", 41, "kit", "field", 250)
   spend(edit grant, "e1", 60, "field", "KES 72000")
-  expect answers(printed_summary(grant)) == ["not needed", "not needed", "not needed"]
+  expect approvals(printed_summary(grant)) == ["not needed", "not needed", "not needed"]
   spend(edit grant, "e2", 60, "field", "KES 28000")
-  expect answers(printed_summary(grant)) == ["given", "not needed", "given", "given by k1"]
+  expect approvals(printed_summary(grant)) == ["given", "not needed", "given", "given by k1"]
   spend(edit grant, "e3", 61, "field", "EUR 100")
-  expect answers(printed_summary(grant))
+  expect approvals(printed_summary(grant))
     == ["given", "not needed", "given", "given by k1", "not needed"]
   spend(edit grant, "e4", 61, "field", "EUR 0.01")
-  expect answers(printed_summary(grant))
+  expect approvals(printed_summary(grant))
     == ["NEEDED at the real rates: over its limit", "not needed", "given", "given by k1", "NEEDED"]
 }
 
@@ -151,7 +259,7 @@ test "a line that gives too much is told what counts toward its limit" {
   grant.limits.out_of_line = Limit { percent: 10 }
   spend(edit grant, "e1", 60, "field", "EUR 1310")
   spend(edit grant, "e2", 60, "staff", "EUR 1500")
-  expect answers(printed_summary(grant))[2]
+  expect approvals(printed_summary(grant))[2]
     == "NEEDED: gives 60.00, and may give 50.00, besides the 250.00 agreed"
 }
 
@@ -160,7 +268,50 @@ test "a forecast says given too" {
   convert(edit grant, "c1", 10, "EUR 2500", "KES 200000")
   agree(edit grant, "k1", 41, "kit", "field", 250)
   plan(edit grant, "p1", 60, "field", "KES 100000")
-  expect answers(printed_forecast(grant)) == ["given", "not needed", "given", "given by k1"]
+  expect approvals(printed_forecast(grant)) == ["given", "not needed", "given", "given by k1"]
+}
+
+fn summary_and_forecast(grant: Grant) -> [Text; 2] {
+  [printed_summary(grant), printed_forecast(grant)]
+}
+
+test "every consent is listed with its date, and what it moved" {
+  var grant = overrun_grant()
+  grant.budgets.push(Budget { ..grant.budgets[0], approved: day(91) })
+  agree(edit grant, "k1", 41, "kit", "field", 250)
+  agree(edit grant, "k2", 91, "kit", "field", 50)
+  agree(edit grant, "k3", 92, "staff", "field", 100)
+  grant.consents[0].date = Date.of(2062, 2, 10) else panic("that's a date")
+  listed: List<Text> = [
+    "k2 2026-04-01 kit field 50.00 0.00 replaced",
+    "k3 2026-04-02 staff field 100.00 100.00",
+    "k1 2062-02-10 kit field 250.00 150.00",
+  ]
+  for printed in summary_and_forecast(grant) {
+    expect table_rows(printed, "Consents") == listed
+    expect table_rows(printed, "")[0].ends_with("given")
+    expect printed.contains("given by k1\n\n## Consents\n")
+  }
+
+  for printed in summary_and_forecast(grant.as_of(day(365))) {
+    expect table_rows(printed, "Consents") == listed[..2]
+    expect table_rows(printed, "")[0].contains("NEEDED")
+  }
+}
+
+test "a consent with nothing to move is listed, and without one there's no table" {
+  var grant = three_line_grant()
+  for printed in summary_and_forecast(grant) { expect not printed.contains("Consents") }
+  agree(edit grant, "k1", 41, "kit", "field", 250)
+  for printed in summary_and_forecast(grant) {
+    expect table_rows(printed, "Proposed transfers") == []
+    expect printed.contains("""
+      ## Consents
+      Consent  Date        From  To     Amount  Moved
+      k1       2026-02-10  kit   field  250.00   0.00
+
+      """)
+  }
 }
 
 // Expects a row for each consent, day by day, with what this review's transfers take by it.

@@ -1,7 +1,8 @@
-// These tests run the real main on a simulated machine.
+// Runs the real main on a simulated machine, to test its options, JSON, exit codes and whole output
+// for the examples. What a printed table says of any other grant is tested in display.tests.
 import tasks
 import server/scenarios { CommandResult, run_command, start_command, write_file }
-import ./answers { squeezed_rows }
+import ./answers { asks, before_plan, flagged }
 import ./budgets
 import ./money
 import ./samples {
@@ -29,16 +30,6 @@ test "the JSON reads back as the library's settlement" with scenarios {
     printed = json.decode<settlement.Settlement>(run_command("settle grant --json").stdout)
     expect printed == settlement.settle(Grant.from_json(example))
     expect run_command("settle grant --json").stdout.contains(`"gain_held_back":415.93,`)
-  })
-}
-
-test "an overrun that no line can cover is called out" with scenarios {
-  with_example(() => {
-    write_file("grant", example.replace("EUR 4800", "EUR 24800"))
-    summary = run_command("settle grant").stdout
-    expect summary.contains("NEEDED: over its limit; the total is over its limit")
-    expect summary.contains("NEEDED: gives 5,000.00, and may give 0.00")
-    expect summary.contains("OVER BUDGET: no line can cover 6,000.00")
   })
 }
 
@@ -104,97 +95,53 @@ test "the forecast's JSON reads back as the library's, with every mark true" wit
   })
 }
 
-// The rows of the table whose title begins this way, with one space between their words.
-fn printed_rows(command: Str, grant: Grant, title: Str) -> List<Text> {
-  write_file("grant", json.encode(grant))
-  printed = run_command(command).stdout
-  rest = printed.cut_text("## {title}").1 else return []
-  squeezed_rows(rest.cut_text("\n\n").0)[2..]
-}
-
-fn times_to_ask(grant: Grant) -> List<Text> { printed_rows("forecast grant", grant, "When to ask") }
-
-test "we're told to ask about a line that's flagged only partway through the plans" with scenarios {
-  with_example(() => {
-    var grant = crowding_grant()
-    review = forecasting.forecast(grant).consent
-    expect review.verdicts.map(verdict => (verdict.needs_consent(), verdict.gives))
-      == [(false, 0), (false, 100), (true, 150)]
-    about_kit = "kit before p2, due 2026-05-01"
-    expect times_to_ask(grant)
-      == ["staff before p1, due 2026-03-01, though not flagged in the end", about_kit]
-    pay(edit grant, "e1", 60, "p1", "EUR 1250")
-    expect times_to_ask(grant) == ["staff now, since today's settlement flags it", about_kit]
-  })
-}
-
-test "we're told when to ask even if nothing is flagged in the end" with scenarios {
+test "the forecast's JSON has a time to ask about a line that's flagged only partway"
+    with scenarios {
   with_example(() => {
     var grant = crowding_grant()
     grant.plans[1].amount = samples.amount("EUR 1500")
     plan(edit grant, "p3", 152, "kit", "EUR 500")
-    expect times_to_ask(grant) == [
-      "staff before p1, due 2026-03-01, though not flagged in the end",
-      "kit before p2, due 2026-05-01, though not flagged in the end",
-    ]
+    write_file("grant", json.encode(grant))
     ahead = json.decode<forecasting.Forecast>(run_command("forecast grant --json").stdout)
-    expect ahead.lines.map(line => line.ask is not none) == [false, true, true]
-    expect not ahead.consent.verdicts.any(verdict => verdict.needs_consent())
-    expect ahead.consent.uncovered == 250
+    expect asks(ahead) == [none, before_plan("p1", 60), before_plan("p2", 121)]
+    expect flagged(ahead.consent) == [] and ahead.consent.uncovered == 250
   })
 }
 
-test "we're told to ask now about a line that only repaying an advance flags" with scenarios {
+test "the printed forecast is given today's settlement" with scenarios {
   with_example(() => {
     var grant = crowding_grant()
-    _ = grant.plans.remove(0)
-    spend(edit grant, "e1", 32, "field", "KES 100000")
-    quote(edit grant, "EUR 1", "KES 80")
-    expect times_to_ask(grant)
-      == ["staff now, though not flagged in the end", "kit before p2, due 2026-05-01"]
+    pay(edit grant, "e1", 60, "p1", "EUR 1250")
+    write_file("grant", json.encode(grant))
+    expect run_command("forecast grant").stdout.contains("now, since today's settlement flags it")
   })
 }
 
-// The overrun, with a receipt for March and a report through March that has these lines.
-fn late_receipt(lines: Map<budgets.Id, money.Euros>?) -> Grant {
-  var grant = overrun_grant()
-  spend(edit grant, "e2", 79, "kit", "EUR 400")
-  grant.reports = [grants.Report { id: "Q1", through: day(90), lines }]
-  grant
-}
-
-fn restated_rows(grant: Grant) -> List<Text> {
-  printed_rows("settle grant", grant, "Restated")
-    .map(row => Text(row.trim_prefix("Q1 2026-03-31 ")))
-}
-
-test "each row of a report without lines is marked as assumed, after any provisional"
-    with scenarios {
+test "a report is assumed in JSON just if it has no lines" with scenarios {
   with_example(() => {
-    expect restated_rows(late_receipt(none)) == [
-      "field 1,000.00 1,250.00 250.00 assumed",
-      "kit 400.00 400.00 0.00 assumed",
-      "Total 1,400.00 1,650.00 250.00 assumed",
-      "Not yet reported 0.00",
-    ]
-    expect run_command("settle grant --json").stdout.contains(`"is_assumed":true`)
-    expect restated_rows(Grant { ..late_receipt(none), conversions: [] })[0]
-      == "field 1,000.00 1,000.00 0.00 provisional assumed"
+    var grant = overrun_grant()
+    lines: Map<budgets.Id, money.Euros>? = each(none, Map(), Map.of_pairs([("field", 1000)]))
+    grant.reports = [grants.Report { id: "Q1", through: day(90), lines }]
+    write_file("grant", json.encode(grant))
+    expect run_command("settle grant --json").stdout.contains(`"is_assumed":` + "{lines is none}")
   })
 }
 
-test "a report with lines shows a late receipt, and isn't assumed even if they're empty"
+test "the consents up to --as-of are printed, and JSON has only those that moved something"
     with scenarios {
   with_example(() => {
-    expect restated_rows(late_receipt(Map.of_pairs([("field", 1000)]))) == [
-      "field 1,000.00 1,250.00 250.00",
-      "kit 0.00 400.00 400.00",
-      "Total 1,000.00 1,650.00 650.00",
-      "Not yet reported 0.00",
-    ]
-    expect run_command("settle grant --json").stdout.contains(`"is_assumed":false`)
-    expect restated_rows(late_receipt(Map()))[2] == "Total 0.00 1,650.00 1,650.00"
-    expect run_command("settle grant --json").stdout.contains(`"is_assumed":false`)
+    var grant = overrun_grant()
+    agree(edit grant, "k1", 91, "kit", "field", 250)
+    agree(edit grant, "k2", 1, "kit", "field", 50)
+    write_file("grant", json.encode(grant))
+    command = each("settle grant", "forecast grant")
+    printed = run_command(command).stdout
+    expect printed.contains("\nk1 ")
+      and printed.contains("\nk2 ")
+      and not printed.contains("NEEDED")
+    earlier = run_command("{command} --as-of 2026-03-31").stdout
+    expect not earlier.contains("k1") and earlier.contains("\nk2 ") and earlier.contains("NEEDED")
+    expect not run_command("{command} --json").stdout.contains("k2")
   })
 }
 
@@ -216,48 +163,6 @@ test "only an agreed transfer has a consent in JSON, and it reads back" with sce
     write_file("grant", json.encode(grant))
     summary = run_command("settle grant").stdout
     expect summary.contains("given by ") and not summary.bytes.has(27)
-  })
-}
-
-test "every consent is listed with its date, and what it moved" with scenarios {
-  with_example(() => {
-    var grant = overrun_grant()
-    grant.budgets.push(budgets.Budget { ..grant.budgets[0], approved: day(91) })
-    agree(edit grant, "k1", 41, "kit", "field", 250)
-    agree(edit grant, "k2", 91, "kit", "field", 50)
-    agree(edit grant, "k3", 92, "staff", "field", 100)
-    grant.consents[0].date = Date.of(2062, 2, 10) else panic("that's a date")
-    listed: List<Text> = [
-      "k2 2026-04-01 kit field 50.00 0.00 replaced",
-      "k3 2026-04-02 staff field 100.00 100.00",
-      "k1 2062-02-10 kit field 250.00 150.00",
-    ]
-    command = each("settle grant", "forecast grant")
-    expect printed_rows(command, grant, "Consents") == listed
-    expect printed_rows(command, grant, "")[0].ends_with("given")
-    expect run_command(command).stdout.contains("given by k1\n\n## Consents\n")
-    expect not run_command("{command} --json").stdout.contains("k2")
-
-    earlier = "{command} --as-of 2026-12-31"
-    expect printed_rows(earlier, grant, "Consents") == listed[..2]
-    expect printed_rows(earlier, grant, "")[0].contains("NEEDED")
-  })
-}
-
-test "a consent with nothing to move is listed, and without one there's no table" with scenarios {
-  with_example(() => {
-    var grant = three_line_grant()
-    command = each("settle grant", "forecast grant")
-    write_file("grant", json.encode(grant))
-    expect not run_command(command).stdout.contains("Consents")
-    agree(edit grant, "k1", 41, "kit", "field", 250)
-    expect printed_rows(command, grant, "Proposed transfers") == []
-    expect run_command(command).stdout.contains("""
-      ## Consents
-      Consent  Date        From  To     Amount  Moved
-      k1       2026-02-10  kit   field  250.00   0.00
-
-      """)
   })
 }
 

@@ -107,3 +107,19 @@ pub fn crowding_grant() -> Grant {
   plan(edit grant, "p2", 121, "staff", "EUR 1400")  // 1 May
   grant
 }
+
+// The nonprofit's own dollars buy shillings, and the leftovers are changed back into `came_back`.
+// Then `sold` buys more dollars.
+pub fn advanced_grant(
+  came_back: Str = "USD 10",
+  sold: Str = "EUR 693",
+  bought: Str = "USD 990",
+) -> Grant {
+  var grant = two_line_grant()
+  receive(edit grant, "i1", 1, 2000)
+  convert(edit grant, "c1", 32, "USD 1000", "KES 100000")
+  spend(edit grant, "e1", 41, "staff", "KES 99000")
+  convert(edit grant, "c2", 60, "KES 1000", came_back)
+  convert(edit grant, "c3", 91, sold, bought)
+  grant
+}
