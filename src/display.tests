@@ -1,14 +1,14 @@
 // Tests what the printed tables say. That the command prints them is tested in main.tests.
 import ./answers { squeezed_rows }
-import ./budgets { Budget }
+import ./budgets { Budget, Line }
 import ./generated {
   Coins, Event, Outlook, Swap, Terms, buy_what_is_owed, grant_of, planned_grant_of, with_swaps,
 }
 import ./grants { Grant, Report }
 import ./limits { Limit }
 import ./samples {
-  advanced_grant, agree, convert, crowding_grant, day, overrun_grant, pay, plan, planned_grant,
-  quote, receive, spend, three_line_grant, two_line_grant,
+  advanced_grant, agree, amount, convert, crowding_grant, day, overrun_grant, pay, plan,
+  planned_grant, quote, receive, spend, three_line_grant, two_line_grant,
 }
 
 const example: Str = embed "../examples/flood-maps.json"
@@ -19,10 +19,24 @@ fn printed_forecast(grant: Grant) -> Text {
   forecast(forecasting.forecast(grant), settlement.settle(grant).consent, grant.consents)
 }
 
+fn printed_trail(grant: Grant, id: Str) -> Text {
+  trail(settlement.settle(grant).trace(id) else panic("there's no {id}"))
+}
+
 // The rows below the headings of the first table whose title begins this way.
 fn table_rows(printed: Str, title: Str) -> List<Text> {
   rest = printed.cut_text("## {title}").1 else return []
   squeezed_rows(rest.cut_text("\n\n").0)[2..]
+}
+
+// What's said of field, staff and kit, and then of each transfer.
+fn approvals(shown: Str) -> List<Text> {
+  shown
+    .cut_text("## Exchange").0
+    .cut_text("## Open plans").0
+    .lines()
+    .filter(row => row.words().first() is some("field" | "staff" | "kit"))
+    .map(row => Text(row.split_text("  ").last() else ""))
 }
 
 // Whether each of the summary's rows that begin this way is marked as provisional.
@@ -101,14 +115,96 @@ test "an overrun that no line can cover is called out" {
   expect printed.contains("OVER BUDGET: no line can cover 6,000.00")
 }
 
+test "a line that's only in a draft has no approved amount, and needs consent" {
+  var grant = three_line_grant()
+  grant.budgets.push(Budget { lines: [Line { id: "drones", amount: 100 }] })
+  spend(edit grant, "e1", 32, "drones", "EUR 80")
+  printed = printed_summary(grant)
+  expect table_rows(printed, "Against")[3..] == [
+    "drones none 80.00 0.00 80.00 0.00 NEEDED: not in this budget",
+    "Total 3,000.00 80.00 0.00 80.00 none",
+  ]
+  expect table_rows(printed, "Proposed transfers") == ["staff drones 80.00 NEEDED"]
+}
+
+test "a grant can be over budget with no line flagged" {
+  var grant = three_line_grant()
+  spend(edit grant, "e1", 32, "field", "EUR 1100")
+  spend(edit grant, "e2", 32, "staff", "EUR 1650")
+  spend(edit grant, "e3", 32, "kit", "EUR 550")
+  printed = printed_summary(grant)
+  expect approvals(printed) == ["not needed", "not needed", "not needed"]
+  expect not printed.contains("Proposed transfers") and not printed.contains("provisional")
+  expect printed.contains("OVER BUDGET: no line can cover 300.00, ")
+  expect table_rows(printed, "Each currency")
+    == ["EUR 3,000.00 3,300.00 0.00 -300.00 advanced by the nonprofit"]
+  expect table_rows(printed_trail(grant, "e3"), "e3") == [
+    "i1 2026-01-01 EUR 250.00 250.00",
+    "An advance EUR 300.00 300.00",
+    "Total EUR 550.00 550.00",
+  ]
+}
+
+test "the order of one day's expenses can decide a flag" {
+  var grant = three_line_grant()
+  convert(edit grant, "c1", 10, "EUR 800", "KES 100000")
+  convert(edit grant, "c2", 11, "EUR 1200", "KES 100000")
+  spend(edit grant, "e1", 32, "field", "KES 100000")
+  spend(edit grant, "e2", 32, "staff", "KES 100000")
+  field_first = printed_summary(grant)
+  expect not field_first.contains("NEEDED")
+  expect table_rows(field_first, "Against")[..2] == [
+    "field 1,000.00 800.00 200.00 0.00 100.00 not needed",
+    "staff 1,500.00 1,200.00 0.00 0.00 150.00 not needed",
+  ]
+
+  grant.expenses.reverse()
+  staff_first = printed_summary(grant)
+  expect table_rows(staff_first, "Against")[0]
+    == "field 1,000.00 1,200.00 0.00 200.00 100.00 NEEDED at the real rates: over its limit"
+  for printed in [field_first, staff_first] {
+    expect table_rows(printed, "Exchange")[3] == "Total 2,000.00 2,000.00 200.00 200.00 0.00"
+  }
+}
+
+test "a revised budget doesn't waive a gain" {
+  var grant = three_line_grant()
+  convert(edit grant, "c1", 10, "EUR 800", "KES 100000")
+  spend(edit grant, "e1", 32, "field", "KES 100000")
+  var revised = Budget { ..grant.budgets[0], approved: day(91) }
+  revised.rates["KES"] = 125
+  revised.lines[0].amount = 800
+  revised.lines[1].amount = 1700
+  grant.budgets.push(revised)
+  printed = printed_summary(grant)
+  expect table_rows(printed, "Against")[0]
+    == "field 800.00 800.00 200.00 200.00 80.00 NEEDED: over its limit"
+  expect table_rows(printed, "Exchange")[0] == "field 1,000.00 800.00 200.00 0.00 0.00"
+}
+
+test "one cent of an advance's own proceeds gives its whole repayment the borrowed rate" {
+  var grant = three_line_grant()
+  convert(edit grant, "c1", 10, "USD 1100", "KES 100000")
+  spend(edit grant, "e1", 11, "field", "KES 100000")
+  convert(edit grant, "c2", 12, "EUR 1250", "KES 100000")
+  convert(edit grant, "c3", 13, "KES 100000", "USD 1100")
+  convert(edit grant, "c4", 14, "EUR 100", "USD 110")
+  traced = printed_summary(grant)
+  expect table_rows(traced, "Against")[0]
+    == "field 1,000.00 1,250.00 0.00 250.00 100.00 NEEDED at the real rates: over its limit"
+  expect not traced.contains("Changed back") and not traced.contains("provisional")
+
+  grant.expenses[0].amount = amount("KES 99999.99")
+  borrowed = printed_summary(grant)
+  expect table_rows(borrowed, "Against")[0] == "field 1,000.00 1,000.00 0.00 0.00 100.00 not needed"
+  expect table_rows(borrowed, "Exchange")[3] == "Changed back 0.00 250.00 0.00"
+  expect not borrowed.contains("provisional")
+}
+
 test "an advance that has closed has no mark, and a loss on changing it back has its own row" {
   expect not printed_summary(advanced_grant()).contains("provisional")
   printed = printed_summary(advanced_grant("USD 9", "EUR 693.70", "USD 991"))
   expect table_rows(printed, "Exchange").has("Changed back 0.00 0.70 0.00")
-}
-
-fn printed_trail(grant: Grant, id: Str) -> Text {
-  trail(settlement.settle(grant).trace(id) else panic("there's no {id}"))
 }
 
 test "a trail says whose rate the money that came back has" {
@@ -194,6 +290,19 @@ test "a forecast says why to ask now about a line that it doesn't flag itself" {
   expect printed_forecast(grant).contains("field  now, since today's settlement flags it\n")
 }
 
+test "a finer quote is written with larger amounts" {
+  var grant = three_line_grant()
+  plan(edit grant, "p1", 60, "field", "USD 1085")
+  plan(edit grant, "p2", 91, "kit", "KES 20000")
+  quote(edit grant, "EUR 10000", "USD 10850")
+  printed = printed_forecast(grant)
+  expect table_rows(printed, "Conversions to make")
+    == ["EUR 200.00 KES 20,000.00 the budget", "EUR 1,000.00 USD 1,085.00 the quote"]
+  expect table_rows(printed, "Expected")[0]
+    == "field 1,000.00 0.00 1,000.00 -13.64 0.00 0.00 100.00 not needed"
+  expect printed.ends_with("Euros left afterward: 1,800.00\n")
+}
+
 fn times_to_ask(grant: Grant) -> List<Text> { table_rows(printed_forecast(grant), "When to ask") }
 
 test "we're told to ask about a line that's flagged only partway through the plans" {
@@ -210,7 +319,7 @@ test "we're told to ask about a line that's flagged only partway through the pla
 
 test "we're told when to ask even if nothing is flagged in the end" {
   var grant = crowding_grant()
-  grant.plans[1].amount = samples.amount("EUR 1500")
+  grant.plans[1].amount = amount("EUR 1500")
   plan(edit grant, "p3", 152, "kit", "EUR 500")
   expect times_to_ask(grant) == [
     "staff before p1, due 2026-03-01, though not flagged in the end",
@@ -225,16 +334,6 @@ test "we're told to ask now about a line that only repaying an advance flags" {
   quote(edit grant, "EUR 1", "KES 80")
   expect times_to_ask(grant)
     == ["staff now, though not flagged in the end", "kit before p2, due 2026-05-01"]
-}
-
-// What's said of field, staff and kit, and then of each transfer.
-fn approvals(shown: Str) -> List<Text> {
-  shown
-    .cut_text("## Exchange").0
-    .cut_text("## Open plans").0
-    .lines()
-    .filter(row => row.words().first() is some("field" | "staff" | "kit"))
-    .map(row => Text(row.split_text("  ").last() else ""))
 }
 
 test "an agreed transfer names its consent, and its lines say given unless they're flagged" {

@@ -238,6 +238,39 @@ test "only the forecast refuses a plan that has no rate" with scenarios {
   })
 }
 
+test "a quote with more decimals than its currency has is refused" with scenarios {
+  with_example(() => {
+    var grant = three_line_grant()
+    plan(edit grant, "p1", 60, "field", "USD 1085")
+    plan(edit grant, "p2", 91, "kit", "KES 20000")
+    quote(edit grant, "EUR 1", "USD 1.08")
+    write_file("grant", json.encode(grant).replace("USD 1.08", "USD 1.0850"))
+    result = run_command("forecast grant")
+    expect result.exit_code == 1 and result.stderr.contains("quotes[0].bought")
+  })
+}
+
+test "--as-of is refused if an expense's only rate was approved later" with scenarios {
+  with_example(() => {
+    var grant = three_line_grant()
+    grant.budgets.push(budgets.Budget { ..grant.budgets[0], approved: day(91) })
+    grant.budgets[1].rates["UGX"] = 4000
+    convert(edit grant, "c1", 10, "EUR 125", "UGX 400000")
+    spend(edit grant, "e1", 32, "kit", "UGX 400000")
+    write_file("grant", json.encode(grant))
+    today = json.decode<settlement.Settlement>(run_command("settle grant --json").stdout)
+    expect today.expenses[0].cost == 125 and today.expenses[0].at_budget_rates == 100
+    expect run_command("settle grant --as-of 2026-03-31") == CommandResult {
+      exit_code: 1,
+      stderr: "grantfx: e1 needs a rate for UGX, and no approved budget has one\n",
+    }
+
+    printed = run_command("settle grant --as-of 2026-01-31 --json").stdout
+    earlier = json.decode<settlement.Settlement>(printed)
+    expect "{earlier.accounts[1].balance}" == "UGX 400000" and earlier.funds.held_abroad == 125
+  })
+}
+
 test "a bad grant exits with 1, and a bad file or option with 2" with scenarios {
   with_example(() => {
     expect run_command("settle grant --as-of 2025-01-01")

@@ -17,3 +17,11 @@ code=0
 "$PROGRAM" settle missing.json 2> err || code=$?
 [ "$code" = 2 ]
 grep -q 'no such file or folder' err
+
+# Every write to this device fails as on a full disk. Some systems don't have it.
+if [ -c /dev/full ]; then
+  code=0
+  "$PROGRAM" settle grant.json > /dev/full 2> err || code=$?
+  [ "$code" = 3 ]
+  grep -q 'the output is incomplete' err
+fi
