@@ -4,7 +4,6 @@ pub module
 
 import ./src/asking
 import ./src/budgets
-import ./src/consent
 import ./src/exchange
 import ./src/forecasting
 import ./src/grants
@@ -13,10 +12,13 @@ import ./src/limits
 import ./src/money
 import ./src/problems
 import ./src/restatement
+import ./src/reviews
 import ./src/settlement
 import ./src/shortfalls
 import ./src/spending
 import ./src/tracing
+import ./src/transfers
+import ./src/verdicts
 
 // Fails if the grant's records can't be settled. Its claims are in src/settlement.stet.
 pub fn settle(grant: Grant) -> Settlement fails Problem { settlement.settle(grant) }
@@ -63,10 +65,10 @@ pub type SettledLine = settlement.SettledLine
 pub type Spending = spending.Spending
 pub type Difference = exchange.Difference
 pub type Outcome = exchange.Outcome
-pub type Review = consent.Review
-pub type Verdict = consent.Verdict
-pub type Reason = consent.Reason
-pub type Transfer = consent.Transfer
+pub type Review = reviews.Review
+pub type Verdict = verdicts.Verdict
+pub type Reason = verdicts.Reason
+pub type Transfer = transfers.Transfer
 pub type Restatement = restatement.Restatement
 pub type RestatedReport = restatement.RestatedReport
 pub type Figures = restatement.Figures

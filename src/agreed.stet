@@ -1,25 +1,9 @@
 // Turns the donor's consents into agreed transfers.
 import time { Date }
 import ./budgets { Id }
-import ./consent { Gap, Position, Transfer, brought_to, taken_from }
 import ./grants { Consent }
-
-// The cents that the agreed ones among these transfers take from a line, and bring to it.
-pub spec fn agreed_from(moves: [Transfer], line: Id) -> Int {
-  moves.sum(move => if move.consent is not none and move.from == line {
-    move.amount.units
-  } else {
-    0
-  })
-}
-
-pub spec fn agreed_to(moves: [Transfer], line: Id) -> Int {
-  moves.sum(move => if move.consent is not none and move.to == line {
-    move.amount.units
-  } else {
-    0
-  })
-}
+import ./positions { Gap, Position, overrun_cents, spare_cents }
+import ./transfers { Transfer, agreed_from, agreed_to, brought_to, taken_from }
 
 // Whether a transfer names this consent, is between its lines, and is within its amount.
 pub spec fn is_allowed_by(move: Transfer, given: Consent) -> Bool {
@@ -44,6 +28,12 @@ pub spec fn come_first_and_once(moves: [Transfer]) -> Bool {
 pub spec fn is_left_over(given: Consent, moves: [Transfer]) -> Bool {
   given.amount > 0
     and every move in moves { move.consent != given.id or move.amount != given.amount }
+}
+
+// Whether this is a consent's `to` line and is covered, or its `from` line and has no more to give.
+pub spec fn is_used_up(given: Consent, position: Position, moves: [Transfer]) -> Bool {
+  (position.line == given.to and agreed_to(moves, given.to) == overrun_cents(position))
+    or (position.line == given.from and agreed_from(moves, given.from) == spare_cents(position))
 }
 
 // The consents that the budget approved on this day didn't replace, by date and then the file's
@@ -161,17 +151,4 @@ pub fn transfer(consents: [Consent], positions: [Position], edit gaps: [Gap]) ->
   }
 
   moves
-}
-
-// What a list of agreed transfers and then proposed ones moves for a line.
-pub proof fn splits(granted: [Transfer], proposed: [Transfer], line: Id) {
-  require every move in granted { move.consent is not none }
-  require every move in proposed { move.consent is none }
-
-  spec moves = granted + proposed
-
-  claim agreed_from(moves, line) == taken_from(granted, line)
-  claim agreed_to(moves, line) == brought_to(granted, line)
-  claim taken_from(moves, line) == taken_from(granted, line) + taken_from(proposed, line)
-  claim brought_to(moves, line) == brought_to(granted, line) + brought_to(proposed, line)
 }

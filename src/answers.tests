@@ -1,11 +1,12 @@
 // Short ways to read an answer in tests. A helper belongs here once two files need it.
 import ./asking { Ask, Deadline }
 import ./budgets { Id }
-import ./consent { Reason, Review }
 import ./forecasting { Forecast }
+import ./reviews { Review }
 import ./samples { day }
 import ./settlement { Settlement }
 import ./shortfalls { PlannedConversion }
+import ./verdicts { Reason }
 
 // Each expense's cost, with a ? after it if it's provisional.
 pub fn costs(settled: Settlement) -> Text {

@@ -1,9 +1,9 @@
 // Works out when the donor has to be asked about each line.
 import time { Date }
 import ./budgets { Id }
-import ./consent { Review }
 import ./grants { Consent }
 import ./limits { Limits }
+import ./reviews { Review }
 import ./settlement { SettledLine }
 import ./spending { CostedExpense }
 
@@ -79,7 +79,7 @@ pub fn when(
       0 <= at < asks.size and not today.verdicts[at].needs_consent()
     }
 
-    verdicts = consent.review(positions, limits, consents).verdicts
+    verdicts = reviews.review(positions, limits, consents).verdicts
     spec before = asks
     for at in waiting {
       invariant asks.size == before.size and every other, known in asks {

@@ -3,15 +3,16 @@ import printf
 import time { Date }
 import unicode { Align }
 import ./budgets { Id }
-import ./consent { Reason, Review, Verdict }
 import ./exchange { Outcome }
 import ./forecasting { Forecast }
 import ./grants { Consent }
 import ./money { Cost, Euros, Money, euro }
 import ./restatement { Figures }
+import ./reviews { Review }
 import ./settlement { Settlement }
 import ./spending { CostedExpense }
 import ./tracing { Payment }
+import ./verdicts { Reason, Verdict }
 
 // `consents` are all the grant's, since a settlement has only those that moved something.
 pub fn summary(settled: Settlement, consents: [Consent]) -> Text {

@@ -2,7 +2,6 @@
 // plan.
 import random
 import ./asking { Ask, Deadline }
-import ./consent { Review }
 import ./forecasting { OpenPlan, forecast }
 import ./generated {
   Event, Head, Intent, Kind, Outlook, Swap, Terms, accords, planned_grant_of, tangle, with_swaps,
@@ -10,6 +9,7 @@ import ./generated {
 import ./grants { Conversion, Expense, Grant }
 import ./model { Shift, budgeted, in_order, nearest }
 import ./money { Euros, Money, euro }
+import ./reviews { Review }
 import ./samples { day }
 import ./settlement { Settlement, settle }
 import ./shortfalls { PlannedConversion, RateSource }

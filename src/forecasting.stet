@@ -4,10 +4,10 @@ import time { Date }
 import ./agreed
 import ./asking { Ask, Step }
 import ./budgets { Id }
-import ./consent { Review }
 import ./grants { Amount, Conversion, Expense, Grant, Plan }
 import ./money { Cost, Euros }
 import ./plans
+import ./reviews { Review }
 import ./rules { record_of }
 import ./settlement { SettledLine, Settlement, settle }
 import ./shortfalls { PlannedConversion }
@@ -119,7 +119,7 @@ pub fn with_today(grant: Grant) -> (Forecast, Review) {
   }
 
   // A line needs consent exactly when the grant's limits say so, of what isn't agreed.
-  claim if succeeds { consent.is_flagged_rightly(result.0.consent, grant.limits) }
+  claim if succeeds { reviews.is_flagged_rightly(result.0.consent, grant.limits) }
 
   // No flagged line is left without a time to ask, and a forecast never puts off one that's due.
   claim if succeeds {

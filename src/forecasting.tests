@@ -1,7 +1,7 @@
 import ./answers { asks, before_plan, flagged, to_buy }
 import ./budgets { Budget }
-import ./consent { Transfer }
 import ./samples { amount, convert, day, pay, plan, planned_grant, quote, spend }
+import ./transfers { Transfer }
 
 fn plan_costs(ahead: Forecast) -> List<Text> { ahead.plans.map(open => "{open.id} {open.cost}") }
 

@@ -1,10 +1,10 @@
 // Tests that a program which reads a settlement's JSON can tell its estimates from its facts.
 import json
-import ./consent { Transfer }
 import ./generated { Coins, Event, Swap, Terms, buy_what_is_owed, grant_of, with_swaps }
 import ./grants { Grant }
 import ./samples { convert, receive, spend, two_line_grant }
 import ./settlement { Settlement, settle }
+import ./transfers { Transfer }
 
 const example: Str = embed "../examples/flood-maps.json"
 

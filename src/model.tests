@@ -1,7 +1,6 @@
 // Compares whole settlements with a slow model, which follows every coin by itself.
 import random
 import ./budgets { Id }
-import ./consent { Reason, Transfer }
 import ./generated {
   Cap, Day, Event, Head, Kind, Swap, Terms, Version, accords, foreign, grant_of, is_possible,
   tangle, with_swaps,
@@ -13,6 +12,8 @@ import ./samples { day }
 import ./settlement { Settlement, settle }
 import ./spending { Spending }
 import ./tracing { BorrowedRate }
+import ./transfers { Transfer }
+import ./verdicts { Reason }
 
 pub type Shift = Int where 50 <= it <= 58  // Coins times 2 to this power still fit in an Int.
 

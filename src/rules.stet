@@ -1,17 +1,20 @@
 // The terms in which `settle` makes its claims. None of this is built into the program.
 import time { Date }
-import ./agreed { agreed_from, agreed_to }
+import ./agreed
 import ./budgets { Budget, Id }
-import ./consent { Position, Review, Verdict }
 import ./costing { Value }
 import ./exchange { Difference, Outcome }
 import ./grants { Consent, Expense, Grant }
 import ./journal { Entry }
 import ./ledger { Account, Ledger }
 import ./money { Currency, Money, euro }
+import ./positions { Position }
 import ./purchases
+import ./reviews { Review }
 import ./settlement { Funds, SettledLine }
 import ./spending { CostedExpense, is_total_of }
+import ./transfers { agreed_from, agreed_to }
+import ./verdicts { Verdict }
 
 // A line's real cost and its gain held back. That covers both what it has spent and has to return,
 // and what its expenses would have cost at the budgeted rates.
@@ -203,7 +206,7 @@ pub proof fn used_up_shows(
   }
 
   claim every given in consents {
-    if (any position in positions { consent.is_used_up(given, position, shown.transfers) }) {
+    if (any position in positions { agreed.is_used_up(given, position, shown.transfers) }) {
       is_of_no_more_use(given, lines, shown)
     }
   }

@@ -4,7 +4,6 @@ import time { Date }
 import ./agreed
 import ./budgets { Budget, Id }
 import ./changing_back
-import ./consent { Position, Review, brought_to, taken_from }
 import ./costing { Value, cents_of }
 import ./exchange { Outcome }
 import ./grants { Consent, Grant }
@@ -12,12 +11,16 @@ import ./journal
 import ./ledger { Account, Ledger }
 import ./limits { Limits }
 import ./money { Cost, Euros, euro }
+import ./positions { Position }
 import ./problems { Problem }
 import ./proofs/euros { advanced_at, held_at, installment_cents, spent_at }
+import ./proposed
 import ./restatement { Restatement }
+import ./reviews { Review }
 import ./rules { approved_cents, committed_cents, record_behind, record_of }
 import ./spending { CostedExpense, Spending }
 import ./tracing { Payment }
+import ./transfers { brought_to, taken_from }
 
 pub data Settlement {
   name: Text,
@@ -162,7 +165,7 @@ pub fn settle(grant: Grant) -> Settlement {
   }
 
   // A line needs consent exactly when the grant's limits say so, of what isn't agreed.
-  claim if succeeds { consent.is_flagged_rightly(result.consent, grant.limits) }
+  claim if succeeds { reviews.is_flagged_rightly(result.consent, grant.limits) }
 
   // The amount over budget is exactly what's committed beyond the approved budget.
   claim if succeeds {
@@ -208,7 +211,7 @@ pub fn settle(grant: Grant) -> Settlement {
   // A transfer needs approval exactly when it isn't agreed and the line at either end needs
   // consent.
   claim if succeeds {
-    every move in result.consent.transfers { consent.is_between(move, result.consent.verdicts) }
+    every move in result.consent.transfers { proposed.is_between(move, result.consent.verdicts) }
   }
 
   // A consent excuses at most its amount, once, and only between its own lines. One that a budget
@@ -246,8 +249,8 @@ pub fn settle(grant: Grant) -> Settlement {
   budget = grant.budgets[budgets.last_approved(grant.budgets) else fail Problem.no_approved_budget]
   budget_approved = budget.approved else panic("the last approved budget has a date")
   consents = agreed.in_force(grant.consents, budget_approved)
-  standing = positions(budget, lines)
-  review = consent.review(standing, grant.limits, consents)
+  standing = positions_of(budget, lines)
+  review = reviews.review(standing, grant.limits, consents)
   proof rules.used_up_shows(consents, standing, lines, review)
 
   // Stated here, the claim on the budget needs no long search.
@@ -297,7 +300,7 @@ fn outcome_of(expenses: [CostedExpense]) -> Outcome {
   exchange.net(differences)
 }
 
-fn positions(budget: Budget, lines: [SettledLine]) -> List<Position> {
+fn positions_of(budget: Budget, lines: [SettledLine]) -> List<Position> {
   claim result.size == lines.size and every at, position in result {
     position.line == lines[at].line
       and position.spent == lines[at].spending.cost
@@ -324,14 +327,14 @@ fn due_to_rates(
   limits: Limits,
   consents: [Consent],
 ) -> List<Id> {
-  var as_budgeted = positions(budget, lines)
+  var as_budgeted = positions_of(budget, lines)
   for at, edit position in as_budgeted {
     position.spent = lines[at].spending.at_budget_rates
     position.gain_held_back = 0
   }
 
   var changed = List<Id>()
-  for at, before in consent.review(as_budgeted, limits, consents).verdicts {
+  for at, before in reviews.review(as_budgeted, limits, consents).verdicts {
     if review.verdicts[at].needs_consent() and not before.needs_consent() {
       changed.push(before.line)
     }

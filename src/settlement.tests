@@ -1,9 +1,9 @@
 import ./answers { flagged, reasons }
 import ./budgets { Budget, Line }
-import ./consent { Transfer }
 import ./generated { Day, Event, Outlook, Swap, Terms, grant_of, planned_grant_of, with_swaps }
 import ./limits { Limit }
 import ./samples { convert, day, receive, spend, three_line_grant, two_line_grant }
+import ./transfers { Transfer }
 
 // Staff are paid in shillings that came cheap, and travel in ones that came dear.
 fn mixed_grant() -> Grant {

@@ -1,42 +1,47 @@
-// Chooses the lines whose unspent money could cover the others' overruns.
+// Money that's moved between budget lines. agreed.stet makes the transfers that the donor has
+// consented to, and proposed.stet makes the rest.
+import ./budgets { Id }
 import ./money { Cost }
 
-// `spare` is all that a line could give, and `free` is the part that it may give without asking.
-pub data Offer { spare: Cost, free: Cost } where free <= spare
+// An agreed transfer names its `consent`, and needs no other. Any other is proposed, and needs
+// consent if the line at either end does.
+pub data Transfer { from: Id, to: Id, amount: Cost, needs_consent: Bool, consent: Id? = none }
 
-// What each line gives toward a need.
-pub fn contributions(offers: [Offer], need: Cost) -> List<Cost> {
-  claim result.size == offers.size and every at in 0..offers.size { result[at] <= offers[at].spare }
-
-  // The need is met as far as it can be, and no further.
-  claim result.sum() == min(need, offers.sum(offer => offer.spare))
-
-  // No line goes past what it may give freely, unless there's no other way.
-  claim if need <= offers.sum(offer => offer.free) {
-    every at in 0..offers.size { result[at] <= offers[at].free }
-  }
-
-  freely = largest_first(offers.map(offer => offer.free), need)
-  beyond = largest_first(offers.map(offer => offer.spare - offer.free), need - freely.sum())
-  List.filled_by(offers.size, at => freely[at] + beyond[at])
+// The cents that these transfers take from a line, and those that they bring to it.
+pub spec fn taken_from(moves: [Transfer], line: Id) -> Int {
+  moves.sum(move => if move.from == line { move.amount.units } else { 0 })
 }
 
-// Takes from the largest amounts first, so that the fewest lines are touched.
-fn largest_first(amounts: [Cost], need: Cost) -> List<Cost> {
-  claim result.size == amounts.size and every at in 0..amounts.size { result[at] <= amounts[at] }
-  claim result.sum() == min(need, amounts.sum())
+pub spec fn brought_to(moves: [Transfer], line: Id) -> Int {
+  moves.sum(move => if move.to == line { move.amount.units } else { 0 })
+}
 
-  order = List.filled_by(amounts.size, at => at).sorted_by(at => -amounts[at])
-  var taken = List<Cost>.filled(amounts.size, 0), due = need
-  for done, at in order {
-    invariant taken.size == amounts.size and every i in 0..amounts.size { taken[i] <= amounts[i] }
-    invariant taken.sum() + due == need
-    invariant due == 0 or every i in order[..done] { taken[i] == amounts[i] }
+// The cents that the agreed ones among these transfers take from a line, and bring to it.
+pub spec fn agreed_from(moves: [Transfer], line: Id) -> Int {
+  moves.sum(move => if move.consent is not none and move.from == line {
+    move.amount.units
+  } else {
+    0
+  })
+}
 
-    part = min(due, amounts[at] - taken[at])
-    taken[at] += part
-    due -= part
-  }
+pub spec fn agreed_to(moves: [Transfer], line: Id) -> Int {
+  moves.sum(move => if move.consent is not none and move.to == line {
+    move.amount.units
+  } else {
+    0
+  })
+}
 
-  taken
+// What a list of agreed transfers and then proposed ones moves for a line.
+pub proof fn splits(granted: [Transfer], proposed: [Transfer], line: Id) {
+  require every move in granted { move.consent is not none }
+  require every move in proposed { move.consent is none }
+
+  spec moves = granted + proposed
+
+  claim agreed_from(moves, line) == taken_from(granted, line)
+  claim agreed_to(moves, line) == brought_to(granted, line)
+  claim taken_from(moves, line) == taken_from(granted, line) + taken_from(proposed, line)
+  claim brought_to(moves, line) == brought_to(granted, line) + brought_to(proposed, line)
 }

@@ -1,42 +1,12 @@
 // Tests all spending since the grant began against one budget and the donor's limits.
-import ./agreed { agreed_from, agreed_to }
-import ./budgets { Id }
-import ./fifo { Queue, drawn_from }
+import ./agreed { is_used_up }
 import ./grants { Consent }
 import ./limits { Limits, breaks, limit_into, limit_out_of }
-import ./money { Cost, Euros }
-import ./transfers { Offer }
-
-// Where a line stands. `approved` is none if the budget doesn't have the line.
-pub data Position {
-  line: Id,
-  approved: Cost?,
-  spent: Cost,
-  gain_held_back: Cost,
-  is_provisional: Bool,
-}
-
-// What a line is over, or has unused, that no agreed transfer has moved.
-pub data Gap { over: Cost, spare: Cost }
-
-pub type Reason = not_in_budget | receives_too_much | gives_too_much | total_too_high
-
-// The line needs the donor's consent if there's any reason. A limit that's none is no limit.
-// `overrun` and `gives` include the agreed transfers, which the limits leave out.
-pub data Verdict {
-  line: Id,
-  approved: Cost?,
-  gain_held_back: Cost,
-  overrun: Cost,
-  may_receive: Cost?,
-  gives: Cost,
-  may_give: Cost?,
-  reasons: List<Reason>,
-}
-
-// An agreed transfer names its `consent`, and needs no other. Any other is proposed, and needs
-// consent if the line at either end does.
-pub data Transfer { from: Id, to: Id, amount: Cost, needs_consent: Bool, consent: Id? = none }
+import ./money { Cost }
+import ./positions { Gap, Position, approved_cents, overrun_cents, spare_cents, used_cents }
+import ./proposed { is_between, pair }
+import ./transfers { Transfer, agreed_from, agreed_to, brought_to, taken_from }
+import ./verdicts { Verdict, is_over, judge, must_ask }
 
 pub data Review {
   verdicts: List<Verdict>,    // one for each position
@@ -48,80 +18,9 @@ pub data Review {
   is_provisional: Bool,
 }
 
-pub fn Verdict.needs_consent(self) -> Bool { not @reasons.is_empty() }
-
-fn Position.budget(self) -> Cost { @approved else 0 }
-
-// A gain is unspent, but it may go back to the donor, so it can't pay for anything else too.
-fn Position.used(self) -> Cost { @spent + @gain_held_back }
-fn Position.overrun(self) -> Cost { max(@used() - @budget(), 0) }
-fn Position.spare(self) -> Cost { max(@budget() - @used(), 0) }
-
-fn Position.offer(self, limits: Limits, spare: Cost) -> Offer {
-  may_give = limits.out_of(@line).allowance(@budget())
-  Offer { spare, free: min(spare, may_give else spare) }
-}
-
-spec fn approved_cents(position: Position) -> Int {
-  if position.approved is some(amount) { amount.units } else { 0 }
-}
-
-spec fn used_cents(position: Position) -> Int {
-  position.spent.units + position.gain_held_back.units
-}
-
-spec fn overrun_cents(position: Position) -> Int {
-  max(used_cents(position) - approved_cents(position), 0)
-}
-
-spec fn spare_cents(position: Position) -> Int {
-  max(approved_cents(position) - used_cents(position), 0)
-}
-
 spec fn breaks_total(positions: [Position], limits: Limits, moves: [Transfer]) -> Bool {
   rest = positions.sum(position => overrun_cents(position) - agreed_to(moves, position.line))
   breaks(limits.total, positions.sum(approved_cents), rest)
-}
-
-// The donor's rule, for a line that's over and gives these many cents besides what's agreed.
-spec fn must_ask(
-  position: Position,
-  limits: Limits,
-  over: Int,
-  gives: Int,
-  is_total_broken: Bool,
-) -> Bool {
-  approved = approved_cents(position)
-  breaks(limit_into(limits, position.line), approved, over)
-    or breaks(limit_out_of(limits, position.line), approved, gives)
-    or (over > 0 and (is_total_broken or position.approved is none))
-}
-
-// Whether this is a consent's `to` line and is covered, or its `from` line and has no more to give.
-pub spec fn is_used_up(given: Consent, position: Position, moves: [Transfer]) -> Bool {
-  (position.line == given.to and agreed_to(moves, given.to) == overrun_cents(position))
-    or (position.line == given.from and agreed_from(moves, given.from) == spare_cents(position))
-}
-
-// The cents that these transfers take from a line, and those that they bring to it.
-pub spec fn taken_from(moves: [Transfer], line: Id) -> Int {
-  moves.sum(move => if move.from == line { move.amount.units } else { 0 })
-}
-
-pub spec fn brought_to(moves: [Transfer], line: Id) -> Int {
-  moves.sum(move => if move.to == line { move.amount.units } else { 0 })
-}
-
-// Whether a transfer moves something between two of these lines, and needs consent just when it
-// isn't agreed and one of them does.
-pub spec fn is_between(move: Transfer, verdicts: [Verdict]) -> Bool {
-  move.amount > 0 and any giver in verdicts {
-    giver.line == move.from and any receiver in verdicts {
-      receiver.line == move.to
-        and move.needs_consent
-          == (move.consent is none and (giver.needs_consent() or receiver.needs_consent()))
-    }
-  }
 }
 
 // Whether the transfers take just what each line gives, and bring none more than its overrun.
@@ -231,11 +130,12 @@ pub fn review(positions: [Position], limits: Limits, consents: [Consent]) -> Rev
   prove overrun.units == positions.sum(overrun_cents)
   prove budget.units == positions.sum(approved_cents)
 
-  offers = List.filled_by(positions.size, at => positions[at].offer(limits, gaps[at].spare))
+  offers =
+    List.filled_by(positions.size, at => proposed.offer(positions[at], limits, gaps[at].spare))
   prove rest.units == gaps.sum(gap => gap.over.units)
   prove offers.sum(offer => offer.spare).units == gaps.sum(gap => gap.spare.units)
 
-  given = transfers.contributions(offers, rest)
+  given = proposed.contributions(offers, rest)
   verdicts = List.filled_by(positions.size, at => {
     judge(positions[at], limits, gaps[at], given[at], is_total_broken)
   })
@@ -246,18 +146,18 @@ pub fn review(positions: [Position], limits: Limits, consents: [Consent]) -> Rev
 
   proof gifts_add_up(verdicts, whole, gaps, given)
   prove given.sum() <= rest
-  proposed = pair(verdicts, given, gaps)
+  paired = pair(verdicts, given, gaps)
 
-  spec moves = granted + proposed
+  spec moves = granted + paired
   prove every verdict in verdicts {
     agreed_from(moves, verdict.line) == taken_from(granted, verdict.line)
       and agreed_to(moves, verdict.line) == brought_to(granted, verdict.line)
       and taken_from(moves, verdict.line)
-        == taken_from(granted, verdict.line) + taken_from(proposed, verdict.line)
+        == taken_from(granted, verdict.line) + taken_from(paired, verdict.line)
       and brought_to(moves, verdict.line)
-        == brought_to(granted, verdict.line) + brought_to(proposed, verdict.line)
+        == brought_to(granted, verdict.line) + brought_to(paired, verdict.line)
   } by {
-    agreed.splits(granted, proposed, verdict.line)
+    transfers.splits(granted, paired, verdict.line)
   }
 
   prove verdicts.map(verdict => verdict.overrun.units) == positions.map(overrun_cents)
@@ -279,7 +179,7 @@ pub fn review(positions: [Position], limits: Limits, consents: [Consent]) -> Rev
 
   Review {
     verdicts,
-    transfers: granted + proposed,
+    transfers: granted + paired,
     overrun,
     may_move,
     uncovered: rest - given.sum(),
@@ -303,103 +203,4 @@ proof fn gifts_add_up(verdicts: [Verdict], whole: [Gap], gaps: [Gap], given: [Co
   if last >= 0 {
     gifts_add_up(verdicts[..last], whole[..last], gaps[..last], given[..last])
   }
-}
-
-fn is_over(moved: Cost, allowance: Cost?) -> Bool { allowance is some(allowed) and moved > allowed }
-
-// `gives` is what the line gives besides its agreed transfers.
-fn judge(
-  position: Position,
-  limits: Limits,
-  gap: Gap,
-  gives: Cost,
-  is_total_broken: Bool,
-) -> Verdict {
-  claim result.needs_consent()
-    == must_ask(position, limits, gap.over.units, gives.units, is_total_broken)
-
-  may_receive = limits.into(position.line).allowance(position.budget())
-  may_give = limits.out_of(position.line).allowance(position.budget())
-  var reasons = List<Reason>()
-  if position.approved is none and gap.over > 0 {
-    reasons.push(:not_in_budget)
-  } else if is_over(gap.over, may_receive) {
-    reasons.push(:receives_too_much)
-  }
-
-  if is_over(gives, may_give) { reasons.push(:gives_too_much) }
-  if is_total_broken and gap.over > 0 { reasons.push(:total_too_high) }
-  Verdict {
-    line: position.line,
-    approved: position.approved,
-    gain_held_back: position.gain_held_back,
-    overrun: position.overrun(),
-    may_receive,
-    gives: position.spare() - gap.spare + gives,
-    may_give,
-    reasons,
-  }
-}
-
-// Pairs the lines that give with those that are still over, both in the budget's order.
-fn pair(verdicts: [Verdict], gifts: [Cost], gaps: [Gap]) -> List<Transfer> {
-  proved require gifts.size == verdicts.size and gaps.size == verdicts.size
-  proved require gifts.sum().units <= gaps.sum(gap => gap.over.units)
-  spec are_distinct = verdicts.all_distinct(verdict => verdict.line)
-
-  claim every move in result { move.consent is none and is_between(move, verdicts) }
-  claim if are_distinct {
-    every at, verdict in verdicts {
-      taken_from(result, verdict.line) == gifts[at].units
-        and brought_to(result, verdict.line) <= gaps[at].over.units
-    }
-  }
-
-  claim result.sum(move => move.amount.units) == gifts.sum().units
-
-  var givers = Queue.new(gifts.map(gift => gift.units)), pairs = List<Transfer>()
-  spec given = gifts.sum().units
-  for at, receiver in verdicts {
-    invariant every move in pairs { move.consent is none and is_between(move, verdicts) }
-    invariant pairs.sum(move => move.amount.units) + givers.left.sum() == given
-    invariant givers.left.sum() == max(given - gaps[..at].sum(done => done.over.units), 0)
-    invariant if are_distinct {
-      every i, verdict in verdicts {
-        taken_from(pairs, verdict.line) + givers.left[i] == gifts[i].units
-          and brought_to(pairs, verdict.line) <= if i < at { gaps[i].over.units } else { 0 }
-      }
-    }
-
-    spec before = pairs
-    draws = givers.pay(gaps[at].over.units).draws
-    for done, draw in draws {
-      invariant pairs.sum(move => move.amount.units)
-        == before.sum(move => move.amount.units) + draws[..done].sum(each => each.units)
-      invariant if are_distinct {
-        every i, verdict in verdicts {
-          taken_from(pairs, verdict.line)
-            == taken_from(before, verdict.line) + drawn_from(draws[..done], i)
-        }
-      }
-
-      invariant if are_distinct {
-        every i, verdict in verdicts {
-          brought_to(pairs, verdict.line)
-            == brought_to(before, verdict.line)
-              + if i == at { draws[..done].sum(each => each.units) } else { 0 }
-        }
-      }
-
-      giver = verdicts[draw.lot]
-      pairs.push(Transfer {
-        from: giver.line,
-        to: receiver.line,
-        amount: Euros.units(draw.units),
-        needs_consent: giver.needs_consent() or receiver.needs_consent(),
-      })
-    }
-  }
-
-  prove every i in 0..verdicts.size { givers.left[i] == 0 }
-  pairs
 }

@@ -1,0 +1,38 @@
+// Where each line stands against its approved amount, before any money is moved between lines.
+import ./budgets { Id }
+import ./money { Cost }
+
+// Where a line stands. `approved` is none if the budget doesn't have the line.
+pub data Position {
+  line: Id,
+  approved: Cost?,
+  spent: Cost,
+  gain_held_back: Cost,
+  is_provisional: Bool,
+}
+
+// What a line is over, or has unused, that no agreed transfer has moved.
+pub data Gap { over: Cost, spare: Cost }
+
+internal fn Position.budget(self) -> Cost { @approved else 0 }
+
+// A gain is unspent, but it may go back to the donor, so it can't pay for anything else too.
+internal fn Position.used(self) -> Cost { @spent + @gain_held_back }
+internal fn Position.overrun(self) -> Cost { max(@used() - @budget(), 0) }
+internal fn Position.spare(self) -> Cost { max(@budget() - @used(), 0) }
+
+pub spec fn approved_cents(position: Position) -> Int {
+  if position.approved is some(amount) { amount.units } else { 0 }
+}
+
+pub spec fn used_cents(position: Position) -> Int {
+  position.spent.units + position.gain_held_back.units
+}
+
+pub spec fn overrun_cents(position: Position) -> Int {
+  max(used_cents(position) - approved_cents(position), 0)
+}
+
+pub spec fn spare_cents(position: Position) -> Int {
+  max(approved_cents(position) - used_cents(position), 0)
+}
