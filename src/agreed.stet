@@ -36,6 +36,10 @@ pub spec fn is_used_up(given: Consent, position: Position, moves: [Transfer]) ->
     or (position.line == given.from and agreed_from(moves, given.from) == spare_cents(position))
 }
 
+// Whether the budget that was approved on this day replaced a consent. It does even one of its own
+// day.
+pub fn is_replaced(given: Consent, approved: Date) -> Bool { given.date <= approved }
+
 // The consents that the budget approved on this day didn't replace, by date and then the file's
 // order.
 pub fn in_force(consents: [Consent], approved: Date) -> List<Consent> {
@@ -44,7 +48,7 @@ pub fn in_force(consents: [Consent], approved: Date) -> List<Consent> {
   claim if consents.all_distinct(given => given.id) { result.all_distinct(given => given.id) }
   claim every at in 1..result.size { result[at - 1].date <= result[at].date }
 
-  consents.filter(given => given.date > approved).sorted_by(given => given.date)
+  consents.filter(given => not is_replaced(given, approved)).sorted_by(given => given.date)
 }
 
 spec fn has_line(positions: [Position], line: Id) -> Bool {

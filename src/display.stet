@@ -2,6 +2,7 @@
 import printf
 import time { Date }
 import unicode { Align }
+import ./agreed { is_replaced }
 import ./budgets { Id }
 import ./exchange { Outcome }
 import ./forecasting { Forecast }
@@ -149,7 +150,7 @@ fn consents_section(title: Str, consents: [Consent], review: Review, approved: D
       given.to,
       euros(given.amount),
       euros(moved.get(given.id) else 0),
-      if given.date > approved { "" } else { "replaced" },
+      if is_replaced(given, approved) { "replaced" } else { "" },
     ])
   }
 

@@ -21,8 +21,9 @@ internal fn Position.used(self) -> Cost { @spent + @gain_held_back }
 internal fn Position.overrun(self) -> Cost { max(@used() - @budget(), 0) }
 internal fn Position.spare(self) -> Cost { max(@budget() - @used(), 0) }
 
-pub spec fn approved_cents(position: Position) -> Int {
-  if position.approved is some(amount) { amount.units } else { 0 }
+// A line that the budget doesn't have was approved nothing.
+pub spec fn approved_cents(approved: Cost?) -> Int {
+  if approved is some(amount) { amount.units } else { 0 }
 }
 
 pub spec fn used_cents(position: Position) -> Int {
@@ -30,9 +31,9 @@ pub spec fn used_cents(position: Position) -> Int {
 }
 
 pub spec fn overrun_cents(position: Position) -> Int {
-  max(used_cents(position) - approved_cents(position), 0)
+  max(used_cents(position) - approved_cents(position.approved), 0)
 }
 
 pub spec fn spare_cents(position: Position) -> Int {
-  max(approved_cents(position) - used_cents(position), 0)
+  max(approved_cents(position.approved) - used_cents(position), 0)
 }

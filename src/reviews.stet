@@ -20,7 +20,7 @@ pub data Review {
 
 spec fn breaks_total(positions: [Position], limits: Limits, moves: [Transfer]) -> Bool {
   rest = positions.sum(position => overrun_cents(position) - agreed_to(moves, position.line))
-  breaks(limits.total, positions.sum(approved_cents), rest)
+  breaks(limits.total, positions.sum(position => approved_cents(position.approved)), rest)
 }
 
 // Whether the transfers take just what each line gives, and bring none more than its overrun.
@@ -35,7 +35,7 @@ pub spec fn carry_out(moves: [Transfer], verdicts: [Verdict]) -> Bool {
 // and overrun, and the transfers. The agreed ones count toward no limit.
 pub spec fn is_flagged_rightly(shown: Review, limits: Limits) -> Bool {
   every verdict in shown.verdicts {
-    approved = verdict.approved?.units else 0
+    approved = approved_cents(verdict.approved)
     over = verdict.overrun.units - agreed_to(shown.transfers, verdict.line)
     given = taken_from(shown.transfers, verdict.line) - agreed_from(shown.transfers, verdict.line)
     breaks_own = breaks(limit_into(limits, verdict.line), approved, over)
@@ -47,7 +47,7 @@ pub spec fn is_flagged_rightly(shown: Review, limits: Limits) -> Bool {
 }
 
 spec fn shows_total_broken(verdicts: [Verdict], moves: [Transfer], limits: Limits) -> Bool {
-  budget = verdicts.sum(verdict => verdict.approved?.units else 0)
+  budget = verdicts.sum(verdict => approved_cents(verdict.approved))
   rest = verdicts.sum(verdict => verdict.overrun.units - agreed_to(moves, verdict.line))
   breaks(limits.total, budget, rest)
 }
@@ -79,7 +79,8 @@ pub fn review(positions: [Position], limits: Limits, consents: [Consent]) -> Rev
   // No line gives money that it has spent or holds back.
   claim every at, verdict in result.verdicts {
     position = positions[at]
-    verdict.gives == 0 or verdict.gives.units + used_cents(position) <= approved_cents(position)
+    verdict.gives == 0
+      or verdict.gives.units + used_cents(position) <= approved_cents(position.approved)
   }
 
   // Every euro of overrun is given by another line, or is reported as uncovered.
@@ -87,7 +88,10 @@ pub fn review(positions: [Position], limits: Limits, consents: [Consent]) -> Rev
     == positions.sum(overrun_cents)
 
   // What's uncovered is exactly what all the lines use above the whole budget.
-  claim result.uncovered.units == max(positions.sum(used_cents) - positions.sum(approved_cents), 0)
+  claim result.uncovered.units == max(
+    positions.sum(used_cents) - positions.sum(position => approved_cents(position.approved)),
+    0,
+  )
 
   // The transfers are what the verdicts say, and cover all the rest of the overruns.
   claim every move in result.transfers { is_between(move, result.verdicts) }
@@ -119,7 +123,7 @@ pub fn review(positions: [Position], limits: Limits, consents: [Consent]) -> Rev
   prove whole.map(gap => gap.over.units) == positions.map(overrun_cents)
   prove whole.map(gap => gap.spare.units) == positions.map(spare_cents)
   prove positions.sum(overrun_cents) - positions.sum(spare_cents)
-    == positions.sum(used_cents) - positions.sum(approved_cents)
+    == positions.sum(used_cents) - positions.sum(position => approved_cents(position.approved))
   granted = agreed.transfer(consents, positions, edit gaps)
 
   overrun = positions.sum(position => position.overrun())
@@ -128,7 +132,7 @@ pub fn review(positions: [Position], limits: Limits, consents: [Consent]) -> Rev
   may_move = limits.total.allowance(budget)
   is_total_broken = is_over(rest, may_move)
   prove overrun.units == positions.sum(overrun_cents)
-  prove budget.units == positions.sum(approved_cents)
+  prove budget.units == positions.sum(position => approved_cents(position.approved))
 
   offers =
     List.filled_by(positions.size, at => proposed.offer(positions[at], limits, gaps[at].spare))
@@ -164,7 +168,8 @@ pub fn review(positions: [Position], limits: Limits, consents: [Consent]) -> Rev
   prove verdicts.sum(verdict => verdict.overrun.units) == overrun.units
   prove verdicts.sum(verdict => verdict.gives.units)
     == whole.sum(gap => gap.spare.units) - gaps.sum(gap => gap.spare.units) + given.sum().units
-  prove verdicts.map(verdict => verdict.approved?.units else 0) == positions.map(approved_cents)
+  prove verdicts.map(verdict => approved_cents(verdict.approved))
+    == positions.map(position => approved_cents(position.approved))
   prove if are_distinct or consents.is_empty() {
     positions.map(position => overrun_cents(position) - agreed_to(moves, position.line))
         == gaps.map(gap => gap.over.units)

@@ -8,7 +8,7 @@ import ./grants { Consent, Expense, Grant }
 import ./journal { Entry }
 import ./ledger { Account, Ledger }
 import ./money { Currency, Money, euro }
-import ./positions { Position }
+import ./positions { Position, approved_cents }
 import ./purchases
 import ./reviews { Review }
 import ./settlement { Funds, SettledLine }
@@ -20,10 +20,6 @@ import ./verdicts { Verdict }
 // and what its expenses would have cost at the budgeted rates.
 pub spec fn committed_cents(line: SettledLine) -> Int {
   max(line.spending.cost.units + line.exchange.to_return.units, line.spending.at_budget_rates.units)
-}
-
-pub spec fn approved_cents(verdict: Verdict) -> Int {
-  if verdict.approved is some(amount) { amount.units } else { 0 }
 }
 
 pub spec fn units_in(amount: Money, currency: Currency) -> Int {
@@ -186,7 +182,7 @@ pub spec fn follow(verdicts: [Verdict], budget: Budget) -> Bool {
 // `from` line has unused.
 pub spec fn is_of_no_more_use(given: Consent, lines: [SettledLine], shown: Review) -> Bool {
   shown.verdicts.size == lines.size and any at, verdict in shown.verdicts {
-    room = approved_cents(verdict) - committed_cents(lines[at])
+    room = approved_cents(verdict.approved) - committed_cents(lines[at])
     (verdict.line == given.to and agreed_to(shown.transfers, verdict.line) == max(-room, 0))
       or (verdict.line == given.from and agreed_from(shown.transfers, verdict.line) == max(room, 0))
   }

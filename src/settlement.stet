@@ -11,13 +11,13 @@ import ./journal
 import ./ledger { Account, Ledger }
 import ./limits { Limits }
 import ./money { Cost, Euros, euro }
-import ./positions { Position }
+import ./positions { Position, approved_cents }
 import ./problems { Problem }
 import ./proofs/euros { advanced_at, held_at, installment_cents, spent_at }
 import ./proposed
 import ./restatement { Restatement }
 import ./reviews { Review }
-import ./rules { approved_cents, committed_cents, record_behind, record_of }
+import ./rules { committed_cents, record_behind, record_of }
 import ./spending { CostedExpense, Spending }
 import ./tracing { Payment }
 import ./transfers { brought_to, taken_from }
@@ -169,8 +169,11 @@ pub fn settle(grant: Grant) -> Settlement {
 
   // The amount over budget is exactly what's committed beyond the approved budget.
   claim if succeeds {
-    result.consent.uncovered.units
-      == max(result.lines.sum(committed_cents) - result.consent.verdicts.sum(approved_cents), 0)
+    result.consent.uncovered.units == max(
+      result.lines.sum(committed_cents)
+        - result.consent.verdicts.sum(verdict => approved_cents(verdict.approved)),
+      0,
+    )
   }
 
   // No euro is promised twice: all that a line has committed or gives comes out of its approved
@@ -179,7 +182,7 @@ pub fn settle(grant: Grant) -> Settlement {
     result.consent.verdicts.size == result.lines.size
       and every at, verdict in result.consent.verdicts {
         committed_cents(result.lines[at]) + verdict.gives.units
-            <= approved_cents(verdict) + verdict.overrun.units
+            <= approved_cents(verdict.approved) + verdict.overrun.units
           and (verdict.gives == 0 or verdict.overrun == 0)
       }
   }
@@ -189,7 +192,8 @@ pub fn settle(grant: Grant) -> Settlement {
     every at, verdict in result.consent.verdicts {
       line = result.lines[at]
       line.spending.cost.units + verdict.gain_held_back.units == committed_cents(line)
-        and verdict.overrun.units == max(committed_cents(line) - approved_cents(verdict), 0)
+        and verdict.overrun.units
+          == max(committed_cents(line) - approved_cents(verdict.approved), 0)
     }
   }
 
@@ -197,7 +201,7 @@ pub fn settle(grant: Grant) -> Settlement {
   // over, and together they leave only the amount over budget uncovered.
   claim if succeeds {
     every at, verdict in result.consent.verdicts {
-      room = approved_cents(verdict) - committed_cents(result.lines[at])
+      room = approved_cents(verdict.approved) - committed_cents(result.lines[at])
       taken_from(result.consent.transfers, verdict.line) <= max(room, 0)
         and brought_to(result.consent.transfers, verdict.line) <= max(-room, 0)
     }

@@ -29,7 +29,7 @@ pub spec fn must_ask(
   gives: Int,
   is_total_broken: Bool,
 ) -> Bool {
-  approved = approved_cents(position)
+  approved = approved_cents(position.approved)
   breaks(limit_into(limits, position.line), approved, over)
     or breaks(limit_out_of(limits, position.line), approved, gives)
     or (over > 0 and (is_total_broken or position.approved is none))
