@@ -74,8 +74,8 @@ spec fn is_blocked(given: Consent, positions: [Position], gaps: [Gap]) -> Bool {
 // gap for each position, and a position for each line that a consent names.
 pub fn transfer(consents: [Consent], positions: [Position], edit gaps: [Gap]) -> List<Transfer> {
   proved require gaps.size == positions.size
+  proved require positions.all_distinct(position => position.line)
   spec before = old gaps
-  spec are_distinct = positions.all_distinct(position => position.line)
 
   // Each transfer is between two of the lines, and within a consent of its own.
   claim every move in result {
@@ -99,7 +99,7 @@ pub fn transfer(consents: [Consent], positions: [Position], edit gaps: [Gap]) ->
     == before.sum(gap => gap.over.units)
   claim gaps.sum(gap => gap.spare.units) + result.sum(move => move.amount.units)
     == before.sum(gap => gap.spare.units)
-  claim if are_distinct or consents.is_empty() { are_left(gaps, before, result, positions) }
+  claim are_left(gaps, before, result, positions)
 
   // A consent falls short only if its line needs no more, or the other has no more to give.
   claim every given in consents {
@@ -131,7 +131,7 @@ pub fn transfer(consents: [Consent], positions: [Position], edit gaps: [Gap]) ->
       == before.sum(gap => gap.over.units)
     invariant gaps.sum(gap => gap.spare.units) + moves.sum(move => move.amount.units)
       == before.sum(gap => gap.spare.units)
-    invariant if are_distinct { are_left(gaps, before, moves, positions) }
+    invariant are_left(gaps, before, moves, positions)
     invariant every earlier in consents[..done] {
       if is_left_over(earlier, moves) { is_blocked(earlier, positions, gaps) }
     }

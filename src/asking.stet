@@ -43,6 +43,7 @@ pub fn when(
   limits: Limits,
   consents: [Consent],
 ) -> List<Ask?> {
+  proved require so_far.all_distinct(settled => settled.line)
   claim result.size == today.verdicts.size
     and every at, ask in result { agrees_with_verdicts(ask, today, expected, at) }
 
@@ -79,7 +80,7 @@ pub fn when(
       0 <= at < asks.size and not today.verdicts[at].needs_consent()
     }
 
-    verdicts = reviews.review(positions, limits, consents).verdicts
+    verdicts = Review.of(positions, limits, consents).verdicts
     spec before = asks
     for at in waiting {
       invariant asks.size == before.size and every other, known in asks {

@@ -37,3 +37,21 @@ pub spec fn overrun_cents(position: Position) -> Int {
 pub spec fn spare_cents(position: Position) -> Int {
   max(approved_cents(position.approved) - used_cents(position), 0)
 }
+
+pub spec fn budget_cents(positions: [Position]) -> Int {
+  positions.sum(position => approved_cents(position.approved))
+}
+
+pub fn whole_budget(positions: [Position]) -> Cost {
+  claim result.units == budget_cents(positions)
+
+  positions.sum(position => position.budget())
+}
+
+// Each line's gap before any transfer.
+pub fn gaps_of(positions: [Position]) -> List<Gap> {
+  claim result.map(gap => gap.over.units) == positions.map(overrun_cents)
+  claim result.map(gap => gap.spare.units) == positions.map(spare_cents)
+
+  positions.map(position => Gap { over: position.overrun(), spare: position.spare() })
+}

@@ -7,15 +7,26 @@ import ./transfers { Transfer, brought_to, taken_from }
 import ./verdicts { Verdict }
 
 // `spare` is all that a line could give, and `free` is the part that it may give without asking.
-pub data Offer { spare: Cost, free: Cost } where free <= spare
+data Offer { spare: Cost, free: Cost } where free <= spare
 
-pub fn offer(position: Position, limits: Limits, spare: Cost) -> Offer {
+// What each line gives toward a need, out of what's spare in its gap.
+pub fn choose_gifts(positions: [Position], gaps: [Gap], limits: Limits, need: Cost) -> List<Cost> {
+  proved require gaps.size == positions.size
+  claim result.size == gaps.size and every at, gift in result { gift <= gaps[at].spare }
+  claim result.sum().units == min(need.units, gaps.sum(gap => gap.spare.units))
+
+  offers = List.filled_by(positions.size, at => offer_of(positions[at], limits, gaps[at].spare))
+  prove offers.sum(offer => offer.spare).units == gaps.sum(gap => gap.spare.units)
+  contributions(offers, need)
+}
+
+fn offer_of(position: Position, limits: Limits, spare: Cost) -> Offer {
   may_give = limits.out_of(position.line).allowance(position.budget())
   Offer { spare, free: min(spare, may_give else spare) }
 }
 
-// What each line gives toward a need.
-pub fn contributions(offers: [Offer], need: Cost) -> List<Cost> {
+// What each offer gives toward a need.
+fn contributions(offers: [Offer], need: Cost) -> List<Cost> {
   claim result.size == offers.size and every at in 0..offers.size { result[at] <= offers[at].spare }
 
   // The need is met as far as it can be, and no further.
@@ -67,14 +78,12 @@ pub spec fn is_between(move: Transfer, verdicts: [Verdict]) -> Bool {
 pub fn pair(verdicts: [Verdict], gifts: [Cost], gaps: [Gap]) -> List<Transfer> {
   proved require gifts.size == verdicts.size and gaps.size == verdicts.size
   proved require gifts.sum().units <= gaps.sum(gap => gap.over.units)
-  spec are_distinct = verdicts.all_distinct(verdict => verdict.line)
+  proved require verdicts.all_distinct(verdict => verdict.line)
 
   claim every move in result { move.consent is none and is_between(move, verdicts) }
-  claim if are_distinct {
-    every at, verdict in verdicts {
-      taken_from(result, verdict.line) == gifts[at].units
-        and brought_to(result, verdict.line) <= gaps[at].over.units
-    }
+  claim every at, verdict in verdicts {
+    taken_from(result, verdict.line) == gifts[at].units
+      and brought_to(result, verdict.line) <= gaps[at].over.units
   }
 
   claim result.sum(move => move.amount.units) == gifts.sum().units
@@ -85,11 +94,9 @@ pub fn pair(verdicts: [Verdict], gifts: [Cost], gaps: [Gap]) -> List<Transfer> {
     invariant every move in pairs { move.consent is none and is_between(move, verdicts) }
     invariant pairs.sum(move => move.amount.units) + givers.left.sum() == given
     invariant givers.left.sum() == max(given - gaps[..at].sum(done => done.over.units), 0)
-    invariant if are_distinct {
-      every i, verdict in verdicts {
-        taken_from(pairs, verdict.line) + givers.left[i] == gifts[i].units
-          and brought_to(pairs, verdict.line) <= if i < at { gaps[i].over.units } else { 0 }
-      }
+    invariant every i, verdict in verdicts {
+      taken_from(pairs, verdict.line) + givers.left[i] == gifts[i].units
+        and brought_to(pairs, verdict.line) <= if i < at { gaps[i].over.units } else { 0 }
     }
 
     spec before = pairs
@@ -97,19 +104,15 @@ pub fn pair(verdicts: [Verdict], gifts: [Cost], gaps: [Gap]) -> List<Transfer> {
     for done, draw in draws {
       invariant pairs.sum(move => move.amount.units)
         == before.sum(move => move.amount.units) + draws[..done].sum(each => each.units)
-      invariant if are_distinct {
-        every i, verdict in verdicts {
-          taken_from(pairs, verdict.line)
-            == taken_from(before, verdict.line) + drawn_from(draws[..done], i)
-        }
+      invariant every i, verdict in verdicts {
+        taken_from(pairs, verdict.line)
+          == taken_from(before, verdict.line) + drawn_from(draws[..done], i)
       }
 
-      invariant if are_distinct {
-        every i, verdict in verdicts {
-          brought_to(pairs, verdict.line)
-            == brought_to(before, verdict.line)
-              + if i == at { draws[..done].sum(each => each.units) } else { 0 }
-        }
+      invariant every i, verdict in verdicts {
+        brought_to(pairs, verdict.line)
+          == brought_to(before, verdict.line)
+            + if i == at { draws[..done].sum(each => each.units) } else { 0 }
       }
 
       giver = verdicts[draw.lot]

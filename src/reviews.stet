@@ -1,12 +1,18 @@
-// Tests all spending since the grant began against one budget and the donor's limits.
-import ./agreed { is_used_up }
+// Tests all spending since the grant began against one budget and the donor's limits. A settlement
+// and a forecast each hold one review, in their field `consent`.
+part proofs/reviews
+
+import ./agreed
 import ./grants { Consent }
 import ./limits { Limits, breaks, limit_into, limit_out_of }
 import ./money { Cost }
-import ./positions { Gap, Position, approved_cents, overrun_cents, spare_cents, used_cents }
-import ./proposed { is_between, pair }
+import ./positions {
+  Gap, Position, approved_cents, budget_cents, gaps_of, overrun_cents, spare_cents, used_cents,
+  whole_budget,
+}
+import ./proposed
 import ./transfers { Transfer, agreed_from, agreed_to, brought_to, taken_from }
-import ./verdicts { Verdict, is_over, judge, must_ask }
+import ./verdicts { Verdict, is_over, must_ask }
 
 pub data Review {
   verdicts: List<Verdict>,    // one for each position
@@ -18,16 +24,36 @@ pub data Review {
   is_provisional: Bool,
 }
 
-spec fn breaks_total(positions: [Position], limits: Limits, moves: [Transfer]) -> Bool {
-  rest = positions.sum(position => overrun_cents(position) - agreed_to(moves, position.line))
-  breaks(limits.total, positions.sum(position => approved_cents(position.approved)), rest)
-}
-
 // Whether the transfers take just what each line gives, and bring none more than its overrun.
 pub spec fn carry_out(moves: [Transfer], verdicts: [Verdict]) -> Bool {
   every verdict in verdicts {
     taken_from(moves, verdict.line) == verdict.gives.units
       and brought_to(moves, verdict.line) <= verdict.overrun.units
+  }
+}
+
+// Whether no line gives money that it has spent or holds back, and every euro of overrun is given
+// by another line or is uncovered. What's uncovered is just what all use above the whole budget.
+pub spec fn covers_overruns(review: Review, positions: [Position]) -> Bool {
+  uncovered = review.uncovered.units
+  review.verdicts.size == positions.size
+    and (every at, verdict in review.verdicts { verdict.gives.units <= spare_cents(positions[at]) })
+    and review.verdicts.sum(verdict => verdict.gives.units) + uncovered
+      == positions.sum(overrun_cents)
+    and review.transfers.sum(move => move.amount.units) + uncovered
+      == review.verdicts.sum(verdict => verdict.overrun.units)
+    and uncovered == max(positions.sum(used_cents) - budget_cents(positions), 0)
+}
+
+// Whether each line is flagged exactly when the donor's rule says so, of what isn't agreed.
+pub spec fn is_flagged_by_position(review: Review, positions: [Position], limits: Limits) -> Bool {
+  moves = review.transfers
+  rest = positions.sum(position => overrun_cents(position) - agreed_to(moves, position.line))
+  is_total_broken = breaks(limits.total, budget_cents(positions), rest)
+  review.verdicts.size == positions.size and every at, verdict in review.verdicts {
+    over = overrun_cents(positions[at]) - agreed_to(moves, verdict.line)
+    gives = verdict.gives.units - agreed_from(moves, verdict.line)
+    verdict.needs_consent() == must_ask(positions[at], limits, over, gives, is_total_broken)
   }
 }
 
@@ -53,54 +79,17 @@ spec fn shows_total_broken(verdicts: [Verdict], moves: [Transfer], limits: Limit
 }
 
 // `consents` are those in force, in the order to take them.
-pub fn review(positions: [Position], limits: Limits, consents: [Consent]) -> Review {
-  spec are_distinct = positions.all_distinct(position => position.line)
+internal fn Review.of(positions: [Position], limits: Limits, consents: [Consent]) -> Review {
+  // A transfer names its lines, so two with one id couldn't be told apart.
+  proved require positions.all_distinct(position => position.line)
 
-  claim result.verdicts.size == positions.size
-    and every at, verdict in result.verdicts { verdict.line == positions[at].line }
+  claim verdicts.are_on(result.verdicts, positions)
+  claim is_flagged_by_position(result, positions, limits) and is_flagged_rightly(result, limits)
+  claim covers_overruns(result, positions)
 
-  // A line is flagged exactly when the donor's rule says so.
-  claim if are_distinct or consents.is_empty() {
-    every at, verdict in result.verdicts {
-      over = overrun_cents(positions[at]) - agreed_to(result.transfers, verdict.line)
-      gives = verdict.gives.units - agreed_from(result.transfers, verdict.line)
-      is_total_broken = breaks_total(positions, limits, result.transfers)
-      verdict.needs_consent() == must_ask(positions[at], limits, over, gives, is_total_broken)
-    }
-  }
-
-  // A line's overrun is what it uses above its approved amount.
-  claim every at, verdict in result.verdicts {
-    verdict.approved == positions[at].approved
-      and verdict.gain_held_back == positions[at].gain_held_back
-      and verdict.overrun.units == overrun_cents(positions[at])
-  }
-
-  // No line gives money that it has spent or holds back.
-  claim every at, verdict in result.verdicts {
-    position = positions[at]
-    verdict.gives == 0
-      or verdict.gives.units + used_cents(position) <= approved_cents(position.approved)
-  }
-
-  // Every euro of overrun is given by another line, or is reported as uncovered.
-  claim result.verdicts.sum(verdict => verdict.gives.units) + result.uncovered.units
-    == positions.sum(overrun_cents)
-
-  // What's uncovered is exactly what all the lines use above the whole budget.
-  claim result.uncovered.units == max(
-    positions.sum(used_cents) - positions.sum(position => approved_cents(position.approved)),
-    0,
-  )
-
-  // The transfers are what the verdicts say, and cover all the rest of the overruns.
-  claim every move in result.transfers { is_between(move, result.verdicts) }
-  claim if are_distinct {
-    carry_out(result.transfers, result.verdicts) and is_flagged_rightly(result, limits)
-  }
-
-  claim result.transfers.sum(move => move.amount.units) + result.uncovered.units
-    == result.verdicts.sum(verdict => verdict.overrun.units)
+  // The transfers are what the verdicts say.
+  claim every move in result.transfers { proposed.is_between(move, result.verdicts) }
+  claim carry_out(result.transfers, result.verdicts)
 
   // Each agreed transfer is within a consent of its own, and none stops short while it's of use.
   claim every move in result.transfers {
@@ -108,104 +97,31 @@ pub fn review(positions: [Position], limits: Limits, consents: [Consent]) -> Rev
   }
 
   claim if consents.all_distinct(given => given.id) { agreed.come_first_and_once(result.transfers) }
-  claim if are_distinct {
-    every given in consents {
-      if agreed.is_left_over(given, result.transfers) {
-        any position in positions { is_used_up(given, position, result.transfers) }
-      }
+  claim every given in consents {
+    if agreed.is_left_over(given, result.transfers) {
+      any position in positions { agreed.is_used_up(given, position, result.transfers) }
     }
   }
 
   claim result.is_provisional == positions.any(position => position.is_provisional)
 
-  var gaps = positions.map(position => Gap { over: position.overrun(), spare: position.spare() })
-  spec whole = gaps
-  prove whole.map(gap => gap.over.units) == positions.map(overrun_cents)
-  prove whole.map(gap => gap.spare.units) == positions.map(spare_cents)
-  prove positions.sum(overrun_cents) - positions.sum(spare_cents)
-    == positions.sum(used_cents) - positions.sum(position => approved_cents(position.approved))
+  // The agreed transfers go first, and the limits are tested on the gaps that they leave.
+  var gaps = gaps_of(positions)
   granted = agreed.transfer(consents, positions, edit gaps)
+  still_over = gaps.sum(gap => gap.over)
+  gifts = proposed.choose_gifts(positions, gaps, limits, still_over)
+  may_move = limits.total.allowance(whole_budget(positions))
+  judged = verdicts.judge_all(positions, gaps, gifts, limits, is_over(still_over, may_move))
+  paired = proposed.pair(judged, gifts, gaps)
 
-  overrun = positions.sum(position => position.overrun())
-  rest = gaps.sum(gap => gap.over)
-  budget = positions.sum(position => position.budget())
-  may_move = limits.total.allowance(budget)
-  is_total_broken = is_over(rest, may_move)
-  prove overrun.units == positions.sum(overrun_cents)
-  prove budget.units == positions.sum(position => approved_cents(position.approved))
-
-  offers =
-    List.filled_by(positions.size, at => proposed.offer(positions[at], limits, gaps[at].spare))
-  prove rest.units == gaps.sum(gap => gap.over.units)
-  prove offers.sum(offer => offer.spare).units == gaps.sum(gap => gap.spare.units)
-
-  given = proposed.contributions(offers, rest)
-  verdicts = List.filled_by(positions.size, at => {
-    judge(positions[at], limits, gaps[at], given[at], is_total_broken)
-  })
-
-  prove every at, verdict in verdicts {
-    verdict.gives.units == whole[at].spare.units - gaps[at].spare.units + given[at].units
-  }
-
-  proof gifts_add_up(verdicts, whole, gaps, given)
-  prove given.sum() <= rest
-  paired = pair(verdicts, given, gaps)
-
-  spec moves = granted + paired
-  prove every verdict in verdicts {
-    agreed_from(moves, verdict.line) == taken_from(granted, verdict.line)
-      and agreed_to(moves, verdict.line) == brought_to(granted, verdict.line)
-      and taken_from(moves, verdict.line)
-        == taken_from(granted, verdict.line) + taken_from(paired, verdict.line)
-      and brought_to(moves, verdict.line)
-        == brought_to(granted, verdict.line) + brought_to(paired, verdict.line)
-  } by {
-    transfers.splits(granted, paired, verdict.line)
-  }
-
-  prove verdicts.map(verdict => verdict.overrun.units) == positions.map(overrun_cents)
-  prove verdicts.sum(verdict => verdict.overrun.units) == overrun.units
-  prove verdicts.sum(verdict => verdict.gives.units)
-    == whole.sum(gap => gap.spare.units) - gaps.sum(gap => gap.spare.units) + given.sum().units
-  prove verdicts.map(verdict => approved_cents(verdict.approved))
-    == positions.map(position => approved_cents(position.approved))
-  prove if are_distinct or consents.is_empty() {
-    positions.map(position => overrun_cents(position) - agreed_to(moves, position.line))
-        == gaps.map(gap => gap.over.units)
-      and verdicts.map(verdict => verdict.overrun.units - agreed_to(moves, verdict.line))
-        == gaps.map(gap => gap.over.units)
-  }
-
-  prove if are_distinct or consents.is_empty() {
-    breaks_total(positions, limits, moves) == is_total_broken
-      and shows_total_broken(verdicts, moves, limits) == is_total_broken
-  }
-
+  proof amounts_add_up(positions, gaps, gifts, judged)
+  proof agreed_parts_are_left_out(positions, gaps, judged, granted, paired)
   Review {
-    verdicts,
+    verdicts: judged,
     transfers: granted + paired,
-    overrun,
+    overrun: positions.sum(position => position.overrun()),
     may_move,
-    uncovered: rest - given.sum(),
+    uncovered: still_over - gifts.sum(),
     is_provisional: positions.any(position => position.is_provisional),
-  }
-}
-
-proof fn gifts_add_up(verdicts: [Verdict], whole: [Gap], gaps: [Gap], given: [Cost]) {
-  require whole.size == verdicts.size and gaps.size == verdicts.size and given.size == verdicts.size
-  require every at, verdict in verdicts {
-    verdict.gives.units == whole[at].spare.units - gaps[at].spare.units + given[at].units
-  }
-
-  claim verdicts.sum(verdict => verdict.gives.units)
-    == whole.sum(gap => gap.spare.units)
-      - gaps.sum(gap => gap.spare.units)
-      + given.sum(gift => gift.units)
-  decreases verdicts.size
-
-  last = verdicts.size - 1
-  if last >= 0 {
-    gifts_add_up(verdicts[..last], whole[..last], gaps[..last], given[..last])
   }
 }

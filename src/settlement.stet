@@ -254,7 +254,7 @@ pub fn settle(grant: Grant) -> Settlement {
   budget_approved = budget.approved else panic("the last approved budget has a date")
   consents = agreed.in_force(grant.consents, budget_approved)
   standing = positions_of(budget, lines)
-  review = reviews.review(standing, grant.limits, consents)
+  review = Review.of(standing, grant.limits, consents)
   proof rules.used_up_shows(consents, standing, lines, review)
 
   // Stated here, the claim on the budget needs no long search.
@@ -331,6 +331,8 @@ fn due_to_rates(
   limits: Limits,
   consents: [Consent],
 ) -> List<Id> {
+  proved require lines.all_distinct(settled => settled.line)
+
   var as_budgeted = positions_of(budget, lines)
   for at, edit position in as_budgeted {
     position.spent = lines[at].spending.at_budget_rates
@@ -338,7 +340,7 @@ fn due_to_rates(
   }
 
   var changed = List<Id>()
-  for at, before in reviews.review(as_budgeted, limits, consents).verdicts {
+  for at, before in Review.of(as_budgeted, limits, consents).verdicts {
     if review.verdicts[at].needs_consent() and not before.needs_consent() {
       changed.push(before.line)
     }

@@ -2,7 +2,7 @@
 import ./budgets { Id }
 import ./limits { Limits, breaks, limit_into, limit_out_of }
 import ./money { Cost }
-import ./positions { Gap, Position, approved_cents }
+import ./positions { Gap, Position, approved_cents, overrun_cents, spare_cents }
 
 pub type Reason = not_in_budget | receives_too_much | gives_too_much | total_too_high
 
@@ -39,8 +39,40 @@ pub fn is_over(moved: Cost, allowance: Cost?) -> Bool {
   allowance is some(allowed) and moved > allowed
 }
 
+// Whether there's a verdict for each position, with its line's figures. A line's overrun is what it
+// uses above its approved amount.
+pub spec fn are_on(judged: [Verdict], positions: [Position]) -> Bool {
+  judged.size == positions.size and every at, verdict in judged {
+    verdict.line == positions[at].line
+      and verdict.approved == positions[at].approved
+      and verdict.gain_held_back == positions[at].gain_held_back
+      and verdict.overrun.units == overrun_cents(positions[at])
+  }
+}
+
+// Each line's verdict, on the gap that its agreed transfers leave and the gift that's proposed.
+pub fn judge_all(
+  positions: [Position],
+  gaps: [Gap],
+  gifts: [Cost],
+  limits: Limits,
+  is_total_broken: Bool,
+) -> List<Verdict> {
+  proved require gaps.size == positions.size and gifts.size == positions.size
+  claim are_on(result, positions)
+  claim every at, verdict in result {
+    verdict.gives.units == spare_cents(positions[at]) - gaps[at].spare.units + gifts[at].units
+      and verdict.needs_consent()
+        == must_ask(positions[at], limits, gaps[at].over.units, gifts[at].units, is_total_broken)
+  }
+
+  List.filled_by(positions.size, at => {
+    judge(positions[at], limits, gaps[at], gifts[at], is_total_broken)
+  })
+}
+
 // `gives` is what the line gives besides its agreed transfers.
-pub fn judge(
+fn judge(
   position: Position,
   limits: Limits,
   gap: Gap,
