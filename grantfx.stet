@@ -6,9 +6,11 @@ import ./src/asking
 import ./src/budgets
 import ./src/exchange
 import ./src/forecasting
+import ./src/funds
 import ./src/grants
 import ./src/ledger
 import ./src/limits
+import ./src/line_totals
 import ./src/money
 import ./src/problems
 import ./src/restatement
@@ -59,9 +61,9 @@ pub type Report = grants.Report
 // What they get back.
 pub type Settlement = settlement.Settlement
 pub type Account = ledger.Account
-pub type Funds = settlement.Funds
+pub type Funds = funds.Funds
 pub type CostedExpense = spending.CostedExpense
-pub type SettledLine = settlement.SettledLine
+pub type SettledLine = line_totals.SettledLine
 pub type Spending = spending.Spending
 pub type Difference = exchange.Difference
 pub type Outcome = exchange.Outcome

@@ -3,8 +3,8 @@ import time { Date }
 import ./budgets { Id }
 import ./grants { Consent }
 import ./limits { Limits }
+import ./line_totals { SettledLine }
 import ./reviews { Review }
-import ./settlement { SettledLine }
 import ./spending { CostedExpense }
 
 pub type Ask = now | before(Deadline)

@@ -6,6 +6,7 @@ import ./grants { Grant }
 import ./limits { Limit, LineLimits }
 import ./money
 import ./samples { agree, convert, pay, plan, quote, spend, three_line_grant }
+import ./settlement
 
 test "the plan that's named is the first to pass the limit, and not one that reaches it" {
   var grant = three_line_grant()

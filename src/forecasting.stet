@@ -5,12 +5,13 @@ import ./agreed
 import ./asking { Ask, Step }
 import ./budgets { Id }
 import ./grants { Amount, Conversion, Expense, Grant, Plan }
+import ./line_totals { SettledLine, settled_lines }
 import ./money { Cost, Euros }
 import ./plans
 import ./reviews { Review }
-import ./rules { record_of }
-import ./settlement { SettledLine, Settlement, settle }
+import ./settlement { Settlement, settle }
 import ./shortfalls { PlannedConversion }
+import ./spending { record_of }
 
 pub data Forecast {
   name: Text,
@@ -145,7 +146,7 @@ pub fn with_today(grant: Grant) -> (Forecast, Review) {
 
   // Nothing is dated after the plans' expenses, so they come last.
   planned = settled.expenses[grant.expenses.size..]
-  so_far = settlement.settled_lines(grant.line_ids(), settled.expenses[..grant.expenses.size])
+  so_far = settled_lines(grant.line_ids(), settled.expenses[..grant.expenses.size])
   steps = List.filled_by(open.size, at => Step { due: open[at].date, expense: planned[at] })
   consents = agreed.in_force(grant.consents, today.budget_approved)
   asks = asking.when(today.consent, settled.consent, so_far, steps, grant.limits, consents)

@@ -1,26 +1,18 @@
 // The terms in which `settle` makes its claims. None of this is built into the program.
-import time { Date }
 import ./agreed
-import ./budgets { Budget, Id }
+import ./budgets { Budget }
 import ./costing { Value }
-import ./exchange { Difference, Outcome }
-import ./grants { Consent, Expense, Grant }
+import ./grants { Consent, Grant }
 import ./journal { Entry }
 import ./ledger { Account, Ledger }
+import ./line_totals { SettledLine, committed_cents }
 import ./money { Currency, Money, euro }
 import ./positions { Position, approved_cents }
 import ./purchases
 import ./reviews { Review }
-import ./settlement { Funds, SettledLine }
-import ./spending { CostedExpense, is_total_of }
+import ./spending { CostedExpense, is_valued }
 import ./transfers { agreed_from, agreed_to }
 import ./verdicts { Verdict }
-
-// A line's real cost and its gain held back. That covers both what it has spent and has to return,
-// and what its expenses would have cost at the budgeted rates.
-pub spec fn committed_cents(line: SettledLine) -> Int {
-  max(line.spending.cost.units + line.exchange.to_return.units, line.spending.at_budget_rates.units)
-}
 
 pub spec fn units_in(amount: Money, currency: Currency) -> Int {
   if amount.currency == currency { amount.units } else { 0 }
@@ -72,33 +64,6 @@ proof fn totals_by_kind(grant: Grant, currency: Currency) {
   }
 }
 
-// What the trustees recorded of an expense, before and after it's costed.
-pub spec fn record_of(expense: Expense) -> (Id, Date, Id, Money) {
-  (expense.id, expense.date, expense.line, expense.amount)
-}
-
-pub spec fn record_behind(expense: CostedExpense) -> (Id, Date, Id, Money) {
-  (expense.id, expense.date, expense.line, expense.amount)
-}
-
-// Whether an expense has the value of its own entry, and what it was budgeted to cost on its date.
-pub spec fn is_valued(
-  expense: CostedExpense,
-  entries: [Entry],
-  values: [Value],
-  versions: [Budget],
-) -> Bool {
-  budgets.value_on(versions, expense.amount, expense.date, expense.id) returns planned
-    and expense.at_budget_rates == planned
-    and any at, entry in entries {
-      entry is :expense(own)
-        and record_of(own) == record_behind(expense)
-        and at < values.size
-        and expense.cost == values[at].cost
-        and expense.is_provisional == values[at].is_provisional
-    }
-}
-
 // Whether these books match the grant's records oldest first, these values follow that matching
 // back to euros, and the expenses have those values.
 pub spec fn is_traced(
@@ -113,58 +78,6 @@ pub spec fn is_traced(
     and purchases.are_nearest(books.rates, books.entries)
     and costing.are_values_of(values, books, grant.budgets)
     and every expense in expenses { is_valued(expense, books.entries, values, grant.budgets) }
-}
-
-spec fn gain_cents(expense: CostedExpense) -> Int {
-  expense.at_budget_rates.units - expense.cost.units
-}
-
-// Whether the net gain on the final expenses is returned, or their net loss is absorbed, and
-// nothing is settled on the provisional ones.
-pub spec fn is_outcome_of(outcome: Outcome, expenses: [CostedExpense]) -> Bool {
-  gain = expenses.filter(expense => not expense.is_provisional).sum(gain_cents)
-  outcome.to_return.units == max(gain, 0)
-    and outcome.to_absorb.units == max(-gain, 0)
-    and outcome.unsettled.units
-      == expenses.filter(expense => expense.is_provisional).sum(gain_cents)
-    and outcome.is_provisional == expenses.any(expense => expense.is_provisional)
-}
-
-pub proof fn differences_are_gains(expenses: [CostedExpense], differences: [Difference]) {
-  require differences.size == expenses.size and every at, item in differences {
-    item.gain.units == gain_cents(expenses[at])
-      and item.is_provisional == expenses[at].is_provisional
-  }
-
-  claim differences.filter(item => not item.is_provisional).sum(item => item.gain.units)
-    == expenses.filter(expense => not expense.is_provisional).sum(gain_cents)
-  claim differences.filter(item => item.is_provisional).sum(item => item.gain.units)
-    == expenses.filter(expense => expense.is_provisional).sum(gain_cents)
-  decreases expenses.size
-
-  last = expenses.size - 1
-  if last >= 0 { differences_are_gains(expenses[..last], differences[..last]) }
-}
-
-// Whether each expense is on exactly one line, its own, and each line's figures are its expenses'.
-pub spec fn add_up(lines: [SettledLine], expenses: [CostedExpense]) -> Bool {
-  lines.all_distinct(settled => settled.line)
-    and (every expense in expenses {
-      any settled in lines { settled.line == expense.line }
-    })
-    and every settled in lines {
-      own = expenses.filter(expense => expense.line == settled.line)
-      is_total_of(settled.spending, own) and is_outcome_of(settled.exchange, own)
-    }
-}
-
-pub proof fn lines_show_estimates(lines: [SettledLine], expenses: [CostedExpense]) {
-  require add_up(lines, expenses)
-
-  spec has_estimate = expenses.any(expense => expense.is_provisional)
-
-  claim lines.any(settled => settled.spending.is_provisional) == has_estimate
-  claim lines.any(settled => settled.exchange.is_provisional) == has_estimate
 }
 
 // Whether each of the budget's lines has a verdict, and each verdict has the amount that this
@@ -206,9 +119,4 @@ pub proof fn used_up_shows(
       is_of_no_more_use(given, lines, shown)
     }
   }
-}
-
-pub spec fn is_balanced(funds: Funds) -> Bool {
-  funds.installments.units + funds.advanced.units + funds.gain_converting_back.units
-    == funds.spent.units + funds.held_abroad.units + funds.held_in_euros.units
 }

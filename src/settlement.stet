@@ -4,21 +4,21 @@ import time { Date }
 import ./agreed
 import ./budgets { Budget, Id }
 import ./changing_back
-import ./costing { Value, cents_of }
+import ./costing { Value }
 import ./exchange { Outcome }
+import ./funds { Funds }
 import ./grants { Consent, Grant }
 import ./journal
 import ./ledger { Account, Ledger }
 import ./limits { Limits }
-import ./money { Cost, Euros, euro }
-import ./positions { Position, approved_cents }
+import ./line_totals { SettledLine, committed_cents, positions_of, settled_lines }
+import ./positions { approved_cents }
 import ./problems { Problem }
-import ./proofs/euros { advanced_at, held_at, installment_cents, spent_at }
 import ./proposed
 import ./restatement { Restatement }
 import ./reviews { Review }
-import ./rules { committed_cents, record_behind, record_of }
-import ./spending { CostedExpense, Spending }
+import ./rules
+import ./spending { CostedExpense, costed_expenses, record_behind, record_of }
 import ./tracing { Payment }
 import ./transfers { brought_to, taken_from }
 
@@ -39,55 +39,6 @@ pub data Settlement {
 
 pub Settlement is Json
 
-// Where the euros came from and where they are. The first three add up to the last three.
-pub data Funds {
-  installments: Cost,
-  advanced: Cost,  // other currencies that were paid but not yet bought, at budgeted rates
-  gain_converting_back: Euros,
-  spent: Cost,
-  held_abroad: Cost,  // what the balances in other currencies cost
-  held_in_euros: Euros,
-  is_provisional: Bool,  // whether any expense or conversion is
-}
-
-// One line's totals since the grant began.
-pub data SettledLine { line: Id, spending: Spending, exchange: Outcome }
-
-// The gain to return, or the net gain on all the line's expenses if that's more. A provisional gain
-// may yet be owed, and a provisional loss can't lower what's owed already.
-fn SettledLine.gain_held_back(self) -> Cost {
-  max(@exchange.to_return, @spending.at_budget_rates - @spending.cost)
-}
-
-internal fn SettledLine.position(self, approved: Cost?) -> Position {
-  Position {
-    line: @line,
-    approved,
-    spent: @spending.cost,
-    gain_held_back: @gain_held_back(),
-    is_provisional: @spending.is_provisional,
-  }
-}
-
-// Counts one more expense, without going over the others again.
-internal fn SettledLine.add(edit self, expense: CostedExpense) {
-  claim every own: List<CostedExpense> {
-    if spending.is_total_of(old @spending, own) and rules.is_outcome_of(old @exchange, own) {
-      spending.is_total_of(@spending, own + [expense])
-        and rules.is_outcome_of(@exchange, own + [expense])
-    }
-  }
-
-  @spending.at_budget_rates += expense.at_budget_rates
-  @spending.cost += expense.cost
-  if expense.is_provisional {
-    @spending.provisional += expense.cost
-    @spending.is_provisional = true
-  }
-
-  @exchange.add(expense.difference())
-}
-
 // Fails with a Problem if the grant's records can't be settled.
 pub fn settle(grant: Grant) -> Settlement {
   // In each of the grant's currencies, receipts equal spending, onward conversions and balance.
@@ -103,7 +54,7 @@ pub fn settle(grant: Grant) -> Settlement {
   }
 
   // Rounding never makes or loses a cent: the euros that came in are spent or still held.
-  claim if succeeds { rules.is_balanced(result.funds) }
+  claim if succeeds { funds.is_balanced(result.funds) }
   claim if succeeds {
     result.funds.installments == grant.installments.sum(installment => installment.amount)
       and result.funds.spent.units == result.expenses.sum(expense => expense.cost.units)
@@ -114,7 +65,7 @@ pub fn settle(grant: Grant) -> Settlement {
     is_permutation(result.expenses.map(record_behind), grant.expenses.map(record_of))
   }
 
-  claim if succeeds { rules.add_up(result.lines, result.expenses) }
+  claim if succeeds { line_totals.add_up(result.lines, result.expenses) }
 
   // One line's gain is returned in full, even if another line has a loss.
   claim if succeeds {
@@ -262,7 +213,7 @@ pub fn settle(grant: Grant) -> Settlement {
   prove review.verdicts.map(verdict => verdict.line) == lines.map(settled => settled.line)
   prove rules.follow(review.verdicts, budget)
 
-  proof rules.lines_show_estimates(lines, expenses)
+  proof line_totals.lines_show_estimates(lines, expenses)
   converted_back = changing_back.outcome(books, grant.budgets, values)
   proof changing_back.shows_in_values(converted_back, books, grant.budgets, values)
   prove if expenses.any(expense => expense.is_provisional) {
@@ -272,7 +223,7 @@ pub fn settle(grant: Grant) -> Settlement {
   Settlement {
     name: grant.name,
     accounts: books.accounts,
-    funds: funds(grant, books, values),
+    funds: Funds.of(grant, books, values),
     expenses,
     lines,
     converted_back,
@@ -287,40 +238,6 @@ pub fn settle(grant: Grant) -> Settlement {
 
 // An expense or a conversion, and then each conversion behind it. It's none if there's no such id.
 pub fn Settlement.trace(self, id: Str) -> List<Payment>? { tracing.follow(@payments, id) }
-
-internal fn settled_lines(ids: Set<Id>, expenses: [CostedExpense]) -> List<SettledLine> {
-  claim result.map(settled => settled.line) == ids.keys()
-  claim rules.add_up(result, expenses)
-
-  spending.by_line(ids, expenses)
-    .map((line, own) => SettledLine { line, spending: Spending.of(own), exchange: outcome_of(own) })
-}
-
-fn outcome_of(expenses: [CostedExpense]) -> Outcome {
-  claim rules.is_outcome_of(result, expenses)
-
-  differences = expenses.map(expense => expense.difference())
-  proof rules.differences_are_gains(expenses, differences)
-  exchange.net(differences)
-}
-
-fn positions_of(budget: Budget, lines: [SettledLine]) -> List<Position> {
-  claim result.size == lines.size and every at, position in result {
-    position.line == lines[at].line
-      and position.spent == lines[at].spending.cost
-      and position.spent.units + position.gain_held_back.units == committed_cents(lines[at])
-      and position.is_provisional == lines[at].spending.is_provisional
-  }
-
-  claim if budget.lines.all_distinct(line => line.id) {
-    every position in result {
-      position.approved == budget.lines.first_where(line => line.id == position.line)?.amount
-    }
-  }
-
-  approved = Map.of(budget.lines, line => (line.id, line.amount))
-  lines.map(settled => settled.position(approved.get(settled.line)))
-}
 
 // Tests the limits again as if the budgeted rates had been obtained, to see what the real ones
 // changed.
@@ -347,91 +264,4 @@ fn due_to_rates(
   }
 
   changed
-}
-
-fn costed_expenses(grant: Grant, books: Ledger, values: [Value]) -> List<CostedExpense> {
-  claim if succeeds {
-    result.map(record_behind) == journal.expenses_in(books.entries).map(record_of)
-  }
-
-  claim if succeeds {
-    every expense in result {
-      rules.is_valued(expense, books.entries, values, grant.budgets)
-    }
-  }
-
-  claim if succeeds {
-    result.sum(expense => expense.cost.units)
-      == range_list(0, books.entries.size).sum(at => spent_at(books.entries, cents_of(values), at))
-  }
-
-  var expenses = List<CostedExpense>()
-  for at, entry in books.entries {
-    invariant expenses.sum(done => done.cost.units)
-      == range_list(0, at).sum(done => spent_at(books.entries, cents_of(values), done))
-
-    :expense(expense) = entry else continue
-    expenses.push(CostedExpense {
-      id: expense.id,
-      date: expense.date,
-      line: expense.line,
-      amount: expense.amount,
-      at_budget_rates: budgets.value_on(grant.budgets, expense.amount, expense.date, expense.id),
-      cost: values[at].cost,
-      is_provisional: values[at].is_provisional,
-    })
-  }
-
-  expenses
-}
-
-fn funds(grant: Grant, books: Ledger, values: [Value]) -> Funds {
-  proved require is_permutation(books.entries, journal.recorded(grant))
-  proved require ledger.account_for(books.accounts, books.entries) and ledger.is_sound(books)
-  proved require costing.are_values_of(values, books, grant.budgets)
-  spec costs = cents_of(values)
-
-  claim if succeeds { rules.is_balanced(result) }
-  claim if succeeds {
-    result.is_provisional == values.any(value => value.is_provisional)
-  }
-
-  claim if succeeds {
-    result.installments == grant.installments.sum(installment => installment.amount)
-      and result.spent.units
-        == range_list(0, books.entries.size).sum(at => spent_at(books.entries, costs, at))
-  }
-
-  var advanced: Cost = 0, spent: Cost = 0, held_abroad: Cost = 0
-  for at, entry in books.entries {
-    invariant advanced.units
-      == range_list(0, at).sum(done => advanced_at(books, grant.budgets, done))
-    invariant spent.units == range_list(0, at).sum(done => spent_at(books.entries, costs, done))
-    invariant held_abroad.units == range_list(0, at).sum(done => held_at(books, costs, done))
-
-    if entry is :expense(_) { spent += values[at].cost }
-    advanced += costing.estimate(entry, books.fundings[at].unfunded, grant.budgets)
-    if entry.receipt() is some(receipt) and receipt.currency != euro {
-      held_abroad += costing.held_cost(entry, values[at], books.left[at])
-    }
-  }
-
-  in_euros = books.accounts.first_where(account => account.balance.currency == euro)
-    else panic("a ledger always has an account in euros")
-  proof euros.euros_add_up(books, grant.budgets, values)
-  proof euros.installments_add_up(books.entries, grant)
-  prove in_euros.balance.units
-    == books.entries.sum(entry => entry.received_in(euro))
-      - books.entries.sum(entry => entry.spent_in(euro))
-      - books.entries.sum(entry => entry.converted_from(euro))
-  Funds {
-    installments: grant.installments.sum(installment => installment.amount),
-    advanced,
-    gain_converting_back: changing_back.differences(books, grant.budgets, values)
-      .sum(back => back.gain),
-    spent,
-    held_abroad,
-    held_in_euros: Euros.units(in_euros.balance.units),
-    is_provisional: values.any(value => value.is_provisional),
-  }
 }

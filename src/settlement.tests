@@ -2,7 +2,9 @@ import ./answers { flagged, reasons }
 import ./budgets { Budget, Line }
 import ./generated { Day, Event, Outlook, Swap, Terms, grant_of, planned_grant_of, with_swaps }
 import ./limits { Limit }
+import ./money { Cost, Euros }
 import ./samples { convert, day, receive, spend, three_line_grant, two_line_grant }
+import ./spending { Spending }
 import ./transfers { Transfer }
 
 // Staff are paid in shillings that came cheap, and travel in ones that came dear.

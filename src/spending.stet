@@ -1,9 +1,14 @@
 // Expenses with their budgeted and real costs, and their totals.
 import json { Json }
 import time { Date }
-import ./budgets { Id }
+import ./budgets { Budget, Id }
+import ./costing { Value, cents_of }
 import ./exchange { Difference }
+import ./grants { Expense, Grant }
+import ./journal { Entry }
+import ./ledger { Ledger }
 import ./money { Cost, Euros, Money }
+import ./proofs/euros { spent_at }
 
 pub data CostedExpense is Json {
   id: Id,
@@ -13,6 +18,68 @@ pub data CostedExpense is Json {
   at_budget_rates: Cost,
   cost: Cost,
   is_provisional: Bool,
+}
+
+// What the trustees recorded of an expense, before and after it's costed.
+pub spec fn record_of(expense: Expense) -> (Id, Date, Id, Money) {
+  (expense.id, expense.date, expense.line, expense.amount)
+}
+
+pub spec fn record_behind(expense: CostedExpense) -> (Id, Date, Id, Money) {
+  (expense.id, expense.date, expense.line, expense.amount)
+}
+
+// Whether an expense has the value of its own entry, and what it was budgeted to cost on its date.
+pub spec fn is_valued(
+  expense: CostedExpense,
+  entries: [Entry],
+  values: [Value],
+  versions: [Budget],
+) -> Bool {
+  budgets.value_on(versions, expense.amount, expense.date, expense.id) returns planned
+    and expense.at_budget_rates == planned
+    and any at, entry in entries {
+      entry is :expense(own)
+        and record_of(own) == record_behind(expense)
+        and at < values.size
+        and expense.cost == values[at].cost
+        and expense.is_provisional == values[at].is_provisional
+    }
+}
+
+// The expenses among the entries, oldest first, given the value of each entry's payment.
+pub fn costed_expenses(grant: Grant, books: Ledger, values: [Value]) -> List<CostedExpense> {
+  claim if succeeds {
+    result.map(record_behind) == journal.expenses_in(books.entries).map(record_of)
+  }
+
+  claim if succeeds {
+    every expense in result { is_valued(expense, books.entries, values, grant.budgets) }
+  }
+
+  claim if succeeds {
+    result.sum(expense => expense.cost.units)
+      == range_list(0, books.entries.size).sum(at => spent_at(books.entries, cents_of(values), at))
+  }
+
+  var expenses = List<CostedExpense>()
+  for at, entry in books.entries {
+    invariant expenses.sum(done => done.cost.units)
+      == range_list(0, at).sum(done => spent_at(books.entries, cents_of(values), done))
+
+    :expense(expense) = entry else continue
+    expenses.push(CostedExpense {
+      id: expense.id,
+      date: expense.date,
+      line: expense.line,
+      amount: expense.amount,
+      at_budget_rates: budgets.value_on(grant.budgets, expense.amount, expense.date, expense.id),
+      cost: values[at].cost,
+      is_provisional: values[at].is_provisional,
+    })
+  }
+
+  expenses
 }
 
 // An expense that cost less than it would have at the budgeted rate is a gain.
