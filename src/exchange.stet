@@ -8,6 +8,13 @@ pub data Difference { gain: Euros, is_provisional: Bool }
 // `is_provisional` says whether there are any.
 pub data Outcome { to_return: Cost, to_absorb: Cost, unsettled: Euros, is_provisional: Bool }
 
+pub const nothing_netted = Outcome {
+  to_return: 0,
+  to_absorb: 0,
+  unsettled: 0,
+  is_provisional: false,
+}
+
 // Nets differences that may offset each other, such as those of one budget line.
 pub fn net(differences: [Difference]) -> Outcome {
   claim result.to_return - result.to_absorb
@@ -16,21 +23,9 @@ pub fn net(differences: [Difference]) -> Outcome {
   claim result.unsettled == differences.filter(item => item.is_provisional).sum(item => item.gain)
   claim result.is_provisional == differences.any(item => item.is_provisional)
 
-  var settled: Euros = 0, unsettled: Euros = 0
-  for difference in differences {
-    if difference.is_provisional {
-      unsettled += difference.gain
-    } else {
-      settled += difference.gain
-    }
-  }
-
-  Outcome {
-    to_return: max(settled, 0),
-    to_absorb: max(-settled, 0),
-    unsettled,
-    is_provisional: differences.any(difference => difference.is_provisional),
-  }
+  var netted = nothing_netted
+  for difference in differences { netted.add(difference) }
+  netted
 }
 
 // Nets one more difference with those that this outcome is of.

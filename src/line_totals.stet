@@ -1,9 +1,9 @@
 // Each budget line's spending, and its exchange gain or loss.
 import ./budgets { Budget, Id }
-import ./exchange { Difference, Outcome }
+import ./exchange { Outcome, nothing_netted }
 import ./money { Cost }
 import ./positions { Position }
-import ./spending { CostedExpense, Spending, is_total_of }
+import ./spending { CostedExpense, Spending, is_total_of, nothing_spent }
 
 // One line's totals since the grant began.
 pub data SettledLine { line: Id, spending: Spending, exchange: Outcome }
@@ -50,23 +50,8 @@ pub proof fn lines_show_estimates(lines: [SettledLine], expenses: [CostedExpense
   claim lines.any(settled => settled.exchange.is_provisional) == has_estimate
 }
 
-pub proof fn differences_are_gains(expenses: [CostedExpense], differences: [Difference]) {
-  require differences.size == expenses.size and every at, item in differences {
-    item.gain.units == gain_cents(expenses[at])
-      and item.is_provisional == expenses[at].is_provisional
-  }
-
-  claim differences.filter(item => not item.is_provisional).sum(item => item.gain.units)
-    == expenses.filter(expense => not expense.is_provisional).sum(gain_cents)
-  claim differences.filter(item => item.is_provisional).sum(item => item.gain.units)
-    == expenses.filter(expense => expense.is_provisional).sum(gain_cents)
-  decreases expenses.size
-
-  last = expenses.size - 1
-  if last >= 0 { differences_are_gains(expenses[..last], differences[..last]) }
-}
-
-// Counts one more expense, without going over the others again.
+// Counts one more expense. A settlement totals a line this way, and so does each step of a
+// forecast.
 internal fn SettledLine.add(edit self, expense: CostedExpense) {
   claim every own: List<CostedExpense> {
     if is_total_of(old @spending, own) and is_outcome_of(old @exchange, own) {
@@ -74,13 +59,7 @@ internal fn SettledLine.add(edit self, expense: CostedExpense) {
     }
   }
 
-  @spending.at_budget_rates += expense.at_budget_rates
-  @spending.cost += expense.cost
-  if expense.is_provisional {
-    @spending.provisional += expense.cost
-    @spending.is_provisional = true
-  }
-
+  @spending.add(expense)
   @exchange.add(expense.difference())
 }
 
@@ -88,16 +67,23 @@ pub fn settled_lines(ids: Set<Id>, expenses: [CostedExpense]) -> List<SettledLin
   claim result.map(settled => settled.line) == ids.keys()
   claim add_up(result, expenses)
 
-  spending.by_line(ids, expenses)
-    .map((line, own) => SettledLine { line, spending: Spending.of(own), exchange: outcome_of(own) })
+  spending.by_line(ids, expenses).map((line, own) => settled_line(line, own))
 }
 
-fn outcome_of(expenses: [CostedExpense]) -> Outcome {
-  claim is_outcome_of(result, expenses)
+fn settled_line(line: Id, own: [CostedExpense]) -> SettledLine {
+  claim result.line == line
+  claim is_total_of(result.spending, own) and is_outcome_of(result.exchange, own)
 
-  differences = expenses.map(expense => expense.difference())
-  proof differences_are_gains(expenses, differences)
-  exchange.net(differences)
+  var settled = SettledLine { line, spending: nothing_spent, exchange: nothing_netted }
+  for at, expense in own {
+    invariant settled.line == line
+    invariant is_total_of(settled.spending, own[..at])
+      and is_outcome_of(settled.exchange, own[..at])
+
+    settled.add(expense)
+  }
+
+  settled
 }
 
 // The gain to return, or the net gain on all the line's expenses if that's more. A provisional gain

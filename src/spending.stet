@@ -97,6 +97,8 @@ pub data Spending {
   is_provisional: Bool,
 }
 
+pub const nothing_spent = Spending { is_provisional: false }
+
 // Whether these are the totals of these expenses.
 pub spec fn is_total_of(total: Spending, expenses: [CostedExpense]) -> Bool {
   estimates = expenses.filter(expense => expense.is_provisional)
@@ -109,11 +111,17 @@ pub spec fn is_total_of(total: Spending, expenses: [CostedExpense]) -> Bool {
 pub fn Spending.of(expenses: [CostedExpense]) -> Spending {
   claim is_total_of(result, expenses)
 
-  Spending {
-    at_budget_rates: expenses.sum(expense => expense.at_budget_rates),
-    cost: expenses.sum(expense => expense.cost),
-    provisional: expenses.sum(expense => if expense.is_provisional { expense.cost } else { 0 }),
-    is_provisional: expenses.any(expense => expense.is_provisional),
+  var total = nothing_spent
+  for expense in expenses { total.add(expense) }
+  total
+}
+
+internal fn Spending.add(edit self, expense: CostedExpense) {
+  @at_budget_rates += expense.at_budget_rates
+  @cost += expense.cost
+  if expense.is_provisional {
+    @provisional += expense.cost
+    @is_provisional = true
   }
 }
 
