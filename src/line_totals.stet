@@ -102,14 +102,18 @@ internal fn SettledLine.position(self, approved: Cost?) -> Position {
   }
 }
 
-pub fn positions_of(budget: Budget, lines: [SettledLine]) -> List<Position> {
-  claim result.size == lines.size and every at, position in result {
+// Whether there's a position for each line, which uses what that line has committed.
+pub spec fn stand_at(lines: [SettledLine], positions: [Position]) -> Bool {
+  positions.size == lines.size and every at, position in positions {
     position.line == lines[at].line
       and position.spent == lines[at].spending.cost
       and position.spent.units + position.gain_held_back.units == committed_cents(lines[at])
       and position.is_provisional == lines[at].spending.is_provisional
   }
+}
 
+pub fn positions_of(budget: Budget, lines: [SettledLine]) -> List<Position> {
+  claim stand_at(lines, result)
   claim if budget.lines.all_distinct(line => line.id) {
     every position in result {
       position.approved == budget.lines.first_where(line => line.id == position.line)?.amount

@@ -1,4 +1,7 @@
 // The terms in which `settle` makes its claims. None of this is built into the program.
+part proofs/rules
+
+import time { Date }
 import ./agreed
 import ./budgets { Budget }
 import ./costing { Value }
@@ -7,11 +10,11 @@ import ./journal { Entry }
 import ./ledger { Account, Ledger }
 import ./line_totals { SettledLine, committed_cents }
 import ./money { Currency, Money, euro }
-import ./positions { Position, approved_cents }
+import ./positions { Position, approved_cents, used_cents }
 import ./purchases
 import ./reviews { Review }
 import ./spending { CostedExpense, is_valued }
-import ./transfers { agreed_from, agreed_to }
+import ./transfers { agreed_from, agreed_to, brought_to, taken_from }
 import ./verdicts { Verdict }
 
 pub spec fn units_in(amount: Money, currency: Currency) -> Int {
@@ -26,42 +29,6 @@ pub spec fn has_totals_of(account: Account, grant: Grant) -> Bool {
       == paid_in + grant.conversions.sum(change => units_in(change.bought, currency))
     and account.converted.units == grant.conversions.sum(change => units_in(change.sold, currency))
     and account.spent.units == grant.expenses.sum(expense => units_in(expense.amount, currency))
-}
-
-pub proof fn entries_have_the_records(accounts: [Account], grant: Grant) {
-  require ledger.account_for(accounts, journal.recorded(grant))
-  claim every account in accounts { has_totals_of(account, grant) } by {
-    totals_by_kind(grant, account.balance.currency)
-  }
-}
-
-proof fn totals_by_kind(grant: Grant, currency: Currency) {
-  spec entries = journal.recorded(grant)
-
-  claim entries.sum(entry => entry.received_in(currency))
-      == (if currency == euro { grant.installments.sum(paid => paid.amount.units) } else { 0 })
-        + grant.conversions.sum(change => units_in(change.bought, currency)) by {
-    journal.sum_by_kind(grant, entry => entry.received_in(currency))
-    prove grant.expenses.sum(expense => Entry.expense(expense).received_in(currency)) == 0
-    prove grant.conversions.sum(change => Entry.conversion(change).received_in(currency))
-      == grant.conversions.sum(change => units_in(change.bought, currency))
-    prove grant.installments.sum(paid => Entry.installment(paid).received_in(currency))
-      == if currency == euro { grant.installments.sum(paid => paid.amount.units) } else { 0 }
-  }
-
-  claim entries.sum(entry => entry.converted_from(currency))
-      == grant.conversions.sum(change => units_in(change.sold, currency)) by {
-    journal.sum_by_kind(grant, entry => entry.converted_from(currency))
-    prove grant.expenses.sum(expense => Entry.expense(expense).converted_from(currency)) == 0
-    prove grant.installments.sum(paid => Entry.installment(paid).converted_from(currency)) == 0
-  }
-
-  claim entries.sum(entry => entry.spent_in(currency))
-      == grant.expenses.sum(expense => units_in(expense.amount, currency)) by {
-    journal.sum_by_kind(grant, entry => entry.spent_in(currency))
-    prove grant.conversions.sum(change => Entry.conversion(change).spent_in(currency)) == 0
-    prove grant.installments.sum(paid => Entry.installment(paid).spent_in(currency)) == 0
-  }
 }
 
 // Whether these books match the grant's records oldest first, these values follow that matching
@@ -80,6 +47,19 @@ pub spec fn is_traced(
     and every expense in expenses { is_valued(expense, books.entries, values, grant.budgets) }
 }
 
+pub spec fn have_verdicts(lines: [SettledLine], shown: Review) -> Bool {
+  shown.verdicts.map(verdict => verdict.line) == lines.map(settled => settled.line)
+}
+
+// Whether the verdicts go by the last approved budget, and this is the day of its approval.
+pub spec fn follows_last_budget(shown: Review, approved: Date, versions: [Budget]) -> Bool {
+  any at, budget in versions {
+    budgets.is_last_approved(versions, at)
+      and budget.approved == approved
+      and follow(shown.verdicts, budget)
+  }
+}
+
 // Whether each of the budget's lines has a verdict, and each verdict has the amount that this
 // budget gives its line, or none if it doesn't have the line.
 pub spec fn follow(verdicts: [Verdict], budget: Budget) -> Bool {
@@ -91,32 +71,70 @@ pub spec fn follow(verdicts: [Verdict], budget: Budget) -> Bool {
     }
 }
 
+// What a line has unused of its approved amount. It's negative if the line is over.
+spec fn room_cents(verdict: Verdict, line: SettledLine) -> Int {
+  approved_cents(verdict.approved) - committed_cents(line)
+}
+
+// Whether each verdict shows its line's gain held back, and an overrun that counts it.
+pub spec fn shows_overruns(shown: Review, lines: [SettledLine]) -> Bool {
+  shown.verdicts.size == lines.size and every at, verdict in shown.verdicts {
+    lines[at].spending.cost.units + verdict.gain_held_back.units == committed_cents(lines[at])
+      and verdict.overrun.units == max(-room_cents(verdict, lines[at]), 0)
+  }
+}
+
+// Whether all that a line has committed or gives comes out of its approved amount, or is shown as
+// its overrun, and a line that gives has no overrun. No transfer takes money that's spent or held
+// back, or brings a line more than it's over.
+pub spec fn promises_no_euro_twice(shown: Review, lines: [SettledLine]) -> Bool {
+  shown.verdicts.size == lines.size and every at, verdict in shown.verdicts {
+    room = room_cents(verdict, lines[at])
+    verdict.gives.units <= room + verdict.overrun.units
+      and (verdict.gives == 0 or verdict.overrun == 0)
+      and taken_from(shown.transfers, verdict.line) <= max(room, 0)
+      and brought_to(shown.transfers, verdict.line) <= max(-room, 0)
+  }
+}
+
+// Whether the amount over budget is exactly what's committed beyond the approved budget, and the
+// transfers cover all the rest of the overruns.
+pub spec fn shows_amount_over_budget(shown: Review, lines: [SettledLine]) -> Bool {
+  budget = shown.verdicts.sum(verdict => approved_cents(verdict.approved))
+  shown.uncovered.units == max(lines.sum(committed_cents) - budget, 0)
+    and shown.transfers.sum(move => move.amount.units) + shown.uncovered.units
+      == shown.verdicts.sum(verdict => verdict.overrun.units)
+}
+
+// Whether a consent excuses at most its amount, once, and only between its own lines. One that the
+// budget approved on this day replaced excuses nothing.
+pub spec fn stays_within(shown: Review, consents: [Consent], approved: Date) -> Bool {
+  agreed.come_first_and_once(shown.transfers) and every move in shown.transfers {
+    move.consent is none
+      or any given in consents { given.date > approved and agreed.is_allowed_by(move, given) }
+  }
+}
+
+// Whether each consent after that day is used in full, unless it's of no more use.
+pub spec fn uses_in_full(
+  shown: Review,
+  consents: [Consent],
+  approved: Date,
+  lines: [SettledLine],
+) -> Bool {
+  every given in consents {
+    if given.date > approved and agreed.is_left_over(given, shown.transfers) {
+      is_of_no_more_use(given, lines, shown)
+    }
+  }
+}
+
 // Whether agreed transfers cover all that a consent's `to` line is over, or take all that its
 // `from` line has unused.
 pub spec fn is_of_no_more_use(given: Consent, lines: [SettledLine], shown: Review) -> Bool {
   shown.verdicts.size == lines.size and any at, verdict in shown.verdicts {
-    room = approved_cents(verdict.approved) - committed_cents(lines[at])
+    room = room_cents(verdict, lines[at])
     (verdict.line == given.to and agreed_to(shown.transfers, verdict.line) == max(-room, 0))
       or (verdict.line == given.from and agreed_from(shown.transfers, verdict.line) == max(room, 0))
-  }
-}
-
-pub proof fn used_up_shows(
-  consents: [Consent],
-  positions: [Position],
-  lines: [SettledLine],
-  shown: Review,
-) {
-  require shown.verdicts.size == lines.size and positions.size == lines.size
-  require every at, position in positions {
-    shown.verdicts[at].line == position.line
-      and shown.verdicts[at].approved == position.approved
-      and position.spent.units + position.gain_held_back.units == committed_cents(lines[at])
-  }
-
-  claim every given in consents {
-    if (any position in positions { agreed.is_used_up(given, position, shown.transfers) }) {
-      is_of_no_more_use(given, lines, shown)
-    }
   }
 }

@@ -11,8 +11,7 @@ import ./grants { Consent, Grant }
 import ./journal
 import ./ledger { Account, Ledger }
 import ./limits { Limits }
-import ./line_totals { SettledLine, committed_cents, positions_of, settled_lines }
-import ./positions { approved_cents }
+import ./line_totals { SettledLine, positions_of, settled_lines }
 import ./problems { Problem }
 import ./proposed
 import ./restatement { Restatement }
@@ -20,7 +19,6 @@ import ./reviews { Review }
 import ./rules
 import ./spending { CostedExpense, costed_expenses, record_behind, record_of }
 import ./tracing { Payment }
-import ./transfers { brought_to, taken_from }
 
 pub data Settlement {
   name: Text,
@@ -102,66 +100,18 @@ pub fn settle(grant: Grant) -> Settlement {
   }
 
   // Each line has a verdict, whose approved amount is from the last approved budget.
+  claim if succeeds { rules.have_verdicts(result.lines, result.consent) }
   claim if succeeds {
-    result.consent.verdicts.map(verdict => verdict.line)
-      == result.lines.map(settled => settled.line)
-  }
-
-  claim if succeeds {
-    any at, budget in grant.budgets {
-      budgets.is_last_approved(grant.budgets, at)
-        and budget.approved == result.budget_approved
-        and rules.follow(result.consent.verdicts, budget)
-    }
+    rules.follows_last_budget(result.consent, result.budget_approved, grant.budgets)
   }
 
   // A line needs consent exactly when the grant's limits say so, of what isn't agreed.
   claim if succeeds { reviews.is_flagged_rightly(result.consent, grant.limits) }
 
-  // The amount over budget is exactly what's committed beyond the approved budget.
-  claim if succeeds {
-    result.consent.uncovered.units == max(
-      result.lines.sum(committed_cents)
-        - result.consent.verdicts.sum(verdict => approved_cents(verdict.approved)),
-      0,
-    )
-  }
-
-  // No euro is promised twice: all that a line has committed or gives comes out of its approved
-  // amount, or is shown as its overrun. A line that gives has no overrun.
-  claim if succeeds {
-    result.consent.verdicts.size == result.lines.size
-      and every at, verdict in result.consent.verdicts {
-        committed_cents(result.lines[at]) + verdict.gives.units
-            <= approved_cents(verdict.approved) + verdict.overrun.units
-          and (verdict.gives == 0 or verdict.overrun == 0)
-      }
-  }
-
-  // Each verdict shows its line's gain held back, and an overrun that counts it.
-  claim if succeeds {
-    every at, verdict in result.consent.verdicts {
-      line = result.lines[at]
-      line.spending.cost.units + verdict.gain_held_back.units == committed_cents(line)
-        and verdict.overrun.units
-          == max(committed_cents(line) - approved_cents(verdict.approved), 0)
-    }
-  }
-
-  // No transfer takes money that's spent or held back, or brings a line more than it's
-  // over, and together they leave only the amount over budget uncovered.
-  claim if succeeds {
-    every at, verdict in result.consent.verdicts {
-      room = approved_cents(verdict.approved) - committed_cents(result.lines[at])
-      taken_from(result.consent.transfers, verdict.line) <= max(room, 0)
-        and brought_to(result.consent.transfers, verdict.line) <= max(-room, 0)
-    }
-  }
-
-  claim if succeeds {
-    result.consent.transfers.sum(move => move.amount.units) + result.consent.uncovered.units
-      == result.consent.verdicts.sum(verdict => verdict.overrun.units)
-  }
+  // No euro is promised twice, and the transfers cover all but the amount over budget.
+  claim if succeeds { rules.shows_overruns(result.consent, result.lines) }
+  claim if succeeds { rules.promises_no_euro_twice(result.consent, result.lines) }
+  claim if succeeds { rules.shows_amount_over_budget(result.consent, result.lines) }
 
   // A transfer needs approval exactly when it isn't agreed and the line at either end needs
   // consent.
@@ -169,55 +119,41 @@ pub fn settle(grant: Grant) -> Settlement {
     every move in result.consent.transfers { proposed.is_between(move, result.consent.verdicts) }
   }
 
-  // A consent excuses at most its amount, once, and only between its own lines. One that a budget
-  // replaced excuses nothing.
+  // A consent excuses no more than it says, and no less while it's of use.
   claim if succeeds {
-    every move in result.consent.transfers {
-      move.consent is none or any given in grant.consents {
-        given.date > result.budget_approved and agreed.is_allowed_by(move, given)
-      }
-    }
+    rules.stays_within(result.consent, grant.consents, result.budget_approved)
+      and rules.uses_in_full(result.consent, grant.consents, result.budget_approved, result.lines)
   }
 
-  claim if succeeds { agreed.come_first_and_once(result.consent.transfers) }
-
-  // A consent is used in full, unless agreed transfers cover its line or take all the other has.
-  claim if succeeds {
-    every given in grant.consents {
-      if given.date > result.budget_approved
-          and agreed.is_left_over(given, result.consent.transfers) {
-        rules.is_of_no_more_use(given, result.lines, result.consent)
-      }
-    }
-  }
-
+  // Match each payment with the money that funded it, and follow that back to euros.
   grant.check()
   books = Ledger.of(journal.entries(grant))
-  proof ledger.accounts_ignore_order(books.accounts, books.entries, journal.recorded(grant))
-  proof rules.entries_have_the_records(books.accounts, grant)
   grant.check_room_for(costing.borrowed_total(books, grant.budgets))
   values = costing.values(books, grant.budgets)
   expenses = costed_expenses(grant, books, values)
-  proof permutation_map(journal.expenses_in(books.entries), grant.expenses, record_of)
-  prove rules.is_traced(expenses, grant, books, values)
+
+  // Total each line, and test the limits against the last approved budget.
   lines = settled_lines(grant.line_ids(), expenses)
   budget = grant.budgets[budgets.last_approved(grant.budgets) else fail Problem.no_approved_budget]
   budget_approved = budget.approved else panic("the last approved budget has a date")
   consents = agreed.in_force(grant.consents, budget_approved)
   standing = positions_of(budget, lines)
   review = Review.of(standing, grant.limits, consents)
-  proof rules.used_up_shows(consents, standing, lines, review)
-
-  // Stated here, the claim on the budget needs no long search.
-  prove every line in budget.lines { lines.map(settled => settled.line).has(line.id) }
-  prove review.verdicts.map(verdict => verdict.line) == lines.map(settled => settled.line)
-  prove rules.follow(review.verdicts, budget)
-
-  proof line_totals.lines_show_estimates(lines, expenses)
   converted_back = changing_back.outcome(books, grant.budgets, values)
-  proof changing_back.shows_in_values(converted_back, books, grant.budgets, values)
-  prove if expenses.any(expense => expense.is_provisional) {
-    values.any(value => value.is_provisional)
+
+  proof {
+    ledger.accounts_ignore_order(books.accounts, books.entries, journal.recorded(grant))
+    rules.entries_have_the_records(books.accounts, grant)
+    permutation_map(journal.expenses_in(books.entries), grant.expenses, record_of)
+    prove rules.is_traced(expenses, grant, books, values)
+    rules.review_follows_budget(review, standing, lines, budget)
+    rules.review_is_of_lines(review, standing, lines)
+    rules.used_up_shows(consents, standing, lines, review)
+    line_totals.lines_show_estimates(lines, expenses)
+    changing_back.shows_in_values(converted_back, books, grant.budgets, values)
+    prove if expenses.any(expense => expense.is_provisional) {
+      values.any(value => value.is_provisional)
+    }
   }
 
   Settlement {
