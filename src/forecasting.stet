@@ -105,33 +105,48 @@ spec fn is_forecast_by(
     and shows(ahead, settled)
 }
 
-// Fails with a Problem if the grant can't be settled, as it is or with its plans carried out.
-pub fn forecast(grant: Grant) -> Forecast { with_today(grant).0 }
-
-// The forecast, and the review in today's settlement, which says why a line's time to ask is now.
-pub fn with_today(grant: Grant) -> (Forecast, Review) {
-  // It's the settlement that we'd get by buying each shortfall and spending each open amount.
-  claim if succeeds {
-    any open: List<Plan> {
-      any day: Date {
-        any done: Grant { is_forecast_by(result.0, grant, open, day, done) }
-      }
+// Whether it's the settlement that we'd get by buying each shortfall and spending each open amount.
+spec fn is_a_settlement(ahead: Forecast, grant: Grant) -> Bool {
+  any open: List<Plan> {
+    any day: Date {
+      any done: Grant { is_forecast_by(ahead, grant, open, day, done) }
     }
   }
+}
+
+// Whether no flagged line is left without a time to ask, and none that's due today is put off.
+spec fn asks_in_time(ahead: Forecast, today: Review) -> Bool {
+  every at, line in ahead.lines {
+    asking.agrees_with_verdicts(line.ask, today, ahead.consent, at)
+  }
+}
+
+// Fails with a Problem if the grant can't be settled, as it is or with its plans carried out.
+pub fn forecast(grant: Grant) -> Forecast {
+  claim if succeeds { is_a_settlement(result, grant) }
 
   // A line needs consent exactly when the grant's limits say so, of what isn't agreed.
-  claim if succeeds { reviews.is_flagged_rightly(result.0.consent, grant.limits) }
-
-  // No flagged line is left without a time to ask, and a forecast never puts off one that's due.
+  claim if succeeds { reviews.is_flagged_rightly(result.consent, grant.limits) }
   claim if succeeds {
-    settle(grant) returns today and result.1 == today.consent and every at, line in result.0.lines {
-      asking.agrees_with_verdicts(line.ask, today.consent, result.0.consent, at)
-    }
+    settle(grant) returns today and asks_in_time(result, today.consent)
   }
 
-  claim if succeeds { result.0.is_provisional and result.0.consent.is_provisional }
+  claim if succeeds { result.is_provisional and result.consent.is_provisional }
 
-  today = settle(grant)
+  forecast_from(grant, settle(grant))
+}
+
+// The same, for a caller that needs today's settlement too, and so has made it already.
+pub fn forecast_from(grant: Grant, today: Settlement) -> Forecast {
+  proved require settle(grant) returns own and identical(own, today)
+  claim if succeeds {
+    is_a_settlement(result, grant)
+      and reviews.is_flagged_rightly(result.consent, grant.limits)
+      and asks_in_time(result, today.consent)
+      and result.is_provisional
+      and result.consent.is_provisional
+  }
+
   day = day_after(grant, today.budget_approved)
   open = plans.still_open(grant.plans, grant.expenses)
 
@@ -164,7 +179,7 @@ pub fn with_today(grant: Grant) -> (Forecast, Review) {
 
   prove shows(ahead, whole)
   prove is_forecast_by(ahead, grant, open, day, done)
-  (ahead, today.consent)
+  ahead
 }
 
 // The day after every record and approval. None follows the calendar's last, so that one is reused.

@@ -292,9 +292,10 @@ test "control characters in a name don't reach the terminal" with scenarios {
 
 fn printed_size(source: Str) -> Int {
   grant = Grant.from_json(source)
-  summary = display.summary(settlement.settle(grant), grant.consents)
-  (ahead, today) = forecasting.with_today(grant)
-  summary.size + display.forecast(ahead, today, grant.consents).size
+  today = settlement.settle(grant)
+  summary = display.summary(today, grant.consents)
+  ahead = forecasting.forecast_from(grant, today)
+  summary.size + display.forecast(ahead, today.consent, grant.consents).size
 }
 
 // Changes one byte of the example, or cuts it off there.
