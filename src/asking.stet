@@ -4,8 +4,10 @@ import ./budgets { Id }
 import ./grants { Consent }
 import ./limits { Limits }
 import ./line_totals { SettledLine }
+import ./positions { Position }
 import ./reviews { Review }
 import ./spending { CostedExpense }
+import ./verdicts { Verdict }
 
 pub type Ask = now | before(Deadline)
 
@@ -47,63 +49,84 @@ pub fn when(
   claim result.size == today.verdicts.size
     and every at, ask in result { agrees_with_verdicts(ask, today, expected, at) }
 
-  var asks: List<Ask?> =
-    today.verdicts.map(verdict => if verdict.needs_consent() { Ask.now } else { none })
-
-  // A plan never lowers an overrun or adds room, even after the agreed transfers. So the only flag
-  // that a later plan can clear is for giving too much, which takes a grant that ends up short. Any
-  // other line that the expected review doesn't flag needn't be watched, which saves much time.
-  ends_short = is_short(expected)
-  var waiting = List.filled_by(asks.size, at => at).filter(at => {
-    last = expected.verdicts[at]
-    asks[at] is none and (last.needs_consent() or (ends_short and last.may_give is not none))
+  watched = lines_to_watch(today, expected)
+  first_flags = steps_until_flagged(watched, Progress.new(so_far, today), steps, limits, consents)
+  List.filled_by(today.verdicts.size, at => {
+    time_to_ask(today.verdicts[at], expected.verdicts[at], first_flags.get(at), steps)
   })
+}
 
-  var lines = copy so_far
-  var positions = List.filled_by(lines.size, at => lines[at].position(today.verdicts[at].approved))
-  places = Map.of_pairs(List.filled_by(lines.size, at => (lines[at].line, at)))
+// The places of the lines that today's review doesn't flag, and that a step could.
+//
+// A plan never lowers an overrun or adds room, even after the agreed transfers. So the only flag
+// that a later plan can clear is for giving too much, which takes a grant that ends up short. Any
+// other line that the expected review doesn't flag needn't be watched, which saves much time.
+fn lines_to_watch(today: Review, expected: Review) -> List<Int> {
+  ends_short = is_short(expected)
+  List.filled_by(today.verdicts.size, at => at).filter(at => {
+    last = expected.verdicts[at]
+    not today.verdicts[at].needs_consent()
+      and (last.needs_consent() or (ends_short and last.may_give is not none))
+  })
+}
 
-  // A line that gives too much may stop doing so with a later plan, so no step can be skipped.
-  var ask = Ask.now, taken = 0
-  loop {
-    invariant asks.size == today.verdicts.size and every at, known in asks {
-      if today.verdicts[at].needs_consent() {
-        known is some(:now)
-      } else if expected.verdicts[at].needs_consent() {
-        known is not none or waiting.has(at)
-      } else if known is not none or waiting.has(at) {
-        ends_short and expected.verdicts[at].may_give is not none
-      }
-    }
+// For each watched line that's ever flagged, how many steps had been taken when it first was. A
+// line that gives too much may stop doing so with a later plan, so no step can be skipped.
+fn steps_until_flagged(
+  watched: [Int],
+  take progress: Progress,
+  steps: [Step],
+  limits: Limits,
+  consents: [Consent],
+) -> Map<Int, Int> {
+  claim every at, _ in result { watched.has(at) }
 
-    invariant every at in waiting {
-      0 <= at < asks.size and not today.verdicts[at].needs_consent()
-    }
-
-    verdicts = Review.of(positions, limits, consents).verdicts
-    spec before = asks
+  var first_flags = Map<Int, Int>(), waiting = copy watched
+  for taken in 0..=steps.size {
+    if waiting.is_empty() { break }
+    if taken > 0 { progress.spend(steps[taken - 1].expense) }
+    verdicts = Review.of(progress.positions, limits, consents).verdicts
     for at in waiting {
-      invariant asks.size == before.size and every other, known in asks {
-        known == before[other] or (known is not none and waiting.has(other))
-      }
-
-      if verdicts[at].needs_consent() { asks[at] = ask }
+      if verdicts[at].needs_consent() { first_flags[at] = taken }
     }
 
-    waiting.retain(at => asks[at] is none)
-    if waiting.is_empty() or taken == steps.size { break }
-
-    step = steps[taken]
-    changed = places[step.expense.line]
-    lines[changed].add(step.expense)
-    positions[changed] = lines[changed].position(positions[changed].approved)
-    ask = :before(Deadline { plan: step.expense.id, date: step.due })
-    taken += 1
+    waiting.retain(at => not verdicts[at].needs_consent())
   }
 
-  if waiting.any(at => expected.verdicts[at].needs_consent()) {
-    panic("with every plan, the review is the expected one")
+  first_flags
+}
+
+// `first_flag` is how many steps had been taken when the line was first flagged, if it ever was.
+fn time_to_ask(today: Verdict, expected: Verdict, first_flag: Int?, steps: [Step]) -> Ask? {
+  if today.needs_consent() or first_flag == 0 { return Ask.now }
+  taken = first_flag else {
+    if expected.needs_consent() { panic("with every plan, the review is the expected one") }
+    return none
   }
 
-  asks
+  step = steps[taken - 1]
+  Ask.before(Deadline { plan: step.expense.id, date: step.due })
+}
+
+// The lines partway through the plans. Each has its position at the same place.
+type Progress { lines: List<SettledLine>, positions: List<Position>, places: Map<Id, Int> }
+  claim @positions.all_distinct(position => position.line)
+  claim @lines.size == @positions.size
+    and every at, position in @positions { position.line == @lines[at].line }
+
+// Today's review has each line's approved amount.
+fn Progress.new(lines: [SettledLine], today: Review) -> Progress {
+  proved require lines.all_distinct(settled => settled.line)
+
+  Progress {
+    lines: copy lines,
+    positions: List.filled_by(lines.size, at => lines[at].position(today.verdicts[at].approved)),
+    places: Map.of_pairs(List.filled_by(lines.size, at => (lines[at].line, at))),
+  }
+}
+
+fn Progress.spend(edit self, expense: CostedExpense) {
+  at = @places[expense.line]
+  @lines[at].add(expense)
+  @positions[at] = @lines[at].position(@positions[at].approved)
 }

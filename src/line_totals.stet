@@ -53,6 +53,7 @@ pub proof fn lines_show_estimates(lines: [SettledLine], expenses: [CostedExpense
 // Counts one more expense. A settlement totals a line this way, and so does each step of a
 // forecast.
 internal fn SettledLine.add(edit self, expense: CostedExpense) {
+  claim @line == old @line
   claim every own: List<CostedExpense> {
     if is_total_of(old @spending, own) and is_outcome_of(old @exchange, own) {
       is_total_of(@spending, own + [expense]) and is_outcome_of(@exchange, own + [expense])
