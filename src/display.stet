@@ -1,7 +1,6 @@
 // A settlement or a forecast as plain text, for trustees to read.
 import printf
 import time { Date }
-import unicode { Align }
 import ./agreed { is_replaced }
 import ./budgets { Id }
 import ./exchange { Outcome }
@@ -12,6 +11,7 @@ import ./restatement { Figures }
 import ./reviews { Review }
 import ./settlement { Settlement }
 import ./spending { CostedExpense }
+import ./tables { Table, left, right }
 import ./tracing { Payment }
 import ./verdicts { Reason, Verdict }
 
@@ -37,14 +37,20 @@ pub fn summary(settled: Settlement, consents: [Consent]) -> Text {
 }
 
 fn verdicts_section(settled: Settlement) -> Text {
-  var rows: List<List<Text>> = [
-    ["Line", "Approved", "Spent", "Gain held back", "Over", "Limit", "Consent"],
-  ]
+  var listing = Table("Against the budget approved on {settled.budget_approved}", [
+    left("Line"),
+    right("Approved"),
+    right("Spent"),
+    right("Gain held back"),
+    right("Over"),
+    right("Limit"),
+    left("Consent"),
+  ])
   due_to_rates = Set.of(settled.due_to_rates)
   agreed = agreed_gifts(settled.consent)
   for at, verdict in settled.consent.verdicts {
     spent = settled.lines[at].spending
-    rows.push([
+    listing.add([
       verdict.line,
       optional_euros(verdict.approved),
       euros(spent.cost),
@@ -57,7 +63,7 @@ fn verdicts_section(settled: Settlement) -> Text {
   }
 
   review = settled.consent
-  rows.push([
+  listing.add([
     "Total",
     euros(review.verdicts.sum(verdict => verdict.approved else 0)),
     euros(settled.funds.spent),
@@ -67,7 +73,7 @@ fn verdicts_section(settled: Settlement) -> Text {
     "",
     mark(review.is_provisional),
   ])
-  section("Against the budget approved on {settled.budget_approved}", rows, 1, 5)
+  listing.text()
 }
 
 // Each line that's at either end of an agreed transfer, with what it gives by them.
@@ -107,22 +113,22 @@ fn explain(reason: Reason, verdict: Verdict, agreed_gift: Cost) -> Text {
 fn transfers_section(review: Review) -> Text {
   if review.overrun == 0 { return "" }
 
-  var rows: List<List<Text>> = [["From", "To", "Amount", "Approval"]]
+  var listing = Table(marked("Proposed transfers", review.is_provisional), [
+    left("From"),
+    left("To"),
+    right("Amount"),
+    left("Approval"),
+  ])
   for transfer in review.transfers {
     approval: Text = match transfer.consent {
       some(id) => "given by {id}"
       none => if transfer.needs_consent { "NEEDED" } else { "not needed" }
     }
 
-    rows.push([transfer.from, transfer.to, euros(transfer.amount), approval])
+    listing.add([transfer.from, transfer.to, euros(transfer.amount), approval])
   }
 
-  var text = if review.transfers.is_empty() {
-    Text("")
-  } else {
-    section(marked("Proposed transfers", review.is_provisional), rows, 2, 1)
-  }
-
+  var text: Text = if listing.is_empty() { "" } else { listing.text() }
   if review.uncovered > 0 {
     uncovered = marked(euros(review.uncovered), review.is_provisional)
     text += "OVER BUDGET: no line can cover {uncovered}, "
@@ -141,9 +147,16 @@ fn consents_section(title: Str, consents: [Consent], review: Review, approved: D
     if transfer.consent is some(id) { moved[id] = transfer.amount }
   }
 
-  var rows: List<List<Text>> = [["Consent", "Date", "From", "To", "Amount", "Moved"]]
+  var listing = Table(title, [
+    left("Consent"),
+    left("Date"),
+    left("From"),
+    left("To"),
+    right("Amount"),
+    right("Moved"),
+  ])
   for given in consents.sorted_by(given => given.date) {
-    rows.push([
+    listing.add([
       given.id,
       "{given.date}",
       given.from,
@@ -154,30 +167,35 @@ fn consents_section(title: Str, consents: [Consent], review: Review, approved: D
     ])
   }
 
-  section(title, rows, 4, 2)
+  listing.text()
 }
 
 fn exchange_section(settled: Settlement) -> Text {
-  var rows: List<List<Text>> = [
-    ["Line", "At budget rates", "Real cost", "To return", "To absorb", "Unsettled"],
-  ]
+  var listing = Table("Exchange gains and losses", [
+    left("Line"),
+    right("At budget rates"),
+    right("Real cost"),
+    right("To return"),
+    right("To absorb"),
+    right("Unsettled"),
+  ])
   for line in settled.lines {
     spent = line.spending
-    rows.push(
+    listing.add(
       [line.line, euros(spent.at_budget_rates), euros(spent.cost)] + outcome_cells(line.exchange)
     )
   }
 
   back = settled.converted_back
   if back.is_provisional or back.to_return > 0 or back.to_absorb > 0 {
-    rows.push(["Changed back", "", ""] + outcome_cells(back))
+    listing.add(["Changed back", "", ""] + outcome_cells(back))
   }
 
   at_budget_rates = settled.lines.sum(line => line.spending.at_budget_rates)
-  rows.push(
+  listing.add(
     ["Total", euros(at_budget_rates), euros(settled.funds.spent)] + outcome_cells(settled.exchange)
   )
-  section("Exchange gains and losses", rows, 1, 5)
+  listing.text()
 }
 
 fn outcome_cells(outcome: Outcome) -> List<Text> {
@@ -191,20 +209,27 @@ fn outcome_cells(outcome: Outcome) -> List<Text> {
 
 fn reports_section(settled: Settlement) -> Text {
   if settled.restatement.reports.is_empty() { return "" }
-  var rows: List<List<Text>> = [["Report", "Through", "Line", "Reported", "Restated", "Adjustment"]]
+  var listing = Table("Restated reports", [
+    left("Report"),
+    left("Through"),
+    left("Line"),
+    right("Reported"),
+    right("Restated"),
+    right("Adjustment"),
+  ])
   for report in settled.restatement.reports {
     for line, figures in report.lines {
-      rows.push([report.id, "{report.through}", line] + figure_cells(figures, report.is_assumed))
+      listing.add([report.id, "{report.through}", line] + figure_cells(figures, report.is_assumed))
     }
 
-    rows.push(
+    listing.add(
       [report.id, "{report.through}", "Total"] + figure_cells(report.total, report.is_assumed)
     )
   }
 
   rest = settled.restatement.unreported
-  rows.push(["Not yet reported", "", "", "", euros(rest.cost), "", mark(rest.is_provisional)])
-  section("Restated reports", rows, 3, 3)
+  listing.add(["Not yet reported", "", "", "", euros(rest.cost), "", mark(rest.is_provisional)])
+  listing.text()
 }
 
 fn figure_cells(figures: Figures, is_assumed: Bool) -> List<Text> {
@@ -219,18 +244,24 @@ fn figure_cells(figures: Figures, is_assumed: Bool) -> List<Text> {
 }
 
 fn accounts_section(settled: Settlement) -> Text {
-  var rows: List<List<Text>> = [["Currency", "Received", "Spent", "Converted", "Balance"]]
+  var listing = Table("Each currency, in its own units", [
+    left("Currency"),
+    right("Received"),
+    right("Spent"),
+    right("Converted"),
+    right("Balance"),
+  ])
   for account in settled.accounts {
     amounts = [account.received, account.spent, account.converted, account.balance]
     note: Text = if account.balance.units < 0 { "advanced by the nonprofit" } else { "" }
-    rows.push(
+    listing.add(
       [Text(account.balance.currency)]
         + amounts.map(amount => amount.number().with_commas())
         + [note]
     )
   }
 
-  section("Each currency, in its own units", rows, 1, 4)
+  listing.text()
 }
 
 fn funds_section(settled: Settlement) -> Text {
@@ -244,15 +275,21 @@ fn funds_section(settled: Settlement) -> Text {
     ["= Held in euros", euros(funds.held_in_euros)],
   ]
 
-  section(marked("Where the euros are", funds.is_provisional), rows, 1, 1)
+  tables.labeled_amounts(marked("Where the euros are", funds.is_provisional), rows)
 }
 
 pub fn expenses(costed: [CostedExpense]) -> Text {
-  var rows: List<List<Text>> = [
-    ["Expense", "Date", "Line", "Amount", "At budget rates", "Real cost", "Gain"],
-  ]
+  var listing = Table("Expenses, with their costs in euros", [
+    left("Expense"),
+    left("Date"),
+    left("Line"),
+    right("Amount"),
+    right("At budget rates"),
+    right("Real cost"),
+    right("Gain"),
+  ])
   for expense in costed {
-    rows.push([
+    listing.add([
       expense.id,
       "{expense.date}",
       expense.line,
@@ -264,13 +301,25 @@ pub fn expenses(costed: [CostedExpense]) -> Text {
     ])
   }
 
-  section("Expenses, with their costs in euros", rows, 3, 4)
+  listing.text()
 }
 
 pub fn trail(payments: [Payment]) -> Text { payments.map(payment_section).join("\n") }
 
 fn payment_section(payment: Payment) -> Text {
-  var rows: List<List<Text>> = [["Funded by", "Date", "Amount", "Euros"]]
+  paid = with_currency(payment.paid)
+  action = if payment.bought is some(bought) {
+    "changed {paid} into {with_currency(bought)}"
+  } else {
+    "spent {paid}"
+  }
+
+  var listing = Table("{printf.replace_control_chars(payment.id)} {action} on {payment.date}", [
+    left("Funded by"),
+    left("Date"),
+    right("Amount"),
+    right("Euros"),
+  ])
   for source in payment.sources {
     note: Text = match source.rate {
       some(:conversion(id)) => "repaid an advance, by {id}'s rate"
@@ -278,23 +327,22 @@ fn payment_section(payment: Payment) -> Text {
       none => if source.date > payment.date { "repaid an advance" } else { "" }
     }
 
-    rows.push([source.id, "{source.date}", with_currency(source.amount), euros(source.cost), note])
+    listing.add([
+      source.id,
+      "{source.date}",
+      with_currency(source.amount),
+      euros(source.cost),
+      note,
+    ])
   }
 
   if payment.advance is some(advance) {
     note: Text = if advance.amount.currency == euro { "" } else { "at the budgeted rate" }
-    rows.push(["An advance", "", with_currency(advance.amount), euros(advance.cost), note])
+    listing.add(["An advance", "", with_currency(advance.amount), euros(advance.cost), note])
   }
 
-  paid = with_currency(payment.paid)
-  rows.push(["Total", "", paid, euros(payment.cost), mark(payment.is_provisional)])
-  action = if payment.bought is some(bought) {
-    "changed {paid} into {with_currency(bought)}"
-  } else {
-    "spent {paid}"
-  }
-
-  section("{printf.replace_control_chars(payment.id)} {action} on {payment.date}", rows, 2, 2)
+  listing.add(["Total", "", paid, euros(payment.cost), mark(payment.is_provisional)])
+  listing.text()
 }
 
 // `today` is the review in the settlement of the same grant, and `consents` are all that grant's.
@@ -315,18 +363,22 @@ pub fn forecast(ahead: Forecast, today: Review, consents: [Consent]) -> Text {
 }
 
 fn expected_section(ahead: Forecast) -> Text {
-  var rows: List<List<Text>> = [
-    [
-      "Line", "Approved", "Cost so far", "Planned", "Gain or loss", "Gain held back", "Over",
-      "Limit",
-      "Consent",
-    ],
-  ]
+  var listing = Table("Expected against the budget approved on {ahead.budget_approved}", [
+    left("Line"),
+    right("Approved"),
+    right("Cost so far"),
+    right("Planned"),
+    right("Gain or loss"),
+    right("Gain held back"),
+    right("Over"),
+    right("Limit"),
+    left("Consent"),
+  ])
   review = ahead.consent
   agreed = agreed_gifts(review)
   for at, line in ahead.lines {
     verdict = review.verdicts[at]
-    rows.push([
+    listing.add([
       line.line,
       optional_euros(verdict.approved),
       euros(line.cost_so_far),
@@ -340,7 +392,7 @@ fn expected_section(ahead: Forecast) -> Text {
   }
 
   // Gains and losses have no total, since one line's loss doesn't offset another's gain.
-  rows.push([
+  listing.add([
     "Total",
     euros(review.verdicts.sum(verdict => verdict.approved else 0)),
     euros(ahead.lines.sum(line => line.cost_so_far)),
@@ -350,11 +402,11 @@ fn expected_section(ahead: Forecast) -> Text {
     euros(review.overrun),
     optional_euros(review.may_move),
   ])
-  section("Expected against the budget approved on {ahead.budget_approved}", rows, 1, 7)
+  listing.text()
 }
 
 fn asks_section(ahead: Forecast, today: Review) -> Text {
-  var rows: List<List<Text>> = [["Line", "Ask"]]
+  var listing = Table("When to ask the donor", [left("Line"), left("Ask")])
   for at, line in ahead.lines {
     when: Text = match (line.ask else continue) {
       :now => "now"
@@ -369,25 +421,26 @@ fn asks_section(ahead: Forecast, today: Review) -> Text {
       ", though not flagged in the end"
     }
 
-    rows.push([line.line, when + aside])
+    listing.add([line.line, when + aside])
   }
 
-  if rows.size == 1 { "" } else { section("When to ask the donor", rows, 2, 0) }
+  if listing.is_empty() { "" } else { listing.text() }
 }
 
 fn plans_section(ahead: Forecast) -> Text {
   if ahead.plans.is_empty() { return "No plan is open.\n" }
-  var rows: List<List<Text>> = [["Plan", "Due", "Line", "Open", "Cost"]]
+  var listing =
+    Table("Open plans", [left("Plan"), left("Due"), left("Line"), right("Open"), right("Cost")])
   for plan in ahead.plans {
-    rows.push([plan.id, "{plan.date}", plan.line, with_currency(plan.open), euros(plan.cost)])
+    listing.add([plan.id, "{plan.date}", plan.line, with_currency(plan.open), euros(plan.cost)])
   }
 
-  section("Open plans", rows, 3, 2)
+  listing.text()
 }
 
 fn conversions_section(ahead: Forecast) -> Text {
   if ahead.conversions.is_empty() { return "There's no conversion to make.\n" }
-  var rows: List<List<Text>> = [["Sell", "Buy", "Rate from"]]
+  var listing = Table("Conversions to make", [right("Sell"), right("Buy"), left("Rate from")])
   for conversion in ahead.conversions {
     source: Text = match conversion.rate {
       :quote => "the quote"
@@ -395,16 +448,10 @@ fn conversions_section(ahead: Forecast) -> Text {
       :budgeted => "the budget"
     }
 
-    rows.push([with_currency(conversion.sold), with_currency(conversion.bought), source])
+    listing.add([with_currency(conversion.sold), with_currency(conversion.bought), source])
   }
 
-  section("Conversions to make", rows, 0, 2)
-}
-
-// A titled table, which begins with `words` columns of text and then has `numbers` of amounts.
-fn section(title: Str, rows: [List<Text>], words: Size, numbers: Size) -> Text {
-  alignments = List.filled(words, Align.left) + List.filled(numbers, Align.right)
-  "## {title}\n{unicode.format_table(rows, alignments)}"
+  listing.text()
 }
 
 fn with_currency(amount: Money) -> Text { "{amount.currency} {amount.number().with_commas()}" }
