@@ -19,7 +19,7 @@ import ./verdicts { Reason, Verdict }
 pub fn summary(settled: Settlement, consents: [Consent]) -> Text {
   sections = [
     printf.replace_control_chars(settled.name) + "\nAmounts are in euros unless marked.\n",
-    verdicts_section(settled),
+    spent_section(settled),
     transfers_section(settled.consent),
     consents_section(
       marked("Consents", settled.consent.is_provisional),
@@ -36,75 +36,99 @@ pub fn summary(settled: Settlement, consents: [Consent]) -> Text {
   sections.filter(text => not text.is_empty()).join("\n")
 }
 
-fn verdicts_section(settled: Settlement) -> Text {
-  var listing = Table("Against the budget approved on {settled.budget_approved}", [
-    left("Line"),
-    right("Approved"),
-    right("Spent"),
-    right("Gain held back"),
-    right("Over"),
-    right("Limit"),
-    left("Consent"),
-  ])
-  due_to_rates = Set.of(settled.due_to_rates)
-  agreed = agreed_gifts(settled.consent)
-  for at, verdict in settled.consent.verdicts {
-    spent = settled.lines[at].spending
-    listing.add([
-      verdict.line,
-      optional_euros(verdict.approved),
-      euros(spent.cost),
-      euros(verdict.gain_held_back),
-      euros(verdict.overrun),
-      optional_euros(verdict.may_receive),
-      answer(verdict, agreed.get(verdict.line), due_to_rates.has(verdict.line)),
-      mark(spent.is_provisional),
-    ])
+fn spent_section(settled: Settlement) -> Text {
+  costs = Costs {
+    headings: ["Spent"],
+    lines: settled.lines.map(line => CostRow {
+      cells: [euros(line.spending.cost)],
+      is_marked: line.spending.is_provisional,
+    }),
+    total: CostRow {
+      cells: [euros(settled.funds.spent)],
+      is_marked: settled.consent.is_provisional,
+    },
   }
 
-  review = settled.consent
-  listing.add([
-    "Total",
-    euros(review.verdicts.sum(verdict => verdict.approved else 0)),
-    euros(settled.funds.spent),
-    euros(review.verdicts.sum(verdict => verdict.gain_held_back)),
-    euros(review.overrun),
-    optional_euros(review.may_move),
-    "",
-    mark(review.is_provisional),
-  ])
+  title = "Against the budget approved on {settled.budget_approved}"
+  verdicts_section(title, settled.consent, costs, Set.of(settled.due_to_rates))
+}
+
+// The columns in which a settlement's table of verdicts differs from a forecast's.
+data Costs { headings: List<Text>, lines: List<CostRow>, total: CostRow }
+
+// A forecast marks no row as provisional, since it says at the top that all of them are.
+data CostRow { cells: List<Text>, is_marked: Bool = false }
+
+fn verdicts_section(title: Str, review: Review, costs: Costs, due_to_rates: Set<Id>) -> Text {
+  columns = [left("Line"), right("Approved")]
+    + costs.headings.map(heading => right(heading))
+    + [right("Gain held back"), right("Over"), right("Limit"), left("Consent")]
+  var listing = Table(title, columns)
+  moved = moved_by_line(review)
+  for at, verdict in review.verdicts {
+    listing.add(
+      [verdict.line, optional_euros(verdict.approved)] + costs.lines[at].cells + [
+        euros(verdict.gain_held_back),
+        euros(verdict.overrun),
+        optional_euros(verdict.may_receive),
+        answer(verdict, moved[verdict.line], due_to_rates.has(verdict.line)),
+        mark(costs.lines[at].is_marked),
+      ]
+    )
+  }
+
+  approved = review.verdicts.sum(verdict => verdict.approved else 0)
+  listing.add(
+    ["Total", euros(approved)] + costs.total.cells + [
+      euros(review.verdicts.sum(verdict => verdict.gain_held_back)),
+      euros(review.overrun),
+      optional_euros(review.may_move),
+      "",
+      mark(costs.total.is_marked),
+    ]
+  )
   listing.text()
 }
 
-// Each line that's at either end of an agreed transfer, with what it gives by them.
-fn agreed_gifts(review: Review) -> Map<Id, Cost> {
-  var gifts = Map<Id, Cost>()
-  for transfer in review.transfers {
-    if transfer.consent is none { continue }
-    gifts.get_or_insert(transfer.from, 0) += transfer.amount
-    if not gifts.has(transfer.to) { gifts[transfer.to] = 0 }
-  }
-
-  gifts
+// A line's part in the transfers.
+data Moved {
+  has_consent: Bool = false,  // whether it's at either end of an agreed one
+  gives_agreed: Cost = 0,
+  gives_proposed: Cost = 0,
 }
 
-fn answer(verdict: Verdict, agreed_gift: Cost?, is_due_to_rates: Bool) -> Text {
-  if not verdict.needs_consent() {
-    return if agreed_gift is none { "not needed" } else { "given" }
+fn moved_by_line(review: Review) -> Map<Id, Moved> {
+  var moved = Map.of(review.verdicts, verdict => (verdict.line, Moved {}))
+  for transfer in review.transfers {
+    if transfer.consent is none {
+      moved[transfer.from].gives_proposed += transfer.amount
+    } else {
+      moved[transfer.from].gives_agreed += transfer.amount
+      moved[transfer.from].has_consent = true
+      moved[transfer.to].has_consent = true
+    }
   }
 
-  reasons = verdict.reasons.map(reason => explain(reason, verdict, agreed_gift else 0)).join("; ")
+  moved
+}
+
+fn answer(verdict: Verdict, moved: Moved, is_due_to_rates: Bool) -> Text {
+  if not verdict.needs_consent() {
+    return if moved.has_consent { "given" } else { "not needed" }
+  }
+
+  reasons = verdict.reasons.map(reason => explain(reason, verdict, moved)).join("; ")
   "NEEDED{if is_due_to_rates { " at the real rates" } else { "" }}: {reasons}"
 }
 
-fn explain(reason: Reason, verdict: Verdict, agreed_gift: Cost) -> Text {
+fn explain(reason: Reason, verdict: Verdict, moved: Moved) -> Text {
   match reason {
     :not_in_budget => "not in this budget"
     :receives_too_much => "over its limit"
     :gives_too_much => {
-      proposed = euros(verdict.gives - agreed_gift)
-      aside: Text = if agreed_gift > 0 { ", besides the {euros(agreed_gift)} agreed" } else { "" }
-      "gives {proposed}, and may give {optional_euros(verdict.may_give)}{aside}"
+      agreed = moved.gives_agreed
+      aside: Text = if agreed > 0 { ", besides the {euros(agreed)} agreed" } else { "" }
+      "gives {euros(moved.gives_proposed)}, and may give {optional_euros(verdict.may_give)}{aside}"
     }
     :total_too_high => "the total is over its limit"
   }
@@ -363,46 +387,23 @@ pub fn forecast(ahead: Forecast, today: Review, consents: [Consent]) -> Text {
 }
 
 fn expected_section(ahead: Forecast) -> Text {
-  var listing = Table("Expected against the budget approved on {ahead.budget_approved}", [
-    left("Line"),
-    right("Approved"),
-    right("Cost so far"),
-    right("Planned"),
-    right("Gain or loss"),
-    right("Gain held back"),
-    right("Over"),
-    right("Limit"),
-    left("Consent"),
-  ])
-  review = ahead.consent
-  agreed = agreed_gifts(review)
-  for at, line in ahead.lines {
-    verdict = review.verdicts[at]
-    listing.add([
-      line.line,
-      optional_euros(verdict.approved),
-      euros(line.cost_so_far),
-      euros(line.planned_cost),
-      euros(line.expected_gain),
-      euros(verdict.gain_held_back),
-      euros(verdict.overrun),
-      optional_euros(verdict.may_receive),
-      answer(verdict, agreed.get(line.line), false),
-    ])
+  costs = Costs {
+    headings: ["Cost so far", "Planned", "Gain or loss"],
+    lines: ahead.lines.map(line => CostRow {
+      cells: [euros(line.cost_so_far), euros(line.planned_cost), euros(line.expected_gain)],
+    }),
+    // Gains and losses have no total, since one line's loss doesn't offset another's gain.
+    total: CostRow {
+      cells: [
+        euros(ahead.lines.sum(line => line.cost_so_far)),
+        euros(ahead.lines.sum(line => line.planned_cost)),
+        "",
+      ],
+    },
   }
 
-  // Gains and losses have no total, since one line's loss doesn't offset another's gain.
-  listing.add([
-    "Total",
-    euros(review.verdicts.sum(verdict => verdict.approved else 0)),
-    euros(ahead.lines.sum(line => line.cost_so_far)),
-    euros(ahead.lines.sum(line => line.planned_cost)),
-    "",
-    euros(review.verdicts.sum(verdict => verdict.gain_held_back)),
-    euros(review.overrun),
-    optional_euros(review.may_move),
-  ])
-  listing.text()
+  title = "Expected against the budget approved on {ahead.budget_approved}"
+  verdicts_section(title, ahead.consent, costs, due_to_rates: Set())
 }
 
 fn asks_section(ahead: Forecast, today: Review) -> Text {
