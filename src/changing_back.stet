@@ -45,7 +45,8 @@ spec fn is_marked(values: [Value], at: Int) -> Bool {
 
 // Whether this is money that came back, and either its value or its share is provisional.
 spec fn is_unsettled(books: Ledger, values: [Value], at: Int, draw: Draw) -> Bool {
-  is_circle(books, at, draw) and (books.rates[draw.lot] is none or is_marked(values, draw.lot))
+  is_circle(books, at, draw)
+    and (books.circles.rates[draw.lot] is none or is_marked(values, draw.lot))
 }
 
 spec fn unsettled_on(

@@ -101,10 +101,10 @@ pub fn borrowed_value(books: Ledger, versions: [Budget], at: Size, draw: Draw) -
   require at < books.entries.size
   claim if succeeds {
     result.cost.units == borrowed_cents(books, versions, at, draw)
-      and result.is_provisional == (books.rates[draw.lot] is none)
+      and result.is_provisional == (books.circles.rates[draw.lot] is none)
   }
 
-  purchase = books.rates[draw.lot] else return Value {
+  purchase = books.circles.rates[draw.lot] else return Value {
     cost: estimate(books.entries[at], draw.units, versions),
     is_provisional: true,
   }
@@ -115,7 +115,7 @@ pub fn borrowed_value(books: Ledger, versions: [Budget], at: Size, draw: Draw) -
 
 pub spec fn borrowed_cents(books: Ledger, versions: [Budget], at: Int, draw: Draw) -> Int {
   if not (0 <= at < books.entries.size and draw.lot < books.entries.size) { return 0 }
-  if books.rates[draw.lot] is some(purchase) {
+  if books.circles.rates[draw.lot] is some(purchase) {
     fraction_of(purchase.cents, draw.units, purchase.units)
   } else {
     estimated_cents(books.entries[at], draw.units, versions)
@@ -185,7 +185,7 @@ spec fn marks_so_far(known: [Value?]) -> [Bool] {
 
 // Whether a draw makes the payment at `at` provisional, given which entries' payments are.
 spec fn is_estimate(books: Ledger, marks: [Bool], at: Int, draw: Draw) -> Bool {
-  if is_circle(books, at, draw) { return books.rates[draw.lot] is none }
+  if is_circle(books, at, draw) { return books.circles.rates[draw.lot] is none }
   (draw.lot < marks.size and marks[draw.lot]) or may_close_circle(books, at, draw)
 }
 

@@ -2,7 +2,7 @@
 //
 // A currency's first unit paid is its first unit received, whichever is dated earlier. So a receipt
 // first repays anything that the nonprofit advanced before it came.
-part proofs/ledger
+part circles, proofs/ledger
 
 import graph { Graph }
 import ./fifo { Draw, Funding, Queue, Units, drawn_from, times_taken }
@@ -13,23 +13,17 @@ import ./purchases { Purchase }
 // A negative balance is money that the nonprofit has advanced.
 pub data Account { received: Money, spent: Money, converted: Money, balance: Money }
 
-// All but `accounts` have an item for each entry, and a draw's lot is an entry's position.
+// `fundings` and `left` have an item for each entry, and a draw's lot is an entry's position.
 pub data Ledger {
   entries: List<Entry>,
-  fundings: List<Funding>,    // where the entry's payment came from
-  left: List<Units>,          // what remains of the entry's receipt
-  circles: List<u32>,         // the same for entries that each have the other's money behind them
-  rates: List<Purchase?>,     // what values the entry's receipt, where it's money that came back
-  is_owing: List<Bool>,       // whether the entry's payment, or one behind it, is partly unfunded
-  has_leftovers: List<Bool>,  // whether any of its receipt, or of what that bought, is held abroad
+  fundings: List<Funding>,  // where the entry's payment came from
+  left: List<Units>,        // what remains of the entry's receipt
   accounts: List<Account>,
+  circles: Circles,  // the matches that repay an advance with its own proceeds
 }
   where fundings.size == entries.size,
     left.size == entries.size,
-    circles.size == entries.size,
-    rates.size == entries.size,
-    is_owing.size == entries.size,
-    has_leftovers.size == entries.size
+    circles.labels.size == entries.size
 
 spec fn is_balanced(account: Account) -> Bool {
   account.received.units == account.spent.units + account.converted.units + account.balance.units
@@ -131,7 +125,7 @@ pub fn Ledger.of(entries: [Entry]) -> Ledger {
   claim result.entries == entries
   claim account_for(result.accounts, entries)
   claim is_sound(result)
-  claim purchases.are_nearest(result.rates, entries)
+  claim purchases.are_nearest(result.circles.rates, entries)
 
   var fundings = List.filled(entries.size, Funding {}), left = List<Units>.filled(entries.size, 0)
   var accounts = List<Account>()
@@ -164,22 +158,8 @@ pub fn Ledger.of(entries: [Entry]) -> Ledger {
   }
 
   prove every lot, units in left { units == left_of(entries, lot, entries.size) }
-  behind = graph_of(entries, fundings, (_, _) => true)
-  is_advanced =
-    List.filled_by(entries.size, at => { fundings[at].unfunded > 0 and entries[at].pays_foreign() })
-
-  is_held = List.filled_by(entries.size, at => left[at] > 0 and entries[at].received_in(euro) == 0)
-  books = Ledger {
-    entries: copy entries,
-    fundings,
-    left,
-    circles: behind.strongly_connected_components().labels,
-    rates: purchases.nearest(entries),
-    is_owing: behind.ancestors(is_advanced),
-    has_leftovers: behind.descendants(is_held),
-    accounts,
-  }
-
+  circles = Circles.of(entries, fundings, left)
+  books = Ledger { entries: copy entries, fundings, left, accounts, circles }
   proof matching_uses_each_unit_once(books)
   books
 }
@@ -188,61 +168,6 @@ pub fn Ledger.of(entries: [Entry]) -> Ledger {
 pub proof fn accounts_ignore_order(accounts: [Account], a: [Entry], b: [Entry]) {
   require account_for(accounts, a), is_permutation(a, b)
   claim account_for(accounts, b)
-}
-
-// Whether a later entry repays a conversion out of another currency than euros. No other match can
-// be a circle.
-spec fn repays_conversion(books: Ledger, at: Int, draw: Draw) -> Bool {
-  0 <= at < draw.lot < books.entries.size
-    and books.entries[at] is :conversion(conversion)
-    and conversion.sold.currency != euro
-}
-
-pub spec fn is_circle(books: Ledger, at: Int, draw: Draw) -> Bool {
-  repays_conversion(books, at, draw) and books.circles[at] == books.circles[draw.lot]
-}
-
-pub spec fn may_close_circle(books: Ledger, at: Int, draw: Draw) -> Bool {
-  repays_conversion(books, at, draw) and books.is_owing[draw.lot] and books.has_leftovers[at]
-}
-
-fn Ledger.is_repayment(self, at: Size, draw: Draw) -> Bool {
-  draw.lot > at and @entries[at] is :conversion(_) and @entries[at].pays_foreign()
-}
-
-// Whether a draw repays the payment at `at` out of its own proceeds, as when the nonprofit's own
-// dollars buy shillings and the leftovers are changed back. No euros are behind such a draw.
-pub fn Ledger.came_back(self, at: Size, draw: Draw) -> Bool {
-  claim result == is_circle(self, at, draw)
-
-  @is_repayment(at, draw) and @circles[draw.lot] == @circles[at]
-}
-
-// Whether a later record could put the payment's own proceeds behind this draw, by changing its
-// leftovers into what's still owed there. That would replace its cost with a borrowed value.
-pub fn Ledger.may_come_back(self, at: Size, draw: Draw) -> Bool {
-  claim result == may_close_circle(self, at, draw)
-
-  @is_repayment(at, draw) and @is_owing[draw.lot] and @has_leftovers[at]
-}
-
-// Leads from each entry to those that its cost depends on. Every circle has a draw on a later
-// entry, so leaving out the money that came back leaves none.
-pub fn Ledger.dependencies(self) -> Graph {
-  graph_of(@entries, @fundings, (at, draw) => not @came_back(at, draw))
-}
-
-// Leads from each entry to the lots of its chosen draws. A payment in euros leads to none.
-fn graph_of(entries: [Entry], fundings: [Funding], is_chosen: fn(Size, Draw) -> Bool) -> Graph {
-  claim result.node_count == entries.size
-
-  Graph.filled_by(entries.size, (edges, at) => {
-    if entries[at].pays_foreign() {
-      for draw in fundings[at].draws {
-        if is_chosen(at, draw) { edges.add(draw.lot) }
-      }
-    }
-  })
 }
 
 // Euros, and then the other currencies as they first appear.

@@ -42,7 +42,7 @@ pub spec fn is_traced(
   opaque
   journal.is_journal_of(books.entries, grant)
     and ledger.is_sound(books)
-    and purchases.are_nearest(books.rates, books.entries)
+    and purchases.are_nearest(books.circles.rates, books.entries)
     and costing.are_values_of(values, books, grant.budgets)
     and every expense in expenses { is_valued(expense, books.entries, values, grant.budgets) }
 }

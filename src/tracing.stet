@@ -75,7 +75,7 @@ fn source_of(books: Ledger, values: [Value], versions: [Budget], at: Size, draw:
 
   if books.came_back(at, draw) {
     source.cost = costing.borrowed_value(books, versions, at, draw).cost
-    source.rate = if books.rates[draw.lot] is some(purchase) {
+    source.rate = if books.circles.rates[draw.lot] is some(purchase) {
       BorrowedRate.conversion(books.entries[purchase.at].id())
     } else {
       BorrowedRate.budgeted
