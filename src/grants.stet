@@ -280,7 +280,8 @@ fn Grant.magnitude(self) -> i128 {
   for conversion in @conversions {
     total += i128(conversion.sold.units) + conversion.bought.units
 
-    // A conversion only needs a rate if it turns out to be unfunded, which is reported then.
+    // Dollars, or a currency that's only in a draft, may have no approved rate. A conversion needs
+    // one only where it's estimated, which is reported then.
     value = budgets.value_on(
       @budgets, conversion.sold, conversion.date, conversion.id,
     ) catch :no_rate(_, _) {

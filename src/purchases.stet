@@ -1,4 +1,4 @@
-// Finds the real rate that stands in for money which no euros are behind.
+// Finds the real rate that's borrowed by money which came back, as circles.stet explains.
 import ./fifo { Units }
 import ./journal { Entry }
 import ./money { Currency, euro }

@@ -107,7 +107,6 @@ proof fn period_is_run(expenses: [CostedExpense], ends: [Date], at: Int, start: 
 fn restate_one(report: Report, expenses: [CostedExpense], lines: Set<Id>) -> RestatedReport {
   claim result.id == report.id and result.through == report.through
   claim result.is_assumed == (report.lines is none)
-  claim result.total.spending.cost == expenses.sum(expense => expense.cost)
   claim is_total_of(result.total.spending, expenses)
 
   var restated = Map<Id, Figures>(), total_reported: Euros = 0
