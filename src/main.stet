@@ -1,7 +1,7 @@
 // grantfx: reads a grant's file, settles or forecasts it with the library, and prints the result.
 import cli
 import io
-import json
+import json { Json }
 import system
 import time { Date }
 import ./display
@@ -43,27 +43,33 @@ fn read_grant(file: cli.File, as_of: Date?) -> Grant {
 // This frees the grant before any output is made, which saves 240 MB with a million expenses.
 fn settle_and_drop(take grant: Grant) -> Settlement { settlement.settle(grant) }
 
+fn json_line<T: Json>(answer: T) -> Text {
+  var text = json.encode(answer)
+  text.push('\n')
+  text
+}
+
 fn output(options: Options) -> Text {
   grant = read_grant(options.command.file(), options.as_of)
   match options.command {
     :settle(_) => {
       consents = copy grant.consents
       settled = settle_and_drop(grant)
-      if options.is_json { json.encode(settled) + "\n" } else { display.summary(settled, consents) }
+      if options.is_json { json_line(settled) } else { display.summary(settled, consents) }
     }
     :expenses(_) => {
       expenses = settle_and_drop(grant).expenses
-      if options.is_json { json.encode(expenses) + "\n" } else { display.expenses(expenses) }
+      if options.is_json { json_line(expenses) } else { display.expenses(expenses) }
     }
     :trace(_, id) => {
       trail = settle_and_drop(grant).trace(id) else fail UnknownId { id }
-      if options.is_json { json.encode(trail) + "\n" } else { display.trail(trail) }
+      if options.is_json { json_line(trail) } else { display.trail(trail) }
     }
     :forecast(_) => {
       today = settlement.settle(grant)
       ahead = forecasting.forecast_from(grant, today)
       if options.is_json {
-        json.encode(ahead) + "\n"
+        json_line(ahead)
       } else {
         display.forecast(ahead, today.consent, grant.consents)
       }
