@@ -83,10 +83,15 @@ fn steps_until_flagged(
 
   var first_flags = Map<Int, Int>(), waiting = copy watched
   for taken in 0..=steps.size {
+    invariant (every at in waiting { watched.has(at) })
+      and every at, _ in first_flags { watched.has(at) }
+
     if waiting.is_empty() { break }
     if taken > 0 { progress.spend(steps[taken - 1].expense) }
     verdicts = Review.of(progress.positions, limits, consents).verdicts
     for at in waiting {
+      invariant every found, _ in first_flags { watched.has(found) }
+
       if verdicts[at].needs_consent() { first_flags[at] = taken }
     }
 

@@ -24,7 +24,13 @@ pub fn net(differences: [Difference]) -> Outcome {
   claim result.is_provisional == differences.any(item => item.is_provisional)
 
   var netted = nothing_netted
-  for difference in differences { netted.add(difference) }
+  for at, difference in differences {
+    invariant netted.unsettled
+      == differences[..at].filter(item => item.is_provisional).sum(item => item.gain)
+
+    netted.add(difference)
+  }
+
   netted
 }
 

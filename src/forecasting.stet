@@ -83,10 +83,11 @@ spec fn shows(ahead: Forecast, settled: Settlement) -> Bool {
 }
 
 // Whether the forecast buys each shortfall and spends these open plans on this day, which makes the
-// grant `done`, and shows that one's settlement.
+// grant `done`, and shows that one's settlement. `today` is the grant's own.
 spec fn is_forecast_by(
   ahead: Forecast,
   grant: Grant,
+  today: Settlement,
   open: [Plan],
   day: Date,
   done: Grant,
@@ -95,7 +96,6 @@ spec fn is_forecast_by(
   plans.are_open(open, grant.plans, grant.expenses)
     and ahead.plans.map(plan => (plan.id, plan.date, plan.line, plan.open))
       == open.map(plan => (plan.id, plan.date, plan.line, plan.amount))
-    and settle(grant) returns today
     and is_after_records(day, grant)
     and follows(day, today.budget_approved)
     and shortfalls.cover(ahead.conversions, today.accounts, open)
@@ -106,10 +106,10 @@ spec fn is_forecast_by(
 }
 
 // Whether it's the settlement that we'd get by buying each shortfall and spending each open amount.
-spec fn is_a_settlement(ahead: Forecast, grant: Grant) -> Bool {
+spec fn is_a_settlement(ahead: Forecast, grant: Grant, today: Settlement) -> Bool {
   any open: List<Plan> {
     any day: Date {
-      any done: Grant { is_forecast_by(ahead, grant, open, day, done) }
+      any done: Grant { is_forecast_by(ahead, grant, today, open, day, done) }
     }
   }
 }
@@ -123,7 +123,9 @@ spec fn asks_in_time(ahead: Forecast, today: Review) -> Bool {
 
 // Fails with a Problem if the grant can't be settled, as it is or with its plans carried out.
 pub fn forecast(grant: Grant) -> Forecast {
-  claim if succeeds { is_a_settlement(result, grant) }
+  claim if succeeds {
+    settle(grant) returns today and is_a_settlement(result, grant, today)
+  }
 
   // A line needs consent exactly when the grant's limits say so, of what isn't agreed.
   claim if succeeds { reviews.is_flagged_rightly(result.consent, grant.limits) }
@@ -138,9 +140,9 @@ pub fn forecast(grant: Grant) -> Forecast {
 
 // The same, for a caller that needs today's settlement too, and so has made it already.
 pub fn forecast_from(grant: Grant, today: Settlement) -> Forecast {
-  proved require settle(grant) returns own and identical(own, today)
+  proved require grants.has_usable_rates(grant)
   claim if succeeds {
-    is_a_settlement(result, grant)
+    is_a_settlement(result, grant, today)
       and reviews.is_flagged_rightly(result.consent, grant.limits)
       and asks_in_time(result, today.consent)
       and result.is_provisional
@@ -178,7 +180,7 @@ pub fn forecast_from(grant: Grant, today: Settlement) -> Forecast {
   }
 
   prove shows(ahead, whole)
-  prove is_forecast_by(ahead, grant, open, day, done)
+  prove is_forecast_by(ahead, grant, today, open, day, done)
   ahead
 }
 

@@ -50,8 +50,12 @@ pub fn whole_budget(positions: [Position]) -> Cost {
 
 // Each line's gap before any transfer.
 pub fn gaps_of(positions: [Position]) -> List<Gap> {
-  claim result.map(gap => gap.over.units) == positions.map(overrun_cents)
-  claim result.map(gap => gap.spare.units) == positions.map(spare_cents)
+  claim result.size == positions.size and every at, gap in result {
+    gap.over.units == overrun_cents(positions[at]) and gap.spare.units == spare_cents(positions[at])
+  }
+
+  claim result.sum(gap => gap.over.units) == positions.sum(overrun_cents)
+  claim result.sum(gap => gap.spare.units) == positions.sum(spare_cents)
 
   positions.map(position => Gap { over: position.overrun(), spare: position.spare() })
 }

@@ -114,9 +114,14 @@ internal fn Review.of(positions: [Position], limits: Limits, consents: [Consent]
   judged = verdicts.judge_all(positions, gaps, gifts, limits, is_over(still_over, may_move))
   paired = proposed.pair(judged, gifts, gaps)
 
-  proof amounts_add_up(positions, gaps, gifts, judged)
-  proof agreed_parts_are_left_out(positions, gaps, judged, granted, paired)
-  Review {
+  proof {
+    prove still_over.units == gaps.sum(gap => gap.over.units)
+    prove gifts.sum().units == gifts.sum(gift => gift.units)
+    amounts_add_up(positions, gaps, gifts, judged)
+    agreed_parts_are_left_out(positions, gaps, judged, granted, paired)
+  }
+
+  review = Review {
     verdicts: judged,
     transfers: granted + paired,
     overrun: positions.sum(position => position.overrun()),
@@ -124,4 +129,7 @@ internal fn Review.of(positions: [Position], limits: Limits, consents: [Consent]
     uncovered: still_over - gifts.sum(),
     is_provisional: positions.any(position => position.is_provisional),
   }
+
+  proof flags_can_be_checked(review, positions, limits)
+  review
 }

@@ -51,6 +51,9 @@ pub fn settle(grant: Grant) -> Settlement {
     grants.are_in_known_currencies(grant.conversions, grant.budgets)
   }
 
+  // Every conversion and quote has a rate that a forecast can use.
+  claim if succeeds { grants.has_usable_rates(grant) }
+
   // Rounding never makes or loses a cent: the euros that came in are spent or still held.
   claim if succeeds { funds.is_balanced(result.funds) }
   claim if succeeds {

@@ -38,7 +38,6 @@ proof fn agreed_parts_are_left_out(
   }
 
   spec moves = granted + paired
-  spec still_over = gaps.sum(gap => gap.over.units)
 
   claim every verdict in judged {
     agreed_from(moves, verdict.line) == taken_from(granted, verdict.line)
@@ -50,9 +49,7 @@ proof fn agreed_parts_are_left_out(
   }
 
   claim positions.sum(position => overrun_cents(position) - agreed_to(moves, position.line))
-    == still_over
-  claim judged.sum(verdict => verdict.overrun.units - agreed_to(moves, verdict.line)) == still_over
-  claim judged.sum(verdict => approved_cents(verdict.approved)) == budget_cents(positions)
+    == gaps.sum(gap => gap.over.units)
 
   prove every verdict in judged {
     agreed_from(moves, verdict.line) == taken_from(granted, verdict.line)
@@ -61,10 +58,19 @@ proof fn agreed_parts_are_left_out(
     transfers.splits(granted, paired, verdict.line)
   }
 
-  prove judged.map(verdict => approved_cents(verdict.approved))
-    == positions.map(position => approved_cents(position.approved))
   prove positions.map(position => overrun_cents(position) - agreed_to(moves, position.line))
     == gaps.map(gap => gap.over.units)
-  prove judged.map(verdict => verdict.overrun.units - agreed_to(moves, verdict.line))
-    == gaps.map(gap => gap.over.units)
+}
+
+// The verdicts have their positions' figures, so the rule reads the same from either.
+proof fn flags_can_be_checked(shown: Review, positions: [Position], limits: Limits) {
+  require verdicts.are_on(shown.verdicts, positions), carry_out(shown.transfers, shown.verdicts)
+  require is_flagged_by_position(shown, positions, limits)
+  claim is_flagged_rightly(shown, limits)
+
+  moves = shown.transfers
+  prove shown.verdicts.map(verdict => approved_cents(verdict.approved))
+    == positions.map(position => approved_cents(position.approved))
+  prove shown.verdicts.map(verdict => verdict.overrun.units - agreed_to(moves, verdict.line))
+    == positions.map(position => overrun_cents(position) - agreed_to(moves, position.line))
 }
