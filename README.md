@@ -1,35 +1,177 @@
 # grantfx
 
-A library, with a small command, that replaces a grant's budgeted exchange rates with the rates
-really obtained. It traces each expense back through the conversions that funded it, oldest first.
-Then it shows which budget lines need the donor's consent, which transfers would cover them, the
-gains to return and losses to absorb, and the earlier reports restated. Given the spending that's
-planned, it forecasts which lines will need consent, and when to ask. Record the donor's answer, and
-the line says that consent was given.
+A nonprofit agrees a budget in euros with its donor, and then spends the money in other currencies,
+at rates that nobody could foresee. This library and its command work out what each expense really
+cost, by following it back through the conversions that paid for it, oldest first. They tell the
+trustees which budget lines now need the donor's consent, what exchange gains to return and losses
+to absorb, and how to correct earlier reports.
 
-## The command
+## Settle a grant
 
-    stet build
-    tmp/main settle examples/flood-maps.json
-    tmp/main settle examples/flood-maps.json --as-of 2026-03-31
+This grant is in [examples/small.json](examples/small.json). Its budget expected one euro to buy 100
+shillings, but it bought only 80.
+
+```json
+{
+  "name": "Village maps",
+  "budgets": [{
+    "approved": "2026-01-01",
+    "rates": {"KES": 100},
+    "lines": [{"id": "field", "amount": 1000}, {"id": "staff", "amount": 1500}]
+  }],
+  "limits": {"into_line": {"percent": 10}},
+  "installments": [{"id": "i1", "date": "2026-01-01", "amount": 2500}],
+  "conversions": [{"id": "c1", "date": "2026-01-10", "sold": "EUR 1250", "bought": "KES 100000"}],
+  "expenses": [{"id": "e1", "date": "2026-02-01", "line": "field", "amount": "KES 100000"}]
+}
+```
+
+Build the command, and settle the grant:
+
+```sh
+stet build
+tmp/main settle examples/small.json
+```
+
+```text
+Village maps
+Amounts are in euros unless marked.
+
+## Against the budget approved on 2026-01-01
+Line   Approved     Spent  Gain held back    Over   Limit  Consent
+field  1,000.00  1,250.00            0.00  250.00  100.00  NEEDED at the real rates: over its limit
+staff  1,500.00      0.00            0.00    0.00  150.00  not needed
+Total  2,500.00  1,250.00            0.00  250.00    none
+
+## Proposed transfers
+From   To     Amount  Approval
+staff  field  250.00  NEEDED
+
+## Exchange gains and losses
+Line   At budget rates  Real cost  To return  To absorb  Unsettled
+field         1,000.00   1,250.00       0.00     250.00       0.00
+staff             0.00       0.00       0.00       0.00       0.00
+Total         1,000.00   1,250.00       0.00     250.00       0.00
+
+## Each currency, in its own units
+Currency    Received       Spent  Converted   Balance
+EUR         2,500.00        0.00   1,250.00  1,250.00
+KES       100,000.00  100,000.00       0.00      0.00
+
+## Where the euros are
+  Installments                       2,500.00
++ Advanced in other currencies           0.00
++ Gained by changing back                0.00
+- Spent                              1,250.00
+- Held in other currencies, at cost      0.00
+= Held in euros                      1,250.00
+```
+
+The donor lets a line go 10 percent over without asking. `field` is 25 percent over, so the trustees
+have to ask, and `staff` has the money to cover it. Larger grants bring a few more words:
+
+- A line is **flagged** when it needs the donor's consent, and it then says NEEDED.
+- An **advance** is money that was paid out before the grant had bought or received it, so the
+  nonprofit lent it. The next money in that currency repays it.
+- A figure is **provisional** while it could still change, usually because an advance in another
+  currency than euros is valued at the budgeted rate until it's repaid. No gain or loss on it is
+  settled yet.
+- A **gain held back** is a line's exchange gain that has to go back to the donor, or may yet. It
+  counts against the line's approved amount, as spending does.
+- A **borrowed rate** values money that repays the advance which it came from, as when the
+  nonprofit's own dollars buy shillings and the leftovers are changed back. It's the real rate of a
+  nearby conversion of euros. Any gain or loss is in the row "Changed back", and not on a line.
+
+## The other commands
+
     tmp/main expenses examples/flood-maps.json
-    tmp/main trace examples/flood-maps.json e6 --json
+    tmp/main trace examples/flood-maps.json e6
     tmp/main forecast examples/flood-maps.json --as-of 2026-04-30
 
-The first prints [examples/flood-maps.txt](examples/flood-maps.txt). There "Gain held back" is a
-line's exchange gain that has to go back to the donor, or may yet. It counts against the line's
-approved amount, as spending does.
+`expenses` lists each expense's real cost, and `trace` follows one back to the installments.
+`forecast` shows the settlement that you'd get by buying what each currency is short of and then
+spending what's left of each plan. It also says when to ask the donor about each line. You can read
+that grant's [settlement](examples/flood-maps.txt) and [forecast](examples/flood-maps-forecast.txt).
 
-Each command takes `--as-of` and `--json`. It exits with 0 whether or not consent is needed, with 1
-for a mistake in the grant, an unknown id or a forecast that can't be made, with 2 for a bad option
-or a file that can't be read, and with 3 if output was lost.
+Every command takes `--json`, and `--as-of` to leave out what's dated after a day. It exits with 0
+whether or not consent is needed, with 1 for a mistake in the grant, an unknown id or a forecast
+that can't be made, with 2 for a bad option or an unreadable file, and with 3 if output was lost.
+
+## The grant's file
+
+[examples/flood-maps.json](examples/flood-maps.json) is a fuller one. Conversions, expenses, plans
+and quotes name their currency, as in `"KES 1300.50"`, and every other amount is a number of euros.
+An amount has at most the decimals that ISO 4217 gives its currency, so `25.000` euros is refused.
+
+| Field | What it holds |
+|-|-|
+| `name` | This is the grant's name. |
+| `budgets` | Each version has its `lines`, its `rates` (what one euro buys) and the date it was `approved`. One with no date is a draft. |
+| `limits` | These say what may move without asking: `into_line`, `out_of_line` and in `total`. Each is a `percent` (of the line, or of the whole budget), an `amount`, or both for the lower. One that's left out is no limit. `lines` gives a line limits of its own. |
+| `installments` | These are the euros that the donor paid. |
+| `conversions` | `sold` is what left one account and `bought` is what reached the other, so fees are in the rate. |
+| `expenses` | Each is on a `line`, and may name the `plan` that it pays toward. |
+| `reports` | Each has its last day (`through`), and in `lines` the euros that it gave for that period alone. Without `lines`, it's taken to have used the budgeted rates, and its rows say "assumed". |
+| `plans` | Each is written like an expense, with the day it's due as `date`. One with a `closed` date has nothing more to spend. |
+| `quotes` | Each is an expected rate, such as `{"sold": "USD 1", "bought": "KES 130"}`. It sells euros or dollars, and a currency has one at most. |
+| `consents` | Each is the donor's agreement, on a `date`, to move up to an `amount` `from` one line `to` another. What it moves counts toward no limit, and both lines say "given" unless they're still flagged. |
+
+A conversion may only use euros, dollars or a currency with a rate in a budget or a draft. To admit
+one that money only passes through, add a draft such as `{"rates": {"GBP": 0.85}, "lines": []}`. A
+draft's rate values nothing.
+
+## What a trustee should watch for
+
+[NOTES.md](NOTES.md) has the finer rules. Check those and these limits against your grant agreement.
+
+**In a settlement**
+- A grant can be over budget with no line flagged, so look for OVER BUDGET too.
+- The order of one day's expenses can decide a flag, since the first in the file gets the oldest
+  money.
+- A gain can't be waived or recorded as paid back, even by a revised budget.
+- Each expense is rounded to cents, so part of a gain or a loss can come from rounding alone.
+- Mistaking one budgeted currency for another can't be caught, so check the balances under "Each
+  currency" against the bank's.
+- A report without `lines` hides a late receipt, which is assumed to have been in it. Type in the
+  report's figures, and the receipt shows as an adjustment.
+- `--as-of` is refused if an expense's only rate was approved later.
+
+**With consents**
+- A consent never moves more than its `from` line has unused, so spending there can bring a line
+  back to NEEDED.
+- "Over" is still the whole overrun, so it can be above "Limit" on a line that says "given".
+- Only consents dated after the last approved budget count, and the others are listed as "replaced".
+  A wrong date can't be caught, and one of 2062 for 2026 outlives every revised budget. So check the
+  printed dates against the donor's letters.
+
+**With a borrowed rate**
+- The conversion that lends the rate may be small or old, and may have paid for none of this money.
+- One cent of an advance's own proceeds gives the whole repayment the borrowed rate, even if euros
+  paid for all the rest. That can move a loss off a line and clear its flag.
+- If euros never bought the currency directly, there's no rate to borrow. The money has the budgeted
+  rate and stays provisional, with all that it paid for, even when every balance is zero.
+- Where advances repay each other and one is still unpaid, a cost stays provisional for as long as a
+  later conversion could give it a borrowed rate.
+
+**In a forecast**
+- Every figure is an estimate, and one rate stands in for all future ones. That's the currency's
+  quote, or else the last conversion of euros or dollars into it, or else its last approved rate.
+  The conversion may be small or old, so give a quote if you can.
+- A quote has only its currencies' decimals, so write a finer one with larger amounts, such as
+  `EUR 10000` for `USD 10850`.
+- Only an expense that names a plan lowers it. Close a plan that cost less than expected.
+- The plan to ask before may be another line's, and may be overdue. A line that gives too much only
+  partway through the plans has a time too, since you'd need consent in between.
+- "Cost so far" can differ from the settlement's, since the forecast repays every advance.
+- The euros left don't count installments that are yet to come.
+- `--as-of` keeps every plan and quote, and ignores a later closing.
 
 ## The library
 
 In your own project, run `stet add DIR local/grantfx`, where DIR is this folder, and write
-`import local/grantfx { Grant }`. The library is pure, and [grantfx.stet](grantfx.stet) lists its
-types. Build a `Grant` or read one from JSON, and pass it to `settle`, which returns a `Settlement`
-or fails with a `Problem`. This is the body of [examples/consent.stet](examples/consent.stet):
+`import local/grantfx { Grant }`. [grantfx.stet](grantfx.stet) lists its types. `settle` and
+`forecast` each take a `Grant`, and fail with a `Problem` if they refuse it. This is the body of
+[examples/consent.stet](examples/consent.stet):
 
 ```stet
 settled = grantfx.settle(Grant.from_json(file))
@@ -39,235 +181,74 @@ for verdict in settled.consent.verdicts {
   }
 }
 
+// A grant can be over budget even if no line needs consent.
+if settled.consent.uncovered > 0 { Console.print("over budget by {settled.consent.uncovered}") }
+
 Console.print("return {settled.exchange.to_return}, absorb {settled.exchange.to_absorb}")
 if settled.consent.is_provisional or settled.exchange.is_provisional {
   Console.print("some of that is provisional")
 }
 ```
 
-`settled.trace(id)` follows one expense back, and `grant.as_of(day)` goes back in time.
-src/settlement.stet lists all that a `Settlement` holds. `grantfx.forecast(grant)` returns a
-`Forecast`, which src/forecasting.stet lists, or fails with a `Problem`.
+`settled.trace(id)` follows an expense back, and `grant.as_of(day)` goes back in time. Save a grant
+with `json.encode`. Every JSON reader refuses what `Grant.from_json` does, though only that one says
+why. A type of your own that holds just parts of a grant, such as `Limits`, gets no such checks.
 
-To save a grant, write `json.encode(grant)`, and read it back with `Grant.from_json(text)`, which
-says where and why if it refuses. [test/library.sh](test/library.sh) builds one by hand and does
-both. `json.decode<Grant>` and the other standard readers refuse all that it does, with a vaguer
-message, and so does one for your own type that holds a `Grant`. Keep the grant whole there: a type
-of yours that holds just parts, such as `Limits`, is your own format, and gets none of these checks.
-
-Check `is_provisional` before you pass a figure on as a fact. `consent` has one for its totals,
-transfers and amount over budget, and while it's true any verdict may yet change. So do `funds`,
-`exchange`, `converted_back`, each line's `exchange`, and each expense, payment and total of
-spending. Each is true just when the summary marks that part. JSON that lacks one is refused.
-The same goes for each restated report's `is_assumed`, which is true if it had no `lines`. Its
-`reported` figures and adjustments are then only assumed.
-
-## The grant's file
-
-[examples/flood-maps.json](examples/flood-maps.json) is a whole one. Conversions, expenses, plans
-and quotes name their currency, as in `"KES 1300.50"` or `"EUR 4800"`. Every other amount is a bare
-number of euros. An amount has at most the decimals that ISO 4217 gives its currency, so `25.000`
-euros is refused.
-
-| Field | What it holds |
-|-|-|
-| `name` | The grant's name. |
-| `budgets` | Each version: its `lines`, its `rates` (what one euro buys) and the date it was `approved`. One with no date is a draft. |
-| `limits` | What may move without asking: `into_line` and `out_of_line` for each line, and in `total`. Each is a `percent` (of the line, or of the whole budget), an `amount`, or both for the lower. One that's left out is no limit. `lines` gives a line limits of its own. |
-| `installments` | The euros that the donor paid. |
-| `conversions` | What was `sold` and `bought`. Give what left one account and what reached the other, so that fees are in the rate. |
-| `expenses` | What was spent, and on which `line`. One may name the `plan` that it pays toward. |
-| `reports` | Each earlier report's last day (`through`), and the euros that its `lines` gave for that period alone. Without `lines`, it's taken to have given each expense at the budgeted rate, and its rows say "assumed". |
-| `plans` | Spending that's expected, written like expenses, with the day it's due as `date`. One with a `closed` date has nothing more to spend. |
-| `quotes` | Expected rates, such as `{"sold": "USD 1", "bought": "KES 130"}`. Each sells euros or dollars, and a currency has one at most. |
-| `consents` | Transfers that the donor has agreed to without revising the budget, each `from` one line `to` another, for up to an `amount`. |
-
-A conversion may only sell or buy euros, dollars or a currency with a rate in a budget or a draft.
-Any other is refused as a misspelling. To admit a currency that money only passes through, add a
-draft with no lines to `budgets`, such as `{"rates": {"GBP": 0.85}, "lines": []}`. A draft's rate
-values nothing. **Mistaking one budgeted currency for another can't be caught,** so check the
-balances under "Each currency" against the bank's.
-
-**A late receipt can't be seen without `lines`.** An expense that's entered after its report was
-sent is assumed to have been in it. Type in the report's figures, and it shows as an adjustment.
-
-[NOTES.md](NOTES.md) has the choices that were made where the specification is silent. Check its
-rules against your grant agreement.
-
-## When the donor agrees
-
-Add the answer to the grant's `consents`:
-
-    {"id": "k1", "date": "2026-05-04", "from": "equipment", "to": "travel", "amount": 1000}
-
-In the example, both lines then say "given", and the transfers are these:
-
-    From       To        Amount  Approval
-    equipment  travel  1,000.00  given by k1
-    mappers    travel    200.00  not needed
-
-After them, the printed settlement and forecast list every consent, with what it moved there:
-
-    Consent  Date        From       To        Amount     Moved
-    k1       2026-05-04  equipment  travel  1,000.00  1,000.00
-
-- A consent moves its amount, or what its `to` line is still over if that's less. **It never moves
-  more than its `from` line has unused,** so spending there can bring a line back to NEEDED.
-- Agreed transfers count toward no limit, and the rest is tested as usual, in the forecast too.
-  "Over" is still the whole overrun, so it can be above "Limit" on a line that says "given".
-- Only consents dated after the last approved budget count, since that replaces the earlier ones.
-  Those are listed as "replaced".
-- **A wrong date can't be caught.** A consent that's dated 2062 for 2026 outlives every revised
-  budget, and still says "given". So check the dates in that list against the donor's letters.
-
-In the library and JSON, an agreed transfer has its consent's id in `consent`, and `needs_consent`
-is false. A proposed one has no `consent`. A verdict's `overrun` and `gives` include what's agreed,
-so go by its `reasons`, and don't compare those with its limits.
-
-## The forecast
-
-It's the settlement that you'd get by buying what each currency is short of, and then spending
-what's open of each plan, all on one day after your last record.
-[examples/flood-maps-forecast.txt](examples/flood-maps-forecast.txt) has the example's as of 30
-April, which flags `travel` while its money is still unspent. Its transfers leave each line what it
-plans to spend. Plans and quotes change nothing that the other commands answer.
-
-- **Every figure is an estimate, and one recent rate stands in for all future ones.** That's the
-  currency's quote, or else the last conversion of euros or dollars into it, or else its last
-  approved rate. The conversion may be small or from long before, so give a quote if you can.
-- "Cost so far" can differ from the settlement's, since the forecast repays every advance. "Gain or
-  loss" is on a line's expenses and plans together, and a loss is negative.
-- The plan to ask before may be another line's, and may be overdue.
-- A line can give too much partway through the plans, and stop once its own plans use that room.
-  You'd need consent in between, so it has a time to ask too. Unless today's settlement flags it,
-  that time ends ", though not flagged in the end".
-- Only an expense that names a plan lowers it. Close a plan that cost less than expected.
-- The euros left don't count installments that are yet to come.
-- `--as-of` keeps every plan and quote, and ignores a later closing.
-
-In JSON, each of `lines` has its verdict at the same place in `consent.verdicts`. A line's `ask` is
-`"now"` or `{"before":{"plan":"p1","date":"2026-05-08"}}`, and is left out if there's no need. A
-conversion's `rate` is `"quote"`, `{"conversion":"c5"}` or `"budgeted"`. The forecast and its
-`consent` have `is_provisional`, which is always true.
-
-## Advances that are changed back
-
-Say that the nonprofit changes its own dollars into shillings, and changes the leftovers back. Those
-dollars repay the advance in their turn, but no euros are behind them. So they're valued at the real
-rate of a nearby conversion of euros into dollars. The difference from what they cost is a gain or a
-loss in the row "Changed back", and not on a line. The trail gives the conversion that brought the
-money back as that part's source, and names the one whose rate was used. In JSON the source has
-`"rate":{"conversion":"c3"}` or `"rate":"budgeted"`. This has limits:
-
-- The rate is borrowed, and not traced. The conversion that lends it may not have paid for any of
-  this money, and may be small or from long before.
-- In a currency that euros never bought directly there's no rate to borrow. The part has the
-  budgeted rate and stays provisional, with all that it paid for, even when every balance is zero.
-- Where advances repay each other and one is still unpaid, a later conversion could widen the
-  circle. A cost that this could change stays provisional until it can't. NOTES.md has an example.
+Check a figure's `is_provisional`, and a report's `is_assumed`, before you pass it on as a fact.
+While `consent.is_provisional` is true, any verdict may change. A verdict's `overrun` and `gives`
+include what the donor agreed to, so go by its `reasons`, and don't compare those with its limits.
 
 ## What's proved
 
-These hold of every settlement that `settle` returns, and its claims in src/settlement.stet state
-them. The next section has the gaps that they share.
+The compiler proves these of every answer, by the claims on `settle` in src/settlement.stet and on
+`forecast` in src/forecasting.stet. Each item also names what it leaves to the tests.
 
-- **Accounts.** Euros and each currency that the grant pays or receives have exactly one account.
-  Its receipts, spending and onward conversions are the totals of the grant's records, and the
-  first equals the other two plus its balance. Every conversion is between euros, dollars or
-  currencies with a rate in a budget or a draft.
-- **Oldest first.** Records are taken in order of date. Within a day, installments come first and
-  expenses last, and each kind keeps the file's order. Each payment takes the oldest money that's
-  left in its currency, and every unit received funds exactly one payment or is held.
-- **Costs.** An expense in euros costs its face and is final. Any other costs its share of each
-  conversion behind it, within a cent of exact for each, plus the budgeted value of what's unfunded.
-  It's provisional exactly when part of it is unfunded, or is funded by a provisional conversion.
-- **Money that came back.** A conversion is costed like an expense, unless it sold foreign money
-  that the nonprofit advanced, and its own proceeds repaid that. The part so repaid takes the rate
-  of the last conversion of euros into its currency before the money came back, or else the first
-  after. With no such conversion, it takes the budgeted rate and is provisional. A conversion is
-  also provisional while its repayment could still turn out that way. Finding which repayments came
-  from their own proceeds, or still could, is only tested.
-- **The euros add up.** The installments, advances and gains on changing back equal what's spent and
-  held, to the cent. The installments are the grant's, and what's spent is its expenses' cost. The
-  separate figures for what's advanced, gained, held abroad and held in euros are only tested.
-- **Lines.** The expenses are the grant's, with none dropped, repeated or moved to another line.
-  Each line's totals are those of just its own expenses.
-- **Gains and losses.** A line returns the net gain on its final expenses, or absorbs their net
-  loss, and the same goes for changing money back, into euros or to repay its own advance. Nothing
-  provisional is settled. The grant's totals add those up, and no line's loss offsets another's
-  gain. Each expense is rounded to cents first, so part of a gain or a loss can come from rounding
-  and not from the rates.
-- **Marks.** A total is provisional exactly when something that it counts is. That goes for the
-  gains and losses of each line, of changing back and of the whole grant. The verdicts and transfers
-  count every expense, and "Where the euros are" counts every expense and conversion.
-- **The budget.** Each line's approved amount is from the last approved budget, never a draft, and
-  none of that budget's lines is left out. Of two approved on one day, the later in the file counts.
-- **Overruns.** A line holds back its gain to return, or its net gain on all its expenses if that's
-  more. It uses its real cost plus that gain, and its overrun is what it uses above its approved
-  amount. The amount over budget is what all the lines use above the whole budget, or zero.
-- **Consent.** Leaving out agreed transfers, a line is flagged exactly when it's over by more than
-  its limit, gives more than it may, is over while the total limit is broken, or is over and isn't
-  in the budget. The reasons, limits and total overrun that are shown, and whether the real rates
-  are why, are only tested.
-- **Agreed transfers.** They come first, and each is from a different consent, dated after the last
-  approved budget. It's between that consent's lines and within its amount, so it covers no other
-  line's overrun. It does lower the total, which can clear a line that only the total limit flagged.
-  Each consent after that budget is used in full, unless agreed transfers cover its `to` line or
-  take all that its `from` line has unused. Which of two consents goes first is only tested.
-- **Transfers.** They never take money that a line has spent or holds back, or bring a line more
-  than its overrun, and they cover all but the amount over budget. One needs approval exactly when
-  it isn't agreed and the line at either end needs consent. Which lines are chosen to give is only
-  tested, and that choice decides which are flagged for giving too much.
-- **Reports.** Each is restated once, at the cost of just the expenses in its period, and the rest
-  are not yet reported. It's marked as assumed exactly when it has no `lines`. Its rows for each
-  line, what it reported and its adjustments are only tested.
+- **No money appears or vanishes.** Each currency's receipts equal its spending, onward conversions
+  and balance. The installments, advances and gains on changing back equal the euros spent and held,
+  to the cent. The separate figures for what's advanced, gained and held are only tested.
+- **The oldest money is spent first,** and none twice. An expense in euros costs its face. Any other
+  costs its share of each conversion behind it, plus the budgeted value of any advance. Money that
+  repays its own advance has the borrowed rate. Finding which money does, or still could, is only
+  tested.
+- **Every expense counts once,** on its own line, and in one report's period or as not yet reported.
+  A report is assumed exactly when it has no `lines`. Its rows for each line, what it reported and
+  its adjustments are only tested.
+- **No estimate passes for final.** An expense is provisional while an estimate is behind it, and a
+  total is exactly when something that it counts is. Each line returns its net final gain or absorbs
+  its net final loss, and no line's loss offsets another's gain.
+- **A line is flagged exactly when the limits say so,** against the last approved budget and leaving
+  out what the donor agreed to. The reasons, limits and total overrun that are shown, and whether
+  the real rates are why, are only tested.
+- **No euro is promised twice.** Transfers never take money that's spent or held back, and they
+  cover all but the amount over budget. Which lines are chosen to give is only tested, and that
+  choice decides which are flagged for giving too much.
+- **A consent moves at most its amount,** once, between its own lines, and only if no budget
+  replaced it. It's used in full, unless its `to` line is covered or its `from` line has no more to
+  give. Which of two consents goes first is only tested.
+- **A forecast is the settlement** that you'd get by buying exactly each shortfall, at the rate that
+  it names, and spending each open plan. It's always provisional. The order of its conversions, that
+  a currency has only one, each plan's cost and the split between "Cost so far" and "Planned" are
+  only tested.
+- **A line that's flagged today is told to ask now.** That each line which the forecast flags has a
+  time to ask is checked on every call. That the time is early enough, and that a line which is
+  flagged only partway has one, are only tested.
 
-Two more are proved of their own functions.
+It's also proved that no conversion in an unknown currency is accepted, that the right budgeted rate
+is picked for each date, and that `as_of` leaves out just what's dated later.
 
-- **Budgeted rates.** A currency's rate on a date is the last one approved by then, or the first one
-  approved if there was none yet.
-- **Going back.** `as_of` drops just the records that are dated later, and makes a budget that was
-  approved later a draft. It keeps every quote and plan, and reopens a plan that was closed later.
+## What's only tested
 
-These hold of every forecast that `forecast` returns, by the claims on `with_today`, which makes it,
-in src/forecasting.stet.
+Which grants are refused is otherwise only tested, so the proofs don't say that a valid one gets an
+answer. Reading the file, the trail that `trace` gives and the printed output are only tested too.
+So are two things that the claims share with the code: valuing an amount at its budgeted rate, and
+reading a record's date and amounts. Only tests show that a grant which owes nothing can close, that
+later records never change a final cost, that plans and quotes never change a settlement, and that a
+grant without consents prints no trace of them.
 
-- **Open plans.** They're just the plans that aren't closed or paid, each with its amount less its
-  expenses, by due date and then the file's order.
-- **Conversions.** They buy exactly each currency's shortfall, and no euros. Each takes its rate
-  from the quote, or else the last conversion of euros or dollars into that currency, or else the
-  budget, and says which. What it sells is rounded to the nearest cent, and is at least one cent.
-  Their order, and that a currency has only one, are only tested.
-- **It's a settlement.** Record just those conversions and open amounts, after every other payment
-  and approval. Then `settle` gives the forecast's verdicts, transfers, amount over budget and euros
-  left, and each line's whole cost and expected gain. Each plan's cost, and the split between "Cost
-  so far" and "Planned", are only tested.
-- **Asking.** A line is flagged exactly when the limits say so once every open plan is spent. One
-  that today's settlement flags is told to ask "now". That each line which the forecast flags
-  has a time is checked on every call. That no step flags a line before its time, and that a line
-  which is flagged only partway has one, are only tested.
-- **Marks.** The forecast, its verdicts and its transfers are always provisional.
+The tests compare generated grants and forecasts with slow models, one of which follows every coin.
+Run them with `stet test --scripts`, and the proofs with `stet prove`.
 
-## What's only tested, or checked as it runs
-
-Which grants and forecasts are refused is only tested, so the proofs don't say that a valid one gets
-an answer. Reading the file, by the command or any other JSON reader, the trail that `trace` gives
-and the printed output are only tested too. So are two things that the claims share with the code:
-valuing an amount at its budgeted rate, and reading a record's date and amounts when it's matched
-and costed.
-
-That a grant which owes nothing can close, that later records never change a final cost, and that
-plans and quotes never change a settlement are only tested too. So is that a grant without consents
-prints no trace of them.
-
-The tests compare generated grants with a model that follows every coin. Those have revised budgets,
-drafts, every kind of limit, consents, reports with and without figures, and currencies with 0, 2
-and 3 decimals. A grant of 100,000 expenses is compared with exact fractions. Generated forecasts
-are compared with a model that makes each record by hand, and settles again after each plan.
-
-Some things are checked on every call, and stop the program if they fail: that no cost depends on
-itself, that each payment is costed once and after its sources, and that nothing overflows. A grant
-that's too large to add up is refused first. A million expenses take about 3 seconds and 1.4 GB. A
-forecast settles twice, and may test every line's limits after each plan, so that part grows with
-plans times lines and consents. It takes about 2 seconds for 100,000 plans on 200 lines, and 4 with
-1,000 consents.
+The program checks as it runs that each payment is costed once, after its sources, and that nothing
+overflows. A grant that's too large to add up is refused first. A million expenses take about 3
+seconds and 1.4 GB. A forecast's time grows with its plans times its lines and consents: 100,000
+plans on 200 lines take about 2 seconds, or 4 with 1,000 consents.

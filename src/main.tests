@@ -25,6 +25,17 @@ test "the example is settled" with scenarios {
   })
 }
 
+const readme: Str = embed "../README.md"
+const small_example: Str = embed "../examples/small.json"
+
+test "README.md shows the small example, and all that's printed for it" with scenarios {
+  with_example(() => {
+    write_file("grant", small_example)
+    expect readme.contains("```json\n{small_example}```")
+    expect readme.contains("```text\n{run_command("settle grant").stdout}```")
+  })
+}
+
 test "the JSON reads back as the library's settlement" with scenarios {
   with_example(() => {
     printed = json.decode<settlement.Settlement>(run_command("settle grant --json").stdout)
