@@ -90,8 +90,6 @@ fn steps_until_flagged(
     if taken > 0 { progress.spend(steps[taken - 1].expense) }
     verdicts = Review.of(progress.positions, limits, consents).verdicts
     for at in waiting {
-      invariant every found, _ in first_flags { watched.has(found) }
-
       if verdicts[at].needs_consent() { first_flags[at] = taken }
     }
 

@@ -8,7 +8,7 @@ import ./generated {
 }
 import ./grants { Conversion, Expense, Grant }
 import ./model { Shift, budgeted, in_order, nearest }
-import ./money { Euros, Money, euro }
+import ./money { Money, euro }
 import ./reviews { Review }
 import ./samples { day }
 import ./settlement { Settlement, settle }

@@ -77,7 +77,6 @@ fn settled_line(line: Id, own: [CostedExpense]) -> SettledLine {
 
   var settled = SettledLine { line, spending: nothing_spent, exchange: nothing_netted }
   for at, expense in own {
-    invariant settled.line == line
     invariant is_total_of(settled.spending, own[..at])
       and is_outcome_of(settled.exchange, own[..at])
 

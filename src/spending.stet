@@ -7,7 +7,7 @@ import ./exchange { Difference }
 import ./grants { Expense, Grant }
 import ./journal { Entry }
 import ./ledger { Ledger }
-import ./money { Cost, Euros, Money }
+import ./money { Cost, Money }
 import ./proofs/euros { spent_at }
 
 pub data CostedExpense is Json {

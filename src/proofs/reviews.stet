@@ -55,11 +55,9 @@ proof fn agreed_parts_are_left_out(
     agreed_from(moves, verdict.line) == taken_from(granted, verdict.line)
       and agreed_to(moves, verdict.line) == brought_to(granted, verdict.line)
   } by {
+    // Only the first list's transfers are agreed.
     transfers.splits(granted, paired, verdict.line)
   }
-
-  prove positions.map(position => overrun_cents(position) - agreed_to(moves, position.line))
-    == gaps.map(gap => gap.over.units)
 }
 
 // The verdicts have their positions' figures, so the rule reads the same from either.
@@ -68,9 +66,6 @@ proof fn flags_can_be_checked(shown: Review, positions: [Position], limits: Limi
   require is_flagged_by_position(shown, positions, limits)
   claim is_flagged_rightly(shown, limits)
 
-  moves = shown.transfers
   prove shown.verdicts.map(verdict => approved_cents(verdict.approved))
     == positions.map(position => approved_cents(position.approved))
-  prove shown.verdicts.map(verdict => verdict.overrun.units - agreed_to(moves, verdict.line))
-    == positions.map(position => overrun_cents(position) - agreed_to(moves, position.line))
 }
