@@ -53,9 +53,12 @@ fn output(options: Options) -> Text {
   grant = read_grant(options.command.file(), options.as_of)
   match options.command {
     :settle(_) => {
-      consents = copy grant.consents
-      settled = settle_and_drop(grant)
-      if options.is_json { json_line(settled) } else { display.summary(settled, consents) }
+      // The summary lists all the grant's consents, so only JSON can let the grant go.
+      if options.is_json {
+        json_line(settle_and_drop(grant))
+      } else {
+        display.summary(settlement.settle(grant), grant.consents)
+      }
     }
     :expenses(_) => {
       expenses = settle_and_drop(grant).expenses
