@@ -53,3 +53,9 @@ pub fn to_buy(conversions: [PlannedConversion]) -> List<Text> {
 pub fn squeezed_rows(printed: Str) -> List<Text> {
   printed.lines().map(row => row.words().list().join(" "))
 }
+
+// The rows below the headings of the first table whose title begins this way.
+pub fn table_rows(printed: Str, title: Str) -> List<Text> {
+  rest = printed.cut_text("## {title}").1 else return []
+  squeezed_rows(rest.cut_text("\n\n").0)[2..]
+}

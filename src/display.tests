@@ -1,5 +1,5 @@
 // Tests what the printed tables say. That the command prints them is tested in main.tests.
-import ./answers { squeezed_rows }
+import ./answers { squeezed_rows, table_rows }
 import ./budgets { Budget, Line }
 import ./generated {
   Coins, Event, Outlook, Swap, Terms, buy_what_is_owed, grant_of, planned_grant_of, with_swaps,
@@ -21,12 +21,6 @@ fn printed_forecast(grant: Grant) -> Text {
 
 fn printed_trail(grant: Grant, id: Str) -> Text {
   trail(settlement.settle(grant).trace(id) else panic("there's no {id}"))
-}
-
-// The rows below the headings of the first table whose title begins this way.
-fn table_rows(printed: Str, title: Str) -> List<Text> {
-  rest = printed.cut_text("## {title}").1 else return []
-  squeezed_rows(rest.cut_text("\n\n").0)[2..]
 }
 
 // What's said of field, staff and kit, and then of each transfer.

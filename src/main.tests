@@ -1,8 +1,8 @@
-// Runs the real main on a simulated machine, to test its options, JSON, exit codes and whole output
-// for the examples. What a printed table says of any other grant is tested in display.tests.
+// Runs the real main on a simulated machine, to test its options, JSON, exit codes, times to ask
+// and whole output for the examples. What else a printed table says is tested in display.tests.
 import tasks
 import server/scenarios { CommandResult, run_command, start_command, write_file }
-import ./answers { asks, before_plan, flagged }
+import ./answers { asks, before_plan, flagged, moves, table_rows }
 import ./budgets
 import ./money
 import ./samples {
@@ -125,6 +125,87 @@ test "the printed forecast is given today's settlement" with scenarios {
     pay(edit grant, "e1", 60, "p1", "EUR 1250")
     write_file("grant", json.encode(grant))
     expect run_command("forecast grant").stdout.contains("now, since today's settlement flags it")
+  })
+}
+
+// Field is 250 over, which k1 covers, and p1 would take it past what k1 agrees to.
+fn consented_grant() -> Grant {
+  var grant = three_line_grant()
+  spend(edit grant, "e1", 32, "field", "EUR 1250")    // 1 February
+  agree(edit grant, "k1", 41, "staff", "field", 300)  // 10 February
+  plan(edit grant, "p1", 60, "field", "EUR 200")      // 1 March
+  grant
+}
+
+// What the command prints for this grant, and its JSON as that reads back.
+fn run_forecast(grant: Grant, options: Str = "") -> (Text, forecasting.Forecast) {
+  write_file("grant", json.encode(grant))
+  printed = run_command("forecast grant {options}").stdout
+  in_json = run_command("forecast grant --json {options}").stdout
+  (printed, json.decode<forecasting.Forecast>(in_json))
+}
+
+// The last three columns of field's verdict: how far it's over, its limit and its consent.
+fn field_verdict(printed: Str) -> Text {
+  table_rows(printed, "Expected")[0].words().list()[6..].join(" ")
+}
+
+test "a consent that covers today, but not a plan, puts off asking until that plan" with scenarios {
+  with_example(() => {
+    (printed, ahead) = run_forecast(consented_grant())
+    expect field_verdict(printed) == "450.00 100.00 NEEDED: over its limit"
+    expect table_rows(printed, "Proposed")
+      == ["staff field 300.00 given by k1", "staff field 150.00 NEEDED"]
+    expect table_rows(printed, "When to ask") == ["field before p1, due 2026-03-01"]
+    expect moves(ahead.consent) == ["staff to field 300.00 by k1", "staff to field 150.00 ask"]
+    expect asks(ahead) == [before_plan("p1", 60), none, none]
+  })
+}
+
+test "a line that a consent covers has no time to ask, if nothing is planned" with scenarios {
+  with_example(() => {
+    (printed, ahead) = run_forecast(Grant { ..consented_grant(), plans: [] })
+    expect field_verdict(printed) == "250.00 100.00 given"
+    expect table_rows(printed, "Proposed") == ["staff field 250.00 given by k1"]
+    expect not printed.contains("When to ask the donor")
+    expect moves(ahead.consent) == ["staff to field 250.00 by k1"]
+    expect not run_command("forecast grant --json").stdout.contains(`"ask"`)
+  })
+}
+
+test "as of a day before the consent, the time to ask is now" with scenarios {
+  with_example(() => {
+    (printed, ahead) = run_forecast(consented_grant(), "--as-of 2026-02-05")
+    expect field_verdict(printed) == "450.00 100.00 NEEDED: over its limit"
+    expect table_rows(printed, "Proposed") == ["staff field 450.00 NEEDED"]
+    expect table_rows(printed, "When to ask") == ["field now"]
+    expect moves(ahead.consent) == ["staff to field 450.00 ask"]
+    expect asks(ahead) == [some(:now), none, none]
+  })
+}
+
+test "once a budget replaces the consent, the time to ask is now" with scenarios {
+  with_example(() => {
+    var grant = consented_grant()
+    grant.budgets.push(budgets.Budget { ..grant.budgets[0], approved: day(51) })  // 20 February
+    (printed, ahead) = run_forecast(grant)
+    expect table_rows(printed, "Consents") == ["k1 2026-02-10 staff field 300.00 0.00 replaced"]
+    expect table_rows(printed, "When to ask") == ["field now"]
+    expect moves(ahead.consent) == ["staff to field 450.00 ask"]
+    expect asks(ahead) == [some(:now), none, none]
+  })
+}
+
+test "the time to ask is before a plan that spends what a consent would move" with scenarios {
+  with_example(() => {
+    var grant = Grant { ..consented_grant(), plans: [] }
+    plan(edit grant, "p1", 60, "staff", "EUR 1400")
+    (printed, ahead) = run_forecast(grant)
+    expect field_verdict(printed) == "250.00 100.00 NEEDED: over its limit"
+    expect table_rows(printed, "Consents") == ["k1 2026-02-10 staff field 300.00 100.00"]
+    expect table_rows(printed, "When to ask") == ["field before p1, due 2026-03-01"]
+    expect moves(ahead.consent) == ["staff to field 100.00 by k1", "kit to field 150.00 ask"]
+    expect asks(ahead) == [before_plan("p1", 60), none, none]
   })
 }
 
