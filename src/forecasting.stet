@@ -122,6 +122,7 @@ spec fn asks_in_time(ahead: Forecast, today: Review) -> Bool {
 }
 
 // Fails with a Problem if the grant can't be settled, as it is or with its plans carried out.
+// The command is proved to give the same forecast, by the claim on `output` in main.stet.
 pub fn forecast(grant: Grant) -> Forecast {
   claim if succeeds {
     settle(grant) returns today and is_a_settlement(result, grant, today)

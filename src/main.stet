@@ -49,7 +49,29 @@ fn json_line<T: Json>(answer: T) -> Text {
   text
 }
 
+// Whether the text is the library's forecast of this grant, in JSON or else printed with the
+// grant's own settlement and consents.
+spec fn is_forecast_of(text: Str, grant: Grant, is_json: Bool) -> Bool {
+  forecasting.forecast(grant) returns ahead
+    and settlement.settle(grant) returns today
+    and if is_json {
+      text == json_line(ahead)
+    } else {
+      text == display.forecast(ahead, today.consent, grant.consents)
+    }
+}
+
 fn output(options: Options) -> Text {
+  // The command's forecast is the library's, of the grant that was asked for. So the claims on
+  // `forecasting.forecast` hold of it too.
+  claim if succeeds and options.command is :forecast(_) {
+    any read_grant(file, as_of) returned grant {
+      identical(file, options.command.file())
+        and as_of == options.as_of
+        and is_forecast_of(result, grant, options.is_json)
+    }
+  }
+
   grant = read_grant(options.command.file(), options.as_of)
   match options.command {
     :settle(_) => {
