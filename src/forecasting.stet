@@ -140,6 +140,7 @@ pub fn forecast(grant: Grant) -> Forecast {
 }
 
 // The same, for a caller that needs today's settlement too, and so has made it already.
+// `today` has to be `settle(grant)`, which main.stet claims of every call that the command makes.
 pub fn forecast_from(grant: Grant, today: Settlement) -> Forecast {
   proved require grants.has_usable_rates(grant)
   claim if succeeds {

@@ -49,6 +49,13 @@ fn json_line<T: Json>(answer: T) -> Text {
   text
 }
 
+// No command starts a forecast from any settlement but that grant's own.
+claim before forecasting.forecast_from(grant, today) {
+  any settlement.settle(settled_grant) returned settled {
+    identical(settled_grant, grant) and identical(settled, today)
+  }
+}
+
 // Whether the text is the library's forecast of this grant, in JSON or else printed with the
 // grant's own settlement and consents.
 spec fn is_forecast_of(text: Str, grant: Grant, is_json: Bool) -> Bool {
