@@ -232,6 +232,9 @@ The compiler proves these of every answer, by the claims on `settle` in src/sett
 - **A line that's flagged today is told to ask now.** That each line which the forecast flags has a
   time to ask is checked on every call. That the time is early enough, and that a line which is
   flagged only partway has one, are only tested.
+- **The command's forecast is the library's,** of the grant that it read, whether printed or in
+  JSON. It's made and printed with that grant's own settlement as today's. These claims are in
+  src/main.stet. Turning a forecast into tables or JSON is only tested.
 
 It's also proved that no conversion in an unknown currency is accepted, that the right budgeted rate
 is picked for each date, and that `as_of` leaves out just what's dated later.
@@ -239,11 +242,12 @@ is picked for each date, and that `as_of` leaves out just what's dated later.
 ## What's only tested
 
 Which grants are refused is otherwise only tested, so the proofs don't say that a valid one gets an
-answer. Reading the file, the trail that `trace` gives and the printed output are only tested too.
-So are two things that the claims share with the code: valuing an amount at its budgeted rate, and
-reading a record's date and amounts. Only tests show that a grant which owes nothing can close, that
-later records never change a final cost, that plans and quotes never change a settlement, and that a
-grant without consents prints no trace of them.
+answer. Reading the options and the file, applying `--as-of` to it, the trail that `trace` gives and
+the printed output are only tested too. So are two things that the claims share with the code:
+valuing an amount at its budgeted rate, and reading a record's date and amounts. Only tests show
+that the commands other than `forecast` pass on the library's settlement, that a grant which owes
+nothing can close, that later records never change a final cost, that plans and quotes never change
+a settlement, and that a grant without consents prints no trace of them.
 
 The tests compare generated grants and forecasts with slow models, one of which follows every coin.
 Run them with `stet test --scripts`, and the proofs with `stet prove`.
